@@ -1,0 +1,84 @@
+// The plan of a measurement: which settings to test, and how to judge a shot. The operator writes
+// it as JSON. Every range is checked here, as it's read.
+import json { Json }
+
+// A name goes into file names and into lines that are split at spaces.
+pub type Name = Text where is_name(it), "must be letters, digits or _-+.= and not begin with a dot"
+
+pub type Positive = Int where it >= 1, "must be at least 1"
+
+// A time or a delay in milliseconds. The bound is some 30,000 years, and keeps sums in range.
+pub type Millis = Int where 0 <= it <= 1_000_000_000_000_000
+
+pub type Finite = F64 where it.is_finite(), "must be a finite number"
+
+// What the request list calls a reference shot.
+pub const reference_name = "reference"
+
+pub data Plan {
+  settings: List<Setting>,
+  reference: Reference,
+  timing: Timing,
+  imaging: Imaging,
+  instruments: List<Instrument> = [],
+  // The most requests that the list holds at once.
+  list_size: Positive = 4,
+}
+  where not settings.is_empty(), "there must be at least one setting",
+    are_distinct(settings.map(setting => setting.name)), "two settings have the same name",
+    are_distinct(instruments.map(each => each.name)), "two instruments have the same name"
+
+pub Plan is Json
+
+pub data Setting { name: Name, target: Size }
+  where name != reference_name, "a setting can't be called reference"
+
+// A reference shot follows every `interval` shots, and passes if its count is within the bounds.
+pub data Reference { interval: Positive, min_atoms: Int, max_atoms: Int }
+  where min_atoms <= max_atoms, "min_atoms is above max_atoms"
+
+// When each picture is taken, counted from the shot's trigger. Readings are due at the trigger.
+pub data Timing {
+  atoms_ms: Millis,
+  probe_ms: Millis,
+  dark_ms: Millis,
+  // How far a picture's or a reading's time may be from when it's due.
+  tolerance_ms: Millis,
+  // How long to wait for the rest of a shot, once its last picture is due.
+  wait_ms: Millis = 5000,
+}
+  where probe_ms - atoms_ms > 2 * tolerance_ms and dark_ms - probe_ms > 2 * tolerance_ms,
+    "atoms_ms, probe_ms and dark_ms must rise by more than twice tolerance_ms"
+
+pub data Imaging {
+  // The atoms in one pixel whose optical density is 1: its area over the cross section.
+  atoms_per_pixel: Finite,
+  // The part of the picture to count in. Without one, it's the whole picture.
+  region: Region? = none,
+  // How many pixels of the region may be saturated, unlit or opaque.
+  max_bad_pixels: Size = 0,
+} where atoms_per_pixel > 0.0, "atoms_per_pixel must be above 0"
+
+pub data Region { left: Size, top: Size, width: Size, height: Size }
+  where width > 0 and height > 0, "the region is empty"
+
+// An instrument gives one reading for each shot. One that's out of range makes the shot doubtful.
+pub data Instrument { name: Name, min: Finite? = none, max: Finite? = none }
+  where is_range(min, max), "min is above max"
+
+const name_characters =
+  ascii_set_where(c => c is 'a'..='z' | 'A'..='Z' | '0'..='9' | '_' | '-' | '+' | '.' | '=')
+
+fn is_name(text: Str) -> Bool {
+  not text.is_empty() and not text.starts_with(".") and text.bytes.all(c => name_characters.has(c))
+}
+
+fn are_distinct(names: [Name]) -> Bool { Set.of(names).size == names.size }
+
+fn is_range(low: F64?, high: F64?) -> Bool {
+  (some(lowest), some(highest)) = (low, high) else return true
+  lowest <= highest
+}
+
+// A misspelled field is refused, since its default could let bad shots count.
+pub fn parse(source: [u8]) -> Plan { json.decode_strict<Plan>(source) }

@@ -1,0 +1,39 @@
+import ./samples { plan_json, sample_plan }
+
+// Returns why the sample plan is refused once `from` is changed to `to`.
+fn refusal(from: Str, to: Str) -> Text {
+  _ = parse(plan_json.replace(from, to)) catch e { return "{e}" }
+  "it was accepted"
+}
+
+test "a plan is read, with defaults for what it leaves out" {
+  sample = sample_plan()
+  expect sample.settings.map(setting => setting.target) == [3, 2]
+  expect sample.list_size == 4 and sample.timing.wait_ms == 5000
+  expect sample.imaging.region is none and sample.imaging.max_bad_pixels == 0
+}
+
+test "no time can be right for two of a shot's pictures" {
+  expect refusal(`"tolerance_ms": 20`, `"tolerance_ms": 99`) == "it was accepted"
+  expect refusal(`"tolerance_ms": 20`, `"tolerance_ms": 100`).contains("twice tolerance_ms")
+  expect refusal(`"dark_ms": 500`, `"dark_ms": 0`).contains("twice tolerance_ms")
+}
+
+test "names have to be plain and distinct" {
+  expect refusal(`"far"`, `"near"`).contains("two settings have the same name")
+  expect refusal(`"field"`, `"laser"`).contains("two instruments have the same name")
+  expect refusal(`"far"`, `"reference"`).contains("can't be called reference")
+  expect refusal(`"field"`, each(`""`, `"a b"`, `"a/b"`, `".."`)).contains("must be letters")
+}
+
+test "numbers have to make sense" {
+  expect refusal(`"target": 2`, `"target": -1`).contains("settings[1].target")
+  expect refusal(`"interval": 3`, `"interval": 0`).contains("must be at least 1")
+  expect refusal("2500", "3001").contains("min_atoms is above max_atoms")
+  expect refusal("9.5", "11").contains("min is above max")
+  expect refusal("1000", "0").contains("must be above 0")
+}
+
+test "a misspelled field is refused" {
+  expect refusal(`"max":`, `"maks":`).contains("line 6: the name at column 49 isn't allowed")
+}
