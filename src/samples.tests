@@ -14,3 +14,10 @@ pub const plan_json = """
 pub fn sample_plan() -> Plan {
   plan.parse(plan_json) catch e { panic("the sample plan is wrong: {e}") }
 }
+
+// Returns a 16-bit PGM file that's two pixels wide.
+pub fn picture_file(pixels: [u16]) -> List<u8> {
+  var file = copy "P5 2 {pixels.size / 2} 65535\n".bytes
+  for pixel in pixels { file.put_be16(pixel) }
+  file
+}
