@@ -1,0 +1,134 @@
+// Every shot that has been requested, and where it stands. A shot's number is its place in the
+// list, and the apparatus runs the shots in that order.
+
+// A setting is known by its place in the plan.
+pub type Subject = reference | setting(Size)
+
+pub type Stage =
+  | requested
+  | fired                                // it's being assembled or estimated
+  | held                                 // it has a count, and waits for the next reference shot
+  | accepted(before: Size, after: Size)  // these two reference shots vouch for it
+  | passed                               // only for a reference shot
+  | rejected(Reason)
+
+pub type Reason =
+  | skipped
+  | incomplete
+  | doubtful
+  | drifted      // a reference shot whose count is out of bounds
+  | unconfirmed  // a reference shot next to it didn't pass
+
+pub data Shot { subject: Subject, stage: Stage }
+
+pub data Tally { target: Size, accepted: Int = 0, pending: Int = 0, requested: Int = 0 }
+
+pub type Ledger {
+  pub readonly shots: List<Shot>,
+  pub readonly tallies: List<Tally>,
+  // The request list is the shots from this one on.
+  pub readonly first_requested: Size,
+}
+  // For each setting, accepted, pending and requested shots never add up to more than its target.
+  claim every tally in @tallies {
+    tally.accepted + tally.pending + tally.requested <= tally.target
+  }
+  claim tallies_are_right(@tallies, @shots)
+
+  claim @first_requested <= @shots.size
+  claim every number, shot in @shots { (shot.stage is :requested) == (number >= @first_requested) }
+
+spec fn tallies_are_right(tallies: [Tally], shots: [Shot]) -> Bool {
+  (every shot in shots {
+    if shot.subject is :setting(index) { index < tallies.size }
+  })
+    and every index, tally in tallies {
+      tally.accepted == shots.count(shot => is_of(shot, index) and shot.stage is :accepted(_, _))
+        and tally.pending
+          == shots.count(shot => is_of(shot, index) and shot.stage is :fired | :held)
+        and tally.requested == shots.count(shot => is_of(shot, index) and shot.stage is :requested)
+    }
+}
+
+spec fn is_of(shot: Shot, index: Int) -> Bool { shot.subject is :setting(own) and own == index }
+
+// How many more shots may be requested.
+pub fn Tally.room(self) -> Int { @target - @accepted - @pending - @requested }
+
+fn Tally.add(edit self, stage: Stage, count: Int) {
+  match stage {
+    :requested => @requested += count
+    :fired | :held => @pending += count
+    :accepted(_, _) => @accepted += count
+    :passed | :rejected(_) => {}
+  }
+}
+
+pub fn Ledger.new(targets: [Size]) -> Ledger {
+  claim result.shots.is_empty() and result.tallies.size == targets.size
+  claim every index, tally in result.tallies { tally.target == targets[index] }
+
+  Ledger { shots: [], tallies: targets.map(target => Tally { target }), first_requested: 0 }
+}
+
+pub fn Ledger.has_room_for(self, subject: Subject) -> Bool {
+  match subject {
+    :reference => true
+    :setting(index) => index < @tallies.size and @tallies[index].room() > 0
+  }
+}
+
+pub fn Ledger.is_on_list(self, number: Int) -> Bool { @first_requested <= number < @shots.size }
+
+pub fn Ledger.is_fired(self, number: Int) -> Bool { @shots.get(number)?.stage == :fired }
+
+pub fn Ledger.is_finished(self) -> Bool { @tallies.all(tally => tally.accepted == tally.target) }
+
+// Adds a shot to the end of the request list.
+pub fn Ledger.request(edit self, subject: Subject) {
+  require @has_room_for(subject)
+  claim @shots == old @shots + [Shot { subject, stage: :requested }]
+
+  @shots.push(Shot { subject, stage: :requested })
+  if subject is :setting(index) { @tallies[index].add(:requested, 1) }
+}
+
+// Notes that the first shot on the request list was run.
+pub fn Ledger.fire(edit self) {
+  require @is_on_list(@first_requested)
+
+  move(edit @shots, edit @tallies, @first_requested, :fired)
+  @first_requested += 1
+}
+
+// Notes that the first shot on the request list was passed over.
+pub fn Ledger.skip(edit self) {
+  require @is_on_list(@first_requested)
+
+  move(edit @shots, edit @tallies, @first_requested, :rejected(:skipped))
+  @first_requested += 1
+}
+
+// Notes how a fired shot came out. A fault of none means that it's sound, and for a reference shot
+// that it passed. Shots may be settled in any order.
+pub fn Ledger.settle(edit self, number: Size, fault: Reason?) {
+  require @is_fired(number)
+
+  stage: Stage = match (fault, @shots[number].subject) {
+    (some(reason), _) => :rejected(reason)
+    (none, :reference) => :passed
+    (none, :setting(_)) => :held
+  }
+
+  move(edit @shots, edit @tallies, number, stage)
+}
+
+// Every change of a shot's stage goes through here, so that the tallies follow it.
+fn move(edit shots: List<Shot>, edit tallies: List<Tally>, number: Size, stage: Stage) {
+  if shots[number].subject is :setting(index) {
+    tallies[index].add(shots[number].stage, -1)
+    tallies[index].add(stage, 1)
+  }
+
+  shots[number].stage = stage
+}
