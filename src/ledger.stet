@@ -28,7 +28,20 @@ pub type Ledger {
   pub readonly tallies: List<Tally>,
   // The request list is the shots from this one on.
   pub readonly first_requested: Size,
+  // A block is the shots up to and including a reference shot. The blocks before this shot are
+  // decided, and never change again.
+  pub readonly first_undecided: Size,
 }
+  // A shot counts only when the reference shots before and after it both pass.
+  claim every number, shot in @shots {
+    if shot.stage is :accepted(before, after) {
+      before < number < after < @shots.size
+        and is_passed_reference(@shots[before])
+        and is_passed_reference(@shots[after])
+        and every between in before + 1..after { @shots[between].subject is :setting(_) }
+    }
+  }
+
   // For each setting, accepted, pending and requested shots never add up to more than its target.
   claim every tally in @tallies {
     tally.accepted + tally.pending + tally.requested <= tally.target
@@ -37,6 +50,20 @@ pub type Ledger {
 
   claim @first_requested <= @shots.size
   claim every number, shot in @shots { (shot.stage is :requested) == (number >= @first_requested) }
+
+  claim every shot in @shots {
+    if shot.stage is :held { shot.subject is :setting(_) }
+  }
+
+  claim @first_undecided <= @first_requested
+  claim if @first_undecided > 0 { @shots[@first_undecided - 1].subject is :reference }
+  claim every number in 0..@first_undecided {
+    @shots[number].stage is :accepted(_, _) | :passed | :rejected(_)
+  }
+
+spec fn is_passed_reference(shot: Shot) -> Bool {
+  shot.subject is :reference and shot.stage is :passed
+}
 
 spec fn tallies_are_right(tallies: [Tally], shots: [Shot]) -> Bool {
   (every shot in shots {
@@ -51,6 +78,8 @@ spec fn tallies_are_right(tallies: [Tally], shots: [Shot]) -> Bool {
 }
 
 spec fn is_of(shot: Shot, index: Int) -> Bool { shot.subject is :setting(own) and own == index }
+
+pub fn Shot.is_settled(self) -> Bool { @stage is not (:requested | :fired) }
 
 // How many more shots may be requested.
 pub fn Tally.room(self) -> Int { @target - @accepted - @pending - @requested }
@@ -68,7 +97,8 @@ pub fn Ledger.new(targets: [Size]) -> Ledger {
   claim result.shots.is_empty() and result.tallies.size == targets.size
   claim every index, tally in result.tallies { tally.target == targets[index] }
 
-  Ledger { shots: [], tallies: targets.map(target => Tally { target }), first_requested: 0 }
+  tallies = targets.map(target => Tally { target })
+  Ledger { shots: [], tallies, first_requested: 0, first_undecided: 0 }
 }
 
 pub fn Ledger.has_room_for(self, subject: Subject) -> Bool {
@@ -96,6 +126,7 @@ pub fn Ledger.request(edit self, subject: Subject) {
 // Notes that the first shot on the request list was run.
 pub fn Ledger.fire(edit self) {
   require @is_on_list(@first_requested)
+  claim only_moves(old @shots, @shots, old @first_requested, :fired)
 
   move(edit @shots, edit @tallies, @first_requested, :fired)
   @first_requested += 1
@@ -104,6 +135,7 @@ pub fn Ledger.fire(edit self) {
 // Notes that the first shot on the request list was passed over.
 pub fn Ledger.skip(edit self) {
   require @is_on_list(@first_requested)
+  claim only_moves(old @shots, @shots, old @first_requested, :rejected(:skipped))
 
   move(edit @shots, edit @tallies, @first_requested, :rejected(:skipped))
   @first_requested += 1
@@ -113,6 +145,11 @@ pub fn Ledger.skip(edit self) {
 // that it passed. Shots may be settled in any order.
 pub fn Ledger.settle(edit self, number: Size, fault: Reason?) {
   require @is_fired(number)
+  claim only_moves(old @shots, @shots, number, @shots[number].stage)
+  claim match fault {
+    some(reason) => @shots[number].stage == :rejected(reason)
+    none => @shots[number].stage is :passed | :held
+  }
 
   stage: Stage = match (fault, @shots[number].subject) {
     (some(reason), _) => :rejected(reason)
@@ -121,6 +158,50 @@ pub fn Ledger.settle(edit self, number: Size, fault: Reason?) {
   }
 
   move(edit @shots, edit @tallies, number, stage)
+}
+
+// Accepts or rejects the held shots of the oldest undecided block. Returns false if any shot of
+// that block, or the reference shot that ends it, isn't settled yet.
+pub fn Ledger.decide_block(edit self) -> Bool {
+  claim if not result { identical(self, old self) }
+  claim result == (@first_undecided > old @first_undecided)
+  claim @shots.size == old @shots.size
+
+  // Only the held shots of that block change.
+  claim every number, shot in old @shots {
+    @shots[number].subject == shot.subject
+      and (@shots[number].stage == shot.stage
+        or (shot.stage is :held and old @first_undecided <= number < @first_undecided))
+  }
+
+  // No good shot is thrown away.
+  claim every number in old @first_undecided..@first_undecided {
+    if (old @shots)[number].stage is :held {
+      (@shots[number].stage is :accepted(_, _))
+        == (old @first_undecided > 0
+          and @shots[old @first_undecided - 1].stage is :passed
+          and @shots[@first_undecided - 1].stage is :passed)
+    }
+  }
+
+  start = @first_undecided
+  length = @shots[start..].find_where(shot => shot.subject is :reference or not shot.is_settled())
+    else return false
+  end = start + length
+  if not @shots[end].is_settled() { return false }
+
+  both_passed = start > 0 and @shots[start - 1].stage is :passed and @shots[end].stage is :passed
+  verdict: Stage = if both_passed { :accepted(start - 1, end) } else { :rejected(:unconfirmed) }
+  for number in start..end {
+    if @shots[number].stage is :held { move(edit @shots, edit @tallies, number, verdict) }
+  }
+
+  @first_undecided = end + 1
+  true
+}
+
+spec fn only_moves(before: [Shot], after: [Shot], number: Size, stage: Stage) -> Bool {
+  number < before.size and after == before.with_item_at(number, Shot { ..before[number], stage })
 }
 
 // Every change of a shot's stage goes through here, so that the tallies follow it.
