@@ -1,0 +1,126 @@
+// Finds the pictures and readings that belong to a shot. Only their times decide that, and never
+// the order that they came in, so one that's lost leaves a gap and shifts nothing.
+import ./plan { Millis, Timing }
+
+// An instrument is known by its place in the plan.
+pub type Source = camera | instrument(Size)
+
+// A picture or a reading. A picture has no value, and its time names its file.
+pub data Part { source: Source, time: Millis, value: F64? = none, arrived: MonotonicTime }
+
+pub type Exposure = atoms | probe | dark
+pub type Slot = picture(Exposure) | reading(instrument: Size)
+
+pub type Mismatch =
+  | crowded  // another trigger is so near that the two shots could be mixed up
+  | missing(Slot)
+  | repeated(Slot)
+
+pub data Assembly { atoms: Part, probe: Part, dark: Part, readings: List<Part> }
+
+// A shot's parts are due from this long before its trigger,
+pub fn lead(timing: Timing) -> Int { timing.tolerance_ms }
+
+// until this long after it.
+pub fn tail(timing: Timing) -> Int { timing.dark_ms + timing.tolerance_ms }
+
+pub fn assemble(
+  timing: Timing,
+  instrument_count: Size,
+  trigger: Millis,
+  other_triggers: [Int],
+  parts: [Part],
+) -> Assembly {
+  // Each picture was taken when this shot's was due, and so was each reading.
+  claim if succeeds {
+    fits(timing, result.atoms, :camera, trigger + timing.atoms_ms)
+      and fits(timing, result.probe, :camera, trigger + timing.probe_ms)
+      and fits(timing, result.dark, :camera, trigger + timing.dark_ms)
+      and result.readings.size == instrument_count
+      and every index, reading in result.readings {
+        fits(timing, reading, :instrument(index), trigger)
+      }
+  }
+
+  // Whatever is missing, no picture could have been taken for another shot,
+  claim if succeeds {
+    every other in other_triggers {
+      chances(timing, result.atoms, other) == 0
+        and chances(timing, result.probe, other) == 0
+        and chances(timing, result.dark, other) == 0
+    }
+  }
+
+  // or as another of this shot's three.
+  claim if succeeds {
+    chances(timing, result.atoms, trigger) == 1
+      and chances(timing, result.probe, trigger) == 1
+      and chances(timing, result.dark, trigger) == 1
+  }
+
+  // A shot is assembled just when it stands apart and has one of everything, whatever else is
+  // there.
+  claim succeeds
+    == ((every other in other_triggers {
+      (other - trigger).abs() > timing.dark_ms + 2 * timing.tolerance_ms
+    })
+      and has_one(timing, parts, :camera, trigger + timing.atoms_ms)
+      and has_one(timing, parts, :camera, trigger + timing.probe_ms)
+      and has_one(timing, parts, :camera, trigger + timing.dark_ms)
+      and every index in 0..instrument_count {
+        has_one(timing, parts, :instrument(index), trigger)
+      })
+
+  length = lead(timing) + tail(timing)
+  if other_triggers.any(other => trigger - length <= other <= trigger + length) {
+    fail Mismatch.crowded
+  }
+
+  atoms = find(timing, parts, :picture(:atoms), trigger + timing.atoms_ms)
+  probe = find(timing, parts, :picture(:probe), trigger + timing.probe_ms)
+  dark = find(timing, parts, :picture(:dark), trigger + timing.dark_ms)
+  var readings = List<Part>()
+  for index in 0..instrument_count {
+    // Naming this fact shows the prover which instrument a failure is about.
+    spec is_there = has_one(timing, parts, :instrument(index), trigger)
+    readings.push(find(timing, parts, :reading(index), trigger))
+    prove is_there
+  }
+
+  Assembly { atoms, probe, dark, readings }
+}
+
+fn Slot.source(self) -> Source {
+  if self is :reading(index) { :instrument(index) } else { :camera }
+}
+
+fn find(timing: Timing, parts: [Part], slot: Slot, due: Int) -> Part {
+  claim succeeds == has_one(timing, parts, slot.source(), due)
+  claim if succeeds { fits(timing, result, slot.source(), due) }
+
+  source = slot.source()
+  candidates = parts.filter(part => {
+    part.source == source and due - timing.tolerance_ms <= part.time <= due + timing.tolerance_ms
+  })
+
+  match candidates {
+    [] => fail Mismatch.missing(slot)
+    [only] => only
+    else => fail Mismatch.repeated(slot)
+  }
+}
+
+spec fn fits(timing: Timing, part: Part, source: Source, due: Int) -> Bool {
+  part.source == source and (part.time - due).abs() <= timing.tolerance_ms
+}
+
+spec fn has_one(timing: Timing, parts: [Part], source: Source, due: Int) -> Bool {
+  parts.count(part => fits(timing, part, source, due)) == 1
+}
+
+// How many of a trigger's three pictures this one could be.
+spec fn chances(timing: Timing, picture: Part, trigger: Int) -> Int {
+  Int(fits(timing, picture, :camera, trigger + timing.atoms_ms))
+    + Int(fits(timing, picture, :camera, trigger + timing.probe_ms))
+    + Int(fits(timing, picture, :camera, trigger + timing.dark_ms))
+}
