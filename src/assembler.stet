@@ -1,0 +1,109 @@
+// Holds triggers, pictures and readings, which come in any order, until each shot is whole or its
+// time is up.
+import sorted { SortedSet }
+import ./matching { Assembly, Mismatch, Part }
+import ./plan { Millis, Timing }
+
+// The sequencer's report that it ran a shot. The number needn't be on the request list.
+pub data Trigger { time: Millis, number: Int }
+
+pub data Closed { number: Int, outcome: Outcome }
+pub type Outcome = whole(Assembly) | spoiled(Mismatch)
+
+type OpenShot { trigger: Trigger, deadline: MonotonicTime }
+
+pub type Assembler {
+  timing: Timing,
+  instrument_count: Size,
+  // The time and number of every trigger ever seen. Even an old one may own a picture, since the
+  // lab's clock can be set back, and the logs are read again after a restart.
+  triggers: SortedSet<(Int, Int)>,
+  open: List<OpenShot> = [],
+  parts: List<Part> = [],
+}
+
+pub fn Assembler.new(timing: Timing, instrument_count: Size) -> Assembler {
+  Assembler { timing, instrument_count, triggers: SortedSet.new() }
+}
+
+pub fn Assembler.knows(self, trigger: Trigger) -> Bool {
+  @triggers.has((trigger.time, trigger.number))
+}
+
+// Notes a trigger whose parts aren't wanted, so that no other shot is given them.
+pub fn Assembler.note(edit self, trigger: Trigger) {
+  _ = @triggers.add((trigger.time, trigger.number))
+}
+
+// Notes a trigger, and begins to wait for its parts.
+pub fn Assembler.open_shot(edit self, trigger: Trigger, now: MonotonicTime) {
+  @note(trigger)
+  @open.push(OpenShot { trigger, deadline: now + @patience() })
+}
+
+pub fn Assembler.add(edit self, part: Part) {
+  if not @is_spent(part) { @parts.push(part) }
+}
+
+// Closes the shots that are whole or can't be. Everything that was reported before `now` has to
+// have been added, so that a slow worker isn't taken for a missing picture.
+pub fn Assembler.close_shots(edit self, now: MonotonicTime) -> List<Closed> {
+  var closed = List<Closed>(), still_open = List<OpenShot>()
+  for shot in @open {
+    outcome = @assemble(shot.trigger)
+    if outcome is :spoiled(:missing(_)) and now < shot.deadline {
+      still_open.push(shot)
+    } else {
+      closed.push(Closed { number: shot.trigger.number, outcome })
+    }
+  }
+
+  @open = still_open
+  closed
+}
+
+// Drops the parts that no shot can use any more, and returns those that matched no trigger at all.
+pub fn Assembler.drop_unused(edit self, now: MonotonicTime) -> List<Part> {
+  var kept = List<Part>(), strays = List<Part>()
+  for part in @parts {
+    if @is_spent(part) { continue }
+    is_stray = not @is_awaited(part) and now >= part.arrived + @patience()
+    if is_stray { strays.push(part) } else { kept.push(part) }
+  }
+
+  @parts = kept
+  strays
+}
+
+// How long a trigger waits for its parts, and a part for its trigger. It's measured on the worker's
+// own steady clock, which is never compared with the lab's.
+fn Assembler.patience(self) -> Duration { Duration.from_ms(@timing.dark_ms + @timing.wait_ms) }
+
+fn Assembler.assemble(self, trigger: Trigger) -> Outcome {
+  length = matching.lead(@timing) + matching.tail(@timing)
+  others = @triggers_between(trigger.time - length, trigger.time + length)
+    .filter(other => other != (trigger.time, trigger.number))
+    .map(((time, _)) => time)
+  assembly = matching.assemble(@timing, @instrument_count, trigger.time, others, @parts) catch e {
+    return :spoiled(e)
+  }
+
+  :whole(assembly)
+}
+
+fn Assembler.is_awaited(self, part: Part) -> Bool {
+  @open.any(shot => {
+    -matching.lead(@timing) <= part.time - shot.trigger.time <= matching.tail(@timing)
+  })
+}
+
+// True for a part of a shot that's closed, or that nobody requested.
+fn Assembler.is_spent(self, part: Part) -> Bool {
+  owners = @triggers_between(part.time - matching.tail(@timing), part.time + matching.lead(@timing))
+  not owners.is_empty() and not @is_awaited(part)
+}
+
+fn Assembler.triggers_between(self, first: Int, last: Int) -> List<(Int, Int)> {
+  range = @triggers.iter().at_least((first, Int.min_value())).at_most((last, Int.max_value()))
+  range.map(((time, number)) => (time, number))
+}

@@ -1,0 +1,105 @@
+import random
+
+// A shot is given up 5.5 s after its trigger is seen.
+const timing = Timing { atoms_ms: 100, probe_ms: 300, dark_ms: 500, tolerance_ms: 20 }
+
+fn Assembler.add_pictures(edit self, times: [Millis], arrived: MonotonicTime) {
+  for time in times { @add(Part { source: :camera, time, arrived }) }
+}
+
+test "a shot closes as soon as it's whole, even if its trigger came last" {
+  var assembler = Assembler(timing, 0)
+  start = Clock.monotonic()
+  assembler.add_pictures([1100, 1300, 1500], start)
+  expect assembler.close_shots(start + 5s).is_empty()
+  expect assembler.drop_unused(start + 5s).is_empty()
+
+  assembler.open_shot(Trigger { time: 1000, number: 7 }, start + 5s)
+  expect assembler.close_shots(start + 5s) is [Closed { number: 7, outcome: :whole(_) }]
+  expect assembler.drop_unused(start + 5s).is_empty() and assembler.parts.is_empty()
+}
+
+test "a shot waits for a missing picture until its time is up, and holds up no other" {
+  var assembler = Assembler(timing, 0)
+  start = Clock.monotonic()
+  assembler.open_shot(Trigger { time: 1000, number: 0 }, start)
+  assembler.open_shot(Trigger { time: 2000, number: 1 }, start)
+  assembler.add_pictures([1100, 1500, 2100, 2300, 2500], start)
+  expect assembler.close_shots(start + 5499ms) is [Closed { number: 1, outcome: :whole(_) }]
+  expect assembler.close_shots(start + 5500ms)
+    is [Closed { number: 0, outcome: :spoiled(:missing(:picture(:probe))) }]
+
+  assembler.add_pictures([1300], start + 6s)
+  expect assembler.drop_unused(start + 1h).is_empty() and assembler.parts.is_empty()
+}
+
+test "an open shot keeps its parts, however long ago they came" {
+  var assembler = Assembler(timing, 1)
+  start = Clock.monotonic()
+  assembler.add(Part { source: :instrument(0), time: 980, arrived: start })
+  assembler.add_pictures([1520], start)
+  assembler.open_shot(Trigger { time: 1000, number: 0 }, start + 5s)
+  expect assembler.drop_unused(start + 9s).is_empty()
+
+  assembler.add_pictures([1100, 1300], start + 9s)
+  expect assembler.close_shots(start + 9s) is [Closed { outcome: :whole(_), .. }]
+}
+
+test "a picture that no trigger explains is reported, and one far in the future harms nothing" {
+  var assembler = Assembler(timing, 0)
+  start = Clock.monotonic()
+  assembler.add_pictures([1_000_000_000_000_000, 1100, 1300, 1500], start)
+  assembler.open_shot(Trigger { time: 1000, number: 0 }, start)
+  expect assembler.close_shots(start) is [Closed { outcome: :whole(_), .. }]
+  expect assembler.drop_unused(start + 5500ms).map(part => part.time) == [1_000_000_000_000_000]
+}
+
+test "a trigger that nobody requested can crowd a shot" {
+  var assembler = Assembler(timing, 0)
+  start = Clock.monotonic()
+  assembler.open_shot(Trigger { time: 1000, number: 0 }, start)
+  assembler.add_pictures([1100, 1300, 1500], start)
+  assembler.note(Trigger { time: each(460, 1000, 1540), number: -1 })
+  expect assembler.close_shots(start) is [Closed { outcome: :spoiled(:crowded), .. }]
+}
+
+test "whatever is lost, and in whatever order the rest comes, a shot gets only its own" (
+  seed: u32,
+) {
+  var rng = random.new(seed), assembler = Assembler(timing, 0)
+  now = Clock.monotonic()
+
+  // The shots are as close as they may be. A report with no picture is a trigger.
+  var reports = List<(Int, Millis?)>(), taken = List<List<Int>>()
+  for number in 0..8 {
+    reports.push((number, none))
+    taken.push([])
+    for delay in [100, 300, 500] {
+      if rng.chance(0.15) { continue }
+      time = 541 * number + delay + rng.between(-20, 20)
+      reports.push((number, time))
+      taken[number].push(time)
+    }
+  }
+
+  rng.shuffle(edit reports)
+  var closed = List<Closed>()
+  for (number, picture) in reports {
+    match picture {
+      some(time) => assembler.add_pictures([time], now)
+      none => assembler.open_shot(Trigger { time: 541 * number, number }, now)
+    }
+
+    closed += assembler.close_shots(now)
+    expect assembler.drop_unused(now).is_empty()
+  }
+
+  closed += assembler.close_shots(now + 1m)
+  expect closed.map(shot => shot.number).sorted() == [0, 1, 2, 3, 4, 5, 6, 7]
+  for shot in closed {
+    match shot.outcome {
+      :whole(got) => expect taken[shot.number] == [got.atoms.time, got.probe.time, got.dark.time]
+      :spoiled(why) => expect taken[shot.number].size < 3 and why is :missing(_)
+    }
+  }
+}
