@@ -1,0 +1,64 @@
+// Says how a shot came out: whether it can be trusted, and for a reference shot whether it passes.
+import ./ledger { Reason, Subject }
+import ./matching { Mismatch, Slot }
+import ./plan { Finite, Instrument, Plan }
+
+// `note` explains the fault to a person.
+pub data Finding {
+  fault: Reason? = none,
+  note: Text = "",
+  atoms: Int? = none,
+  readings: Map<Text, Finite> = Map(),
+} where fault is not none or atoms is not none, "a sound shot needs a count"
+
+// Judges a whole shot, which has a reading for each of the plan's instruments.
+pub fn judge(plan: Plan, subject: Subject, atoms: Int, values: [Finite]) -> Finding {
+  require values.size == plan.instruments.size
+  claim result.atoms == atoms
+  claim (result.fault is none)
+    == ((every index, instrument in plan.instruments {
+      (if instrument.min is some(low) { values[index] >= low })
+        and (if instrument.max is some(high) { values[index] <= high })
+    })
+      and (subject is :setting(_) or plan.reference.min_atoms <= atoms <= plan.reference.max_atoms))
+
+  var readings = Map<Text, Finite>()
+  for index, instrument in plan.instruments { readings[instrument.name] = values[index] }
+
+  for index, instrument in plan.instruments {
+    if is_out_of_range(instrument, values[index]) {
+      note = "{instrument.name} read {values[index]}, which is out of range"
+      return Finding { fault: :doubtful, note, atoms, readings }
+    }
+  }
+
+  (low, high) = (plan.reference.min_atoms, plan.reference.max_atoms)
+  if subject is :reference and (atoms < low or atoms > high) {
+    note = "{atoms} atoms is outside {low} to {high}"
+    return Finding { fault: :drifted, note, atoms, readings }
+  }
+
+  Finding { atoms, readings }
+}
+
+fn is_out_of_range(instrument: Instrument, value: F64) -> Bool {
+  (instrument.min is some(low) and value < low) or (instrument.max is some(high) and value > high)
+}
+
+pub fn of_mismatch(plan: Plan, mismatch: Mismatch) -> Finding {
+  match mismatch {
+    :crowded => doubtful("another trigger is too close")
+    :missing(slot) => incomplete("no {describe(plan, slot)}")
+    :repeated(slot) => doubtful("more than one {describe(plan, slot)}")
+  }
+}
+
+pub fn doubtful(note: Str) -> Finding { Finding { fault: :doubtful, note } }
+pub fn incomplete(note: Str) -> Finding { Finding { fault: :incomplete, note } }
+
+fn describe(plan: Plan, slot: Slot) -> Text {
+  match slot {
+    :picture(exposure) => "{exposure.name} picture"
+    :reading(index) => "{plan.instruments[index].name} reading"
+  }
+}
