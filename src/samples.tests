@@ -1,5 +1,9 @@
 // What several modules' tests share.
-import ./plan { Plan }
+import ./assembler { Trigger }
+import ./findings
+import ./ledger { Subject }
+import ./logbook { Entry, Logbook, Request, Settlement, Skip }
+import ./plan { Name, Plan }
 
 pub const plan_json = """
   \{
@@ -20,4 +24,40 @@ pub fn picture_file(pixels: [u16]) -> List<u8> {
   var file = copy "P5 2 {pixels.size / 2} 65535\n".bytes
   for pixel in pixels { file.put_be16(pixel) }
   file
+}
+
+fn whole_shot(number: Size, subject: Name, atoms: Int, laser: F64 = 10.0) -> List<Entry> {
+  kind: Subject = if subject == "reference" { :reference } else { :setting(0) }
+  finding = findings.judge(sample_plan(), kind, atoms, [laser, 0.25])
+  [
+    :requested(Request { number, subject }),
+    :fired(Trigger { time: 3000 * (number + 1), number }),
+    :settled(Settlement { number, finding }),
+  ]
+}
+
+// A measurement that's partway done, with a shot at every stage.
+pub fn sample_entries() -> List<Entry> {
+  [
+    whole_shot(0, "reference", 2700),
+    whole_shot(1, "near", 1000),
+    whole_shot(2, "far", 50),
+    whole_shot(3, "near", 1100),
+    whole_shot(4, "reference", 2800),
+    whole_shot(5, "near", 9999),
+    whole_shot(6, "reference", 1200),
+    whole_shot(7, "reference", 2750),
+    whole_shot(8, "far", 70, laser: 11.0),
+    [:requested(Request { number: 9, subject: "far" }), :skipped(Skip { number: 9 })],
+    [:unrequested(Trigger { time: 30_000, number: -1 })],
+    whole_shot(10, "near", 1234),
+    whole_shot(11, "reference", 2750).first_items(2).map(entry => entry),
+    [:requested(Request { number: 12, subject: "far" })],
+  ].flatten()
+}
+
+pub fn sample_logbook(take plan: Plan = sample_plan()) -> Logbook {
+  var book = Logbook(plan)
+  for entry in sample_entries() { book.apply(entry) }
+  book
 }

@@ -1,0 +1,41 @@
+import ./ledger { Tally }
+import ./samples { plan_json, sample_logbook }
+
+fn plan_with(from: Str, to: Str) -> Plan { plan.parse(plan_json.replace(from, to)) }
+
+test "only accepted shots go into the averages" {
+  book = sample_logbook()
+  expect book.ledger.tallies == [
+    Tally { target: 3, accepted: 2, pending: 1 },
+    Tally { target: 2, accepted: 1, requested: 1 },
+  ]
+  expect book.averages.map(average => average.mean()) == [1050.0, 50.0]
+}
+
+test "the plan may gain settings, raise targets and change bounds" {
+  added = sample_logbook(plan_with(`"settings": [`, `"settings": [{"name": "new", "target": 1}, `))
+  expect added.averages.map(average => average.mean()) == [none, 1050.0, 50.0]
+
+  raised = sample_logbook(plan_with(`"target": 3`, `"target": 9`))
+  expect raised.ledger.tallies[0].room() == 6
+
+  widened = sample_logbook(plan_with("2500", "0"))
+  expect widened.ledger.shots == sample_logbook().ledger.shots
+}
+
+test "the plan may not take back what has been requested" {
+  expect sample_logbook(plan_with(`"target": 3`, `"target": 2`)) fails Conflict.over_target("near")
+  expect sample_logbook(plan_with(`"far"`, `"further"`)) fails Conflict.unknown_setting("far")
+}
+
+test "an entry that's out of turn is refused, so no shot is counted twice" {
+  var book = sample_logbook()
+  entry = each(
+    Entry.requested(Request { number: each(12, 14), subject: "reference" }),
+    Entry.skipped(Skip { number: each(11, 13) }),
+    Entry.fired(Trigger { time: 0, number: each(-1, 11, 13) }),
+    Entry.settled(Settlement { number: each(1, 10, 12, 13), finding: Finding { atoms: 1 } }),
+  )
+  expect book.apply(entry) fails Conflict.out_of_turn(_)
+  expect book.ledger.shots == sample_logbook().ledger.shots
+}
