@@ -1,7 +1,8 @@
-// shots status LAB
+// shots status|results LAB
 import cli
 import io
 import ./lab { Lab }
+import ./report
 
 // Keeps the shots of a repeating atom experiment.
 data Options { command: Command }
@@ -9,17 +10,13 @@ data Options { command: Command }
 Options is cli.Cli { command as "COMMAND" }
 
 type Command =
-  | status(lab: cli.File)  // show which settings still need data
-
-fn print_status(folder: Lab) {
-  for setting in folder.read_plan().settings {
-    Console.print("{setting.name} needs {setting.target}")
-  }
-}
+  | status(lab: cli.File)   // show the running averages, and which settings still need data
+  | results(lab: cli.File)  // print every shot as CSV
 
 fn run(command: Command) {
   match command {
-    :status(top) => print_status(Lab(top.path()))
+    :status(top) => io.write_stdout(report.status(Lab(top.path()).read_logbook()))
+    :results(top) => io.write_stdout(report.results(Lab(top.path()).read_logbook()))
   }
 }
 

@@ -1,0 +1,99 @@
+// What people are shown of a logbook.
+import csv
+import unicode
+import ./ledger { Stage }
+import ./logbook { Logbook }
+
+// The running averages, and how many more shots each setting needs.
+pub fn status(book: Logbook) -> Text {
+  var rows: List<List<Text>> = [
+    ["setting", "target", "accepted", "pending", "requested", "needs", "atoms", "error"],
+  ]
+  for index, tally in book.ledger.tallies {
+    average = book.averages[index]
+    counts = [
+      tally.target,
+      tally.accepted,
+      tally.pending,
+      tally.requested,
+      tally.target - tally.accepted,
+    ]
+    estimates = [average.mean(), average.standard_error()]
+    rows.push(
+      [book.name_of(:setting(index))]
+        + counts.map(count => "{count}")
+        + estimates.map(estimate => estimate.map(atoms => atoms.to_fixed(1)) else "-")
+    )
+  }
+
+  alignments = List.filled_by(rows[0].size, column => {
+    if column == 0 { unicode.Align.left } else { unicode.Align.right }
+  })
+
+  "{unicode.format_table(rows, alignments)}{state_of_apparatus(book)}\n"
+}
+
+fn state_of_apparatus(book: Logbook) -> Text {
+  if book.ledger.is_finished() { return "Every setting has reached its target." }
+  shots = book.ledger.shots
+  number = shots.find_last_where(shot => shot.subject is :reference and shot.is_settled())
+    else return "No reference shot has come in yet."
+  "The latest reference, shot {number}, {outcome(book, number)}."
+}
+
+// Says where a shot stands and why, as in "was incomplete: no dark picture".
+pub fn outcome(book: Logbook, number: Size) -> Text {
+  stage = book.ledger.shots[number].stage
+  words = if stage is :passed | :rejected(:drifted) { label(stage) } else { "was {label(stage)}" }
+  note = book.details[number].finding?.note else ""
+  if note.is_empty() { words } else { "{words}: {note}" }
+}
+
+fn label(stage: Stage) -> Text {
+  match stage {
+    :requested => "requested"
+    :fired | :held => "pending"
+    :accepted(_, _) => "accepted"
+    :passed => "passed"
+    :rejected(reason) => reason.name
+  }
+}
+
+// Every shot as CSV. An instrument's column has a prefix, so that it can't repeat another's name.
+pub fn results(book: Logbook) -> Text {
+  var writer = csv.Writer.for_programs(',', :lf)
+  instruments = book.plan.instruments
+  titles: List<Text> = ["shot", "setting", "time", "status", "atoms", "before", "after", "note"]
+  writer.write_row(titles + instruments.map(instrument => "reading:{instrument.name}"))
+
+  for number, shot in book.ledger.shots {
+    details = book.details[number]
+    (before, after): (Int?, Int?) = if shot.stage is :accepted(first, second) {
+      (first, second)
+    } else {
+      (none, none)
+    }
+
+    cells: List<Text> = [
+      "{number}",
+      book.name_of(shot.subject),
+      cell(details.time),
+      label(shot.stage),
+      cell(details.finding?.atoms),
+      cell(before),
+      cell(after),
+      details.finding?.note else "",
+    ]
+    readings = instruments.map(instrument => {
+      if details.finding?.readings.get(instrument.name) is some(value) { "{value}" } else { "" }
+    })
+
+    writer.write_row(cells + readings)
+  }
+
+  writer.take_text()
+}
+
+fn cell(number: Int?) -> Text {
+  if number is some(known) { "{known}" } else { "" }
+}
