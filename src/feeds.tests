@@ -1,0 +1,62 @@
+import clock { FakeRandom }
+import system { Disks, FakeDisk, FakeLog }
+
+with Fs, Disk, Disks, FileInfo, FileControl = FakeDisk.new(),
+  Random = FakeRandom.new(),
+  Log = FakeLog.new()
+
+fn append(text: [u8]) { io.open_to_write("log").add(text) }
+
+fn Feed.new_times(edit self) -> List<Int> {
+  var times = List<Int>()
+  @read_new(words => {
+    times.push(parse_picture_line(words) else return false)
+    true
+  })
+
+  times
+}
+
+test "each line is read once, and only when it's whole" {
+  var feed = Feed("log")
+  expect feed.new_times() == []
+  append("1\r\n\n2\n3")
+  expect feed.new_times() == [1, 2]
+  expect feed.new_times() == []
+  append("4\n")
+  expect feed.new_times() == [34] and Log.lines.is_empty()
+}
+
+test "a line that makes no sense is reported, and the next is read" {
+  var feed = Feed("log")
+  append(concat(["1\nx\n", [0xff, 0], "\n4\n"]))
+  expect feed.new_times() == [1, 4]
+  expect Log.lines.size == 2 and Log.lines[1].contains("line 3 makes no sense")
+}
+
+test "a log that's cut or replaced is read from its start" {
+  var feed = Feed("log")
+  append("11\n12\n")
+  expect feed.new_times() == [11, 12]
+
+  io.open_to_write("log").resize(0)
+  append("13\n")
+  expect feed.new_times() == [13]
+
+  io.rename("log", "log.old")
+  append("14\n15\n")
+  expect feed.new_times() == [14, 15]
+}
+
+test "the sequencer's lines" {
+  expect parse_sequencer_line(["5000", "7"]) == :fired(Trigger { time: 5000, number: 7 })
+  expect parse_sequencer_line(["0", "-1"]) == :fired(Trigger { time: 0, number: -1 })
+  expect parse_sequencer_line(["skip", "7"]) == :skipped(7)
+  line = each("5000", "5000 7 8", "-1 7", "5.5 7", "5000 x", "skip", "1000000000000001 7")
+  expect parse_sequencer_line(line.words().list()) is none
+}
+
+test "a reading is a finite number" {
+  expect parse_reading_line(["5000", "-1.5e3"]) == (5000, -1500.0)
+  expect parse_reading_line(["5000", each("nan", "inf", "1e999", "1,5")]) is none
+}
