@@ -1,8 +1,18 @@
-// What people are shown of a logbook.
+// What people and the sequencer are shown of a logbook.
 import csv
 import unicode
 import ./ledger { Stage }
 import ./logbook { Logbook }
+
+// A line for each request, with its number and its setting.
+pub fn request_list(book: Logbook) -> Text {
+  var list = ""
+  for number in book.ledger.first_requested..book.ledger.shots.size {
+    list.add("{number} {book.name_of(book.ledger.shots[number].subject)}\n")
+  }
+
+  list
+}
 
 // The running averages, and how many more shots each setting needs.
 pub fn status(book: Logbook) -> Text {

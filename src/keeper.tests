@@ -1,0 +1,85 @@
+import ./plan { Millis }
+import ./report { request_list }
+import ./samples { sample_logbook, sample_plan }
+
+fn Keeper.fire(edit self, time: Millis, number: Int) {
+  @hear(:fired(Trigger { time, number }), Clock.monotonic())
+}
+
+fn Keeper.add_parts(edit self, trigger: Millis) {
+  arrived = Clock.monotonic()
+  for delay in [100, 300, 500] {
+    @add_part(Part { source: :camera, time: trigger + delay, arrived })
+  }
+
+  for index in 0..2 {
+    @add_part(Part { source: :instrument(index), time: trigger, value: 10.0, arrived })
+  }
+}
+
+// Returns a keeper whose first reference has passed.
+fn calibrated() -> Keeper {
+  var keeper = Keeper(Logbook(sample_plan()), Clock.monotonic())
+  keeper.fill_request_list()
+  keeper.fire(1000, 0)
+  keeper.add_parts(1000)
+  expect keeper.close_shots(Clock.monotonic()) is [Job { number: 0, subject: :reference, .. }]
+  keeper.settle(Settlement { number: 0, finding: Finding { atoms: 2750 } })
+  keeper.fill_request_list()
+  expect request_list(keeper.book) == "1 near\n2 far\n3 near\n4 reference\n"
+  _ = keeper.take_unsaved()
+  keeper
+}
+
+test "requests that the sequencer passes over go back on the list" {
+  var keeper = calibrated()
+  if each(true, false) {
+    keeper.hear(:skipped(2), Clock.monotonic())
+    expect keeper.book.ledger.first_requested == 3
+  }
+
+  keeper.fire(4000, 3)
+  expect keeper.take_unsaved() == [
+    :skipped(Skip { number: 1 }),
+    :skipped(Skip { number: 2 }),
+    :fired(Trigger { time: 4000, number: 3 }),
+  ]
+  keeper.fill_request_list()
+  expect request_list(keeper.book) == "4 reference\n5 far\n6 near\n7 far\n"
+}
+
+test "a shot that isn't on the list counts for nothing, even a second run of one that was" {
+  var keeper = calibrated()
+  number = each(-1, 0, 5, Int.max_value())
+  keeper.hear(:skipped(number), Clock.monotonic())
+  keeper.fire(4000, number)
+  keeper.add_parts(4000)
+  expect keeper.close_shots(Clock.monotonic() + 1h).is_empty()
+  expect keeper.take_unsaved() == [:unrequested(Trigger { time: 4000, number })]
+}
+
+test "a shot whose parts never come is incomplete" {
+  var keeper = calibrated()
+  keeper.fire(4000, 1)
+  expect keeper.close_shots(Clock.monotonic() + 1h).is_empty()
+  expect report.outcome(keeper.book, 1) == "was incomplete: no atoms picture"
+}
+
+test "after a restart, an old line can't answer a request that was made later" {
+  var keeper = calibrated()
+  keeper.fire(4000, 5)
+  keeper.fire(7000, 1)
+  keeper.fill_request_list()
+  expect keeper.book.ledger.is_on_list(5)
+
+  var restarted = Keeper(keeper.book, Clock.monotonic())
+  for (time, number) in [(1000, 0), (4000, 5), (7000, 1)] { restarted.fire(time, number) }
+  expect restarted.take_unsaved().is_empty()
+}
+
+test "after a restart, only the unsettled shots are assembled again" {
+  var keeper = Keeper(sample_logbook(), Clock.monotonic())
+  for trigger in [3000, 30_000, 33_000, 36_000] { keeper.add_parts(trigger) }
+  expect keeper.close_shots(Clock.monotonic()).map(job => job.number) == [11]
+  expect keeper.drop_unused(Clock.monotonic() + 1h).is_empty()
+}
