@@ -1,8 +1,9 @@
-// The folder that the worker shares with the apparatus.
+// The folder that the worker shares with the apparatus. The operator writes the plan, the apparatus
+// writes in/, and the worker writes out/.
 import io
 import ./journal
 import ./logbook { Logbook }
-import ./plan { Plan }
+import ./plan { Millis, Name, Plan }
 
 pub type Lab { top: Path }
 
@@ -14,7 +15,14 @@ pub BadPlan is Shown {
 
 pub fn Lab.new(top: Path) -> Lab { Lab { top } }
 
+pub fn Lab.sequencer_log(self) -> Path { "{@top}/in/sequencer.log" }
+pub fn Lab.camera_log(self) -> Path { "{@top}/in/camera.log" }
+pub fn Lab.picture(self, time: Millis) -> Path { "{@top}/in/pictures/{time}.pgm" }
+pub fn Lab.readings_log(self, instrument: Name) -> Path { "{@top}/in/readings/{instrument}.log" }
+
+pub fn Lab.output_folder(self) -> Path { "{@top}/out" }
 pub fn Lab.journal(self) -> Path { "{@top}/out/journal.jsonl" }
+pub fn Lab.request_list(self) -> Path { "{@top}/out/requests.txt" }
 
 pub fn Lab.read_plan(self) -> Plan {
   path: Path = "{@top}/plan.json"

@@ -1,8 +1,9 @@
-// shots status|results LAB
+// shots run|status|results LAB
 import cli
 import io
 import ./lab { Lab }
 import ./report
+import ./worker
 
 // Keeps the shots of a repeating atom experiment.
 data Options { command: Command }
@@ -10,11 +11,13 @@ data Options { command: Command }
 Options is cli.Cli { command as "COMMAND" }
 
 type Command =
+  | run(lab: cli.File)      // work until every setting has reached its target
   | status(lab: cli.File)   // show the running averages, and which settings still need data
   | results(lab: cli.File)  // print every shot as CSV
 
 fn run(command: Command) {
   match command {
+    :run(top) => worker.run(Lab(top.path()))
     :status(top) => io.write_stdout(report.status(Lab(top.path()).read_logbook()))
     :results(top) => io.write_stdout(report.results(Lab(top.path()).read_logbook()))
   }

@@ -1,6 +1,7 @@
 // These tests run the real main on a simulated machine.
 import json
-import server/scenarios { CommandResult, run_command, write_file }
+import server/scenarios { CommandResult, read_file, run_command, start_command, wait, write_file }
+import ./apparatus { Apparatus }
 import ./samples { plan_json, sample_entries, sample_logbook }
 
 with scenarios
@@ -37,5 +38,27 @@ test "a plan that's wrong or missing is reported" {
 
     missing = run_command("status elsewhere")
     expect missing.exit_code == 1 and missing.stderr.contains("no such file or folder")
+  })
+}
+
+test "the worker asks for shots until every setting has its target, and then exits" {
+  with_lab(() => {
+    process = start_command("run lab")
+    wait(1s)
+    var machine = Apparatus()
+    expect read_file("lab/out/requests.txt") == "0 reference\n"
+    machine.cycle()
+    expect read_file("lab/out/requests.txt") == "1 near\n2 far\n3 near\n4 reference\n"
+    for _ in 0..7 { machine.cycle() }
+
+    expect process.exit_code() == 0 and process.stderr() == ""
+    expect read_file("lab/out/requests.txt") == ""
+    expect process.stdout().lines().last_items(5) == [
+      "setting  target  accepted  pending  requested  needs   atoms  error",
+      "near          3         3        0          0      0  6886.7  448.7",
+      "far           2         2        0          0      0  6356.0  811.0",
+      "Every setting has reached its target.",
+      "",
+    ]
   })
 }

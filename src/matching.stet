@@ -1,12 +1,12 @@
 // Finds the pictures and readings that belong to a shot. Only their times decide that, and never
 // the order that they came in, so one that's lost leaves a gap and shifts nothing.
-import ./plan { Millis, Timing }
+import ./plan { Finite, Millis, Timing }
 
 // An instrument is known by its place in the plan.
 pub type Source = camera | instrument(Size)
 
 // A picture or a reading. A picture has no value, and its time names its file.
-pub data Part { source: Source, time: Millis, value: F64? = none, arrived: MonotonicTime }
+pub data Part { source: Source, time: Millis, value: Finite? = none, arrived: MonotonicTime }
 
 pub type Exposure = atoms | probe | dark
 pub type Slot = picture(Exposure) | reading(instrument: Size)

@@ -2,7 +2,7 @@
 import csv
 import unicode
 import ./ledger { Stage }
-import ./logbook { Logbook }
+import ./logbook { Entry, Logbook }
 
 // A line for each request, with its number and its setting.
 pub fn request_list(book: Logbook) -> Text {
@@ -49,6 +49,20 @@ fn state_of_apparatus(book: Logbook) -> Text {
   number = shots.find_last_where(shot => shot.subject is :reference and shot.is_settled())
     else return "No reference shot has come in yet."
   "The latest reference, shot {number}, {outcome(book, number)}."
+}
+
+// Returns what the operator should be told about an entry, if anything.
+pub fn trouble(book: Logbook, entry: Entry) -> Text? {
+  number = match entry {
+    :skipped(skip) => skip.number
+    :settled(settlement) if settlement.finding.fault is not none => settlement.number
+    :unrequested(trigger) if trigger.number >= 0 => {
+      return "the trigger at {trigger.time} is ignored, as {trigger.number} isn't on the list"
+    }
+    :requested(_) | :fired(_) | :settled(_) | :unrequested(_) => return none
+  }
+
+  "shot {number} ({book.name_of(book.ledger.shots[number].subject)}) {outcome(book, number)}"
 }
 
 // Says where a shot stands and why, as in "was incomplete: no dark picture".

@@ -1,0 +1,75 @@
+// A stand-in for the lab, for the tests that run main on a simulated machine.
+import server/scenarios { main_host, read_file, wait, write_file }
+import ./samples { picture_file }
+
+// What may go wrong with a shot.
+pub type Mishap =
+  | nothing
+  | skipped
+  | lost_picture(Picture)
+  | lost_file
+  | damaged_file
+  | extra_picture
+  | lost_reading
+  | bad_reading
+  | drift
+
+pub type Picture = Int where 0 <= it <= 2
+
+pub data Run { number: Int, subject: Text, mishap: Mishap, atoms: Int }
+
+pub type Apparatus { pub readonly runs: List<Run> = [] }
+
+pub fn Apparatus.new() -> Apparatus { Apparatus {} }
+
+pub fn append(path: Str, line: Str) {
+  main_host().edit_disk(disk => disk.files.get_or_insert("lab/in/{path}", []).extend("{line}\n"))
+}
+
+// Runs the first request that it hasn't reported yet, if there is one.
+pub fn Apparatus.shoot(edit self, mishap: Mishap = :nothing) {
+  list = read_file("lab/out/requests.txt") else ""
+  for line in list.lines() {
+    (digits, some(subject)) = line.cut(' ') else panic("a request has two words")
+    number = digits.to_int() else panic("a request has a number")
+    if @runs.last() is some(latest) and number <= latest.number { continue }
+    @runs.push(Run { number, subject, mishap, atoms: take_shot(number, subject, mishap) })
+    return
+  }
+}
+
+// Shoots, and gives the worker a moment.
+pub fn Apparatus.cycle(edit self, mishap: Mishap = :nothing) {
+  @shoot(mishap)
+  wait(1s)
+}
+
+// Each shot has its own probe light and background, so a picture in the wrong shot would change the
+// count. Returns the true count.
+fn take_shot(number: Int, subject: Str, mishap: Mishap) -> Int {
+  if mishap is :skipped {
+    append("sequencer.log", "skip {number}")
+    return 0
+  }
+
+  trigger = 1000 * (number + 1)
+  append("sequencer.log", "{trigger} {number}")
+
+  // A reference shot lets half the light through, for 4 × 1000 × ln 2 atoms.
+  dimming = if mishap is :drift { 3 } else if subject == "reference" { 2 } else { 4 + number % 5 }
+  (background, shadow) = (100 + 7 * number, 200 + 11 * number)
+  levels = [background + shadow, background + shadow * dimming, background]
+  for index, level in levels {
+    if mishap is :lost_picture(lost) and lost == index { continue }
+    time = trigger + 100 + 200 * index + number % 20
+    var file = picture_file([u16(level); 4])
+    if mishap is :damaged_file and index == 2 { _ = file.pop() }
+    if not (mishap is :lost_file and index == 1) { write_file("lab/in/pictures/{time}.pgm", file) }
+    if mishap is :extra_picture and index == 0 { append("camera.log", "{time - 1}") }
+    append("camera.log", "{time}")
+  }
+
+  append("readings/laser.log", "{trigger - 3} {if mishap is :bad_reading { 12 } else { 10 }}")
+  if mishap is not :lost_reading { append("readings/field.log", "{trigger + 3} {number}") }
+  (4000.0 * F64(dimming).ln()).round().to_int() else panic("the count is small")
+}

@@ -1,0 +1,42 @@
+// Reads a whole shot's pictures and counts its atoms.
+import cores
+import io
+import tasks
+import ./findings { Finding }
+import ./imaging
+import ./keeper { Job }
+import ./lab { Lab }
+import ./matching { Assembly }
+import ./pgm
+import ./plan { Plan }
+
+type Files { atoms: List<u8>, probe: List<u8>, dark: List<u8> }
+
+// Returns none if the task is canceled, which says nothing about the shot.
+pub fn estimate(folder: Lab, plan: Plan, job: Job) -> Finding? {
+  files = read_pictures(folder, job.assembly) catch e {
+    return if tasks.is_canceled() { none } else { findings.incomplete(e.unquoted()) }
+  }
+
+  cores.compute(() => examine(plan, job, files))
+}
+
+fn read_pictures(folder: Lab, assembly: Assembly) -> Files {
+  Files {
+    atoms: io.read(folder.picture(assembly.atoms.time)),
+    probe: io.read(folder.picture(assembly.probe.time)),
+    dark: io.read(folder.picture(assembly.dark.time)),
+  }
+}
+
+fn examine(plan: Plan, job: Job, files: Files) -> Finding {
+  atoms = pgm.decode(files.atoms) else return findings.doubtful("the atoms picture is damaged")
+  probe = pgm.decode(files.probe) else return findings.doubtful("the probe picture is damaged")
+  dark = pgm.decode(files.dark) else return findings.doubtful("the dark picture is damaged")
+  count = imaging.count_atoms(plan.imaging, atoms, probe, dark) catch doubt {
+    return findings.doubtful(doubt.message)
+  }
+
+  values = job.assembly.readings.map(part => part.value else panic("a reading has a value"))
+  findings.judge(plan, job.subject, count, values)
+}

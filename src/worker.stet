@@ -1,0 +1,150 @@
+// The running worker. One task owns all the state, follows the logs and writes the files. It passes
+// whole shots to an estimator for each core, and carries on while they work.
+import cores
+import io
+import queue { Queue }
+import system
+import tasks
+import ./estimator
+import ./feeds { Feed }
+import ./journal { Journal }
+import ./keeper { Job, Keeper }
+import ./lab { Lab }
+import ./logbook { Entry, Logbook, Settlement }
+import ./matching { Part }
+import ./report
+
+// The logs are polled, since a watch sees nothing of another machine's writes to a shared folder.
+const poll_interval = 50ms
+
+type Worker {
+  folder: Lab,
+  keeper: Keeper,
+  journal: Journal,
+  sequencer: Feed,
+  camera: Feed,
+  instruments: List<Feed>,
+  published_list: Text? = none,
+  // The ledger's first undecided shot when the status was last printed.
+  printed_at: Size? = none,
+}
+
+// Returns once every setting has reached its target. It's safe to kill it at any time.
+pub fn run(folder: Lab) {
+  plan = folder.read_plan()
+  var worker = Worker.start(folder, Logbook(plan))
+
+  // The queues need no limit of their own, since the targets limit the shots that are pending.
+  Queue<Job>.new(system.no_limit).with_handle(jobs => {
+    Queue<Settlement>.new(system.no_limit).with_handle(settlements => {
+      tasks.cancel_when(
+        () => worker.work(jobs, settlements),
+        () => tasks.each_index(cores.count(), _ => {
+          while queue.pop(jobs) is :ok(job) {
+            finding = estimator.estimate(folder, plan, job) else break
+            if not queue.put(settlements, Settlement { number: job.number, finding }) { break }
+          }
+        }),
+      )
+    })
+  })
+}
+
+fn Worker.start(folder: Lab, take book: Logbook) -> Worker {
+  io.make_folders(folder.output_folder())
+  journal = Journal.open(folder.journal(), edit book)
+  instruments = book.plan.instruments.map(each => Feed(folder.readings_log(each.name)))
+  Worker {
+    folder,
+    keeper: Keeper(book, Clock.monotonic()),
+    journal,
+    sequencer: Feed(folder.sequencer_log()),
+    camera: Feed(folder.camera_log()),
+    instruments,
+  }
+}
+
+fn Worker.work(
+  edit self,
+  jobs: fn(take queue.Request<Job>) -> queue.Response<Job>,
+  settlements: fn(take queue.Request<Settlement>) -> queue.Response<Settlement>,
+) {
+  loop {
+    // Deadlines go by when the reading began, as only what was written by then has surely been
+    // read.
+    began = Clock.monotonic()
+    @read_logs()
+    for job in @keeper.close_shots(began) {
+      if not queue.put(jobs, job) { fail NoAnswer {} }
+    }
+
+    @log_strays(@keeper.drop_unused(began))
+    @keeper.fill_request_list()
+    @save_and_publish()
+    if @keeper.book.ledger.is_finished() { return }
+
+    _ = tasks.limit_waits(poll_interval, () => queue.wait_for_item(settlements))
+    for settlement in queue.drain(settlements) { @keeper.settle(settlement) }
+  }
+}
+
+// The sequencer's log is read last. So if a trigger was logged before its pictures, they're never
+// seen without it, and can't fill a gap in a shot that it overlaps.
+fn Worker.read_logs(edit self) {
+  @camera.read_new(words => {
+    time = feeds.parse_picture_line(words) else return false
+    @keeper.add_part(Part { source: :camera, time, arrived: Clock.monotonic() })
+    true
+  })
+
+  for index, edit instrument in @instruments {
+    instrument.read_new(words => {
+      (time, value) = feeds.parse_reading_line(words) else return false
+      @keeper.add_part(Part { source: :instrument(index), time, value, arrived: Clock.monotonic() })
+      true
+    })
+  }
+
+  @sequencer.read_new(words => {
+    @keeper.hear(feeds.parse_sequencer_line(words) else return false, Clock.monotonic())
+    true
+  })
+}
+
+fn Worker.save_and_publish(edit self) {
+  // Nobody hears of a request or a result that a crash could take back.
+  claim before io.save(_, _, _) { Journal.save returned _ }
+  claim before io.write_stdout(_) { Journal.save returned _ }
+
+  entries = @keeper.take_unsaved()
+  @journal.save(entries)
+
+  book = @keeper.book
+  list = report.request_list(book)
+  if @published_list != list {
+    io.save(@folder.request_list(), list)
+    @published_list = list
+  }
+
+  for entry in entries {
+    if report.trouble(book, entry) is some(message) { Log.line(system.unquoted_line(message)) }
+  }
+
+  if @printed_at != book.ledger.first_undecided {
+    io.write_stdout("{report.status(book)}\n")
+    @printed_at = book.ledger.first_undecided
+  }
+}
+
+// Many of these mean that an instrument's clock is wrong.
+fn Worker.log_strays(self, strays: [Part]) {
+  for stray in strays {
+    match stray.source {
+      :camera => Log.line("the picture at {stray.time} matches no trigger")
+      :instrument(index) => {
+        name = @keeper.book.plan.instruments[index].name
+        Log.line("the {system.unquoted_line(name)} reading at {stray.time} matches no trigger")
+      }
+    }
+  }
+}
