@@ -73,3 +73,15 @@ fn take_shot(number: Int, subject: Str, mishap: Mishap) -> Int {
   if mishap is not :lost_reading { append("readings/field.log", "{trigger + 3} {number}") }
   (4000.0 * F64(dimming).ln()).round().to_int() else panic("the count is small")
 }
+
+// The shots that ought to count, from the spec's words and what really happened to each one.
+pub fn Apparatus.deserving(self) -> List<Run> {
+  @runs.filter(run => {
+    before = @runs.last_where(other => other.subject == "reference" and other.number < run.number)
+    after = @runs.first_where(other => other.subject == "reference" and other.number > run.number)
+    run.subject != "reference"
+      and run.mishap is :nothing | :drift
+      and before?.mishap == :nothing
+      and after?.mishap == :nothing
+  })
+}

@@ -1,13 +1,22 @@
 // These tests run the real main on a simulated machine.
+import csv
 import json
-import server/scenarios { CommandResult, read_file, run_command, start_command, wait, write_file }
-import ./apparatus { Apparatus }
-import ./samples { plan_json, sample_entries, sample_logbook }
+import server/scenarios {
+  CommandResult, HostProcess, read_file, run_command, start_command, wait, write_file,
+}
+import ./apparatus { Apparatus, Mishap }
+import ./samples { plan_json, sample_entries, sample_logbook, sample_plan }
 
 with scenarios
 
 fn with_lab(scene: fn()) {
   scenarios.run(main, autostart: false, files: [("lab/plan.json", plan_json)], scene)
+}
+
+fn start_worker() -> HostProcess {
+  process = start_command("run lab")
+  wait(1s)
+  process
 }
 
 test "status and results show what the journal holds" {
@@ -43,8 +52,7 @@ test "a plan that's wrong or missing is reported" {
 
 test "the worker asks for shots until every setting has its target, and then exits" {
   with_lab(() => {
-    process = start_command("run lab")
-    wait(1s)
+    process = start_worker()
     var machine = Apparatus()
     expect read_file("lab/out/requests.txt") == "0 reference\n"
     machine.cycle()
@@ -60,5 +68,149 @@ test "the worker asks for shots until every setting has its target, and then exi
       "Every setting has reached its target.",
       "",
     ]
+  })
+}
+
+data Row { shot: Int, setting: Text, status: Text, atoms: Int?, field: Int? }
+
+Row is csv.Csv { field as "reading:field" }
+
+fn result_rows() -> List<Row> {
+  result = run_command("results lab")
+  expect result.exit_code == 0
+  csv.decode<Row>(result.stdout, ',')
+}
+
+// Checks what has to hold at any moment, and returns the accepted shots.
+fn check_rules(machine: Apparatus) -> List<Row> {
+  rows = result_rows()
+  for setting in sample_plan().settings {
+    expect rows.count(row => {
+      row.setting == setting.name and row.status is "accepted" | "pending" | "requested"
+    }) <= setting.target
+  }
+
+  // Whatever the apparatus was asked for is on record, under the same number.
+  for run in machine.runs { expect rows[run.number].setting == run.subject }
+
+  // The apparatus makes each shot's number its field reading.
+  deserving = machine.deserving().map(run => {
+    Row {
+      shot: run.number,
+      setting: run.subject,
+      status: "accepted",
+      atoms: run.atoms,
+      field: run.number,
+    }
+  })
+
+  accepted = rows.filter(row => row.status == "accepted")
+  expect accepted.all(row => deserving.has(row))
+  accepted
+}
+
+// Runs sound shots until the worker exits. Then just the right ones have to count.
+fn finish(process: HostProcess, edit machine: Apparatus) {
+  for _ in 0..40 {
+    if process.exit_code() is none { machine.cycle() }
+  }
+
+  expect process.exit_code() == 0
+  accepted = check_rules(machine)
+  expect accepted.size == machine.deserving().size
+  expect accepted.map(row => row.setting).sorted() == ["far", "far", "near", "near", "near"]
+}
+
+table Story   | mishap: Mishap   | message: Str {
+  skipped     | :skipped         | "was skipped"
+  no_atoms    | :lost_picture(0) | "was incomplete: no atoms picture"
+  no_probe    | :lost_picture(1) | "was incomplete: no probe picture"
+  no_dark     | :lost_picture(2) | "was incomplete: no dark picture"
+  no_file     | :lost_file       | "was incomplete: lab/in/pictures/2301.pgm: no such file or folder"
+  damaged     | :damaged_file    | "was doubtful: the dark picture is damaged"
+  extra       | :extra_picture   | "was doubtful: more than one atoms picture"
+  no_reading  | :lost_reading    | "was incomplete: no field reading"
+  bad_reading | :bad_reading     | "was doubtful: laser read 12, which is out of range"
+}
+
+test "a spoiled shot is reported and replaced, and the others count" {
+  story = each(Story.all)
+  with_lab(() => {
+    process = start_worker()
+    var machine = Apparatus()
+    machine.cycle()
+    machine.cycle(story.mishap)
+    finish(process, edit machine)
+    expect process.stderr() == "shot 1 (near) {story.message}\n"
+    expect result_rows().count(row => row.setting != "reference") == 6
+  })
+}
+
+test "after drift, the shots around it are run again" {
+  with_lab(() => {
+    process = start_worker()
+    var machine = Apparatus()
+    for _ in 0..4 { machine.cycle() }
+    machine.cycle(:drift)
+    expect process.stderr() == "shot 4 (reference) drifted: 4394 atoms is outside 2500 to 3000\n"
+    finish(process, edit machine)
+    expect result_rows().filter(row => row.status == "unconfirmed").map(row => row.shot)
+      == [1, 2, 3, 5, 6]
+  })
+}
+
+test "shots that come all at once are estimated together" {
+  with_lab(() => {
+    process = start_worker()
+    var machine = Apparatus()
+    machine.cycle()
+    simulate(only: [], () => {
+      for mishap in [Mishap.nothing, :damaged_file, :nothing, :nothing] { machine.shoot(mishap) }
+      wait(1s)
+    })
+
+    expect check_rules(machine).map(row => row.shot) == [1, 3]
+    finish(process, edit machine)
+  })
+}
+
+test "what belongs to no request is reported, and changes nothing" {
+  with_lab(() => {
+    process = start_worker()
+    for line in ["50000 -1", "60000 99", "what"] { apparatus.append("sequencer.log", line) }
+    for line in ["50100", "999999999999999"] { apparatus.append("camera.log", line) }
+    apparatus.append("readings/laser.log", "70000 10")
+    var machine = Apparatus()
+    finish(process, edit machine)
+    expect process.stderr().lines() == [
+      `"lab/in/sequencer.log": line 3 makes no sense, and is ignored`,
+      "the trigger at 60000 is ignored, as 99 isn't on the list",
+      "the picture at 999999999999999 matches no trigger",
+      "the laser reading at 70000 matches no trigger",
+    ]
+  })
+}
+
+test "a second worker refuses to start" {
+  with_lab(() => {
+    process = start_worker()
+    second = run_command("run lab")
+    expect second.exit_code == 1 and second.stderr.contains("another worker is using")
+    var machine = Apparatus()
+    finish(process, edit machine)
+  })
+}
+
+test "a finished measurement goes on if a target is raised" {
+  with_lab(() => {
+    var machine = Apparatus()
+    finish(start_worker(), edit machine)
+    expect run_command("run lab").exit_code == 0
+
+    write_file("lab/plan.json", plan_json.replace(`"target": 2`, `"target": 3`))
+    process = start_worker()
+    expect read_file("lab/out/requests.txt") == "8 far\n9 reference\n"
+    for _ in 0..2 { machine.cycle() }
+    expect process.exit_code() == 0 and process.stderr() == ""
   })
 }
