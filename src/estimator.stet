@@ -1,7 +1,6 @@
 // Reads a whole shot's pictures and counts its atoms.
 import cores
 import io
-import tasks
 import ./findings { Finding }
 import ./imaging
 import ./keeper { Job }
@@ -12,10 +11,11 @@ import ./plan { Plan }
 
 type Files { atoms: List<u8>, probe: List<u8>, dark: List<u8> }
 
-// Returns none if the task is canceled, which says nothing about the shot.
+// Returns none if the task is canceled. Like a failing disk, that says nothing about the shot.
 pub fn estimate(folder: Lab, plan: Plan, job: Job) -> Finding? {
   files = read_pictures(folder, job.assembly) catch e {
-    return if tasks.is_canceled() { none } else { findings.incomplete(e.unquoted()) }
+    if e.reason is :missing { return findings.incomplete(e.unquoted()) }
+    fail e
   }
 
   cores.compute(() => examine(plan, job, files))

@@ -2,7 +2,8 @@
 import csv
 import json
 import server/scenarios {
-  CommandResult, HostProcess, read_file, run_command, start_command, wait, write_file,
+  CommandResult, HostProcess, becomes_true, main_host, read_file, run_command, start_command, wait,
+  write_file,
 }
 import ./apparatus { Apparatus, Mishap }
 import ./samples { plan_json, sample_entries, sample_logbook, sample_plan }
@@ -166,7 +167,9 @@ test "shots that come all at once are estimated together" {
     machine.cycle()
     simulate(only: [], () => {
       for mishap in [Mishap.nothing, :damaged_file, :nothing, :nothing] { machine.shoot(mishap) }
-      wait(1s)
+
+      // The simulation may pause the worker for seconds at a file operation.
+      expect becomes_true(1m, () => process.stdout().contains("shot 4, passed"))
     })
 
     expect check_rules(machine).map(row => row.shot) == [1, 3]
@@ -212,5 +215,78 @@ test "a finished measurement goes on if a target is raised" {
     expect read_file("lab/out/requests.txt") == "8 far\n9 reference\n"
     for _ in 0..2 { machine.cycle() }
     expect process.exit_code() == 0 and process.stderr() == ""
+  })
+}
+
+test "shots that were run while the worker was down aren't lost" {
+  with_lab(() => {
+    first = start_worker()
+    var machine = Apparatus()
+    for _ in 0..2 { machine.cycle() }
+    first.signal(each(:kill, :term, :int))
+    for _ in 0..4 { machine.cycle() }
+    wait(1h, jumps: 1)
+
+    second = start_worker()
+    expect check_rules(machine).size == 3
+    finish(second, edit machine)
+    expect machine.runs.size == 8 and second.stderr() == ""
+  })
+}
+
+type Step = sound_shot | shot(Mishap) | hasty_shot(Mishap) | restart | power_cut
+type Steps = List<Step> where it.size <= 24
+
+test "whatever happens to the shots and the worker, just the right shots count" (steps: Steps) {
+  set_time_limit(120s)
+  with_lab(() => {
+    var process = start_worker(), machine = Apparatus(), accepted = List<Row>()
+    for step in steps {
+      match step {
+        :sound_shot => machine.cycle()
+        :shot(mishap) => machine.cycle(mishap)
+        :hasty_shot(mishap) => machine.shoot(mishap)
+        :restart | :power_cut => {
+          if step is :restart { process.signal(:kill) } else { main_host().power_loss() }
+          wait(1s)
+          process = start_worker()
+        }
+      }
+
+      now_accepted = check_rules(machine)
+      expect now_accepted.first_items(accepted.size) == accepted
+      accepted = now_accepted
+    }
+
+    finish(process, edit machine)
+  })
+}
+
+test "a crash or a failing disk at any point loses no shot, and counts none twice" {
+  set_time_limit(120s)
+  with_lab(() => {
+    var machine = Apparatus()
+    first = simulate(() => {
+      process = start_worker()
+      for _ in 0..6 { machine.cycle() }
+      process
+    })
+
+    if first.exit_code() is none { first.signal(:kill) }
+    wait(1s)
+    finish(start_worker(), edit machine)
+  })
+}
+
+test "a picture that the disk won't give stops the worker, and isn't blamed on the shot" {
+  with_lab(() => {
+    var machine = Apparatus()
+    first = start_worker()
+    machine.cycle()
+    simulate(replay: "error(Fs.read, 1, failed(other))", () => machine.cycle())
+    expect first.exit_code() == 1 and first.stderr().contains("2101.pgm")
+
+    finish(start_worker(), edit machine)
+    expect machine.runs.size == 8
   })
 }

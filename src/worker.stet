@@ -12,10 +12,14 @@ import ./keeper { Job, Keeper }
 import ./lab { Lab }
 import ./logbook { Entry, Logbook, Settlement }
 import ./matching { Part }
+import ./plan { Plan }
 import ./report
 
 // The logs are polled, since a watch sees nothing of another machine's writes to a shared folder.
 const poll_interval = 50ms
+
+// What an estimator sends back.
+type Estimate = done(Settlement) | failed(io.Error)
 
 type Worker {
   folder: Lab,
@@ -36,18 +40,22 @@ pub fn run(folder: Lab) {
 
   // The queues need no limit of their own, since the targets limit the shots that are pending.
   Queue<Job>.new(system.no_limit).with_handle(jobs => {
-    Queue<Settlement>.new(system.no_limit).with_handle(settlements => {
+    Queue<Estimate>.new(system.no_limit).with_handle(estimates => {
       tasks.cancel_when(
-        () => worker.work(jobs, settlements),
+        () => worker.work(jobs, estimates),
         () => tasks.each_index(cores.count(), _ => {
           while queue.pop(jobs) is :ok(job) {
-            finding = estimator.estimate(folder, plan, job) else break
-            if not queue.put(settlements, Settlement { number: job.number, finding }) { break }
+            if not queue.put(estimates, estimate(folder, plan, job) else break) { break }
           }
         }),
       )
     })
   })
+}
+
+fn estimate(folder: Lab, plan: Plan, job: Job) -> Estimate? {
+  finding = estimator.estimate(folder, plan, job) catch e { return :failed(e) }
+  :done(Settlement { number: job.number, finding: try finding })
 }
 
 fn Worker.start(folder: Lab, take book: Logbook) -> Worker {
@@ -67,7 +75,7 @@ fn Worker.start(folder: Lab, take book: Logbook) -> Worker {
 fn Worker.work(
   edit self,
   jobs: fn(take queue.Request<Job>) -> queue.Response<Job>,
-  settlements: fn(take queue.Request<Settlement>) -> queue.Response<Settlement>,
+  estimates: fn(take queue.Request<Estimate>) -> queue.Response<Estimate>,
 ) {
   loop {
     // Deadlines go by when the reading began, as only what was written by then has surely been
@@ -83,8 +91,13 @@ fn Worker.work(
     @save_and_publish()
     if @keeper.book.ledger.is_finished() { return }
 
-    _ = tasks.limit_waits(poll_interval, () => queue.wait_for_item(settlements))
-    for settlement in queue.drain(settlements) { @keeper.settle(settlement) }
+    _ = tasks.limit_waits(poll_interval, () => queue.wait_for_item(estimates))
+    for arrival in queue.drain(estimates) {
+      match arrival {
+        :done(settlement) => @keeper.settle(settlement)
+        :failed(e) => fail e
+      }
+    }
   }
 }
 
