@@ -1,5 +1,51 @@
 #!/bin/sh
-# Tries the built program, $PROGRAM. It runs in an empty folder.
+# Runs the built program, $PROGRAM, against the demo's apparatus. It starts in an empty folder.
 set -eu
+here=$(dirname "$0")
+demo=$here/../demo
+apparatus=
+trap '[ -z "$apparatus" ] || kill $apparatus' EXIT
 
-"$PROGRAM" --help | grep -q usage
+# Starts the apparatus on lab/. The worker's exit says when it's done, so it may idle for long.
+start_apparatus() {
+  python3 -u "$demo/lab.py" lab --idle 60 "$@" > truth &
+  apparatus=$!
+}
+
+finish_and_check() {
+  timeout 200 "$PROGRAM" run lab > out 2> err || { tail err; exit 1; }
+  kill $apparatus
+  wait $apparatus 2> /dev/null || true
+  apparatus=
+  "$PROGRAM" status lab | grep -q 'Every setting has reached its target'
+  "$PROGRAM" results lab > results.csv
+  python3 "$here/check_results.py" lab/plan.json truth results.csv
+  rm -r lab
+}
+
+# Writes the demo's plan, as changed by a sed script. The wait is long enough for a busy machine.
+new_lab() {
+  mkdir lab
+  sed -e 's/"wait_ms": 500/"wait_ms": 5000/' -e "$1" "$demo/plan.json" > lab/plan.json
+}
+
+echo "the demo, with the worker killed three times"
+new_lab ''
+start_apparatus --pause 0.05
+for seconds in 0.3 0.7 0.5; do
+  code=0
+  timeout -s KILL $seconds "$PROGRAM" run lab > out 2> err || code=$?
+  [ $code = 137 ] || { cat err; exit 1; }
+done
+finish_and_check
+
+echo "30,000 shots, which is a day of a real lab's work"
+new_lab 's/"target": [0-9]*/"target": 10000/; s/"interval": 6/"interval": 50/
+  s/"instruments"/"list_size": 5000, &/'
+start_apparatus --pause 0 --size 16 --mishaps 0.002
+finish_and_check
+
+echo "pictures of a million pixels"
+new_lab 's/"target": [0-9]*/"target": 2/; s/"atoms_per_pixel": 500/"atoms_per_pixel": 1/'
+start_apparatus --pause 0 --size 1024 --mishaps 0
+finish_and_check
