@@ -12,3 +12,20 @@
 3. For each setting, accepted, pending and requested shots never add up to more than its target.
 4. Every incomplete, skipped or doubtful shot is asked for again, until its setting has all that it needs.
 5. A crash or a restart never loses an accepted shot, counts one twice, or gives one request number two meanings.
+
+## Other rules
+- "Before" and "after" go by the order of the sequencer's log. No limit is put on the time between two reference shots.
+- A shot is pending from its trigger until it's spoiled or the reference shot after it is decided.
+- The settings that still have room take turns. A replacement has a new number, and a setting is tried for as long as it takes.
+- No setting is requested until a reference shot has passed, at the start or after one that didn't. Requests that are already on the list stay there.
+- Reporting a request skips all those before it that weren't reported.
+- A trigger whose number isn't on the list counts for nothing, even a second run of a reference shot. A line that repeats an earlier trigger exactly is ignored.
+- A shot is incomplete if a picture, its file or a reading is missing.
+- A shot is doubtful if another trigger overlaps it, two pictures or readings fit one place, a picture is damaged or of another size, the region doesn't fit, too many pixels are bad, or a reading is out of range.
+- A shot is closed as soon as it's whole, and what comes for it later is ignored.
+- A picture or a reading waits for its trigger as long as a trigger waits for it. Then it's reported and dropped, and so is a line that makes no sense.
+- A negative count is kept, since noise can cause one and dropping it would bias the average.
+- A log that's missing is empty, and one that's cut or replaced is read from its start. Any other failure to read a log or a picture stops the worker, and spoils no shot.
+- The plan is read when a command starts. Changing it never changes how an earlier shot was judged. It's refused if it drops a setting that has been requested, or puts a target below the most shots that setting has had accepted, pending and requested at once.
+- A damaged last line of the journal is taken for a crash and dropped. Damage anywhere else stops every command.
+- Only one worker may run on a folder, and `status` and `results` may run beside it. Nothing under in/ is ever changed or removed.

@@ -1,4 +1,84 @@
 # shots
 
-A worker that assembles each shot of a repeating atom experiment, holds its result between
-reference shots, and asks again for the shots that were spoiled. SPEC.md has the brief.
+A worker for a repeating ultracold atom experiment. It matches each shot's three pictures and its
+instrument readings by trigger time, counts the atoms on every core, and holds the result until the
+reference shots on both sides have passed. Spoiled shots go back on the request list.
+
+    shots run LAB        # work until every setting has reached its target
+    shots status LAB     # the running averages, and which settings still need data
+    shots results LAB    # every shot as CSV
+
+`run` prints the averages after each reference shot, and says on standard error why a shot was
+spoiled. Stop it or kill it at any time, and the next run carries on. The exit code is 0 when it's
+done, 2 for a wrong command line or plan, and 1 for any other failure.
+
+## Try it
+demo/lab.py plays an unreliable apparatus. This takes about ten seconds.
+
+    stet build -o tmp/shots
+    mkdir tmp/lab && cp demo/plan.json tmp/lab
+    python3 demo/lab.py tmp/lab > tmp/truth.txt &
+    tmp/shots run tmp/lab
+
+The last table looks like this. `atoms` is the mean of the accepted shots, and `error` is its
+standard error.
+
+    setting     target  accepted  pending  requested  needs    atoms  error
+    hold=10ms       12        12        0          0      0  93751.5  295.0
+    hold=50ms       12        12        0          0      0  71946.4  247.2
+    hold=200ms       8         8        0          0      0  26281.0   53.4
+    Every setting has reached its target.
+
+## The lab's folder
+Use a new folder for each measurement. A TIME is whole milliseconds on a clock that all the
+instruments share. Each log is only added to, and a line counts once it has its newline.
+
+| File | Who writes it | What's in it |
+|-|-|-|
+| plan.json | you | See below |
+| out/requests.txt | the worker | `NUMBER SETTING` for each shot that's wanted. SETTING may be `reference` |
+| in/sequencer.log | the sequencer | `TIME NUMBER` for each trigger, or `skip NUMBER` |
+| in/pictures/TIME.pgm | the camera | A binary PGM picture of 8 or 16 bits |
+| in/camera.log | the camera | `TIME`, once that picture's file is complete |
+| in/readings/NAME.log | each instrument | `TIME VALUE`, once for each shot |
+| out/journal.jsonl | the worker | All that it has decided. Don't edit it |
+
+The sequencer runs the first request whose number is above the last one that it reported. It logs a
+shot that nobody requested, such as a warm-up, as number -1. It should log every trigger before
+that shot's pictures are logged. A later line is still matched, but may come too late to reveal that
+two shots overlapped.
+
+## The plan
+demo/plan.json is an example.
+
+| Field | Meaning |
+|-|-|
+| `settings` | Each has a `name` and a `target`, which is how many accepted shots it needs |
+| `reference.interval` | The most shots between two reference shots |
+| `reference.min_atoms`, `max_atoms` | The counts at which a reference shot passes |
+| `timing.atoms_ms`, `probe_ms`, `dark_ms` | When each picture is taken, after the trigger. Readings are due at the trigger |
+| `timing.tolerance_ms` | How far off a picture's or a reading's time may be |
+| `timing.wait_ms` | How long to wait for the rest of a shot after its dark picture is due. The default is 5000 |
+| `imaging.atoms_per_pixel` | A pixel's area over the cross section. The count is this times the sum of ln((probe − dark) / (atoms − dark)) |
+| `imaging.region` | The `left`, `top`, `width` and `height` to count in. The default is the whole picture |
+| `imaging.max_bad_pixels` | How many saturated, unlit or opaque pixels may be left out of a count. The default is 0 |
+| `instruments` | Each has a `name`, and may have a `min` and a `max` for its readings |
+| `list_size` | The most requests on the list at once. The default is 4 |
+
+## What's proved
+- In the ledger, a shot is accepted only if the nearest reference shots before and after it both
+  passed. When those two are decided, every sound shot between them is accepted if they did.
+- A shot that has a count is judged sound just when its readings are in range and, for a reference
+  shot, that count is within the plan's bounds.
+- Each picture that's matched to a shot was taken when it was due, and can't be another of that
+  shot's pictures, or one of any other trigger that the matcher is given. A shot that stands apart
+  and has one of everything is always matched. Finding the nearby triggers is only tested.
+- For each setting, accepted, pending and requested shots never add up to more than the plan's
+  target, and those three figures are true counts of the ledger's shots.
+- While a setting needs data and there's nothing to wait for, the schedule has a shot to request.
+
+The rest is only tested: reading the logs and pictures, the atom counts and averages, the timeouts,
+passing each result to the ledger, what's printed, and recovery. src/main.tests runs the whole
+program against a model of which shots should count, with lost pictures, drift, kills, power cuts
+and disk faults. test/run.sh runs the built program on 30,000 shots, and on pictures of a million
+pixels. It hasn't met a real apparatus.
