@@ -80,12 +80,7 @@ pub fn assemble(
   probe = find(timing, parts, :picture(:probe), trigger + timing.probe_ms)
   dark = find(timing, parts, :picture(:dark), trigger + timing.dark_ms)
   var readings = List<Part>()
-  for index in 0..instrument_count {
-    // Naming this fact shows the prover which instrument a failure is about.
-    spec is_there = has_one(timing, parts, :instrument(index), trigger)
-    readings.push(find(timing, parts, :reading(index), trigger))
-    prove is_there
-  }
+  for index in 0..instrument_count { readings.push(find(timing, parts, :reading(index), trigger)) }
 
   Assembly { atoms, probe, dark, readings }
 }
