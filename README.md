@@ -67,7 +67,7 @@ demo/plan.json is an example.
 
 ## What's proved
 - In the ledger, a shot is accepted only if the nearest reference shots before and after it both
-  passed. When those two are decided, every sound shot between them is accepted if they did.
+  passed. If they did, it accepts every sound shot between them, once all of those have come in.
 - A shot that has a count is judged sound just when its readings are in range and, for a reference
   shot, that count is within the plan's bounds.
 - Each picture that's matched to a shot was taken when it was due, and can't be another of that

@@ -163,6 +163,7 @@ pub fn Ledger.settle(edit self, number: Size, fault: Reason?) {
 // Accepts or rejects the held shots of the oldest undecided block. Returns false if any shot of
 // that block, or the reference shot that ends it, isn't settled yet.
 pub fn Ledger.decide_block(edit self) -> Bool {
+  claim if old has_settled_block(@shots, @first_undecided) { result }
   claim if not result { identical(self, old self) }
   claim result == (@first_undecided > old @first_undecided)
   claim @shots.size == old @shots.size
@@ -198,6 +199,12 @@ pub fn Ledger.decide_block(edit self) -> Bool {
 
   @first_undecided = end + 1
   true
+}
+
+spec fn has_settled_block(shots: [Shot], start: Size) -> Bool {
+  any end in start..shots.size {
+    shots[end].subject is :reference and every number in start..=end { shots[number].is_settled() }
+  }
 }
 
 spec fn only_moves(before: [Shot], after: [Shot], number: Size, stage: Stage) -> Bool {

@@ -31,6 +31,12 @@ pub fn assemble(
   other_triggers: [Int],
   parts: [Part],
 ) -> Assembly {
+  claim if succeeds {
+    every chosen in [result.atoms, result.probe, result.dark] {
+      any part in parts { identical(part, chosen) }
+    }
+  }
+
   // Each picture was taken when this shot's was due, and so was each reading.
   claim if succeeds {
     fits(timing, result.atoms, :camera, trigger + timing.atoms_ms)
