@@ -52,7 +52,10 @@ pub type Ledger {
   claim every number, shot in @shots { (shot.stage is :requested) == (number >= @first_requested) }
 
   claim every shot in @shots {
-    if shot.stage is :held { shot.subject is :setting(_) }
+    match shot.subject {
+      :reference => shot.stage is not (:held | :accepted(_, _))
+      :setting(_) => shot.stage is not :passed
+    }
   }
 
   claim @first_undecided <= @first_requested
@@ -148,7 +151,8 @@ pub fn Ledger.settle(edit self, number: Size, fault: Reason?) {
   claim only_moves(old @shots, @shots, number, @shots[number].stage)
   claim match fault {
     some(reason) => @shots[number].stage == :rejected(reason)
-    none => @shots[number].stage is :passed | :held
+    none if @shots[number].subject is :reference => @shots[number].stage is :passed
+    none => @shots[number].stage is :held
   }
 
   stage: Stage = match (fault, @shots[number].subject) {
