@@ -5,6 +5,7 @@
 - **What are the three pictures?** They're taken to be those of absorption imaging: atoms, probe light alone, and dark. The camera doesn't say which is which. Each is known by how long after the trigger it was taken.
 - **When does a reference shot pass?** Here, when it's whole, its readings are in range and its atom count is within the plan's bounds.
 - **What if a reference shot is skipped or incomplete?** It didn't pass, so the shots on both sides of it are run again. Waiting for the next reference would waste fewer shots, but would count some that were never checked on time.
+- **What if a trigger is logged after a shot that it overlaps has been accepted?** That shot may have been given the other's picture, so it's taken back and run again. If it was a reference shot, so are the shots that it vouched for. Setting the lab's clock back looks the same, and so can cost sound shots. Keeping them would risk counting a wrong one.
 
 ## Rules that must always hold
 1. A shot counts only when the reference shots before and after it both pass.
@@ -22,7 +23,7 @@
 - A trigger whose number isn't on the list counts for nothing, even a second run of a reference shot. A line that repeats an earlier trigger exactly is ignored.
 - A shot is incomplete if a picture, its file or a reading is missing.
 - A shot is doubtful if another trigger overlaps it, two pictures or readings fit one place, a picture is damaged or of another size, the region doesn't fit, too many pixels are bad, or a reading is out of range.
-- A shot is closed as soon as it's whole, and what comes for it later is ignored.
+- A shot is closed as soon as it's whole, and a picture or a reading that comes for it later is ignored. A trigger that overlaps it still spoils it, and its count and readings are then no longer shown.
 - A picture or a reading waits for its trigger as long as a trigger waits for it. Then it's reported and dropped, and so is a line that makes no sense.
 - A negative count is kept, since noise can cause one and dropping it would bias the average.
 - A log that's missing is empty, and one that's cut or replaced is read from its start. Any other failure to read a log or a picture stops the worker, and spoils no shot.

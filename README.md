@@ -45,8 +45,9 @@ instruments share. Each log is only added to, and a line counts once it has its 
 
 The sequencer runs the first request whose number is above the last one that it reported. It logs a
 shot that nobody requested, such as a warm-up, as number -1. It should log every trigger before
-that shot's pictures are logged. A later line is still matched, but may come too late to reveal that
-two shots overlapped.
+that shot's pictures are logged. A later line is still matched. If it reveals that two shots
+overlapped, both are run again, even if one had been accepted. A line that's logged after the worker
+has exited is read by the next `run`.
 
 ## The plan
 demo/plan.json is an example.

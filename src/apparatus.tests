@@ -16,7 +16,11 @@ pub type Mishap =
 
 pub type Picture = Int where 0 <= it <= 2
 
-pub data Run { number: Int, subject: Text, mishap: Mishap, atoms: Int }
+// An overlapped shot loses its dark picture, and a warm-up's first picture falls in the gap.
+// Nothing can show that until the warm-up's trigger is logged.
+pub type Overlap = apart | hidden | revealed
+
+pub data Run { number: Int, subject: Text, mishap: Mishap, overlap: Overlap, atoms: Int }
 
 pub type Apparatus { pub readonly runs: List<Run> = [] }
 
@@ -27,38 +31,51 @@ pub fn append(path: Str, line: Str) {
 }
 
 // Runs the first request that it hasn't reported yet, if there is one.
-pub fn Apparatus.shoot(edit self, mishap: Mishap = :nothing) {
+pub fn Apparatus.shoot(edit self, mishap: Mishap = :nothing, is_overlapped: Bool = false) {
   list = read_file("lab/out/requests.txt") else ""
   for line in list.lines() {
     (digits, some(subject)) = line.cut(' ') else panic("a request has two words")
     number = digits.to_int() else panic("a request has a number")
     if @runs.last() is some(latest) and number <= latest.number { continue }
-    @runs.push(Run { number, subject, mishap, atoms: take_shot(number, subject, mishap) })
+    atoms = take_shot(number, subject, mishap, is_overlapped)
+    overlap: Overlap = if is_overlapped { :hidden } else { :apart }
+    @runs.push(Run { number, subject, mishap, overlap, atoms })
     return
   }
 }
 
+pub fn Apparatus.reveal_overlaps(edit self) {
+  for edit run in @runs {
+    if run.overlap is not :hidden { continue }
+    append("sequencer.log", "{trigger_time(run.number) + 400} -1")
+    run.overlap = :revealed
+  }
+}
+
+fn trigger_time(number: Int) -> Int { 1000 * (number + 1) }
+
 // Shoots, and gives the worker a moment.
-pub fn Apparatus.cycle(edit self, mishap: Mishap = :nothing) {
-  @shoot(mishap)
+pub fn Apparatus.cycle(edit self, mishap: Mishap = :nothing, is_overlapped: Bool = false) {
+  @shoot(mishap, is_overlapped)
   wait(1s)
 }
 
 // Each shot has its own probe light and background, so a picture in the wrong shot would change the
-// count. Returns the true count.
-fn take_shot(number: Int, subject: Str, mishap: Mishap) -> Int {
+// count. Returns the count that its pictures show.
+fn take_shot(number: Int, subject: Str, mishap: Mishap, is_overlapped: Bool) -> Int {
   if mishap is :skipped {
     append("sequencer.log", "skip {number}")
     return 0
   }
 
-  trigger = 1000 * (number + 1)
+  trigger = trigger_time(number)
   append("sequencer.log", "{trigger} {number}")
 
   // A reference shot lets half the light through, for 4 × 1000 × ln 2 atoms.
   dimming = if mishap is :drift { 3 } else if subject == "reference" { 2 } else { 4 + number % 5 }
   (background, shadow) = (100 + 7 * number, 200 + 11 * number)
-  levels = [background + shadow, background + shadow * dimming, background]
+  glow = if is_overlapped { 9 } else { 0 }  // too faint to make a reference shot fail
+  levels = [background + shadow, background + shadow * dimming, background + glow]
   for index, level in levels {
     if mishap is :lost_picture(lost) and lost == index { continue }
     time = trigger + 100 + 200 * index + number % 20
@@ -71,7 +88,8 @@ fn take_shot(number: Int, subject: Str, mishap: Mishap) -> Int {
 
   append("readings/laser.log", "{trigger - 3} {if mishap is :bad_reading { 12 } else { 10 }}")
   if mishap is not :lost_reading { append("readings/field.log", "{trigger + 3} {number}") }
-  (4000.0 * F64(dimming).ln()).round().to_int() else panic("the count is small")
+  ratio = F64(shadow * dimming - glow) / F64(shadow - glow)
+  (4000.0 * ratio.ln()).round().to_int() else panic("the count is small")
 }
 
 // The shots that ought to count, from the spec's words and what really happened to each one.
@@ -83,5 +101,8 @@ pub fn Apparatus.deserving(self) -> List<Run> {
       and run.mishap is :nothing | :drift
       and before?.mishap == :nothing
       and after?.mishap == :nothing
+      and run.overlap != :revealed
+      and before?.overlap != :revealed
+      and after?.overlap != :revealed
   })
 }

@@ -30,6 +30,12 @@ pub fn Assembler.knows(self, trigger: Trigger) -> Bool {
   @triggers.has((trigger.time, trigger.number))
 }
 
+// Returns the other triggers that are so near that their parts could be mixed up with this one's.
+pub fn Assembler.overlapping(self, trigger: Trigger) -> List<Trigger> {
+  length = matching.lead(@timing) + matching.tail(@timing)
+  @triggers_between(trigger.time - length, trigger.time + length).filter(other => other != trigger)
+}
+
 // Notes a trigger whose parts aren't wanted, so that no other shot is given them.
 pub fn Assembler.note(edit self, trigger: Trigger) {
   _ = @triggers.add((trigger.time, trigger.number))
@@ -80,10 +86,7 @@ pub fn Assembler.drop_unused(edit self, now: MonotonicTime) -> List<Part> {
 fn Assembler.patience(self) -> Duration { Duration.from_ms(@timing.dark_ms + @timing.wait_ms) }
 
 fn Assembler.assemble(self, trigger: Trigger) -> Outcome {
-  length = matching.lead(@timing) + matching.tail(@timing)
-  others = @triggers_between(trigger.time - length, trigger.time + length)
-    .filter(other => other != (trigger.time, trigger.number))
-    .map(((time, _)) => time)
+  others = @overlapping(trigger).map(other => Int(other.time))
   assembly = matching.assemble(@timing, @instrument_count, trigger.time, others, @parts) catch e {
     return :spoiled(e)
   }
@@ -103,7 +106,7 @@ fn Assembler.is_spent(self, part: Part) -> Bool {
   not owners.is_empty() and not @is_awaited(part)
 }
 
-fn Assembler.triggers_between(self, first: Int, last: Int) -> List<(Int, Int)> {
+fn Assembler.triggers_between(self, first: Int, last: Int) -> List<Trigger> {
   range = @triggers.iter().at_least((first, Int.min_value())).at_most((last, Int.max_value()))
-  range.map(((time, number)) => (time, number))
+  range.map(((time, number)) => Trigger { time, number })
 }

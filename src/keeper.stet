@@ -39,11 +39,13 @@ pub fn Keeper.hear(edit self, line: SequencerLine, now: MonotonicTime) {
       @skip_before(trigger.number)
       @enter(:fired(trigger))
       @assembler.open_shot(trigger, now)
+      @spoil_overlapping(trigger)
     }
     :fired(trigger) => {
       // This is saved so that a later run can't take it for a request that had that number by then.
       @enter(:unrequested(trigger))
       @assembler.note(trigger)
+      @spoil_overlapping(trigger)
     }
   }
 }
@@ -70,7 +72,10 @@ pub fn Keeper.drop_unused(edit self, now: MonotonicTime) -> List<Part> {
   @assembler.drop_unused(now)
 }
 
-pub fn Keeper.settle(edit self, settlement: Settlement) { @enter(:settled(settlement)) }
+// Does nothing if a late trigger spoiled the shot while it was being assembled or estimated.
+pub fn Keeper.settle(edit self, settlement: Settlement) {
+  if @book.ledger.is_fired(settlement.number) { @enter(:settled(settlement)) }
+}
 
 pub fn Keeper.fill_request_list(edit self) {
   (interval, list_size) = (@book.plan.reference.interval, @book.plan.list_size)
@@ -80,6 +85,16 @@ pub fn Keeper.fill_request_list(edit self) {
 }
 
 pub fn Keeper.take_unsaved(edit self) -> List<Entry> { replace(edit @unsaved, []) }
+
+// A trigger may be logged after its pictures, and by then one of them may have filled a gap in a
+// shot that it overlaps. So that shot is spoiled however far it has got, even if it's accepted.
+fn Keeper.spoil_overlapping(edit self, trigger: Trigger) {
+  others = @assembler.overlapping(trigger)
+  if others.is_empty() { return }
+  for crowded in others + [trigger] {
+    if @book.relies_on(crowded) { @enter(:overlapped(crowded)) }
+  }
+}
 
 // The list is run in order, so a report of one request means that those before it were passed over.
 fn Keeper.skip_before(edit self, end: Int) {

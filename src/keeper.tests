@@ -83,3 +83,24 @@ test "after a restart, only the unsettled shots are assembled again" {
   expect keeper.close_shots(Clock.monotonic()).map(job => job.number) == [11]
   expect keeper.drop_unused(Clock.monotonic() + 1h).is_empty()
 }
+
+test "a late trigger spoils a shot that it overlaps, before or after its count comes in" {
+  var keeper = calibrated()
+  keeper.fire(4000, 1)
+  keeper.add_parts(4000)
+  expect keeper.close_shots(Clock.monotonic()) is [Job { number: 1, .. }]
+
+  settlement = Settlement { number: 1, finding: Finding { atoms: 2398 } }
+  is_counted_first = each(true, false)
+  distance = each(-541, -540, 0, 400, 540, 541)
+  if is_counted_first { keeper.settle(settlement) }
+  keeper.fire(4000 + distance, each(2, -1))
+  if not is_counted_first { keeper.settle(settlement) }
+
+  expect report.outcome(keeper.book, 1)
+    == if distance.abs() > 540 {
+      "was pending"
+    } else {
+      "was doubtful: another trigger is too close"
+    }
+}

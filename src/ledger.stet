@@ -29,7 +29,7 @@ pub type Ledger {
   // The request list is the shots from this one on.
   pub readonly first_requested: Size,
   // A block is the shots up to and including a reference shot. The blocks before this shot are
-  // decided, and never change again.
+  // decided, and only change if a shot is withdrawn.
   pub readonly first_undecided: Size,
 }
   // A shot counts only when the reference shots before and after it both pass.
@@ -203,6 +203,25 @@ pub fn Ledger.decide_block(edit self) -> Bool {
 
   @first_undecided = end + 1
   true
+}
+
+// Notes that a shot has turned out to be doubtful, whatever was thought of it before. A reference
+// shot takes the shots that it vouched for with it.
+pub fn Ledger.withdraw(edit self, number: Size) {
+  require number < @first_requested
+
+  if @shots[number].stage is :passed {
+    start = @shots[..number].find_last_where(shot => shot.subject is :reference) else 0
+    later = @shots[number + 1..]
+    end = number + 1 + (later.find_where(shot => shot.subject is :reference) else 0)
+    for other in start..end {
+      if @shots[other].stage is :accepted(_, _) {
+        move(edit @shots, edit @tallies, other, :rejected(:unconfirmed))
+      }
+    }
+  }
+
+  move(edit @shots, edit @tallies, number, :rejected(:doubtful))
 }
 
 spec fn has_settled_block(shots: [Shot], start: Size) -> Bool {

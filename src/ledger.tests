@@ -80,3 +80,21 @@ test "a reference shot that's skipped hasn't passed" {
   while ledger.decide_block() {}
   expect ledger.shots[1].stage == :rejected(:unconfirmed) and ledger.tallies[0].room() == 99
 }
+
+test "a shot that's withdrawn gives its room back, and so do those that it vouched for" {
+  var ledger = fired("rsrsrssrs")
+  for number in 0..9 { ledger.settle(number, none) }
+  while ledger.decide_block() {}
+
+  ledger.withdraw(5)
+  expect ledger.tallies[0] == Tally { target: 99, accepted: 3, pending: 1 }
+
+  ledger.withdraw(4)
+  expect ledger.tallies[0] == Tally { target: 99, accepted: 1, pending: 1 }
+  expect ledger.shots[3..7].map(shot => shot.stage) == [
+    :rejected(:unconfirmed),
+    :rejected(:doubtful),
+    :rejected(:doubtful),
+    :rejected(:unconfirmed),
+  ]
+}

@@ -15,6 +15,7 @@ pub type Entry =
   | fired(Trigger)
   | unrequested(Trigger)
   | settled(Settlement)
+  | overlapped(Trigger)  // another trigger is too close to this shot's
 
 pub Entry is Json {
   tag = :member("event")
@@ -61,6 +62,12 @@ pub fn Logbook.name_of(self, subject: Subject) -> Name {
   if subject is :setting(index) { @plan.settings[index].name } else { plan.reference_name }
 }
 
+// True if this is the trigger of a shot that has a count, or may yet get one.
+pub fn Logbook.relies_on(self, trigger: Trigger) -> Bool {
+  details = @details.get(trigger.number) else return false
+  details.time == trigger.time and (details.finding is none or details.finding?.atoms is not none)
+}
+
 pub fn Logbook.apply(edit self, entry: Entry) {
   match entry {
     :requested(Request { number, subject: name }) => {
@@ -85,6 +92,10 @@ pub fn Logbook.apply(edit self, entry: Entry) {
       @ledger.settle(number, finding.fault)
       @details[number].finding = finding
     }
+    :overlapped(trigger) => {
+      if not @relies_on(trigger) { fail Conflict.out_of_turn(trigger.number) }
+      @withdraw(Size(trigger.number))
+    }
   }
 
   @decide_blocks()
@@ -101,9 +112,26 @@ fn Logbook.check_is_next(self, number: Int) {
   }
 }
 
+// The count is dropped too, since it may have come from the other shot's pictures.
+fn Logbook.withdraw(edit self, number: Size) {
+  was_in_use = @ledger.shots[number].stage is :accepted(_, _) | :passed
+  @ledger.withdraw(number)
+  @details[number].finding = findings.of_mismatch(@plan, :crowded)
+
+  // Subtracting a wild count would leave its rounding error behind, so the averages start again.
+  if was_in_use {
+    @averages = List.filled(@averages.size, Average())
+    @average_from(0)
+  }
+}
+
 fn Logbook.decide_blocks(edit self) {
   start = @ledger.first_undecided
   while @ledger.decide_block() {}
+  @average_from(start)
+}
+
+fn Logbook.average_from(edit self, start: Size) {
   for number in start..@ledger.first_undecided {
     shot = @ledger.shots[number]
     if shot.stage is :accepted(_, _) and shot.subject is :setting(index) {

@@ -12,6 +12,15 @@ test "only accepted shots go into the averages" {
   expect book.averages.map(average => average.mean()) == [1050.0, 50.0]
 }
 
+test "a shot that's taken back leaves its average" {
+  var book = sample_logbook()
+  book.apply(:overlapped(Trigger { time: 6000, number: 1 }))
+  expect book.averages.map(average => average.mean()) == [1100.0, 50.0]
+
+  book.apply(:overlapped(Trigger { time: 15_000, number: 4 }))
+  expect book.averages.all(average => average.mean() is none)
+}
+
 test "the plan may gain settings, raise targets and change bounds" {
   added = sample_logbook(plan_with(`"settings": [`, `"settings": [{"name": "new", "target": 1}, `))
   expect added.averages.map(average => average.mean()) == [none, 1050.0, 50.0]
@@ -35,6 +44,7 @@ test "an entry that's out of turn is refused, so no shot is counted twice" {
     Entry.skipped(Skip { number: each(11, 13) }),
     Entry.fired(Trigger { time: 0, number: each(-1, 11, 13) }),
     Entry.settled(Settlement { number: each(1, 10, 12, 13), finding: Finding { atoms: 1 } }),
+    Entry.overlapped(Trigger { time: 6000, number: each(-1, 2, 9, 12, 13) }),
   )
   expect book.apply(entry) fails Conflict.out_of_turn(_)
   expect book.ledger.shots == sample_logbook().ledger.shots

@@ -234,7 +234,62 @@ test "shots that were run while the worker was down aren't lost" {
   })
 }
 
-type Step = sound_shot | shot(Mishap) | hasty_shot(Mishap) | restart | power_cut
+test "a shot that was given another's picture is spoiled when that one's trigger is logged" {
+  is_restarted = each(false, true)
+  with_lab(() => {
+    var process = start_worker(), machine = Apparatus()
+    machine.cycle()
+
+    // Shot 1 loses its dark picture, and shot 2's first is taken just when that was due.
+    apparatus.append("sequencer.log", "4000 1")
+    for name in ["laser", "field"] { apparatus.append("readings/{name}.log", "4000 10") }
+    for (time, level) in [(4100, 300), (4300, 500), (4500, 280)] {
+      write_file("lab/in/pictures/{time}.pgm", samples.picture_file([u16(level); 4]))
+      apparatus.append("camera.log", "{time}")
+    }
+
+    wait(200ms)
+    expect result_rows()[1].atoms is not none
+    if is_restarted { process.signal(:kill) }
+    apparatus.append("sequencer.log", "4400 2")
+    wait(1s)
+    if is_restarted { process = start_worker() }
+
+    expect process.stderr().lines() == [
+      "shot 1 (near) was doubtful: another trigger is too close",
+      "shot 2 (far) was doubtful: another trigger is too close",
+    ]
+    expect result_rows()[1] is Row { status: "doubtful", atoms: none, .. }
+  })
+}
+
+test "however late an overlap is revealed, the shot and those that it vouched for are run again" {
+  set_time_limit(120s)
+
+  // Shots 0, 4 and 7 are references, and the worker has exited after 7.
+  victim = each(0, 1, 4, 5, 7)
+  last = each(victim, 7)
+  with_lab(() => {
+    var process = start_worker(), machine = Apparatus()
+    for number in 0..=last { machine.cycle(is_overlapped: number == victim) }
+
+    machine.reveal_overlaps()
+    wait(1s)
+    if last == 7 { process = start_worker() }
+    finish(process, edit machine)
+    expect result_rows()[victim] is Row { status: "doubtful", atoms: none, .. }
+  })
+}
+
+type Step =
+  | sound_shot
+  | shot(Mishap)
+  | hasty_shot(Mishap)
+  | overlapped_shot
+  | late_triggers
+  | restart
+  | power_cut
+
 type Steps = List<Step> where it.size <= 24
 
 test "whatever happens to the shots and the worker, just the right shots count" (steps: Steps) {
@@ -246,6 +301,15 @@ test "whatever happens to the shots and the worker, just the right shots count" 
         :sound_shot => machine.cycle()
         :shot(mishap) => machine.cycle(mishap)
         :hasty_shot(mishap) => machine.shoot(mishap)
+        :overlapped_shot => machine.cycle(is_overlapped: true)
+        :late_triggers => {
+          machine.reveal_overlaps()
+          wait(1s)
+
+          // This is the only step that may take a shot back.
+          accepted.retain(row => machine.deserving().any(run => run.number == row.shot))
+          if process.exit_code() == 0 { process = start_worker() }
+        }
         :restart | :power_cut => {
           if step is :restart { process.signal(:kill) } else { main_host().power_loss() }
           wait(1s)

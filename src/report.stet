@@ -55,6 +55,7 @@ fn state_of_apparatus(book: Logbook) -> Text {
 pub fn trouble(book: Logbook, entry: Entry) -> Text? {
   number = match entry {
     :skipped(skip) => skip.number
+    :overlapped(trigger) => Size(trigger.number)
     :settled(settlement) if settlement.finding.fault is not none => settlement.number
     :unrequested(trigger) if trigger.number >= 0 => {
       return "the trigger at {trigger.time} is ignored, as {trigger.number} isn't on the list"
