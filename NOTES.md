@@ -21,6 +21,7 @@
 - No setting is requested until a reference shot has passed, at the start or after one that didn't. Requests that are already on the list stay there.
 - Reporting a request skips all those before it that weren't reported.
 - A trigger whose number isn't on the list counts for nothing, even a second run of a reference shot. A line that repeats an earlier trigger exactly is ignored.
+- A skip whose number isn't on the list is ignored for good, even when the log is read again. It's known by its number, the trigger above it and how many skips lie between. So a log that's trimmed has to keep the trigger above any skip that it keeps.
 - A shot is incomplete if a picture, its file or a reading is missing.
 - A shot is doubtful if another trigger overlaps it, two pictures or readings fit one place, a picture is damaged or of another size, the region doesn't fit, too many pixels are bad, or a reading is out of range.
 - A shot is closed as soon as it's whole, and a picture or a reading that comes for it later is ignored. A trigger that overlaps it still spoils it, and its count and readings are then no longer shown.

@@ -30,6 +30,14 @@ pub fn append(path: Str, line: Str) {
   main_host().edit_disk(disk => disk.files.get_or_insert("lab/in/{path}", []).extend("{line}\n"))
 }
 
+// Writes a log again, as a program that copies it from another machine might.
+pub fn replace_with_copy(path: Str) {
+  text = read_file("lab/in/{path}") else panic("the log is there")
+  write_file("lab/in/{path}", "")
+  wait(1s)
+  write_file("lab/in/{path}", text)
+}
+
 // Runs the first request that it hasn't reported yet, if there is one.
 pub fn Apparatus.shoot(edit self, mishap: Mishap = :nothing, is_overlapped: Bool = false) {
   list = read_file("lab/out/requests.txt") else ""

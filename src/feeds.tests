@@ -9,7 +9,7 @@ fn append(text: [u8]) { io.open_to_write("log").add(text) }
 
 fn Feed.new_times(edit self) -> List<Int> {
   var times = List<Int>()
-  @read_new(words => {
+  @read_new((words, _) => {
     times.push(parse_picture_line(words) else return false)
     true
   })
@@ -48,12 +48,32 @@ test "a log that's cut or replaced is read from its start" {
   expect feed.new_times() == [14, 15]
 }
 
+fn SequencerFeed.new_skips(edit self) -> List<SkipLine> {
+  var skips = List<SkipLine>()
+  @read_new(line => if line is :skipped(skip) { skips.push(skip) })
+  skips
+}
+
+test "a skip is known again in a trimmed log, and isn't taken for another with the same words" {
+  var feed = SequencerFeed("log")
+  append("skip 2\n1000 0\nskip 2\nskip 2\n2000 1\nskip 2\n")
+  skips = feed.new_skips()
+  expect Set.of(skips).size == 4
+
+  io.save("log", "1000 0\nskip 2\nskip 2\n2000 1\nskip 2\n")
+  expect feed.new_skips() == skips[1..]
+
+  io.save("log", "3000 -1\nskip 2\n")
+  expect feed.new_skips() is [skip] and not skips.has(skip)
+}
+
 test "the sequencer's lines" {
-  expect parse_sequencer_line(["5000", "7"]) == :fired(Trigger { time: 5000, number: 7 })
-  expect parse_sequencer_line(["0", "-1"]) == :fired(Trigger { time: 0, number: -1 })
-  expect parse_sequencer_line(["skip", "7"]) == :skipped(7)
+  place = Place {}
+  expect parse_sequencer_line(["5000", "7"], place) == :fired(Trigger { time: 5000, number: 7 })
+  expect parse_sequencer_line(["0", "-1"], place) == :fired(Trigger { time: 0, number: -1 })
+  expect parse_sequencer_line(["skip", "7"], place) == :skipped(SkipLine { number: 7, place })
   line = each("5000", "5000 7 8", "-1 7", "5.5 7", "5000 x", "skip", "1000000000000001 7")
-  expect parse_sequencer_line(line.words().list()) is none
+  expect parse_sequencer_line(line.words().list(), place) is none
 }
 
 test "a reading is a finite number" {

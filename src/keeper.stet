@@ -30,10 +30,14 @@ pub fn Keeper.new(take book: Logbook, now: MonotonicTime) -> Keeper {
 
 pub fn Keeper.add_part(edit self, part: Part) { @assembler.add(part) }
 
-// It's harmless to hear a line again, as happens to every line after a restart.
+// It's harmless to hear a line again, as happens to every line after a restart. For that, a line
+// that answers no request is saved too, or it could be taken to answer one that was made since.
 pub fn Keeper.hear(edit self, line: SequencerLine, now: MonotonicTime) {
   match line {
-    :skipped(number) => if @book.ledger.is_on_list(number) { @skip_before(number + 1) }
+    :skipped(skip)
+      if skip.number < @book.ledger.first_requested or @book.early_skips.has(skip) => {}
+    :skipped(skip) if @book.ledger.is_on_list(skip.number) => @skip_before(skip.number + 1)
+    :skipped(skip) => @enter(:early_skip(skip))
     :fired(trigger) if @assembler.knows(trigger) => {}
     :fired(trigger) if @book.ledger.is_on_list(trigger.number) => {
       @skip_before(trigger.number)
@@ -42,7 +46,6 @@ pub fn Keeper.hear(edit self, line: SequencerLine, now: MonotonicTime) {
       @spoil_overlapping(trigger)
     }
     :fired(trigger) => {
-      // This is saved so that a later run can't take it for a request that had that number by then.
       @enter(:unrequested(trigger))
       @assembler.note(trigger)
       @spoil_overlapping(trigger)

@@ -1,3 +1,4 @@
+import ./feeds { Place, SkipLine }
 import ./plan { Millis }
 import ./report { request_list }
 import ./samples { sample_logbook, sample_plan }
@@ -34,7 +35,7 @@ fn calibrated() -> Keeper {
 test "requests that the sequencer passes over go back on the list" {
   var keeper = calibrated()
   if each(true, false) {
-    keeper.hear(:skipped(2), Clock.monotonic())
+    keeper.hear(:skipped(SkipLine { number: 2, place: Place {} }), Clock.monotonic())
     expect keeper.book.ledger.first_requested == 3
   }
 
@@ -51,7 +52,10 @@ test "requests that the sequencer passes over go back on the list" {
 test "a shot that isn't on the list counts for nothing, even a second run of one that was" {
   var keeper = calibrated()
   number = each(-1, 0, 5, Int.max_value())
-  keeper.hear(:skipped(number), Clock.monotonic())
+  skip = SkipLine { number, place: Place {} }
+  keeper.hear(:skipped(skip), Clock.monotonic())
+  expect keeper.take_unsaved() == if number >= 5 { [:early_skip(skip)] } else { [] }
+
   keeper.fire(4000, number)
   keeper.add_parts(4000)
   expect keeper.close_shots(Clock.monotonic() + 1h).is_empty()

@@ -3,6 +3,7 @@
 import json { Json }
 import ./assembler { Trigger }
 import ./average { Average }
+import ./feeds { SkipLine }
 import ./findings { Finding }
 import ./ledger { Ledger, Subject }
 import ./plan { Millis, Name, Plan }
@@ -15,7 +16,8 @@ pub type Entry =
   | fired(Trigger)
   | unrequested(Trigger)
   | settled(Settlement)
-  | overlapped(Trigger)  // another trigger is too close to this shot's
+  | overlapped(Trigger)   // another trigger is too close to this shot's
+  | early_skip(SkipLine)  // its number hadn't been requested, so it's ignored for good
 
 pub Entry is Json {
   tag = :member("event")
@@ -47,6 +49,7 @@ pub type Logbook {
   pub readonly details: List<Details> = [],  // one for each of the ledger's shots
   pub readonly averages: List<Average>,      // one for each setting, of its accepted shots
   pub readonly unrequested: List<Trigger> = [],
+  pub readonly early_skips: Set<SkipLine> = Set(),
 }
   // The ledger keeps to the plan's own targets.
   claim @ledger.tallies.size == @plan.settings.size
@@ -87,6 +90,7 @@ pub fn Logbook.apply(edit self, entry: Entry) {
       @details[number].time = time
     }
     :unrequested(trigger) => @unrequested.push(trigger)
+    :early_skip(skip) => _ = @early_skips.add(skip)
     :settled(Settlement { number, finding }) => {
       if not @ledger.is_fired(number) { fail Conflict.out_of_turn(number) }
       @ledger.settle(number, finding.fault)

@@ -281,12 +281,31 @@ test "however late an overlap is revealed, the shot and those that it vouched fo
   })
 }
 
+test "a skip that came before its request stays ignored, and a real one after it still counts" {
+  (is_restarted, is_skipped_again) = (each(true, false), each(false, true))
+  with_lab(() => {
+    var process = start_worker(), machine = Apparatus()
+    apparatus.append("sequencer.log", "skip 2")
+    machine.cycle()
+
+    if is_restarted { process.signal(:kill) } else { apparatus.replace_with_copy("sequencer.log") }
+    if is_skipped_again { apparatus.append("sequencer.log", "skip 2") }
+    wait(1s)
+    if is_restarted { process = start_worker() }
+
+    expect is_restarted or process.stderr().contains("has been replaced")
+    expect result_rows().filter(row => row.status == "skipped").map(row => row.shot)
+      == if is_skipped_again { [1, 2] } else { [] }
+  })
+}
+
 type Step =
   | sound_shot
   | shot(Mishap)
   | hasty_shot(Mishap)
   | overlapped_shot
   | late_triggers
+  | early_skip
   | restart
   | power_cut
 
@@ -309,6 +328,11 @@ test "whatever happens to the shots and the worker, just the right shots count" 
           // This is the only step that may take a shot back.
           accepted.retain(row => machine.deserving().any(run => run.number == row.shot))
           if process.exit_code() == 0 { process = start_worker() }
+        }
+        :early_skip => {
+          wait(7s)  // The worker has to be idle, or it could request the number first.
+          apparatus.append("sequencer.log", "skip {result_rows().size}")
+          wait(1s)
         }
         :restart | :power_cut => {
           if step is :restart { process.signal(:kill) } else { main_host().power_loss() }

@@ -6,7 +6,7 @@ import queue { Queue }
 import system
 import tasks
 import ./estimator
-import ./feeds { Feed }
+import ./feeds { Feed, SequencerFeed }
 import ./journal { Journal }
 import ./keeper { Job, Keeper }
 import ./lab { Lab }
@@ -25,7 +25,7 @@ type Worker {
   folder: Lab,
   keeper: Keeper,
   journal: Journal,
-  sequencer: Feed,
+  sequencer: SequencerFeed,
   camera: Feed,
   instruments: List<Feed>,
   published_list: Text? = none,
@@ -66,7 +66,7 @@ fn Worker.start(folder: Lab, take book: Logbook) -> Worker {
     folder,
     keeper: Keeper(book, Clock.monotonic()),
     journal,
-    sequencer: Feed(folder.sequencer_log()),
+    sequencer: SequencerFeed(folder.sequencer_log()),
     camera: Feed(folder.camera_log()),
     instruments,
   }
@@ -104,24 +104,21 @@ fn Worker.work(
 // The sequencer's log is read last. So if a trigger was logged before its pictures, they're never
 // seen without it, and can't fill a gap in a shot that it overlaps.
 fn Worker.read_logs(edit self) {
-  @camera.read_new(words => {
+  @camera.read_new((words, _) => {
     time = feeds.parse_picture_line(words) else return false
     @keeper.add_part(Part { source: :camera, time, arrived: Clock.monotonic() })
     true
   })
 
   for index, edit instrument in @instruments {
-    instrument.read_new(words => {
+    instrument.read_new((words, _) => {
       (time, value) = feeds.parse_reading_line(words) else return false
       @keeper.add_part(Part { source: :instrument(index), time, value, arrived: Clock.monotonic() })
       true
     })
   }
 
-  @sequencer.read_new(words => {
-    @keeper.hear(feeds.parse_sequencer_line(words) else return false, Clock.monotonic())
-    true
-  })
+  @sequencer.read_new(line => @keeper.hear(line, Clock.monotonic()))
 }
 
 fn Worker.save_and_publish(edit self) {
