@@ -1,6 +1,7 @@
-// The logbook's entries on disk, which are the worker's only saved state. Each line is a JSON array
-// of the entries that were saved together. A line is synced before the next is begun, so a crash
-// can only damage the last one, and nothing has been done on the strength of that.
+// The logbook's entries on disk, which are the worker's only saved state. Each line is a JSON
+// object with the entries that were saved together. A line is synced before the next is begun, so a
+// crash can only damage the last one, and nothing has been done on the strength of that.
+import crc
 import io
 import json
 import streams
@@ -20,7 +21,7 @@ pub InUse is Shown {
 }
 
 // Only one program at a time can have a Journal open.
-pub type Journal { appender: io.Appender }
+pub type Journal { appender: io.Appender, checksum: u32 }
 
 // Applies the saved entries to a new logbook, and opens the journal to add more.
 pub fn Journal.open(path: Path, edit book: Logbook) -> Journal {
@@ -28,7 +29,7 @@ pub fn Journal.open(path: Path, edit book: Logbook) -> Journal {
     fail InUse { path: path.display() }
   }
 
-  end = replay(appender.file, edit book)
+  (end, checksum) = replay(appender.file, edit book)
   if end < appender.size {
     Log.line("dropping the journal's last line, which is unfinished")
     appender.cut_to(end)
@@ -36,15 +37,17 @@ pub fn Journal.open(path: Path, edit book: Logbook) -> Journal {
 
   // The last run may have been killed between a write and its sync.
   appender.sync()
-  Journal { appender }
+  Journal { appender, checksum }
 }
 
 pub fn Journal.save(edit self, entries: [Entry]) {
   claim if succeeds and not entries.is_empty() { io.Appender.sync returned _ }
 
   if entries.is_empty() { return }
-  @appender.add("{json.encode(entries)}\n")
+  line = seal(@checksum, json.encode(entries))
+  @appender.add(line)
   @appender.sync()
+  @checksum = crc.crc32c(@checksum, line)
 }
 
 // Applies the saved entries to a new logbook. A worker may be running meanwhile.
@@ -53,15 +56,19 @@ pub fn read_into(path: Path, edit book: Logbook) {
   _ = replay(file, edit book)
 }
 
-// Returns where the last good line ends.
-fn replay(file: io.File, edit book: Logbook) -> Size {
+// Returns where the last good line ends, and the checksum of the file up to there.
+fn replay(file: io.File, edit book: Logbook) -> (Size, u32) {
   var reader = file.reader(max_bytes: file.size()), lines = streams.LineReader.new(system.no_limit)
-  var end = 0
+  var end = 0, checksum = u32(0), is_sealed = false
   while lines.next(() => reader.next()) {
     line_number = lines.number
-    entries = decode(lines.line_with_ending()) else {
-      if not lines.next(() => reader.next()) { break }
-      fail BadJournal { path: file.name, line_number, reason: "it's damaged" }
+    line = lines.line_with_ending()
+
+    // The first release wrote bare arrays. The first sealed line vouches for those before it.
+    is_sealed = is_sealed or not line.starts_with("[")
+    entries = (if is_sealed { unseal(checksum, line) } else { decode_bare(line) }) catch flaw {
+      if flaw is :damaged and not is_joined(line) and not lines.next(() => reader.next()) { break }
+      fail BadJournal { path: file.name, line_number, reason: flaw.message }
     }
 
     for entry in entries {
@@ -70,13 +77,42 @@ fn replay(file: io.File, edit book: Logbook) -> Size {
       }
     }
 
-    end = lines.at
+    (end, checksum) = (lines.at, crc.crc32c(checksum, line))
   }
 
-  end
+  (end, checksum)
 }
 
-fn decode(line: [u8]) -> List<Entry>? {
-  text = try line.utf8()
-  json.try_decode<List<Entry>>(try text.strip_suffix("\n"))
+// A crash can only cause the first of these.
+table Flaw  | message: LogLine {
+  damaged   | "it's damaged"
+  misplaced | "a line before it has been changed, added or removed"
+  unknown   | "it has an entry that this version can't read"
 }
+
+const opening = `{"crc":"`
+
+// `crc` is the checksum of the rest of the line, and `after` is that of all the lines before it.
+fn seal(checksum: u32, entries: Str) -> Text {
+  rest = "{link(checksum)}{entries}}\n"
+  head(rest) + rest
+}
+
+fn head(rest: [u8]) -> Text { opening + crc.crc32c(0, rest).hex(8) + `",` }
+fn link(checksum: u32) -> Text { `"after":"` + checksum.hex(8) + `","entries":` }
+
+fn unseal(checksum: u32, line: [u8]) -> List<Entry> {
+  (_, some(rest)) = line.cut(',') else fail Flaw.damaged
+  fields = rest.strip_suffix("}\n") else fail Flaw.damaged
+  if not line.starts_with(head(rest)) { fail Flaw.damaged }
+  entries = fields.strip_prefix(link(checksum)) else fail Flaw.misplaced
+  json.decode_saved<List<Entry>>(entries) catch _ { fail Flaw.unknown }
+}
+
+fn decode_bare(line: [u8]) -> List<Entry> {
+  if not line.ends_with("\n") { fail Flaw.damaged }
+  json.decode_saved<List<Entry>>(line) catch _ { fail Flaw.damaged }
+}
+
+// True if a lost newline has made two lines look like one.
+fn is_joined(line: [u8]) -> Bool { not line.is_empty() and line[1..].contains(opening) }

@@ -50,6 +50,57 @@ test "damage before the last line is reported, and nothing is cut" {
   expect Fs.files["journal"] == before
 }
 
+test "a change to any byte before the last line is reported, even if it still makes sense" {
+  set_time_limit(120s)
+  for batch in sample_entries()[..7].chunks(3) { add(batch) }
+  good = copy Fs.files["journal"]
+  last_newline = good[..good.size - 1].find_last('\n') else panic("there are three lines")
+  for at in 0..=last_newline {
+    for wrong in [good[at] ^ 1, good[at] ^ 32] {
+      Fs.files["journal"][at] = wrong
+      expect read_back() fails BadJournal { .. }
+    }
+
+    Fs.files["journal"][at] = good[at]
+  }
+}
+
+test "a last line may be cut short at any byte" {
+  for batch in sample_entries()[..6].chunks(3) { add(batch) }
+  while Fs.files["journal"].pop() is not none and Fs.files["journal"].has('\n') {
+    expect read_back().ledger.shots.size == 1
+  }
+}
+
+test "a line that's missing is reported, even if the others make sense without it" {
+  entries = sample_entries()
+  for batch in [entries[..2], entries[2..3], entries[3..6]] { add(batch) }
+  text = io.read_text("journal")
+  io.save("journal", "{text.lines()[0]}\n{text.lines()[2]}\n")
+  expect add([]) fails BadJournal { line_number: 2, .. }
+}
+
+test "a journal without checksums is carried on, and its next line protects it" {
+  io.save(
+    "journal",
+    """
+      [\{"event":"requested","number":0,"subject":"reference"}]
+      [\{"event":"fired","time":3000,"number":0}]
+      [\{"event":"sett
+      """,
+  )
+  add(sample_entries()[2..])
+  expect read_back().details == sample_logbook().details
+
+  io.save("journal", io.read_text("journal").replace(`"time":3000,`, `"time":3001,`))
+  expect read_back() fails BadJournal { line_number: 3, .. }
+}
+
+test "a sound last line from a later version isn't taken for a crash" {
+  io.save("journal", seal(0, `[{"event":"paused"}]`))
+  expect add([]) fails BadJournal { line_number: 1, .. }
+}
+
 test "a line that's there twice is reported" {
   add(sample_entries())
   add(sample_entries())

@@ -194,6 +194,25 @@ test "what belongs to no request is reported, and changes nothing" {
   })
 }
 
+test "a count that's changed in the journal stops every command" {
+  with_lab(() => {
+    var machine = Apparatus()
+    finish(start_worker(), edit machine)
+    good = read_file("lab/out/journal.jsonl") else panic("the worker wrote it")
+    changed = good.replace(`"atoms":6438`, `"atoms":9438`)
+    write_file("lab/out/journal.jsonl", changed)
+
+    for command in ["run", "status", "results"] {
+      result = run_command("{command} lab")
+      expect result.exit_code == 1
+        and result.stdout == ""
+        and result.stderr.contains("it's damaged")
+    }
+
+    expect read_file("lab/out/journal.jsonl") == changed
+  })
+}
+
 test "a second worker refuses to start" {
   with_lab(() => {
     process = start_worker()
