@@ -46,6 +46,8 @@ fn is_out_of_range(instrument: Instrument, value: F64) -> Bool {
 }
 
 pub fn of_mismatch(plan: Plan, mismatch: Mismatch) -> Finding {
+  claim result.fault is not none and result.atoms is none
+
   match mismatch {
     :crowded => doubtful("another trigger is too close")
     :missing(slot) => incomplete("no {describe(plan, slot)}")

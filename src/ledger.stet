@@ -63,9 +63,32 @@ pub type Ledger {
   claim every number in 0..@first_undecided {
     @shots[number].stage is :accepted(_, _) | :passed | :rejected(_)
   }
+  claim every number in @first_undecided..@shots.size {
+    @shots[number].stage is not :accepted(_, _)
+  }
+
+  claim every method {
+    every number in 0..old @first_undecided {
+      if old lacks_references(@shots, number) { lacks_references(@shots, number) }
+    }
+  }
 
 spec fn is_passed_reference(shot: Shot) -> Bool {
   shot.subject is :reference and shot.stage is :passed
+}
+
+// True if these are two reference shots that passed, with no other between them.
+pub spec fn is_confirmed_block(shots: [Shot], before: Int, after: Int) -> Bool {
+  0 <= before < after < shots.size
+    and is_passed_reference(shots[before])
+    and is_passed_reference(shots[after])
+    and every between in before + 1..after { shots[between].subject is :setting(_) }
+}
+
+pub spec fn lacks_references(shots: [Shot], number: Int) -> Bool {
+  every before in 0..number {
+    every after in number + 1..shots.size { not is_confirmed_block(shots, before, after) }
+  }
 }
 
 spec fn tallies_are_right(tallies: [Tally], shots: [Shot]) -> Bool {
@@ -189,6 +212,12 @@ pub fn Ledger.decide_block(edit self) -> Bool {
     }
   }
 
+  claim every number, shot in old @shots {
+    if shot.stage is :held and @shots[number].stage is :rejected(reason) {
+      reason is :unconfirmed and lacks_references(@shots, number)
+    }
+  }
+
   start = @first_undecided
   length = @shots[start..].find_where(shot => shot.subject is :reference or not shot.is_settled())
     else return false
@@ -209,6 +238,21 @@ pub fn Ledger.decide_block(edit self) -> Bool {
 // shot takes the shots that it vouched for with it.
 pub fn Ledger.withdraw(edit self, number: Size) {
   require number < @first_requested
+  claim @shots.size == old @shots.size and @shots[number].stage == :rejected(:doubtful)
+
+  // No other shot is lost.
+  claim every other, shot in old @shots {
+    @shots[other].subject == shot.subject
+      and if shot.stage is :accepted(before, after) and (before == number or after == number) {
+        @shots[other].stage == :rejected(:unconfirmed)
+      } else {
+        other == number or @shots[other].stage == shot.stage
+      }
+  }
+
+  claim every other, shot in old @shots {
+    if other != number and @shots[other].stage != shot.stage { lacks_references(@shots, other) }
+  }
 
   if @shots[number].stage is :passed {
     start = @shots[..number].find_last_where(shot => shot.subject is :reference) else 0
@@ -224,7 +268,7 @@ pub fn Ledger.withdraw(edit self, number: Size) {
   move(edit @shots, edit @tallies, number, :rejected(:doubtful))
 }
 
-spec fn has_settled_block(shots: [Shot], start: Size) -> Bool {
+pub spec fn has_settled_block(shots: [Shot], start: Size) -> Bool {
   any end in start..shots.size {
     shots[end].subject is :reference and every number in start..=end { shots[number].is_settled() }
   }

@@ -5,7 +5,7 @@ import ./assembler { Trigger }
 import ./average { Average }
 import ./feeds { SkipLine }
 import ./findings { Finding }
-import ./ledger { Ledger, Subject }
+import ./ledger { Ledger, Stage, Subject, has_settled_block, is_confirmed_block, lacks_references }
 import ./plan { Millis, Name, Plan }
 
 // An entry names its setting, and says whether its shot was sound. So the plan can be reordered or
@@ -55,6 +55,72 @@ pub type Logbook {
   claim @ledger.tallies.size == @plan.settings.size
   claim every index, tally in @ledger.tallies { tally.target == @plan.settings[index].target }
 
+  // Where each shot stands follows from what was found.
+  claim follows_from(@ledger, @details)
+
+  // No block that could be decided is left waiting.
+  claim not has_settled_block(@ledger.shots, @ledger.first_undecided)
+
+spec fn follows_from(ledger: Ledger, details: [Details]) -> Bool {
+  details.size == ledger.shots.size
+    and (every number, shot in ledger.shots { explains(details[number], shot.stage) })
+    and every number, shot in ledger.shots {
+      if is_sound(details[number]) and shot.stage is :rejected(_) {
+        shot.subject is :setting(_)
+          and number < ledger.first_undecided
+          and lacks_references(ledger.shots, number)
+      }
+    }
+}
+
+spec fn explains(details: Details, stage: Stage) -> Bool {
+  if details.time is none {
+    return details.finding is none and stage is :requested | :rejected(:skipped)
+  }
+
+  finding = details.finding else return stage is :fired
+  match finding.fault {
+    some(reason) => stage == :rejected(reason)
+    none => stage is :passed | :held | :accepted(_, _) | :rejected(:unconfirmed)
+  }
+}
+
+spec fn is_sound(details: Details) -> Bool {
+  details.finding is some(found) and found.fault is none
+}
+
+// True if these are two reference shots that were found sound, with no other between them.
+spec fn are_sound_references(book: Logbook, before: Int, after: Int) -> Bool {
+  shots = book.ledger.shots
+  0 <= before < after < shots.size
+    and is_sound(book.details[before])
+    and is_sound(book.details[after])
+    and every number in before..=after {
+      (shots[number].subject is :reference) == (number == before or number == after)
+    }
+}
+
+// A shot counts only if it and the reference shots on both sides of it were found sound.
+pub proof fn only_sound_shots_count(book: Logbook, number: Size) {
+  require number < book.ledger.shots.size
+  claim if book.ledger.shots[number].stage is :accepted(before, after) {
+    before < number < after
+      and is_sound(book.details[number])
+      and are_sound_references(book, before, after)
+  }
+}
+
+// And then it does count, once every shot up to the second reference has come in.
+pub proof fn every_sound_shot_counts(book: Logbook, before: Size, number: Size, after: Size) {
+  require before < number < after, are_sound_references(book, before, after)
+  require is_sound(book.details[number])
+  require every earlier in 0..=after { book.ledger.shots[earlier].is_settled() }
+  claim book.ledger.shots[number].stage is :accepted(_, _)
+
+  prove is_confirmed_block(book.ledger.shots, before, after)
+  prove after < book.ledger.first_undecided
+}
+
 pub fn Logbook.new(take plan: Plan) -> Logbook {
   ledger = Ledger(plan.settings.map(setting => setting.target))
   averages = List.filled(plan.settings.size, Average())
@@ -72,6 +138,9 @@ pub fn Logbook.relies_on(self, trigger: Trigger) -> Bool {
 }
 
 pub fn Logbook.apply(edit self, entry: Entry) {
+  claim if fails { identical(self, old self) }
+
+  var averaged_to = @ledger.first_undecided
   match entry {
     :requested(Request { number, subject: name }) => {
       if number != @ledger.shots.size { fail Conflict.out_of_turn(number) }
@@ -79,15 +148,18 @@ pub fn Logbook.apply(edit self, entry: Entry) {
       if not @ledger.has_room_for(subject) { fail Conflict.over_target(name) }
       @ledger.request(subject)
       @details.push(Details {})
+      prove follows_from(@ledger, @details)
     }
     :skipped(Skip { number }) => {
       @check_is_next(number)
       @ledger.skip()
+      prove follows_from(@ledger, @details)
     }
     :fired(Trigger { time, number }) => {
       @check_is_next(number)
       @ledger.fire()
       @details[number].time = time
+      prove follows_from(@ledger, @details)
     }
     :unrequested(trigger) => @unrequested.push(trigger)
     :early_skip(skip) => _ = @early_skips.add(skip)
@@ -95,14 +167,28 @@ pub fn Logbook.apply(edit self, entry: Entry) {
       if not @ledger.is_fired(number) { fail Conflict.out_of_turn(number) }
       @ledger.settle(number, finding.fault)
       @details[number].finding = finding
+      prove follows_from(@ledger, @details)
     }
     :overlapped(trigger) => {
       if not @relies_on(trigger) { fail Conflict.out_of_turn(trigger.number) }
-      @withdraw(Size(trigger.number))
+      number = Size(trigger.number)
+      if @ledger.shots[number].stage is :accepted(_, _) | :passed {
+        // Subtracting a wild count would leave its rounding error behind, so these start again.
+        (@averages, averaged_to) = (List.filled(@averages.size, Average()), 0)
+      }
+
+      // The count is dropped too, since it may have come from the other shot's pictures.
+      @ledger.withdraw(number)
+      @details[number].finding = findings.of_mismatch(@plan, :crowded)
+      prove follows_from(@ledger, @details)
     }
   }
 
-  @decide_blocks()
+  while @ledger.decide_block() {
+    invariant follows_from(@ledger, @details)
+  }
+
+  add_accepted(edit @averages, @ledger, @details, averaged_to)
 }
 
 fn Logbook.subject_named(self, name: Str) -> Subject? {
@@ -116,31 +202,13 @@ fn Logbook.check_is_next(self, number: Int) {
   }
 }
 
-// The count is dropped too, since it may have come from the other shot's pictures.
-fn Logbook.withdraw(edit self, number: Size) {
-  was_in_use = @ledger.shots[number].stage is :accepted(_, _) | :passed
-  @ledger.withdraw(number)
-  @details[number].finding = findings.of_mismatch(@plan, :crowded)
-
-  // Subtracting a wild count would leave its rounding error behind, so the averages start again.
-  if was_in_use {
-    @averages = List.filled(@averages.size, Average())
-    @average_from(0)
-  }
-}
-
-fn Logbook.decide_blocks(edit self) {
-  start = @ledger.first_undecided
-  while @ledger.decide_block() {}
-  @average_from(start)
-}
-
-fn Logbook.average_from(edit self, start: Size) {
-  for number in start..@ledger.first_undecided {
-    shot = @ledger.shots[number]
+// Adds the accepted shots from `start` on.
+fn add_accepted(edit averages: List<Average>, ledger: Ledger, details: [Details], start: Size) {
+  for number in start..ledger.first_undecided {
+    shot = ledger.shots[number]
     if shot.stage is :accepted(_, _) and shot.subject is :setting(index) {
-      atoms = @details[number].finding?.atoms else panic("a sound shot has a count")
-      @averages[index].add(F64(atoms))
+      atoms = details[number].finding?.atoms else panic("a sound shot has a count")
+      averages[index].add(F64(atoms))
     }
   }
 }
