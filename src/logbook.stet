@@ -5,7 +5,9 @@ import ./assembler { Trigger }
 import ./average { Average }
 import ./feeds { SkipLine }
 import ./findings { Finding }
-import ./ledger { Ledger, Stage, Subject, has_settled_block, is_confirmed_block, lacks_references }
+import ./ledger {
+  Ledger, Shot, Stage, Subject, has_settled_block, is_confirmed_block, lacks_references,
+}
 import ./plan { Millis, Name, Plan }
 
 // An entry names its setting, and says whether its shot was sound. So the plan can be reordered or
@@ -60,6 +62,47 @@ pub type Logbook {
 
   // No block that could be decided is left waiting.
   claim not has_settled_block(@ledger.shots, @ledger.first_undecided)
+
+  // Each setting's average is of its accepted shots, each once, and of no others.
+  claim are_averages_of(@averages, @ledger.shots, @details, @ledger.first_undecided)
+  claim @averages.size == @plan.settings.size
+
+// Only looks at the shots before `end`.
+spec fn are_averages_of(averages: [Average], shots: [Shot], details: [Details], end: Int) -> Bool {
+  every index, average in averages {
+    average.count == range_list(0, end).count(number => counts_for(shots, number, index))
+      and average.total == range_list(0, end).sum(number => share(shots, details, number, index))
+  }
+}
+
+spec fn counts_for(shots: [Shot], number: Int, index: Int) -> Bool {
+  shots.get(number) is some(Shot { subject: :setting(own), stage: :accepted(_, _) })
+    and own == index
+}
+
+spec fn share(shots: [Shot], details: [Details], number: Int, index: Int) -> Int {
+  if counts_for(shots, number, index) { details.get(number)?.finding?.atoms else 0 } else { 0 }
+}
+
+// Averages depend on nothing but the accepted shots.
+proof fn averages_carry_over(
+  averages: [Average],
+  shots: [Shot],
+  details: [Details],
+  new_shots: [Shot],
+  new_details: [Details],
+  end: Int,
+) {
+  require are_averages_of(averages, shots, details, end)
+  require every index in 0..averages.size {
+    every number in 0..end {
+      counts_for(shots, number, index) == counts_for(new_shots, number, index)
+        and share(shots, details, number, index) == share(new_shots, new_details, number, index)
+    }
+  }
+
+  claim are_averages_of(averages, new_shots, new_details, end)
+}
 
 spec fn follows_from(ledger: Ledger, details: [Details]) -> Bool {
   details.size == ledger.shots.size
@@ -184,10 +227,28 @@ pub fn Logbook.apply(edit self, entry: Entry) {
     }
   }
 
-  while @ledger.decide_block() {
-    invariant follows_from(@ledger, @details)
+  spec shots = @ledger.shots
+  prove every number in 0..averaged_to {
+    (shots[number] == (old @ledger.shots)[number]
+        and identical(@details[number], (old @details)[number]))
+      or (shots[number].stage is not :accepted(_, _)
+        and (old @ledger.shots)[number].stage is not :accepted(_, _))
   }
 
+  while @ledger.decide_block() {
+    invariant follows_from(@ledger, @details)
+    invariant averaged_to <= @ledger.first_undecided and shots.size == @ledger.shots.size
+    invariant every number in 0..averaged_to { @ledger.shots[number] == shots[number] }
+  }
+
+  proof averages_carry_over(
+    @averages,
+    old @ledger.shots,
+    old @details,
+    @ledger.shots,
+    @details,
+    averaged_to,
+  )
   add_accepted(edit @averages, @ledger, @details, averaged_to)
 }
 
@@ -204,11 +265,18 @@ fn Logbook.check_is_next(self, number: Int) {
 
 // Adds the accepted shots from `start` on.
 fn add_accepted(edit averages: List<Average>, ledger: Ledger, details: [Details], start: Size) {
+  proved require start <= ledger.first_undecided
+  proved require are_averages_of(averages, ledger.shots, details, start)
+  claim are_averages_of(averages, ledger.shots, details, ledger.first_undecided)
+  claim averages.size == old averages.size
+
   for number in start..ledger.first_undecided {
+    invariant are_averages_of(averages, ledger.shots, details, number)
+
     shot = ledger.shots[number]
     if shot.stage is :accepted(_, _) and shot.subject is :setting(index) {
       atoms = details[number].finding?.atoms else panic("a sound shot has a count")
-      averages[index].add(F64(atoms))
+      averages[index].add(atoms)
     }
   }
 }
