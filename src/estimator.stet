@@ -1,7 +1,7 @@
 // Reads a whole shot's pictures and counts its atoms.
 import cores
 import io
-import ./findings { Finding }
+import ./findings { Measurement }
 import ./imaging
 import ./keeper { Job }
 import ./lab { Lab }
@@ -12,9 +12,9 @@ import ./plan { Plan }
 type Files { atoms: List<u8>, probe: List<u8>, dark: List<u8> }
 
 // Returns none if the task is canceled. Like a failing disk, that says nothing about the shot.
-pub fn estimate(folder: Lab, plan: Plan, job: Job) -> Finding? {
+pub fn estimate(folder: Lab, plan: Plan, job: Job) -> Measurement? {
   files = read_pictures(folder, job.assembly) catch e {
-    if e.reason is :missing { return findings.incomplete(e.unquoted()) }
+    if e.reason is :missing { return :incomplete(e.unquoted()) }
     fail e
   }
 
@@ -29,14 +29,14 @@ fn read_pictures(folder: Lab, assembly: Assembly) -> Files {
   }
 }
 
-fn examine(plan: Plan, job: Job, files: Files) -> Finding {
-  atoms = pgm.decode(files.atoms) else return findings.doubtful("the atoms picture is damaged")
-  probe = pgm.decode(files.probe) else return findings.doubtful("the probe picture is damaged")
-  dark = pgm.decode(files.dark) else return findings.doubtful("the dark picture is damaged")
+fn examine(plan: Plan, job: Job, files: Files) -> Measurement {
+  atoms = pgm.decode(files.atoms) else return :doubtful("the atoms picture is damaged")
+  probe = pgm.decode(files.probe) else return :doubtful("the probe picture is damaged")
+  dark = pgm.decode(files.dark) else return :doubtful("the dark picture is damaged")
   count = imaging.count_atoms(plan.imaging, atoms, probe, dark) catch doubt {
-    return findings.doubtful(doubt.message)
+    return :doubtful(doubt.message)
   }
 
   values = job.assembly.readings.map(part => part.value else panic("a reading has a value"))
-  findings.judge(plan, job.subject, count, values)
+  :counted(count, values)
 }

@@ -11,16 +11,17 @@ pub data Finding {
   readings: Map<Text, Finite> = Map(),
 } where fault is not none or atoms is not none, "a sound shot needs a count"
 
+// What a shot's pictures and readings showed, before it's judged.
+pub type Measurement =
+  | counted(atoms: Int, values: List<Finite>)
+  | incomplete(note: Text)
+  | doubtful(note: Text)
+
 // Judges a whole shot, which has a reading for each of the plan's instruments.
 pub fn judge(plan: Plan, subject: Subject, atoms: Int, values: [Finite]) -> Finding {
   require values.size == plan.instruments.size
   claim result.atoms == atoms
-  claim (result.fault is none)
-    == ((every index, instrument in plan.instruments {
-      (if instrument.min is some(low) { values[index] >= low })
-        and (if instrument.max is some(high) { values[index] <= high })
-    })
-      and (subject is :setting(_) or plan.reference.min_atoms <= atoms <= plan.reference.max_atoms))
+  claim (result.fault is none) == meets_plan(plan, subject, atoms, values)
 
   var readings = Map<Text, Finite>()
   for index, instrument in plan.instruments { readings[instrument.name] = values[index] }
@@ -39,6 +40,15 @@ pub fn judge(plan: Plan, subject: Subject, atoms: Int, values: [Finite]) -> Find
   }
 
   Finding { atoms, readings }
+}
+
+pub spec fn meets_plan(plan: Plan, subject: Subject, atoms: Int, values: [Finite]) -> Bool {
+  values.size == plan.instruments.size
+    and (every index, instrument in plan.instruments {
+      (if instrument.min is some(low) { values[index] >= low })
+        and (if instrument.max is some(high) { values[index] <= high })
+    })
+    and (subject is :setting(_) or plan.reference.min_atoms <= atoms <= plan.reference.max_atoms)
 }
 
 fn is_out_of_range(instrument: Instrument, value: F64) -> Bool {

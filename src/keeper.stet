@@ -1,16 +1,25 @@
 // Turns what the apparatus reports into the logbook's entries. It uses no files and no clock.
 import ./assembler { Assembler, Trigger }
 import ./feeds { SequencerLine }
-import ./findings { Finding }
-import ./ledger { Subject }
-import ./logbook { Entry, Logbook, Request, Settlement, Skip }
+import ./findings { Finding, Measurement, meets_plan }
+import ./logbook { Entry, Logbook, Request, Settlement, Skip, is_sound }
 import ./matching { Assembly, Part }
 import ./schedule
 
 // A whole shot whose atoms are still to be counted.
-pub data Job { number: Size, subject: Subject, assembly: Assembly }
+pub data Job { number: Size, assembly: Assembly }
 
 pub type Keeper { pub readonly book: Logbook, assembler: Assembler, unsaved: List<Entry> = [] }
+  // Being judged is the only way for a shot to become sound.
+  claim every pub method except [settle] { has_no_new_sound_shot(old @book, @book) }
+
+spec fn has_no_new_sound_shot(before: Logbook, after: Logbook) -> Bool {
+  every number, details in after.details {
+    if is_sound(details) {
+      number < before.details.size and identical(details, before.details[number])
+    }
+  }
+}
 
 // Shots that an earlier run left unsettled are assembled again from the start.
 pub fn Keeper.new(take book: Logbook, now: MonotonicTime) -> Keeper {
@@ -59,11 +68,8 @@ pub fn Keeper.close_shots(edit self, now: MonotonicTime) -> List<Job> {
   for closed in @assembler.close_shots(now) {
     number = closed.number
     match closed.outcome {
-      :whole(assembly) =>
-        jobs.push(Job { number, subject: @book.ledger.shots[number].subject, assembly })
-      :spoiled(mismatch) => {
-        @settle(Settlement { number, finding: findings.of_mismatch(@book.plan, mismatch) })
-      }
+      :whole(assembly) => jobs.push(Job { number, assembly })
+      :spoiled(mismatch) => @enter_finding(number, findings.of_mismatch(@book.plan, mismatch))
     }
   }
 
@@ -75,9 +81,33 @@ pub fn Keeper.drop_unused(edit self, now: MonotonicTime) -> List<Part> {
   @assembler.drop_unused(now)
 }
 
-// Does nothing if a late trigger spoiled the shot while it was being assembled or estimated.
-pub fn Keeper.settle(edit self, settlement: Settlement) {
-  if @book.ledger.is_fired(settlement.number) { @enter(:settled(settlement)) }
+// Judges what a job's shot showed.
+pub fn Keeper.settle(edit self, number: Size, measurement: Measurement) {
+  claim @book.details.size == old @book.details.size
+  claim if old @book.ledger.is_fired(number) {
+    details = @book.details[number]
+    subject = @book.ledger.shots[number].subject
+    match measurement {
+      :counted(atoms, values) => details.finding?.atoms == atoms
+        and is_sound(details) == meets_plan(@book.plan, subject, atoms, values)
+      :incomplete(_) => details.finding?.fault == :incomplete
+      :doubtful(_) => details.finding?.fault == :doubtful
+    }
+  }
+
+  claim every other, details in old @book.details {
+    identical(@book.details[other], details)
+      or (other == number and old @book.ledger.is_fired(number))
+  }
+
+  finding = match measurement {
+    :counted(atoms, values) =>
+      findings.judge(@book.plan, @book.ledger.shots[number].subject, atoms, values)
+    :incomplete(note) => findings.incomplete(note)
+    :doubtful(note) => findings.doubtful(note)
+  }
+
+  @enter_finding(number, finding)
 }
 
 pub fn Keeper.fill_request_list(edit self) {
@@ -102,6 +132,11 @@ fn Keeper.spoil_overlapping(edit self, trigger: Trigger) {
 // The list is run in order, so a report of one request means that those before it were passed over.
 fn Keeper.skip_before(edit self, end: Int) {
   for number in @book.ledger.first_requested..end { @enter(:skipped(Skip { number })) }
+}
+
+// Does nothing if a late trigger spoiled the shot while it was being assembled or estimated.
+fn Keeper.enter_finding(edit self, number: Size, finding: Finding) {
+  if @book.ledger.is_fired(number) { @enter(:settled(Settlement { number, finding })) }
 }
 
 fn Keeper.enter(edit self, entry: Entry) {

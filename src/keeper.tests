@@ -24,8 +24,9 @@ fn calibrated() -> Keeper {
   keeper.fill_request_list()
   keeper.fire(1000, 0)
   keeper.add_parts(1000)
-  expect keeper.close_shots(Clock.monotonic()) is [Job { number: 0, subject: :reference, .. }]
-  keeper.settle(Settlement { number: 0, finding: Finding { atoms: 2750 } })
+  expect keeper.close_shots(Clock.monotonic()) is [Job { number: 0, .. }]
+  keeper.settle(0, :counted(2750, [10.0, 10.0]))
+  expect keeper.book.ledger.shots[0].stage is :passed
   keeper.fill_request_list()
   expect request_list(keeper.book) == "1 near\n2 far\n3 near\n4 reference\n"
   _ = keeper.take_unsaved()
@@ -94,12 +95,12 @@ test "a late trigger spoils a shot that it overlaps, before or after its count c
   keeper.add_parts(4000)
   expect keeper.close_shots(Clock.monotonic()) is [Job { number: 1, .. }]
 
-  settlement = Settlement { number: 1, finding: Finding { atoms: 2398 } }
+  measurement = Measurement.counted(2398, [10.0, 10.0])
   is_counted_first = each(true, false)
   distance = each(-541, -540, 0, 400, 540, 541)
-  if is_counted_first { keeper.settle(settlement) }
+  if is_counted_first { keeper.settle(1, measurement) }
   keeper.fire(4000 + distance, each(2, -1))
-  if not is_counted_first { keeper.settle(settlement) }
+  if not is_counted_first { keeper.settle(1, measurement) }
 
   expect report.outcome(keeper.book, 1)
     == if distance.abs() > 540 {

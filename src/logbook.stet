@@ -128,7 +128,7 @@ spec fn explains(details: Details, stage: Stage) -> Bool {
   }
 }
 
-spec fn is_sound(details: Details) -> Bool {
+pub spec fn is_sound(details: Details) -> Bool {
   details.finding is some(found) and found.fault is none
 }
 
@@ -182,6 +182,15 @@ pub fn Logbook.relies_on(self, trigger: Trigger) -> Bool {
 
 pub fn Logbook.apply(edit self, entry: Entry) {
   claim if fails { identical(self, old self) }
+  claim identical(@plan, old @plan)
+
+  // An entry is recorded for the shot that it names, and for no other.
+  claim if succeeds {
+    @details.size == old @details.size + Int(entry is :requested(_))
+      and every number, details in @details {
+        records(entry, number, (old @details).get(number) else Details {}, details)
+      }
+  }
 
   var averaged_to = @ledger.first_undecided
   match entry {
@@ -250,6 +259,18 @@ pub fn Logbook.apply(edit self, entry: Entry) {
     averaged_to,
   )
   add_accepted(edit @averages, @ledger, @details, averaged_to)
+}
+
+spec fn records(entry: Entry, number: Int, before: Details, after: Details) -> Bool {
+  match entry {
+    :fired(trigger) if trigger.number == number =>
+      after.time == trigger.time and after.finding is none
+    :settled(settlement) if settlement.number == number =>
+      before.finding is none and identical(after, Details { ..before, finding: settlement.finding })
+    :overlapped(trigger) if trigger.number == number => after.time == before.time
+      and after.finding is some(Finding { fault: some(_), atoms: none, .. })
+    else => identical(after, before)
+  }
 }
 
 fn Logbook.subject_named(self, name: Str) -> Subject? {

@@ -7,10 +7,11 @@ import system
 import tasks
 import ./estimator
 import ./feeds { Feed, SequencerFeed }
+import ./findings { Measurement }
 import ./journal { Journal }
 import ./keeper { Job, Keeper }
 import ./lab { Lab }
-import ./logbook { Entry, Logbook, Settlement }
+import ./logbook { Entry, Logbook }
 import ./matching { Part }
 import ./plan { Plan }
 import ./report
@@ -19,7 +20,7 @@ import ./report
 const poll_interval = 50ms
 
 // What an estimator sends back.
-type Estimate = done(Settlement) | failed(io.Error)
+type Estimate = done(number: Size, Measurement) | failed(io.Error)
 
 type Worker {
   folder: Lab,
@@ -54,8 +55,8 @@ pub fn run(folder: Lab) {
 }
 
 fn estimate(folder: Lab, plan: Plan, job: Job) -> Estimate? {
-  finding = estimator.estimate(folder, plan, job) catch e { return :failed(e) }
-  :done(Settlement { number: job.number, finding: try finding })
+  measurement = estimator.estimate(folder, plan, job) catch e { return :failed(e) }
+  :done(job.number, try measurement)
 }
 
 fn Worker.start(folder: Lab, take book: Logbook) -> Worker {
@@ -94,7 +95,7 @@ fn Worker.work(
     _ = tasks.limit_waits(poll_interval, () => queue.wait_for_item(estimates))
     for arrival in queue.drain(estimates) {
       match arrival {
-        :done(settlement) => @keeper.settle(settlement)
+        :done(number, measurement) => @keeper.settle(number, measurement)
         :failed(e) => fail e
       }
     }
