@@ -4,7 +4,7 @@ import ./feeds { SequencerLine }
 import ./findings { Finding, Measurement, meets_plan }
 import ./logbook { Entry, Logbook, Request, Settlement, Skip, is_sound }
 import ./matching { Assembly, Part }
-import ./schedule
+import ./schedule { follows_reference }
 
 // A whole shot whose atoms are still to be counted.
 pub data Job { number: Size, assembly: Assembly }
@@ -12,6 +12,17 @@ pub data Job { number: Size, assembly: Assembly }
 pub type Keeper { pub readonly book: Logbook, assembler: Assembler, unsaved: List<Entry> = [] }
   // Being judged is the only way for a shot to become sound.
   claim every pub method except [settle] { has_no_new_sound_shot(old @book, @book) }
+
+  // No setting is requested more than the plan's interval after a reference shot.
+  claim every pub method { keeps_interval(@book, old @book.ledger.shots.size) }
+
+// The shots before `start` may have been requested under another plan.
+spec fn keeps_interval(book: Logbook, start: Size) -> Bool {
+  every number in start..book.ledger.shots.size {
+    book.ledger.shots[number].subject is :reference
+      or follows_reference(book.ledger.shots, number, book.plan.reference.interval)
+  }
+}
 
 spec fn has_no_new_sound_shot(before: Logbook, after: Logbook) -> Bool {
   every number, details in after.details {
@@ -111,8 +122,15 @@ pub fn Keeper.settle(edit self, number: Size, measurement: Measurement) {
 }
 
 pub fn Keeper.fill_request_list(edit self) {
+  // While a setting is short of its target, some shot is on the list or being worked on.
+  claim @book.ledger.is_finished()
+    or any shot in @book.ledger.shots { shot.stage is :requested | :fired }
+
   (interval, list_size) = (@book.plan.reference.interval, @book.plan.list_size)
   while schedule.next_request(@book.ledger, interval, list_size) is some(subject) {
+    invariant identical(@book.plan, old @book.plan)
+    invariant keeps_interval(@book, old @book.ledger.shots.size)
+
     @enter(:requested(Request { number: @book.ledger.shots.size, subject: @book.name_of(subject) }))
   }
 }

@@ -138,7 +138,11 @@ pub fn Ledger.is_on_list(self, number: Int) -> Bool { @first_requested <= number
 
 pub fn Ledger.is_fired(self, number: Int) -> Bool { @shots.get(number)?.stage == :fired }
 
-pub fn Ledger.is_finished(self) -> Bool { @tallies.all(tally => tally.accepted == tally.target) }
+pub fn Ledger.is_finished(self) -> Bool {
+  claim result == every tally in @tallies { tally.accepted >= tally.target }
+
+  @tallies.all(tally => tally.accepted == tally.target)
+}
 
 // Adds a shot to the end of the request list.
 pub fn Ledger.request(edit self, subject: Subject) {

@@ -184,6 +184,18 @@ pub fn Logbook.apply(edit self, entry: Entry) {
   claim if fails { identical(self, old self) }
   claim identical(@plan, old @plan)
 
+  // A request's number never comes to mean another setting.
+  claim @ledger.shots.size >= old @ledger.shots.size
+  claim every number, shot in old @ledger.shots { @ledger.shots[number].subject == shot.subject }
+  claim if succeeds and entry is :requested(request) {
+    request.number == old @ledger.shots.size
+      and @ledger.shots.get(request.number) is some(shot)
+      and match shot.subject {
+        :reference => request.subject == plan.reference_name
+        :setting(index) => @plan.settings.get(index)?.name == request.subject
+      }
+  }
+
   // An entry is recorded for the shot that it names, and for no other.
   claim if succeeds {
     @details.size == old @details.size + Int(entry is :requested(_))

@@ -1,12 +1,16 @@
 // Chooses what to put on the request list next. Spoiled shots need no queue of their own: each one
 // gives its setting's room back, and the room is filled again from here.
-import ./ledger { Ledger, Subject }
+import ./ledger { Ledger, Shot, Subject }
 import ./plan { Positive }
 
 // Returns none if there's nothing to ask for until more is known.
 pub fn next_request(ledger: Ledger, interval: Positive, list_size: Positive) -> Subject? {
   claim if result is some(subject) {
     ledger.has_room_for(subject) and ledger.shots.size - ledger.first_requested < list_size
+  }
+
+  claim if result is some(:setting(_)) {
+    follows_reference(ledger.shots, ledger.shots.size, interval)
   }
 
   // The work never stalls: while a setting needs data and there's nothing to wait for or to decide,
@@ -27,6 +31,13 @@ pub fn next_request(ledger: Ledger, interval: Positive, list_size: Positive) -> 
   if since_reference >= interval { return :reference }
   if next_setting(ledger) is some(index) { return :setting(index) }
   if since_reference > 0 { :reference } else { none }
+}
+
+// True if there's a reference shot at most `interval` places before this number.
+pub spec fn follows_reference(shots: [Shot], number: Int, interval: Int) -> Bool {
+  any before, shot in shots {
+    shot.subject is :reference and before < number <= before + interval
+  }
 }
 
 spec fn has_nothing_to_do(ledger: Ledger) -> Bool {
