@@ -1,7 +1,7 @@
 // Holds triggers, pictures and readings, which come in any order, until each shot is whole or its
 // time is up.
-import sorted { SortedSet }
-import ./matching { Assembly, Mismatch, Part }
+import sorted { SortedMap }
+import ./matching { Assembly, Mismatch, Part, is_on_time, overlap }
 import ./plan { Millis, Timing }
 
 // The sequencer's report that it ran a shot. The number needn't be on the request list.
@@ -10,20 +10,28 @@ pub data Trigger { time: Millis, number: Int }
 pub data Closed { number: Int, outcome: Outcome }
 pub type Outcome = whole(Assembly) | spoiled(Mismatch)
 
-type OpenShot { trigger: Trigger, deadline: MonotonicTime }
+pub data OpenShot { trigger: Trigger, deadline: MonotonicTime }
 
 pub type Assembler {
-  timing: Timing,
+  pub readonly timing: Timing,
   instrument_count: Size,
   // The time and number of every trigger ever seen. Even an old one may own a picture, since the
   // lab's clock can be set back, and the logs are read again after a restart.
-  triggers: SortedSet<(Int, Int)>,
-  open: List<OpenShot> = [],
+  triggers: SortedMap<(Int, Int), ()>,
+  pub readonly open: List<OpenShot> = [],
   parts: List<Part> = [],
 }
+  claim @triggers.is_valid()
+
+  // No trigger is ever forgotten.
+  claim every pub method {
+    every trigger: Trigger {
+      if (old self).knows(trigger) { @knows(trigger) }
+    }
+  }
 
 pub fn Assembler.new(timing: Timing, instrument_count: Size) -> Assembler {
-  Assembler { timing, instrument_count, triggers: SortedSet.new() }
+  Assembler { timing, instrument_count, triggers: SortedMap.new() }
 }
 
 pub fn Assembler.knows(self, trigger: Trigger) -> Bool {
@@ -32,13 +40,22 @@ pub fn Assembler.knows(self, trigger: Trigger) -> Bool {
 
 // Returns the other triggers that are so near that their parts could be mixed up with this one's.
 pub fn Assembler.overlapping(self, trigger: Trigger) -> List<Trigger> {
+  claim every other: Trigger {
+    result.has(other)
+      == (@knows(other) and other != trigger and overlap(@timing, trigger.time, other.time))
+  }
+
   length = matching.lead(@timing) + matching.tail(@timing)
   @triggers_between(trigger.time - length, trigger.time + length).filter(other => other != trigger)
 }
 
 // Notes a trigger whose parts aren't wanted, so that no other shot is given them.
 pub fn Assembler.note(edit self, trigger: Trigger) {
-  _ = @triggers.add((trigger.time, trigger.number))
+  claim every other: Trigger {
+    @knows(other) == (other == trigger or (old self).knows(other))
+  }
+
+  _ = @triggers.put((trigger.time, trigger.number), ())
 }
 
 // Notes a trigger, and begins to wait for its parts.
@@ -54,6 +71,15 @@ pub fn Assembler.add(edit self, part: Part) {
 // Closes the shots that are whole or can't be. Everything that was reported before `now` has to
 // have been added, so that a slow worker isn't taken for a missing picture.
 pub fn Assembler.close_shots(edit self, now: MonotonicTime) -> List<Closed> {
+  claim every shot in @open { (old @open).has(shot) }
+  claim every ended in result {
+    if ended.outcome is :whole(assembly) {
+      any shot in old @open {
+        shot.trigger.number == ended.number and is_on_time(@timing, assembly, shot.trigger.time)
+      }
+    }
+  }
+
   var closed = List<Closed>(), still_open = List<OpenShot>()
   for shot in @open {
     outcome = @assemble(shot.trigger)
@@ -107,6 +133,10 @@ fn Assembler.is_spent(self, part: Part) -> Bool {
 }
 
 fn Assembler.triggers_between(self, first: Int, last: Int) -> List<Trigger> {
+  claim every trigger: Trigger {
+    result.has(trigger) == (@knows(trigger) and first <= trigger.time <= last)
+  }
+
   range = @triggers.iter().at_least((first, Int.min_value())).at_most((last, Int.max_value()))
-  range.map(((time, number)) => Trigger { time, number })
+  range.map(((time, number), _) => Trigger { time, number })
 }

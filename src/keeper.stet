@@ -3,18 +3,41 @@ import ./assembler { Assembler, Trigger }
 import ./feeds { SequencerLine }
 import ./findings { Finding, Measurement, meets_plan }
 import ./logbook { Entry, Logbook, Request, Settlement, Skip, is_sound }
-import ./matching { Assembly, Part }
+import ./matching { Assembly, Part, is_on_time, overlap }
 import ./schedule { follows_reference }
 
 // A whole shot whose atoms are still to be counted.
 pub data Job { number: Size, assembly: Assembly }
 
 pub type Keeper { pub readonly book: Logbook, assembler: Assembler, unsaved: List<Entry> = [] }
+  // Whichever of two overlapping triggers is heard first, neither shot is left with a count.
+  claim every pub method { has_no_new_risk(old @book, @book) }
+
+  // The assembler agrees with the logbook.
+  claim @assembler.timing == @book.plan.timing
+  claim every trigger: Trigger { @book.has_heard(trigger) == @assembler.knows(trigger) }
+  claim every shot in @assembler.open { @book.has_fired(shot.trigger) }
+
   // Being judged is the only way for a shot to become sound.
   claim every pub method except [settle] { has_no_new_sound_shot(old @book, @book) }
 
   // No setting is requested more than the plan's interval after a reference shot.
   claim every pub method { keeps_interval(@book, old @book.ledger.shots.size) }
+
+spec fn has_no_new_risk(before: Logbook, after: Logbook) -> Bool {
+  every own: Trigger {
+    every other: Trigger {
+      if may_be_mixed_up(after, own, other) { may_be_mixed_up(before, own, other) }
+    }
+  }
+}
+
+spec fn may_be_mixed_up(book: Logbook, own: Trigger, other: Trigger) -> Bool {
+  book.relies_on(own)
+    and book.has_heard(other)
+    and other != own
+    and overlap(book.plan.timing, own.time, other.time)
+}
 
 // The shots before `start` may have been requested under another plan.
 spec fn keeps_interval(book: Logbook, start: Size) -> Bool {
@@ -34,6 +57,8 @@ spec fn has_no_new_sound_shot(before: Logbook, after: Logbook) -> Bool {
 
 // Shots that an earlier run left unsettled are assembled again from the start.
 pub fn Keeper.new(take book: Logbook, now: MonotonicTime) -> Keeper {
+  claim identical(result.book, old book)
+
   var assembler = Assembler(book.plan.timing, book.plan.instruments.size)
   for trigger in book.unrequested { assembler.note(trigger) }
   for number, details in book.details {
@@ -53,6 +78,15 @@ pub fn Keeper.add_part(edit self, part: Part) { @assembler.add(part) }
 // It's harmless to hear a line again, as happens to every line after a restart. For that, a line
 // that answers no request is saved too, or it could be taken to answer one that was made since.
 pub fn Keeper.hear(edit self, line: SequencerLine, now: MonotonicTime) {
+  claim if line is :fired(trigger) { @book.has_heard(trigger) }
+
+  // A sound shot is only taken back for a trigger that overlaps it.
+  claim every number, details in old @book.details {
+    if is_sound(details) and not identical(@book.details[number], details) {
+      line is :fired(trigger) and is_overlapped(@book, number, trigger)
+    }
+  }
+
   match line {
     :skipped(skip)
       if skip.number < @book.ledger.first_requested or @book.early_skips.has(skip) => {}
@@ -67,16 +101,26 @@ pub fn Keeper.hear(edit self, line: SequencerLine, now: MonotonicTime) {
     }
     :fired(trigger) => {
       @enter(:unrequested(trigger))
-      @assembler.note(trigger)
       @spoil_overlapping(trigger)
     }
   }
 }
 
+spec fn is_overlapped(book: Logbook, number: Int, trigger: Trigger) -> Bool {
+  book.details.get(number)?.time is some(time) and overlap(book.plan.timing, time, trigger.time)
+}
+
 // Settles the shots that can't be made whole, and returns those that now are.
 pub fn Keeper.close_shots(edit self, now: MonotonicTime) -> List<Job> {
+  claim every job in result { has_own_parts(@book, job) }
+
   var jobs = List<Job>()
   for closed in @assembler.close_shots(now) {
+    invariant identical(@book.plan, old @book.plan) and @book.details.size == old @book.details.size
+    invariant every at, details in old @book.details { @book.details[at].time == details.time }
+    invariant has_no_new_risk(old @book, @book) and has_no_new_sound_shot(old @book, @book)
+    invariant every job in jobs { has_own_parts(old @book, job) }
+
     number = closed.number
     match closed.outcome {
       :whole(assembly) => jobs.push(Job { number, assembly })
@@ -85,6 +129,12 @@ pub fn Keeper.close_shots(edit self, now: MonotonicTime) -> List<Job> {
   }
 
   jobs
+}
+
+// The job's pictures and readings were due for its own shot's trigger.
+spec fn has_own_parts(book: Logbook, job: Job) -> Bool {
+  book.details.get(job.number)?.time is some(time)
+    and is_on_time(book.plan.timing, job.assembly, time)
 }
 
 // Returns the parts that have waited in vain for a trigger.
@@ -140,15 +190,37 @@ pub fn Keeper.take_unsaved(edit self) -> List<Entry> { replace(edit @unsaved, []
 // A trigger may be logged after its pictures, and by then one of them may have filled a gap in a
 // shot that it overlaps. So that shot is spoiled however far it has got, even if it's accepted.
 fn Keeper.spoil_overlapping(edit self, trigger: Trigger) {
+  claim has_no_new_risk(old @book, @book) and has_no_new_sound_shot(old @book, @book)
+  claim every other: Trigger {
+    not may_be_mixed_up(@book, trigger, other) and not may_be_mixed_up(@book, other, trigger)
+  }
+
+  claim only_spoils_near(old @book, @book, trigger)
+
   others = @assembler.overlapping(trigger)
   if others.is_empty() { return }
-  for crowded in others + [trigger] {
+  crowd = others + [trigger]
+  for at, crowded in crowd {
+    invariant has_no_new_risk(old @book, @book)
+    invariant only_spoils_near(old @book, @book, trigger)
+    invariant every done in crowd[..at] { not @book.relies_on(done) }
+
     if @book.relies_on(crowded) { @enter(:overlapped(crowded)) }
   }
 }
 
+spec fn only_spoils_near(before: Logbook, after: Logbook, trigger: Trigger) -> Bool {
+  identical(after.plan, before.plan)
+    and after.details.size == before.details.size
+    and every number, details in before.details {
+      identical(after.details[number], details) or is_overlapped(after, number, trigger)
+    }
+}
+
 // The list is run in order, so a report of one request means that those before it were passed over.
 fn Keeper.skip_before(edit self, end: Int) {
+  claim identical(@book.details, old @book.details)
+
   for number in @book.ledger.first_requested..end { @enter(:skipped(Skip { number })) }
 }
 
@@ -159,5 +231,6 @@ fn Keeper.enter_finding(edit self, number: Size, finding: Finding) {
 
 fn Keeper.enter(edit self, entry: Entry) {
   @book.apply(entry) catch e { panic("the keeper's own entry was refused: {e}") }
+  if entry is :fired(trigger) | :unrequested(trigger) { @assembler.note(trigger) }
   @unsaved.push(entry)
 }

@@ -174,8 +174,20 @@ pub fn Logbook.name_of(self, subject: Subject) -> Name {
   if subject is :setting(index) { @plan.settings[index].name } else { plan.reference_name }
 }
 
+pub spec fn Logbook.has_fired(self, trigger: Trigger) -> Bool {
+  0 <= trigger.number < @details.size and @details[trigger.number].time == trigger.time
+}
+
+pub spec fn Logbook.has_heard(self, trigger: Trigger) -> Bool {
+  @has_fired(trigger) or @unrequested.has(trigger)
+}
+
 // True if this is the trigger of a shot that has a count, or may yet get one.
 pub fn Logbook.relies_on(self, trigger: Trigger) -> Bool {
+  claim if @has_fired(trigger) and @ledger.shots[trigger.number].stage is not :rejected(_) {
+    result
+  }
+
   details = @details.get(trigger.number) else return false
   details.time == trigger.time and (details.finding is none or details.finding?.atoms is not none)
 }
@@ -183,6 +195,13 @@ pub fn Logbook.relies_on(self, trigger: Trigger) -> Bool {
 pub fn Logbook.apply(edit self, entry: Entry) {
   claim if fails { identical(self, old self) }
   claim identical(@plan, old @plan)
+
+  // Only an overlap takes an accepted shot back.
+  claim if entry is not :overlapped(_) {
+    every number, shot in old @ledger.shots {
+      if shot.stage is :accepted(_, _) { @ledger.shots.get(number) == shot }
+    }
+  }
 
   // A request's number never comes to mean another setting.
   claim @ledger.shots.size >= old @ledger.shots.size
@@ -194,6 +213,14 @@ pub fn Logbook.apply(edit self, entry: Entry) {
         :reference => request.subject == plan.reference_name
         :setting(index) => @plan.settings.get(index)?.name == request.subject
       }
+  }
+
+  claim if succeeds {
+    every trigger: Trigger {
+      @has_heard(trigger)
+        == ((old self).has_heard(trigger)
+          or (entry is :fired(new) | :unrequested(new) and new == trigger))
+    }
   }
 
   // An entry is recorded for the shot that it names, and for no other.
@@ -276,7 +303,7 @@ pub fn Logbook.apply(edit self, entry: Entry) {
 spec fn records(entry: Entry, number: Int, before: Details, after: Details) -> Bool {
   match entry {
     :fired(trigger) if trigger.number == number =>
-      after.time == trigger.time and after.finding is none
+      before.time is none and after.time == trigger.time and after.finding is none
     :settled(settlement) if settlement.number == number =>
       before.finding is none and identical(after, Details { ..before, finding: settlement.finding })
     :overlapped(trigger) if trigger.number == number => after.time == before.time

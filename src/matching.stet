@@ -37,15 +37,8 @@ pub fn assemble(
     }
   }
 
-  // Each picture was taken when this shot's was due, and so was each reading.
   claim if succeeds {
-    fits(timing, result.atoms, :camera, trigger + timing.atoms_ms)
-      and fits(timing, result.probe, :camera, trigger + timing.probe_ms)
-      and fits(timing, result.dark, :camera, trigger + timing.dark_ms)
-      and result.readings.size == instrument_count
-      and every index, reading in result.readings {
-        fits(timing, reading, :instrument(index), trigger)
-      }
+    is_on_time(timing, result, trigger) and result.readings.size == instrument_count
   }
 
   // Whatever is missing, no picture could have been taken for another shot,
@@ -124,4 +117,24 @@ spec fn chances(timing: Timing, picture: Part, trigger: Int) -> Int {
   Int(fits(timing, picture, :camera, trigger + timing.atoms_ms))
     + Int(fits(timing, picture, :camera, trigger + timing.probe_ms))
     + Int(fits(timing, picture, :camera, trigger + timing.dark_ms))
+}
+
+// Each picture was taken when this trigger's was due, and so was each reading.
+pub spec fn is_on_time(timing: Timing, assembly: Assembly, trigger: Int) -> Bool {
+  fits(timing, assembly.atoms, :camera, trigger + timing.atoms_ms)
+    and fits(timing, assembly.probe, :camera, trigger + timing.probe_ms)
+    and fits(timing, assembly.dark, :camera, trigger + timing.dark_ms)
+    and every index, reading in assembly.readings {
+      fits(timing, reading, :instrument(index), trigger)
+    }
+}
+
+pub spec fn overlap(timing: Timing, trigger: Int, other: Int) -> Bool {
+  (other - trigger).abs() <= timing.dark_ms + 2 * timing.tolerance_ms
+}
+
+// Only triggers that overlap can have a claim to the same picture.
+pub proof fn only_overlaps_share(timing: Timing, picture: Part, trigger: Int, other: Int) {
+  require chances(timing, picture, trigger) > 0, chances(timing, picture, other) > 0
+  claim overlap(timing, trigger, other)
 }
