@@ -18,6 +18,9 @@ pub type Keeper { pub readonly book: Logbook, assembler: Assembler, unsaved: Lis
   claim every trigger: Trigger { @book.has_heard(trigger) == @assembler.knows(trigger) }
   claim every shot in @assembler.open { @book.has_fired(shot.trigger) }
 
+  // A line that has been dealt with stays so.
+  claim every pub method { forgets_no_line(old @book, @book) }
+
   // Being judged is the only way for a shot to become sound.
   claim every pub method except [settle] { has_no_new_sound_shot(old @book, @book) }
 
@@ -37,6 +40,20 @@ spec fn may_be_mixed_up(book: Logbook, own: Trigger, other: Trigger) -> Bool {
     and book.has_heard(other)
     and other != own
     and overlap(book.plan.timing, own.time, other.time)
+}
+
+// This depends on the logbook alone, so a restart doesn't change it.
+spec fn is_dealt_with(book: Logbook, line: SequencerLine) -> Bool {
+  match line {
+    :fired(trigger) => book.has_heard(trigger)
+    :skipped(skip) => skip.number < book.ledger.first_requested or book.early_skips.has(skip)
+  }
+}
+
+spec fn forgets_no_line(before: Logbook, after: Logbook) -> Bool {
+  every line: SequencerLine {
+    if is_dealt_with(before, line) { is_dealt_with(after, line) }
+  }
 }
 
 // The shots before `start` may have been requested under another plan.
@@ -78,7 +95,8 @@ pub fn Keeper.add_part(edit self, part: Part) { @assembler.add(part) }
 // It's harmless to hear a line again, as happens to every line after a restart. For that, a line
 // that answers no request is saved too, or it could be taken to answer one that was made since.
 pub fn Keeper.hear(edit self, line: SequencerLine, now: MonotonicTime) {
-  claim if line is :fired(trigger) { @book.has_heard(trigger) }
+  claim is_dealt_with(@book, line)
+  claim if is_dealt_with(old @book, line) { identical(self, old self) }
 
   // A sound shot is only taken back for a trigger that overlaps it.
   claim every number, details in old @book.details {
@@ -219,7 +237,7 @@ spec fn only_spoils_near(before: Logbook, after: Logbook, trigger: Trigger) -> B
 
 // The list is run in order, so a report of one request means that those before it were passed over.
 fn Keeper.skip_before(edit self, end: Int) {
-  claim identical(@book.details, old @book.details)
+  claim identical(@book.details, old @book.details) and @book.ledger.first_requested >= end
 
   for number in @book.ledger.first_requested..end { @enter(:skipped(Skip { number })) }
 }
@@ -230,6 +248,8 @@ fn Keeper.enter_finding(edit self, number: Size, finding: Finding) {
 }
 
 fn Keeper.enter(edit self, entry: Entry) {
+  claim forgets_no_line(old @book, @book)
+
   @book.apply(entry) catch e { panic("the keeper's own entry was refused: {e}") }
   if entry is :fired(trigger) | :unrequested(trigger) { @assembler.note(trigger) }
   @unsaved.push(entry)

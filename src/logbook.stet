@@ -223,6 +223,13 @@ pub fn Logbook.apply(edit self, entry: Entry) {
     }
   }
 
+  claim @ledger.first_requested >= old @ledger.first_requested
+  claim if succeeds and entry is :skipped(skip) { @ledger.first_requested == skip.number + 1 }
+  claim every skip: SkipLine {
+    @early_skips.has(skip)
+      == ((old @early_skips).has(skip) or (entry is :early_skip(new) and new == skip))
+  }
+
   // An entry is recorded for the shot that it names, and for no other.
   claim if succeeds {
     @details.size == old @details.size + Int(entry is :requested(_))
