@@ -60,6 +60,8 @@ pub fn Assembler.note(edit self, trigger: Trigger) {
 
 // Notes a trigger, and begins to wait for its parts.
 pub fn Assembler.open_shot(edit self, trigger: Trigger, now: MonotonicTime) {
+  claim every shot in @open { shot.trigger == trigger or (old @open).has(shot) }
+
   @note(trigger)
   @open.push(OpenShot { trigger, deadline: now + @patience() })
 }

@@ -137,7 +137,6 @@ pub fn Keeper.close_shots(edit self, now: MonotonicTime) -> List<Job> {
     invariant identical(@book.plan, old @book.plan) and @book.details.size == old @book.details.size
     invariant every at, details in old @book.details { @book.details[at].time == details.time }
     invariant has_no_new_risk(old @book, @book) and has_no_new_sound_shot(old @book, @book)
-    invariant every job in jobs { has_own_parts(old @book, job) }
 
     number = closed.number
     match closed.outcome {
@@ -196,9 +195,6 @@ pub fn Keeper.fill_request_list(edit self) {
 
   (interval, list_size) = (@book.plan.reference.interval, @book.plan.list_size)
   while schedule.next_request(@book.ledger, interval, list_size) is some(subject) {
-    invariant identical(@book.plan, old @book.plan)
-    invariant keeps_interval(@book, old @book.ledger.shots.size)
-
     @enter(:requested(Request { number: @book.ledger.shots.size, subject: @book.name_of(subject) }))
   }
 }
@@ -249,6 +245,16 @@ fn Keeper.enter_finding(edit self, number: Size, finding: Finding) {
 
 fn Keeper.enter(edit self, entry: Entry) {
   claim forgets_no_line(old @book, @book)
+  claim if entry is :fired(trigger) { @book.has_fired(trigger) }
+
+  // Only a new trigger can put a shot at risk.
+  claim every own: Trigger {
+    every other: Trigger {
+      if may_be_mixed_up(@book, own, other) and not may_be_mixed_up(old @book, own, other) {
+        entry is :fired(new) | :unrequested(new) and (new == own or new == other)
+      }
+    }
+  }
 
   @book.apply(entry) catch e { panic("the keeper's own entry was refused: {e}") }
   if entry is :fired(trigger) | :unrequested(trigger) { @assembler.note(trigger) }

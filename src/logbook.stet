@@ -160,8 +160,9 @@ pub proof fn every_sound_shot_counts(book: Logbook, before: Size, number: Size, 
   require every earlier in 0..=after { book.ledger.shots[earlier].is_settled() }
   claim book.ledger.shots[number].stage is :accepted(_, _)
 
-  prove is_confirmed_block(book.ledger.shots, before, after)
+  // Its block has been decided, and with those references it can't have been unconfirmed.
   prove after < book.ledger.first_undecided
+  prove is_confirmed_block(book.ledger.shots, before, after)
 }
 
 pub fn Logbook.new(take plan: Plan) -> Logbook {
@@ -251,7 +252,6 @@ pub fn Logbook.apply(edit self, entry: Entry) {
     :skipped(Skip { number }) => {
       @check_is_next(number)
       @ledger.skip()
-      prove follows_from(@ledger, @details)
     }
     :fired(Trigger { time, number }) => {
       @check_is_next(number)
@@ -265,7 +265,6 @@ pub fn Logbook.apply(edit self, entry: Entry) {
       if not @ledger.is_fired(number) { fail Conflict.out_of_turn(number) }
       @ledger.settle(number, finding.fault)
       @details[number].finding = finding
-      prove follows_from(@ledger, @details)
     }
     :overlapped(trigger) => {
       if not @relies_on(trigger) { fail Conflict.out_of_turn(trigger.number) }
