@@ -8,7 +8,8 @@ pub type Mishap =
   | skipped
   | lost_picture(Picture)
   | lost_file
-  | damaged_file
+  | damaged_file(Picture)
+  | blocked_probe
   | extra_picture
   | lost_reading
   | bad_reading
@@ -87,8 +88,8 @@ fn take_shot(number: Int, subject: Str, mishap: Mishap, is_overlapped: Bool) -> 
   for index, level in levels {
     if mishap is :lost_picture(lost) and lost == index { continue }
     time = trigger + 100 + 200 * index + number % 20
-    var file = picture_file([u16(level); 4])
-    if mishap is :damaged_file and index == 2 { _ = file.pop() }
+    var file = picture_file([u16(if mishap is :blocked_probe { background } else { level }); 4])
+    if mishap is :damaged_file(damaged) and damaged == index { _ = file.pop() }
     if not (mishap is :lost_file and index == 1) { write_file("lab/in/pictures/{time}.pgm", file) }
     if mishap is :extra_picture and index == 0 { append("camera.log", "{time - 1}") }
     append("camera.log", "{time}")

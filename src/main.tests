@@ -128,7 +128,10 @@ table Story   | mishap: Mishap   | message: Str {
   no_probe    | :lost_picture(1) | "was incomplete: no probe picture"
   no_dark     | :lost_picture(2) | "was incomplete: no dark picture"
   no_file     | :lost_file       | "was incomplete: lab/in/pictures/2301.pgm: no such file or folder"
-  damaged     | :damaged_file    | "was doubtful: the dark picture is damaged"
+  bad_atoms   | :damaged_file(0) | "was doubtful: the atoms picture is damaged"
+  bad_probe   | :damaged_file(1) | "was doubtful: the probe picture is damaged"
+  bad_dark    | :damaged_file(2) | "was doubtful: the dark picture is damaged"
+  no_light    | :blocked_probe   | "was doubtful: too many pixels are saturated, unlit or opaque"
   extra       | :extra_picture   | "was doubtful: more than one atoms picture"
   no_reading  | :lost_reading    | "was incomplete: no field reading"
   bad_reading | :bad_reading     | "was doubtful: laser read 12, which is out of range"
@@ -166,7 +169,7 @@ test "shots that come all at once are estimated together" {
     var machine = Apparatus()
     machine.cycle()
     simulate(only: [], () => {
-      for mishap in [Mishap.nothing, :damaged_file, :nothing, :nothing] { machine.shoot(mishap) }
+      for mishap in [Mishap.nothing, :damaged_file(2), :nothing, :nothing] { machine.shoot(mishap) }
 
       // The simulation may pause the worker for seconds at a file operation.
       expect becomes_true(1m, () => process.stdout().contains("shot 4, passed"))
@@ -181,11 +184,13 @@ test "what belongs to no request is reported, and changes nothing" {
   with_lab(() => {
     process = start_worker()
     for line in ["50000 -1", "60000 99", "what"] { apparatus.append("sequencer.log", line) }
-    for line in ["50100", "999999999999999"] { apparatus.append("camera.log", line) }
-    apparatus.append("readings/laser.log", "70000 10")
+    for line in ["50100", "999999999999999", "1100 1"] { apparatus.append("camera.log", line) }
+    for line in ["70000 10", "1000"] { apparatus.append("readings/laser.log", line) }
     var machine = Apparatus()
     finish(process, edit machine)
     expect process.stderr().lines() == [
+      `"lab/in/camera.log": line 3 makes no sense, and is ignored`,
+      `"lab/in/readings/laser.log": line 2 makes no sense, and is ignored`,
       `"lab/in/sequencer.log": line 3 makes no sense, and is ignored`,
       "the trigger at 60000 is ignored, as 99 isn't on the list",
       "the picture at 999999999999999 matches no trigger",
