@@ -41,7 +41,7 @@ instruments share. Each log is only added to, and a line counts once it has its 
 | in/pictures/TIME.pgm | the camera | A binary PGM picture of 8 or 16 bits |
 | in/camera.log | the camera | `TIME`, once that picture's file is complete |
 | in/readings/NAME.log | each instrument | `TIME VALUE`, once for each shot |
-| out/journal.jsonl | the worker | All that it has decided. Don't edit it |
+| out/journal.jsonl | the worker | All that it has decided, with checksums. Don't edit it |
 
 The sequencer runs the first request whose number is above the last one that it reported. It logs a
 shot that nobody requested, such as a warm-up, as number -1. It should log every trigger before
@@ -67,19 +67,43 @@ demo/plan.json is an example.
 | `list_size` | The most requests on the list at once. The default is 4 |
 
 ## What's proved
-- In the ledger, a shot is accepted only if the nearest reference shots before and after it both
-  passed. If they did, it accepts every sound shot between them, once all of those have come in.
-- A shot that has a count is judged sound just when its readings are in range and, for a reference
-  shot, that count is within the plan's bounds.
-- Each picture that's matched to a shot was taken when it was due, and can't be another of that
-  shot's pictures, or one of any other trigger that the matcher is given. A shot that stands apart
-  and has one of everything is always matched. Finding the nearby triggers is only tested.
-- For each setting, accepted, pending and requested shots never add up to more than the plan's
-  target, and those three figures are true counts of the ledger's shots.
-- While a setting needs data and there's nothing to wait for, the schedule has a shot to request.
+- **Which shots count.** A shot is accepted only if it's sound and the nearest reference shots before
+  and after it both passed. Every such shot is accepted, once all the shots up to that second
+  reference have come in.
+- **Which are sound.** A pending shot is judged sound just when it has a count, its readings are in
+  range and, for a reference shot, that count is within the plan's bounds. A running worker has no
+  other way to make a shot sound. Making the count from the pictures, and handing it back with the
+  right readings and shot number, are only tested.
+- **Whose pictures.** The pictures and readings that are sent to be counted for a shot were taken
+  when that shot's were due. Only two triggers that overlap could be due the same picture. Once the
+  worker has heard both, in either order and however late, neither shot keeps a count or gets one.
+  A trigger spoils no sound shot that it doesn't overlap, though a spoiled reference takes with it
+  the shots that it vouched for. This can't cover a trigger that hasn't been logged, or two that
+  were both heard under another timing, or by a release that didn't take shots back.
+- **No needless gaps.** The matcher always matches a shot that stands apart and has one of
+  everything. Keeping pictures and readings until then, and the timeouts, are only tested.
+- **Targets.** For each setting, accepted, pending and requested shots never add up to more than the
+  plan's target, and those three figures are true counts of the shots.
+- **Averages.** A setting's mean is the exact total of its accepted shots' counts, divided by their
+  number. The standard error is only tested.
+- **Requests.** No setting is requested more than `reference.interval` places after a reference shot,
+  going by the plan at the time. A request's number never comes to mean another setting. Each time
+  the list has been filled, some shot is on it or being worked on, unless every target is reached.
+  That the targets are reached in the end is only tested.
+- **Old lines.** Hearing a trigger or a skip again changes nothing. Telling an old skip from a new
+  one by its place in the log is only tested.
+- **Saving.** The step that publishes the request list and the averages saves the journal first.
 
-The rest is only tested: reading the logs and pictures, the atom counts and averages, the timeouts,
-passing each result to the ledger, what's printed, and recovery. src/main.tests runs the whole
-program against a model of which shots should count, with lost pictures, drift, kills, power cuts
-and disk faults. test/run.sh runs the built program on 30,000 shots, and on pictures of a million
-pixels. It hasn't met a real apparatus.
+The proofs start from the lines once they've been read, and stop before anything is formatted. They
+take the journal's entries as true, and that a restart rebuilds the same state from them is only
+tested.
+
+## What's checked or only tested
+Every command checks the plan's ranges, the journal's checksums, and that each entry of the journal
+can follow those before it. The checksums catch accidents, and not forgery.
+
+Reading the logs and pictures, the atom counts, what's printed, and recovery are only tested.
+src/main.tests runs the whole program against a model of which shots should count, with lost
+pictures, late triggers, early skips, drift, kills, power cuts and disk faults. src/journal.tests
+damages each byte before a journal's last line in turn. test/run.sh runs the built program on 30,000
+shots, and on pictures of a million pixels. It hasn't met a real apparatus.
