@@ -102,7 +102,8 @@ tested.
 Every command checks the plan's ranges, the journal's checksums, and that each entry of the journal
 can follow those before it. The checksums catch accidents, and not forgery.
 
-Reading the logs and pictures, the atom counts, what's printed, and recovery are only tested.
+Reading the logs and pictures, the atom counts, the worker's loop that passes each line and shot on,
+what's printed, and recovery are only tested.
 src/main.tests runs the whole program against a model of which shots should count, with lost
 pictures, late triggers, early skips, drift, kills, power cuts and disk faults. src/journal.tests
 damages each byte before a journal's last line in turn. test/run.sh runs the built program on 30,000

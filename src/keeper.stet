@@ -210,6 +210,7 @@ fn Keeper.spoil_overlapping(edit self, trigger: Trigger) {
   }
 
   claim only_spoils_near(old @book, @book, trigger)
+  claim if (old @book).has_heard(trigger) { @book.has_heard(trigger) }
 
   others = @assembler.overlapping(trigger)
   if others.is_empty() { return }
@@ -246,6 +247,12 @@ fn Keeper.enter_finding(edit self, number: Size, finding: Finding) {
 fn Keeper.enter(edit self, entry: Entry) {
   claim forgets_no_line(old @book, @book)
   claim if entry is :fired(trigger) { @book.has_fired(trigger) }
+  claim if entry is :early_skip(skip) { @book.early_skips.has(skip) }
+  claim every number, details in old @book.details {
+    if is_sound(details) and entry is not :overlapped(_) {
+      number < @book.details.size and identical(@book.details[number], details)
+    }
+  }
 
   // Only a new trigger can put a shot at risk.
   claim every own: Trigger {

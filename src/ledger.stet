@@ -136,7 +136,11 @@ pub fn Ledger.has_room_for(self, subject: Subject) -> Bool {
 
 pub fn Ledger.is_on_list(self, number: Int) -> Bool { @first_requested <= number < @shots.size }
 
-pub fn Ledger.is_fired(self, number: Int) -> Bool { @shots.get(number)?.stage == :fired }
+pub fn Ledger.is_fired(self, number: Int) -> Bool {
+  claim result == (0 <= number < @first_requested and not @shots[number].is_settled())
+
+  @shots.get(number)?.stage == :fired
+}
 
 pub fn Ledger.is_finished(self) -> Bool {
   claim result == every tally in @tallies { tally.accepted >= tally.target }
