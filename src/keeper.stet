@@ -210,6 +210,7 @@ fn Keeper.spoil_overlapping(edit self, trigger: Trigger) {
   }
 
   claim only_spoils_near(old @book, @book, trigger)
+  claim forgets_no_line(old @book, @book)
   claim if (old @book).has_heard(trigger) { @book.has_heard(trigger) }
 
   others = @assembler.overlapping(trigger)
@@ -235,6 +236,7 @@ spec fn only_spoils_near(before: Logbook, after: Logbook, trigger: Trigger) -> B
 // The list is run in order, so a report of one request means that those before it were passed over.
 fn Keeper.skip_before(edit self, end: Int) {
   claim identical(@book.details, old @book.details) and @book.ledger.first_requested >= end
+  claim forgets_no_line(old @book, @book) and has_no_new_risk(old @book, @book)
 
   for number in @book.ledger.first_requested..end { @enter(:skipped(Skip { number })) }
 }
