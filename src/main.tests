@@ -323,6 +323,22 @@ test "a skip that came before its request stays ignored, and a real one after it
   })
 }
 
+test "a log that's copied again while a shot is coming in doesn't spoil it" {
+  log = each("camera.log", "readings/laser.log", "sequencer.log")
+  with_lab(() => {
+    process = start_worker()
+    var machine = Apparatus()
+    machine.cycle(:lost_reading)
+    apparatus.replace_with_copy(log)
+    wait(1s)
+    apparatus.append("readings/field.log", "1003 0")
+    wait(1s)
+
+    expect process.stderr() == "\"lab/in/{log}\" has been replaced, so it's read from its start\n"
+    expect result_rows()[0].status == "passed"
+  })
+}
+
 type Step =
   | sound_shot
   | shot(Mishap)
