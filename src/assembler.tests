@@ -1,4 +1,6 @@
 import random
+import ./matching { Source }
+import ./plan { Finite }
 
 // A shot is given up 5.5 s after its trigger is seen.
 const timing = Timing { atoms_ms: 100, probe_ms: 300, dark_ms: 500, tolerance_ms: 20 }
@@ -101,5 +103,37 @@ test "whatever is lost, and in whatever order the rest comes, a shot gets only i
       :whole(got) => expect taken[shot.number] == [got.atoms.time, got.probe.time, got.dark.time]
       :spoiled(why) => expect taken[shot.number].size < 3 and why is :missing(_)
     }
+  }
+}
+
+// A line of a log, about a shot whose trigger is at 1000.
+table Line    | source: Source | time: Millis | value: Finite? {
+  atoms       | :camera        | 1100         | none
+  other_atoms | :camera        | 1101         | none
+  probe       | :camera        | 1300         | none
+  dark        | :camera        | 1500         | none
+  laser       | :instrument(0) | 1000         | 10.0
+  laser_value | :instrument(0) | 1000         | 11.0
+  laser_time  | :instrument(0) | 1001         | 10.0
+  field       | :instrument(1) | 1000         | 10.0
+}
+
+test "a shot depends on which lines there are, and not on how often each is read" (
+  extra: List<Line>,
+) {
+  var assembler = Assembler(timing, 2)
+  start = Clock.monotonic()
+  assembler.open_shot(Trigger { time: 1000, number: 0 }, start)
+  whole: List<Line> = [:atoms, :probe, :dark, :laser, :field]
+  for index, line in extra + whole {
+    arrived = start + 1ms * index
+    assembler.add(Part { source: line.source, time: line.time, value: line.value, arrived })
+  }
+
+  [closed] = assembler.close_shots(start + 1h) else panic("the shot's time is up")
+  if extra.all(line => whole.has(line)) {
+    expect closed.outcome is :whole(_)
+  } else {
+    expect closed.outcome is :spoiled(:repeated(_))
   }
 }
