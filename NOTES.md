@@ -13,7 +13,7 @@
 3. For each setting, accepted, pending and requested shots never add up to more than its target.
 4. Every incomplete, skipped or doubtful shot is asked for again, until its setting has all that it needs.
 5. A crash or a restart never loses an accepted shot, counts one twice, or gives one request number two meanings.
-6. A line of the sequencer's log that's read again, as after a restart, changes nothing.
+6. A line of a log that's read again, as after a restart or when the log is replaced by a copy, changes nothing.
 
 ## Other rules
 - "Before" and "after" go by the order of the sequencer's log. No limit is put on the time between two reference shots.
@@ -21,10 +21,11 @@
 - The settings that still have room take turns. A replacement has a new number, and a setting is tried for as long as it takes.
 - No setting is requested until a reference shot has passed, at the start or after one that didn't. Requests that are already on the list stay there.
 - Reporting a request skips all those before it that weren't reported.
-- A trigger whose number isn't on the list counts for nothing, even a second run of a reference shot. A line that repeats an earlier trigger exactly is ignored.
+- A trigger whose number isn't on the list counts for nothing, even a second run of a reference shot.
+- A line that repeats an earlier trigger, picture or reading exactly is ignored.
 - A skip whose number isn't on the list is ignored for good, even when the log is read again. It's known by its number, the trigger above it and how many skips lie between. So a log that's trimmed has to keep the trigger above any skip that it keeps.
 - A shot is incomplete if a picture, its file or a reading is missing.
-- A shot is doubtful if another trigger overlaps it, two pictures or readings fit one place, a picture is damaged or of another size, the region doesn't fit, too many pixels are bad, or a reading is out of range.
+- A shot is doubtful if another trigger overlaps it, two different pictures or readings fit one place, a picture is damaged or of another size, the region doesn't fit, too many pixels are bad, or a reading is out of range.
 - Two triggers overlap if they're no further apart than `dark_ms` plus twice `tolerance_ms`, by the plan that's in use when the second is read.
 - A shot is closed as soon as it's whole, and a picture or a reading that comes for it later is ignored. A trigger that overlaps it still spoils it, and its count and readings are then no longer shown.
 - A picture or a reading waits for its trigger as long as a trigger waits for it. Then it's reported and dropped, and so is a line that makes no sense.

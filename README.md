@@ -91,7 +91,7 @@ demo/plan.json is an example.
   the list has been filled, some shot is on it or being worked on, unless every target is reached.
   That the targets are reached in the end is only tested.
 - **Old lines.** Hearing a trigger or a skip again changes nothing. Telling an old skip from a new
-  one by its place in the log is only tested.
+  one by its place in the log is only tested, and so is reading a picture's or a reading's line again.
 - **Saving.** The step that publishes the request list and the averages saves the journal first.
 
 The proofs start from the lines once they've been read, and stop before anything is formatted. They

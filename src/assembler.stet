@@ -66,8 +66,9 @@ pub fn Assembler.open_shot(edit self, trigger: Trigger, now: MonotonicTime) {
   @open.push(OpenShot { trigger, deadline: now + @patience() })
 }
 
+// It's harmless to add a part again, as happens when its log is replaced by a copy.
 pub fn Assembler.add(edit self, part: Part) {
-  if not @is_spent(part) { @parts.push(part) }
+  if not @is_spent(part) and not @parts.any(held => held.is_same_as(part)) { @parts.push(part) }
 }
 
 // Closes the shots that are whole or can't be. Everything that was reported before `now` has to

@@ -8,6 +8,11 @@ pub type Source = camera | instrument(Size)
 // A picture or a reading. A picture has no value, and its time names its file.
 pub data Part { source: Source, time: Millis, value: Finite? = none, arrived: MonotonicTime }
 
+// True if these come from the same line of a log, whenever each was read.
+pub fn Part.is_same_as(self, other: Part) -> Bool {
+  @source == other.source and @time == other.time and @value == other.value
+}
+
 pub type Exposure = atoms | probe | dark
 pub type Slot = picture(Exposure) | reading(instrument: Size)
 
