@@ -339,6 +339,19 @@ test "a log that's copied again while a shot is coming in doesn't spoil it" {
   })
 }
 
+test "a log that's begun again is noticed, even if it's as long as it was" {
+  with_lab(() => {
+    process = start_worker()
+    var machine = Apparatus()
+    machine.cycle()
+
+    // The sequencer is restarted, and its new log has a line before the worker looks again.
+    main_host().edit_disk(disk => disk.files["lab/in/sequencer.log"].clear())
+    finish(process, edit machine)
+    expect machine.runs.size == 8
+  })
+}
+
 type Step =
   | sound_shot
   | shot(Mishap)
