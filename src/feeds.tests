@@ -48,6 +48,32 @@ test "a log that's cut or replaced is read from its start" {
   expect feed.new_times() == [14, 15]
 }
 
+type Change = add_line(digits: Digits) | trim | begin_again | read
+
+type Digits = Int where 1 <= it <= 9
+
+test "however a log is cut and grows, all of its lines are read, and no part of one" (
+  changes: List<Change>,
+) {
+  var feed = Feed("log"), in_log = List<Int>(), seen = Set<Int>()
+  for index, change in changes + [Change.read] {
+    match change {
+      :add_line(digits) => in_log.push((index + 1) * 10.pow(digits) + digits)
+      :trim => in_log = copy in_log.last_items(in_log.size / 2)
+      :begin_again => in_log.clear()
+      :read => {
+        times = feed.new_times()
+        seen.extend(times)
+        expect times.all(time => in_log.has(time)) and in_log.all(time => seen.has(time))
+      }
+    }
+
+    // The file is written in place, so it keeps its identity.
+    io.open_to_write("log").resize(0)
+    append(in_log.map(time => "{time}\n").join(""))
+  }
+}
+
 fn SequencerFeed.new_skips(edit self) -> List<SkipLine> {
   var skips = List<SkipLine>()
   @read_new(line => if line is :skipped(skip) { skips.push(skip) })
