@@ -5,10 +5,14 @@ import system
 import ./assembler { Trigger }
 import ./plan { Finite, Millis }
 
+// Lines hold times, so this much of a log is enough to tell it from another.
+const remembered_bytes = 256
+
 pub type Feed {
   path: Path,
   file: io.Stat? = none,
   position: Size = 0,
+  last_read: List<u8> = [],  // the bytes just before `position`
   lines_read: Size = 0,
   replacements: Size = 0,
 }
@@ -22,9 +26,9 @@ pub fn Feed.new(path: Path) -> Feed { Feed { path } }
 pub fn Feed.read_new(edit self, handle: fn([Str], Size) -> Bool) {
   file = io.open(@path) catch io.Error { reason: :missing, .. } { return }
   stat = file.stat()
-  if @file is some(known) and (not stat.is_same_file(known) or stat.size < @position) {
+  if @file is some(known) and not (stat.is_same_file(known) and @can_go_on(file, stat)) {
     Log.line("{file.name} has been replaced, so it's read from its start")
-    (@position, @lines_read) = (0, 0)
+    (@position, @last_read, @lines_read) = (0, [], 0)
     @replacements += 1
   }
 
@@ -33,12 +37,21 @@ pub fn Feed.read_new(edit self, handle: fn([Str], Size) -> Bool) {
   var lines = streams.LineReader.new(system.no_limit)
   while lines.next(() => reader.next()) and lines.line_with_ending().ends_with("\n") {
     @position += lines.line_with_ending().size
+    @last_read.extend(lines.line_with_ending())
+    @last_read.remove_range(0, max(@last_read.size - remembered_bytes, 0))
     @lines_read += 1
     line = lines.line().utf8_lossy()
     if not line.is_blank() and not handle(line.words().list(), @replacements) {
       Log.line("{file.name}: line {@lines_read} makes no sense, and is ignored")
     }
   }
+}
+
+// The size alone can't show a cut, since the log may have grown again. Nor can the file's identity
+// show a new log, since a removed file's is soon used again.
+fn Feed.can_go_on(self, file: io.File, stat: io.Stat) -> Bool {
+  stat.size >= @position
+    and file.read_exact(@position - @last_read.size, @last_read.size) == @last_read
 }
 
 pub type SequencerLine = fired(Trigger) | skipped(SkipLine)
