@@ -352,6 +352,17 @@ test "a log that's begun again is noticed, even if it's as long as it was" {
   })
 }
 
+test "a log may begin with a byte-order mark, as those that Windows programs write often do" {
+  log = each("sequencer.log", "camera.log", "readings/laser.log")
+  with_lab(() => {
+    write_file("lab/in/{log}", "\u{feff}")
+    process = start_worker()
+    var machine = Apparatus()
+    finish(process, edit machine)
+    expect process.stderr() == ""
+  })
+}
+
 type Step =
   | sound_shot
   | shot(Mishap)
