@@ -27,6 +27,25 @@ test "each line is read once, and only when it's whole" {
   expect feed.new_times() == [34] and Log.lines.is_empty()
 }
 
+type WriteSize = Int where 1 <= it <= 40
+
+test "a log reads the same in any system's style of text, wherever its writes are split" (
+  times: List<Millis>,
+  write_size: WriteSize,
+) {
+  start = each("", "\u{feff}")
+  (indent, ending) = (each("", " ", "\t"), each("\n", "\r\n", " \r\n\r\n"))
+  text = start + times.map(time => "{indent}{time}{ending}").join("")
+
+  var feed = Feed("log"), seen = List<Int>()
+  for piece in text.bytes.chunks(write_size) {
+    append(piece)
+    seen += feed.new_times()
+  }
+
+  expect seen == times.map(time => Int(time)) and Log.lines.is_empty()
+}
+
 test "a line that makes no sense is reported, and the next is read" {
   var feed = Feed("log")
   append(concat(["1\nx\n", [0xff, 0], "\n4\n"]))
