@@ -30,6 +30,7 @@
 - A shot is closed as soon as it's whole, and a picture or a reading that comes for it later is ignored. A trigger that overlaps it still spoils it, and its count and readings are then no longer shown.
 - A picture or a reading waits for its trigger as long as a trigger waits for it. Then it's reported and dropped, and so is a line that makes no sense.
 - A negative count is kept, since noise can cause one and dropping it would bias the average.
+- A log may have CR LF line endings, blank lines and a byte-order mark.
 - A log that's missing is empty, and one that's cut or replaced is read from its start. A change in place is noticed if it moves or alters the last 256 bytes that were read. Any other failure to read a log or a picture stops the worker, and spoils no shot.
 - The plan is read when a command starts. Changing it never changes how an earlier shot was judged. It's refused if it drops a setting that has been requested, or puts a target below the most shots that setting has had accepted, pending and requested at once.
 - A damaged last line of the journal is taken for a crash and dropped, and so is damage that runs on into the start of that line. Damage anywhere else stops every command, even a changed digit or a missing line. Whole lines that are lost from the end can't be noticed.

@@ -8,6 +8,8 @@ import ./plan { Finite, Millis }
 // Lines hold times, so this much of a log is enough to tell it from another.
 const remembered_bytes = 256
 
+const byte_order_mark = "\u{feff}"
+
 pub type Feed {
   path: Path,
   file: io.Stat? = none,
@@ -40,7 +42,8 @@ pub fn Feed.read_new(edit self, handle: fn([Str], Size) -> Bool) {
     @last_read.extend(lines.line_with_ending())
     @last_read.remove_range(0, max(@last_read.size - remembered_bytes, 0))
     @lines_read += 1
-    line = lines.line().utf8_lossy()
+    text = lines.line().utf8_lossy()
+    line = text.trim_prefix(byte_order_mark)
     if not line.is_blank() and not handle(line.words().list(), @replacements) {
       Log.line("{file.name}: line {@lines_read} makes no sense, and is ignored")
     }
