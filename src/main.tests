@@ -363,6 +363,20 @@ test "a log may begin with a byte-order mark, as those that Windows programs wri
   })
 }
 
+test "a shot with one picture of 8 bits and two of 16 doesn't count" {
+  with_lab(() => {
+    process = start_worker()
+    var machine = Apparatus()
+    machine.cycle()
+    machine.shoot()
+    write_file("lab/in/pictures/2101.pgm", concat(["P5 2 2 255\n", [150, 150, 150, 150]]))
+    wait(1s)
+
+    expect result_rows()[1] is Row { status: "doubtful", atoms: none, .. }
+    expect process.stderr() == "shot 1 (near) was doubtful: the pictures differ in bit depth\n"
+  })
+}
+
 type Step =
   | sound_shot
   | shot(Mishap)
