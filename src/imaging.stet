@@ -14,6 +14,13 @@ pub table Doubt  | message: Str {
 // is proportional to the atoms in front of it. Noise can make a pixel's share negative, or even the
 // whole count. Those are kept, since dropping them would push the averages up.
 pub fn count_atoms(imaging: Imaging, atoms: Picture, probe: Picture, dark: Picture) -> Int {
+  // A count only compares pixels of the same place, on the same scale.
+  claim if succeeds {
+    every other in [probe, dark] {
+      other.width == atoms.width and other.height == atoms.height and other.white == atoms.white
+    }
+  }
+
   if not have_same_size(atoms, probe) or not have_same_size(atoms, dark) { fail Doubt.sizes_differ }
   region = imaging.region else Region { left: 0, top: 0, width: atoms.width, height: atoms.height }
   if region.left + region.width > atoms.width or region.top + region.height > atoms.height {
