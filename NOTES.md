@@ -25,7 +25,7 @@
 - A line that repeats an earlier trigger, picture or reading exactly is ignored.
 - A skip whose number isn't on the list is ignored for good, even when the log is read again. It's known by its number, the trigger above it and how many skips lie between. So a log that's trimmed has to keep the trigger above any skip that it keeps.
 - A shot is incomplete if a picture, its file or a reading is missing.
-- A shot is doubtful if another trigger overlaps it, two different pictures or readings fit one place, a picture is damaged or of another size, the region doesn't fit, too many pixels are bad, or a reading is out of range.
+- A shot is doubtful if another trigger overlaps it, two different pictures or readings fit one place, a picture is damaged or of another size or bit depth (its PGM maximum), the region doesn't fit, too many pixels are bad, or a reading is out of range.
 - Two triggers overlap if they're no further apart than `dark_ms` plus twice `tolerance_ms`, by the plan that's in use when the second is read.
 - A shot is closed as soon as it's whole, and a picture or a reading that comes for it later is ignored. A trigger that overlaps it still spoils it, and its count and readings are then no longer shown.
 - A picture or a reading waits for its trigger as long as a trigger waits for it. Then it's reported and dropped, and so is a line that makes no sense.

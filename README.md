@@ -80,6 +80,7 @@ demo/plan.json is an example.
   A trigger spoils no sound shot that it doesn't overlap, though a spoiled reference takes with it
   the shots that it vouched for. This can't cover a trigger that hasn't been logged, or two that
   were both heard under another timing, or by a release that didn't take shots back.
+- **Like pictures.** A count is only made from three pictures of the same size and bit depth.
 - **No needless gaps.** The matcher always matches a shot that stands apart and has one of
   everything. Keeping pictures and readings until then, and the timeouts, are only tested.
 - **Targets.** For each setting, accepted, pending and requested shots never add up to more than the

@@ -5,6 +5,7 @@ import ./plan { Imaging, Region }
 // Why three pictures give no count that can be trusted.
 pub table Doubt  | message: Str {
   sizes_differ   | "the pictures differ in size"
+  depths_differ  | "the pictures differ in bit depth"
   region_outside | "the region isn't inside the pictures"
   bad_pixels     | "too many pixels are saturated, unlit or opaque"
   out_of_range   | "the count is too large to hold"
@@ -22,6 +23,7 @@ pub fn count_atoms(imaging: Imaging, atoms: Picture, probe: Picture, dark: Pictu
   }
 
   if not have_same_size(atoms, probe) or not have_same_size(atoms, dark) { fail Doubt.sizes_differ }
+  if probe.white != atoms.white or dark.white != atoms.white { fail Doubt.depths_differ }
   region = imaging.region else Region { left: 0, top: 0, width: atoms.width, height: atoms.height }
   if region.left + region.width > atoms.width or region.top + region.height > atoms.height {
     fail Doubt.region_outside
