@@ -377,6 +377,27 @@ test "a shot with one picture of 8 bits and two of 16 doesn't count" {
   })
 }
 
+test "the worker won't go on if damage to the journal's last line has lost published requests" {
+  with_lab(() => {
+    process = start_worker()
+    var machine = Apparatus()
+    machine.cycle()
+    process.signal(:kill)
+    for _ in 0..4 { machine.cycle() }
+
+    // That line has the first reference's count, and the four requests that followed.
+    good = read_file("lab/out/journal.jsonl") else panic("the worker wrote it")
+    damaged = good.replace(`"atoms":2773`, `"atoms":2774`)
+    write_file("lab/out/journal.jsonl", damaged)
+    refused = start_worker()
+    expect refused.exit_code() == 1 and refused.stderr().contains("shot 4 has been requested")
+    expect read_file("lab/out/journal.jsonl") == damaged
+
+    write_file("lab/out/journal.jsonl", good)
+    finish(start_worker(), edit machine)
+  })
+}
+
 type Step =
   | sound_shot
   | shot(Mishap)
