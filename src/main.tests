@@ -398,6 +398,33 @@ test "the worker won't go on if damage to the journal's last line has lost publi
   })
 }
 
+// The list is empty after the eighth shot.
+type ShotCount = Int where 0 <= it <= 7
+
+test "however much of the journal's end is lost, no number is requested twice" (
+  shot_count: ShotCount,
+  lost_bytes: u16,
+) {
+  set_time_limit(120s)
+  with_lab(() => {
+    first = start_worker()
+    var machine = Apparatus()
+    for _ in 0..shot_count { machine.cycle() }
+    first.signal(:kill)
+    machine.cycle()
+
+    (requested, list) = (result_rows().size, read_file("lab/out/requests.txt"))
+    good = read_file("lab/out/journal.jsonl") else panic("the worker wrote it")
+    cut = good.first_bytes(good.size - Int(lost_bytes) % (good.size + 1))
+    write_file("lab/out/journal.jsonl", cut)
+
+    // All else that was lost can be worked out again from the logs.
+    if result_rows().size == requested { return finish(start_worker(), edit machine) }
+    expect start_worker().exit_code() == 1
+    expect read_file("lab/out/journal.jsonl") == cut and read_file("lab/out/requests.txt") == list
+  })
+}
+
 type Step =
   | sound_shot
   | shot(Mishap)
