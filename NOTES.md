@@ -33,6 +33,7 @@
 - A log may have CR LF line endings, blank lines and a byte-order mark.
 - A log that's missing is empty, and one that's cut or replaced is read from its start. A change in place is noticed if it moves or alters the last 256 bytes that were read. Any other failure to read a log or a picture stops the worker, and spoils no shot.
 - The plan is read when a command starts. Changing it never changes how an earlier shot was judged. It's refused if it drops a setting that has been requested, or puts a target below the most shots that setting has had accepted, pending and requested at once.
-- A damaged last line of the journal is taken for a crash and dropped, and so is damage that runs on into the start of that line. Damage anywhere else stops every command, even a changed digit or a missing line. Whole lines that are lost from the end can't be noticed.
+- A damaged last line of the journal is taken for a crash and dropped, and so is damage that runs on into the start of that line. Damage anywhere else stops every command, even a changed digit or a missing line.
+- `run` stops, and changes nothing, if the journal has lost a request that's on the request list. `status` and `results` still show what's left. Whatever else is lost from the journal's end is worked out again from the logs.
 - A journal from before lines had checksums is still read. Damage to it that makes sense is only noticed once the worker has added a line.
 - Only one worker may run on a folder, and `status` and `results` may run beside it. Nothing under in/ is ever changed or removed.

@@ -101,7 +101,8 @@ tested.
 
 ## What's checked or only tested
 Every command checks the plan's ranges, the journal's checksums, and that each entry of the journal
-can follow those before it. The checksums catch accidents, and not forgery.
+can follow those before it. `run` also checks that the journal has every request on the list. If it
+doesn't, restore the journal, or keep what `results` shows and go on in a new folder. The checksums catch accidents, and not forgery.
 
 Reading the logs and pictures, the atom counts, the worker's loop that passes each line and shot on,
 what's printed, and recovery are only tested.

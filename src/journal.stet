@@ -14,6 +14,14 @@ pub BadJournal is Shown {
   fn text(self) -> LogLine { "{@path}: line {@line_number}: {@reason}" }
 }
 
+pub data LostRequest { path: Text, number: Int }
+
+pub LostRequest is Shown {
+  fn text(self) -> LogLine {
+    "{@path}: its end is lost or damaged, since shot {@number} has been requested but isn't in it"
+  }
+}
+
 pub data InUse { path: Text }
 
 pub InUse is Shown {
@@ -23,13 +31,18 @@ pub InUse is Shown {
 // Only one program at a time can have a Journal open.
 pub type Journal { appender: io.Appender, checksum: u32 }
 
-// Applies the saved entries to a new logbook, and opens the journal to add more.
-pub fn Journal.open(path: Path, edit book: Logbook) -> Journal {
+// Applies the saved entries to a new logbook, and opens the journal to add more. `published` has
+// the numbers on the request list. They were saved first, so no crash could have lost one.
+pub fn Journal.open(path: Path, edit book: Logbook, published: [Int] = []) -> Journal {
   var appender = io.open_appender(path, wait: 0s) catch io.Error { reason: :busy, .. } {
     fail InUse { path: path.display() }
   }
 
   (end, checksum) = replay(appender.file, edit book)
+  if published.max() is some(number) and number >= book.ledger.shots.size {
+    fail LostRequest { path: path.display(), number }
+  }
+
   if end < appender.size {
     Log.line("dropping the journal's last line, which is unfinished")
     appender.cut_to(end)

@@ -30,6 +30,12 @@ pub fn Lab.read_plan(self) -> Plan {
   plan.parse(source) catch e { fail BadPlan { path: path.display(), reason: "{e}" } }
 }
 
+// Returns the numbers on the request list, as the last run left it.
+pub fn Lab.read_request_numbers(self) -> List<Int> {
+  list = io.read_text(@request_list()) catch io.Error { reason: :missing, .. } { "" }
+  list.lines().filter_map(line => line.cut(' ').0.to_int())
+}
+
 pub fn Lab.read_logbook(self) -> Logbook {
   var book = Logbook(@read_plan())
   journal.read_into(@journal(), edit book)

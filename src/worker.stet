@@ -61,7 +61,7 @@ fn estimate(folder: Lab, plan: Plan, job: Job) -> Estimate? {
 
 fn Worker.start(folder: Lab, take book: Logbook) -> Worker {
   io.make_folders(folder.output_folder())
-  journal = Journal.open(folder.journal(), edit book)
+  journal = Journal.open(folder.journal(), edit book, folder.read_request_numbers())
   instruments = book.plan.instruments.map(each => Feed(folder.readings_log(each.name)))
   Worker {
     folder,
