@@ -137,3 +137,31 @@ test "a shot depends on which lines there are, and not on how often each is read
     expect closed.outcome is :spoiled(:repeated(_))
   }
 }
+
+// Each shot is closed already, or has no trigger yet, or is open with some of its pictures.
+type Waiting = closed | untriggered | lacking | whole
+
+// This runs out of time if any step looks through all the shots or all the parts for each one.
+test "a long backlog of shots at different stages is soon worked off" {
+  kinds = each([Waiting.closed, :whole], [Waiting.untriggered, :lacking], [Waiting.lacking, :whole])
+  (shots, start) = (60_000, Clock.monotonic())
+  var assembler = Assembler(timing, 0)
+  for number in 0..shots {
+    trigger = Trigger { time: 1000 * number, number }
+    match kinds[number % 2] {
+      :closed => assembler.note(trigger)
+      :untriggered => {}
+      :lacking | :whole => assembler.open_shot(trigger, start)
+    }
+  }
+
+  for number in 0..shots {
+    assembler.add_pictures([1000 * number + 100, 1000 * number + 300], start)
+    if kinds[number % 2] is not :lacking { assembler.add_pictures([1000 * number + 500], start) }
+  }
+
+  expect assembler.close_shots(start).size == shots / 2 * Int(kinds.has(:whole))
+  expect assembler.drop_unused(start).is_empty()
+  expect assembler.close_shots(start + 1h).size == shots / 2 * Int(kinds.has(:lacking))
+  expect assembler.drop_unused(start + 1h).size == 3 * shots / 2 * Int(kinds.has(:untriggered))
+}
