@@ -10,18 +10,18 @@ pub data Trigger { time: Millis, number: Int }
 pub data Closed { number: Int, outcome: Outcome }
 pub type Outcome = whole(Assembly) | spoiled(Mismatch)
 
-pub data OpenShot { trigger: Trigger, deadline: MonotonicTime }
-
 pub type Assembler {
   pub readonly timing: Timing,
   instrument_count: Size,
   // The time and number of every trigger ever seen. Even an old one may own a picture, since the
   // lab's clock can be set back, and the logs are read again after a restart.
   triggers: SortedMap<(Int, Int), ()>,
-  pub readonly open: List<OpenShot> = [],
-  parts: List<Part> = [],
+  // The shots that are waiting for parts, each with its deadline.
+  pub readonly open: Map<Trigger, MonotonicTime> = Map(),
+  // These go by their times, since a whole request list's may be waiting after a restart.
+  parts: SortedMap<Int, List<Part>>,
 }
-  claim @triggers.is_valid()
+  claim @triggers.is_valid() and @parts.is_valid()
 
   // No trigger is ever forgotten.
   claim every pub method {
@@ -31,7 +31,7 @@ pub type Assembler {
   }
 
 pub fn Assembler.new(timing: Timing, instrument_count: Size) -> Assembler {
-  Assembler { timing, instrument_count, triggers: SortedMap.new() }
+  Assembler { timing, instrument_count, triggers: SortedMap.new(), parts: SortedMap.new() }
 }
 
 pub fn Assembler.knows(self, trigger: Trigger) -> Bool {
@@ -60,36 +60,45 @@ pub fn Assembler.note(edit self, trigger: Trigger) {
 
 // Notes a trigger, and begins to wait for its parts.
 pub fn Assembler.open_shot(edit self, trigger: Trigger, now: MonotonicTime) {
-  claim every shot in @open { shot.trigger == trigger or (old @open).has(shot) }
+  claim every other: Trigger {
+    @open.has(other) == (other == trigger or (old @open).has(other))
+  }
 
   @note(trigger)
-  @open.push(OpenShot { trigger, deadline: now + @patience() })
+  @open[trigger] = now + @patience()
 }
 
 // It's harmless to add a part again, as happens when its log is replaced by a copy.
 pub fn Assembler.add(edit self, part: Part) {
-  if not @is_spent(part) and not @parts.any(held => held.is_same_as(part)) { @parts.push(part) }
+  if @is_spent(part) { return }
+  edit same_time = @parts.get_or_insert(part.time, [])
+  if not same_time.any(held => held.is_same_as(part)) { same_time.push(part) }
 }
 
 // Closes the shots that are whole or can't be. Everything that was reported before `now` has to
 // have been added, so that a slow worker isn't taken for a missing picture.
 pub fn Assembler.close_shots(edit self, now: MonotonicTime) -> List<Closed> {
-  claim every shot in @open { (old @open).has(shot) }
+  claim every trigger: Trigger {
+    if @open.has(trigger) { (old @open).has(trigger) }
+  }
+
   claim every ended in result {
     if ended.outcome is :whole(assembly) {
-      any shot in old @open {
-        shot.trigger.number == ended.number and is_on_time(@timing, assembly, shot.trigger.time)
+      any trigger: Trigger {
+        (old @open).has(trigger)
+          and trigger.number == ended.number
+          and is_on_time(@timing, assembly, trigger.time)
       }
     }
   }
 
-  var closed = List<Closed>(), still_open = List<OpenShot>()
-  for shot in @open {
-    outcome = @assemble(shot.trigger)
-    if outcome is :spoiled(:missing(_)) and now < shot.deadline {
-      still_open.push(shot)
+  var closed = List<Closed>(), still_open = Map<Trigger, MonotonicTime>()
+  for trigger, deadline in @open {
+    outcome = @assemble(trigger)
+    if outcome is :spoiled(:missing(_)) and now < deadline {
+      still_open[trigger] = deadline
     } else {
-      closed.push(Closed { number: shot.trigger.number, outcome })
+      closed.push(Closed { number: trigger.number, outcome })
     }
   }
 
@@ -99,11 +108,11 @@ pub fn Assembler.close_shots(edit self, now: MonotonicTime) -> List<Closed> {
 
 // Drops the parts that no shot can use any more, and returns those that matched no trigger at all.
 pub fn Assembler.drop_unused(edit self, now: MonotonicTime) -> List<Part> {
-  var kept = List<Part>(), strays = List<Part>()
-  for part in @parts {
+  var kept = SortedMap.new<Int, List<Part>>(), strays = List<Part>()
+  for part in @parts.values().flatten() {
     if @is_spent(part) { continue }
-    is_stray = not @is_awaited(part) and now >= part.arrived + @patience()
-    if is_stray { strays.push(part) } else { kept.push(part) }
+    is_stray = @owners(part).is_empty() and now >= part.arrived + @patience()
+    if is_stray { strays.push(part) } else { kept.get_or_insert(part.time, []).push(part) }
   }
 
   @parts = kept
@@ -116,23 +125,24 @@ fn Assembler.patience(self) -> Duration { Duration.from_ms(@timing.dark_ms + @ti
 
 fn Assembler.assemble(self, trigger: Trigger) -> Outcome {
   others = @overlapping(trigger).map(other => Int(other.time))
-  assembly = matching.assemble(@timing, @instrument_count, trigger.time, others, @parts) catch e {
+  (first, last) = (trigger.time - matching.lead(@timing), trigger.time + matching.tail(@timing))
+  near = @parts.iter().at_least(first).at_most(last).map((_, parts) => parts).flatten()
+  assembly = matching.assemble(@timing, @instrument_count, trigger.time, others, near) catch e {
     return :spoiled(e)
   }
 
   :whole(assembly)
 }
 
-fn Assembler.is_awaited(self, part: Part) -> Bool {
-  @open.any(shot => {
-    -matching.lead(@timing) <= part.time - shot.trigger.time <= matching.tail(@timing)
-  })
+// The triggers that this part could belong to.
+fn Assembler.owners(self, part: Part) -> List<Trigger> {
+  @triggers_between(part.time - matching.tail(@timing), part.time + matching.lead(@timing))
 }
 
 // True for a part of a shot that's closed, or that nobody requested.
 fn Assembler.is_spent(self, part: Part) -> Bool {
-  owners = @triggers_between(part.time - matching.tail(@timing), part.time + matching.lead(@timing))
-  not owners.is_empty() and not @is_awaited(part)
+  owners = @owners(part)
+  not owners.is_empty() and not owners.any(trigger => @open.has(trigger))
 }
 
 fn Assembler.triggers_between(self, first: Int, last: Int) -> List<Trigger> {

@@ -16,7 +16,9 @@ pub type Keeper { pub readonly book: Logbook, assembler: Assembler, unsaved: Lis
   // The assembler agrees with the logbook.
   claim @assembler.timing == @book.plan.timing
   claim every trigger: Trigger { @book.has_heard(trigger) == @assembler.knows(trigger) }
-  claim every shot in @assembler.open { @book.has_fired(shot.trigger) }
+  claim every trigger: Trigger {
+    if @assembler.open.has(trigger) { @book.has_fired(trigger) }
+  }
 
   // A line that has been dealt with stays so.
   claim every pub method { forgets_no_line(old @book, @book) }

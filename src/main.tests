@@ -193,8 +193,8 @@ test "what belongs to no request is reported, and changes nothing" {
       `"lab/in/readings/laser.log": line 2 makes no sense, and is ignored`,
       `"lab/in/sequencer.log": line 3 makes no sense, and is ignored`,
       "the trigger at 60000 is ignored, as 99 isn't on the list",
-      "the picture at 999999999999999 matches no trigger",
       "the laser reading at 70000 matches no trigger",
+      "the picture at 999999999999999 matches no trigger",
     ]
   })
 }
