@@ -91,13 +91,15 @@ demo/plan.json is an example.
   going by the plan at the time. A request's number never comes to mean another setting. Each time
   the list has been filled, some shot is on it or being worked on, unless every target is reached.
   That the targets are reached in the end is only tested.
-- **Old lines.** Hearing a trigger or a skip again changes nothing. Telling an old skip from a new
-  one by its place in the log is only tested, and so is reading a picture's or a reading's line again.
-- **Saving.** The step that publishes the request list and the averages saves the journal first.
+- **The sequencer's lines.** A new trigger for a request on the list is recorded as that shot's, and
+  a new skip takes its request off the list. Hearing either again changes nothing. Telling an old
+  skip from a new one by its place in the log is only tested.
+- **Saving.** Before the request list and the averages are published, the entries that were waiting
+  to be saved are passed to the journal, which adds a line and then syncs it.
 
 The proofs start from the lines once they've been read, and stop before anything is formatted. They
-take the journal's entries as true, and that a restart rebuilds the same state from them is only
-tested.
+take the journal's entries as true. That every decision reaches the journal, and that a restart
+rebuilds the same state from it, are only tested.
 
 ## What's checked or only tested
 Every command checks the plan's ranges, the journal's checksums, and that each entry of the journal

@@ -54,7 +54,10 @@ pub fn Journal.open(path: Path, edit book: Logbook, published: [Int] = []) -> Jo
 }
 
 pub fn Journal.save(edit self, entries: [Entry]) {
-  claim if succeeds and not entries.is_empty() { io.Appender.sync returned _ }
+  claim if succeeds and not entries.is_empty() { io.Appender.add returned _ }
+  claim if succeeds {
+    after io.Appender.add(_, _) returned _ { io.Appender.sync returned _ }
+  }
 
   if entries.is_empty() { return }
   line = seal(@checksum, json.encode(entries))

@@ -100,6 +100,15 @@ pub fn Keeper.hear(edit self, line: SequencerLine, now: MonotonicTime) {
   claim is_dealt_with(@book, line)
   claim if is_dealt_with(old @book, line) { identical(self, old self) }
 
+  // A new line about a request on the list answers it.
+  claim if not is_dealt_with(old @book, line) {
+    match line {
+      :fired(trigger) => @book.has_fired(trigger) or not old @book.ledger.is_on_list(trigger.number)
+      :skipped(skip) =>
+        skip.number < @book.ledger.first_requested or not old @book.ledger.is_on_list(skip.number)
+    }
+  }
+
   // A sound shot is only taken back for a trigger that overlaps it.
   claim every number, details in old @book.details {
     if is_sound(details) and not identical(@book.details[number], details) {

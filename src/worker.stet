@@ -126,6 +126,9 @@ fn Worker.save_and_publish(edit self) {
   // Nobody hears of a request or a result that a crash could take back.
   claim before io.save(_, _, _) { Journal.save returned _ }
   claim before io.write_stdout(_) { Journal.save returned _ }
+  claim before Journal.save(_, saved) {
+    last Keeper.take_unsaved returned taken and identical(taken[..], saved)
+  }
 
   entries = @keeper.take_unsaved()
   @journal.save(entries)
