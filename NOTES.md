@@ -6,6 +6,13 @@
 - **When does a reference shot pass?** Here, when it's whole, its readings are in range and its atom count is within the plan's bounds.
 - **What if a reference shot is skipped or incomplete?** It didn't pass, so the shots on both sides of it are run again. Waiting for the next reference would waste fewer shots, but would count some that were never checked on time.
 - **What if a trigger is logged after a shot that it overlaps has been accepted?** That shot may have been given the other's picture, so it's taken back and run again. If it was a reference shot, so are the shots that it vouched for. Setting the lab's clock back looks the same, and so can cost sound shots. Keeping them would risk counting a wrong one.
+- **Should a second picture or reading spoil a shot that's already whole?** Here it's ignored, with no warning. So a stray frame just before the real dark picture, or a reading in range followed by one that isn't, can leave a wrong shot accepted, depending on when the worker looked. Taking the shot back would mean saving which pictures and readings it used, and under which timing.
+- **How long should a request wait for its trigger?** Here, for ever. If the sequencer's line for the last request on the list is garbled, is rotated away unread, or looks just like an early skip, both sides wait until someone logs `skip NUMBER`. A time limit would end that, but would also give up on a sequencer that's only paused.
+- **May the imaging change during a measurement?** Here it may, and counts from before and after a new `atoms_per_pixel` or region are averaged together, with no warning. Refusing it would mean saving the plan in the journal.
+- **How old may a reference shot be, and which runs of it count?** Here there's no limit, so after a pause of days the last one still vouches for the next shots. A second run of a reference isn't looked at, even if it would show drift. "Before" and "after" go by the order of the sequencer's log, whatever the times say.
+- **Can the sequencer cancel a shot after its trigger?** Here it can't. A `skip` that follows the trigger is ignored, and the shot counts if it's sound.
+- **Should the worker survive an old journal being restored while the request list is empty?** Nothing then shows that requests were lost. It asks for the same numbers again, reports their old triggers as not on the list, and waits for a sequencer that's past them. Noticing would take another file that has the highest number.
+- **May a log or a folder under in/ be a link to another disk?** Here the limits in package.stet deny that, and the worker stops and says so. in/ itself may be a link.
 
 ## Rules that must always hold
 1. A shot counts only when the reference shots before and after it both pass.
@@ -16,12 +23,11 @@
 6. A line of a log that's read again, as after a restart or when the log is replaced by a copy, changes nothing.
 
 ## Other rules
-- "Before" and "after" go by the order of the sequencer's log. No limit is put on the time between two reference shots.
 - A shot is pending from its trigger until it's spoiled or the reference shot after it is decided.
 - The settings that still have room take turns. A replacement has a new number, and a setting is tried for as long as it takes.
 - No setting is requested until a reference shot has passed, at the start or after one that didn't. Requests that are already on the list stay there.
 - Reporting a request skips all those before it that weren't reported.
-- A trigger whose number isn't on the list counts for nothing, even a second run of a reference shot.
+- A trigger whose number isn't on the list counts for nothing.
 - A line that repeats an earlier trigger, picture or reading exactly is ignored.
 - A skip whose number isn't on the list is ignored for good, even when the log is read again. It's known by its number, the trigger above it and how many skips lie between. So a log that's trimmed has to keep the trigger above any skip that it keeps.
 - A shot is incomplete if a picture, its file or a reading is missing.
@@ -29,11 +35,13 @@
 - Two triggers overlap if they're no further apart than `dark_ms` plus twice `tolerance_ms`, by the plan that's in use when the second is read.
 - A shot is closed as soon as it's whole, and a picture or a reading that comes for it later is ignored. A trigger that overlaps it still spoils it, and its count and readings are then no longer shown.
 - A picture or a reading waits for its trigger as long as a trigger waits for it. Then it's reported and dropped, and so is a line that makes no sense.
+- A pixel is saturated when it has its picture's PGM maximum, so a 12-bit camera has to give 4095 there.
 - A negative count is kept, since noise can cause one and dropping it would bias the average.
 - A log may have CR LF line endings, blank lines and a byte-order mark.
-- A log that's missing is empty, and one that's cut or replaced is read from its start. A change in place is noticed if it moves or alters the last 256 bytes that were read. Any other failure to read a log or a picture stops the worker, and spoils no shot.
+- A log that's missing is empty, and one that's cut or replaced is read from its start. A change in place is only noticed if it moves or alters the last 256 bytes that were read.
+- Any other failure to read a log or a picture stops the worker, and spoils no shot.
 - The plan is read when a command starts. Changing it never changes how an earlier shot was judged. It's refused if it drops a setting that has been requested, or puts a target below the most shots that setting has had accepted, pending and requested at once.
 - A damaged last line of the journal is taken for a crash and dropped, and so is damage that runs on into the start of that line. Damage anywhere else stops every command, even a changed digit or a missing line.
-- `run` stops, and changes nothing, if the journal has lost a request that's on the request list. `status` and `results` still show what's left. Whatever else is lost from the journal's end is worked out again from the logs.
-- A journal from before lines had checksums is still read. Damage to it that makes sense is only noticed once the worker has added a line.
+- `run` stops, and changes nothing, if the journal has lost a request that's on the request list. `status` and `results` still show what's left. If the journal has lost its end but no request, the rest is worked out again from the logs.
+- A journal from before lines had checksums is still read. Damage to it that makes sense is only noticed once the worker has added a line, and a shot that its release accepted despite an overlap stays accepted.
 - Only one worker may run on a folder, and `status` and `results` may run beside it. Nothing under in/ is ever changed or removed.

@@ -10,7 +10,8 @@ reference shots on both sides have passed. Spoiled shots go back on the request 
 
 `run` prints the averages after each reference shot, and says on standard error why a shot was
 spoiled. Stop it or kill it at any time, and the next run carries on. The exit code is 0 when it's
-done, 2 for a wrong command line or plan, and 1 for any other failure.
+done, 2 for a wrong command line or plan, and 1 for any other failure, such as a plan that doesn't
+fit the shots so far.
 
 ## Try it
 demo/lab.py plays an unreliable apparatus. This takes about ten seconds.
@@ -38,7 +39,7 @@ instruments share. Each log is only added to, and a line counts once it has its 
 | plan.json | you | See below |
 | out/requests.txt | the worker | `NUMBER SETTING` for each shot that's wanted. SETTING may be `reference` |
 | in/sequencer.log | the sequencer | `TIME NUMBER` for each trigger, or `skip NUMBER` |
-| in/pictures/TIME.pgm | the camera | A binary PGM picture of 8 or 16 bits |
+| in/pictures/TIME.pgm | the camera | A binary PGM picture of 8 or 16 bits, whose maximum is the camera's saturation level |
 | in/camera.log | the camera | `TIME`, once that picture's file is complete |
 | in/readings/NAME.log | each instrument | `TIME VALUE`, once for each shot |
 | out/journal.jsonl | the worker | All that it has decided, with checksums. Don't edit it |
@@ -82,7 +83,8 @@ demo/plan.json is an example.
   were both heard under another timing, or by a release that didn't take shots back.
 - **Like pictures.** A count is only made from three pictures of the same size and bit depth.
 - **No needless gaps.** The matcher always matches a shot that stands apart and has one of
-  everything. Keeping pictures and readings until then, and the timeouts, are only tested.
+  everything. Keeping each picture and reading once, handing it to the matcher, and the timeouts
+  are only tested.
 - **Targets.** For each setting, accepted, pending and requested shots never add up to more than the
   plan's target, and those three figures are true counts of the shots.
 - **Averages.** A setting's mean is the exact total of its accepted shots' counts, divided by their
@@ -90,12 +92,15 @@ demo/plan.json is an example.
 - **Requests.** No setting is requested more than `reference.interval` places after a reference shot,
   going by the plan at the time. A request's number never comes to mean another setting. Each time
   the list has been filled, some shot is on it or being worked on, unless every target is reached.
-  That the targets are reached in the end is only tested.
+  That the targets are reached in the end is only tested, and needs the sequencer's lines to arrive.
 - **The sequencer's lines.** A new trigger for a request on the list is recorded as that shot's, and
   a new skip takes its request off the list. Hearing either again changes nothing. Telling an old
   skip from a new one by its place in the log is only tested.
 - **Saving.** Before the request list and the averages are published, the entries that were waiting
   to be saved are passed to the journal, which adds a line and then syncs it.
+
+A wrong shot can still count if a second picture or reading for it comes after it's whole. NOTES.md
+has that and the other open questions.
 
 The proofs start from the lines once they've been read, and stop before anything is formatted. They
 take the journal's entries as true. That every decision reaches the journal, and that a restart
@@ -104,11 +109,13 @@ rebuilds the same state from it, are only tested.
 ## What's checked or only tested
 Every command checks the plan's ranges, the journal's checksums, and that each entry of the journal
 can follow those before it. `run` also checks that the journal has every request on the list. If it
-doesn't, restore the journal, or keep what `results` shows and go on in a new folder. The checksums catch accidents, and not forgery.
+doesn't, restore the journal, or keep what `results` shows and go on in a new folder. The checksums
+catch accidents, and not forgery.
 
 Reading the logs and pictures, the atom counts, the worker's loop that passes each line and shot on,
 what's printed, and recovery are only tested.
 src/main.tests runs the whole program against a model of which shots should count, with lost
 pictures, late triggers, early skips, drift, kills, power cuts and disk faults. src/journal.tests
 damages each byte before a journal's last line in turn. test/run.sh runs the built program on 30,000
-shots, and on pictures of a million pixels. It hasn't met a real apparatus.
+shots, and on pictures of a million pixels, and test/backlog.sh has it catch up on 30,000 at once.
+It hasn't met a real apparatus.
