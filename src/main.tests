@@ -504,3 +504,96 @@ test "a picture that the disk won't give stops the worker, and isn't blamed on t
     expect machine.runs.size == 8
   })
 }
+
+// The owner's examples have pictures of one pixel, and one setting that needs one shot.
+const small_plan = """
+  \{
+    "settings": [\{"name": "a", "target": 1}],
+    "reference": \{"interval": 2, "min_atoms": 600, "max_atoms": 800},
+    "timing": \{"atoms_ms": 100, "probe_ms": 300, "dark_ms": 500, "tolerance_ms": 20},
+    "imaging": \{"atoms_per_pixel": 1000}
+  }
+  """
+
+const small_pending = """
+  setting  target  accepted  pending  requested  needs  atoms  error
+  a             1         0        1          0      1      -      -
+  """
+
+const small_finished = """
+  setting  target  accepted  pending  requested  needs  atoms  error
+  a             1         1        0          0      0  693.0      -
+  Every setting has reached its target.
+  """
+
+fn log_picture(time: Int, level: u8) {
+  write_file("lab/in/pictures/{time}.pgm", concat(["P5 1 1 255\n", [level]]))
+  apparatus.append("camera.log", "{time}")
+}
+
+// These show 693 atoms.
+fn log_pictures(trigger: Int) {
+  for (delay, level) in [(100, 80), (300, 120), (500, 40)] {
+    log_picture(trigger + delay, u8(level))
+  }
+}
+
+// An earlier release has judged shot 0. This one judges shot 1, at 4000, and shot 2, at 7000.
+fn finish_small_lab(plan: Str = small_plan) {
+  write_file("lab/plan.json", plan)
+  write_file(
+    "lab/out/journal.jsonl",
+    """
+      [\{"event":"requested","number":0,"subject":"reference"}]
+      [\{"event":"fired","time":1000,"number":0},\{"event":"settled","number":0,"finding":\{"atoms":693}}]
+      [\{"event":"requested","number":1,"subject":"a"},\{"event":"requested","number":2,"subject":"reference"}]
+
+      """,
+  )
+  write_file("lab/in/sequencer.log", "1000 0\n4000 1\n7000 2\n")
+  for trigger in [4000, 7000] { log_pictures(trigger) }
+  stdout = "{small_pending}\nThe latest reference, shot 0, passed.\n\n{small_finished}\n\n"
+  expect run_command("run lab") == CommandResult { stdout }
+}
+
+fn output_files() -> List<Text?> {
+  ["journal.jsonl", "requests.txt"].map(name => read_file("lab/out/{name}"))
+}
+
+test "a new atoms_per_pixel is refused once a shot is accepted, until the old one is put back" {
+  with_lab(() => {
+    finish_small_lab()
+    results = run_command("results lab")
+
+    // Even a line that a crash left unfinished has to stay.
+    journal = read_file("lab/out/journal.jsonl") else panic("the worker wrote it")
+    write_file("lab/out/journal.jsonl", journal + each("", `{"crc":`))
+    before = output_files()
+
+    write_file("lab/plan.json", small_plan.replace("1000", "1100"))
+    refused = run_command("run lab")
+    expect refused.exit_code == 1 and refused.stdout == "" and output_files() == before
+    expect refused.stderr.lines() is [line] and line.contains("atoms_per_pixel")
+    expect run_command("status lab") == CommandResult { stdout: "{small_finished}\n" }
+    expect run_command("results lab") == results
+
+    write_file("lab/plan.json", small_plan.replace("1000", `1000, "max_bad_pixels": 1`))
+    expect run_command("run lab").exit_code == 0
+  })
+}
+
+test "an old journal's counts have the imaging of the first run, even one with nothing to do" {
+  with_lab(() => {
+    entries = samples.whole_shot(0, "reference", 2700)
+      + samples.whole_shot(1, "a", 693)
+      + samples.whole_shot(2, "reference", 2700)
+    write_file("lab/out/journal.jsonl", "{json.encode(entries)}\n")
+    write_file("lab/plan.json", small_plan)
+    expect run_command("status lab").exit_code == 0
+
+    write_file("lab/plan.json", small_plan.replace("1000", "1100"))
+    expect run_command("run lab") == CommandResult { stdout: "{small_finished}\n\n" }
+    write_file("lab/plan.json", small_plan)
+    expect run_command("run lab").exit_code == 1
+  })
+}

@@ -26,7 +26,7 @@ pub fn picture_file(pixels: [u16]) -> List<u8> {
   file
 }
 
-fn whole_shot(number: Size, subject: Name, atoms: Int, laser: F64 = 10.0) -> List<Entry> {
+pub fn whole_shot(number: Size, subject: Name, atoms: Int, laser: F64 = 10.0) -> List<Entry> {
   kind: Subject = if subject == "reference" { :reference } else { :setting(0) }
   finding = findings.judge(sample_plan(), kind, atoms, [laser, 0.25])
   [
