@@ -597,3 +597,66 @@ test "an old journal's counts have the imaging of the first run, even one with n
     expect run_command("run lab").exit_code == 1
   })
 }
+
+// The apparatus's pictures are two pixels square. A reference shot fails under the last of these.
+table View  | per_pixel: Int | pixels: Int | region: Str {
+  first     | 1000           | 4           | "null"
+  rescaled  | 1050           | 4           | "null"
+  all_named | 1000           | 4           | `{"left": 0, "top": 0, "width": 2, "height": 2}`
+  top       | 2100           | 2           | `{"left": 0, "top": 0, "width": 2, "height": 1}`
+  bottom    | 2100           | 2           | `{"left": 0, "top": 1, "width": 2, "height": 1}`
+  too_large | 2100           | 4           | "null"
+}
+
+fn write_plan_with(view: View, max_bad_pixels: u8) {
+  imaging = "{view.per_pixel}, \"region\": {view.region}, \"max_bad_pixels\": {max_bad_pixels}"
+  write_file("lab/plan.json", plan_json.replace("1000", imaging))
+}
+
+type ImagingStep = sound_shots(ShotCount) | shot(Mishap) | change(View, max_bad_pixels: u8)
+type ImagingSteps = List<ImagingStep> where it.size <= 12
+
+test "the imaging may change just when no count could be mixed with another scale's" (
+  steps: ImagingSteps,
+) {
+  set_time_limit(120s)
+  with_lab(() => {
+    var process = start_worker(), machine = Apparatus(), view = View.first
+    for step in steps {
+      match step {
+        :sound_shots(count) => for _ in 0..count { machine.cycle() }
+        :shot(mishap) => machine.cycle(mishap)
+        :change(wanted, max_bad_pixels) => {
+          if process.exit_code() is none { process.signal(:kill) }
+          (has_counts, before) = (not live_counts().is_empty(), output_files())
+          write_plan_with(wanted, max_bad_pixels)
+          process = start_worker()
+          if has_counts and wanted != view {
+            expect process.exit_code() == 1 and process.stdout() == "" and output_files() == before
+            expect process.stderr().lines() is [line]
+              and line.contains("atoms_per_pixel") == (wanted.per_pixel != view.per_pixel)
+              and line.contains("region") == (wanted.region != view.region)
+            write_plan_with(view, max_bad_pixels)
+            process = start_worker()
+          } else {
+            view = wanted
+          }
+
+          expect process.exit_code() is none | some(0)
+        }
+      }
+
+      // The apparatus gives its count on the first scale, and both counts have been rounded.
+      for row in live_counts() {
+        run = machine.runs.first_where(run => run.number == row.shot) else panic("it was run")
+        expected = F64(run.atoms * view.per_pixel * view.pixels) / 4000.0
+        expect row.atoms is some(atoms) and (F64(atoms) - expected).abs() < 2.0
+      }
+    }
+  })
+}
+
+// The shots whose counts are in an average, or may come to be.
+fn live_counts() -> List<Row> {
+  result_rows().filter(row => row.status is "accepted" | "pending" and row.atoms is not none)
+}
