@@ -8,7 +8,6 @@
 - **What if a trigger is logged after a shot that it overlaps has been accepted?** That shot may have been given the other's picture, so it's taken back and run again. If it was a reference shot, so are the shots that it vouched for. Setting the lab's clock back looks the same, and so can cost sound shots. Keeping them would risk counting a wrong one.
 - **Should a second picture or reading spoil a shot that's already whole?** Here it's ignored, with no warning. So a stray frame just before the real dark picture, or a reading in range followed by one that isn't, can leave a wrong shot accepted, depending on when the worker looked. Taking the shot back would mean saving which pictures and readings it used, and under which timing.
 - **How long should a request wait for its trigger?** Here, for ever. If the sequencer's line for the last request on the list is garbled, is rotated away unread, or looks just like an early skip, both sides wait until someone logs `skip NUMBER`. A time limit would end that, but would also give up on a sequencer that's only paused.
-- **May the imaging change during a measurement?** Here it may, and counts from before and after a new `atoms_per_pixel` or region are averaged together, with no warning. Refusing it would mean saving the plan in the journal.
 - **How old may a reference shot be, and which runs of it count?** Here there's no limit, so after a pause of days the last one still vouches for the next shots. A second run of a reference isn't looked at, even if it would show drift. "Before" and "after" go by the order of the sequencer's log, whatever the times say.
 - **Can the sequencer cancel a shot after its trigger?** Here it can't. A `skip` that follows the trigger is ignored, and the shot counts if it's sound.
 - **Should the worker survive an old journal being restored while the request list is empty?** Nothing then shows that requests were lost. It asks for the same numbers again, reports their old triggers as not on the list, and waits for a sequencer that's past them. Noticing would take another file that has the highest number.
@@ -21,6 +20,8 @@
 4. Every incomplete, skipped or doubtful shot is asked for again, until its setting has all that it needs.
 5. A crash or a restart never loses an accepted shot, counts one twice, or gives one request number two meanings.
 6. A line of a log that's read again, as after a restart or when the log is replaced by a copy, changes nothing.
+7. All the counts in an average were made with the same `atoms_per_pixel` and region.
+8. Changing the plan never changes how an earlier shot was judged.
 
 ## Other rules
 - A shot is pending from its trigger until it's spoiled or the reference shot after it is decided.
@@ -40,7 +41,9 @@
 - A log may have CR LF line endings, blank lines and a byte-order mark.
 - A log that's missing is empty, and one that's cut or replaced is read from its start. A change in place is only noticed if it moves or alters the last 256 bytes that were read.
 - Any other failure to read a log or a picture stops the worker, and spoils no shot.
-- The plan is read when a command starts. Changing it never changes how an earlier shot was judged. It's refused if it drops a setting that has been requested, or puts a target below the most shots that setting has had accepted, pending and requested at once.
+- The plan is read when a command starts. It's refused if it drops a setting that has been requested, or puts a target below the most shots that setting has had accepted, pending and requested at once.
+- A reference shot's count doesn't hold the imaging, so one that passed under the old imaging still vouches for the shots after it. Naming the whole picture as the region is a change of region.
+- The counts in an earlier release's journal are taken to have the imaging of the first `run` that adds to it, which even a finished measurement's does. That release can't read the journal afterwards.
 - A damaged last line of the journal is taken for a crash and dropped, and so is damage that runs on into the start of that line. Damage anywhere else stops every command, even a changed digit or a missing line.
 - `run` stops, and changes nothing, if the journal has lost a request that's on the request list. `status` and `results` still show what's left. If the journal has lost its end but no request, the rest is worked out again from the logs.
 - A journal from before lines had checksums is still read. Damage to it that makes sense is only noticed once the worker has added a line, and a shot that its release accepted despite an overlap stays accepted.

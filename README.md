@@ -67,6 +67,10 @@ demo/plan.json is an example.
 | `instruments` | Each has a `name`, and may have a `min` and a `max` for its readings |
 | `list_size` | The most requests on the list at once. The default is 4 |
 
+Once an accepted or pending shot has a count, `atoms_per_pixel` and `region` are fixed. If either is
+changed, `run` changes nothing, says what it was and exits with 1. Put it back to carry on, or use a
+new folder. `status` and `results` work meanwhile, and `max_bad_pixels` may always change.
+
 ## What's proved
 - **Which shots count.** A shot is accepted only if it's sound and the nearest reference shots before
   and after it both passed. Every such shot is accepted, once all the shots up to that second
@@ -89,6 +93,10 @@ demo/plan.json is an example.
   plan's target, and those three figures are true counts of the shots.
 - **Averages.** A setting's mean is the exact total of its accepted shots' counts, divided by their
   number. The standard error is only tested.
+- **One scale.** All the accepted and pending counts are recorded as made with the same
+  `atoms_per_pixel` and region, which in a running worker are the plan's. A change of those is
+  refused just when there's such a count. Handing that plan to the counting, leaving the files alone
+  on a refusal, and the counts of an earlier release are only tested.
 - **Requests.** No setting is requested more than `reference.interval` places after a reference shot,
   going by the plan at the time. A request's number never comes to mean another setting. Each time
   the list has been filled, some shot is on it or being worked on, unless every target is reached.

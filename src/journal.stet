@@ -7,6 +7,7 @@ import json
 import streams
 import system
 import ./logbook { Entry, Logbook }
+import ./setup { Setup }
 
 pub data BadJournal { path: Text, line_number: Int, reason: LogLine }
 
@@ -32,7 +33,8 @@ pub InUse is Shown {
 pub type Journal { appender: io.Appender, checksum: u32 }
 
 // Applies the saved entries to a new logbook, and opens the journal to add more. `published` has
-// the numbers on the request list. They were saved first, so no crash could have lost one.
+// the numbers on the request list. They were saved first, so no crash could have lost one. If the
+// journal can't be carried on under the logbook's plan, it's left just as it was.
 pub fn Journal.open(path: Path, edit book: Logbook, published: [Int] = []) -> Journal {
   var appender = io.open_appender(path, wait: 0s) catch io.Error { reason: :busy, .. } {
     fail InUse { path: path.display() }
@@ -43,6 +45,7 @@ pub fn Journal.open(path: Path, edit book: Logbook, published: [Int] = []) -> Jo
     fail LostRequest { path: path.display(), number }
   }
 
+  book.check_scale(Setup.of(book.plan).scale)
   if end < appender.size {
     Log.line("dropping the journal's last line, which is unfinished")
     appender.cut_to(end)

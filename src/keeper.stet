@@ -5,13 +5,17 @@ import ./findings { Finding, Measurement, meets_plan }
 import ./logbook { Entry, Logbook, Request, Settlement, Skip, is_sound }
 import ./matching { Assembly, Part, is_on_time, overlap }
 import ./schedule { follows_reference }
+import ./setup { Setup }
 
 // A whole shot whose atoms are still to be counted.
 pub data Job { number: Size, assembly: Assembly }
 
-pub type Keeper { pub readonly book: Logbook, assembler: Assembler, unsaved: List<Entry> = [] }
+pub type Keeper { pub readonly book: Logbook, assembler: Assembler, unsaved: List<Entry> }
   // Whichever of two overlapping triggers is heard first, neither shot is left with a count.
   claim every pub method { has_no_new_risk(old @book, @book) }
+
+  // Shots are recorded as judged under the plan that's in use.
+  claim @book.setup is some(latest) and latest.value == Setup.of(@book.plan)
 
   // The assembler agrees with the logbook.
   claim @assembler.timing == @book.plan.timing
@@ -74,9 +78,28 @@ spec fn has_no_new_sound_shot(before: Logbook, after: Logbook) -> Bool {
   }
 }
 
-// Shots that an earlier run left unsettled are assembled again from the start.
+// The plan's scale has to have been checked, as it is when the journal is opened.
 pub fn Keeper.new(take book: Logbook, now: MonotonicTime) -> Keeper {
-  claim identical(result.book, old book)
+  claim result.book.only_changes_setup(old book)
+
+  var unsaved = List<Entry>()
+  setup = Setup.of(book.plan)
+  if book.setup?.value != setup {
+    book.apply(:setup(setup)) catch e { panic("the plan wasn't checked: {e}") }
+    unsaved.push(:setup(setup))
+  }
+
+  assembler = assembler_for(book, now)
+  Keeper { book, assembler, unsaved }
+}
+
+// Shots that an earlier run left unsettled are assembled again from the start.
+fn assembler_for(book: Logbook, now: MonotonicTime) -> Assembler {
+  claim result.timing == book.plan.timing
+  claim every trigger: Trigger { book.has_heard(trigger) == result.knows(trigger) }
+  claim every trigger: Trigger {
+    if result.open.has(trigger) { book.has_fired(trigger) }
+  }
 
   var assembler = Assembler(book.plan.timing, book.plan.instruments.size)
   for trigger in book.unrequested { assembler.note(trigger) }
@@ -89,7 +112,7 @@ pub fn Keeper.new(take book: Logbook, now: MonotonicTime) -> Keeper {
     }
   }
 
-  Keeper { book, assembler }
+  assembler
 }
 
 pub fn Keeper.add_part(edit self, part: Part) { @assembler.add(part) }
@@ -258,6 +281,7 @@ fn Keeper.enter_finding(edit self, number: Size, finding: Finding) {
 }
 
 fn Keeper.enter(edit self, entry: Entry) {
+  proved require entry is not :setup(_)
   claim forgets_no_line(old @book, @book)
   claim if entry is :fired(trigger) { @book.has_fired(trigger) }
   claim if entry is :early_skip(skip) { @book.early_skips.has(skip) }

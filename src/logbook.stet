@@ -9,6 +9,7 @@ import ./ledger {
   Ledger, Shot, Stage, Subject, has_settled_block, is_confirmed_block, lacks_references,
 }
 import ./plan { Millis, Name, Plan }
+import ./setup { Scale, Setup }
 
 // An entry names its setting, and says whether its shot was sound. So the plan can be reordered or
 // given new bounds without changing the past.
@@ -20,6 +21,7 @@ pub type Entry =
   | settled(Settlement)
   | overlapped(Trigger)   // another trigger is too close to this shot's
   | early_skip(SkipLine)  // its number hadn't been requested, so it's ignored for good
+  | setup(Setup)          // shots are judged under this from here on
 
 pub Entry is Json {
   tag = :member("event")
@@ -31,7 +33,11 @@ pub data Skip { number: Size }
 pub data Settlement { number: Size, finding: Finding }
 
 // Why an entry can't follow those before it, under this plan.
-pub type Conflict = unknown_setting(Text) | over_target(Text) | out_of_turn(Int)
+pub type Conflict =
+  | unknown_setting(Text)
+  | over_target(Text)
+  | out_of_turn(Int)
+  | other_scale(used: Scale, wanted: Scale)
 
 pub Conflict is Shown {
   fn text(self) -> LogLine {
@@ -39,11 +45,14 @@ pub Conflict is Shown {
       :unknown_setting(name) => "{name} has been requested, but isn't in the plan"
       :over_target(name) => "{name} has had more shots requested than the plan's target"
       :out_of_turn(number) => "the entry for shot {number} is out of turn"
+      :other_scale(used, wanted) =>
+        "the imaging can't change, as shots have been counted with it: {used.differences(wanted)}"
     }
   }
 }
 
-pub data Details { time: Millis? = none, finding: Finding? = none }
+// `setup` is what the shot was judged under. The earlier releases didn't save that.
+pub data Details { time: Millis? = none, finding: Finding? = none, setup: Frozen<Setup>? = none }
 
 pub type Logbook {
   pub readonly plan: Plan,
@@ -52,6 +61,7 @@ pub type Logbook {
   pub readonly averages: List<Average>,      // one for each setting, of its accepted shots
   pub readonly unrequested: List<Trigger> = [],
   pub readonly early_skips: Set<SkipLine> = Set(),
+  pub readonly setup: Frozen<Setup>? = none,  // the latest run's
 }
   // The ledger keeps to the plan's own targets.
   claim @ledger.tallies.size == @plan.settings.size
@@ -66,6 +76,17 @@ pub type Logbook {
   // Each setting's average is of its accepted shots, each once, and of no others.
   claim are_averages_of(@averages, @ledger.shots, @details, @ledger.first_undecided)
   claim @averages.size == @plan.settings.size
+
+  // All the counts that are in an average, or may come to be, were made on one scale.
+  claim are_on_scale(@ledger.shots, @details, @setup?.scale)
+
+spec fn are_on_scale(shots: [Shot], details: [Details], scale: Scale?) -> Bool {
+  every number, shot in shots {
+    if shot.stage is :held | :accepted(_, _) and details.get(number)?.setup is some(own) {
+      scale == own.scale
+    }
+  }
+}
 
 // Only looks at the shots before `end`.
 spec fn are_averages_of(averages: [Average], shots: [Shot], details: [Details], end: Int) -> Bool {
@@ -183,6 +204,10 @@ pub spec fn Logbook.has_heard(self, trigger: Trigger) -> Bool {
   @has_fired(trigger) or @unrequested.has(trigger)
 }
 
+pub spec fn Logbook.only_changes_setup(self, before: Logbook) -> Bool {
+  identical(self, Logbook { ..before, setup: @setup })
+}
+
 // True if this is the trigger of a shot that has a count, or may yet get one.
 pub fn Logbook.relies_on(self, trigger: Trigger) -> Bool {
   claim if @has_fired(trigger) and @ledger.shots[trigger.number].stage is not :rejected(_) {
@@ -193,9 +218,27 @@ pub fn Logbook.relies_on(self, trigger: Trigger) -> Bool {
   details.time == trigger.time and (details.finding is none or details.finding?.atoms is not none)
 }
 
+// Counts from before any setup was saved are taken to be on the scale of the first.
+pub fn Logbook.check_scale(self, wanted: Scale) {
+  claim fails
+    == (@setup is some(latest)
+      and latest.scale != wanted
+      and any shot in @ledger.shots { shot.stage is :held | :accepted(_, _) })
+
+  used = @setup?.scale else return
+  if used != wanted and @ledger.shots.any(shot => shot.stage is :held | :accepted(_, _)) {
+    fail Conflict.other_scale(used, wanted)
+  }
+}
+
 pub fn Logbook.apply(edit self, entry: Entry) {
   claim if fails { identical(self, old self) }
   claim identical(@plan, old @plan)
+  claim if succeeds and entry is :setup(next) {
+    @only_changes_setup(old self) and @setup is some(latest) and identical(latest.value, next)
+  } else {
+    identical(@setup, old @setup)
+  }
 
   // Only an overlap takes an accepted shot back.
   claim if entry is not :overlapped(_) {
@@ -235,7 +278,7 @@ pub fn Logbook.apply(edit self, entry: Entry) {
   claim if succeeds {
     @details.size == old @details.size + Int(entry is :requested(_))
       and every number, details in @details {
-        records(entry, number, (old @details).get(number) else Details {}, details)
+        records(entry, number, (old @details).get(number) else Details {}, details, @setup)
       }
   }
 
@@ -261,10 +304,16 @@ pub fn Logbook.apply(edit self, entry: Entry) {
     }
     :unrequested(trigger) => @unrequested.push(trigger)
     :early_skip(skip) => _ = @early_skips.add(skip)
+    :setup(next) => {
+      @check_scale(next.scale)
+      @setup = Frozen.of(next)
+      return
+    }
     :settled(Settlement { number, finding }) => {
       if not @ledger.is_fired(number) { fail Conflict.out_of_turn(number) }
       @ledger.settle(number, finding.fault)
       @details[number].finding = finding
+      @details[number].setup = @setup
     }
     :overlapped(trigger) => {
       if not @relies_on(trigger) { fail Conflict.out_of_turn(trigger.number) }
@@ -306,12 +355,18 @@ pub fn Logbook.apply(edit self, entry: Entry) {
   add_accepted(edit @averages, @ledger, @details, averaged_to)
 }
 
-spec fn records(entry: Entry, number: Int, before: Details, after: Details) -> Bool {
+spec fn records(
+  entry: Entry,
+  number: Int,
+  before: Details,
+  after: Details,
+  setup: Frozen<Setup>?,
+) -> Bool {
   match entry {
     :fired(trigger) if trigger.number == number =>
       before.time is none and after.time == trigger.time and after.finding is none
-    :settled(settlement) if settlement.number == number =>
-      before.finding is none and identical(after, Details { ..before, finding: settlement.finding })
+    :settled(settlement) if settlement.number == number => before.finding is none
+      and identical(after, Details { ..before, finding: settlement.finding, setup })
     :overlapped(trigger) if trigger.number == number => after.time == before.time
       and after.finding is some(Finding { fault: some(_), atoms: none, .. })
     else => identical(after, before)

@@ -60,7 +60,8 @@ pub fn trouble(book: Logbook, entry: Entry) -> Text? {
     :unrequested(trigger) if trigger.number >= 0 => {
       return "the trigger at {trigger.time} is ignored, as {trigger.number} isn't on the list"
     }
-    :requested(_) | :fired(_) | :settled(_) | :unrequested(_) | :early_skip(_) => return none
+    :requested(_) | :fired(_) | :settled(_) | :unrequested(_) | :early_skip(_) | :setup(_) =>
+      return none
   }
 
   "shot {number} ({book.name_of(book.ledger.shots[number].subject)}) {outcome(book, number)}"
