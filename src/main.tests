@@ -660,3 +660,95 @@ test "the imaging may change just when no count could be mixed with another scal
 fn live_counts() -> List<Row> {
   result_rows().filter(row => row.status is "accepted" | "pending" and row.atoms is not none)
 }
+
+test "a stray frame that makes a shot whole doesn't count once the real picture follows it" {
+  with_lab(() => {
+    write_file("lab/plan.json", small_plan)
+    process = start_worker()
+    apparatus.append("sequencer.log", "1000 0")
+    log_pictures(1000)
+    wait(1s)
+    apparatus.append("sequencer.log", "4000 1")
+    for (time, level) in [(4100, 110), (4300, 210), (4485, 100)] { log_picture(time, u8(level)) }
+    wait(1s)
+    expect run_command("results lab").stdout.contains("\n1,a,4000,pending,2398,,,\n")
+
+    log_picture(4500, 10)
+    wait(1s)
+    expect process.stderr() == "shot 1 (a) was doubtful: more than one dark picture\n"
+    expect run_command("results lab").stdout
+      .contains("\n1,a,4000,doubtful,,,,more than one dark picture\n")
+    expect read_file("lab/out/requests.txt") == "2 reference\n3 a\n4 reference\n"
+  })
+}
+
+test "a second reading spoils an accepted shot, even if its instrument has left the plan" {
+  with_lab(() => {
+    apparatus.append("readings/laser.log", "4000 1.5\n7000 1.5")
+    with_laser = small_plan.replace(`"imaging"`, `"instruments": [{"name": "laser"}], "imaging"`)
+    finish_small_lab(with_laser)
+
+    write_file("lab/plan.json", each(with_laser, small_plan))
+    write_file("lab/in/readings/laser.log", each("4010 9\n", "4000 9\n", "4010 1.5\n"))
+    expect start_worker().stderr() == "shot 1 (a) was doubtful: more than one laser reading\n"
+    expect run_command("results lab").stdout
+      .contains("\n1,a,4000,doubtful,,,,more than one laser reading")
+  })
+}
+
+test "a second picture spoils a shot after the first has left its log, but not an old release's" {
+  with_lab(() => {
+    write_file("lab/plan.json", small_plan)
+    write_file(
+      "lab/out/journal.jsonl",
+      """
+        [\{"event":"requested","number":0,"subject":"reference"},\{"event":"requested","number":1,"subject":"reference"},\{"event":"requested","number":2,"subject":"a"},\{"event":"requested","number":3,"subject":"reference"}]
+        [\{"event":"fired","time":1000,"number":0}]
+        [\{"event":"fired","time":4000,"number":1},\{"event":"settled","number":1,"finding":\{"atoms":693}}]
+        [\{"event":"fired","time":7000,"number":2},\{"event":"settled","number":2,"finding":\{"atoms":693}}]
+        [\{"event":"fired","time":10000,"number":3},\{"event":"settled","number":3,"finding":\{"atoms":693}}]
+
+        """,
+    )
+    write_file("lab/in/sequencer.log", "1000 0\n4000 1\n7000 2\n10000 3\n")
+    log_pictures(1000)
+    stdout = "{small_pending}\nThe latest reference, shot 3, passed.\n\n{small_finished}\n\n"
+    expect run_command("run lab") == CommandResult { stdout }
+
+    write_file("lab/in/camera.log", "")
+    log_picture(1510, 70)
+    if each(false, true) {
+      for time in [7500, 7510] { log_picture(time, 70) }
+    }
+
+    expect run_command("run lab") == CommandResult {
+      stdout: "{small_finished}\n\n",
+      stderr: "shot 0 (reference) was doubtful: more than one dark picture\n",
+    }
+
+    expect run_command("results lab").stdout.lines() == [
+      "shot,setting,time,status,atoms,before,after,note",
+      "0,reference,1000,doubtful,,,,more than one dark picture",
+      "1,reference,4000,passed,693,,,",
+      "2,a,7000,accepted,693,1,3,",
+      "3,reference,10000,passed,693,,,",
+    ]
+  })
+}
+
+test "a repeated line spoils nothing, and nor does a picture that only fits a newer timing" {
+  with_lab(() => {
+    finish_small_lab()
+    widened = small_plan.replace(`"tolerance_ms": 20`, `"tolerance_ms": 60`)
+    write_file("lab/plan.json", widened.replace("1000", `1000, "max_bad_pixels": 1`))
+    apparatus.append("camera.log", "4500")
+    log_picture(4550, 70)
+    expect run_command("run lab") == CommandResult { stdout: "{small_finished}\n\n" }
+    expect run_command("results lab").stdout.lines() == [
+      "shot,setting,time,status,atoms,before,after,note",
+      "0,reference,1000,passed,693,,,",
+      "1,a,4000,accepted,693,0,2,",
+      "2,reference,7000,passed,693,,,",
+    ]
+  })
+}
