@@ -21,9 +21,34 @@ pub type Picture = Int where 0 <= it <= 2
 // Nothing can show that until the warm-up's trigger is logged.
 pub type Overlap = apart | hidden | revealed
 
-pub data Run { number: Int, subject: Text, mishap: Mishap, overlap: Overlap, atoms: Int }
+pub data Run {
+  number: Int,
+  subject: Text,
+  mishap: Mishap,
+  overlap: Overlap,
+  atoms: Int,
+  rules: Rules,
+}
 
-pub type Apparatus { pub readonly runs: List<Run> = [] }
+// What the plan says of the pictures and readings.
+pub data Rules { tolerance_ms: Int = 20, instruments: List<Text> = ["laser", "field"] }
+
+pub table Place | title: Str      | due_ms: Int | is_picture: Bool {
+  atoms         | "atoms picture" | 100         | true
+  probe         | "probe picture" | 300         | true
+  dark          | "dark picture"  | 500         | true
+  laser         | "laser reading" | 0           | false
+  field         | "field reading" | 0           | false
+}
+
+// A picture or a reading that's logged as well as the shot's own, this long after it's due.
+pub data Extra { number: Int, place: Place, offset_ms: Int }
+
+pub type Apparatus {
+  pub readonly runs: List<Run> = [],
+  pub rules: Rules = Rules {},
+  extras: List<Extra> = [],
+}
 
 pub fn Apparatus.new() -> Apparatus { Apparatus {} }
 
@@ -48,7 +73,7 @@ pub fn Apparatus.shoot(edit self, mishap: Mishap = :nothing, is_overlapped: Bool
     if @runs.last() is some(latest) and number <= latest.number { continue }
     atoms = take_shot(number, subject, mishap, is_overlapped)
     overlap: Overlap = if is_overlapped { :hidden } else { :apart }
-    @runs.push(Run { number, subject, mishap, overlap, atoms })
+    @runs.push(Run { number, subject, mishap, overlap, atoms, rules: @rules })
     return
   }
 }
@@ -60,6 +85,35 @@ pub fn Apparatus.reveal_overlaps(edit self) {
     run.overlap = :revealed
   }
 }
+
+// The shot needn't have been run yet. An extra reading is in range, and isn't the shot's own.
+pub fn Apparatus.log_extra(edit self, extra: Extra) {
+  time = trigger_time(extra.number) + extra.place.due_ms + extra.offset_ms
+  if extra.place.is_picture {
+    append("camera.log", "{time}")
+  } else {
+    append("readings/{extra.place.name}.log", "{time} 9.75")
+  }
+
+  @extras.push(extra)
+}
+
+// The places that two different lines fit, by the plan that was in use for this shot.
+pub fn Apparatus.doubled_places(self, run: Run) -> List<Place> {
+  @extras
+    .filter(extra => {
+      extra.number == run.number
+        and extra.offset_ms.abs() <= run.rules.tolerance_ms
+        and if extra.place.is_picture {
+          extra.offset_ms != jitter(run.number)
+        } else {
+          run.rules.instruments.has(extra.place.name)
+        }
+    })
+    .map(extra => extra.place)
+}
+
+fn jitter(number: Int) -> Int { number % 20 }
 
 fn trigger_time(number: Int) -> Int { 1000 * (number + 1) }
 
@@ -87,7 +141,7 @@ fn take_shot(number: Int, subject: Str, mishap: Mishap, is_overlapped: Bool) -> 
   levels = [background + shadow, background + shadow * dimming, background + glow]
   for index, level in levels {
     if mishap is :lost_picture(lost) and lost == index { continue }
-    time = trigger + 100 + 200 * index + number % 20
+    time = trigger + 100 + 200 * index + jitter(number)
     var file = picture_file([u16(if mishap is :blocked_probe { background } else { level }); 4])
     if mishap is :damaged_file(damaged) and damaged == index { _ = file.pop() }
     if not (mishap is :lost_file and index == 1) { write_file("lab/in/pictures/{time}.pgm", file) }
@@ -113,5 +167,6 @@ pub fn Apparatus.deserving(self) -> List<Run> {
       and run.overlap != :revealed
       and before?.overlap != :revealed
       and after?.overlap != :revealed
+      and [before, run, after].all(shot => shot is some(own) and @doubled_places(own).is_empty())
   })
 }

@@ -5,7 +5,8 @@ import server/scenarios {
   CommandResult, HostProcess, becomes_true, main_host, read_file, run_command, start_command, wait,
   write_file,
 }
-import ./apparatus { Apparatus, Mishap }
+import ./apparatus { Apparatus, Extra, Mishap, Place, Rules }
+import ./plan { Instrument, Timing }
 import ./samples { plan_json, sample_entries, sample_logbook, sample_plan }
 
 with scenarios
@@ -72,7 +73,7 @@ test "the worker asks for shots until every setting has its target, and then exi
   })
 }
 
-data Row { shot: Int, setting: Text, status: Text, atoms: Int?, field: Int? }
+data Row { shot: Int, setting: Text, status: Text, atoms: Int?, note: Text = "", field: Int? }
 
 Row is csv.Csv { field as "reading:field" }
 
@@ -751,4 +752,84 @@ test "a repeated line spoils nothing, and nor does a picture that only fits a ne
       "2,reference,7000,passed,693,,,",
     ]
   })
+}
+
+// These are at the edges of the two tolerances, or at the time of a shot's own picture or reading.
+const offsets = [0, 1, 3, -3, 20, -20, 21, -21, 60, -60, 61, -61]
+type OffsetChoice = Int where 0 <= it < 12
+
+type Instruments = both | reversed | field_only
+
+fn write_plan_for(rules: Rules) {
+  var plan = sample_plan()
+  plan.timing = Timing { ..plan.timing, tolerance_ms: rules.tolerance_ms }
+  plan.instruments = rules.instruments.map(name => Instrument { name })
+  write_file("lab/plan.json", json.encode(plan))
+}
+
+// `shots_ago` is 0 for the shot that's still to come.
+type ExtraStep =
+  | sound_shots(ShotCount)
+  | extra(shots_ago: ShotCount, Place, OffsetChoice)
+  | long_pause
+  | restart(is_widened: Bool, Instruments, are_logs_emptied: Bool)
+
+type ExtraSteps = List<ExtraStep> where it.size <= 12
+
+test "a shot has a count just when no two different lines fit one place, whenever they're read" (
+  steps: ExtraSteps,
+) {
+  set_time_limit(120s)
+  with_lab(() => {
+    var process = start_worker(), machine = Apparatus()
+    for step in steps {
+      match step {
+        :sound_shots(count) => for _ in 0..count { machine.cycle() }
+        :extra(shots_ago, place, choice) => {
+          number = machine.runs.size - shots_ago % (machine.runs.size + 1)
+          machine.log_extra(Extra { number, place, offset_ms: offsets[choice] })
+          wait(1s)
+          if process.exit_code() == 0 { process = start_worker() }
+        }
+        :long_pause => wait(7s)  // A line that has no trigger yet is reported meanwhile.
+        :restart(is_widened, instruments, are_logs_emptied) => {
+          if process.exit_code() is none { process.signal(:kill) }
+          if are_logs_emptied {
+            write_file("lab/in/camera.log", "")
+            for name in machine.rules.instruments { write_file("lab/in/readings/{name}.log", "") }
+          }
+
+          machine.rules = Rules {
+            tolerance_ms: if is_widened { 60 } else { 20 },
+            instruments: match instruments {
+              :both => ["laser", "field"]
+              :reversed => ["field", "laser"]
+              :field_only => ["field"]
+            },
+          }
+
+          write_plan_for(machine.rules)
+          process = start_worker()
+        }
+      }
+
+      check_doubled_places(machine)
+    }
+
+    finish(process, edit machine)
+    check_doubled_places(machine)
+  })
+}
+
+fn check_doubled_places(machine: Apparatus) {
+  rows = result_rows()
+  for run in machine.runs {
+    (row, places) = (rows[run.number], machine.doubled_places(run))
+    if places.is_empty() {
+      expect row.atoms == run.atoms and row.field == run.number
+    } else {
+      expect row is Row { status: "doubtful", atoms: none, field: none, .. }
+      expect places.any(place => row.note == "more than one {place.title}")
+    }
+  }
 }
