@@ -6,7 +6,6 @@
 - **When does a reference shot pass?** Here, when it's whole, its readings are in range and its atom count is within the plan's bounds.
 - **What if a reference shot is skipped or incomplete?** It didn't pass, so the shots on both sides of it are run again. Waiting for the next reference would waste fewer shots, but would count some that were never checked on time.
 - **What if a trigger is logged after a shot that it overlaps has been accepted?** That shot may have been given the other's picture, so it's taken back and run again. If it was a reference shot, so are the shots that it vouched for. Setting the lab's clock back looks the same, and so can cost sound shots. Keeping them would risk counting a wrong one.
-- **Should a second picture or reading spoil a shot that's already whole?** Here it's ignored, with no warning. So a stray frame just before the real dark picture, or a reading in range followed by one that isn't, can leave a wrong shot accepted, depending on when the worker looked. Taking the shot back would mean saving which pictures and readings it used, and under which timing.
 - **How long should a request wait for its trigger?** Here, for ever. If the sequencer's line for the last request on the list is garbled, is rotated away unread, or looks just like an early skip, both sides wait until someone logs `skip NUMBER`. A time limit would end that, but would also give up on a sequencer that's only paused.
 - **How old may a reference shot be, and which runs of it count?** Here there's no limit, so after a pause of days the last one still vouches for the next shots. A second run of a reference isn't looked at, even if it would show drift. "Before" and "after" go by the order of the sequencer's log, whatever the times say.
 - **Can the sequencer cancel a shot after its trigger?** Here it can't. A `skip` that follows the trigger is ignored, and the shot counts if it's sound.
@@ -22,6 +21,7 @@
 6. A line of a log that's read again, as after a restart or when the log is replaced by a copy, changes nothing.
 7. All the counts in an average were made with the same `atoms_per_pixel` and region.
 8. Changing the plan never changes how an earlier shot was judged.
+9. A shot for which two different pictures or readings fit one place doesn't count, whenever the worker reads them. A shot that an earlier release judged is exempt.
 
 ## Other rules
 - A shot is pending from its trigger until it's spoiled or the reference shot after it is decided.
@@ -34,8 +34,10 @@
 - A shot is incomplete if a picture, its file or a reading is missing.
 - A shot is doubtful if another trigger overlaps it, two different pictures or readings fit one place, a picture is damaged or of another size or bit depth (its PGM maximum), the region doesn't fit, too many pixels are bad, or a reading is out of range.
 - Two triggers overlap if they're no further apart than `dark_ms` plus twice `tolerance_ms`, by the plan that's in use when the second is read.
-- A shot is closed as soon as it's whole, and a picture or a reading that comes for it later is ignored. A trigger that overlaps it still spoils it, and its count and readings are then no longer shown.
-- A picture or a reading waits for its trigger as long as a trigger waits for it. Then it's reported and dropped, and so is a line that makes no sense.
+- A shot is counted as soon as it's whole. A trigger that overlaps it, or a second picture or reading, still spoils it, even if it had drifted or was unconfirmed. Its count and readings are then no longer shown. If both are read together, the note names the overlap. A shot that was spoiled without a count keeps its note.
+- A shot that an earlier run left unjudged goes by the plan of the run that judges it.
+- An instrument's log is still read after it leaves the plan, if a shot that was judged with it has a count. Its lines then only serve to spoil such shots.
+- A picture or a reading waits for its trigger as long as a trigger waits for it. Then it's reported, and that run gives it to no shot, though it still counts as one of two for a place. A line that makes no sense is reported and ignored.
 - A pixel is saturated when it has its picture's PGM maximum, so a 12-bit camera has to give 4095 there.
 - A negative count is kept, since noise can cause one and dropping it would bias the average.
 - A log may have CR LF line endings, blank lines and a byte-order mark.

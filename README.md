@@ -42,13 +42,17 @@ instruments share. Each log is only added to, and a line counts once it has its 
 | in/pictures/TIME.pgm | the camera | A binary PGM picture of 8 or 16 bits, whose maximum is the camera's saturation level |
 | in/camera.log | the camera | `TIME`, once that picture's file is complete |
 | in/readings/NAME.log | each instrument | `TIME VALUE`, once for each shot |
-| out/journal.jsonl | the worker | All that it has decided, with checksums. Don't edit it |
+| out/journal.jsonl | the worker | All that it has read and decided, with checksums. Don't edit it |
 
 The sequencer runs the first request whose number is above the last one that it reported. It logs a
 shot that nobody requested, such as a warm-up, as number -1. It should log every trigger before
 that shot's pictures are logged. A later line is still matched. If it reveals that two shots
 overlapped, both are run again, even if one had been accepted. A line that's logged after the worker
 has exited is read by the next `run`.
+
+If two different pictures or readings fit one place in a shot, it's doubtful and is run again,
+however late the second is read. A reference shot takes with it the shots that it vouched for. What
+fits goes by the timing and instruments that the shot was judged under, whatever the plan says now.
 
 ## The plan
 demo/plan.json is an example.
@@ -106,9 +110,6 @@ new folder. `status` and `results` work meanwhile, and `max_bad_pixels` may alwa
   skip from a new one by its place in the log is only tested.
 - **Saving.** Before the request list and the averages are published, the entries that were waiting
   to be saved are passed to the journal, which adds a line and then syncs it.
-
-A wrong shot can still count if a second picture or reading for it comes after it's whole. NOTES.md
-has that and the other open questions.
 
 The proofs start from the lines once they've been read, and stop before anything is formatted. They
 take the journal's entries as true. That every decision reaches the journal, and that a restart

@@ -145,7 +145,7 @@ fn Assembler.is_spent(self, part: Part) -> Bool {
   not owners.is_empty() and not owners.any(trigger => @open.has(trigger))
 }
 
-fn Assembler.triggers_between(self, first: Int, last: Int) -> List<Trigger> {
+pub fn Assembler.triggers_between(self, first: Int, last: Int) -> List<Trigger> {
   claim every trigger: Trigger {
     result.has(trigger) == (@knows(trigger) and first <= trigger.time <= last)
   }

@@ -1,7 +1,7 @@
 // Says how a shot came out: whether it can be trusted, and for a reference shot whether it passes.
 import ./ledger { Reason, Subject }
 import ./matching { Mismatch, Slot }
-import ./plan { Finite, Instrument, Plan }
+import ./plan { Finite, Instrument, Name, Plan }
 
 // `note` explains the fault to a person.
 pub data Finding {
@@ -60,17 +60,21 @@ pub fn of_mismatch(plan: Plan, mismatch: Mismatch) -> Finding {
 
   match mismatch {
     :crowded => doubtful("another trigger is too close")
-    :missing(slot) => incomplete("no {describe(plan, slot)}")
-    :repeated(slot) => doubtful("more than one {describe(plan, slot)}")
+    :missing(slot) => incomplete("no {describe(plan.instrument_names(), slot)}")
+    :repeated(slot) => doubtful(repeat_note(plan.instrument_names(), slot))
   }
+}
+
+pub fn repeat_note(instruments: [Name], slot: Slot) -> Text {
+  "more than one {describe(instruments, slot)}"
 }
 
 pub fn doubtful(note: Str) -> Finding { Finding { fault: :doubtful, note } }
 pub fn incomplete(note: Str) -> Finding { Finding { fault: :incomplete, note } }
 
-fn describe(plan: Plan, slot: Slot) -> Text {
+fn describe(instruments: [Name], slot: Slot) -> Text {
   match slot {
     :picture(exposure) => "{exposure.name} picture"
-    :reading(index) => "{plan.instruments[index].name} reading"
+    :reading(index) => "{instruments[index]} reading"
   }
 }

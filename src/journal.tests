@@ -1,6 +1,8 @@
 import clock { FakeRandom }
 import system { Disks, FakeDisk, FakeLog }
+import ./plan { Finite, Millis }
 import ./samples { sample_entries, sample_logbook, sample_plan }
+import ./sightings { Reading, Sighting }
 
 with Fs, Disk, Disks, FileInfo, FileControl = FakeDisk.new(),
   Random = FakeRandom.new(),
@@ -24,6 +26,13 @@ test "what's saved is read back" {
   expect read_back().ledger.shots == sample_logbook().ledger.shots
   expect read_back().details == sample_logbook().details
   expect read_back().unrequested == sample_logbook().unrequested
+}
+
+// If it weren't, its line would be taken for a second reading after a restart.
+test "a reading is read back exactly" (time: Millis, value: Finite) {
+  sighting = Sighting { time, reading: Reading { instrument: "laser", value } }
+  add([:seen(sighting)])
+  expect read_back().sightings.has(sighting)
 }
 
 test "a last line that a crash cut short or spoiled is dropped whole" {

@@ -2,10 +2,12 @@
 import ./assembler { Assembler, Trigger }
 import ./feeds { SequencerLine }
 import ./findings { Finding, Measurement, meets_plan }
-import ./logbook { Entry, Logbook, Request, Settlement, Skip, is_sound }
+import ./logbook { Entry, Logbook, Repeat, Request, Settlement, Skip, is_sound }
 import ./matching { Assembly, Part, is_on_time, overlap }
+import ./plan { Plan }
 import ./schedule { follows_reference }
 import ./setup { Setup }
+import ./sightings { Sighting }
 
 // A whole shot whose atoms are still to be counted.
 pub data Job { number: Size, assembly: Assembly }
@@ -115,7 +117,28 @@ fn assembler_for(book: Logbook, now: MonotonicTime) -> Assembler {
   assembler
 }
 
-pub fn Keeper.add_part(edit self, part: Part) { @assembler.add(part) }
+// Takes in a picture or a reading. If it's the second for a shot that has a count, that shot is
+// spoiled however far it has got. One that's being counted is spoiled when it's settled.
+pub fn Keeper.see(edit self, sighting: Sighting, now: MonotonicTime) {
+  if part_of(@book.plan, sighting, now) is some(part) { @assembler.add(part) }
+  if @book.sightings.has(sighting) { return }
+  @enter(:seen(sighting))
+
+  (first, last) = (sighting.time - @book.reach_ms, sighting.time + @book.reach_ms)
+  for trigger in @assembler.triggers_between(first, last) {
+    if not @book.relies_on(trigger) or @book.ledger.is_fired(trigger.number) { continue }
+    note = @book.find_repeat(trigger.number) else continue
+    @enter(:repeated(Repeat { trigger, note }))
+  }
+}
+
+// Returns none for an instrument that has left the plan.
+fn part_of(plan: Plan, sighting: Sighting, arrived: MonotonicTime) -> Part? {
+  time = sighting.time
+  reading = sighting.reading else return Part { source: :camera, time, arrived }
+  index = try plan.instruments.find_where(instrument => instrument.name == reading.instrument)
+  Part { source: :instrument(index), time, value: reading.value, arrived }
+}
 
 // It's harmless to hear a line again, as happens to every line after a restart. For that, a line
 // that answers no request is saved too, or it could be taken to answer one that was made since.
@@ -212,6 +235,10 @@ pub fn Keeper.settle(edit self, number: Size, measurement: Measurement) {
       or (other == number and old @book.ledger.is_fired(number))
   }
 
+  if @book.find_repeat(number) is some(note) {
+    return @enter_finding(number, findings.doubtful(note))
+  }
+
   finding = match measurement {
     :counted(atoms, values) =>
       findings.judge(@book.plan, @book.ledger.shots[number].subject, atoms, values)
@@ -286,7 +313,7 @@ fn Keeper.enter(edit self, entry: Entry) {
   claim if entry is :fired(trigger) { @book.has_fired(trigger) }
   claim if entry is :early_skip(skip) { @book.early_skips.has(skip) }
   claim every number, details in old @book.details {
-    if is_sound(details) and entry is not :overlapped(_) {
+    if is_sound(details) and entry is not (:overlapped(_) | :repeated(_)) {
       number < @book.details.size and identical(@book.details[number], details)
     }
   }

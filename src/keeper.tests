@@ -2,19 +2,17 @@ import ./feeds { Place, SkipLine }
 import ./plan { Millis }
 import ./report { request_list }
 import ./samples { sample_logbook, sample_plan }
+import ./sightings { Reading }
 
 fn Keeper.fire(edit self, time: Millis, number: Int) {
   @hear(:fired(Trigger { time, number }), Clock.monotonic())
 }
 
 fn Keeper.add_parts(edit self, trigger: Millis) {
-  arrived = Clock.monotonic()
-  for delay in [100, 300, 500] {
-    @add_part(Part { source: :camera, time: trigger + delay, arrived })
-  }
-
-  for index in 0..2 {
-    @add_part(Part { source: :instrument(index), time: trigger, value: 10.0, arrived })
+  now = Clock.monotonic()
+  for delay in [100, 300, 500] { @see(Sighting { time: trigger + delay }, now) }
+  for instrument in @book.plan.instrument_names() {
+    @see(Sighting { time: trigger, reading: Reading { instrument, value: 10.0 } }, now)
   }
 }
 
@@ -60,7 +58,9 @@ test "a shot that isn't on the list counts for nothing, even a second run of one
   keeper.fire(4000, number)
   keeper.add_parts(4000)
   expect keeper.close_shots(Clock.monotonic() + 1h).is_empty()
-  expect keeper.take_unsaved() == [:unrequested(Trigger { time: 4000, number })]
+  [first, :seen(_), :seen(_), :seen(_), :seen(_), :seen(_)] =
+    keeper.take_unsaved() else panic("just the trigger and its five lines are saved")
+  expect first == :unrequested(Trigger { time: 4000, number })
 }
 
 test "a shot whose parts never come is incomplete" {
@@ -108,4 +108,33 @@ test "a late trigger spoils a shot that it overlaps, before or after its count c
     } else {
       "was doubtful: another trigger is too close"
     }
+}
+
+test "a second picture spoils a shot that's being counted, whatever the count comes to" {
+  var keeper = calibrated()
+  keeper.fire(4000, 1)
+  keeper.add_parts(4000)
+  expect keeper.close_shots(Clock.monotonic()) is [Job { number: 1, .. }]
+
+  keeper.see(Sighting { time: 4485 }, Clock.monotonic())
+  keeper.settle(1, each(Measurement.counted(2398, [10.0, 10.0]), Measurement.incomplete("no file")))
+  expect keeper.book.details[1].finding == findings.doubtful("more than one dark picture")
+}
+
+test "a second picture takes the count of a shot that was rejected, but not another's note" {
+  var keeper = calibrated()
+  for (time, number) in [(4000, 1), (7000, 2), (10_000, 4)] {
+    keeper.fire(time, number)
+    keeper.add_parts(time)
+  }
+
+  expect keeper.close_shots(Clock.monotonic()).size == 3
+  keeper.settle(1, :counted(693, [each(10.0, 12.0), 10.0]))
+  keeper.settle(2, :incomplete("no file"))
+  keeper.settle(4, :counted(5, [10.0, 10.0]))
+  for time in [4101, 7101, 10_101] { keeper.see(Sighting { time }, Clock.monotonic()) }
+
+  spoiled = findings.doubtful("more than one atoms picture")
+  expect [1, 2, 4].map(number => keeper.book.details[number].finding)
+    == [spoiled, findings.incomplete("no file"), spoiled]
 }

@@ -8,8 +8,10 @@ import ./findings { Finding }
 import ./ledger {
   Ledger, Shot, Stage, Subject, has_settled_block, is_confirmed_block, lacks_references,
 }
+import ./matching
 import ./plan { Millis, Name, Plan }
 import ./setup { Scale, Setup }
+import ./sightings { Sighting, Sightings }
 
 // An entry names its setting, and says whether its shot was sound. So the plan can be reordered or
 // given new bounds without changing the past.
@@ -22,6 +24,8 @@ pub type Entry =
   | overlapped(Trigger)   // another trigger is too close to this shot's
   | early_skip(SkipLine)  // its number hadn't been requested, so it's ignored for good
   | setup(Setup)          // shots are judged under this from here on
+  | seen(Sighting)
+  | repeated(Repeat)  // a second picture or reading has come for a shot that had a count
 
 pub Entry is Json {
   tag = :member("event")
@@ -31,6 +35,7 @@ pub Entry is Json {
 pub data Request { number: Size, subject: Name }
 pub data Skip { number: Size }
 pub data Settlement { number: Size, finding: Finding }
+pub data Repeat { trigger: Trigger, note: Text }
 
 // Why an entry can't follow those before it, under this plan.
 pub type Conflict =
@@ -62,6 +67,9 @@ pub type Logbook {
   pub readonly unrequested: List<Trigger> = [],
   pub readonly early_skips: Set<SkipLine> = Set(),
   pub readonly setup: Frozen<Setup>? = none,  // the latest run's
+  // No setup so far has had a picture or a reading due further than this from its trigger.
+  pub readonly reach_ms: Int = 0,
+  pub readonly sightings: Sightings,
 }
   // The ledger keeps to the plan's own targets.
   claim @ledger.tallies.size == @plan.settings.size
@@ -189,7 +197,7 @@ pub proof fn every_sound_shot_counts(book: Logbook, before: Size, number: Size, 
 pub fn Logbook.new(take plan: Plan) -> Logbook {
   ledger = Ledger(plan.settings.map(setting => setting.target))
   averages = List.filled(plan.settings.size, Average())
-  Logbook { plan, ledger, averages }
+  Logbook { plan, ledger, averages, sightings: Sightings() }
 }
 
 pub fn Logbook.name_of(self, subject: Subject) -> Name {
@@ -205,7 +213,7 @@ pub spec fn Logbook.has_heard(self, trigger: Trigger) -> Bool {
 }
 
 pub spec fn Logbook.only_changes_setup(self, before: Logbook) -> Bool {
-  identical(self, Logbook { ..before, setup: @setup })
+  identical(self, Logbook { ..before, setup: @setup, reach_ms: @reach_ms })
 }
 
 // True if this is the trigger of a shot that has a count, or may yet get one.
@@ -216,6 +224,26 @@ pub fn Logbook.relies_on(self, trigger: Trigger) -> Bool {
 
   details = @details.get(trigger.number) else return false
   details.time == trigger.time and (details.finding is none or details.finding?.atoms is not none)
+}
+
+// Returns a note if two different lines fit one of a shot's places. A shot that has been judged
+// goes by the setup of that time, and is exempt if it has none.
+pub fn Logbook.find_repeat(self, number: Size) -> Text? {
+  details = @details[number]
+  setup = try (if details.finding is none { @setup } else { details.setup })
+  findings.repeat_note(setup.instruments, try @sightings.find_repeat(setup, try details.time))
+}
+
+// The plan's instruments, and those that have left it but could still spoil a count.
+pub fn Logbook.instruments_to_follow(self) -> List<Name> {
+  var names = Set.of(@plan.instrument_names())
+  for details in @details {
+    if details.finding?.atoms is not none and details.setup is some(own) {
+      names.extend(own.instruments)
+    }
+  }
+
+  names.keys()
 }
 
 // Counts from before any setup was saved are taken to be on the scale of the first.
@@ -240,8 +268,8 @@ pub fn Logbook.apply(edit self, entry: Entry) {
     identical(@setup, old @setup)
   }
 
-  // Only an overlap takes an accepted shot back.
-  claim if entry is not :overlapped(_) {
+  // Only an overlap or a repeat takes an accepted shot back.
+  claim if entry is not (:overlapped(_) | :repeated(_)) {
     every number, shot in old @ledger.shots {
       if shot.stage is :accepted(_, _) { @ledger.shots.get(number) == shot }
     }
@@ -307,6 +335,11 @@ pub fn Logbook.apply(edit self, entry: Entry) {
     :setup(next) => {
       @check_scale(next.scale)
       @setup = Frozen.of(next)
+      @reach_ms = max(@reach_ms, matching.tail(next.timing))
+      return
+    }
+    :seen(sighting) => {
+      @sightings.add(sighting)
       return
     }
     :settled(Settlement { number, finding }) => {
@@ -315,7 +348,7 @@ pub fn Logbook.apply(edit self, entry: Entry) {
       @details[number].finding = finding
       @details[number].setup = @setup
     }
-    :overlapped(trigger) => {
+    :overlapped(trigger) | :repeated(Repeat { trigger, .. }) => {
       if not @relies_on(trigger) { fail Conflict.out_of_turn(trigger.number) }
       number = Size(trigger.number)
       if @ledger.shots[number].stage is :accepted(_, _) | :passed {
@@ -323,9 +356,14 @@ pub fn Logbook.apply(edit self, entry: Entry) {
         (@averages, averaged_to) = (List.filled(@averages.size, Average()), 0)
       }
 
-      // The count is dropped too, since it may have come from the other shot's pictures.
+      // The count is dropped too, since it may have come from the wrong pictures.
       @ledger.withdraw(number)
-      @details[number].finding = findings.of_mismatch(@plan, :crowded)
+      @details[number].finding = if entry is :repeated(repeat) {
+        findings.doubtful(repeat.note)
+      } else {
+        findings.of_mismatch(@plan, :crowded)
+      }
+
       prove follows_from(@ledger, @details)
     }
   }
@@ -367,8 +405,9 @@ spec fn records(
       before.time is none and after.time == trigger.time and after.finding is none
     :settled(settlement) if settlement.number == number => before.finding is none
       and identical(after, Details { ..before, finding: settlement.finding, setup })
-    :overlapped(trigger) if trigger.number == number => after.time == before.time
-      and after.finding is some(Finding { fault: some(_), atoms: none, .. })
+    :overlapped(trigger) | :repeated(Repeat { trigger, .. }) if trigger.number == number =>
+      after.time == before.time
+        and after.finding is some(Finding { fault: some(_), atoms: none, .. })
     else => identical(after, before)
   }
 }

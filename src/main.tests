@@ -737,6 +737,15 @@ test "a second picture spoils a shot after the first has left its log, but not a
   })
 }
 
+test "a late overlap is reported as one, though its picture is also a second for the shot" {
+  with_lab(() => {
+    finish_small_lab()
+    apparatus.append("sequencer.log", "4410 -1")
+    log_pictures(4410)
+    expect start_worker().stderr() == "shot 1 (a) was doubtful: another trigger is too close\n"
+  })
+}
+
 test "a repeated line spoils nothing, and nor does a picture that only fits a newer timing" {
   with_lab(() => {
     finish_small_lab()

@@ -66,6 +66,8 @@ pub data Region { left: Size, top: Size, width: Size, height: Size }
 pub data Instrument { name: Name, min: Finite? = none, max: Finite? = none }
   where is_range(min, max), "min is above max"
 
+pub fn Plan.instrument_names(self) -> List<Name> { @instruments.map(each => each.name) }
+
 const name_characters =
   ascii_set_where(c => c is 'a'..='z' | 'A'..='Z' | '0'..='9' | '_' | '-' | '+' | '.' | '=')
 

@@ -2,7 +2,7 @@
 import csv
 import unicode
 import ./ledger { Stage }
-import ./logbook { Entry, Logbook }
+import ./logbook { Entry, Logbook, Repeat }
 
 // A line for each request, with its number and its setting.
 pub fn request_list(book: Logbook) -> Text {
@@ -55,13 +55,18 @@ fn state_of_apparatus(book: Logbook) -> Text {
 pub fn trouble(book: Logbook, entry: Entry) -> Text? {
   number = match entry {
     :skipped(skip) => skip.number
-    :overlapped(trigger) => Size(trigger.number)
+    :overlapped(trigger) | :repeated(Repeat { trigger, .. }) => Size(trigger.number)
     :settled(settlement) if settlement.finding.fault is not none => settlement.number
     :unrequested(trigger) if trigger.number >= 0 => {
       return "the trigger at {trigger.time} is ignored, as {trigger.number} isn't on the list"
     }
-    :requested(_) | :fired(_) | :settled(_) | :unrequested(_) | :early_skip(_) | :setup(_) =>
-      return none
+    :requested(_)
+      | :fired(_)
+      | :settled(_)
+      | :unrequested(_)
+      | :early_skip(_)
+      | :setup(_)
+      | :seen(_) => return none
   }
 
   "shot {number} ({book.name_of(book.ledger.shots[number].subject)}) {outcome(book, number)}"

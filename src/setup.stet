@@ -1,16 +1,16 @@
 // The parts of the plan that a shot's count still depends on after it's judged. The journal keeps
 // them, since the plan may change.
 import system
-import ./plan { Finite, Plan, Region }
+import ./plan { Finite, Name, Plan, Region, Timing }
 
-pub data Setup { scale: Scale }
+pub data Setup { timing: Timing, instruments: List<Name>, scale: Scale }
 
 // Counts can only be averaged if they were made with the same one.
 pub data Scale { atoms_per_pixel: Finite, region: Region? = none }
 
 pub fn Setup.of(plan: Plan) -> Setup {
-  imaging = plan.imaging
-  Setup { scale: Scale { atoms_per_pixel: imaging.atoms_per_pixel, region: imaging.region } }
+  scale = Scale { atoms_per_pixel: plan.imaging.atoms_per_pixel, region: plan.imaging.region }
+  Setup { timing: plan.timing, instruments: plan.instrument_names(), scale }
 }
 
 // Says what has to be put back to get from the wanted scale to this one.

@@ -13,8 +13,9 @@ import ./keeper { Job, Keeper }
 import ./lab { Lab }
 import ./logbook { Entry, Logbook }
 import ./matching { Part }
-import ./plan { Plan }
+import ./plan { Name, Plan }
 import ./report
+import ./sightings { Reading, Sighting }
 
 // The logs are polled, since a watch sees nothing of another machine's writes to a shared folder.
 const poll_interval = 50ms
@@ -28,7 +29,7 @@ type Worker {
   journal: Journal,
   sequencer: SequencerFeed,
   camera: Feed,
-  instruments: List<Feed>,
+  instruments: Map<Name, Feed>,
   published_list: Text? = none,
   // The ledger's first undecided shot when the status was last printed.
   printed_at: Size? = none,
@@ -62,7 +63,8 @@ fn estimate(folder: Lab, plan: Plan, job: Job) -> Estimate? {
 fn Worker.start(folder: Lab, take book: Logbook) -> Worker {
   io.make_folders(folder.output_folder())
   journal = Journal.open(folder.journal(), edit book, folder.read_request_numbers())
-  instruments = book.plan.instruments.map(each => Feed(folder.readings_log(each.name)))
+  instruments =
+    Map.of(book.instruments_to_follow(), name => (name, Feed(folder.readings_log(name))))
   Worker {
     folder,
     keeper: Keeper(book, Clock.monotonic()),
@@ -105,21 +107,25 @@ fn Worker.work(
 // The sequencer's log is read last. So if a trigger was logged before its pictures, they're never
 // seen without it, and can't fill a gap in a shot that it overlaps.
 fn Worker.read_logs(edit self) {
+  var seen = List<Sighting>()
   @camera.read_new((words, _) => {
     time = feeds.parse_picture_line(words) else return false
-    @keeper.add_part(Part { source: :camera, time, arrived: Clock.monotonic() })
+    seen.push(Sighting { time })
     true
   })
 
-  for index, edit instrument in @instruments {
-    instrument.read_new((words, _) => {
+  for instrument, edit feed in @instruments {
+    feed.read_new((words, _) => {
       (time, value) = feeds.parse_reading_line(words) else return false
-      @keeper.add_part(Part { source: :instrument(index), time, value, arrived: Clock.monotonic() })
+      seen.push(Sighting { time, reading: Reading { instrument, value } })
       true
     })
   }
 
   @sequencer.read_new(line => @keeper.hear(line, Clock.monotonic()))
+
+  // These follow the triggers, so that an overlap is reported as one, and not as a second picture.
+  for sighting in seen { @keeper.see(sighting, Clock.monotonic()) }
 }
 
 fn Worker.save_and_publish(edit self) {
