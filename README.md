@@ -79,16 +79,22 @@ new folder. `status` and `results` work meanwhile, and `max_bad_pixels` may alwa
 - **Which shots count.** A shot is accepted only if it's sound and the nearest reference shots before
   and after it both passed. Every such shot is accepted, once all the shots up to that second
   reference have come in.
-- **Which are sound.** A pending shot is judged sound just when it has a count, its readings are in
-  range and, for a reference shot, that count is within the plan's bounds. A running worker has no
-  other way to make a shot sound. Making the count from the pictures, and handing it back with the
-  right readings and shot number, are only tested.
+- **Which are sound.** A pending shot is judged sound just when it has a count, no two different
+  lines fit one of its places, its readings are in range and, for a reference shot, that count is
+  within the plan's bounds. A running worker has no other way to make a shot sound. Making the count
+  from the pictures, and handing it back with the right readings and shot number, are only tested.
 - **Whose pictures.** The pictures and readings that are sent to be counted for a shot were taken
   when that shot's were due. Only two triggers that overlap could be due the same picture. Once the
   worker has heard both, in either order and however late, neither shot keeps a count or gets one.
   A trigger spoils no sound shot that it doesn't overlap, though a spoiled reference takes with it
   the shots that it vouched for. This can't cover a trigger that hasn't been logged, or two that
   were both heard under another timing, or by a release that didn't take shots back.
+- **Second pictures and readings.** Once the worker has taken in two different lines that fit one
+  place, in either order and however late, that shot neither keeps a count nor gets one. This goes
+  by the timing and instruments that the shot was judged under. A line spoils no other judged shot,
+  apart from those that a spoiled reference vouched for, and one that's repeated exactly spoils none.
+  A shot that an earlier release judged is exempt. Following the log of an instrument that has left
+  the plan, and the note's words, are only tested.
 - **Like pictures.** A count is only made from three pictures of the same size and bit depth.
 - **No needless gaps.** The matcher always matches a shot that stands apart and has one of
   everything. Keeping each picture and reading once, handing it to the matcher, and the timeouts

@@ -2,9 +2,9 @@
 import ./assembler { Assembler, Trigger }
 import ./feeds { SequencerLine }
 import ./findings { Finding, Measurement, meets_plan }
-import ./logbook { Entry, Logbook, Repeat, Request, Settlement, Skip, is_sound }
+import ./logbook { Details, Entry, Logbook, Repeat, Request, Settlement, Skip, is_sound }
 import ./matching { Assembly, Part, is_on_time, overlap }
-import ./plan { Plan }
+import ./plan { Millis, Plan }
 import ./schedule { follows_reference }
 import ./setup { Setup }
 import ./sightings { Sighting }
@@ -16,8 +16,14 @@ pub type Keeper { pub readonly book: Logbook, assembler: Assembler, unsaved: Lis
   // Whichever of two overlapping triggers is heard first, neither shot is left with a count.
   claim every pub method { has_no_new_risk(old @book, @book) }
 
+  // Whenever two different lines for one place are read, that shot isn't left with a count.
+  claim every pub method { has_no_new_dispute(old @book, @book) }
+
+  // No picture or reading is ever forgotten.
+  claim every pub method except [see] { identical(@book.sightings, old @book.sightings) }
+
   // Shots are recorded as judged under the plan that's in use.
-  claim @book.setup is some(latest) and latest.value == Setup.of(@book.plan)
+  claim @book.setup is some(latest) and latest.value.is_of(@book.plan)
 
   // The assembler agrees with the logbook.
   claim @assembler.timing == @book.plan.timing
@@ -48,6 +54,12 @@ spec fn may_be_mixed_up(book: Logbook, own: Trigger, other: Trigger) -> Bool {
     and book.has_heard(other)
     and other != own
     and overlap(book.plan.timing, own.time, other.time)
+}
+
+spec fn has_no_new_dispute(before: Logbook, after: Logbook) -> Bool {
+  every number in 0..after.details.size {
+    if after.has_disputed_count(number) { before.has_disputed_count(number) }
+  }
 }
 
 // This depends on the logbook alone, so a restart doesn't change it.
@@ -120,15 +132,74 @@ fn assembler_for(book: Logbook, now: MonotonicTime) -> Assembler {
 // Takes in a picture or a reading. If it's the second for a shot that has a count, that shot is
 // spoiled however far it has got. One that's being counted is spoiled when it's settled.
 pub fn Keeper.see(edit self, sighting: Sighting, now: MonotonicTime) {
+  claim every line: Sighting {
+    @book.sightings.has(line) == (line == sighting or (old @book.sightings).has(line))
+  }
+
+  claim if (old @book.sightings).has(sighting) { identical(@book, old @book) }
+
+  // A shot is only spoiled if it has a count, and two lines fit a place as it was judged.
+  claim only_spoils_repeats(old @book, @book)
+
   if part_of(@book.plan, sighting, now) is some(part) { @assembler.add(part) }
   if @book.sightings.has(sighting) { return }
   @enter(:seen(sighting))
+  @spoil_repeats_near(sighting.time)
+}
 
-  (first, last) = (sighting.time - @book.reach_ms, sighting.time + @book.reach_ms)
-  for trigger in @assembler.triggers_between(first, last) {
-    if not @book.relies_on(trigger) or @book.ledger.is_fired(trigger.number) { continue }
-    note = @book.find_repeat(trigger.number) else continue
-    @enter(:repeated(Repeat { trigger, note }))
+fn Keeper.spoil_repeats_near(edit self, time: Millis) {
+  claim every number in 0..@book.details.size {
+    if @book.is_near(number, time) { not @book.has_disputed_count(number) }
+  }
+
+  claim only_spoils_disputed(old @book, @book) and has_no_new_dispute(old @book, @book)
+  claim has_no_new_risk(old @book, @book) and has_no_new_sound_shot(old @book, @book)
+  claim forgets_no_line(old @book, @book)
+
+  near = @assembler.triggers_between(time - @book.reach_ms, time + @book.reach_ms)
+  prove every number, details in @book.details {
+    if details.time is some(own) and @book.is_near(number, time) {
+      near.has(Trigger { time: own, number })
+    }
+  }
+
+  for at, trigger in near {
+    invariant only_spoils_disputed(old @book, @book) and has_no_new_dispute(old @book, @book)
+    invariant has_no_new_risk(old @book, @book) and has_no_new_sound_shot(old @book, @book)
+    invariant every done in near[..at] {
+      not (@book.has_fired(done) and @book.has_disputed_count(done.number))
+    }
+
+    @spoil_if_repeated(trigger)
+  }
+}
+
+fn Keeper.spoil_if_repeated(edit self, trigger: Trigger) {
+  claim not (@book.has_fired(trigger) and @book.has_disputed_count(trigger.number))
+  claim only_spoils_disputed(old @book, @book) and has_no_new_dispute(old @book, @book)
+  claim has_no_new_risk(old @book, @book) and has_no_new_sound_shot(old @book, @book)
+  claim forgets_no_line(old @book, @book)
+
+  if not @book.relies_on(trigger) or @book.ledger.is_fired(trigger.number) { return }
+  note = @book.find_repeat(trigger.number) else return
+  @enter(:repeated(Repeat { trigger, note }))
+}
+
+spec fn only_spoils_disputed(before: Logbook, after: Logbook) -> Bool {
+  identical(after.sightings, before.sightings)
+    and after.reach_ms == before.reach_ms
+    and after.details.size == before.details.size
+    and every number, details in before.details {
+      after.details[number].time == details.time
+        and (identical(after.details[number], details) or before.has_disputed_count(number))
+    }
+}
+
+spec fn only_spoils_repeats(before: Logbook, after: Logbook) -> Bool {
+  after.details.size == before.details.size and every number, details in before.details {
+    identical(after.details[number], details)
+      or (details is Details { time: some(time), setup: some(own), .. }
+        and after.sightings.has_repeat(own, time))
   }
 }
 
@@ -219,10 +290,15 @@ pub fn Keeper.drop_unused(edit self, now: MonotonicTime) -> List<Part> {
 // Judges what a job's shot showed.
 pub fn Keeper.settle(edit self, number: Size, measurement: Measurement) {
   claim @book.details.size == old @book.details.size
+  claim if old @book.ledger.is_fired(number) { identical(@book.details[number].setup, @book.setup) }
   claim if old @book.ledger.is_fired(number) {
     details = @book.details[number]
     subject = @book.ledger.shots[number].subject
     match measurement {
+      _
+        if details is Details { time: some(time), setup: some(own), .. }
+          and @book.sightings.has_repeat(own, time) =>
+            details.finding?.fault == :doubtful and details.finding?.atoms is none
       :counted(atoms, values) => details.finding?.atoms == atoms
         and is_sound(details) == meets_plan(@book.plan, subject, atoms, values)
       :incomplete(_) => details.finding?.fault == :incomplete
@@ -315,6 +391,14 @@ fn Keeper.enter(edit self, entry: Entry) {
   claim every number, details in old @book.details {
     if is_sound(details) and entry is not (:overlapped(_) | :repeated(_)) {
       number < @book.details.size and identical(@book.details[number], details)
+    }
+  }
+
+  // Only a new line or a new count can put a count in dispute.
+  claim if entry is not :seen(_) { identical(@book.sightings, old @book.sightings) }
+  claim every number in 0..@book.details.size {
+    if @book.has_disputed_count(number) and not (old @book).has_disputed_count(number) {
+      logbook.may_dispute(entry, @book, number)
     }
   }
 

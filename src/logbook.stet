@@ -88,6 +88,14 @@ pub type Logbook {
   // All the counts that are in an average, or may come to be, were made on one scale.
   claim are_on_scale(@ledger.shots, @details, @setup?.scale)
 
+  // No shot has a place that's out of reach.
+  claim is_in_reach(@setup, @reach_ms)
+  claim every details in @details { is_in_reach(details.setup, @reach_ms) }
+
+spec fn is_in_reach(setup: Frozen<Setup>?, reach_ms: Int) -> Bool {
+  if setup is some(own) { own.timing.dark_ms + own.timing.tolerance_ms <= reach_ms }
+}
+
 spec fn are_on_scale(shots: [Shot], details: [Details], scale: Scale?) -> Bool {
   every number, shot in shots {
     if shot.stage is :held | :accepted(_, _) and details.get(number)?.setup is some(own) {
@@ -226,9 +234,25 @@ pub fn Logbook.relies_on(self, trigger: Trigger) -> Bool {
   details.time == trigger.time and (details.finding is none or details.finding?.atoms is not none)
 }
 
+// True if this shot has a count, though two different lines fit one of its places as it was judged.
+pub spec fn Logbook.has_disputed_count(self, number: Int) -> Bool {
+  @details.get(number)
+      is some(Details { time: some(time), finding: some(finding), setup: some(own) })
+    and finding.atoms is not none
+    and @sightings.has_repeat(own, time)
+}
+
+pub spec fn Logbook.is_near(self, number: Int, time: Int) -> Bool {
+  @details.get(number)?.time is some(own) and (time - own).abs() <= @reach_ms
+}
+
 // Returns a note if two different lines fit one of a shot's places. A shot that has been judged
 // goes by the setup of that time, and is exempt if it has none.
 pub fn Logbook.find_repeat(self, number: Size) -> Text? {
+  claim if @details[number].finding?.atoms is not none {
+    (result is not none) == @has_disputed_count(number)
+  }
+
   details = @details[number]
   setup = try (if details.finding is none { @setup } else { details.setup })
   findings.repeat_note(setup.instruments, try @sightings.find_repeat(setup, try details.time))
@@ -265,7 +289,7 @@ pub fn Logbook.apply(edit self, entry: Entry) {
   claim if succeeds and entry is :setup(next) {
     @only_changes_setup(old self) and @setup is some(latest) and identical(latest.value, next)
   } else {
-    identical(@setup, old @setup)
+    identical(@setup, old @setup) and @reach_ms == old @reach_ms
   }
 
   // Only an overlap or a repeat takes an accepted shot back.
@@ -292,6 +316,21 @@ pub fn Logbook.apply(edit self, entry: Entry) {
       @has_heard(trigger)
         == ((old self).has_heard(trigger)
           or (entry is :fired(new) | :unrequested(new) and new == trigger))
+    }
+  }
+
+  claim if entry is :seen(new) {
+    every line: Sighting {
+      @sightings.has(line) == (line == new or (old @sightings).has(line))
+    }
+  } else {
+    identical(@sightings, old @sightings)
+  }
+
+  // Only a new line or a new count can put a count in dispute.
+  claim every number in 0..@details.size {
+    if @has_disputed_count(number) and not (old self).has_disputed_count(number) {
+      may_dispute(entry, self, number)
     }
   }
 
@@ -391,6 +430,14 @@ pub fn Logbook.apply(edit self, entry: Entry) {
     averaged_to,
   )
   add_accepted(edit @averages, @ledger, @details, averaged_to)
+}
+
+pub spec fn may_dispute(entry: Entry, book: Logbook, number: Int) -> Bool {
+  match entry {
+    :seen(sighting) => book.is_near(number, sighting.time)
+    :settled(settlement) => settlement.number == number and settlement.finding.atoms is not none
+    else => false
+  }
 }
 
 spec fn records(

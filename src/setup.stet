@@ -13,6 +13,13 @@ pub fn Setup.of(plan: Plan) -> Setup {
   Setup { timing: plan.timing, instruments: plan.instrument_names(), scale }
 }
 
+pub spec fn Setup.is_of(self, plan: Plan) -> Bool {
+  @timing == plan.timing
+    and @instruments == plan.instruments.map(instrument => instrument.name)
+    and @scale.atoms_per_pixel == plan.imaging.atoms_per_pixel
+    and @scale.region == plan.imaging.region
+}
+
 // Says what has to be put back to get from the wanted scale to this one.
 pub fn Scale.differences(self, wanted: Scale) -> LogLine {
   var changes = List<Text>()

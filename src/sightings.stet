@@ -1,8 +1,8 @@
 // Every picture and reading that has been read from the logs. The journal keeps them, since a
 // second one for the same place may come at any time, and by then the first may have left its log.
 import sorted { SortedMap }
-import ./matching { Exposure, Slot }
-import ./plan { Finite, Millis, Name }
+import ./matching { Slot }
+import ./plan { Finite, Millis, Name, Timing }
 import ./setup { Setup }
 
 // A line of the camera's log, or with a reading, of an instrument's.
@@ -13,6 +13,11 @@ pub data Reading { instrument: Name, value: Finite }
 
 pub type Sightings { by_time: SortedMap<Int, List<Sighting>> }
   claim @by_time.is_valid()
+  claim every time: Int {
+    if @by_time.get(time) is some(lines) {
+      every line in lines { line.time == time }
+    }
+  }
 
 pub fn Sightings.new() -> Sightings { Sightings { by_time: SortedMap.new() } }
 
@@ -21,32 +26,108 @@ pub fn Sightings.has(self, sighting: Sighting) -> Bool {
 }
 
 pub fn Sightings.add(edit self, take sighting: Sighting) {
+  claim every other: Sighting {
+    @has(other) == (other == old sighting or (old self).has(other))
+  }
+
+  // A line only matters to the shots near it.
+  claim every setup: Setup {
+    every trigger: Millis {
+      if @has_repeat(setup, trigger) and not (old self).has_repeat(setup, trigger) {
+        (old sighting.time - trigger).abs() <= setup.timing.dark_ms + setup.timing.tolerance_ms
+      }
+    }
+  }
+
   @by_time.get_or_insert(sighting.time, []).push(sighting)
+}
+
+// True if two different lines fit one place of the shot with this trigger.
+pub spec fn Sightings.has_repeat(self, setup: Setup, trigger: Int) -> Bool {
+  any one: Sighting {
+    any other: Sighting {
+      @has(one) and @has(other) and one != other and share_a_place(setup, trigger, one, other)
+    }
+  }
+}
+
+pub spec fn share_a_place(setup: Setup, trigger: Int, one: Sighting, other: Sighting) -> Bool {
+  timing = setup.timing
+  match (one.reading, other.reading) {
+    (none, none) => are_due(timing, one, other, trigger + timing.atoms_ms)
+      or are_due(timing, one, other, trigger + timing.probe_ms)
+      or are_due(timing, one, other, trigger + timing.dark_ms)
+    (some(first), some(second)) => first.instrument == second.instrument
+      and setup.instruments.has(first.instrument)
+      and are_due(timing, one, other, trigger)
+    else => false
+  }
+}
+
+spec fn are_due(timing: Timing, one: Sighting, other: Sighting, due: Int) -> Bool {
+  (one.time - due).abs() <= timing.tolerance_ms and (other.time - due).abs() <= timing.tolerance_ms
 }
 
 // Returns the first of a shot's places that two different lines fit.
 pub fn Sightings.find_repeat(self, setup: Setup, trigger: Millis) -> Slot? {
-  timing = setup.timing
-  (first, last) = (trigger - matching.lead(timing), trigger + matching.tail(timing))
-  near = @by_time.iter().at_least(first).at_most(last).map((_, lines) => lines).flatten()
+  claim (result is not none) == @has_repeat(setup, trigger)
 
-  delays: [(Exposure, Millis)] = [
-    (:atoms, timing.atoms_ms),
-    (:probe, timing.probe_ms),
-    (:dark, timing.dark_ms),
-  ]
-  for (exposure, delay) in delays {
-    if has_two(near, none, trigger + delay, timing.tolerance_ms) { return :picture(exposure) }
+  timing = setup.timing
+  near = @between(trigger - matching.lead(timing), trigger + matching.tail(timing))
+  if has_two(timing, near, none, trigger + timing.atoms_ms) { return :picture(:atoms) }
+  if has_two(timing, near, none, trigger + timing.probe_ms) { return :picture(:probe) }
+  if has_two(timing, near, none, trigger + timing.dark_ms) { return :picture(:dark) }
+  for index, name in setup.instruments {
+    if has_two(timing, near, name, trigger) { return :reading(index) }
   }
 
-  :reading(
-    try setup.instruments.find_where(name => has_two(near, name, trigger, timing.tolerance_ms))
-  )
+  none
 }
 
-fn has_two(lines: [Sighting], instrument: Name?, due: Int, tolerance: Millis) -> Bool {
+fn Sightings.between(self, first: Int, last: Int) -> List<Sighting> {
+  claim every line: Sighting {
+    result.has(line) == (@has(line) and first <= line.time <= last)
+  }
+
+  range = @by_time.iter().at_least(first).at_most(last)
+  prove every entry in range.entries() {
+    first <= entry.key <= last and identical(@by_time.get(entry.key), some(entry.value))
+  }
+
+  prove every time in first..=last {
+    if @by_time.get(time) is some(lines) {
+      any entry in range.entries() { entry.key == time and identical(entry.value, lines) }
+    }
+  }
+
+  groups = range.map((_, lines) => lines)
+  prove groups.size == range.entries().size
+    and every at, entry in range.entries() { identical(groups[at], entry.value) }
+  prove every lines in groups {
+    every line in lines { @has(line) and first <= line.time <= last }
+  }
+
+  prove every line: Sighting {
+    if @has(line) and first <= line.time <= last {
+      any lines in groups { lines.has(line) }
+    }
+  }
+
+  groups.flatten()
+}
+
+fn has_two(timing: Timing, lines: [Sighting], instrument: Name?, due: Int) -> Bool {
+  claim result == any one in lines {
+    any other in lines {
+      one != other
+        and one.reading?.instrument == instrument
+        and other.reading?.instrument == instrument
+        and are_due(timing, one, other, due)
+    }
+  }
+
   fitting = lines.filter(line => {
-    line.reading?.instrument == instrument and due - tolerance <= line.time <= due + tolerance
+    line.reading?.instrument == instrument and (line.time - due).abs() <= timing.tolerance_ms
   })
 
   fitting.any(line => line != fitting[0])
