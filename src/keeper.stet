@@ -165,7 +165,6 @@ fn Keeper.spoil_repeats_near(edit self, time: Millis) {
 
   for at, trigger in near {
     invariant only_spoils_disputed(old @book, @book) and has_no_new_dispute(old @book, @book)
-    invariant has_no_new_risk(old @book, @book) and has_no_new_sound_shot(old @book, @book)
     invariant every done in near[..at] {
       not (@book.has_fired(done) and @book.has_disputed_count(done.number))
     }
@@ -262,7 +261,6 @@ pub fn Keeper.close_shots(edit self, now: MonotonicTime) -> List<Job> {
 
   var jobs = List<Job>()
   for closed in @assembler.close_shots(now) {
-    invariant identical(@book.plan, old @book.plan) and @book.details.size == old @book.details.size
     invariant every at, details in old @book.details { @book.details[at].time == details.time }
     invariant has_no_new_risk(old @book, @book) and has_no_new_sound_shot(old @book, @book)
 
@@ -354,8 +352,6 @@ fn Keeper.spoil_overlapping(edit self, trigger: Trigger) {
   if others.is_empty() { return }
   crowd = others + [trigger]
   for at, crowded in crowd {
-    invariant has_no_new_risk(old @book, @book)
-    invariant only_spoils_near(old @book, @book, trigger)
     invariant every done in crowd[..at] { not @book.relies_on(done) }
 
     if @book.relies_on(crowded) { @enter(:overlapped(crowded)) }

@@ -197,8 +197,10 @@ pub proof fn every_sound_shot_counts(book: Logbook, before: Size, number: Size, 
   require every earlier in 0..=after { book.ledger.shots[earlier].is_settled() }
   claim book.ledger.shots[number].stage is :accepted(_, _)
 
-  // Its block has been decided, and with those references it can't have been unconfirmed.
+  // Its block has been decided,
   prove after < book.ledger.first_undecided
+
+  // and with those references it can't have been unconfirmed.
   prove is_confirmed_block(book.ledger.shots, before, after)
 }
 

@@ -107,12 +107,6 @@ fn Sightings.between(self, first: Int, last: Int) -> List<Sighting> {
     every line in lines { @has(line) and first <= line.time <= last }
   }
 
-  prove every line: Sighting {
-    if @has(line) and first <= line.time <= last {
-      any lines in groups { lines.has(line) }
-    }
-  }
-
   groups.flatten()
 }
 
