@@ -737,6 +737,24 @@ test "a second picture spoils a shot after the first has left its log, but not a
   })
 }
 
+test "a line is one of two for its place, even if it was dropped before its trigger came" {
+  is_restarted = each(false, true)
+  with_lab(() => {
+    var process = start_worker(), machine = Apparatus()
+    machine.log_extra(Extra { number: 0, place: :laser, offset_ms: 10 })
+    wait(7s)
+    expect process.stderr() == "the laser reading at 1010 matches no trigger\n"
+    if is_restarted {
+      process.signal(:kill)
+      write_file("lab/in/readings/laser.log", "")
+      process = start_worker()
+    }
+
+    finish(process, edit machine)
+    expect result_rows()[0].note == "more than one laser reading"
+  })
+}
+
 test "a late overlap is reported as one, though its picture is also a second for the shot" {
   with_lab(() => {
     finish_small_lab()

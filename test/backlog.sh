@@ -27,3 +27,15 @@ take_turns 30000
 timeout 20 "$PROGRAM" run lab > out
 "$PROGRAM" results lab > results.csv
 python3 "$here/check_results.py" lab/plan.json truth results.csv
+
+# Then one log is replaced by another, which has a different reading for every shot.
+sed -i 's/ .*/ 7/' lab/in/readings/field.log
+timeout 20 "$PROGRAM" run lab > out 2> err &
+until [ -s lab/out/requests.txt ]; do
+  kill -0 $!
+  sleep 0.1
+done
+kill $!
+wait $! 2> /dev/null || true
+"$PROGRAM" results lab > results.csv
+[ "$(grep -c ',doubtful,,,,more than one field reading,,$' results.csv)" = "$(wc -l < truth)" ]
