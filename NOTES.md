@@ -1,16 +1,7 @@
 # Notes
 
 ## Open questions about the spec
-- **How do the instruments report?** The spec doesn't say. Here each one adds lines to a log of its own in a shared folder, stamped by a clock that they all share, and pictures are binary PGM files.
-- **What are the three pictures?** They're taken to be those of absorption imaging: atoms, probe light alone, and dark. The camera doesn't say which is which. Each is known by how long after the trigger it was taken.
-- **When does a reference shot pass?** Here, when it's whole, its readings are in range and its atom count is within the plan's bounds.
-- **What if a reference shot is skipped or incomplete?** It didn't pass, so the shots on both sides of it are run again. Waiting for the next reference would waste fewer shots, but would count some that were never checked on time.
-- **What if a trigger is logged after a shot that it overlaps has been accepted?** That shot may have been given the other's picture, so it's taken back and run again. If it was a reference shot, so are the shots that it vouched for. Setting the lab's clock back looks the same, and so can cost sound shots. Keeping them would risk counting a wrong one.
-- **How long should a request wait for its trigger?** Here, for ever. If the sequencer's line for the last request on the list is garbled, is rotated away unread, or looks just like an early skip, both sides wait until someone logs `skip NUMBER`. A time limit would end that, but would also give up on a sequencer that's only paused.
-- **How old may a reference shot be, and which runs of it count?** Here there's no limit, so after a pause of days the last one still vouches for the next shots. A second run of a reference isn't looked at, even if it would show drift. "Before" and "after" go by the order of the sequencer's log, whatever the times say.
-- **Can the sequencer cancel a shot after its trigger?** Here it can't. A `skip` that follows the trigger is ignored, and the shot counts if it's sound.
-- **Should the worker survive an old journal being restored while the request list is empty?** Nothing then shows that requests were lost. It asks for the same numbers again, reports their old triggers as not on the list, and waits for a sequencer that's past them. Noticing would take another file that has the highest number.
-- **May a log or a folder under in/ be a link to another disk?** Here the limits in package.stet deny that, and the worker stops and says so. in/ itself may be a link.
+None.
 
 ## Rules that must always hold
 1. A shot counts only when the reference shots before and after it both pass.
@@ -24,16 +15,21 @@
 9. A shot for which two different pictures or readings fit one place doesn't count, whenever the worker reads them. A shot that an earlier release judged is exempt.
 
 ## Other rules
+- The three pictures are those of absorption imaging: atoms, probe light alone, and dark. The camera doesn't say which is which. Each is known by how long after the trigger it was taken.
+- A reference shot passes when it's whole, its readings are in range and its atom count is within the plan's bounds. One that's skipped or incomplete didn't pass, so the shots on both sides of it are run again.
+- A reference shot has no age limit, and a second run of it isn't looked at. "Before" and "after" go by the order of the sequencer's log, whatever the times say.
 - A shot is pending from its trigger until it's spoiled or the reference shot after it is decided.
 - The settings that still have room take turns. A replacement has a new number, and a setting is tried for as long as it takes.
 - No setting is requested until a reference shot has passed, at the start or after one that didn't. Requests that are already on the list stay there.
 - Reporting a request skips all those before it that weren't reported.
+- A request waits for its trigger for ever. If the sequencer's line for the last one on the list is garbled, is rotated away unread, or looks just like an early skip, both sides wait until someone logs `skip NUMBER`.
+- A `skip` that follows its shot's trigger is ignored, and the shot counts if it's sound.
 - A trigger whose number isn't on the list counts for nothing.
 - A line that repeats an earlier trigger, picture or reading exactly is ignored.
 - A skip whose number isn't on the list is ignored for good, even when the log is read again. It's known by its number, the trigger above it and how many skips lie between. So a log that's trimmed has to keep the trigger above any skip that it keeps.
 - A shot is incomplete if a picture, its file or a reading is missing.
 - A shot is doubtful if another trigger overlaps it, two different pictures or readings fit one place, a picture is damaged or of another size or bit depth (its PGM maximum), the region doesn't fit, too many pixels are bad, or a reading is out of range.
-- Two triggers overlap if they're no further apart than `dark_ms` plus twice `tolerance_ms`, by the plan that's in use when the second is read.
+- Two triggers overlap if they're no further apart than `dark_ms` plus twice `tolerance_ms`, by the plan that's in use when the second is read. Even an accepted shot is then taken back, with any that it vouched for. Setting the lab's clock back looks the same, and so can cost sound shots.
 - A shot is counted as soon as it's whole. A trigger that overlaps it, or a second picture or reading, still spoils it, even if it had drifted or was unconfirmed. Its count and readings are then no longer shown. If both are read together, the note names the overlap. A shot that was spoiled without a count keeps its note.
 - A shot that an earlier run left unjudged goes by the plan of the run that judges it.
 - An instrument's log is still read after it leaves the plan, if a shot that was judged with it has a count. Its lines then only serve to spoil such shots.
@@ -42,11 +38,13 @@
 - A negative count is kept, since noise can cause one and dropping it would bias the average.
 - A log may have CR LF line endings, blank lines and a byte-order mark.
 - A log that's missing is empty, and one that's cut or replaced is read from its start. A change in place is only noticed if it moves or alters the last 256 bytes that were read.
+- The instruments report by logs in the lab's folder, on a clock that they all share. in/ may be a link, but a link from inside it to another disk is denied, and the worker stops and says so.
 - Any other failure to read a log or a picture stops the worker, and spoils no shot.
 - The plan is read when a command starts. It's refused if it drops a setting that has been requested, or puts a target below the most shots that setting has had accepted, pending and requested at once.
-- A reference shot's count doesn't hold the imaging, so one that passed under the old imaging still vouches for the shots after it. Naming the whole picture as the region is a change of region.
+- A reference shot's count doesn't stop the imaging from changing, and one that passed under the old imaging still vouches for the shots after it. Naming the whole picture as the region is a change of region.
 - The counts in an earlier release's journal are taken to have the imaging of the first `run` that adds to it, which even a finished measurement's does. That release can't read the journal afterwards.
 - A damaged last line of the journal is taken for a crash and dropped, and so is damage that runs on into the start of that line. Damage anywhere else stops every command, even a changed digit or a missing line.
 - `run` stops, and changes nothing, if the journal has lost a request that's on the request list. `status` and `results` still show what's left. If the journal has lost its end but no request, the rest is worked out again from the logs.
+- An old journal that's restored while the request list is empty goes unnoticed. The worker asks for the same numbers again, and waits for a sequencer that's past them.
 - A journal from before lines had checksums is still read. Damage to it that makes sense is only noticed once the worker has added a line, and a shot that its release accepted despite an overlap stays accepted.
 - Only one worker may run on a folder, and `status` and `results` may run beside it. Nothing under in/ is ever changed or removed.

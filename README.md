@@ -75,6 +75,24 @@ Once an accepted or pending shot has a count, `atoms_per_pixel` and `region` are
 changed, `run` changes nothing, says what it was and exits with 1. Put it back to carry on, or use a
 new folder. `status` and `results` work meanwhile, and `max_bad_pixels` may always change.
 
+## Limits, and what to do about them
+- **Setting the clock back can cost accepted shots.** New triggers and pictures then fall among the
+  old ones, and the shots that they touch are run again. Set the clock between measurements, or go on
+  in a new folder once it has been set back.
+- **If the sequencer's line for the last request is lost, both sides wait.** That request stays in
+  out/requests.txt though it has been run. Add `skip NUMBER` to in/sequencer.log, with its number.
+- **A reference has no age limit.** After a pause of days, the last one still vouches for the next
+  shots. If you don't trust it, log `skip NUMBER` for the next reference on the list before that's
+  run. The shots on both sides of it are then run again, after a new one has passed.
+- **A second run of a reference isn't looked at, nor is a skip after its trigger.** To throw out any
+  shot that has been run, add a time to in/camera.log that's 1 ms from one of its pictures', and still
+  within the tolerance. The shot becomes doubtful, and a reference takes its shots with it.
+- **Restoring an old journal while the request list is empty reuses numbers.** The worker then waits
+  for a sequencer that's past them. Only restore the latest journal. If that's lost, keep what
+  `results` shows and go on in a new folder.
+- **A link from inside in/ to another disk is denied,** and the worker stops. Keep all of in/ on one
+  disk. in/ itself may be a link.
+
 ## What's proved
 - **Which shots count.** A shot is accepted only if it's sound and the nearest reference shots before
   and after it both passed. Every such shot is accepted, once all the shots up to that second
@@ -130,7 +148,8 @@ catch accidents, and not forgery.
 Reading the logs and pictures, the atom counts, the worker's loop that passes each line and shot on,
 what's printed, and recovery are only tested.
 src/main.tests runs the whole program against a model of which shots should count, with lost
-pictures, late triggers, early skips, drift, kills, power cuts and disk faults. src/journal.tests
-damages each byte before a journal's last line in turn. test/run.sh runs the built program on 30,000
-shots, and on pictures of a million pixels, and test/backlog.sh has it catch up on 30,000 at once.
-It hasn't met a real apparatus.
+pictures, second pictures and readings, late triggers, early skips, drift, changes of plan, kills,
+power cuts and disk faults. src/journal.tests damages each byte before a journal's last line in turn.
+test/run.sh runs the built program on 30,000 shots, and on pictures of a million pixels.
+test/backlog.sh has it catch up on 30,000 at once, and then gives each a second reading. It hasn't
+met a real apparatus.
