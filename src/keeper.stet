@@ -138,7 +138,8 @@ pub fn Keeper.see(edit self, sighting: Sighting, now: MonotonicTime) {
 
   claim if (old @book.sightings).has(sighting) { identical(@book, old @book) }
 
-  // A shot is only spoiled if it has a count, and two lines fit a place as it was judged.
+  // A shot is only spoiled if two lines fit one of its places, by the setup that it was judged
+  // under.
   claim only_spoils_repeats(old @book, @book)
 
   if part_of(@book.plan, sighting, now) is some(part) { @assembler.add(part) }

@@ -24,8 +24,8 @@ pub type Entry =
   | overlapped(Trigger)   // another trigger is too close to this shot's
   | early_skip(SkipLine)  // its number hadn't been requested, so it's ignored for good
   | setup(Setup)          // shots are judged under this from here on
-  | seen(Sighting)
-  | repeated(Repeat)  // a second picture or reading has come for a shot that had a count
+  | seen(Sighting)        // a picture or a reading has been read for the first time
+  | repeated(Repeat)      // a second picture or reading has come for a shot that had a count
 
 pub Entry is Json {
   tag = :member("event")

@@ -51,7 +51,7 @@ pub spec fn Sightings.has_repeat(self, setup: Setup, trigger: Int) -> Bool {
   }
 }
 
-pub spec fn share_a_place(setup: Setup, trigger: Int, one: Sighting, other: Sighting) -> Bool {
+spec fn share_a_place(setup: Setup, trigger: Int, one: Sighting, other: Sighting) -> Bool {
   timing = setup.timing
   match (one.reading, other.reading) {
     (none, none) => are_due(timing, one, other, trigger + timing.atoms_ms)
