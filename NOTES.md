@@ -10,13 +10,15 @@ None.
 4. Every incomplete, skipped or doubtful shot is asked for again, until its setting has all that it needs.
 5. A crash or a restart never loses an accepted shot, counts one twice, or gives one request number two meanings.
 6. A line of a log that's read again, as after a restart or when the log is replaced by a copy, changes nothing.
-7. All the counts in an average were made with the same `atoms_per_pixel` and region.
-8. Changing the plan never changes how an earlier shot was judged.
+7. All the counts in an average were made with the same `atoms_per_pixel`, `region`, `light_region` and `saturation_intensity`. That goes for a recount's averages too.
+8. Changing the plan never changes how an earlier shot was judged. The one exception is an overlap, which goes by the timing in use when the second trigger is read.
 9. A shot for which two different pictures or readings fit one place doesn't count, whenever the worker reads them. A shot that an earlier release judged is exempt.
+10. With a light region and no saturation intensity, scaling the light of one whole picture changes its count by rounding at most, unless a pixel goes bad.
+11. A recount with unchanged imaging and pictures gives each shot that it counts the count it had.
 
 ## Other rules
 - The three pictures are those of absorption imaging: atoms, probe light alone, and dark. The camera doesn't say which is which. Each is known by how long after the trigger it was taken.
-- A reference shot passes when it's whole, its readings are in range and its atom count is within the plan's bounds. One that's skipped or incomplete didn't pass, so the shots on both sides of it are run again.
+- A reference shot passes when it's whole, its light ratio and readings are in range and its atom count is within the plan's bounds. One that's skipped or incomplete didn't pass, so the shots on both sides of it are run again.
 - A reference shot has no age limit, and a second run of it isn't looked at. "Before" and "after" go by the order of the sequencer's log, whatever the times say.
 - A shot is pending from its trigger until it's spoiled or the reference shot after it is decided.
 - The settings that still have room take turns. A replacement has a new number, and a setting is tried for as long as it takes.
@@ -28,9 +30,10 @@ None.
 - A line that repeats an earlier trigger, picture or reading exactly is ignored.
 - A skip whose number isn't on the list is ignored for good, even when the log is read again. It's known by its number, the trigger above it and how many skips lie between. So a log that's trimmed has to keep the trigger above any skip that it keeps.
 - A shot is incomplete if a picture, its file or a reading is missing.
-- A shot is doubtful if another trigger overlaps it, two different pictures or readings fit one place, a picture is damaged or of another size or bit depth (its PGM maximum), the region doesn't fit, too many pixels are bad, or a reading is out of range.
+- A shot is doubtful if another trigger overlaps it, two different pictures or readings fit one place, a picture is damaged or of another size or bit depth (its PGM maximum), either region doesn't fit or has no good pixel, too many pixels are bad, the probe light changed too much, or a reading is out of range.
+- The light ratio is held to `max_light_change` exactly, and not as `results` rounds it. Pictures that give no count have no ratio, and keep their own note.
 - Two triggers overlap if they're no further apart than `dark_ms` plus twice `tolerance_ms`, by the plan that's in use when the second is read. Even an accepted shot is then taken back, with any that it vouched for. Setting the lab's clock back looks the same, and so can cost sound shots.
-- A shot is counted as soon as it's whole. A trigger that overlaps it, or a second picture or reading, still spoils it, even if it had drifted or was unconfirmed. Its count and readings are then no longer shown. If both are read together, the note names the overlap. A shot that was spoiled without a count keeps its note.
+- A shot is counted as soon as it's whole. A trigger that overlaps it, or a second picture or reading, still spoils it, even if it had drifted or was unconfirmed. Its count, ratio and readings are then no longer shown. If both are read together, the note names the overlap. A shot that was spoiled without a count keeps its note.
 - A shot that an earlier run left unjudged goes by the plan of the run that judges it.
 - An instrument's log is still read after it leaves the plan, if a shot that was judged with it has a count. Its lines then only serve to spoil such shots.
 - A picture or a reading waits for its trigger as long as a trigger waits for it. Then it's reported, and that run gives it to no shot, though it still counts as one of two for a place. A line that makes no sense is reported and ignored.
@@ -39,12 +42,15 @@ None.
 - A log may have CR LF line endings, blank lines and a byte-order mark.
 - A log that's missing is empty, and one that's cut or replaced is read from its start. A change in place is only noticed if it moves or alters the last 256 bytes that were read.
 - The instruments report by logs in the lab's folder, on a clock that they all share. in/ may be a link, but a link from inside it to another disk is denied, and the worker stops and says so.
-- Any other failure to read a log or a picture stops the worker, and spoils no shot.
+- Any other failure to read a log or a picture stops the worker, and spoils no shot. It stops a recount too, which then prints no table.
 - The plan is read when a command starts. It's refused if it drops a setting that has been requested, or puts a target below the most shots that setting has had accepted, pending and requested at once.
 - A reference shot's count doesn't stop the imaging from changing, and one that passed under the old imaging still vouches for the shots after it. Naming the whole picture as the region is a change of region.
-- The counts in an earlier release's journal are taken to have the imaging of the first `run` that adds to it, which even a finished measurement's does. That release can't read the journal afterwards.
+- Every earlier release's counts were made without `light_region` and `saturation_intensity`, so `run` refuses either while such a count is accepted or pending.
+- If an earlier release's journal doesn't give its `atoms_per_pixel` and `region`, its counts are taken to have those of the first `run` that adds to it, which even a finished measurement's does. That release can't read the journal afterwards.
+- A recount looks at each shot's own pictures alone. Readings aren't judged again, and a reference that's left out doesn't take its shots with it.
+- A journal is too old to say which pictures a shot had if the release that judged that shot didn't save its timing. Reading the camera's log again later doesn't change that.
 - A damaged last line of the journal is taken for a crash and dropped, and so is damage that runs on into the start of that line. Damage anywhere else stops every command, even a changed digit or a missing line.
 - `run` stops, and changes nothing, if the journal has lost a request that's on the request list. `status` and `results` still show what's left. If the journal has lost its end but no request, the rest is worked out again from the logs.
 - An old journal that's restored while the request list is empty goes unnoticed. The worker asks for the same numbers again, and waits for a sequencer that's past them.
 - A journal from before lines had checksums is still read. Damage to it that makes sense is only noticed once the worker has added a line, and a shot that its release accepted despite an overlap stays accepted.
-- Only one worker may run on a folder, and `status` and `results` may run beside it. Nothing under in/ is ever changed or removed.
+- Only one worker may run on a folder, and `status`, `results` and `recount` may run beside it. Nothing under in/ is ever changed or removed.
