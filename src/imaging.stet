@@ -1,6 +1,6 @@
 // Estimates how many atoms an absorption image shows.
 import ./pgm { Picture }
-import ./plan { Imaging, Region }
+import ./plan { Imaging, Positive, Region }
 
 // Why three pictures give no count that can be trusted.
 pub table Doubt  | message: Str {
@@ -11,8 +11,13 @@ pub table Doubt  | message: Str {
   out_of_range   | "the count is too large to hold"
 }
 
-// By Beer and Lambert's law, a pixel's optical density is ln((probe - dark) / (atoms - dark)), and
-// is proportional to the atoms in front of it. Noise can make a pixel's share negative, or even the
+// How much light, less the background, reached a place in the atoms picture and in the probe's.
+pub data Light { atoms: Positive, probe: Positive }
+
+pub fn Light.ratio(self) -> F64 { F64(@atoms) / F64(@probe) }
+
+// By Beer and Lambert's law, a pixel's optical density is ln(incoming / transmitted), and is
+// proportional to the atoms in front of it. Noise can make a pixel's share negative, or even the
 // whole count. Those are kept, since dropping them would push the averages up.
 pub fn count_atoms(imaging: Imaging, atoms: Picture, probe: Picture, dark: Picture) -> Int {
   // A count only compares pixels of the same place, on the same scale.
@@ -25,28 +30,57 @@ pub fn count_atoms(imaging: Imaging, atoms: Picture, probe: Picture, dark: Pictu
   if not have_same_size(atoms, probe) or not have_same_size(atoms, dark) { fail Doubt.sizes_differ }
   if probe.white != atoms.white or dark.white != atoms.white { fail Doubt.depths_differ }
   region = imaging.region else Region { left: 0, top: 0, width: atoms.width, height: atoms.height }
-  if region.left + region.width > atoms.width or region.top + region.height > atoms.height {
+  if not fits(region, atoms) or (imaging.light_region is some(empty) and not fits(empty, atoms)) {
     fail Doubt.region_outside
   }
 
-  var density = 0.0, bad_pixels = 0
+  var ratio = 1.0, bad_pixels = 0
+  if imaging.light_region is some(empty) {
+    var in_atoms = 0, in_probe = 0
+    bad_pixels += each_good_pixel(empty, atoms, probe, dark, pixel => {
+      in_atoms += pixel.atoms
+      in_probe += pixel.probe
+    })
+
+    ratio = Light { atoms: in_atoms, probe: in_probe }.ratio()
+  }
+
+  var density = 0.0
+  bad_pixels += each_good_pixel(region, atoms, probe, dark, pixel => {
+    (incoming, transmitted) = (ratio * F64(pixel.probe), F64(pixel.atoms))
+    density += (incoming / transmitted).ln()
+  })
+
+  if bad_pixels > imaging.max_bad_pixels { fail Doubt.bad_pixels }
+  (density * imaging.atoms_per_pixel).round().to_int() else fail Doubt.out_of_range
+}
+
+// Returns how many pixels were bad. However many the plan allows, a region needs a good one.
+fn each_good_pixel(
+  region: Region,
+  atoms: Picture,
+  probe: Picture,
+  dark: Picture,
+  handle: fn(Light),
+) -> Int {
+  var bad_pixels = 0
   for y in region.top..region.top + region.height {
     for x in region.left..region.left + region.width {
       (shadow, light, background) = (atoms.pixel(x, y), probe.pixel(x, y), dark.pixel(x, y))
       if background < shadow < atoms.white and background < light < probe.white {
-        density += (F64(light - background) / F64(shadow - background)).ln()
+        handle(Light { atoms: shadow - background, probe: light - background })
       } else {
         bad_pixels += 1
       }
     }
   }
 
-  // However many bad pixels the plan allows, a count needs a good one.
-  if bad_pixels > imaging.max_bad_pixels or bad_pixels == region.width * region.height {
-    fail Doubt.bad_pixels
-  }
+  if bad_pixels == region.width * region.height { fail Doubt.bad_pixels }
+  bad_pixels
+}
 
-  (density * imaging.atoms_per_pixel).round().to_int() else fail Doubt.out_of_range
+fn fits(region: Region, picture: Picture) -> Bool {
+  region.left + region.width <= picture.width and region.top + region.height <= picture.height
 }
 
 fn have_same_size(a: Picture, b: Picture) -> Bool { a.width == b.width and a.height == b.height }

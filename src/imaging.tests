@@ -52,3 +52,66 @@ test "pictures of different sizes have no count" {
 test "a count that doesn't fit is doubtful" {
   expect count(Imaging { atoms_per_pixel: 1e300 }, [500, 900, 900, 900]) fails :out_of_range
 }
+
+fn rows(top: Size, height: Size = 1) -> Region { Region { left: 0, top, width: 2, height } }
+
+// The atoms are in the first two pixels, and the next two show the light.
+const corrected = Imaging { ..plain, region: rows(0), light_region: rows(1) }
+
+test "a change of light isn't taken for atoms" {
+  expect count(corrected, [500, 900, 900, 900]) == 693
+  expect count(corrected, [600, 1100, 1100, 1100]) == 693
+  expect count(corrected, [400, 700, 700, 700]) == 693
+}
+
+test "the light ratio is one of sums, and not a mean of each pixel's" {
+  expect count(corrected, [1100, 1100, 300, 900], probe: [900, 900, 200, 800]) == 0
+}
+
+test "both regions' bad pixels count together, and are left out of the ratio" {
+  (shadow, light) = each((65535, 900), (500, 65535), (500, 100), (100, 900))
+  atoms = [600, 100, u16(shadow), 1100]
+  probe = [900, 900, u16(light), 900]
+  expect count(Imaging { ..corrected, max_bad_pixels: 1 }, atoms, probe) fails :bad_pixels
+  expect count(Imaging { ..corrected, max_bad_pixels: 2 }, atoms, probe) == 693
+}
+
+test "a pixel is good or bad before it's corrected" {
+  expect count(corrected, [40_100, 900, 1700, 1700], probe: [40_100, 500, 900, 900]) == 693
+}
+
+test "each region has to fit, and to have a good pixel" {
+  lenient = Imaging { ..corrected, max_bad_pixels: 99 }
+  expect count(lenient, each([100, 100, 900, 900], [900, 900, 100, 100])) fails :bad_pixels
+
+  (region, light_region) = each((rows(0), rows(1, 2)), (rows(1, 2), rows(0)))
+  expect count(Imaging { ..lenient, region, light_region }, unlit) fails :region_outside
+}
+
+// These are above the background. Scaled by any Factor, they're still short of saturation.
+type Level = Int where 0 <= it <= 1000
+type Factor = Int where 1 <= it <= 60
+data Pixel { atoms: Level, probe: Level, dark: Level }
+
+fn count_scaled(imaging: Imaging, pixels: [Pixel], atoms_by: Factor, probe_by: Factor) -> Int? {
+  count(
+    imaging,
+    pixels.map(pixel => u16(pixel.dark + pixel.atoms * atoms_by)),
+    pixels.map(pixel => u16(pixel.dark + pixel.probe * probe_by)),
+    pixels.map(pixel => u16(pixel.dark)),
+  ) catch _ {
+    return none
+  }
+}
+
+test "scaling one whole picture's light changes its count by rounding at most" (
+  pixels: [Pixel; 10],
+  from: Factor,
+  to: Factor,
+) {
+  imaging = Imaging { ..plain, region: rows(0, 3), light_region: rows(3, 2), max_bad_pixels: 10 }
+  before = count_scaled(imaging, pixels, from, from)
+  for after in [count_scaled(imaging, pixels, to, from), count_scaled(imaging, pixels, from, to)] {
+    expect after == before or (before is some(a) and after is some(b) and (a - b).abs() == 1)
+  }
+}

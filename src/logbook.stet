@@ -104,6 +104,8 @@ spec fn are_on_scale(shots: [Shot], details: [Details], scale: Scale?) -> Bool {
   }
 }
 
+spec fn has_corrections(scale: Scale) -> Bool { scale.light_region is not none }
+
 // Only looks at the shots before `end`.
 spec fn are_averages_of(averages: [Average], shots: [Shot], details: [Details], end: Int) -> Bool {
   every index, average in averages {
@@ -272,14 +274,14 @@ pub fn Logbook.instruments_to_follow(self) -> List<Name> {
   names.keys()
 }
 
-// Counts from before any setup was saved are taken to be on the scale of the first.
+// Counts from before any setup was saved had no corrections. Otherwise, they're taken to be on the
+// scale of the first setup.
 pub fn Logbook.check_scale(self, wanted: Scale) {
   claim fails
-    == (@setup is some(latest)
-      and latest.scale != wanted
+    == ((if @setup is some(latest) { latest.scale != wanted } else { has_corrections(wanted) })
       and any shot in @ledger.shots { shot.stage is :held | :accepted(_, _) })
 
-  used = @setup?.scale else return
+  used = @setup?.scale else wanted.without_corrections()
   if used != wanted and @ledger.shots.any(shot => shot.stage is :held | :accepted(_, _)) {
     fail Conflict.other_scale(used, wanted)
   }

@@ -860,3 +860,94 @@ fn check_doubled_places(machine: Apparatus) {
     }
   }
 }
+
+// The owner's examples of the corrections have pictures of four pixels in a row. The first two
+// have the atoms, and the others show the light.
+const cloud = `"region": {"left": 0, "top": 0, "width": 2, "height": 1}`
+const light_region = `"light_region": {"left": 2, "top": 0, "width": 2, "height": 1}`
+
+fn light_plan(fields: [Str]) -> Text {
+  """
+    \{
+      "settings": [\{"name": "a", "target": 3}],
+      "reference": \{"interval": 3, "min_atoms": 500, "max_atoms": 600},
+      "timing": \{"atoms_ms": 100, "probe_ms": 300, "dark_ms": 500, "tolerance_ms": 20},
+      "imaging": \{"atoms_per_pixel": 1000, {cloud}{fields.map(field => ", {field}").join("")}},
+      "instruments": [\{"name": "laser"}]
+    }
+    """
+}
+
+fn write_pictures(trigger: Int, atoms: [u8], probe: [u8] = "hhPd", dark: [u8] = "((((") {
+  for (delay, pixels) in [(100, atoms), (300, probe), (500, dark)] {
+    write_file("lab/in/pictures/{trigger + delay}.pgm", concat(["P5 4 1 255\n", pixels]))
+  }
+}
+
+fn log_shot(number: Int, atoms: [u8], probe: [u8] = "hhPd", dark: [u8] = "((((") {
+  trigger = 1000 + 3000 * number
+  apparatus.append("sequencer.log", "{trigger} {number}")
+  write_pictures(trigger, atoms, probe, dark)
+  for delay in [100, 300, 500] { apparatus.append("camera.log", "{trigger + delay}") }
+  apparatus.append("readings/laser.log", "{trigger} 1.5")
+}
+
+// An earlier release has judged shot 0. Shots 1 to 3 show the same cloud, in different light.
+fn write_light_lab(fields: [Str]) {
+  write_file("lab/plan.json", light_plan(fields))
+  write_file(
+    "lab/out/journal.jsonl",
+    """
+      [\{"event":"requested","number":0,"subject":"reference"}]
+      [\{"event":"fired","time":1000,"number":0},\{"event":"settled","number":0,"finding":\{"atoms":550}}]
+      [\{"event":"requested","number":1,"subject":"a"},\{"event":"requested","number":2,"subject":"a"},\{"event":"requested","number":3,"subject":"a"},\{"event":"requested","number":4,"subject":"reference"}]
+
+      """,
+  )
+  apparatus.append("sequencer.log", "1000 0")
+  log_shot(1, "H8Pd")
+  log_shot(2, "P<Ux")
+  log_shot(3, "@4FU")
+  log_shot(4, "ZZQf", probe: "hhPc")
+}
+
+fn finish_light_lab(fields: [Str]) {
+  write_light_lab(fields)
+  stdout = """
+    setting  target  accepted  pending  requested  needs  atoms  error
+    a             3         0        3          0      3      -      -
+    The latest reference, shot 0, passed.
+
+    setting  target  accepted  pending  requested  needs   atoms  error
+    a             3         3        0          0      0  2079.0    0.0
+    Every setting has reached its target.
+    """
+  expect run_command("run lab") == CommandResult { stdout: "{stdout}\n\n" }
+}
+
+fn expect_refusal(reason: Str) {
+  before = output_files()
+  refused = run_command("run lab")
+  expect refused.exit_code == 1 and refused.stdout == "" and output_files() == before
+  expect refused.stderr.ends_with(": {reason}\n")
+}
+
+test "with a light region, identical clouds get identical counts, and it's then fixed" {
+  with_lab(() => {
+    finish_light_lab([light_region])
+    write_file("lab/plan.json", light_plan(each([], [light_region.replace("2,", "3,")])))
+    expect_refusal("light_region had left 2, top 0, width 2 and height 1")
+  })
+}
+
+test "an old journal's counts had no corrections, so none may be added beside them" {
+  is_accepted = each(true, false)
+  with_lab(() => {
+    var entries = samples.whole_shot(0, "reference", 2700) + samples.whole_shot(1, "a", 693)
+    if is_accepted { entries += samples.whole_shot(2, "reference", 2700) }
+    write_file("lab/out/journal.jsonl", "{json.encode(entries)}\n")
+
+    write_file("lab/plan.json", light_plan([light_region]))
+    expect_refusal("light_region wasn't given")
+  })
+}

@@ -55,9 +55,14 @@ pub data Imaging {
   atoms_per_pixel: Finite,
   // The part of the picture to count in. Without one, it's the whole picture.
   region: Region? = none,
-  // How many pixels of the region may be saturated, unlit or opaque.
+  // A part with no atoms, which shows how the light changed between the atoms and probe pictures.
+  light_region: Region? = none,
+  // How many pixels of the two regions together may be saturated, unlit or opaque.
   max_bad_pixels: Size = 0,
-} where atoms_per_pixel > 0.0, "atoms_per_pixel must be above 0"
+}
+  where atoms_per_pixel > 0.0, "atoms_per_pixel must be above 0",
+    light_region is none or region is not none, "light_region needs a region",
+    are_apart(region, light_region), "light_region may share no pixel with region"
 
 pub data Region { left: Size, top: Size, width: Size, height: Size }
   where width > 0 and height > 0, "the region is empty"
@@ -76,6 +81,14 @@ fn is_name(text: Str) -> Bool {
 }
 
 fn are_distinct(names: [Name]) -> Bool { Set.of(names).size == names.size }
+
+fn are_apart(one: Region?, other: Region?) -> Bool {
+  (some(a), some(b)) = (one, other) else return true
+  a.left + a.width <= b.left
+    or b.left + b.width <= a.left
+    or a.top + a.height <= b.top
+    or b.top + b.height <= a.top
+}
 
 fn is_range(low: F64?, high: F64?) -> Bool {
   (some(lowest), some(highest)) = (low, high) else return true

@@ -37,3 +37,20 @@ test "numbers have to make sense" {
 test "a misspelled field is refused" {
   expect refusal(`"max":`, `"maks":`).contains("line 6: the name at column 49 isn't allowed")
 }
+
+const region = `"region": {"left": 2, "top": 2, "width": 2, "height": 2}`
+
+fn light_region(left: Int, top: Int, width: Int = 2) -> Text {
+  `"light_region": ` + "\{\"left\": {left}, \"top\": {top}, \"width\": {width}, \"height\": 2}"
+}
+
+fn imaging_refusal(fields: [Str]) -> Text { refusal("1000", "1000, {fields.join(", ")}") }
+
+test "a light region needs a region, which it may touch but not overlap" {
+  expect imaging_refusal([light_region(0, 0)]).contains("light_region needs a region")
+  expect imaging_refusal([region, light_region(0, 0, width: each(0, -1))]).contains("light_region")
+
+  (left, top) = (each(0..=4), each(0..=4))
+  answer = if 1 <= left <= 3 and 1 <= top <= 3 { "light_region may share no" } else { "accepted" }
+  expect imaging_refusal([region, light_region(left, top)]).contains(answer)
+}

@@ -1,15 +1,16 @@
 // The parts of the plan that a shot's count still depends on after it's judged. The journal keeps
 // them, since the plan may change.
 import system
-import ./plan { Finite, Name, Plan, Region, Timing }
+import ./plan { Finite, Imaging, Name, Plan, Region, Timing }
 
 pub data Setup { timing: Timing, instruments: List<Name>, scale: Scale }
 
 // Counts can only be averaged if they were made with the same one.
-pub data Scale { atoms_per_pixel: Finite, region: Region? = none }
+pub data Scale { atoms_per_pixel: Finite, region: Region? = none, light_region: Region? = none }
 
 pub fn Setup.of(plan: Plan) -> Setup {
-  scale = Scale { atoms_per_pixel: plan.imaging.atoms_per_pixel, region: plan.imaging.region }
+  Imaging { atoms_per_pixel, region, light_region, .. } = plan.imaging
+  scale = Scale { atoms_per_pixel, region, light_region }
   Setup { timing: plan.timing, instruments: plan.instrument_names(), scale }
 }
 
@@ -18,7 +19,10 @@ pub spec fn Setup.is_of(self, plan: Plan) -> Bool {
     and @instruments == plan.instruments.map(instrument => instrument.name)
     and @scale.atoms_per_pixel == plan.imaging.atoms_per_pixel
     and @scale.region == plan.imaging.region
+    and @scale.light_region == plan.imaging.light_region
 }
+
+pub fn Scale.without_corrections(self) -> Scale { Scale { ..self, light_region: none } }
 
 // Says what has to be put back to get from the wanted scale to this one.
 pub fn Scale.differences(self, wanted: Scale) -> LogLine {
@@ -27,13 +31,13 @@ pub fn Scale.differences(self, wanted: Scale) -> LogLine {
     changes.push("atoms_per_pixel was {@atoms_per_pixel}")
   }
 
-  if wanted.region != @region {
-    changes.push(match @region {
-      some(Region { left, top, width, height }) =>
-        "region had left {left}, top {top}, width {width} and height {height}"
-      none => "region wasn't given"
-    })
-  }
+  if wanted.region != @region { changes.push("region {describe(@region)}") }
+  if wanted.light_region != @light_region { changes.push("light_region {describe(@light_region)}") }
 
   system.unquoted_line(changes.join(", and "))
+}
+
+fn describe(region: Region?) -> Text {
+  Region { left, top, width, height } = region else return "wasn't given"
+  "had left {left}, top {top}, width {width} and height {height}"
 }
