@@ -49,6 +49,11 @@ pub fn count_atoms(imaging: Imaging, atoms: Picture, probe: Picture, dark: Pictu
   bad_pixels += each_good_pixel(region, atoms, probe, dark, pixel => {
     (incoming, transmitted) = (ratio * F64(pixel.probe), F64(pixel.atoms))
     density += (incoming / transmitted).ln()
+
+    // Saturated atoms absorb less than their share of the light, and this makes up for that.
+    if imaging.saturation_intensity is some(intensity) {
+      density += (incoming - transmitted) / intensity
+    }
   })
 
   if bad_pixels > imaging.max_bad_pixels { fail Doubt.bad_pixels }

@@ -88,6 +88,18 @@ test "each region has to fit, and to have a good pixel" {
   expect count(Imaging { ..lenient, region, light_region }, unlit) fails :region_outside
 }
 
+test "saturation adds the light that was absorbed, once that has been corrected" {
+  expect count(Imaging { ..plain, saturation_intensity: 800.0 }, [500, 900, 900, 900]) == 1193
+  expect count(Imaging { ..plain, saturation_intensity: 800.0 }, [1700, 900, 900, 900]) == -1693
+  expect count(Imaging { ..corrected, saturation_intensity: 800.0 }, [600, 1100, 1100, 1100])
+    == 1318
+}
+
+test "a saturation that's too small to divide by gives no count" {
+  imaging = Imaging { ..plain, saturation_intensity: 1e-320 }
+  expect count(imaging, [500, each(900, 1700), 900, 900]) fails :out_of_range
+}
+
 // These are above the background. Scaled by any Factor, they're still short of saturation.
 type Level = Int where 0 <= it <= 1000
 type Factor = Int where 1 <= it <= 60

@@ -104,7 +104,9 @@ spec fn are_on_scale(shots: [Shot], details: [Details], scale: Scale?) -> Bool {
   }
 }
 
-spec fn has_corrections(scale: Scale) -> Bool { scale.light_region is not none }
+spec fn has_corrections(scale: Scale) -> Bool {
+  scale.light_region is not none or scale.saturation_intensity is not none
+}
 
 // Only looks at the shots before `end`.
 spec fn are_averages_of(averages: [Average], shots: [Shot], details: [Details], end: Int) -> Bool {

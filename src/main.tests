@@ -865,6 +865,7 @@ fn check_doubled_places(machine: Apparatus) {
 // have the atoms, and the others show the light.
 const cloud = `"region": {"left": 0, "top": 0, "width": 2, "height": 1}`
 const light_region = `"light_region": {"left": 2, "top": 0, "width": 2, "height": 1}`
+const saturation = `"saturation_intensity": 80`
 
 fn light_plan(fields: [Str]) -> Text {
   """
@@ -940,14 +941,30 @@ test "with a light region, identical clouds get identical counts, and it's then 
   })
 }
 
+test "a saturation intensity can't be added, changed or dropped once a shot is accepted" {
+  with_lab(() => {
+    if each(true, false) {
+      finish_light_lab([light_region])
+      write_file("lab/plan.json", light_plan([light_region, saturation]))
+      return expect_refusal("saturation_intensity wasn't given")
+    }
+
+    write_light_lab([light_region, `"saturation_intensity": 8000`])
+    expect run_command("run lab").stdout.contains("2089.3")
+    write_file("lab/plan.json", light_plan(each([light_region], [light_region, saturation])))
+    expect_refusal("saturation_intensity was 8000")
+  })
+}
+
 test "an old journal's counts had no corrections, so none may be added beside them" {
   is_accepted = each(true, false)
+  (field, name) = each((light_region, "light_region"), (saturation, "saturation_intensity"))
   with_lab(() => {
     var entries = samples.whole_shot(0, "reference", 2700) + samples.whole_shot(1, "a", 693)
     if is_accepted { entries += samples.whole_shot(2, "reference", 2700) }
     write_file("lab/out/journal.jsonl", "{json.encode(entries)}\n")
 
-    write_file("lab/plan.json", light_plan([light_region]))
-    expect_refusal("light_region wasn't given")
+    write_file("lab/plan.json", light_plan([field]))
+    expect_refusal("{name} wasn't given")
   })
 }

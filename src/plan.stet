@@ -57,12 +57,15 @@ pub data Imaging {
   region: Region? = none,
   // A part with no atoms, which shows how the light changed between the atoms and probe pictures.
   light_region: Region? = none,
+  // The light that saturates the atoms, in pixel values. Without it, the light is taken to be weak.
+  saturation_intensity: Finite? = none,
   // How many pixels of the two regions together may be saturated, unlit or opaque.
   max_bad_pixels: Size = 0,
 }
   where atoms_per_pixel > 0.0, "atoms_per_pixel must be above 0",
     light_region is none or region is not none, "light_region needs a region",
-    are_apart(region, light_region), "light_region may share no pixel with region"
+    are_apart(region, light_region), "light_region may share no pixel with region",
+    is_above_zero(saturation_intensity), "saturation_intensity must be above 0"
 
 pub data Region { left: Size, top: Size, width: Size, height: Size }
   where width > 0 and height > 0, "the region is empty"
@@ -81,6 +84,8 @@ fn is_name(text: Str) -> Bool {
 }
 
 fn are_distinct(names: [Name]) -> Bool { Set.of(names).size == names.size }
+
+fn is_above_zero(number: F64?) -> Bool { number is none or (number is some(given) and given > 0.0) }
 
 fn are_apart(one: Region?, other: Region?) -> Bool {
   (some(a), some(b)) = (one, other) else return true

@@ -54,3 +54,9 @@ test "a light region needs a region, which it may touch but not overlap" {
   answer = if 1 <= left <= 3 and 1 <= top <= 3 { "light_region may share no" } else { "accepted" }
   expect imaging_refusal([region, light_region(left, top)]).contains(answer)
 }
+
+test "a saturation intensity is above 0" {
+  expect imaging_refusal([`"saturation_intensity": 0.5`]) == "it was accepted"
+  expect imaging_refusal([`"saturation_intensity": ` + each("0", "-1", "1e999", `"80"`)])
+    .contains("saturation_intensity")
+}
