@@ -1,4 +1,5 @@
 // Says how a shot came out: whether it can be trusted, and for a reference shot whether it passes.
+import ./imaging { Count, Light }
 import ./ledger { Reason, Subject }
 import ./matching { Mismatch, Slot }
 import ./plan { Finite, Instrument, Name, Plan }
@@ -8,47 +9,67 @@ pub data Finding {
   fault: Reason? = none,
   note: Text = "",
   atoms: Int? = none,
+  light: Light? = none,
   readings: Map<Text, Finite> = Map(),
 } where fault is not none or atoms is not none, "a sound shot needs a count"
 
 // What a shot's pictures and readings showed, before it's judged.
 pub type Measurement =
-  | counted(atoms: Int, values: List<Finite>)
+  | counted(count: Count, values: List<Finite>)
   | incomplete(note: Text)
   | doubtful(note: Text)
 
 // Judges a whole shot, which has a reading for each of the plan's instruments.
-pub fn judge(plan: Plan, subject: Subject, atoms: Int, values: [Finite]) -> Finding {
+pub fn judge(plan: Plan, subject: Subject, count: Count, values: [Finite]) -> Finding {
   require values.size == plan.instruments.size
-  claim result.atoms == atoms
-  claim (result.fault is none) == meets_plan(plan, subject, atoms, values)
+  claim result.atoms == count.atoms and result.light == count.light
+  claim (result.fault is none) == meets_plan(plan, subject, count, values)
 
+  // This comes ahead of any other fault.
+  claim if not has_steady_light(plan, count) {
+    result.fault == :doubtful and result.note == "the probe light changed too much"
+  }
+
+  Count { atoms, light } = count
   var readings = Map<Text, Finite>()
   for index, instrument in plan.instruments { readings[instrument.name] = values[index] }
+
+  if imaging.has_light_changed_too_much(plan.imaging, count) {
+    return Finding { fault: :doubtful, note: imaging.light_change_note, atoms, light, readings }
+  }
 
   for index, instrument in plan.instruments {
     if is_out_of_range(instrument, values[index]) {
       note = "{instrument.name} read {values[index]}, which is out of range"
-      return Finding { fault: :doubtful, note, atoms, readings }
+      return Finding { fault: :doubtful, note, atoms, light, readings }
     }
   }
 
   (low, high) = (plan.reference.min_atoms, plan.reference.max_atoms)
   if subject is :reference and (atoms < low or atoms > high) {
     note = "{atoms} atoms is outside {low} to {high}"
-    return Finding { fault: :drifted, note, atoms, readings }
+    return Finding { fault: :drifted, note, atoms, light, readings }
   }
 
-  Finding { atoms, readings }
+  Finding { atoms, light, readings }
 }
 
-pub spec fn meets_plan(plan: Plan, subject: Subject, atoms: Int, values: [Finite]) -> Bool {
+pub spec fn meets_plan(plan: Plan, subject: Subject, count: Count, values: [Finite]) -> Bool {
   values.size == plan.instruments.size
+    and has_steady_light(plan, count)
     and (every index, instrument in plan.instruments {
       (if instrument.min is some(low) { values[index] >= low })
         and (if instrument.max is some(high) { values[index] <= high })
     })
-    and (subject is :setting(_) or plan.reference.min_atoms <= atoms <= plan.reference.max_atoms)
+    and (subject is :setting(_)
+      or plan.reference.min_atoms <= count.atoms <= plan.reference.max_atoms)
+}
+
+// True if the ratio is from 100 - max_light_change percent to 100 + max_light_change percent.
+pub spec fn has_steady_light(plan: Plan, count: Count) -> Bool {
+  if count.light is some(light) and plan.imaging.max_light_change is some(change) {
+    (100 - change) * light.probe <= 100 * light.atoms <= (100 + change) * light.probe
+  }
 }
 
 fn is_out_of_range(instrument: Instrument, value: F64) -> Bool {

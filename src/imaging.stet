@@ -16,10 +16,21 @@ pub data Light { atoms: Positive, probe: Positive }
 
 pub fn Light.ratio(self) -> F64 { F64(@atoms) / F64(@probe) }
 
+// `light` is the total over the light region's good pixels, if the plan has such a region.
+pub data Count { atoms: Int, light: Light? = none }
+
+pub const light_change_note = "the probe light changed too much"
+
+// This uses whole numbers, since rounding could fail a ratio that's exactly on the limit.
+pub fn has_light_changed_too_much(imaging: Imaging, count: Count) -> Bool {
+  (some(light), some(percent)) = (count.light, imaging.max_light_change) else return false
+  100 * i128((light.atoms - light.probe).abs()) > i128(percent) * light.probe
+}
+
 // By Beer and Lambert's law, a pixel's optical density is ln(incoming / transmitted), and is
 // proportional to the atoms in front of it. Noise can make a pixel's share negative, or even the
 // whole count. Those are kept, since dropping them would push the averages up.
-pub fn count_atoms(imaging: Imaging, atoms: Picture, probe: Picture, dark: Picture) -> Int {
+pub fn count_atoms(imaging: Imaging, atoms: Picture, probe: Picture, dark: Picture) -> Count {
   // A count only compares pixels of the same place, on the same scale.
   claim if succeeds {
     every other in [probe, dark] {
@@ -34,7 +45,7 @@ pub fn count_atoms(imaging: Imaging, atoms: Picture, probe: Picture, dark: Pictu
     fail Doubt.region_outside
   }
 
-  var ratio = 1.0, bad_pixels = 0
+  var light: Light? = none, bad_pixels = 0
   if imaging.light_region is some(empty) {
     var in_atoms = 0, in_probe = 0
     bad_pixels += each_good_pixel(empty, atoms, probe, dark, pixel => {
@@ -42,9 +53,10 @@ pub fn count_atoms(imaging: Imaging, atoms: Picture, probe: Picture, dark: Pictu
       in_probe += pixel.probe
     })
 
-    ratio = Light { atoms: in_atoms, probe: in_probe }.ratio()
+    light = Light { atoms: in_atoms, probe: in_probe }
   }
 
+  ratio = light?.ratio() else 1.0
   var density = 0.0
   bad_pixels += each_good_pixel(region, atoms, probe, dark, pixel => {
     (incoming, transmitted) = (ratio * F64(pixel.probe), F64(pixel.atoms))
@@ -57,7 +69,8 @@ pub fn count_atoms(imaging: Imaging, atoms: Picture, probe: Picture, dark: Pictu
   })
 
   if bad_pixels > imaging.max_bad_pixels { fail Doubt.bad_pixels }
-  (density * imaging.atoms_per_pixel).round().to_int() else fail Doubt.out_of_range
+  total = (density * imaging.atoms_per_pixel).round().to_int() else fail Doubt.out_of_range
+  Count { atoms: total, light }
 }
 
 // Returns how many pixels were bad. However many the plan allows, a region needs a good one.

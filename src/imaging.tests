@@ -7,7 +7,7 @@ const unlit: [u16] = [100, 100, 100, 100]
 fn count(imaging: Imaging, atoms: [u16], probe: [u16] = lit, dark: [u16] = unlit) -> Int {
   files = [picture_file(atoms), picture_file(probe), picture_file(dark)]
   pictures = files.map(file => pgm.decode(file) else panic("it's a PGM"))
-  count_atoms(imaging, pictures[0], pictures[1], pictures[2])
+  count_atoms(imaging, pictures[0], pictures[1], pictures[2]).atoms
 }
 
 test "each halving of a pixel's light is ln 2 of optical density" {

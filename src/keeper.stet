@@ -298,8 +298,9 @@ pub fn Keeper.settle(edit self, number: Size, measurement: Measurement) {
         if details is Details { time: some(time), setup: some(own), .. }
           and @book.sightings.has_repeat(own, time) =>
             details.finding?.fault == :doubtful and details.finding?.atoms is none
-      :counted(atoms, values) => details.finding?.atoms == atoms
-        and is_sound(details) == meets_plan(@book.plan, subject, atoms, values)
+      :counted(count, values) => details.finding?.atoms == count.atoms
+        and details.finding?.light == count.light
+        and is_sound(details) == meets_plan(@book.plan, subject, count, values)
       :incomplete(_) => details.finding?.fault == :incomplete
       :doubtful(_) => details.finding?.fault == :doubtful
     }
@@ -315,8 +316,8 @@ pub fn Keeper.settle(edit self, number: Size, measurement: Measurement) {
   }
 
   finding = match measurement {
-    :counted(atoms, values) =>
-      findings.judge(@book.plan, @book.ledger.shots[number].subject, atoms, values)
+    :counted(count, values) =>
+      findings.judge(@book.plan, @book.ledger.shots[number].subject, count, values)
     :incomplete(note) => findings.incomplete(note)
     :doubtful(note) => findings.doubtful(note)
   }

@@ -866,6 +866,7 @@ fn check_doubled_places(machine: Apparatus) {
 const cloud = `"region": {"left": 0, "top": 0, "width": 2, "height": 1}`
 const light_region = `"light_region": {"left": 2, "top": 0, "width": 2, "height": 1}`
 const saturation = `"saturation_intensity": 80`
+const light_limit = `"max_light_change": 25`
 
 fn light_plan(fields: [Str]) -> Text {
   """
@@ -966,5 +967,40 @@ test "an old journal's counts had no corrections, so none may be added beside th
 
     write_file("lab/plan.json", light_plan([field]))
     expect_refusal("{name} wasn't given")
+  })
+}
+
+test "the results show each light ratio, and a stricter limit doesn't judge them again" {
+  with_lab(() => {
+    finish_light_lab([light_region, light_limit])
+    write_file("lab/plan.json", light_plan([
+      light_region,
+      light_limit.replace("25", each("25", "0")),
+    ]))
+    expect run_command("run lab").exit_code == 0
+    expect run_command("results lab").stdout.lines() == [
+      "shot,setting,time,status,atoms,before,after,note,light,reading:laser",
+      "0,reference,1000,passed,550,,,,,",
+      "1,a,4000,accepted,2079,0,4,,1.0000,1.5",
+      "2,a,7000,accepted,2079,0,4,,1.2500,1.5",
+      "3,a,10000,accepted,2079,0,4,,0.7500,1.5",
+      "4,reference,13000,passed,573,,,,1.0404,1.5",
+    ]
+  })
+}
+
+test "a shot whose light changed too much is run again, and shows its ratio while it has a count" {
+  with_lab(() => {
+    write_light_lab([light_region, light_limit.replace("25", "24")])
+    _ = start_worker()
+    apparatus.append("camera.log", "10101")
+    wait(1s)
+
+    expect run_command("results lab").stdout.lines()[2..5] == [
+      "1,a,4000,accepted,2079,0,4,,1.0000,1.5",
+      "2,a,7000,doubtful,2079,,,the probe light changed too much,1.2500,1.5",
+      "3,a,10000,doubtful,,,,more than one atoms picture,,",
+    ]
+    expect read_file("lab/out/requests.txt") == "5 a\n6 a\n7 reference\n"
   })
 }

@@ -7,6 +7,8 @@ pub type Name = Text where is_name(it), "must be letters, digits or _-+.= and no
 
 pub type Positive = Int where it >= 1, "must be at least 1"
 
+pub type Percentage = Int where it >= 0, "must be 0 or more"
+
 // A time or a delay in milliseconds. The bound is some 30,000 years, and keeps sums in range.
 pub type Millis = Int where 0 <= it <= 1_000_000_000_000_000
 
@@ -61,11 +63,14 @@ pub data Imaging {
   saturation_intensity: Finite? = none,
   // How many pixels of the two regions together may be saturated, unlit or opaque.
   max_bad_pixels: Size = 0,
+  // How far a shot's light ratio may be from 1.
+  max_light_change: Percentage? = none,
 }
   where atoms_per_pixel > 0.0, "atoms_per_pixel must be above 0",
     light_region is none or region is not none, "light_region needs a region",
     are_apart(region, light_region), "light_region may share no pixel with region",
-    is_above_zero(saturation_intensity), "saturation_intensity must be above 0"
+    is_above_zero(saturation_intensity), "saturation_intensity must be above 0",
+    max_light_change is none or light_region is not none, "max_light_change needs a light_region"
 
 pub data Region { left: Size, top: Size, width: Size, height: Size }
   where width > 0 and height > 0, "the region is empty"

@@ -60,3 +60,12 @@ test "a saturation intensity is above 0" {
   expect imaging_refusal([`"saturation_intensity": ` + each("0", "-1", "1e999", `"80"`)])
     .contains("saturation_intensity")
 }
+
+test "a limit on the light's change is a whole percentage, and needs a light region" {
+  change = `"max_light_change": `
+  expect imaging_refusal([region, light_region(0, 0), change + each("0", "250")])
+    == "it was accepted"
+  expect imaging_refusal([region, light_region(0, 0), change + each("-1", "2.5")])
+    .contains("max_light_change")
+  expect imaging_refusal([region, change + "5"]).contains("max_light_change needs a light_region")
+}

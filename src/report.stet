@@ -94,7 +94,9 @@ fn label(stage: Stage) -> Text {
 pub fn results(book: Logbook) -> Text {
   var writer = csv.Writer.for_programs(',', :lf)
   instruments = book.plan.instruments
-  titles: List<Text> = ["shot", "setting", "time", "status", "atoms", "before", "after", "note"]
+  shows_light = book.plan.imaging.light_region is not none
+  var titles: List<Text> = ["shot", "setting", "time", "status", "atoms", "before", "after", "note"]
+  if shows_light { titles.push("light") }
   writer.write_row(titles + instruments.map(instrument => "reading:{instrument.name}"))
 
   for number, shot in book.ledger.shots {
@@ -105,7 +107,7 @@ pub fn results(book: Logbook) -> Text {
       (none, none)
     }
 
-    cells: List<Text> = [
+    var cells: List<Text> = [
       "{number}",
       book.name_of(shot.subject),
       cell(details.time),
@@ -115,6 +117,10 @@ pub fn results(book: Logbook) -> Text {
       cell(after),
       details.finding?.note else "",
     ]
+    if shows_light {
+      cells.push(details.finding?.light?.ratio().to_fixed(4) else "")
+    }
+
     readings = instruments.map(instrument => {
       if details.finding?.readings.get(instrument.name) is some(value) { "{value}" } else { "" }
     })

@@ -1,6 +1,7 @@
 // What several modules' tests share.
 import ./assembler { Trigger }
 import ./findings
+import ./imaging { Count }
 import ./ledger { Subject }
 import ./logbook { Entry, Logbook, Request, Settlement, Skip }
 import ./plan { Name, Plan }
@@ -28,7 +29,7 @@ pub fn picture_file(pixels: [u16]) -> List<u8> {
 
 pub fn whole_shot(number: Size, subject: Name, atoms: Int, laser: F64 = 10.0) -> List<Entry> {
   kind: Subject = if subject == "reference" { :reference } else { :setting(0) }
-  finding = findings.judge(sample_plan(), kind, atoms, [laser, 0.25])
+  finding = findings.judge(sample_plan(), kind, Count { atoms }, [laser, 0.25])
   [
     :requested(Request { number, subject }),
     :fired(Trigger { time: 3000 * (number + 1), number }),
