@@ -4,6 +4,9 @@ import ./plan { Imaging, Positive, Region }
 
 // Why three pictures give no count that can be trusted.
 pub table Doubt  | message: Str {
+  atoms_damaged  | "the atoms picture is damaged"
+  probe_damaged  | "the probe picture is damaged"
+  dark_damaged   | "the dark picture is damaged"
   sizes_differ   | "the pictures differ in size"
   depths_differ  | "the pictures differ in bit depth"
   region_outside | "the region isn't inside the pictures"

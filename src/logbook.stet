@@ -8,7 +8,7 @@ import ./findings { Finding }
 import ./ledger {
   Ledger, Shot, Stage, Subject, has_settled_block, is_confirmed_block, lacks_references,
 }
-import ./matching
+import ./matching { PictureTimes }
 import ./plan { Millis, Name, Plan }
 import ./setup { Scale, Setup }
 import ./sightings { Sighting, Sightings }
@@ -262,6 +262,13 @@ pub fn Logbook.find_repeat(self, number: Size) -> Text? {
   details = @details[number]
   setup = try (if details.finding is none { @setup } else { details.setup })
   findings.repeat_note(setup.instruments, try @sightings.find_repeat(setup, try details.time))
+}
+
+// Returns the pictures that a shot's count was made from, unless the journal is too old to say.
+// They needn't be saved with the count, since a shot only keeps one while no other picture fits.
+pub fn Logbook.find_pictures(self, number: Size) -> PictureTimes? {
+  details = @details[number]
+  @sightings.find_pictures(try details.setup?.timing, try details.time)
 }
 
 // The plan's instruments, and those that have left it but could still spoil a count.

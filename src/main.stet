@@ -1,7 +1,8 @@
-// shots run|status|results LAB
+// shots run|status|results|recount LAB
 import cli
 import io
 import ./lab { Lab }
+import ./recount
 import ./report
 import ./worker
 
@@ -14,12 +15,14 @@ type Command =
   | run(lab: cli.File)      // work until every setting has reached its target
   | status(lab: cli.File)   // show the running averages, and which settings still need data
   | results(lab: cli.File)  // print every shot as CSV
+  | recount(lab: cli.File)  // count the accepted shots again, with the plan's present imaging
 
 fn run(command: Command) {
   match command {
     :run(top) => worker.run(Lab(top.path()))
     :status(top) => io.write_stdout(report.status(Lab(top.path()).read_logbook()))
     :results(top) => io.write_stdout(report.results(Lab(top.path()).read_logbook()))
+    :recount(top) => recount.run(Lab(top.path()))
   }
 }
 

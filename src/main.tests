@@ -208,7 +208,7 @@ test "a count that's changed in the journal stops every command" {
     changed = good.replace(`"atoms":6438`, `"atoms":9438`)
     write_file("lab/out/journal.jsonl", changed)
 
-    for command in ["run", "status", "results"] {
+    for command in ["run", "status", "results", "recount"] {
       result = run_command("{command} lab")
       expect result.exit_code == 1
         and result.stdout == ""
@@ -1002,5 +1002,55 @@ test "a shot whose light changed too much is run again, and shows its ratio whil
       "3,a,10000,doubtful,,,,more than one atoms picture,,",
     ]
     expect read_file("lab/out/requests.txt") == "5 a\n6 a\n7 reference\n"
+  })
+}
+
+test "a recount uses a shot's own pictures, whatever the timing and the camera's log say now" {
+  with_lab(() => {
+    finish_light_lab([light_region, light_limit])
+    later = light_plan([light_region, light_limit, saturation])
+      .replace(`100, "probe_ms": 300, "dark_ms": 500`, `300, "probe_ms": 500, "dark_ms": 700`)
+    write_file("lab/plan.json", later)
+    write_file("lab/in/camera.log", each("\n", "1100\n1300\n1500\n4101\n"))
+    write_pictures(1000, "ZZPd")
+    before = output_files()
+
+    expect run_command("recount lab") == CommandResult {
+      stdout: """
+        setting    shots  recounted   atoms  error
+        a              3          3  3079.0  144.3
+        reference      2          1   988.0      -
+
+        """,
+      stderr: "shot 0 (reference) is left out: the journal is too old to say which pictures it had\n",
+    }
+
+    expect output_files() == before
+  })
+}
+
+test "a recount with nothing to count has every row, and makes no file" {
+  with_lab(() => {
+    expect run_command("recount lab") == CommandResult {
+      stdout: """
+        setting    shots  recounted  atoms  error
+        near           0          0      -      -
+        far            0          0      -      -
+        reference      0          0      -      -
+
+        """,
+    }
+
+    expect output_files() == [none, none]
+  })
+}
+
+test "a picture that the disk won't give stops a recount, and isn't blamed on the shot" {
+  with_lab(() => {
+    finish_light_lab([light_region])
+    main_host().edit_disk(disk => _ = disk.files.swap_remove("lab/in/pictures/7300.pgm"))
+    write_file("lab/in/pictures/7300.pgm/inside", "")
+    result = run_command("recount lab")
+    expect result.exit_code == 1 and result.stdout == "" and result.stderr.contains("7300.pgm")
   })
 }

@@ -23,6 +23,13 @@ pub type Mismatch =
 
 pub data Assembly { atoms: Part, probe: Part, dark: Part, readings: List<Part> }
 
+// These name the files of a shot's pictures.
+pub data PictureTimes { atoms: Millis, probe: Millis, dark: Millis }
+
+pub fn Assembly.picture_times(self) -> PictureTimes {
+  PictureTimes { atoms: @atoms.time, probe: @probe.time, dark: @dark.time }
+}
+
 // A shot's parts are due from this long before its trigger,
 pub fn lead(timing: Timing) -> Int { timing.tolerance_ms }
 

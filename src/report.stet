@@ -1,8 +1,10 @@
 // What people and the sequencer are shown of a logbook.
 import csv
 import unicode
+import ./average { Average }
 import ./ledger { Stage }
 import ./logbook { Entry, Logbook, Repeat }
+import ./plan { Name }
 
 // A line for each request, with its number and its setting.
 pub fn request_list(book: Logbook) -> Text {
@@ -20,7 +22,6 @@ pub fn status(book: Logbook) -> Text {
     ["setting", "target", "accepted", "pending", "requested", "needs", "atoms", "error"],
   ]
   for index, tally in book.ledger.tallies {
-    average = book.averages[index]
     counts = [
       tally.target,
       tally.accepted,
@@ -28,19 +29,25 @@ pub fn status(book: Logbook) -> Text {
       tally.requested,
       tally.target - tally.accepted,
     ]
-    estimates = [average.mean(), average.standard_error()]
-    rows.push(
-      [book.name_of(:setting(index))]
-        + counts.map(count => "{count}")
-        + estimates.map(estimate => estimate.map(atoms => atoms.to_fixed(1)) else "-")
-    )
+    rows.push(row(book.name_of(:setting(index)), counts, book.averages[index]))
   }
 
+  "{lay_out(rows)}{state_of_apparatus(book)}\n"
+}
+
+pub fn row(name: Name, counts: [Int], average: Average) -> List<Text> {
+  estimates = [average.mean(), average.standard_error()]
+  [name]
+    + counts.map(count => "{count}")
+    + estimates.map(estimate => estimate.map(atoms => atoms.to_fixed(1)) else "-")
+}
+
+pub fn lay_out(rows: [List<Text>]) -> Text {
   alignments = List.filled_by(rows[0].size, column => {
     if column == 0 { unicode.Align.left } else { unicode.Align.right }
   })
 
-  "{unicode.format_table(rows, alignments)}{state_of_apparatus(book)}\n"
+  unicode.format_table(rows, alignments)
 }
 
 fn state_of_apparatus(book: Logbook) -> Text {

@@ -1,7 +1,7 @@
 // Every picture and reading that has been read from the logs. The journal keeps them, since a
 // second one for the same place may come at any time, and by then the first may have left its log.
 import sorted { SortedMap }
-import ./matching { Slot }
+import ./matching { PictureTimes, Slot }
 import ./plan { Finite, Millis, Name, Timing }
 import ./setup { Setup }
 
@@ -82,6 +82,22 @@ pub fn Sightings.find_repeat(self, setup: Setup, trigger: Millis) -> Slot? {
   }
 
   none
+}
+
+// Returns none unless just one picture fits each of a shot's three places.
+pub fn Sightings.find_pictures(self, timing: Timing, trigger: Millis) -> PictureTimes? {
+  PictureTimes {
+    atoms: try @find_picture(timing, trigger + timing.atoms_ms),
+    probe: try @find_picture(timing, trigger + timing.probe_ms),
+    dark: try @find_picture(timing, trigger + timing.dark_ms),
+  }
+}
+
+fn Sightings.find_picture(self, timing: Timing, due: Int) -> Millis? {
+  near = @between(due - timing.tolerance_ms, due + timing.tolerance_ms)
+  pictures = near.filter(line => line.reading is none)
+  first = try pictures.first()
+  if pictures.all(line => line == first) { first.time } else { none }
 }
 
 fn Sightings.between(self, first: Int, last: Int) -> List<Sighting> {
