@@ -6,6 +6,7 @@ import server/scenarios {
   write_file,
 }
 import ./apparatus { Apparatus, Extra, Mishap, Place, Rules }
+import ./average { Average }
 import ./plan { Instrument, Timing }
 import ./samples { plan_json, sample_entries, sample_logbook, sample_plan }
 
@@ -121,6 +122,30 @@ fn finish(process: HostProcess, edit machine: Apparatus) {
   accepted = check_rules(machine)
   expect accepted.size == machine.deserving().size
   expect accepted.map(row => row.setting).sorted() == ["far", "far", "near", "near", "near"]
+  check_recount_agrees()
+}
+
+// The imaging and the pictures haven't changed, so a recount has to find the same counts.
+fn check_recount_agrees() {
+  counted = result_rows().filter(row => row.status is "accepted" | "passed")
+  expect_recount(["near", "far", "reference"], counted)
+}
+
+// A row with no count is one that has to be left out, for the reason in its note.
+fn expect_recount(names: [Str], rows: [Row]) {
+  var lines: List<List<Text>> = [["setting", "shots", "recounted", "atoms", "error"]]
+  for name in names {
+    own = rows.filter(row => row.setting == name)
+    var average = Average()
+    for atoms in own.filter_map(row => row.atoms) { average.add(atoms) }
+    lines.push(report.row(name, [own.size, average.count], average))
+  }
+
+  reasons = rows
+    .filter(row => row.atoms is none)
+    .map(row => "shot {row.shot} ({row.setting}) is left out: {row.note}\n")
+  expect run_command("recount lab")
+    == CommandResult { stdout: report.lay_out(lines), stderr: reasons.join("") }
 }
 
 table Story   | mishap: Mishap   | message: Str {
@@ -1052,5 +1077,196 @@ test "a picture that the disk won't give stops a recount, and isn't blamed on th
     write_file("lab/in/pictures/7300.pgm/inside", "")
     result = run_command("recount lab")
     expect result.exit_code == 1 and result.stdout == "" and result.stderr.contains("7300.pgm")
+  })
+}
+
+// The release before the corrections wrote this. It saved the timing and the camera's lines.
+const previous_journal = """
+  \{"crc":"cc743095","after":"00000000","entries":[\{"event":"setup","timing":\{"atoms_ms":100,"probe_ms":300,"dark_ms":500,"tolerance_ms":20,"wait_ms":5000},"instruments":[],"scale":\{"atoms_per_pixel":1000,"region":\{"left":0,"top":0,"width":2,"height":1}}},\{"event":"requested","number":0,"subject":"reference"}]}
+  \{"crc":"f7f8ca34","after":"80b8443c","entries":[\{"event":"fired","time":1000,"number":0},\{"event":"seen","time":1100},\{"event":"seen","time":1300},\{"event":"seen","time":1500}]}
+  \{"crc":"5869268e","after":"17a90fe3","entries":[\{"event":"settled","number":0,"finding":\{"note":"","atoms":494,"readings":\{}}},\{"event":"requested","number":1,"subject":"a"},\{"event":"requested","number":2,"subject":"b"},\{"event":"requested","number":3,"subject":"a"},\{"event":"requested","number":4,"subject":"a"},\{"event":"requested","number":5,"subject":"a"},\{"event":"requested","number":6,"subject":"a"},\{"event":"requested","number":7,"subject":"reference"}]}
+  \{"crc":"e8845d18","after":"c83f223c","entries":[\{"event":"fired","time":4000,"number":1},\{"event":"fired","time":7000,"number":2},\{"event":"fired","time":10000,"number":3},\{"event":"fired","time":13000,"number":4},\{"event":"fired","time":16000,"number":5},\{"event":"fired","time":19000,"number":6},\{"event":"fired","time":22000,"number":7},\{"event":"seen","time":4100},\{"event":"seen","time":4300},\{"event":"seen","time":4500},\{"event":"seen","time":7100},\{"event":"seen","time":7300},\{"event":"seen","time":7500},\{"event":"seen","time":10100},\{"event":"seen","time":10300},\{"event":"seen","time":10500},\{"event":"seen","time":13100},\{"event":"seen","time":13300},\{"event":"seen","time":13500},\{"event":"seen","time":16100},\{"event":"seen","time":16300},\{"event":"seen","time":16500},\{"event":"seen","time":19100},\{"event":"seen","time":19300},\{"event":"seen","time":19500},\{"event":"seen","time":22100},\{"event":"seen","time":22300},\{"event":"seen","time":22500}]}
+  \{"crc":"402db39a","after":"afddf51f","entries":[\{"event":"settled","number":1,"finding":\{"note":"","atoms":2079,"readings":\{}}},\{"event":"settled","number":2,"finding":\{"note":"","atoms":1386,"readings":\{}}},\{"event":"settled","number":3,"finding":\{"note":"","atoms":1633,"readings":\{}}},\{"event":"settled","number":4,"finding":\{"note":"","atoms":1633,"readings":\{}}},\{"event":"settled","number":6,"finding":\{"note":"","atoms":693,"readings":\{}}},\{"event":"settled","number":7,"finding":\{"note":"","atoms":494,"readings":\{}}},\{"event":"settled","number":5,"finding":\{"note":"","atoms":2655,"readings":\{}}}]}
+
+  """
+
+fn write_previous_plan(fields: [Str]) {
+  plan = light_plan([`"max_bad_pixels": 1`] + fields)
+    .replace(`"target": 3}`, `"target": 5}, {"name": "b", "target": 1}`)
+    .replace(`3, "min_atoms": 500`, `6, "min_atoms": 400`)
+    .replace(`"instruments": [{"name": "laser"}]`, `"list_size": 9`)
+  write_file("lab/plan.json", plan)
+}
+
+test "the previous release's shots can be recounted with corrections, but not added to" {
+  with_lab(() => {
+    for number, atoms in ["ZZPd", "H8Pd", "HHPd", "P<Ux", "P<Vx", "@4(U", "H((d"] {
+      log_shot(number, atoms)
+    }
+
+    log_shot(7, "ZZQf", probe: "hhPc")
+    main_host().edit_disk(disk => _ = disk.files.swap_remove("lab/in/pictures/7300.pgm"))
+    write_file("lab/out/journal.jsonl", previous_journal)
+    missing = "shot 2 (b) is left out: lab/in/pictures/7300.pgm: no such file or folder"
+
+    write_previous_plan([])
+    expect run_command("recount lab") == CommandResult {
+      stdout: """
+        setting    shots  recounted   atoms  error
+        a              5          5  1738.6  321.8
+        b              1          0       -      -
+        reference      2          2   494.0    0.0
+
+        """,
+      stderr: "{missing}\n",
+    }
+
+    write_previous_plan([light_region, light_limit])
+    expect run_command("recount lab") == CommandResult {
+      stdout: """
+        setting    shots  recounted   atoms  error
+        a              5          3  2079.0    0.0
+        b              1          0       -      -
+        reference      2          2   533.5   39.5
+
+        """,
+      stderr: """
+        {missing}
+        shot 4 (a) is left out: the probe light changed too much
+        shot 6 (a) is left out: too many pixels are saturated, unlit or opaque
+
+        """,
+    }
+
+    expect_refusal("light_region wasn't given")
+
+    write_previous_plan([
+      `"light_region": {"left": 1, "top": 0, "width": 3, "height": 1}`,
+      light_limit,
+    ])
+    wrong = run_command("recount lab")
+    expect wrong.exit_code == 2 and wrong.stdout == "" and wrong.stderr.contains("light_region")
+  })
+}
+
+// The background is 40, so the lowest and the highest of these are bad.
+type Level = u8 where it >= 40
+type BadPixels = Int where 0 <= it <= 2
+
+data Corrections {
+  has_light_region: Bool,
+  is_saturated: Bool,
+  max_light_change: u8?,
+  max_bad_pixels: BadPixels,
+}
+
+fn write_plan_correcting(corrections: Corrections) {
+  var fields: List<Text> = [`"max_bad_pixels": ` + "{corrections.max_bad_pixels}"]
+  if corrections.is_saturated { fields.push(saturation) }
+  if corrections.has_light_region {
+    fields.push(light_region)
+    if corrections.max_light_change is some(change) {
+      fields.push(light_limit.replace("25", "{change}"))
+    }
+  }
+
+  plan = light_plan(fields.map(field => field[..]))
+    .replace(`"target": 3`, `"target": 99`)
+    .replace(`500, "max_atoms": 600`, `-999999, "max_atoms": 999999`)
+    .replace("laser", "field")
+  write_file("lab/plan.json", plan)
+}
+
+// What the ticket's words make of an atoms picture that `log_shot` wrote: a count, and a note.
+fn model_count(corrections: Corrections, picture: [u8]) -> (Int?, Text) {
+  shadow = picture.map(level => F64(level) - 40.0)
+  probe = [64.0, 64.0, 40.0, 60.0]
+  good = (if corrections.has_light_region { [0, 1, 2, 3] } else { [0, 1] }).filter(
+    at => 40 < picture[at] < 255
+  )
+  (in_cloud, in_light) = (good.filter(at => at < 2), good.filter(at => at >= 2))
+  if (if corrections.has_light_region { 4 } else { 2 }) - good.size > corrections.max_bad_pixels
+      or in_cloud.is_empty()
+      or (corrections.has_light_region and in_light.is_empty()) {
+    return (none, "too many pixels are saturated, unlit or opaque")
+  }
+
+  ratio = if in_light.is_empty() {
+    1.0
+  } else {
+    in_light.sum(at => shadow[at]) / in_light.sum(at => probe[at])
+  }
+
+  density = in_cloud.sum(at => {
+    (l, s) = (ratio * probe[at], shadow[at])
+    (l / s).ln() + (if corrections.is_saturated { (l - s) / 80.0 } else { 0.0 })
+  })
+
+  is_unsteady = corrections.max_light_change is some(change)
+    and (ratio - 1.0).abs() * 100.0 > F64(change) + 1e-9
+  (
+    (density * 1000.0).round().to_int(),
+    if is_unsteady { "the probe light changed too much" } else { "" },
+  )
+}
+
+fn check_recount(corrections: Corrections, pictures: [List<u8>]) {
+  rows = result_rows().filter(row => row.status is "accepted" | "passed").map(row => {
+    (atoms, note) = model_count(corrections, pictures[row.shot])
+    Row { ..row, atoms: if note.is_empty() { atoms } else { none }, note }
+  })
+
+  expect_recount(["a", "reference"], rows)
+}
+
+type LightStep = steady_shots(ShotCount) | shot([Level; 4]) | change(Corrections)
+type LightSteps = List<LightStep> where it.size <= 10
+
+test "no average mixes corrections, and a recount beside the worker uses the plan's" (
+  first: Corrections,
+  steps: LightSteps,
+) {
+  set_time_limit(120s)
+  with_lab(() => {
+    write_plan_correcting(first)
+    var process = start_worker(), used = first, pictures = List<List<u8>>()
+    for step in steps {
+      start = pictures.size
+      match step {
+        :steady_shots(count) => for _ in 0..count {
+          pictures.push([u8(50 + pictures.size), 60, 80, 100])
+        }
+        :shot(levels) => pictures.push(levels[..].map(level => u8(level)))
+        :change(wanted) => {
+          write_plan_correcting(wanted)
+          check_recount(wanted, pictures)
+
+          is_fixed = not live_counts().is_empty()
+            and (wanted.has_light_region, wanted.is_saturated)
+              != (used.has_light_region, used.is_saturated)
+          process.signal(:kill)
+          process = start_worker()
+          expect process.exit_code() == if is_fixed { some(1) } else { none }
+          if is_fixed {
+            write_plan_correcting(used)
+            process = start_worker()
+          } else {
+            used = wanted
+          }
+        }
+      }
+
+      for number in start..pictures.size {
+        log_shot(number, pictures[number])
+        apparatus.append("readings/field.log", "{1000 + 3000 * number} {number}")
+        wait(1s)
+      }
+
+      for row in result_rows()[start..pictures.size] {
+        expect (row.atoms, row.note) == model_count(used, pictures[row.shot])
+      }
+    }
+
+    check_recount(used, pictures)
   })
 }
