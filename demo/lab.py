@@ -10,7 +10,7 @@ import struct
 import time
 from pathlib import Path
 
-MISHAPS = ["skip", "lose-picture", "lose-reading", "unlock-laser", "block-probe", "drift"]
+MISHAPS = ["skip", "lose-picture", "lose-reading", "unlock-laser", "block-probe", "flash", "drift"]
 
 
 def append(path, line):
@@ -24,16 +24,23 @@ def true_atoms(setting, mishap):
     return round(100_000 * scale * math.exp(-hold_ms / 150))
 
 
-def pictures(density, size, mishap):
-    """Returns the atoms, probe and dark pictures of a round cloud of this total optical density."""
+def pictures(atoms, imaging, mishap):
+    """Returns the atoms, probe and dark pictures of a round cloud that fills a square region.
+
+    The light region is the rows below it. The light flickers by up to 2% between the pictures.
+    """
+    size = imaging["region"]["width"]
+    height = size + imaging["light_region"]["height"]
     profile = [math.exp(-(((x - size / 2) / (size / 4)) ** 2)) for x in range(size)]
-    peak = density / sum(profile) ** 2
-    light = 0 if mishap == "block-probe" else random.randint(30_000, 50_000)
+    peak = atoms / imaging["atoms_per_pixel"] / sum(profile) ** 2
+    probe = 0 if mishap == "block-probe" else random.randint(30_000, 50_000)
+    light = round(probe * (1.2 if mishap == "flash" else random.uniform(0.98, 1.02)))
     dark = random.randint(100, 900)
-    shadow = [round(dark + light * math.exp(-peak * a * b)) for a in profile for b in profile]
+    rows = profile + [0] * (height - size)
+    shadow = [round(dark + light * math.exp(-peak * a * b)) for a in rows for b in profile]
     return [
-        f"P5 {size} {size} 65535\n".encode() + struct.pack(f">{size * size}H", *pixels)
-        for pixels in (shadow, [dark + light] * size**2, [dark] * size**2)
+        f"P5 {size} {height} 65535\n".encode() + struct.pack(f">{len(shadow)}H", *pixels)
+        for pixels in (shadow, [dark + probe] * len(shadow), [dark] * len(shadow))
     ]
 
 
@@ -46,7 +53,7 @@ def shoot(inputs, number, setting, options):
 
     # The lab's clock shows a shot every three seconds, however fast this runs.
     trigger = 1_800_000_000_000 + 3000 * number
-    files = pictures(atoms / options.atoms_per_pixel, options.size, mishap)
+    files = pictures(atoms, options.imaging, mishap)
     append(inputs / "sequencer.log", f"{trigger} {number}")
 
     lost = random.choice([100, 300, 500]) if mishap == "lose-picture" else None
@@ -75,13 +82,12 @@ def main():
     parser.add_argument("lab", type=Path)
     parser.add_argument("--pause", type=float, default=0.1, help="seconds between shots")
     parser.add_argument("--idle", type=float, default=3, help="seconds to wait for a request")
-    parser.add_argument("--size", type=int, default=48, help="the pictures' width and height")
     parser.add_argument("--mishaps", type=float, default=0.12, help="the share of shots spoiled")
     parser.add_argument("--seed", type=int, default=1)
     options = parser.parse_args()
     random.seed(options.seed)
     plan = json.loads((options.lab / "plan.json").read_text())
-    options.atoms_per_pixel = plan["imaging"]["atoms_per_pixel"]
+    options.imaging = plan["imaging"]
 
     inputs = options.lab / "in"
     for name in ["pictures", "readings"]:

@@ -6,7 +6,7 @@ here=$(dirname "$0")
 demo=$here/../demo
 
 mkdir lab
-sed 's/"target": [0-9]*/"target": 10000/; s/"interval": 6/"interval": 50/
+sed 's/"target": [0-9]*/"target": 10000/; s/"interval": 6/"interval": 50/; s/: 48/: 16/g
   s/"wait_ms": 500/"wait_ms": 5000/; s/"instruments"/"list_size": 40000, &/' \
   "$demo/plan.json" > lab/plan.json
 
@@ -19,7 +19,7 @@ take_turns() {
   done
   kill $!
   wait $! 2> /dev/null || true
-  python3 "$demo/lab.py" lab --idle 0.5 --pause 0 --size 16 --mishaps 0 >> truth
+  python3 "$demo/lab.py" lab --idle 0.5 --pause 0 --mishaps 0 >> truth
 }
 
 take_turns 0
@@ -38,4 +38,4 @@ done
 kill $!
 wait $! 2> /dev/null || true
 "$PROGRAM" results lab > results.csv
-[ "$(grep -c ',doubtful,,,,more than one field reading,,$' results.csv)" = "$(wc -l < truth)" ]
+[ "$(grep -c ',doubtful,,,,more than one field reading,,,$' results.csv)" = "$(wc -l < truth)" ]

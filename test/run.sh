@@ -20,7 +20,21 @@ finish_and_check() {
   "$PROGRAM" status lab | grep -q 'Every setting has reached its target'
   "$PROGRAM" results lab > results.csv
   python3 "$here/check_results.py" lab/plan.json truth results.csv
+  check_recount
   rm -r lab
+}
+
+# A recount has to give the averages of `status`. Without the pictures, it has to name every shot.
+check_recount() {
+  "$PROGRAM" status lab | awk '/^hold/ { print $1, $3, $3, $7, $8 }' > expected
+  timeout 60 "$PROGRAM" recount lab > out 2> err
+  awk '/^hold/ { print $1, $2, $3, $4, $5 }' out | diff expected -
+  [ ! -s err ]
+
+  rm -r lab/in/pictures
+  awk -F, '$4 == "accepted" || $4 == "passed" { print "shot " $1 }' results.csv > expected
+  timeout 60 "$PROGRAM" recount lab > out 2> err
+  cut -d ' ' -f 1,2 err | cmp expected -
 }
 
 # Writes the demo's plan, as changed by a sed script. The wait is long enough for a busy machine.
@@ -40,12 +54,13 @@ done
 finish_and_check
 
 echo "30,000 shots, which is a day of a real lab's work"
-new_lab 's/"target": [0-9]*/"target": 10000/; s/"interval": 6/"interval": 50/
+new_lab 's/"target": [0-9]*/"target": 10000/; s/"interval": 6/"interval": 50/; s/: 48/: 16/g
   s/"instruments"/"list_size": 5000, &/'
-start_apparatus --pause 0 --size 16 --mishaps 0.002
+start_apparatus --pause 0 --mishaps 0.002
 finish_and_check
 
 echo "pictures of a million pixels"
-new_lab 's/"target": [0-9]*/"target": 2/; s/"atoms_per_pixel": 500/"atoms_per_pixel": 1/'
-start_apparatus --pause 0 --size 1024 --mishaps 0
+new_lab 's/"target": [0-9]*/"target": 2/; s/"atoms_per_pixel": 500/"atoms_per_pixel": 1/
+  s/: 48/: 1024/g'
+start_apparatus --pause 0 --mishaps 0
 finish_and_check
