@@ -88,6 +88,13 @@ pub type Logbook {
   // All the counts that are in an average, or may come to be, were made on one scale.
   claim are_on_scale(@ledger.shots, @details, @setup?.scale)
 
+  // A count that was made before any setup was saved is never joined by a corrected one.
+  claim if @setup is some(latest) and has_corrections(latest.scale) {
+    every number, shot in @ledger.shots {
+      if shot.stage is :held | :accepted(_, _) { @details.get(number)?.setup is not none }
+    }
+  }
+
   // No shot has a place that's out of reach.
   claim is_in_reach(@setup, @reach_ms)
   claim every details in @details { is_in_reach(details.setup, @reach_ms) }
@@ -267,6 +274,12 @@ pub fn Logbook.find_repeat(self, number: Size) -> Text? {
 // Returns the pictures that a shot's count was made from, unless the journal is too old to say.
 // They needn't be saved with the count, since a shot only keeps one while no other picture fits.
 pub fn Logbook.find_pictures(self, number: Size) -> PictureTimes? {
+  claim every times: PictureTimes {
+    (result == times)
+      == (@details[number] is Details { time: some(time), setup: some(own), .. }
+        and @sightings.are_only_pictures(own.timing, time, times))
+  }
+
   details = @details[number]
   @sightings.find_pictures(try details.setup?.timing, try details.time)
 }

@@ -93,11 +93,28 @@ fn are_distinct(names: [Name]) -> Bool { Set.of(names).size == names.size }
 fn is_above_zero(number: F64?) -> Bool { number is none or (number is some(given) and given > 0.0) }
 
 fn are_apart(one: Region?, other: Region?) -> Bool {
+  claim result == every x: Int {
+    every y: Int { not (has_pixel(one, x, y) and has_pixel(other, x, y)) }
+  }
+
   (some(a), some(b)) = (one, other) else return true
+
+  // If they share any pixel, they share this one.
+  spec left = max(a.left, b.left)
+  spec top = max(a.top, b.top)
+  prove (has_pixel(one, left, top) and has_pixel(other, left, top))
+    == (left < min(a.left + a.width, b.left + b.width)
+      and top < min(a.top + a.height, b.top + b.height))
   a.left + a.width <= b.left
     or b.left + b.width <= a.left
     or a.top + a.height <= b.top
     or b.top + b.height <= a.top
+}
+
+spec fn has_pixel(region: Region?, x: Int, y: Int) -> Bool {
+  region is some(own)
+    and own.left <= x < own.left + own.width
+    and own.top <= y < own.top + own.height
 }
 
 fn is_range(low: F64?, high: F64?) -> Bool {

@@ -20,6 +20,9 @@ type Outcome = counted(atoms: Int) | left_out(reason: Text)
 data Group { shots: Size = 0, average: Average = Average() }
 
 pub fn run(folder: Lab) {
+  // It changes no file.
+  claim never uses files except [files.read]
+
   book = folder.read_logbook()
   candidates = find_candidates(book)
   outcomes = cores.map(candidates, candidate => count_again(folder, book.plan, candidate.pictures))
@@ -35,6 +38,16 @@ pub fn run(folder: Lab) {
 }
 
 fn find_candidates(book: Logbook) -> List<Candidate> {
+  // Every accepted shot and passed reference is there, once, in order of number, and no other is.
+  claim every number, shot in book.ledger.shots {
+    (shot.stage is :accepted(_, _) | :passed) == any candidate in result {
+      candidate.number == number and candidate.subject == shot.subject
+    }
+  }
+
+  claim every candidate in result { candidate.number < book.ledger.shots.size }
+  claim every at in 1..result.size { result[at - 1].number < result[at].number }
+
   var candidates = List<Candidate>()
   for number, shot in book.ledger.shots {
     if shot.stage is :accepted(_, _) | :passed {

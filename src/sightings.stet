@@ -1,7 +1,7 @@
 // Every picture and reading that has been read from the logs. The journal keeps them, since a
 // second one for the same place may come at any time, and by then the first may have left its log.
 import sorted { SortedMap }
-import ./matching { PictureTimes, Slot }
+import ./matching { Assembly, PictureTimes, Slot, is_on_time }
 import ./plan { Finite, Millis, Name, Timing }
 import ./setup { Setup }
 
@@ -86,6 +86,10 @@ pub fn Sightings.find_repeat(self, setup: Setup, trigger: Millis) -> Slot? {
 
 // Returns none unless just one picture fits each of a shot's three places.
 pub fn Sightings.find_pictures(self, timing: Timing, trigger: Millis) -> PictureTimes? {
+  claim every times: PictureTimes {
+    (result == times) == @are_only_pictures(timing, trigger, times)
+  }
+
   PictureTimes {
     atoms: try @find_picture(timing, trigger + timing.atoms_ms),
     probe: try @find_picture(timing, trigger + timing.probe_ms),
@@ -94,10 +98,51 @@ pub fn Sightings.find_pictures(self, timing: Timing, trigger: Millis) -> Picture
 }
 
 fn Sightings.find_picture(self, timing: Timing, due: Int) -> Millis? {
+  claim every time: Millis { (result == time) == @is_only_picture(timing, due, time) }
+
   near = @between(due - timing.tolerance_ms, due + timing.tolerance_ms)
   pictures = near.filter(line => line.reading is none)
   first = try pictures.first()
   if pictures.all(line => line == first) { first.time } else { none }
+}
+
+pub spec fn Sightings.are_only_pictures(
+  self,
+  timing: Timing,
+  trigger: Int,
+  times: PictureTimes,
+) -> Bool {
+  @is_only_picture(timing, trigger + timing.atoms_ms, times.atoms)
+    and @is_only_picture(timing, trigger + timing.probe_ms, times.probe)
+    and @is_only_picture(timing, trigger + timing.dark_ms, times.dark)
+}
+
+spec fn Sightings.is_only_picture(self, timing: Timing, due: Int, time: Millis) -> Bool {
+  @has(Sighting { time }) and (time - due).abs() <= timing.tolerance_ms and every other: Sighting {
+    if @has(other) and other.reading is none and (other.time - due).abs() <= timing.tolerance_ms {
+      other.time == time
+    }
+  }
+}
+
+// A recount can't be given any pictures but the ones that the shot was assembled from, however many
+// lines have been read since.
+pub proof fn finds_own_pictures(
+  sightings: Sightings,
+  setup: Setup,
+  trigger: Millis,
+  assembly: Assembly,
+) {
+  require is_on_time(setup.timing, assembly, trigger)
+  require every picture in [assembly.atoms, assembly.probe, assembly.dark] {
+    sightings.has(Sighting { time: picture.time })
+  }
+
+  claim if sightings.find_pictures(setup.timing, trigger) is some(times) {
+    times == assembly.picture_times()
+  } else {
+    sightings.has_repeat(setup, trigger)
+  }
 }
 
 fn Sightings.between(self, first: Int, last: Int) -> List<Sighting> {
