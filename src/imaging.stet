@@ -62,16 +62,19 @@ pub fn count_atoms(imaging: Imaging, atoms: Picture, probe: Picture, dark: Pictu
   ratio = light?.ratio() else 1.0
   var density = 0.0
   bad_pixels += each_good_pixel(region, atoms, probe, dark, pixel => {
-    (incoming, transmitted) = (ratio * F64(pixel.probe), F64(pixel.atoms))
-    density += (incoming / transmitted).ln()
-
-    // Saturated atoms absorb less than their share of the light, and this makes up for that.
-    if imaging.saturation_intensity is some(intensity) {
-      density += (incoming - transmitted) / intensity
-    }
+    density += (ratio * F64(pixel.probe) / F64(pixel.atoms)).ln()
   })
 
   if bad_pixels > imaging.max_bad_pixels { fail Doubt.bad_pixels }
+
+  // Saturated atoms absorb less than their share of the light, and this makes up for that. It has
+  // a pass of its own, so as not to slow the counts that don't need it.
+  if imaging.saturation_intensity is some(intensity) {
+    _ = each_good_pixel(region, atoms, probe, dark, pixel => {
+      density += (ratio * F64(pixel.probe) - F64(pixel.atoms)) / intensity
+    })
+  }
+
   total = (density * imaging.atoms_per_pixel).round().to_int() else fail Doubt.out_of_range
   Count { atoms: total, light }
 }
