@@ -789,6 +789,19 @@ test "a late overlap is reported as one, though its picture is also a second for
   })
 }
 
+test "once dark_ms is raised, the next trigger can take back shots from before" {
+  with_lab(() => {
+    finish_small_lab()
+    write_file("lab/plan.json", small_plan.replace(`"dark_ms": 500`, `"dark_ms": 3000`))
+    expect run_command("run lab") == CommandResult { stdout: "{small_finished}\n\n" }
+
+    apparatus.append("sequencer.log", "10000 -1")
+    expect start_worker().stderr()
+      == "shot 2 (reference) was doubtful: another trigger is too close\n"
+    expect run_command("results lab").stdout.contains("\n1,a,4000,unconfirmed,693,")
+  })
+}
+
 test "a repeated line spoils nothing, and nor does a picture that only fits a newer timing" {
   with_lab(() => {
     finish_small_lab()
