@@ -45,7 +45,7 @@ None.
 - Any other failure to read a log or a picture stops the worker, and spoils no shot. It stops a recount too, which then prints no table.
 - The plan is read when a command starts. It's refused if it drops a setting that has been requested, or puts a target below the most shots that setting has had accepted, pending and requested at once.
 - A reference shot's count doesn't stop the imaging from changing, and one that passed under the old imaging still vouches for the shots after it. Naming the whole picture as the region is a change of region.
-- Every earlier release's counts were made without `light_region` and `saturation_intensity`, so `run` refuses either while such a count is accepted or pending.
+- Every earlier release's counts were made without `light_region` and `saturation_intensity`, so `run` refuses either while such a count is accepted or pending. No earlier release can read a journal once `run` has used either.
 - If an earlier release's journal doesn't give its `atoms_per_pixel` and `region`, its counts are taken to have those of the first `run` that adds to it, which even a finished measurement's does. That release can't read the journal afterwards.
 - A recount looks at each shot's own pictures alone. Readings aren't judged again, and a reference that's left out doesn't take its shots with it.
 - A journal is too old to say which pictures a shot had if the release that judged that shot didn't save its timing. Reading the camera's log again later doesn't change that.

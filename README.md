@@ -7,6 +7,7 @@ reference shots on both sides have passed. Spoiled shots go back on the request 
     shots run LAB        # work until every setting has reached its target
     shots status LAB     # the running averages, and which settings still need data
     shots results LAB    # every shot as CSV
+    shots recount LAB    # the averages again, from the pictures and the plan's present imaging
 
 `run` prints the averages after each reference shot, and says on standard error why a shot was
 spoiled. Stop it or kill it at any time, and the next run carries on. The exit code is 0 when it's
@@ -14,7 +15,7 @@ done, 2 for a wrong command line or plan, and 1 for any other failure, such as a
 fit the shots so far.
 
 ## Try it
-demo/lab.py plays an unreliable apparatus. This takes about ten seconds.
+demo/lab.py plays an unreliable apparatus, whose light flickers. This takes about ten seconds.
 
     stet build -o tmp/shots
     mkdir tmp/lab && cp demo/plan.json tmp/lab
@@ -24,11 +25,14 @@ demo/lab.py plays an unreliable apparatus. This takes about ten seconds.
 The last table looks like this. `atoms` is the mean of the accepted shots, and `error` is its
 standard error.
 
-    setting     target  accepted  pending  requested  needs    atoms  error
-    hold=10ms       12        12        0          0      0  93751.5  295.0
-    hold=50ms       12        12        0          0      0  71946.4  247.2
-    hold=200ms       8         8        0          0      0  26281.0   53.4
+    setting     target  accepted  pending  requested  needs    atoms   error
+    hold=10ms       12        12        0          0      0  90759.9  2314.3
+    hold=50ms       12        12        0          0      0  71475.4   181.5
+    hold=200ms       8         8        0          0      0  26334.4    71.0
     Every setting has reached its target.
+
+To see what the flicker would have done, take `light_region` and `max_light_change` out of
+tmp/lab/plan.json, and run `tmp/shots recount tmp/lab`.
 
 ## The lab's folder
 Use a new folder for each measurement. A TIME is whole milliseconds on a clock that all the
@@ -65,20 +69,67 @@ demo/plan.json is an example.
 | `timing.atoms_ms`, `probe_ms`, `dark_ms` | When each picture is taken, after the trigger. Readings are due at the trigger |
 | `timing.tolerance_ms` | How far off a picture's or a reading's time may be |
 | `timing.wait_ms` | How long to wait for the rest of a shot after its dark picture is due. The default is 5000 |
-| `imaging.atoms_per_pixel` | A pixel's area over the cross section. The count is this times the sum of ln((probe − dark) / (atoms − dark)) |
+| `imaging.atoms_per_pixel` | A pixel's area over the cross section. The count is this times the sum of the pixels' shares |
 | `imaging.region` | The `left`, `top`, `width` and `height` to count in. The default is the whole picture |
-| `imaging.max_bad_pixels` | How many saturated, unlit or opaque pixels may be left out of a count. The default is 0 |
+| `imaging.light_region` | Optional. A part of the picture with no atoms, written like `region`. It needs a `region`, and may share no pixel with it |
+| `imaging.saturation_intensity` | Optional. The light that saturates the atoms, in pixel values. It's above 0 |
+| `imaging.max_light_change` | Optional. How far the light ratio may be from 1, as a whole percentage. It needs a `light_region` |
+| `imaging.max_bad_pixels` | How many saturated, unlit or opaque pixels may be left out of a count, in both regions together. The default is 0 |
 | `instruments` | Each has a `name`, and may have a `min` and a `max` for its readings |
 | `list_size` | The most requests on the list at once. The default is 4 |
 
-Once an accepted or pending shot has a count, `atoms_per_pixel` and `region` are fixed. If either is
-changed, `run` changes nothing, says what it was and exits with 1. Put it back to carry on, or use a
-new folder. `status` and `results` work meanwhile, and `max_bad_pixels` may always change.
+Once an accepted or pending shot has a count, `atoms_per_pixel`, `region`, `light_region` and
+`saturation_intensity` are fixed. If one is changed, added or dropped, `run` changes nothing, says
+what it was and exits with 1. Put it back to carry on, or use a new folder. Every earlier release's
+counts were made without the last two. `status`, `results` and `recount` work meanwhile.
+`max_bad_pixels` and `max_light_change` may always change, and `run` only holds new shots to them.
+
+## How atoms are counted
+The probe light isn't quite the same in the atoms picture as in the probe picture. A shot's *light
+ratio* says how it differs: it's the sum of (atoms − dark) over the good pixels of `light_region`,
+divided by their sum of (probe − dark). Without a light region, it's 1.
+
+For each good pixel of `region`, L is the ratio times (probe − dark), and S is atoms − dark. The
+pixel's share is ln(L / S), plus (L − S) / `saturation_intensity` if that's given. The count is the
+sum of the shares times `atoms_per_pixel`, rounded to a whole number.
+
+A pixel is good or bad as the camera gave it, before any correction. A shot is doubtful unless each
+region fits the pictures and has a good pixel.
+
+A shot or reference whose ratio is more than `max_light_change` percent from 1 is doubtful, with the
+note "the probe light changed too much", ahead of any reading's note. Exactly on the limit passes.
+The shot still shows its count, ratio and readings.
+
+When the plan has a `light_region`, `results` has a column `light` after `note`, with the ratio to
+four decimals. It's empty if the shot has no count, or was counted without a light region.
+
+## Recounting
+To correct a measurement that has been made, change `imaging` in its plan and run `shots recount LAB`.
+That counts every accepted shot and passed reference again, on every core, even with imaging that
+`run` would refuse. It uses the very pictures that each shot had, whatever the timing or the camera's
+log says now. The reference bounds aren't applied again.
+
+    setting    shots  recounted   atoms  error
+    a              5          3  2079.0    0.0
+    reference      2          2   533.5   39.5
+
+`shots` is how many were accepted or passed, and `recounted` is how many of those are in the average.
+A shot is left out if a picture is missing, if its pictures would now make it doubtful, or if it was
+judged by a release too old to have saved which they were. Standard error then gives its number and
+the reason, and the exit code is still 0.
+
+A recount changes no file, so `status` and `results` go on showing the first counts. It may run
+beside the worker, which keeps to the plan that it started with. Put the imaging back before the
+next `run`.
 
 ## Limits, and what to do about them
 - **Setting the clock back can cost accepted shots.** New triggers and pictures then fall among the
   old ones, and the shots that they touch are run again. Set the clock between measurements, or go on
   in a new folder once it has been set back.
+- **Raising `dark_ms` can take shots back.** Whether two triggers overlap goes by the timing in use
+  when the second is read. So the next trigger can spoil an accepted shot that's within the new
+  `dark_ms` plus twice `tolerance_ms` of it, and a reference takes its shots with it. Pause for
+  longer than that before the first shot under the new timing.
 - **If the sequencer's line for the last request is lost, both sides wait.** That request stays in
   out/requests.txt though it has been run. Add `skip NUMBER` to in/sequencer.log, with its number.
 - **A reference has no age limit.** After a pause of days, the last one still vouches for the next
@@ -98,9 +149,11 @@ new folder. `status` and `results` work meanwhile, and `max_bad_pixels` may alwa
   and after it both passed. Every such shot is accepted, once all the shots up to that second
   reference have come in.
 - **Which are sound.** A pending shot is judged sound just when it has a count, no two different
-  lines fit one of its places, its readings are in range and, for a reference shot, that count is
-  within the plan's bounds. A running worker has no other way to make a shot sound. Making the count
-  from the pictures, and handing it back with the right readings and shot number, are only tested.
+  lines fit one of its places, its light ratio and readings are in range and, for a reference shot,
+  that count is within the plan's bounds. The limit on the ratio is exact, and its note comes ahead
+  of any reading's. A running worker has no other way to make a shot sound. Making the count and the
+  ratio from the pictures, and handing them back with the right readings and shot number, are only
+  tested.
 - **Whose pictures.** The pictures and readings that are sent to be counted for a shot were taken
   when that shot's were due. Only two triggers that overlap could be due the same picture. Once the
   worker has heard both, in either order and however late, neither shot keeps a count or gets one.
@@ -122,9 +175,16 @@ new folder. `status` and `results` work meanwhile, and `max_bad_pixels` may alwa
 - **Averages.** A setting's mean is the exact total of its accepted shots' counts, divided by their
   number. The standard error is only tested.
 - **One scale.** All the accepted and pending counts are recorded as made with the same
-  `atoms_per_pixel` and region, which in a running worker are the plan's. A change of those is
-  refused just when there's such a count. Handing that plan to the counting, leaving the files alone
-  on a refusal, and the counts of an earlier release are only tested.
+  `atoms_per_pixel`, `region`, `light_region` and `saturation_intensity`, which in a running worker
+  are the plan's. A change of those is refused just when there's such a count. A count from a release
+  that recorded none of them is never joined by a corrected one. Handing the plan to the counting,
+  leaving the files alone on a refusal, and such a count's `atoms_per_pixel` and `region` are only
+  tested.
+- **Recounts.** A recount takes up every accepted shot and passed reference, once each and in order,
+  and no other shot. It only reads files. The pictures that it looks up for a shot are the only ones
+  in the journal that fit, by the timing that the shot was judged under, so they're the ones that
+  were counted, given that the journal has those. That it has them, the new counts and the table are
+  only tested.
 - **Requests.** No setting is requested more than `reference.interval` places after a reference shot,
   going by the plan at the time. A request's number never comes to mean another setting. Each time
   the list has been filled, some shot is on it or being worked on, unless every target is reached.
@@ -146,10 +206,14 @@ doesn't, restore the journal, or keep what `results` shows and go on in a new fo
 catch accidents, and not forgery.
 
 Reading the logs and pictures, the atom counts, the worker's loop that passes each line and shot on,
-what's printed, and recovery are only tested.
+what's printed, and recovery are only tested. src/imaging.tests scales the light of generated
+pictures, and wants the same count but for rounding.
 src/main.tests runs the whole program against a model of which shots should count, with lost
 pictures, second pictures and readings, late triggers, early skips, drift, changes of plan, kills,
-power cuts and disk faults. src/journal.tests damages each byte before a journal's last line in turn.
-test/run.sh runs the built program on 30,000 shots, and on pictures of a million pixels.
+power cuts and disk faults, and wants a recount to give the same averages afterwards. It also checks
+the corrected counts and recounts against a model. src/journal.tests damages each byte before a
+journal's last line in turn.
+test/run.sh runs the built program on 30,000 shots, and on pictures of a million pixels, and
+recounts both.
 test/backlog.sh has it catch up on 30,000 at once, and then gives each a second reading. It hasn't
 met a real apparatus.
