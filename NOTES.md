@@ -1,7 +1,7 @@
 # Notes
 
 ## Open questions about the spec
-None.
+- Should `keep` be able to take the place of a replacement? The worker soon asks for one, and the setting is then full. Rule 3 outranks the ticket, and the sequencer may have run any request on the list, so for now `keep` refuses until the target is raised.
 
 ## Rules that must always hold
 1. A shot counts only when the reference shots before and after it both pass.
@@ -15,6 +15,8 @@ None.
 9. A shot for which two different pictures or readings fit one place doesn't count, whenever the worker reads them. A shot that an earlier release judged is exempt.
 10. With a light region and no saturation intensity, scaling the light of one whole picture changes its count by rounding at most, unless a pixel goes bad.
 11. A recount with unchanged imaging and pictures gives each shot that it counts the count it had.
+12. A shot whose pictures or light are in doubt is never kept.
+13. Once `keep` has exited 0, no crash or restart undoes it, and the shot counts once however often it's kept.
 
 ## Other rules
 - The three pictures are those of absorption imaging: atoms, probe light alone, and dark. The camera doesn't say which is which. Each is known by how long after the trigger it was taken.
@@ -49,8 +51,13 @@ None.
 - If an earlier release's journal doesn't give its `atoms_per_pixel` and `region`, its counts are taken to have those of the first `run` that adds to it, which even a finished measurement's does. That release can't read the journal afterwards.
 - A recount looks at each shot's own pictures alone. Readings aren't judged again, and a reference that's left out doesn't take its shots with it.
 - A journal is too old to say which pictures a shot had if the release that judged that shot didn't save its timing. Reading the camera's log again later doesn't change that.
-- A damaged last line of the journal is taken for a crash and dropped, and so is damage that runs on into the start of that line. Damage anywhere else stops every command, even a changed digit or a missing line.
-- `run` stops, and changes nothing, if the journal has lost a request that's on the request list. `status` and `results` still show what's left. If the journal has lost its end but no request, the rest is worked out again from the logs.
+- `keep` gives way to rules 1, 3 and 7. It refuses a shot unless both its references have passed, its setting has room, and it was counted with the imaging of the latest `run`. The plan's present imaging and limits play no part.
+- `keep` doesn't wait for other shots that are pending, so a shot may be kept before its sound neighbors are accepted.
+- A shot whose release didn't save its timing isn't kept if the journal shows an overlap or a second picture for it. That goes by the timing of the first `run` that saved one, or else by the plan's.
+- A kept shot is taken back like any accepted one, even for a line that was logged before `keep` and read after it. If it's only a reference that's spoiled, the shot is unconfirmed and its note is still "kept by hand".
+- No earlier release can read a journal once a shot has been kept.
+- A damaged last line of the journal is taken for a crash and dropped, and so is damage that runs on into the start of that line. If that line kept a shot, the shot has to be kept again. Damage anywhere else stops every command, even a changed digit or a missing line.
+- `run` and `keep` stop, and change nothing, if the journal has lost a request that's on the request list. `status` and `results` still show what's left. If the journal has lost its end but no request, the rest is worked out again from the logs, apart from which shots were kept.
 - An old journal that's restored while the request list is empty goes unnoticed. The worker asks for the same numbers again, and waits for a sequencer that's past them.
 - A journal from before lines had checksums is still read. Damage to it that makes sense is only noticed once the worker has added a line, and a shot that its release accepted despite an overlap stays accepted.
-- Only one worker may run on a folder, and `status`, `results` and `recount` may run beside it. Nothing under in/ is ever changed or removed.
+- Only one worker or `keep` may run on a folder, and `status`, `results` and `recount` may run beside it. Nothing under in/ is ever changed or removed.
