@@ -63,7 +63,6 @@ pub type Logbook {
   pub readonly plan: Plan,
   pub readonly ledger: Ledger,
   pub readonly details: List<Details> = [],  // one for each of the ledger's shots
-  pub readonly averages: List<Average>,      // one for each setting, of its accepted shots
   pub readonly unrequested: List<Trigger> = [],
   pub readonly early_skips: Set<SkipLine> = Set(),
   pub readonly setup: Frozen<Setup>? = none,  // the latest run's
@@ -80,10 +79,6 @@ pub type Logbook {
 
   // No block that could be decided is left waiting.
   claim not has_settled_block(@ledger.shots, @ledger.first_undecided)
-
-  // Each setting's average is of its accepted shots, each once, and of no others.
-  claim are_averages_of(@averages, @ledger.shots, @details, @ledger.first_undecided)
-  claim @averages.size == @plan.settings.size
 
   // All the counts that are in an average, or may come to be, were made on one scale.
   claim are_on_scale(@ledger.shots, @details, @setup?.scale)
@@ -130,26 +125,6 @@ spec fn counts_for(shots: [Shot], number: Int, index: Int) -> Bool {
 
 spec fn share(shots: [Shot], details: [Details], number: Int, index: Int) -> Int {
   if counts_for(shots, number, index) { details.get(number)?.finding?.atoms else 0 } else { 0 }
-}
-
-// Averages depend on nothing but the accepted shots.
-proof fn averages_carry_over(
-  averages: [Average],
-  shots: [Shot],
-  details: [Details],
-  new_shots: [Shot],
-  new_details: [Details],
-  end: Int,
-) {
-  require are_averages_of(averages, shots, details, end)
-  require every index in 0..averages.size {
-    every number in 0..end {
-      counts_for(shots, number, index) == counts_for(new_shots, number, index)
-        and share(shots, details, number, index) == share(new_shots, new_details, number, index)
-    }
-  }
-
-  claim are_averages_of(averages, new_shots, new_details, end)
 }
 
 spec fn follows_from(ledger: Ledger, details: [Details]) -> Bool {
@@ -217,12 +192,29 @@ pub proof fn every_sound_shot_counts(book: Logbook, before: Size, number: Size, 
 
 pub fn Logbook.new(take plan: Plan) -> Logbook {
   ledger = Ledger(plan.settings.map(setting => setting.target))
-  averages = List.filled(plan.settings.size, Average())
-  Logbook { plan, ledger, averages, sightings: Sightings() }
+  Logbook { plan, ledger, sightings: Sightings() }
 }
 
 pub fn Logbook.name_of(self, subject: Subject) -> Name {
   if subject is :setting(index) { @plan.settings[index].name } else { plan.reference_name }
+}
+
+pub fn Logbook.averages(self) -> List<Average> {
+  // Each setting's average is of its accepted shots, each once, and of no others.
+  claim are_averages_of(result, @ledger.shots, @details, @ledger.shots.size)
+  claim result.size == @plan.settings.size
+
+  var averages = List.filled(@plan.settings.size, Average())
+  for number, shot in @ledger.shots {
+    invariant are_averages_of(averages, @ledger.shots, @details, number)
+
+    if shot.stage is :accepted(_, _) and shot.subject is :setting(index) {
+      atoms = @details[number].finding?.atoms else panic("a sound shot has a count")
+      averages[index].add(atoms)
+    }
+  }
+
+  averages
 }
 
 pub spec fn Logbook.has_fired(self, trigger: Trigger) -> Bool {
@@ -375,7 +367,6 @@ pub fn Logbook.apply(edit self, entry: Entry) {
       }
   }
 
-  var averaged_to = @ledger.first_undecided
   match entry {
     :requested(Request { number, subject: name }) => {
       if number != @ledger.shots.size { fail Conflict.out_of_turn(number) }
@@ -416,10 +407,6 @@ pub fn Logbook.apply(edit self, entry: Entry) {
     :overlapped(trigger) | :repeated(Repeat { trigger, .. }) => {
       if not @relies_on(trigger) { fail Conflict.out_of_turn(trigger.number) }
       number = Size(trigger.number)
-      if @ledger.shots[number].stage is :accepted(_, _) | :passed {
-        // Subtracting a wild count would leave its rounding error behind, so these start again.
-        (@averages, averaged_to) = (List.filled(@averages.size, Average()), 0)
-      }
 
       // The count is dropped too, since it may have come from the wrong pictures.
       @ledger.withdraw(number)
@@ -433,29 +420,9 @@ pub fn Logbook.apply(edit self, entry: Entry) {
     }
   }
 
-  spec shots = @ledger.shots
-  prove every number in 0..averaged_to {
-    (shots[number] == (old @ledger.shots)[number]
-        and identical(@details[number], (old @details)[number]))
-      or (shots[number].stage is not :accepted(_, _)
-        and (old @ledger.shots)[number].stage is not :accepted(_, _))
-  }
-
   while @ledger.decide_block() {
     invariant follows_from(@ledger, @details)
-    invariant averaged_to <= @ledger.first_undecided and shots.size == @ledger.shots.size
-    invariant every number in 0..averaged_to { @ledger.shots[number] == shots[number] }
   }
-
-  proof averages_carry_over(
-    @averages,
-    old @ledger.shots,
-    old @details,
-    @ledger.shots,
-    @details,
-    averaged_to,
-  )
-  add_accepted(edit @averages, @ledger, @details, averaged_to)
 }
 
 pub spec fn may_dispute(entry: Entry, book: Logbook, number: Int) -> Bool {
@@ -493,23 +460,5 @@ fn Logbook.subject_named(self, name: Str) -> Subject? {
 fn Logbook.check_is_next(self, number: Int) {
   if number != @ledger.first_requested or not @ledger.is_on_list(number) {
     fail Conflict.out_of_turn(number)
-  }
-}
-
-// Adds the accepted shots from `start` on.
-fn add_accepted(edit averages: List<Average>, ledger: Ledger, details: [Details], start: Size) {
-  proved require start <= ledger.first_undecided
-  proved require are_averages_of(averages, ledger.shots, details, start)
-  claim are_averages_of(averages, ledger.shots, details, ledger.first_undecided)
-  claim averages.size == old averages.size
-
-  for number in start..ledger.first_undecided {
-    invariant are_averages_of(averages, ledger.shots, details, number)
-
-    shot = ledger.shots[number]
-    if shot.stage is :accepted(_, _) and shot.subject is :setting(index) {
-      atoms = details[number].finding?.atoms else panic("a sound shot has a count")
-      averages[index].add(atoms)
-    }
   }
 }

@@ -9,21 +9,21 @@ test "only accepted shots go into the averages" {
     Tally { target: 3, accepted: 2, pending: 1 },
     Tally { target: 2, accepted: 1, requested: 1 },
   ]
-  expect book.averages.map(average => average.mean()) == [1050.0, 50.0]
+  expect book.averages().map(average => average.mean()) == [1050.0, 50.0]
 }
 
 test "a shot that's taken back leaves its average" {
   var book = sample_logbook()
   book.apply(:overlapped(Trigger { time: 6000, number: 1 }))
-  expect book.averages.map(average => average.mean()) == [1100.0, 50.0]
+  expect book.averages().map(average => average.mean()) == [1100.0, 50.0]
 
   book.apply(:overlapped(Trigger { time: 15_000, number: 4 }))
-  expect book.averages.all(average => average.mean() is none)
+  expect book.averages().all(average => average.mean() is none)
 }
 
 test "the plan may gain settings, raise targets and change bounds" {
   added = sample_logbook(plan_with(`"settings": [`, `"settings": [{"name": "new", "target": 1}, `))
-  expect added.averages.map(average => average.mean()) == [none, 1050.0, 50.0]
+  expect added.averages().map(average => average.mean()) == [none, 1050.0, 50.0]
 
   raised = sample_logbook(plan_with(`"target": 3`, `"target": 9`))
   expect raised.ledger.tallies[0].room() == 6

@@ -21,6 +21,7 @@ pub fn status(book: Logbook) -> Text {
   var rows: List<List<Text>> = [
     ["setting", "target", "accepted", "pending", "requested", "needs", "atoms", "error"],
   ]
+  averages = book.averages()
   for index, tally in book.ledger.tallies {
     counts = [
       tally.target,
@@ -29,7 +30,7 @@ pub fn status(book: Logbook) -> Text {
       tally.requested,
       tally.target - tally.accepted,
     ]
-    rows.push(row(book.name_of(:setting(index)), counts, book.averages[index]))
+    rows.push(row(book.name_of(:setting(index)), counts, averages[index]))
   }
 
   "{lay_out(rows)}{state_of_apparatus(book)}\n"
