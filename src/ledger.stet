@@ -29,7 +29,7 @@ pub type Ledger {
   // The request list is the shots from this one on.
   pub readonly first_requested: Size,
   // A block is the shots up to and including a reference shot. The blocks before this shot are
-  // decided, and only change if a shot is withdrawn.
+  // decided, and only change if a shot is withdrawn or kept.
   pub readonly first_undecided: Size,
 }
   // A shot counts only when the reference shots before and after it both pass.
@@ -63,12 +63,9 @@ pub type Ledger {
   claim every number in 0..@first_undecided {
     @shots[number].stage is :accepted(_, _) | :passed | :rejected(_)
   }
-  claim every number in @first_undecided..@shots.size {
-    @shots[number].stage is not :accepted(_, _)
-  }
 
   claim every method {
-    every number in 0..old @first_undecided {
+    every number in 0..old @shots.size {
       if old lacks_references(@shots, number) { lacks_references(@shots, number) }
     }
   }
@@ -85,10 +82,23 @@ pub spec fn is_confirmed_block(shots: [Shot], before: Int, after: Int) -> Bool {
     and every between in before + 1..after { shots[between].subject is :setting(_) }
 }
 
+// True if this shot isn't between two passed references, and never can be.
 pub spec fn lacks_references(shots: [Shot], number: Int) -> Bool {
   every before in 0..number {
-    every after in number + 1..shots.size { not is_confirmed_block(shots, before, after) }
+    every after in number + 1..=shots.size { not may_be_confirmed(shots, before, after) }
   }
+}
+
+// An `after` that's past the end stands for a reference that's still to be requested.
+spec fn may_be_confirmed(shots: [Shot], before: Int, after: Int) -> Bool {
+  0 <= before < after <= shots.size
+    and may_vouch(shots[before])
+    and (after == shots.size or may_vouch(shots[after]))
+    and every between in before + 1..after { shots[between].subject is :setting(_) }
+}
+
+spec fn may_vouch(shot: Shot) -> Bool {
+  shot.subject is :reference and shot.stage is not :rejected(_)
 }
 
 spec fn tallies_are_right(tallies: [Tally], shots: [Shot]) -> Bool {
@@ -146,6 +156,19 @@ pub fn Ledger.is_finished(self) -> Bool {
   claim result == every tally in @tallies { tally.accepted >= tally.target }
 
   @tallies.all(tally => tally.accepted == tally.target)
+}
+
+// Returns the reference shots on both sides of a setting's shot, if they both passed.
+pub fn Ledger.find_references(self, number: Size) -> (Size, Size)? {
+  require number < @shots.size
+
+  before = try @shots[..number].find_last_where(shot => shot.subject is :reference)
+  after = number + (try @shots[number..].find_where(shot => shot.subject is :reference))
+  if number < after and @shots[before].stage is :passed and @shots[after].stage is :passed {
+    (before, after)
+  } else {
+    none
+  }
 }
 
 // Adds a shot to the end of the request list.
@@ -274,6 +297,15 @@ pub fn Ledger.withdraw(edit self, number: Size) {
   }
 
   move(edit @shots, edit @tallies, number, :rejected(:doubtful))
+}
+
+// Accepts a doubtful shot after all. It doesn't wait for the rest of its block.
+pub fn Ledger.keep(edit self, number: Size) {
+  require number < @shots.size and @shots[number].stage == :rejected(:doubtful)
+  require @find_references(number) is not none and @has_room_for(@shots[number].subject)
+
+  (before, after) = @find_references(number) else panic("it's required")
+  move(edit @shots, edit @tallies, number, :accepted(before, after))
 }
 
 pub spec fn has_settled_block(shots: [Shot], start: Size) -> Bool {

@@ -98,3 +98,40 @@ test "a shot that's withdrawn gives its room back, and so do those that it vouch
     :rejected(:unconfirmed),
   ]
 }
+
+test "a shot's references are only found once both have passed" {
+  var ledger = fired("srssrsrsrs")
+  for number in [1, 4, 8] { ledger.settle(number, none) }
+  if each(false, true) { ledger.settle(6, :drifted) }
+
+  expect ledger.find_references(each(2, 3)) == (1, 4)
+  expect ledger.find_references(each(0, 1, 4, 5, 7, 9)) is none
+}
+
+test "a kept shot is accepted once, whether or not its block has been decided" {
+  var ledger = fired("rssr")
+  for number in [0, 1, 3] {
+    ledger.settle(number, if number == 1 { :doubtful } else { none })
+  }
+
+  is_kept_first = each(true, false)
+  if is_kept_first { ledger.keep(1) }
+  ledger.settle(2, none)
+  while ledger.decide_block() {}
+  if not is_kept_first { ledger.keep(1) }
+
+  expect ledger.shots[1].stage == :accepted(0, 3)
+  expect ledger.tallies[0] == Tally { target: 99, accepted: 2 }
+}
+
+test "a kept shot goes with its reference, even before its block is decided" {
+  var ledger = fired("rssr")
+  for number in [0, 1, 3] {
+    ledger.settle(number, if number == 1 { :doubtful } else { none })
+  }
+
+  ledger.keep(1)
+  ledger.withdraw(each(0, 3))
+  expect ledger.shots[1].stage == :rejected(:unconfirmed)
+  expect ledger.tallies[0] == Tally { target: 99, pending: 1 }
+}

@@ -132,9 +132,7 @@ spec fn follows_from(ledger: Ledger, details: [Details]) -> Bool {
     and (every number, shot in ledger.shots { explains(details[number], shot.stage) })
     and every number, shot in ledger.shots {
       if is_sound(details[number]) and shot.stage is :rejected(_) {
-        shot.subject is :setting(_)
-          and number < ledger.first_undecided
-          and lacks_references(ledger.shots, number)
+        shot.subject is :setting(_) and lacks_references(ledger.shots, number)
       }
     }
 }
