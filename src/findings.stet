@@ -13,6 +13,14 @@ pub data Finding {
   readings: Map<Text, Finite> = Map(),
 } where fault is not none or atoms is not none, "a sound shot needs a count"
 
+const wild_ending = ", which is out of range"
+
+// True if the shot has a count, and nothing was wrong but its readings. Every release has given
+// such a shot this note, and has only looked at the readings once the pictures and light passed.
+pub fn Finding.only_blames_readings(self) -> Bool {
+  @fault == :doubtful and @atoms is not none and @note.ends_with(wild_ending)
+}
+
 // What a shot's pictures and readings showed, before it's judged.
 pub type Measurement =
   | counted(count: Count, values: List<Finite>)
@@ -40,7 +48,7 @@ pub fn judge(plan: Plan, subject: Subject, count: Count, values: [Finite]) -> Fi
 
   for index, instrument in plan.instruments {
     if is_out_of_range(instrument, values[index]) {
-      note = "{instrument.name} read {values[index]}, which is out of range"
+      note = "{instrument.name} read {values[index]}{wild_ending}"
       return Finding { fault: :doubtful, note, atoms, light, readings }
     }
   }

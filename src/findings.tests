@@ -61,3 +61,11 @@ test "a change of light is named ahead of a reading, and the finding keeps what 
     readings: Map.of_pairs([("laser", 12.5), ("field", 3.0)]),
   }
 }
+
+test "the readings are only blamed if the light was steady" {
+  (steady, changed) = (Light { atoms: 2, probe: 2 }, Light { atoms: 3, probe: 2 })
+  expect judge_light(25, steady, :setting(0), laser: 12.5).only_blames_readings()
+  expect not judge_light(25, changed, :setting(0), laser: each(10.0, 12.5)).only_blames_readings()
+  expect not judge_light(25, steady, :setting(0)).only_blames_readings()
+  expect not doubtful("laser read 12.5, which is out of range").only_blames_readings()
+}

@@ -382,7 +382,7 @@ fn Keeper.enter_finding(edit self, number: Size, finding: Finding) {
 }
 
 fn Keeper.enter(edit self, entry: Entry) {
-  proved require entry is not :setup(_)
+  proved require entry is not (:setup(_) | :kept(_))
   claim forgets_no_line(old @book, @book)
   claim if entry is :fired(trigger) { @book.has_fired(trigger) }
   claim if entry is :early_skip(skip) { @book.early_skips.has(skip) }

@@ -26,6 +26,7 @@ pub type Entry =
   | setup(Setup)          // shots are judged under this from here on
   | seen(Sighting)        // a picture or a reading has been read for the first time
   | repeated(Repeat)      // a second picture or reading has come for a shot that had a count
+  | kept(Keep)            // the operator has overruled this shot's readings
 
 pub Entry is Json {
   tag = :member("event")
@@ -36,6 +37,7 @@ pub data Request { number: Size, subject: Name }
 pub data Skip { number: Size }
 pub data Settlement { number: Size, finding: Finding }
 pub data Repeat { trigger: Trigger, note: Text }
+pub data Keep { number: Size }
 
 // Why an entry can't follow those before it, under this plan.
 pub type Conflict =
@@ -56,6 +58,15 @@ pub Conflict is Shown {
   }
 }
 
+// Why a shot can't be kept.
+pub type Obstacle =
+  | not_run
+  | reference
+  | other_outcome  // it isn't doubtful, or not only for its readings
+  | no_references
+  | old_scale(own: Scale, latest: Scale)
+  | no_room
+
 // `setup` is what the shot was judged under. The earlier releases didn't save that.
 pub data Details { time: Millis? = none, finding: Finding? = none, setup: Frozen<Setup>? = none }
 
@@ -66,6 +77,8 @@ pub type Logbook {
   pub readonly unrequested: List<Trigger> = [],
   pub readonly early_skips: Set<SkipLine> = Set(),
   pub readonly setup: Frozen<Setup>? = none,  // the latest run's
+  // This stands in for the setup of the shots that were judged before any was saved.
+  pub readonly first_setup: Frozen<Setup>? = none,
   // No setup so far has had a picture or a reading due further than this from its trigger.
   pub readonly reach_ms: Int = 0,
   pub readonly sightings: Sightings,
@@ -224,7 +237,12 @@ pub spec fn Logbook.has_heard(self, trigger: Trigger) -> Bool {
 }
 
 pub spec fn Logbook.only_changes_setup(self, before: Logbook) -> Bool {
-  identical(self, Logbook { ..before, setup: @setup, reach_ms: @reach_ms })
+  identical(self, Logbook {
+    ..before,
+    setup: @setup,
+    first_setup: @first_setup,
+    reach_ms: @reach_ms,
+  })
 }
 
 // True if this is the trigger of a shot that has a count, or may yet get one.
@@ -297,6 +315,24 @@ pub fn Logbook.check_scale(self, wanted: Scale) {
   if used != wanted and @ledger.shots.any(shot => shot.stage is :held | :accepted(_, _)) {
     fail Conflict.other_scale(used, wanted)
   }
+}
+
+// Returns none if this shot may be kept. A lack of room comes last, since that can be mended.
+pub fn Logbook.find_obstacle(self, number: Size) -> Obstacle? {
+  if number >= @ledger.first_requested { return :not_run }
+  (subject, details) = (@ledger.shots[number].subject, @details[number])
+  if subject is :reference { return :reference }
+  if @ledger.shots[number].stage == :rejected(:unconfirmed) { return :no_references }
+  if details.finding?.only_blames_readings() != true { return :other_outcome }
+  if @ledger.find_references(number) is none { return :no_references }
+
+  // The imaging may have changed since, as a doubtful shot's count doesn't stop that.
+  scale = details.setup?.scale else @first_setup?.scale.without_corrections()
+  if scale is some(own) and @setup is some(latest) and own != latest.scale {
+    return :old_scale(own, latest.scale)
+  }
+
+  if @ledger.has_room_for(subject) { none } else { :no_room }
 }
 
 pub fn Logbook.apply(edit self, entry: Entry) {
@@ -389,6 +425,7 @@ pub fn Logbook.apply(edit self, entry: Entry) {
     :setup(next) => {
       @check_scale(next.scale)
       @setup = Frozen.of(next)
+      if @first_setup is none { @first_setup = @setup }
       @reach_ms = max(@reach_ms, matching.tail(next.timing))
       return
     }
@@ -401,6 +438,16 @@ pub fn Logbook.apply(edit self, entry: Entry) {
       @ledger.settle(number, finding.fault)
       @details[number].finding = finding
       @details[number].setup = @setup
+    }
+    :kept(Keep { number }) => {
+      match @find_obstacle(number) {
+        none => @ledger.keep(number)
+        some(:no_room) => fail Conflict.over_target(@name_of(@ledger.shots[number].subject))
+        some(_) => fail Conflict.out_of_turn(number)
+      }
+
+      edit finding = @details[number].finding else panic("a doubtful shot has a finding")
+      (finding.fault, finding.note) = (none, "kept by hand")
     }
     :overlapped(trigger) | :repeated(Repeat { trigger, .. }) => {
       if not @relies_on(trigger) { fail Conflict.out_of_turn(trigger.number) }
@@ -446,6 +493,12 @@ spec fn records(
     :overlapped(trigger) | :repeated(Repeat { trigger, .. }) if trigger.number == number =>
       after.time == before.time
         and after.finding is some(Finding { fault: some(_), atoms: none, .. })
+    :kept(keep) if keep.number == number => before.finding is some(found)
+      and found.only_blames_readings()
+      and identical(after, Details {
+        ..before,
+        finding: Finding { ..found, fault: none, note: "kept by hand" },
+      })
     else => identical(after, before)
   }
 }

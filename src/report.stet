@@ -74,7 +74,8 @@ pub fn trouble(book: Logbook, entry: Entry) -> Text? {
       | :unrequested(_)
       | :early_skip(_)
       | :setup(_)
-      | :seen(_) => return none
+      | :seen(_)
+      | :kept(_) => return none
   }
 
   "shot {number} ({book.name_of(book.ledger.shots[number].subject)}) {outcome(book, number)}"
