@@ -29,13 +29,22 @@ pub InUse is Shown {
   fn text(self) -> LogLine { "another worker is using {@path}" }
 }
 
-// Only one program at a time can have a Journal open.
-pub type Journal { appender: io.Appender, checksum: u32 }
+// Only one program at a time can have a Journal open. `end` is where its last good line ends.
+pub type Journal { appender: io.Appender, checksum: u32, end: Size }
 
-// Applies the saved entries to a new logbook, and opens the journal to add more. `published` has
-// the numbers on the request list. They were saved first, so no crash could have lost one. If the
-// journal can't be carried on under the logbook's plan, it's left just as it was.
+// Locks the journal for a worker. If it can't be carried on under the logbook's plan, it's left
+// just as it was.
 pub fn Journal.open(path: Path, edit book: Logbook, published: [Int] = []) -> Journal {
+  var journal = Journal.lock(path, edit book, published)
+  book.check_scale(Setup.of(book.plan).scale)
+  journal.drop_unfinished_line()
+  journal
+}
+
+// Applies the saved entries to a new logbook, and holds the journal without changing it.
+// `published` has the numbers on the request list. They were saved first, so no crash could have
+// lost one.
+pub fn Journal.lock(path: Path, edit book: Logbook, published: [Int]) -> Journal {
   var appender = io.open_appender(path, wait: 0s) catch io.Error { reason: :busy, .. } {
     fail InUse { path: path.display() }
   }
@@ -45,15 +54,17 @@ pub fn Journal.open(path: Path, edit book: Logbook, published: [Int] = []) -> Jo
     fail LostRequest { path: path.display(), number }
   }
 
-  book.check_scale(Setup.of(book.plan).scale)
-  if end < appender.size {
-    Log.line("dropping the journal's last line, which is unfinished")
-    appender.cut_to(end)
-  }
-
   // The last run may have been killed between a write and its sync.
   appender.sync()
-  Journal { appender, checksum }
+  Journal { appender, checksum, end }
+}
+
+// This has to be done before anything is saved.
+pub fn Journal.drop_unfinished_line(edit self) {
+  if @end == @appender.size { return }
+  Log.line("dropping the journal's last line, which is unfinished")
+  @appender.cut_to(@end)
+  @appender.sync()
 }
 
 pub fn Journal.save(edit self, entries: [Entry]) {
@@ -66,7 +77,7 @@ pub fn Journal.save(edit self, entries: [Entry]) {
   line = seal(@checksum, json.encode(entries))
   @appender.add(line)
   @appender.sync()
-  @checksum = crc.crc32c(@checksum, line)
+  (@end, @checksum) = (@appender.size, crc.crc32c(@checksum, line))
 }
 
 // Applies the saved entries to a new logbook. A worker may be running meanwhile.

@@ -233,8 +233,8 @@ test "a count that's changed in the journal stops every command" {
     changed = good.replace(`"atoms":6438`, `"atoms":9438`)
     write_file("lab/out/journal.jsonl", changed)
 
-    for command in ["run", "status", "results", "recount"] {
-      result = run_command("{command} lab")
+    for command in ["run lab", "status lab", "results lab", "recount lab", "keep lab 1"] {
+      result = run_command(command)
       expect result.exit_code == 1
         and result.stdout == ""
         and result.stderr.contains("it's damaged")
@@ -1281,5 +1281,182 @@ test "no average mixes corrections, and a recount beside the worker uses the pla
     }
 
     check_recount(used, pictures)
+  })
+}
+
+// The owner's example of keeping a shot, as the release before `keep` left it. Shots 2 and 4 have
+// a wild reading, and shot 4's light changed too.
+const wild_journal = """
+  \{"crc":"ba3f69f3","after":"00000000","entries":[\{"event":"setup","timing":\{"atoms_ms":100,"probe_ms":300,"dark_ms":500,"tolerance_ms":20,"wait_ms":5000},"instruments":["laser"],"scale":\{"atoms_per_pixel":1000,"region":\{"left":0,"top":0,"width":1,"height":1},"light_region":\{"left":1,"top":0,"width":1,"height":1}}},\{"event":"requested","number":0,"subject":"reference"}]}
+  \{"crc":"5a68cb34","after":"e39a59b9","entries":[\{"event":"fired","time":1000,"number":0},\{"event":"seen","time":1100},\{"event":"seen","time":1300},\{"event":"seen","time":1500},\{"event":"seen","time":1000,"reading":\{"instrument":"laser","value":1.5}}]}
+  \{"crc":"4571f536","after":"99e602a6","entries":[\{"event":"settled","number":0,"finding":\{"note":"","atoms":693,"light":\{"atoms":64,"probe":64},"readings":\{"laser":1.5}}},\{"event":"requested","number":1,"subject":"a"},\{"event":"requested","number":2,"subject":"a"},\{"event":"requested","number":3,"subject":"reference"}]}
+  \{"crc":"12edc85e","after":"b51686cf","entries":[\{"event":"fired","time":4000,"number":1},\{"event":"seen","time":4100},\{"event":"seen","time":4300},\{"event":"seen","time":4500},\{"event":"seen","time":4000,"reading":\{"instrument":"laser","value":1.5}},\{"event":"requested","number":4,"subject":"a"}]}
+  \{"crc":"37825f4d","after":"7fe14783","entries":[\{"event":"settled","number":1,"finding":\{"note":"","atoms":1386,"light":\{"atoms":64,"probe":64},"readings":\{"laser":1.5}}}]}
+  \{"crc":"fe74d218","after":"bcbdebcc","entries":[\{"event":"fired","time":7000,"number":2},\{"event":"seen","time":7100},\{"event":"seen","time":7300},\{"event":"seen","time":7500},\{"event":"seen","time":7000,"reading":\{"instrument":"laser","value":9.5}},\{"event":"requested","number":5,"subject":"a"}]}
+  \{"crc":"bafacaf2","after":"5235b3cd","entries":[\{"event":"settled","number":2,"finding":\{"fault":"doubtful","note":"laser read 9.5, which is out of range","atoms":1163,"light":\{"atoms":64,"probe":64},"readings":\{"laser":9.5}}}]}
+  \{"crc":"654468e0","after":"f4502153","entries":[\{"event":"fired","time":10000,"number":3},\{"event":"seen","time":10100},\{"event":"seen","time":10300},\{"event":"seen","time":10500},\{"event":"seen","time":10000,"reading":\{"instrument":"laser","value":1.5}},\{"event":"requested","number":6,"subject":"reference"}]}
+  \{"crc":"f7b6e6d9","after":"2f757461","entries":[\{"event":"settled","number":3,"finding":\{"note":"","atoms":693,"light":\{"atoms":64,"probe":64},"readings":\{"laser":1.5}}}]}
+  \{"crc":"7f587d15","after":"31cc02c1","entries":[\{"event":"fired","time":13000,"number":4},\{"event":"seen","time":13100},\{"event":"seen","time":13300},\{"event":"seen","time":13500},\{"event":"seen","time":13000,"reading":\{"instrument":"laser","value":9.5}},\{"event":"requested","number":7,"subject":"a"}]}
+  \{"crc":"034040d3","after":"20bbda96","entries":[\{"event":"settled","number":4,"finding":\{"fault":"doubtful","note":"the probe light changed too much","atoms":1386,"light":\{"atoms":80,"probe":64},"readings":\{"laser":9.5}}}]}
+  \{"crc":"7e9a2f24","after":"76268f24","entries":[\{"event":"fired","time":16000,"number":5},\{"event":"requested","number":8,"subject":"a"}]}
+  \{"crc":"43c988fe","after":"aee80281","entries":[\{"event":"seen","time":16100},\{"event":"seen","time":16300},\{"event":"seen","time":16500},\{"event":"seen","time":16000,"reading":\{"instrument":"laser","value":1.5}}]}
+  \{"crc":"afd52906","after":"13c2d6e0","entries":[\{"event":"settled","number":5,"finding":\{"note":"","atoms":1269,"light":\{"atoms":64,"probe":64},"readings":\{"laser":1.5}}}]}
+  \{"crc":"a3fe6455","after":"4ed010b4","entries":[\{"event":"fired","time":19000,"number":6},\{"event":"seen","time":19100},\{"event":"seen","time":19300},\{"event":"seen","time":19500},\{"event":"seen","time":19000,"reading":\{"instrument":"laser","value":1.5}},\{"event":"requested","number":9,"subject":"reference"}]}
+  \{"crc":"51e5014d","after":"9910de03","entries":[\{"event":"settled","number":6,"finding":\{"note":"","atoms":693,"light":\{"atoms":64,"probe":64},"readings":\{"laser":1.5}}}]}
+
+  """
+
+const wild_plan = """
+  \{
+    "settings": [\{"name": "a", "target": 5}],
+    "reference": \{"interval": 2, "min_atoms": 600, "max_atoms": 800},
+    "timing": \{"atoms_ms": 100, "probe_ms": 300, "dark_ms": 500, "tolerance_ms": 20},
+    "imaging": \{
+      "atoms_per_pixel": 1000,
+      "region": \{"left": 0, "top": 0, "width": 1, "height": 1},
+      "light_region": \{"left": 1, "top": 0, "width": 1, "height": 1},
+      "max_light_change": 10
+    },
+    "instruments": [\{"name": "laser", "min": 1, "max": 2}],
+    "list_size": 3
+  }
+  """
+
+const kept_status = """
+  setting  target  accepted  pending  requested  needs   atoms  error
+  a             5         3        0          2      2  1272.7   64.4
+  The latest reference, shot 6, passed.
+
+  """
+
+// This writes nothing under in/, which `keep` doesn't need.
+fn write_wild_lab() {
+  write_file("lab/plan.json", wild_plan)
+  write_file("lab/out/journal.jsonl", wild_journal)
+  write_file("lab/out/requests.txt", "7 a\n8 a\n9 reference\n")
+}
+
+fn expect_not_kept(number: Str, reason: Str) {
+  before = output_files()
+  expect run_command("keep lab {number}")
+    == CommandResult { exit_code: 1, stderr: "shots: shot {number} can't be kept: {reason}\n" }
+  expect output_files() == before
+}
+
+test "a kept shot is accepted once, and is then like any other for run and recount" {
+  with_lab(() => {
+    write_wild_lab()
+    expect run_command("keep lab 2") == CommandResult { stdout: kept_status }
+    before = output_files()
+    expect run_command("keep lab {each(2, 1)}") == CommandResult { stdout: kept_status }
+    expect output_files() == before
+    expect run_command("results lab").stdout.lines() == [
+      "shot,setting,time,status,atoms,before,after,note,light,reading:laser",
+      "0,reference,1000,passed,693,,,,1.0000,1.5",
+      "1,a,4000,accepted,1386,0,3,,1.0000,1.5",
+      "2,a,7000,accepted,1163,0,3,kept by hand,1.0000,9.5",
+      "3,reference,10000,passed,693,,,,1.0000,1.5",
+      "4,a,13000,doubtful,1386,,,the probe light changed too much,1.2500,9.5",
+      "5,a,16000,accepted,1269,3,6,,1.0000,1.5",
+      "6,reference,19000,passed,693,,,,1.0000,1.5",
+      "7,a,,requested,,,,,,",
+      "8,a,,requested,,,,,,",
+      "9,reference,,requested,,,,,,",
+    ]
+
+    for number, atoms in ["Hh", "8h", "<h", "Hh", "<x", ":h", "Hh", "9h", ";h", "Hh"] {
+      trigger = 1000 + 3000 * number
+      apparatus.append("sequencer.log", "{trigger} {number}")
+      apparatus.append("readings/laser.log", "{trigger} {if number is 2 | 4 { 9.5 } else { 1.5 }}")
+      for (delay, pixels) in [(100, atoms), (300, "hh"), (500, "((")] {
+        write_file("lab/in/pictures/{trigger + delay}.pgm", "P5 2 1 255\n{pixels}")
+        apparatus.append("camera.log", "{trigger + delay}")
+      }
+    }
+
+    expect run_command("run lab") == CommandResult {
+      stdout: """
+        setting  target  accepted  pending  requested  needs   atoms  error
+        a             5         3        2          0      2  1272.7   64.4
+        The latest reference, shot 6, passed.
+
+        setting  target  accepted  pending  requested  needs   atoms  error
+        a             5         5        0          0      0  1271.6   39.5
+        Every setting has reached its target.
+
+
+        """,
+    }
+
+    expect run_command("recount lab") == CommandResult {
+      stdout: """
+        setting    shots  recounted   atoms  error
+        a              5          5  1271.6   39.5
+        reference      4          4   693.0    0.0
+
+        """,
+    }
+  })
+}
+
+test "a shot that can't be kept is refused with its reason, and even an unfinished line stays" {
+  with_lab(() => {
+    expect_not_kept("0", "it hasn't been run")
+
+    write_wild_lab()
+    write_file("lab/out/journal.jsonl", wild_journal + each("", `{"crc":`))
+    expect_not_kept("4", "it was doubtful: the probe light changed too much")
+    expect_not_kept("3", "it's a reference")
+    for number in ["7", "10", "9223372036854775807", "99999999999999999999"] {
+      expect_not_kept(number, "it hasn't been run")
+    }
+
+    before = output_files()
+    expect run_command("keep lab 1") == run_command("status lab") and output_files() == before
+    expect run_command("keep lab 2").stdout == kept_status
+    expect run_command("status lab").stdout == kept_status
+  })
+}
+
+test "a NUMBER that isn't a whole number, 0 or more, is a wrong command line" {
+  with_lab(() => {
+    write_wild_lab()
+    for number in ["two", "-1", "2.0", "2x", "", "2 4"] {
+      result = run_command("keep lab {number}")
+      expect result.exit_code == 2 and result.stdout == ""
+    }
+  })
+}
+
+test "beside a worker, keep fails as a second run does" {
+  with_lab(() => {
+    write_wild_lab()
+    _ = start_worker()
+    (second, before) = (run_command("run lab"), output_files())
+    expect second.exit_code == 1 and run_command("keep lab {each(1, 2, 99)}") == second
+    expect output_files() == before
+  })
+}
+
+test "keep goes by what was recorded, whatever imaging and limits the plan has now" {
+  with_lab(() => {
+    write_wild_lab()
+    change = `"max_light_change": ` + each("0", "99")
+    write_file(
+      "lab/plan.json",
+      wild_plan.replace("1000", "1100").replace(`"max_light_change": 10`, change),
+    )
+    expect_not_kept("4", "it was doubtful: the probe light changed too much")
+    expect run_command("keep lab 2") == CommandResult { stdout: kept_status }
+  })
+}
+
+test "keep won't go on if the journal has lost a published request" {
+  with_lab(() => {
+    write_wild_lab()
+    write_file("lab/out/requests.txt", "9 reference\n10 a\n")
+    before = output_files()
+    refused = run_command("keep lab 2")
+    expect refused.exit_code == 1 and refused == run_command("run lab") and output_files() == before
   })
 }
