@@ -33,6 +33,10 @@ pub fn run(folder: Lab, shot: ShotNumber) {
       fail Refusal { shot, reason: explain(book, number, obstacle) }
     }
 
+    if book.find_missed_doubt(number) is some(note) {
+      fail Refusal { shot, reason: "its pictures are in doubt: {note}" }
+    }
+
     book.apply(:kept(Keep { number }))
     journal.drop_unfinished_line()
     journal.save([:kept(Keep { number })])

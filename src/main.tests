@@ -9,6 +9,8 @@ import ./apparatus { Apparatus, Extra, Mishap, Place, Rules }
 import ./average { Average }
 import ./plan { Instrument, Timing }
 import ./samples { plan_json, sample_entries, sample_logbook, sample_plan }
+import ./logbook
+import ./assembler
 
 with scenarios
 
@@ -1458,5 +1460,49 @@ test "keep won't go on if the journal has lost a published request" {
     before = output_files()
     refused = run_command("keep lab 2")
     expect refused.exit_code == 1 and refused == run_command("run lab") and output_files() == before
+  })
+}
+
+// The first release has judged these. Shot 1, at 6000, has a wild reading.
+fn write_old_wild_lab(later: [logbook.Entry] = []) {
+  entries = samples.whole_shot(0, "reference", 2700)
+    + samples.whole_shot(1, "far", 70, laser: 11.0)
+    + samples.whole_shot(2, "reference", 2700)
+  write_file("lab/out/journal.jsonl", "{json.encode(entries + later)}\n")
+}
+
+test "the first release's shot is kept, unless it missed an overlap" {
+  distance = each(-541, -540, 0, 540, 541)
+  with_lab(() => {
+    write_old_wild_lab([:unrequested(assembler.Trigger { time: 6000 + distance, number: -1 })])
+    if distance.abs() <= 540 {
+      return expect_not_kept("1", "its pictures are in doubt: another trigger is too close")
+    }
+
+    expect run_command("keep lab 1").exit_code == 0
+    row = "1,far,6000,accepted,70,0,2,kept by hand,11,0.25"
+    expect run_command("results lab").stdout.lines()[2] == row
+
+    // A later change of timing can't undo that.
+    write_file("lab/plan.json", plan_json.replace(`"dark_ms": 500`, `"dark_ms": 600`))
+    expect start_worker().exit_code() is none
+    expect run_command("results lab").stdout.lines()[2] == row
+  })
+}
+
+test "an earlier release's shot isn't kept once a run has recorded a second picture for it" {
+  extra = each(6520, 6521)
+  with_lab(() => {
+    write_old_wild_lab()
+    for time in [6100, 6300, 6500, extra] { apparatus.append("camera.log", "{time}") }
+    start_worker().signal(:kill)
+
+    widened = plan_json.replace(`"tolerance_ms": 20`, `"tolerance_ms": 60`)
+    write_file("lab/plan.json", widened.replace(`"target": 2`, `"target": 9`))
+    if extra == 6520 {
+      expect_not_kept("1", "its pictures are in doubt: more than one dark picture")
+    } else {
+      expect run_command("keep lab 1").exit_code == 0
+    }
   })
 }
