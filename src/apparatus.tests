@@ -28,6 +28,7 @@ pub data Run {
   overlap: Overlap,
   atoms: Int,
   rules: Rules,
+  is_kept: Bool = false,
 }
 
 // What the plan says of the pictures and readings.
@@ -83,6 +84,13 @@ pub fn Apparatus.reveal_overlaps(edit self) {
     if run.overlap is not :hidden { continue }
     append("sequencer.log", "{trigger_time(run.number) + 400} -1")
     run.overlap = :revealed
+  }
+}
+
+// Notes that the operator wants this shot's readings overruled.
+pub fn Apparatus.overrule(edit self, number: Int) {
+  for edit run in @runs {
+    if run.number == number { run.is_kept = true }
   }
 }
 
@@ -161,7 +169,7 @@ pub fn Apparatus.deserving(self) -> List<Run> {
     before = @runs.last_where(other => other.subject == "reference" and other.number < run.number)
     after = @runs.first_where(other => other.subject == "reference" and other.number > run.number)
     run.subject != "reference"
-      and run.mishap is :nothing | :drift
+      and (run.mishap is :nothing | :drift or (run.mishap is :bad_reading and run.is_kept))
       and before?.mishap == :nothing
       and after?.mishap == :nothing
       and run.overlap != :revealed

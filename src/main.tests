@@ -2,12 +2,12 @@
 import csv
 import json
 import server/scenarios {
-  CommandResult, HostProcess, becomes_true, main_host, read_file, run_command, start_command, wait,
-  write_file,
+  CommandResult, HostProcess, becomes_true, check_all_or_nothing, check_concurrent, main_host,
+  read_file, run_command, start_command, wait, write_file,
 }
 import ./apparatus { Apparatus, Extra, Mishap, Place, Rules }
 import ./average { Average }
-import ./plan { Instrument, Timing }
+import ./plan { Instrument, Plan, Timing }
 import ./samples { plan_json, sample_entries, sample_logbook, sample_plan }
 import ./logbook
 import ./assembler
@@ -87,9 +87,9 @@ fn result_rows() -> List<Row> {
 }
 
 // Checks what has to hold at any moment, and returns the accepted shots.
-fn check_rules(machine: Apparatus) -> List<Row> {
+fn check_rules(machine: Apparatus, plan: Plan = sample_plan()) -> List<Row> {
   rows = result_rows()
-  for setting in sample_plan().settings {
+  for setting in plan.settings {
     expect rows.count(row => {
       row.setting == setting.name and row.status is "accepted" | "pending" | "requested"
     }) <= setting.target
@@ -105,6 +105,7 @@ fn check_rules(machine: Apparatus) -> List<Row> {
       setting: run.subject,
       status: "accepted",
       atoms: run.atoms,
+      note: if run.mishap is :bad_reading { "kept by hand" } else { "" },
       field: run.number,
     }
   })
@@ -1505,4 +1506,156 @@ test "an earlier release's shot isn't kept once a run has recorded a second pict
       expect run_command("keep lab 1").exit_code == 0
     }
   })
+}
+
+test "a crash or a failing disk leaves a shot kept or not, and never undoes a keep that exited 0" {
+  set_time_limit(120s)
+  unfinished = each("", `{"crc":`)
+  with_lab(() => {
+    write_wild_lab()
+    write_file("lab/out/journal.jsonl", wild_journal + unfinished)
+    check_all_or_nothing("keep lab 2", reads: ["results lab", "status lab"])
+  })
+}
+
+test "two keeps at once count a shot once, and don't share the last of the room" {
+  other = each(1, 2)
+  with_lab(() => {
+    entries = samples.whole_shot(0, "reference", 2700)
+      + samples.whole_shot(1, "far", 70, laser: 11.0)
+      + samples.whole_shot(2, "far", 80, laser: 11.0)
+      + samples.whole_shot(3, "far", 90)
+      + samples.whole_shot(4, "reference", 2700)
+    write_file("lab/out/journal.jsonl", "{json.encode(entries)}\n")
+    check_concurrent("keep lab 1", "keep lab {other}", reads: ["results lab"], busy: [
+      "another worker",
+    ])
+  })
+}
+
+test "once its replacement is requested, a shot is only kept if the target is raised" {
+  with_lab(() => {
+    var machine = Apparatus()
+    process = start_worker()
+    machine.cycle()
+    machine.cycle(:bad_reading)
+    finish(process, edit machine)
+    expect_not_kept(
+      "1",
+      "near has as many shots accepted, pending and requested as its target, so raise that first",
+    )
+
+    write_file("lab/plan.json", plan_json.replace(`"target": 3`, `"target": 4`))
+    expect run_command("keep lab 1").stdout.ends_with("Every setting has reached its target.\n")
+    expect run_command("run lab").exit_code == 0
+  })
+}
+
+test "a shot is kept as soon as both its references have passed, though another is still pending" {
+  with_lab(() => {
+    write_file("lab/plan.json", plan_json.replace(`"target": 3`, `"target": 9`))
+    var machine = Apparatus(), process = start_worker()
+    for mishap in [Mishap.nothing, :bad_reading, :nothing, :lost_reading] { machine.cycle(mishap) }
+    process.signal(:kill)
+    expect_not_kept("1", "the references before and after it haven't both passed")
+    expect_not_kept("2", "it's pending")
+    expect_not_kept("3", "it's pending")
+
+    process = start_worker()
+    machine.cycle()
+    process.signal(:kill)
+    expect run_command("keep lab 1").exit_code == 0
+    expect result_rows()[1..4].map(row => row.status) == ["accepted", "pending", "pending"]
+
+    process = start_worker()
+    wait(7s)
+    expect result_rows()[1..4].map(row => row.status) == ["accepted", "accepted", "incomplete"]
+    expect run_command("status lab").stdout.lines()[1].words().list()[2..]
+      is ["1", _, _, "8", "6438.0", "-"]
+  })
+}
+
+test "a shot isn't kept once the worker has gone on with other imaging" {
+  with_lab(() => {
+    write_old_wild_lab()
+    start_worker().signal(:kill)
+    write_file("lab/plan.json", plan_json.replace("1000", "1100"))
+    start_worker().signal(:kill)
+    expect_not_kept("1", "it was counted with other imaging: atoms_per_pixel was 1000")
+  })
+}
+
+type KeepStep =
+  | sound_shots(ShotCount)
+  | wild_shot
+  | shot(Mishap)
+  | second_line(shots_ago: ShotCount, Place)
+  | keep_all(raises_targets: Bool, is_power_cut: Bool)
+
+type KeepSteps = List<KeepStep> where it.size <= 12
+
+test "a shot is kept just when it would count but for its readings, and its setting has room" (
+  steps: KeepSteps,
+) {
+  set_time_limit(120s)
+  with_lab(() => {
+    var process = start_worker(), machine = Apparatus(), plan = sample_plan()
+    start: List<KeepStep> = [:sound_shots(1), :wild_shot]
+    for step in start + steps + [:keep_all(true, true)] {
+      match step {
+        :sound_shots(count) => for _ in 0..count { machine.cycle() }
+        :wild_shot => machine.cycle(:bad_reading)
+        :shot(mishap) => machine.cycle(mishap)
+        :second_line(shots_ago, place) => {
+          number = machine.runs.size - 1 - shots_ago % machine.runs.size
+          machine.log_extra(Extra { number, place, offset_ms: -1 })
+          wait(1s)
+          if process.exit_code() == 0 { process = start_worker() }
+        }
+        :keep_all(raises_targets, is_power_cut) => {
+          if process.exit_code() is none { process.signal(:kill) }
+          for edit setting in plan.settings { setting.target += Int(raises_targets) }
+          write_file("lab/plan.json", json.encode(plan))
+          for number in 0..machine.runs.size { check_keep(edit machine, plan, number) }
+          if is_power_cut { main_host().power_loss() }
+          wait(1s)
+          process = start_worker()
+        }
+      }
+
+      accepted = check_rules(machine, plan)
+      for run in machine.deserving() {
+        if run.is_kept { expect accepted.any(row => row.shot == run.number) }
+      }
+    }
+
+    check_recount_agrees()
+  })
+}
+
+fn check_keep(edit machine: Apparatus, plan: Plan, number: Int) {
+  (rows, before) = (result_rows(), output_files())
+  var wished = copy machine
+  wished.overrule(number)
+  is_deserving = machine.runs[number].mishap is :bad_reading
+    and wished.deserving().any(run => run.number == number)
+  has_room = plan.settings.any(setting => {
+    setting.name == rows[number].setting
+      and setting.target > rows.count(row => {
+        row.setting == setting.name and row.status is "accepted" | "pending" | "requested"
+      })
+  })
+
+  result = run_command("keep lab {number}")
+  if rows[number].status == "accepted" {
+    expect result == run_command("status lab") and output_files() == before
+  } else if is_deserving and has_room {
+    expect result == run_command("status lab")
+    kept = Row { ..rows[number], status: "accepted", note: "kept by hand" }
+    expect result_rows() == rows.map(row => if row.shot == number { kept } else { row })
+    machine = wished
+  } else {
+    expect result.exit_code == 1 and result.stdout == "" and output_files() == before
+    expect result.stderr.starts_with("shots: shot {number} can't be kept: ")
+  }
 }
