@@ -21,6 +21,7 @@ finish_and_check() {
   "$PROGRAM" results lab > results.csv
   python3 "$here/check_results.py" lab/plan.json truth results.csv
   check_recount
+  check_keep
   rm -r lab
 }
 
@@ -35,6 +36,24 @@ check_recount() {
   awk -F, '$4 == "accepted" || $4 == "passed" { print "shot " $1 }' results.csv > expected
   timeout 60 "$PROGRAM" recount lab > out 2> err
   cut -d ' ' -f 1,2 err | cmp expected -
+}
+
+# With room to spare, tries to keep each shot whose reading or light was wrong.
+check_keep() {
+  cp lab/plan.json plan.json
+  sed -i 's/"target": [0-9]*/&00/' lab/plan.json
+  : > kept
+  for number in $(awk '$3 == "unlock-laser" || $3 == "flash" { print $1 }' truth); do
+    if timeout 60 "$PROGRAM" keep lab "$number" > out 2> err; then
+      echo "$number" >> kept
+    else
+      grep -q "shot $number can't be kept" err
+    fi
+  done
+
+  echo "  $(wc -l < kept) kept"
+  "$PROGRAM" results lab > results.csv
+  python3 "$here/check_results.py" plan.json truth results.csv kept
 }
 
 # Writes the demo's plan, as changed by a sed script. The wait is long enough for a busy machine.
