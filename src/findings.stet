@@ -38,6 +38,10 @@ pub fn judge(plan: Plan, subject: Subject, count: Count, values: [Finite]) -> Fi
     result.fault == :doubtful and result.note == "the probe light changed too much"
   }
 
+  // The readings alone are blamed just when one is out of range and the light was steady.
+  claim result.only_blames_readings()
+    == (has_steady_light(plan, count) and not are_in_range(plan, values))
+
   Count { atoms, light } = count
   var readings = Map<Text, Finite>()
   for index, instrument in plan.instruments { readings[instrument.name] = values[index] }
@@ -65,12 +69,16 @@ pub fn judge(plan: Plan, subject: Subject, count: Count, values: [Finite]) -> Fi
 pub spec fn meets_plan(plan: Plan, subject: Subject, count: Count, values: [Finite]) -> Bool {
   values.size == plan.instruments.size
     and has_steady_light(plan, count)
-    and (every index, instrument in plan.instruments {
-      (if instrument.min is some(low) { values[index] >= low })
-        and (if instrument.max is some(high) { values[index] <= high })
-    })
+    and are_in_range(plan, values)
     and (subject is :setting(_)
       or plan.reference.min_atoms <= count.atoms <= plan.reference.max_atoms)
+}
+
+pub spec fn are_in_range(plan: Plan, values: [Finite]) -> Bool {
+  values.size == plan.instruments.size and every index, instrument in plan.instruments {
+    (if instrument.min is some(low) { values[index] >= low })
+      and (if instrument.max is some(high) { values[index] <= high })
+  }
 }
 
 // True if the ratio is from 100 - max_light_change percent to 100 + max_light_change percent.

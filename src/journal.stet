@@ -45,6 +45,9 @@ pub fn Journal.open(path: Path, edit book: Logbook, published: [Int] = []) -> Jo
 // `published` has the numbers on the request list. They were saved first, so no crash could have
 // lost one.
 pub fn Journal.lock(path: Path, edit book: Logbook, published: [Int]) -> Journal {
+  claim if succeeds { io.Appender.sync returned _ }
+  claim io.Appender.add never called and io.Appender.cut_to never called
+
   var appender = io.open_appender(path, wait: 0s) catch io.Error { reason: :busy, .. } {
     fail InUse { path: path.display() }
   }

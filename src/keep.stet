@@ -21,6 +21,12 @@ pub Refusal is Shown {
 const not_run = "it hasn't been run"
 
 pub fn run(folder: Lab, shot: ShotNumber) {
+  // A shot that's been cleared is saved before the command succeeds, and no other is.
+  claim before Journal.save(_, _) { Logbook.find_missed_doubt returned none }
+  claim if succeeds {
+    after Logbook.find_missed_doubt(_, _) returned none { Journal.save returned _ }
+  }
+
   var book = Logbook(folder.read_plan())
 
   // Taking the journal would create it.

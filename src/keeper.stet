@@ -1,7 +1,7 @@
 // Turns what the apparatus reports into the logbook's entries. It uses no files and no clock.
 import ./assembler { Assembler, Trigger }
 import ./feeds { SequencerLine }
-import ./findings { Finding, Measurement, meets_plan }
+import ./findings { Finding, Measurement, are_in_range, has_steady_light, meets_plan }
 import ./logbook { Details, Entry, Logbook, Repeat, Request, Settlement, Skip, is_sound }
 import ./matching { Assembly, Part, is_on_time, overlap }
 import ./plan { Millis, Plan }
@@ -301,8 +301,10 @@ pub fn Keeper.settle(edit self, number: Size, measurement: Measurement) {
       :counted(count, values) => details.finding?.atoms == count.atoms
         and details.finding?.light == count.light
         and is_sound(details) == meets_plan(@book.plan, subject, count, values)
+        and details.finding?.only_blames_readings()
+          == (has_steady_light(@book.plan, count) and not are_in_range(@book.plan, values))
       :incomplete(_) => details.finding?.fault == :incomplete
-      :doubtful(_) => details.finding?.fault == :doubtful
+      :doubtful(_) => details.finding?.fault == :doubtful and details.finding?.atoms is none
     }
   }
 

@@ -82,6 +82,12 @@ pub spec fn is_confirmed_block(shots: [Shot], before: Int, after: Int) -> Bool {
     and every between in before + 1..after { shots[between].subject is :setting(_) }
 }
 
+pub spec fn has_references(shots: [Shot], number: Int) -> Bool {
+  any before in 0..number {
+    any after in number + 1..shots.size { is_confirmed_block(shots, before, after) }
+  }
+}
+
 // True if this shot isn't between two passed references, and never can be.
 pub spec fn lacks_references(shots: [Shot], number: Int) -> Bool {
   every before in 0..number {
@@ -161,6 +167,11 @@ pub fn Ledger.is_finished(self) -> Bool {
 // Returns the reference shots on both sides of a setting's shot, if they both passed.
 pub fn Ledger.find_references(self, number: Size) -> (Size, Size)? {
   require number < @shots.size
+  claim if result is some((before, after)) {
+    before < number < after and is_confirmed_block(@shots, before, after)
+  } else {
+    not has_references(@shots, number)
+  }
 
   before = try @shots[..number].find_last_where(shot => shot.subject is :reference)
   after = number + (try @shots[number..].find_where(shot => shot.subject is :reference))
@@ -303,6 +314,8 @@ pub fn Ledger.withdraw(edit self, number: Size) {
 pub fn Ledger.keep(edit self, number: Size) {
   require number < @shots.size and @shots[number].stage == :rejected(:doubtful)
   require @find_references(number) is not none and @has_room_for(@shots[number].subject)
+  claim only_moves(old @shots, @shots, number, @shots[number].stage)
+  claim @shots[number].stage is :accepted(_, _)
 
   (before, after) = @find_references(number) else panic("it's required")
   move(edit @shots, edit @tallies, number, :accepted(before, after))

@@ -6,7 +6,8 @@ import ./average { Average }
 import ./feeds { SkipLine }
 import ./findings { Finding }
 import ./ledger {
-  Ledger, Shot, Stage, Subject, has_settled_block, is_confirmed_block, lacks_references,
+  Ledger, Shot, Stage, Subject, has_references, has_settled_block, is_confirmed_block,
+  lacks_references,
 }
 import ./matching { PictureTimes }
 import ./plan { Millis, Name, Plan }
@@ -100,6 +101,17 @@ pub type Logbook {
   claim if @setup is some(latest) and has_corrections(latest.scale) {
     every number, shot in @ledger.shots {
       if shot.stage is :held | :accepted(_, _) { @details.get(number)?.setup is not none }
+    }
+  }
+
+  // Such a count is taken to be on the first setup's scale, and is never joined by another's.
+  claim (@first_setup is none) == (@setup is none)
+  claim if @setup is none {
+    every details in @details { details.setup is none }
+  }
+  claim every number, shot in @ledger.shots {
+    if shot.stage is :held | :accepted(_, _) and @details.get(number)?.setup is none {
+      @first_setup?.scale.without_corrections() == @setup?.scale
     }
   }
 
@@ -317,8 +329,25 @@ pub fn Logbook.check_scale(self, wanted: Scale) {
   }
 }
 
+pub spec fn Logbook.may_keep(self, number: Int) -> Bool {
+  @ledger.shots.get(number) is some(Shot { subject: :setting(index), .. })
+    and @details[number].finding is some(found)
+    and found.only_blames_readings()
+    and has_references(@ledger.shots, number)
+    and @ledger.tallies[index].room() > 0
+    and match (@details[number].setup, @setup) {
+      (_, none) => true
+      (some(own), some(latest)) => own.scale == latest.scale
+      (none, some(latest)) => not has_corrections(latest.scale)
+        and @first_setup?.scale.atoms_per_pixel == latest.scale.atoms_per_pixel
+        and @first_setup?.scale.region == latest.scale.region
+    }
+}
+
 // Returns none if this shot may be kept. A lack of room comes last, since that can be mended.
 pub fn Logbook.find_obstacle(self, number: Size) -> Obstacle? {
+  claim (result is none) == @may_keep(number)
+
   if number >= @ledger.first_requested { return :not_run }
   (subject, details) = (@ledger.shots[number].subject, @details[number])
   if subject is :reference { return :reference }
@@ -367,6 +396,11 @@ pub fn Logbook.apply(edit self, entry: Entry) {
     every number, shot in old @ledger.shots {
       if shot.stage is :accepted(_, _) { @ledger.shots.get(number) == shot }
     }
+  }
+
+  claim if entry is :kept(Keep { number }) {
+    succeeds == (old self).may_keep(number)
+      and if succeeds { @ledger.shots.get(number)?.stage is some(:accepted(_, _)) }
   }
 
   // A request's number never comes to mean another setting.
@@ -457,16 +491,7 @@ pub fn Logbook.apply(edit self, entry: Entry) {
       @details[number].finding = finding
       @details[number].setup = @setup
     }
-    :kept(Keep { number }) => {
-      match @find_obstacle(number) {
-        none => @ledger.keep(number)
-        some(:no_room) => fail Conflict.over_target(@name_of(@ledger.shots[number].subject))
-        some(_) => fail Conflict.out_of_turn(number)
-      }
-
-      edit finding = @details[number].finding else panic("a doubtful shot has a finding")
-      (finding.fault, finding.note) = (none, "kept by hand")
-    }
+    :kept(Keep { number }) => return @keep(number)
     :overlapped(trigger) | :repeated(Repeat { trigger, .. }) => {
       if not @relies_on(trigger) { fail Conflict.out_of_turn(trigger.number) }
       number = Size(trigger.number)
@@ -485,7 +510,26 @@ pub fn Logbook.apply(edit self, entry: Entry) {
 
   while @ledger.decide_block() {
     invariant follows_from(@ledger, @details)
+    invariant are_on_scale(@ledger.shots, @details, @setup?.scale)
   }
+}
+
+fn Logbook.keep(edit self, number: Size) {
+  claim succeeds == (old self).may_keep(number)
+  claim if succeeds { @ledger.shots.get(number)?.stage is some(:accepted(_, _)) }
+
+  match @find_obstacle(number) {
+    none => {}
+    some(:no_room) => fail Conflict.over_target(@name_of(@ledger.shots[number].subject))
+    some(_) => fail Conflict.out_of_turn(number)
+  }
+
+  prove if @details[number].setup is some(own) { @setup?.scale == own.scale }
+  @ledger.keep(number)
+  edit finding = @details[number].finding else panic("a doubtful shot has a finding")
+  (finding.fault, finding.note) = (none, "kept by hand")
+  prove are_on_scale(@ledger.shots, @details, @setup?.scale)
+  prove follows_from(@ledger, @details)
 }
 
 pub spec fn may_dispute(entry: Entry, book: Logbook, number: Int) -> Bool {
