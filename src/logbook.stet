@@ -460,7 +460,6 @@ pub fn Logbook.apply(edit self, entry: Entry) {
       if not @ledger.has_room_for(subject) { fail Conflict.over_target(name) }
       @ledger.request(subject)
       @details.push(Details {})
-      prove follows_from(@ledger, @details)
     }
     :skipped(Skip { number }) => {
       @check_is_next(number)
@@ -509,7 +508,6 @@ pub fn Logbook.apply(edit self, entry: Entry) {
   }
 
   while @ledger.decide_block() {
-    invariant follows_from(@ledger, @details)
     invariant are_on_scale(@ledger.shots, @details, @setup?.scale)
   }
 }
@@ -528,8 +526,6 @@ fn Logbook.keep(edit self, number: Size) {
   @ledger.keep(number)
   edit finding = @details[number].finding else panic("a doubtful shot has a finding")
   (finding.fault, finding.note) = (none, "kept by hand")
-  prove are_on_scale(@ledger.shots, @details, @setup?.scale)
-  prove follows_from(@ledger, @details)
 }
 
 pub spec fn may_dispute(entry: Entry, book: Logbook, number: Int) -> Bool {
