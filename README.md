@@ -4,10 +4,11 @@ A worker for a repeating ultracold atom experiment. It matches each shot's three
 instrument readings by trigger time, counts the atoms on every core, and holds the result until the
 reference shots on both sides have passed. Spoiled shots go back on the request list.
 
-    shots run LAB        # work until every setting has reached its target
-    shots status LAB     # the running averages, and which settings still need data
-    shots results LAB    # every shot as CSV
-    shots recount LAB    # the averages again, from the pictures and the plan's present imaging
+    shots run LAB          # work until every setting has reached its target
+    shots status LAB       # the running averages, and which settings still need data
+    shots results LAB      # every shot as CSV
+    shots recount LAB      # the averages again, from the pictures and the plan's present imaging
+    shots keep LAB NUMBER  # accept a shot that only a wild reading spoiled
 
 `run` prints the averages after each reference shot, and says on standard error why a shot was
 spoiled. Stop it or kill it at any time, and the next run carries on. The exit code is 0 when it's
@@ -46,7 +47,7 @@ instruments share. Each log is only added to, and a line counts once it has its 
 | in/pictures/TIME.pgm | the camera | A binary PGM picture of 8 or 16 bits, whose maximum is the camera's saturation level |
 | in/camera.log | the camera | `TIME`, once that picture's file is complete |
 | in/readings/NAME.log | each instrument | `TIME VALUE`, once for each shot |
-| out/journal.jsonl | the worker | All that it has read and decided, with checksums. Don't edit it |
+| out/journal.jsonl | the worker, and `keep` | All that has been read and decided, with checksums. Don't edit it |
 
 The sequencer runs the first request whose number is above the last one that it reported. It logs a
 shot that nobody requested, such as a warm-up, as number -1. It should log every trigger before
@@ -81,7 +82,7 @@ demo/plan.json is an example.
 Once an accepted or pending shot has a count, `atoms_per_pixel`, `region`, `light_region` and
 `saturation_intensity` are fixed. If one is changed, added or dropped, `run` changes nothing, says
 what it was and exits with 1. Put it back to carry on, or use a new folder. Every earlier release's
-counts were made without the last two. `status`, `results` and `recount` work meanwhile.
+counts were made without the last two. The other commands work meanwhile.
 `max_bad_pixels` and `max_light_change` may always change, and `run` only holds new shots to them.
 
 ## How atoms are counted
@@ -122,6 +123,35 @@ A recount changes no file, so `status` and `results` go on showing the first cou
 beside the worker, which keeps to the plan that it started with. Put the imaging back before the
 next `run`.
 
+## Keeping a shot that a wild reading spoiled
+If you know that an instrument was at fault, stop the worker and run `shots keep LAB NUMBER`. That
+overrules the readings of a setting's shot that's doubtful only because one or more were out of
+range, even if an earlier release judged it. It goes by the journal, and reads no logs or pictures.
+
+The shot becomes accepted with the count it had, and joins its setting's average. In `results` its
+note is "kept by hand", and it has its `before`, `after`, light ratio and readings. `keep` prints
+what `status` now would, and exits with 0. It does the same for a shot that's already accepted, and
+changes nothing.
+
+From then on it's like any accepted shot, for `run` and `recount` too. No crash or restart undoes it,
+and nor does any command. But an overlap, a second picture or reading, or a spoiled reference still
+takes it back. No earlier release can read the journal afterwards.
+
+When it refuses, `keep` gives the shot and the reason on standard error, changes nothing and exits
+with 1.
+
+| It refuses | What to do |
+|-|-|
+| A reference, or a shot that hasn't been run or is pending | |
+| A shot that was spoiled in any other way, as by its pictures or its light. Its note is the reason | |
+| A shot whose references before and after haven't both passed | If the second is still to come, run the worker until it has passed |
+| A shot whose setting already has its target of accepted, pending and requested shots | Raise that `target` by one in the plan. **This is common,** since the worker soon asks for a replacement, and `keep` takes no request back |
+| A shot that was counted with another `atoms_per_pixel`, `region`, `light_region` or `saturation_intensity` than the latest `run` used | If no accepted or pending shot has a count, put the old back and start the worker once |
+| A shot from a release too old to have saved its timing, if the journal shows an overlap or a second picture for it | |
+
+Beside a running worker, it fails as a second `run` does. A NUMBER that isn't a whole number, 0 or
+more, exits with 2.
+
 ## Limits, and what to do about them
 - **Setting the clock back can cost accepted shots.** New triggers and pictures then fall among the
   old ones, and the shots that they touch are run again. Set the clock between measurements, or go on
@@ -145,14 +175,21 @@ next `run`.
   disk. in/ itself may be a link.
 
 ## What's proved
-- **Which shots count.** A shot is accepted only if it's sound and the nearest reference shots before
-  and after it both passed. Every such shot is accepted, once all the shots up to that second
-  reference have come in.
+- **Which shots count.** A shot is accepted only if it's sound or was kept, and the nearest reference
+  shots before and after it both passed. Every such shot is accepted, once all the shots up to that
+  second reference have come in.
 - **Which are sound.** A pending shot is judged sound just when it has a count, no two different
   lines fit one of its places, its light ratio and readings are in range and, for a reference shot,
   that count is within the plan's bounds. The limit on the ratio is exact, and its note comes ahead
   of any reading's. A running worker has no other way to make a shot sound. Making the count and the
   ratio from the pictures, and handing them back with the right readings and shot number, are only
+  tested.
+- **Which can be kept.** The journal's entry that keeps a shot is taken just when that's a setting's
+  shot with a count, its note blames a reading, both its references passed, its setting has room and
+  its count is on the latest run's scale. That shot is then accepted with the same count, ratio and
+  readings. The worker gives a count that note just when the light was steady and a reading was out
+  of range, and never keeps a shot itself. Earlier releases' notes, the search for doubts that they
+  missed, the command's handing on of the right shot, and that a keep survives a crash are only
   tested.
 - **Whose pictures.** The pictures and readings that are sent to be counted for a shot were taken
   when that shot's were due. Only two triggers that overlap could be due the same picture. Once the
@@ -201,9 +238,9 @@ rebuilds the same state from it, are only tested.
 
 ## What's checked or only tested
 Every command checks the plan's ranges, the journal's checksums, and that each entry of the journal
-can follow those before it. `run` also checks that the journal has every request on the list. If it
-doesn't, restore the journal, or keep what `results` shows and go on in a new folder. The checksums
-catch accidents, and not forgery.
+can follow those before it. `run` and `keep` also check that the journal has every request on the list.
+If it doesn't, restore the journal, or keep what `results` shows and go on in a new folder. The
+checksums catch accidents, and not forgery.
 
 Reading the logs and pictures, the atom counts, the worker's loop that passes each line and shot on,
 what's printed, and recovery are only tested. src/imaging.tests scales the light of generated
@@ -211,9 +248,10 @@ pictures, and wants the same count but for rounding.
 src/main.tests runs the whole program against a model of which shots should count, with lost
 pictures, second pictures and readings, late triggers, early skips, drift, changes of plan, kills,
 power cuts and disk faults, and wants a recount to give the same averages afterwards. It also checks
-the corrected counts and recounts against a model. src/journal.tests damages each byte before a
-journal's last line in turn.
-test/run.sh runs the built program on 30,000 shots, and on pictures of a million pixels, and
-recounts both.
+the corrected counts, recounts and `keep` against a model, and tries `keep` with kills, power cuts,
+disk faults and a second `keep` beside it. src/journal.tests damages each byte before a journal's
+last line in turn.
+test/run.sh runs the built program on 30,000 shots, and on pictures of a million pixels. It
+recounts both, and keeps the shots that had a wild reading.
 test/backlog.sh has it catch up on 30,000 at once, and then gives each a second reading. It hasn't
 met a real apparatus.

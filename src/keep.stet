@@ -21,7 +21,7 @@ pub Refusal is Shown {
 const not_run = "it hasn't been run"
 
 pub fn run(folder: Lab, shot: ShotNumber) {
-  // A shot that's been cleared is saved before the command succeeds, and no other is.
+  // Nothing is saved until a shot has passed the last check, and then success means that it was.
   claim before Journal.save(_, _) { Logbook.find_missed_doubt returned none }
   claim if succeeds {
     after Logbook.find_missed_doubt(_, _) returned none { Journal.save returned _ }
