@@ -313,7 +313,7 @@ pub fn Ledger.withdraw(edit self, number: Size) {
 // Accepts a doubtful shot after all. It doesn't wait for the rest of its block.
 pub fn Ledger.keep(edit self, number: Size) {
   require number < @shots.size and @shots[number].stage == :rejected(:doubtful)
-  require @find_references(number) is not none and @has_room_for(@shots[number].subject)
+  proved require @find_references(number) is not none and @has_room_for(@shots[number].subject)
   claim only_moves(old @shots, @shots, number, @shots[number].stage)
   claim @shots[number].stage is :accepted(_, _)
 
