@@ -1609,6 +1609,12 @@ test "a shot is kept just when it would count but for its readings, and its sett
         :second_line(shots_ago, place) => {
           number = machine.runs.size - 1 - shots_ago % machine.runs.size
           machine.log_extra(Extra { number, place, offset_ms: -1 })
+
+          // Where the shot's own reading was lost, that line was only the first.
+          if machine.runs[number].mishap is :lost_reading {
+            machine.log_extra(Extra { number, place, offset_ms: -2 })
+          }
+
           wait(1s)
           if process.exit_code() == 0 { process = start_worker() }
         }
