@@ -175,66 +175,70 @@ more, exits with 2.
   disk. in/ itself may be a link.
 
 ## What's proved
-- **Which shots count.** A shot is accepted only if it's sound or was kept, and the nearest reference
-  shots before and after it both passed. Every such shot is accepted, once all the shots up to that
-  second reference have come in.
-- **Which are sound.** A pending shot is judged sound just when it has a count, no two different
-  lines fit one of its places, its light ratio and readings are in range and, for a reference shot,
-  that count is within the plan's bounds. The limit on the ratio is exact, and its note comes ahead
-  of any reading's. A running worker has no other way to make a shot sound. Making the count and the
-  ratio from the pictures, and handing them back with the right readings and shot number, are only
-  tested.
-- **Which can be kept.** The journal's entry that keeps a shot is taken just when that's a setting's
-  shot with a count, its note blames a reading, both its references passed, its setting has room and
-  its count is on the latest run's scale. That shot is then accepted with the same count, ratio and
-  readings. The worker gives a count that note just when the light was steady and a reading was out
-  of range, and never keeps a shot itself. Earlier releases' notes, the search for doubts that they
-  missed, the command's handing on of the right shot, and that a keep survives a crash are only
-  tested.
-- **Whose pictures.** The pictures and readings that are sent to be counted for a shot were taken
-  when that shot's were due. Only two triggers that overlap could be due the same picture. Once the
-  worker has heard both, in either order and however late, neither shot keeps a count or gets one.
-  A trigger spoils no sound shot that it doesn't overlap, though a spoiled reference takes with it
-  the shots that it vouched for. This can't cover a trigger that hasn't been logged, or two that
-  were both heard under another timing, or by a release that didn't take shots back.
-- **Second pictures and readings.** Once the worker has taken in two different lines that fit one
-  place, in either order and however late, that shot neither keeps a count nor gets one. This goes
-  by the timing and instruments that the shot was judged under. A line spoils no other judged shot,
-  apart from those that a spoiled reference vouched for, and one that's repeated exactly spoils none.
-  A shot that an earlier release judged is exempt. Following the log of an instrument that has left
-  the plan, and the note's words, are only tested.
+A shot is *sound* if nothing is wrong with the shot itself, whatever its references show.
+
+- **Which shots count.** A shot is accepted only if it's sound or was kept, and the nearest
+  reference shots before and after it both passed. Every such shot is accepted, once all the shots
+  up to that second reference have come in.
+- **Which are sound.** A shot is judged sound exactly when it has a count, it has no second picture
+  or reading, and its light ratio and readings are in range. A reference's count also has to be
+  within the plan's bounds. The ratio isn't rounded for this. The worker has no other way to make a
+  shot sound.
+- **Which can be kept.** A setting's shot can be kept exactly when it has a count, its note blames a
+  reading, both its references passed, its setting has room, and it was counted with the latest
+  run's imaging. It's then accepted with the same count, ratio and readings. The worker blames a
+  reading exactly when one is out of range and the light is within `max_light_change`, if that's
+  given. It never keeps a shot itself. The further refusal of an old shot with an overlap or a
+  second picture is only tested.
+- **Whose pictures.** A shot is only given pictures and readings that were taken when its own were
+  due. Under one timing, two shots can only be due the same picture if their triggers overlap. Once
+  the worker has read two triggers that overlap by its timing, however late, neither shot has a
+  count. A trigger spoils no sound shot that it doesn't overlap, apart from those that a spoiled
+  reference vouched for. This doesn't cover a trigger that was never logged, or two that were fired
+  under different timings.
+- **Second pictures and readings.** Once the worker has read two different lines that fit one place
+  in a shot, however late, that shot has no count. What fits goes by the timing and instruments that
+  the shot was judged under. A line spoils no other judged shot, apart from those that a spoiled
+  reference vouched for, and an exact repeat spoils none. That the worker still reads an instrument
+  that has left the plan is only tested.
 - **Like pictures.** A count is only made from three pictures of the same size and bit depth.
-- **No needless gaps.** The matcher always matches a shot that stands apart and has one of
-  everything. Keeping each picture and reading once, handing it to the matcher, and the timeouts
-  are only tested.
+- **No needless gaps.** A shot that overlaps no other is matched if it has exactly one of each
+  picture and reading. Holding those until the shot is whole, and how long it waits, are only
+  tested.
 - **Targets.** For each setting, accepted, pending and requested shots never add up to more than the
   plan's target, and those three figures are true counts of the shots.
 - **Averages.** A setting's mean is the exact total of its accepted shots' counts, divided by their
   number. The standard error is only tested.
 - **One scale.** All the accepted and pending counts are recorded as made with the same
   `atoms_per_pixel`, `region`, `light_region` and `saturation_intensity`, which in a running worker
-  are the plan's. A change of those is refused just when there's such a count. A count from a release
-  that recorded none of them is never joined by a corrected one. Handing the plan to the counting,
-  leaving the files alone on a refusal, and such a count's `atoms_per_pixel` and `region` are only
-  tested.
-- **Recounts.** A recount takes up every accepted shot and passed reference, once each and in order,
-  and no other shot. It only reads files. The pictures that it looks up for a shot are the only ones
-  in the journal that fit, by the timing that the shot was judged under, so they're the ones that
-  were counted, given that the journal has those. That it has them, the new counts and the table are
-  only tested.
-- **Requests.** No setting is requested more than `reference.interval` places after a reference shot,
-  going by the plan at the time. A request's number never comes to mean another setting. Each time
-  the list has been filled, some shot is on it or being worked on, unless every target is reached.
-  That the targets are reached in the end is only tested, and needs the sequencer's lines to arrive.
+  are the plan's. A change of those is refused exactly when there's such a count.
+- **Recounts.** A recount takes every accepted shot and passed reference once, and no other shot. It
+  changes no file. Looking up a shot's pictures gives the ones that it was counted from, provided
+  that the journal recorded them, which is only tested. Pictures are known by name, so a file that
+  has been overwritten goes unnoticed.
+- **Requests.** Each request for a setting has a reference at most `reference.interval` places
+  before it, by the plan at the time. Within one journal, a request's number never comes to mean
+  another setting. Until every target is reached, the worker always leaves some shot on the list or
+  being worked on. That spoiled shots are replaced until the targets are reached is only tested, and
+  needs the sequencer's lines to arrive.
 - **The sequencer's lines.** A new trigger for a request on the list is recorded as that shot's, and
-  a new skip takes its request off the list. Hearing either again changes nothing. Telling an old
+  a new skip takes its request off the list. Reading either again changes nothing. Telling an old
   skip from a new one by its place in the log is only tested.
-- **Saving.** Before the request list and the averages are published, the entries that were waiting
-  to be saved are passed to the journal, which adds a line and then syncs it.
+- **Saving.** The worker adds its waiting entries to the journal, and syncs it, before it publishes
+  the request list or prints the averages.
 
-The proofs start from the lines once they've been read, and stop before anything is formatted. They
-take the journal's entries as true. That every decision reaches the journal, and that a restart
-rebuilds the same state from it, are only tested.
+These gaps apply to all of those rules:
+- **Input and output are only tested.** That covers reading the logs and pictures, working out
+  counts and light ratios, handing the right shot, pictures, readings and plan from one step to the
+  next, and all that's printed.
+- **Surviving a crash is only tested,** for a kept shot too. It's also only tested that every
+  decision reaches the journal, and that a refusal changes no file.
+- **An earlier release's verdicts and counts are taken on trust,** by `keep` too. Overlaps that it
+  missed aren't covered. If it was too old to save its timing and imaging, a second picture or
+  reading never takes its shots back, even kept ones. Its `atoms_per_pixel` and `region` are then
+  assumed to be those of the first `run` that saved any, so changing them before that run can mix
+  two scales. It is proved that no count corrected for light or saturation joins such a count in an
+  average.
 
 ## What's checked or only tested
 Every command checks the plan's ranges, the journal's checksums, and that each entry of the journal
