@@ -1665,3 +1665,28 @@ fn check_keep(edit machine: Apparatus, plan: Plan, number: Int) {
     expect result.stderr.starts_with("shots: shot {number} can't be kept: ")
   }
 }
+
+// The owner's example, from a release that saved neither its timing nor its imaging.
+const old_wild_journal = """
+  [\{"event":"requested","number":0,"subject":"reference"}]
+  [\{"event":"fired","time":1000,"number":0},\{"event":"settled","number":0,"finding":\{"atoms":693,"readings":\{"laser":1.5}}}]
+  [\{"event":"requested","number":1,"subject":"a"},\{"event":"requested","number":2,"subject":"a"},\{"event":"requested","number":3,"subject":"reference"}]
+  [\{"event":"fired","time":4000,"number":1},\{"event":"settled","number":1,"finding":\{"fault":"doubtful","note":"laser read 9, which is out of range","atoms":693,"readings":\{"laser":9}}}]
+  [\{"event":"fired","time":7000,"number":2},\{"event":"settled","number":2,"finding":\{"atoms":693,"readings":\{"laser":1.5}}}]
+  [\{"event":"fired","time":10000,"number":3},\{"event":"settled","number":3,"finding":\{"atoms":693,"readings":\{"laser":1.5}}}]
+
+  """
+
+const too_old = "the release that judged it is too old to have saved its timing and imaging"
+
+test "keep refuses a shot whose release didn't save its timing and imaging" {
+  with_lab(() => {
+    write_file("lab/plan.json", wild_plan.replace(`"target": 5`, `"target": 4`))
+    write_file("lab/out/journal.jsonl", old_wild_journal)
+    expect_not_kept("1", too_old)
+    expect run_command("results lab").stdout.lines()[2..4] == [
+      `1,a,4000,doubtful,693,,,"laser read 9, which is out of range",,9`,
+      "2,a,7000,accepted,693,0,3,,,1.5",
+    ]
+  })
+}
