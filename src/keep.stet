@@ -43,12 +43,19 @@ pub fn run(folder: Lab, shot: ShotNumber) {
       fail Refusal { shot, reason: "its pictures are in doubt: {note}" }
     }
 
-    book.apply(:kept(Keep { number }))
-    journal.drop_unfinished_line()
-    journal.save([:kept(Keep { number })])
+    accept(edit book, edit journal, number)
   }
 
   io.write_stdout(report.status(book))
+}
+
+fn accept(edit book: Logbook, edit journal: Journal, number: Size) {
+  // Only a shot that's held to the rules on scales and second pictures is let into an average.
+  proved require book.details.get(number)?.setup is not none
+
+  book.apply(:kept(Keep { number }))
+  journal.drop_unfinished_line()
+  journal.save([:kept(Keep { number })])
 }
 
 fn parse(shot: ShotNumber) -> Size? { Size.of(try shot.to_int()) }
