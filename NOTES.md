@@ -1,7 +1,7 @@
 # Notes
 
 ## Open questions about the spec
-- Should `keep` be able to take the place of a replacement? The worker soon asks for one, and the setting is then full. Rule 3 outranks the ticket, and the sequencer may have run any request on the list, so for now `keep` refuses until the target is raised.
+None.
 
 ## Rules that must always hold
 1. A shot counts only when the reference shots before and after it both pass.
@@ -53,7 +53,7 @@
 - A journal is too old to say which pictures a shot had if the release that judged that shot didn't save its timing. Reading the camera's log again later doesn't change that.
 - `keep` gives way to rules 1, 3 and 7. It refuses a shot unless both its references have passed, its setting has room, and it was counted with the imaging of the latest `run`. The plan's present imaging and limits play no part.
 - `keep` doesn't wait for other shots that are pending, so a shot may be kept before its sound neighbors are accepted.
-- A shot whose release didn't save its timing isn't kept if the journal shows an overlap or a second picture for it. That goes by the timing of the first `run` that saved one, or else by the plan's.
+- `keep` says that a shot's release is too old if nothing else stands in its way, or only a lack of room. It still exits 0 for such a shot if it's already accepted.
 - A kept shot is taken back like any accepted one, even for a line that was logged before `keep` and read after it. If it's only a reference that's spoiled, the shot is unconfirmed and its note is still "kept by hand".
 - No earlier release can read a journal once a shot has been kept.
 - A damaged last line of the journal is taken for a crash and dropped, and so is damage that runs on into the start of that line. If that line kept a shot, the shot has to be kept again. Damage anywhere else stops every command, even a changed digit or a missing line.

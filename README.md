@@ -126,7 +126,7 @@ next `run`.
 ## Keeping a shot that a wild reading spoiled
 If you know that an instrument was at fault, stop the worker and run `shots keep LAB NUMBER`. That
 overrules the readings of a setting's shot that's doubtful only because one or more were out of
-range, even if an earlier release judged it. It goes by the journal, and reads no logs or pictures.
+range. It goes by the journal, and reads no logs or pictures.
 
 The shot becomes accepted with the count it had, and joins its setting's average. In `results` its
 note is "kept by hand", and it has its `before`, `after`, light ratio and readings. `keep` prints
@@ -145,9 +145,9 @@ with 1.
 | A reference, or a shot that hasn't been run or is pending | |
 | A shot that was spoiled in any other way, as by its pictures or its light. Its note is the reason | |
 | A shot whose references before and after haven't both passed | If the second is still to come, run the worker until it has passed |
-| A shot whose setting already has its target of accepted, pending and requested shots | Raise that `target` by one in the plan. **This is common,** since the worker soon asks for a replacement, and `keep` takes no request back |
+| A shot whose setting already has its target of accepted, pending and requested shots | Raise that `target` by one in the plan. **This is common,** since the worker soon asks for a replacement, and `keep` never takes its place |
 | A shot that was counted with another `atoms_per_pixel`, `region`, `light_region` or `saturation_intensity` than the latest `run` used | If no accepted or pending shot has a count, put the old back and start the worker once |
-| A shot from a release too old to have saved its timing, if the journal shows an overlap or a second picture for it | |
+| A shot from a release too old to have saved its timing and imaging. One that's already kept stays kept | |
 
 Beside a running worker, it fails as a second `run` does. A NUMBER that isn't a whole number, 0 or
 more, exits with 2.
@@ -185,11 +185,10 @@ A shot is *sound* if nothing is wrong with the shot itself, whatever its referen
   within the plan's bounds. The ratio isn't rounded for this. The worker has no other way to make a
   shot sound.
 - **Which can be kept.** A setting's shot can be kept exactly when it has a count, its note blames a
-  reading, both its references passed, its setting has room, and it was counted with the latest
-  run's imaging. It's then accepted with the same count, ratio and readings. The worker blames a
-  reading exactly when one is out of range and the light is within `max_light_change`, if that's
-  given. It never keeps a shot itself. The further refusal of an old shot with an overlap or a
-  second picture is only tested.
+  reading, both its references passed, its setting has room, its release saved its timing and
+  imaging, and that imaging is the latest run's. It's then accepted with the same count, ratio and
+  readings. The worker blames a reading exactly when one is out of range and the light is within
+  `max_light_change`, if that's given. It never keeps a shot itself.
 - **Whose pictures.** A shot is only given pictures and readings that were taken when its own were
   due. Under one timing, two shots can only be due the same picture if their triggers overlap. Once
   the worker has read two triggers that overlap by its timing, however late, neither shot has a
@@ -233,9 +232,9 @@ These gaps apply to all of those rules:
   next, and all that's printed.
 - **Surviving a crash is only tested,** for a kept shot too. It's also only tested that every
   decision reaches the journal, and that a refusal changes no file.
-- **An earlier release's verdicts and counts are taken on trust,** by `keep` too. Overlaps that it
-  missed aren't covered. If it was too old to save its timing and imaging, a second picture or
-  reading never takes its shots back, even kept ones. Its `atoms_per_pixel` and `region` are then
+- **An earlier release's verdicts and counts are taken on trust.** Overlaps that it missed aren't
+  covered. If it was too old to save its timing and imaging, a second picture or reading never takes
+  its shots back, even ones that were kept before. Its `atoms_per_pixel` and `region` are then
   assumed to be those of the first `run` that saved any, so changing them before that run can mix
   two scales. It is proved that no count corrected for light or saturation joins such a count in an
   average.

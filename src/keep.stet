@@ -19,12 +19,13 @@ pub Refusal is Shown {
 }
 
 const not_run = "it hasn't been run"
+const too_old = "the release that judged it is too old to have saved its timing and imaging"
 
 pub fn run(folder: Lab, shot: ShotNumber) {
   // Nothing is saved until a shot has passed the last check, and then success means that it was.
-  claim before Journal.save(_, _) { Logbook.find_missed_doubt returned none }
+  claim before Journal.save(_, _) { find_refusal returned none }
   claim if succeeds {
-    after Logbook.find_missed_doubt(_, _) returned none { Journal.save returned _ }
+    after find_refusal(_, _) returned none { Journal.save returned _ }
   }
 
   var book = Logbook(folder.read_plan())
@@ -35,18 +36,24 @@ pub fn run(folder: Lab, shot: ShotNumber) {
 
   number = parse(shot) else fail Refusal { shot, reason: not_run }
   if book.ledger.shots.get(number)?.stage is not some(:accepted(_, _)) {
-    if book.find_obstacle(number) is some(obstacle) {
-      fail Refusal { shot, reason: explain(book, number, obstacle) }
-    }
-
-    if book.find_missed_doubt(number) is some(note) {
-      fail Refusal { shot, reason: "its pictures are in doubt: {note}" }
-    }
-
+    if find_refusal(book, number) is some(reason) { fail Refusal { shot, reason } }
     accept(edit book, edit journal, number)
   }
 
   io.write_stdout(report.status(book))
+}
+
+// This asks more than a saved entry has to meet, so that a shot that's already kept stays so.
+fn find_refusal(book: Logbook, number: Size) -> Text? {
+  claim (result is none) == (book.may_keep(number) and book.details[number].setup is not none)
+
+  obstacle = book.find_obstacle(number)
+  if obstacle is none | some(:no_room) and book.details[number].setup is none {
+    // Nobody should be told to raise a target in vain, since it can't always be put back.
+    return if obstacle is none { too_old } else { "{too_old}, so a higher target won't help" }
+  }
+
+  explain(book, number, try obstacle)
 }
 
 fn accept(edit book: Logbook, edit journal: Journal, number: Size) {

@@ -364,24 +364,6 @@ pub fn Logbook.find_obstacle(self, number: Size) -> Obstacle? {
   if @ledger.has_room_for(subject) { none } else { :no_room }
 }
 
-// A release that saved no setup may have missed an overlap or a second picture that the journal
-// shows. Returns a note if so. This may go by the plan, so it's no condition of a saved entry.
-pub fn Logbook.find_missed_doubt(self, number: Size) -> Text? {
-  if @details[number].setup is not none { return none }
-  time = try @details[number].time
-  setup = Setup { ..(@first_setup?.value else Setup.of(@plan)), instruments: [] }
-
-  length = matching.lead(setup.timing) + matching.tail(setup.timing)
-  times = @details.filter_map(details => details.time) + @unrequested.map(trigger => trigger.time)
-
-  // One of these is its own.
-  if times.count(other => (other - time).abs() <= length) > 1 {
-    return findings.of_mismatch(@plan, :crowded).note
-  }
-
-  findings.repeat_note([], try @sightings.find_repeat(setup, time))
-}
-
 pub fn Logbook.apply(edit self, entry: Entry) {
   claim if fails { identical(self, old self) }
   claim identical(@plan, old @plan)

@@ -11,6 +11,7 @@ import ./plan { Instrument, Plan, Timing }
 import ./samples { plan_json, sample_entries, sample_logbook, sample_plan }
 import ./logbook
 import ./assembler
+import ./setup
 
 with scenarios
 
@@ -1472,39 +1473,47 @@ fn write_old_wild_lab(later: [logbook.Entry] = []) {
   write_file("lab/out/journal.jsonl", "{json.encode(entries + later)}\n")
 }
 
-test "the first release's shot is kept, unless it missed an overlap" {
+const old_release = "the release that judged it is too old to have saved its timing and imaging"
+
+test "the first release's shot isn't kept, whether or not it missed an overlap" {
   distance = each(-541, -540, 0, 540, 541)
   with_lab(() => {
     write_old_wild_lab([:unrequested(assembler.Trigger { time: 6000 + distance, number: -1 })])
-    if distance.abs() <= 540 {
-      return expect_not_kept("1", "its pictures are in doubt: another trigger is too close")
-    }
-
-    expect run_command("keep lab 1").exit_code == 0
-    row = "1,far,6000,accepted,70,0,2,kept by hand,11,0.25"
-    expect run_command("results lab").stdout.lines()[2] == row
-
-    // A later change of timing can't undo that.
-    write_file("lab/plan.json", plan_json.replace(`"dark_ms": 500`, `"dark_ms": 600`))
-    expect start_worker().exit_code() is none
-    expect run_command("results lab").stdout.lines()[2] == row
+    expect_not_kept("1", old_release)
   })
 }
 
-test "an earlier release's shot isn't kept once a run has recorded a second picture for it" {
+test "nor is it kept once a run has saved a setup, and its pictures" {
   extra = each(6520, 6521)
   with_lab(() => {
     write_old_wild_lab()
     for time in [6100, 6300, 6500, extra] { apparatus.append("camera.log", "{time}") }
     start_worker().signal(:kill)
 
-    widened = plan_json.replace(`"tolerance_ms": 20`, `"tolerance_ms": 60`)
-    write_file("lab/plan.json", widened.replace(`"target": 2`, `"target": 9`))
-    if extra == 6520 {
-      expect_not_kept("1", "its pictures are in doubt: more than one dark picture")
-    } else {
-      expect run_command("keep lab 1").exit_code == 0
-    }
+    write_file("lab/plan.json", plan_json.replace(`"target": 2`, `"target": 9`))
+    expect_not_kept("1", old_release)
+  })
+}
+
+test "nobody is told to make room for a shot whose release is too old" {
+  with_lab(() => {
+    write_old_wild_lab(samples.whole_shot(3, "far", 50) + samples.whole_shot(4, "far", 60))
+    expect_not_kept("1", "{old_release}, so a higher target won't help")
+    expect_not_kept("2", "it's a reference")
+  })
+}
+
+test "the first release's shot stays kept if it already was" {
+  with_lab(() => {
+    write_old_wild_lab([:kept(logbook.Keep { number: 1 })])
+    before = output_files()
+    expect run_command("keep lab 1") == run_command("status lab") and output_files() == before
+
+    // A later change of timing can't undo that.
+    write_file("lab/plan.json", plan_json.replace(`"dark_ms": 500`, `"dark_ms": 600`))
+    expect start_worker().exit_code() is none
+    expect run_command("results lab").stdout.lines()[2]
+      == "1,far,6000,accepted,70,0,2,kept by hand,11,0.25"
   })
 }
 
@@ -1521,7 +1530,8 @@ test "a crash or a failing disk leaves a shot kept or not, and never undoes a ke
 test "two keeps at once count a shot once, and don't share the last of the room" {
   other = each(1, 2)
   with_lab(() => {
-    entries = samples.whole_shot(0, "reference", 2700)
+    entries = [logbook.Entry.setup(setup.Setup.of(sample_plan()))]
+      + samples.whole_shot(0, "reference", 2700)
       + samples.whole_shot(1, "far", 70, laser: 11.0)
       + samples.whole_shot(2, "far", 80, laser: 11.0)
       + samples.whole_shot(3, "far", 90)
@@ -1677,13 +1687,11 @@ const old_wild_journal = """
 
   """
 
-const too_old = "the release that judged it is too old to have saved its timing and imaging"
-
 test "keep refuses a shot whose release didn't save its timing and imaging" {
   with_lab(() => {
     write_file("lab/plan.json", wild_plan.replace(`"target": 5`, `"target": 4`))
     write_file("lab/out/journal.jsonl", old_wild_journal)
-    expect_not_kept("1", too_old)
+    expect_not_kept("1", old_release)
     expect run_command("results lab").stdout.lines()[2..4] == [
       `1,a,4000,doubtful,693,,,"laser read 9, which is out of range",,9`,
       "2,a,7000,accepted,693,0,3,,,1.5",
