@@ -428,6 +428,49 @@ test "the worker won't go on if damage to the journal's last line has lost publi
   })
 }
 
+test "a finished measurement whose journal is half zeroed is reported, and not carried on" {
+  with_lab(() => {
+    var machine = Apparatus()
+    finish(start_worker(), edit machine)
+    good = read_file("lab/out/journal.jsonl") else panic("the worker wrote it")
+    half = good.size / 2
+    write_file("lab/out/journal.jsonl", concat([good.first_bytes(half), List.filled(half, u8(0))]))
+    expect_lost_end()
+  })
+}
+
+test "an older finished folder is guarded from its next run on" {
+  with_lab(() => {
+    write_file("lab/plan.json", small_plan)
+    entries = samples.whole_shot(0, "reference", 2700)
+      + samples.whole_shot(1, "a", 693)
+      + samples.whole_shot(2, "reference", 2700)
+    write_file("lab/out/journal.jsonl", "{json.encode(entries)}\n")
+    write_file("lab/out/requests.txt", "")
+    expect run_command("run lab") == CommandResult { stdout: "{small_finished}\n\n" }
+
+    write_file("lab/out/journal.jsonl", "{json.encode(entries[..1])}\n")
+    expect_lost_end()
+    expect run_command("results lab").stdout.lines()[1..] == ["0,reference,,requested,,,,"]
+  })
+}
+
+fn expect_lost_end() {
+  before = output_files()
+  worker = start_worker()
+  message = worker.stderr()
+  expect worker.exit_code() == 1 and worker.stdout() == ""
+  expect message.lines() is [line] and line.contains("its end is lost")
+  expect run_command("keep lab 1") == CommandResult { exit_code: 1, stderr: message }
+
+  for command in ["status", "results", "recount"] {
+    result = run_command("{command} lab")
+    expect result.exit_code == 0 and result.stdout != "" and result.stderr.starts_with(message)
+  }
+
+  expect output_files() == before
+}
+
 // The list is empty after the eighth shot.
 type ShotCount = Int where 0 <= it <= 7
 
@@ -586,8 +629,15 @@ fn finish_small_lab(plan: Str = small_plan) {
   expect run_command("run lab") == CommandResult { stdout }
 }
 
-fn output_files() -> List<Text?> {
-  ["journal.jsonl", "requests.txt"].map(name => read_file("lab/out/{name}"))
+fn output_files() -> List<(Text, List<u8>)> {
+  var files = List<(Text, List<u8>)>()
+  main_host().edit_disk(disk => {
+    for name, bytes in disk.files {
+      if name.starts_with("lab/out/") { files.push((name, bytes)) }
+    }
+  })
+
+  files.sorted()
 }
 
 test "a new atoms_per_pixel is refused once a shot is accepted, until the old one is put back" {
@@ -1083,7 +1133,7 @@ test "a recount with nothing to count has every row, and makes no file" {
         """,
     }
 
-    expect output_files() == [none, none]
+    expect output_files().is_empty()
   })
 }
 
