@@ -3,7 +3,7 @@ import csv
 import json
 import server/scenarios {
   CommandResult, HostProcess, becomes_true, check_all_or_nothing, check_concurrent, main_host,
-  read_file, run_command, start_command, wait, write_file,
+  read_file, remove_file, run_command, start_command, wait, write_file,
 }
 import ./apparatus { Apparatus, Extra, Mishap, Place, Rules }
 import ./average { Average }
@@ -83,7 +83,7 @@ Row is csv.Csv { field as "reading:field" }
 
 fn result_rows() -> List<Row> {
   result = run_command("results lab")
-  expect result.exit_code == 0
+  expect result.exit_code == 0 and result.stderr == ""
   csv.decode<Row>(result.stdout, ',')
 }
 
@@ -471,30 +471,53 @@ fn expect_lost_end() {
   expect output_files() == before
 }
 
-// The list is empty after the eighth shot.
 type ShotCount = Int where 0 <= it <= 7
 
-test "however much of the journal's end is lost, no number is requested twice" (
-  shot_count: ShotCount,
-  lost_bytes: u16,
+type Loss = cut(bytes: u16) | zeroed(bytes: u16) | removed
+
+test "however the journal's end is lost, it's reported just when a request went with it" (
+  shots_to_go: ShotCount,
+  is_started: Bool,
+  loss: Loss,
 ) {
   set_time_limit(120s)
   with_lab(() => {
     first = start_worker()
     var machine = Apparatus()
-    for _ in 0..shot_count { machine.cycle() }
-    first.signal(:kill)
+
+    // The worker has finished after the eighth shot, and the list is empty.
+    for _ in 0..if is_started { 8 - shots_to_go } else { 0 } { machine.cycle() }
+    if first.exit_code() is none { first.signal(:kill) }
     machine.cycle()
 
-    (requested, list) = (result_rows().size, read_file("lab/out/requests.txt"))
+    requested = result_rows().size
     good = read_file("lab/out/journal.jsonl") else panic("the worker wrote it")
-    cut = good.first_bytes(good.size - Int(lost_bytes) % (good.size + 1))
-    write_file("lab/out/journal.jsonl", cut)
+    match loss {
+      :cut(bytes) | :zeroed(bytes) => {
+        lost = Int(bytes) % (good.size + 1)
+        zeros = List.filled(if loss is :zeroed(_) { lost } else { 0 }, u8(0))
+        write_file("lab/out/journal.jsonl", concat([good.first_bytes(good.size - lost), zeros]))
+      }
+      :removed => remove_file("lab/out/journal.jsonl")
+    }
 
     // All else that was lost can be worked out again from the logs.
-    if result_rows().size == requested { return finish(start_worker(), edit machine) }
-    expect start_worker().exit_code() == 1
-    expect read_file("lab/out/journal.jsonl") == cut and read_file("lab/out/requests.txt") == list
+    left = run_command("results lab").stdout.lines().size - 1
+    if left == requested { finish(start_worker(), edit machine) } else { expect_lost_end() }
+  })
+}
+
+test "a sound journal is never called lost beside a worker, however their steps fall" {
+  set_time_limit(120s)
+  with_lab(() => {
+    _ = start_worker()
+    var machine = Apparatus()
+    simulate(only: [], () => {
+      for _ in 0..3 {
+        machine.shoot()
+        for _ in 0..4 { expect run_command("status lab").stderr == "" }
+      }
+    })
   })
 }
 
