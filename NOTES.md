@@ -17,6 +17,7 @@ None.
 11. A recount with unchanged imaging and pictures gives each shot that it counts the count it had.
 12. A shot whose pictures or light are in doubt is never kept.
 13. Once `keep` has exited 0, no crash or restart undoes it, and the shot counts once however often it's kept.
+14. A sound journal is never called lost, even after a crash or beside a running worker.
 
 ## Other rules
 - The three pictures are those of absorption imaging: atoms, probe light alone, and dark. The camera doesn't say which is which. Each is known by how long after the trigger it was taken.
@@ -57,7 +58,6 @@ None.
 - A kept shot is taken back like any accepted one, even for a line that was logged before `keep` and read after it. If it's only a reference that's spoiled, the shot is unconfirmed and its note is still "kept by hand".
 - No earlier release can read a journal once a shot has been kept.
 - A damaged last line of the journal is taken for a crash and dropped, and so is damage that runs on into the start of that line. If that line kept a shot, the shot has to be kept again. Damage anywhere else stops every command, even a changed digit or a missing line.
-- `run` and `keep` stop, and change nothing, if the journal has lost a request that's on the request list. `status` and `results` still show what's left. If the journal has lost its end but no request, the rest is worked out again from the logs, apart from which shots were kept.
-- An old journal that's restored while the request list is empty goes unnoticed. The worker asks for the same numbers again, and waits for a sequencer that's past them.
+- A missing journal is lost if out/ has a request list, even an empty one. An out/last_request.txt that's missing or makes no sense is passed over, and the next `run` writes it again.
 - A journal from before lines had checksums is still read. Damage to it that makes sense is only noticed once the worker has added a line, and a shot that its release accepted despite an overlap stays accepted.
 - Only one worker or `keep` may run on a folder, and `status`, `results` and `recount` may run beside it. Nothing under in/ is ever changed or removed.

@@ -48,6 +48,7 @@ instruments share. Each log is only added to, and a line counts once it has its 
 | in/camera.log | the camera | `TIME`, once that picture's file is complete |
 | in/readings/NAME.log | each instrument | `TIME VALUE`, once for each shot |
 | out/journal.jsonl | the worker, and `keep` | All that has been read and decided, with checksums. Don't edit it |
+| out/last_request.txt | the worker | The highest number that has ever been on the request list |
 
 The sequencer runs the first request whose number is above the last one that it reported. It logs a
 shot that nobody requested, such as a warm-up, as number -1. It should log every trigger before
@@ -168,9 +169,16 @@ more, exits with 2.
 - **A second run of a reference isn't looked at, nor is a skip after its trigger.** To throw out any
   shot that has been run, add a time to in/camera.log that's 1 ms from one of its pictures', and still
   within the tolerance. The shot becomes doubtful, and a reference takes its shots with it.
-- **Restoring an old journal while the request list is empty reuses numbers.** The worker then waits
-  for a sequencer that's past them. Only restore the latest journal. If that's lost, keep what
-  `results` shows and go on in a new folder.
+- **Some losses of the journal's end go unnoticed.** If it's missing, or lacks a request that was
+  ever on the list, `run` and `keep` say that its end is lost, change nothing and exit with 1.
+  `status`, `results` and `recount` say so too, show what's left and exit with 0. Restore the latest
+  journal, or keep what `results` shows and go on in a new folder. But nothing is said if:
+  - All of out/ is restored from a backup, or removed. The worker then uses numbers again, and waits
+    for a sequencer that's past them.
+  - The list is empty, and out/last_request.txt is lost as well. A folder that an earlier release
+    finished has no such file until its next `run`.
+  - Only what followed the last request is lost. The next `run` works that out again from the logs,
+    apart from which shots were kept. Until then, the other commands show fewer shots.
 - **A link from inside in/ to another disk is denied,** and the worker stops. Keep all of in/ on one
   disk. in/ itself may be a link.
 
@@ -224,7 +232,8 @@ A shot is *sound* if nothing is wrong with the shot itself, whatever its referen
   a new skip takes its request off the list. Reading either again changes nothing. Telling an old
   skip from a new one by its place in the log is only tested.
 - **Saving.** The worker adds its waiting entries to the journal, and syncs it, before it publishes
-  the request list or prints the averages.
+  the request list or prints the averages. `run` and `keep` only take a journal that has the highest
+  request that they found on record. Writing and reading that record are only tested.
 
 These gaps apply to all of those rules:
 - **Input and output are only tested.** That covers reading the logs and pictures, working out
@@ -241,9 +250,8 @@ These gaps apply to all of those rules:
 
 ## What's checked or only tested
 Every command checks the plan's ranges, the journal's checksums, and that each entry of the journal
-can follow those before it. `run` and `keep` also check that the journal has every request on the list.
-If it doesn't, restore the journal, or keep what `results` shows and go on in a new folder. The
-checksums catch accidents, and not forgery.
+can follow those before it. Each also checks that the journal has every request that was ever on the
+list. The checksums catch accidents, and not forgery.
 
 Reading the logs and pictures, the atom counts, the worker's loop that passes each line and shot on,
 what's printed, and recovery are only tested. src/imaging.tests scales the light of generated

@@ -15,11 +15,17 @@ pub BadJournal is Shown {
   fn text(self) -> LogLine { "{@path}: line {@line_number}: {@reason}" }
 }
 
-pub data LostRequest { path: Text, number: Int }
+// What the files beside the journal say of it. They're written after it, so if they're read before
+// it, neither a crash nor a running worker can put them ahead of it.
+pub data Published { is_begun: Bool = false, last_request: Int? = none }
 
-pub LostRequest is Shown {
+// `number` is a request that the journal lacks, if one is known.
+pub data LostEnd { path: Text, number: Int? }
+
+pub LostEnd is Shown {
   fn text(self) -> LogLine {
-    "{@path}: its end is lost or damaged, since shot {@number} has been requested but isn't in it"
+    number = @number else return "{@path}: its end is lost, along with all the rest of it"
+    "{@path}: its end is lost or damaged, since shot {number} has been requested but isn't in it"
   }
 }
 
@@ -34,7 +40,7 @@ pub type Journal { appender: io.Appender, checksum: u32, end: Size }
 
 // Locks the journal for a worker. If it can't be carried on under the logbook's plan, it's left
 // just as it was.
-pub fn Journal.open(path: Path, edit book: Logbook, published: [Int] = []) -> Journal {
+pub fn Journal.open(path: Path, edit book: Logbook, published: Published) -> Journal {
   var journal = Journal.lock(path, edit book, published)
   book.check_scale(Setup.of(book.plan).scale)
   journal.drop_unfinished_line()
@@ -42,20 +48,19 @@ pub fn Journal.open(path: Path, edit book: Logbook, published: [Int] = []) -> Jo
 }
 
 // Applies the saved entries to a new logbook, and holds the journal without changing it.
-// `published` has the numbers on the request list. They were saved first, so no crash could have
-// lost one.
-pub fn Journal.lock(path: Path, edit book: Logbook, published: [Int]) -> Journal {
+pub fn Journal.lock(path: Path, edit book: Logbook, published: Published) -> Journal {
+  claim if succeeds { has_every_request(book, published) }
   claim if succeeds { io.Appender.sync returned _ }
   claim io.Appender.add never called and io.Appender.cut_to never called
 
+  // Opening it would create it.
+  _ = exists(path, published)
   var appender = io.open_appender(path, wait: 0s) catch io.Error { reason: :busy, .. } {
     fail InUse { path: path.display() }
   }
 
   (end, checksum) = replay(appender.file, edit book)
-  if published.max() is some(number) and number >= book.ledger.shots.size {
-    fail LostRequest { path: path.display(), number }
-  }
+  check_requests(path, book, published)
 
   // The last run may have been killed between a write and its sync.
   appender.sync()
@@ -83,10 +88,33 @@ pub fn Journal.save(edit self, entries: [Entry]) {
   (@end, @checksum) = (@appender.size, crc.crc32c(@checksum, line))
 }
 
-// Applies the saved entries to a new logbook. A worker may be running meanwhile.
-pub fn read_into(path: Path, edit book: Logbook) {
-  file = io.open(path) catch io.Error { reason: :missing, .. } { return }
-  _ = replay(file, edit book)
+// Applies the saved entries to a new logbook. A worker may be running meanwhile. If this fails with
+// LostEnd, the logbook has all that's left.
+pub fn read_into(path: Path, edit book: Logbook, published: Published) {
+  claim if succeeds { has_every_request(book, published) }
+
+  if exists(path, published) { _ = replay(io.open(path), edit book) }
+  check_requests(path, book, published)
+}
+
+// Returns false if there has never been a journal, and fails if it's gone.
+pub fn exists(path: Path, published: Published) -> Bool {
+  if io.exists(path) { return true }
+  if published.is_begun {
+    fail LostEnd { path: path.display(), number: published.last_request }
+  }
+
+  false
+}
+
+fn check_requests(path: Path, book: Logbook, published: Published) {
+  if published.last_request is some(number) and number >= book.ledger.shots.size {
+    fail LostEnd { path: path.display(), number }
+  }
+}
+
+spec fn has_every_request(book: Logbook, published: Published) -> Bool {
+  if published.last_request is some(last) { last < book.ledger.shots.size }
 }
 
 // Returns where the last good line ends, and the checksum of the file up to there.

@@ -29,15 +29,16 @@ pub fn run(folder: Lab, shot: ShotNumber) {
   }
 
   var book = Logbook(folder.read_plan())
+  published = folder.read_published()
 
   // Taking the journal would create it.
-  if not io.exists(folder.journal()) { fail Refusal { shot, reason: not_run } }
-  var journal = Journal.lock(folder.journal(), edit book, folder.read_request_numbers())
+  if not journal.exists(folder.journal(), published) { fail Refusal { shot, reason: not_run } }
+  var file = Journal.lock(folder.journal(), edit book, published)
 
   number = parse(shot) else fail Refusal { shot, reason: not_run }
   if book.ledger.shots.get(number)?.stage is not some(:accepted(_, _)) {
     if find_refusal(book, number) is some(reason) { fail Refusal { shot, reason } }
-    accept(edit book, edit journal, number)
+    accept(edit book, edit file, number)
   }
 
   io.write_stdout(report.status(book))
@@ -56,13 +57,13 @@ fn find_refusal(book: Logbook, number: Size) -> Text? {
   explain(book, number, try obstacle)
 }
 
-fn accept(edit book: Logbook, edit journal: Journal, number: Size) {
+fn accept(edit book: Logbook, edit file: Journal, number: Size) {
   // Only a shot that's held to the rules on scales and second pictures is let into an average.
   proved require book.details.get(number)?.setup is not none
 
   book.apply(:kept(Keep { number }))
-  journal.drop_unfinished_line()
-  journal.save([:kept(Keep { number })])
+  file.drop_unfinished_line()
+  file.save([:kept(Keep { number })])
 }
 
 fn parse(shot: ShotNumber) -> Size? { Size.of(try shot.to_int()) }

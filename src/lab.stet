@@ -1,7 +1,7 @@
 // The folder that the worker shares with the apparatus. The operator writes the plan, the apparatus
 // writes in/, and the worker writes out/.
 import io
-import ./journal
+import ./journal { LostEnd, Published }
 import ./logbook { Logbook }
 import ./plan { Millis, Name, Plan }
 
@@ -23,6 +23,7 @@ pub fn Lab.readings_log(self, instrument: Name) -> Path { "{@top}/in/readings/{i
 pub fn Lab.output_folder(self) -> Path { "{@top}/out" }
 pub fn Lab.journal(self) -> Path { "{@top}/out/journal.jsonl" }
 pub fn Lab.request_list(self) -> Path { "{@top}/out/requests.txt" }
+pub fn Lab.last_request(self) -> Path { "{@top}/out/last_request.txt" }
 
 pub fn Lab.read_plan(self) -> Plan {
   path: Path = "{@top}/plan.json"
@@ -30,14 +31,24 @@ pub fn Lab.read_plan(self) -> Plan {
   plan.parse(source) catch e { fail BadPlan { path: path.display(), reason: "{e}" } }
 }
 
-// Returns the numbers on the request list, as the last run left it.
-pub fn Lab.read_request_numbers(self) -> List<Int> {
-  list = io.read_text(@request_list()) catch io.Error { reason: :missing, .. } { "" }
-  list.lines().filter_map(line => line.cut(' ').0.to_int())
+// The list is read too, since earlier releases wrote nothing else.
+pub fn Lab.read_published(self) -> Published {
+  files = [read_numbers(@request_list()), read_numbers(@last_request())].filter_map(found => found)
+  Published { is_begun: not files.is_empty(), last_request: files.flatten().max() }
 }
 
+// Returns the number that each line begins with, or none if the file is missing.
+fn read_numbers(path: Path) -> List<Int>? {
+  contents = io.read(path) catch io.Error { reason: :missing, .. } { return none }
+  contents.utf8_lossy().lines().filter_map(line => line.cut(' ').0.to_int())
+}
+
+// If the journal's end is lost, this says so and returns what's left.
 pub fn Lab.read_logbook(self) -> Logbook {
   var book = Logbook(@read_plan())
-  journal.read_into(@journal(), edit book)
+  journal.read_into(@journal(), edit book, @read_published()) catch LostEnd(loss) {
+    Log.line("shots: {loss}")
+  }
+
   book
 }

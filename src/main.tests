@@ -455,6 +455,13 @@ test "an older finished folder is guarded from its next run on" {
   })
 }
 
+test "an older finished folder's journal is missed if it's gone, since it has a list" {
+  with_lab(() => {
+    write_file("lab/out/requests.txt", "")
+    expect_lost_end()
+  })
+}
+
 fn expect_lost_end() {
   before = output_files()
   worker = start_worker()
@@ -584,6 +591,14 @@ test "a crash or a failing disk at any point loses no shot, and counts none twic
 
     if first.exit_code() is none { first.signal(:kill) }
     wait(1s)
+
+    // Whatever reached the list would be missed, even once the list has moved on.
+    if (read_file("lab/out/requests.txt") else "").lines().last() is some(line) {
+      last = read_file("lab/out/last_request.txt") else panic("it's written first")
+      expect (last.trim().to_int(), line.cut(' ').0.to_int()) is (some(saved), some(listed))
+        and saved >= listed
+    }
+
     finish(start_worker(), edit machine)
   })
 }

@@ -31,6 +31,8 @@ type Worker {
   camera: Feed,
   instruments: Map<Name, Feed>,
   published_list: Text? = none,
+  // How many requests there were when the last one's number was saved.
+  request_count: Size = 0,
   // The ledger's first undecided shot when the status was last printed.
   printed_at: Size? = none,
 }
@@ -62,7 +64,7 @@ fn estimate(folder: Lab, plan: Plan, job: Job) -> Estimate? {
 
 fn Worker.start(folder: Lab, take book: Logbook) -> Worker {
   io.make_folders(folder.output_folder())
-  journal = Journal.open(folder.journal(), edit book, folder.read_request_numbers())
+  journal = Journal.open(folder.journal(), edit book, folder.read_published())
   instruments =
     Map.of(book.instruments_to_follow(), name => (name, Feed(folder.readings_log(name))))
   Worker {
@@ -139,7 +141,13 @@ fn Worker.save_and_publish(edit self) {
   entries = @keeper.take_unsaved()
   @journal.save(entries)
 
+  // This outlasts the list, and comes before it, so that no request can be lost unnoticed.
   book = @keeper.book
+  if @request_count < book.ledger.shots.size {
+    io.save(@folder.last_request(), "{book.ledger.shots.size - 1}\n")
+    @request_count = book.ledger.shots.size
+  }
+
   list = report.request_list(book)
   if @published_list != list {
     io.save(@folder.request_list(), list)
