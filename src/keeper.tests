@@ -1,6 +1,6 @@
 import ./feeds { Place, SkipLine }
 import ./imaging { Count }
-import ./plan { Millis }
+import ./plan { Finite, Millis, Name }
 import ./report { request_list }
 import ./samples { sample_logbook, sample_plan }
 import ./sightings { Reading }
@@ -144,4 +144,43 @@ test "a second picture takes the count of a shot that was rejected, but not anot
   spoiled = findings.doubtful("more than one atoms picture")
   expect [1, 2, 4].map(number => keeper.book.details[number].finding)
     == [spoiled, findings.incomplete("no file"), spoiled]
+}
+
+// Shot 0 has been counted at 1000, and shot 1 is waiting at 4000. This runs out of time if any step
+// looks through all the lines of one time for each of them.
+test "a stuck clock's lines are soon taken in and read again, wherever it stuck" {
+  time = each(0, 1000, 1200, 1300, 4000, 4200)
+  instrument = each("laser", "retired")
+  (lines, now) = (100_000, Clock.monotonic())
+  var keeper = calibrated()
+  keeper.fire(4000, 1)
+  for _ in 0..2 {
+    for index in 0..lines {
+      keeper.see(Sighting { time, reading: Reading { instrument, value: F64(index) + 0.5 } }, now)
+    }
+
+    _ = keeper.close_shots(now)
+    _ = keeper.drop_unused(now)
+  }
+
+  expect keeper.take_unsaved().count(entry => entry is :seen(_)) == lines
+  expect keeper.drop_unused(now + 1h).size == lines * Int(time == 0 and instrument == "laser")
+  expect (keeper.book.details[0].finding?.atoms is none) == (time == 1000 and instrument == "laser")
+}
+
+test "readings differ just when their values do, so 0 and -0 are one" {
+  var keeper = calibrated()
+  keeper.fire(4000, 1)
+  for delay in [100, 300, 500] {
+    keeper.see(Sighting { time: 4000 + delay }, Clock.monotonic())
+  }
+
+  other: Finite = each(0.0, -0.0, 5e-324)
+  lines: List<(Name, Finite)> = [("laser", 0.0), ("field", 0.0), ("field", other)]
+  for (instrument, value) in lines {
+    keeper.see(Sighting { time: 4000, reading: Reading { instrument, value } }, Clock.monotonic())
+  }
+
+  expect keeper.close_shots(Clock.monotonic()).size == Int(other == 0.0)
+  expect (keeper.book.find_repeat(1) is none) == (other == 0.0)
 }
