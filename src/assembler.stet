@@ -10,6 +10,14 @@ pub data Trigger { time: Millis, number: Int }
 pub data Closed { number: Int, outcome: Outcome }
 pub type Outcome = whole(Assembly) | spoiled(Mismatch)
 
+// A part's time, source and value.
+type PartKey = (Int, Int, u64)
+
+fn key_of(part: Part) -> PartKey {
+  source = if part.source is :instrument(index) { index + 1 } else { 0 }
+  (part.time, source, matching.value_key(part.value))
+}
+
 pub type Assembler {
   pub readonly timing: Timing,
   instrument_count: Size,
@@ -18,8 +26,9 @@ pub type Assembler {
   triggers: SortedMap<(Int, Int), ()>,
   // The shots that are waiting for parts, each with its deadline.
   pub readonly open: Map<Trigger, MonotonicTime> = Map(),
-  // These go by their times, since a whole request list's may be waiting after a restart.
-  parts: SortedMap<Int, List<Part>>,
+  // These go by their times, since a whole request list's may be waiting after a restart. The rest
+  // of the key tells lines of one time apart, of which a stuck clock can give any number.
+  parts: SortedMap<PartKey, Part>,
 }
   claim @triggers.is_valid() and @parts.is_valid()
 
@@ -70,9 +79,7 @@ pub fn Assembler.open_shot(edit self, trigger: Trigger, now: MonotonicTime) {
 
 // It's harmless to add a part again, as happens when its log is replaced by a copy.
 pub fn Assembler.add(edit self, part: Part) {
-  if @is_spent(part) { return }
-  edit same_time = @parts.get_or_insert(part.time, [])
-  if not same_time.any(held => held.is_same_as(part)) { same_time.push(part) }
+  if not @is_spent(part) { _ = @parts.get_or_insert(key_of(part), part) }
 }
 
 // Closes the shots that are whole or can't be. Everything that was reported before `now` has to
@@ -108,11 +115,11 @@ pub fn Assembler.close_shots(edit self, now: MonotonicTime) -> List<Closed> {
 
 // Drops the parts that no shot can use any more, and returns those that matched no trigger at all.
 pub fn Assembler.drop_unused(edit self, now: MonotonicTime) -> List<Part> {
-  var kept = SortedMap.new<Int, List<Part>>(), strays = List<Part>()
-  for part in @parts.values().flatten() {
+  var kept = SortedMap.new<PartKey, Part>(), strays = List<Part>()
+  for part in @parts.values() {
     if @is_spent(part) { continue }
     is_stray = @owners(part).is_empty() and now >= part.arrived + @patience()
-    if is_stray { strays.push(part) } else { kept.get_or_insert(part.time, []).push(part) }
+    if is_stray { strays.push(part) } else { _ = kept.put(key_of(part), part) }
   }
 
   @parts = kept
@@ -126,7 +133,7 @@ fn Assembler.patience(self) -> Duration { Duration.from_ms(@timing.dark_ms + @ti
 fn Assembler.assemble(self, trigger: Trigger) -> Outcome {
   others = @overlapping(trigger).map(other => Int(other.time))
   (first, last) = (trigger.time - matching.lead(@timing), trigger.time + matching.tail(@timing))
-  near = @parts.iter().at_least(first).at_most(last).map((_, parts) => parts).flatten()
+  near = @parts.iter().at_least((first, 0, 0)).less_than((last + 1, 0, 0)).map((_, part) => part)
   assembly = matching.assemble(@timing, @instrument_count, trigger.time, others, near) catch e {
     return :spoiled(e)
   }

@@ -8,9 +8,9 @@ pub type Source = camera | instrument(Size)
 // A picture or a reading. A picture has no value, and its time names its file.
 pub data Part { source: Source, time: Millis, value: Finite? = none, arrived: MonotonicTime }
 
-// True if these come from the same line of a log, whenever each was read.
-pub fn Part.is_same_as(self, other: Part) -> Bool {
-  @source == other.source and @time == other.time and @value == other.value
+// Lets values be looked up in a sorted map, which can't have a float for a key.
+pub fn value_key(value: Finite?) -> u64 {
+  if value is some(number) and number != 0.0 { number.bits() } else { 0 }
 }
 
 pub type Exposure = atoms | probe | dark

@@ -11,19 +11,28 @@ pub data Sighting { time: Millis, reading: Reading? = none }
 // This names its instrument, which may since have moved in the plan, or left it.
 pub data Reading { instrument: Name, value: Finite }
 
-pub type Sightings { by_time: SortedMap<Int, List<Sighting>> }
-  claim @by_time.is_valid()
-  claim every time: Int {
-    if @by_time.get(time) is some(lines) {
-      every line in lines { line.time == time }
-    }
+// A line's instrument, time and value. A stuck clock can give any number of lines one time, and
+// with this key they slow down no search for another line, or for another place.
+type LineKey = (Text, Int, u64)
+
+// No instrument has this name.
+const camera = ""
+
+fn Sighting.source(self) -> Str {
+  if @reading is some(own) { own.instrument } else { camera }
+}
+
+fn Sighting.key(self) -> LineKey { (@source(), @time, matching.value_key(@reading?.value)) }
+
+pub type Sightings { lines: SortedMap<LineKey, Sighting> }
+  claim @lines.is_valid()
+  claim every key: LineKey {
+    if @lines.get(key) is some(line) { line.key() == key }
   }
 
-pub fn Sightings.new() -> Sightings { Sightings { by_time: SortedMap.new() } }
+pub fn Sightings.new() -> Sightings { Sightings { lines: SortedMap.new() } }
 
-pub fn Sightings.has(self, sighting: Sighting) -> Bool {
-  @by_time.get(sighting.time) is some(same_time) and same_time.has(sighting)
-}
+pub fn Sightings.has(self, sighting: Sighting) -> Bool { @lines.has(sighting.key()) }
 
 pub fn Sightings.add(edit self, take sighting: Sighting) {
   claim every other: Sighting {
@@ -39,7 +48,7 @@ pub fn Sightings.add(edit self, take sighting: Sighting) {
     }
   }
 
-  @by_time.get_or_insert(sighting.time, []).push(sighting)
+  _ = @lines.put(sighting.key(), sighting)
 }
 
 // True if two different lines fit one place of the shot with this trigger.
@@ -73,12 +82,11 @@ pub fn Sightings.find_repeat(self, setup: Setup, trigger: Millis) -> Slot? {
   claim (result is not none) == @has_repeat(setup, trigger)
 
   timing = setup.timing
-  near = @between(trigger - matching.lead(timing), trigger + matching.tail(timing))
-  if has_two(timing, near, none, trigger + timing.atoms_ms) { return :picture(:atoms) }
-  if has_two(timing, near, none, trigger + timing.probe_ms) { return :picture(:probe) }
-  if has_two(timing, near, none, trigger + timing.dark_ms) { return :picture(:dark) }
+  if @has_two(timing, camera, trigger + timing.atoms_ms) { return :picture(:atoms) }
+  if @has_two(timing, camera, trigger + timing.probe_ms) { return :picture(:probe) }
+  if @has_two(timing, camera, trigger + timing.dark_ms) { return :picture(:dark) }
   for index, name in setup.instruments {
-    if has_two(timing, near, name, trigger) { return :reading(index) }
+    if @has_two(timing, name, trigger) { return :reading(index) }
   }
 
   none
@@ -100,8 +108,7 @@ pub fn Sightings.find_pictures(self, timing: Timing, trigger: Millis) -> Picture
 fn Sightings.find_picture(self, timing: Timing, due: Int) -> Millis? {
   claim every time: Millis { (result == time) == @is_only_picture(timing, due, time) }
 
-  near = @between(due - timing.tolerance_ms, due + timing.tolerance_ms)
-  pictures = near.filter(line => line.reading is none)
+  pictures = @fitting(timing, camera, due)
   first = try pictures.first()
   if pictures.all(line => line == first) { first.time } else { none }
 }
@@ -145,45 +152,38 @@ pub proof fn finds_own_pictures(
   }
 }
 
-fn Sightings.between(self, first: Int, last: Int) -> List<Sighting> {
+fn Sightings.fitting(self, timing: Timing, source: Str, due: Int) -> List<Sighting> {
   claim every line: Sighting {
-    result.has(line) == (@has(line) and first <= line.time <= last)
+    result.has(line)
+      == (@has(line) and line.source() == source and (line.time - due).abs() <= timing.tolerance_ms)
   }
 
-  range = @by_time.iter().at_least(first).at_most(last)
-  prove every entry in range.entries() {
-    first <= entry.key <= last and identical(@by_time.get(entry.key), some(entry.value))
-  }
-
-  prove every time in first..=last {
-    if @by_time.get(time) is some(lines) {
-      any entry in range.entries() { entry.key == time and identical(entry.value, lines) }
+  (first, last) = (due - timing.tolerance_ms, due + timing.tolerance_ms)
+  range = @lines.iter().at_least((source, first, 0)).less_than((source, last + 1, 0))
+  prove every key: LineKey {
+    if @lines.get(key) is some(line) and key.0 == source and first <= key.1 <= last {
+      any entry in range.entries() { entry.key == key and identical(entry.value, line) }
     }
   }
 
-  groups = range.map((_, lines) => lines)
-  prove groups.size == range.entries().size
-    and every at, entry in range.entries() { identical(groups[at], entry.value) }
-  prove every lines in groups {
-    every line in lines { @has(line) and first <= line.time <= last }
-  }
-
-  groups.flatten()
+  lines = range.map((_, line) => line)
+  prove lines.size == range.entries().size
+    and every at, entry in range.entries() { identical(lines[at], entry.value) }
+  lines
 }
 
-fn has_two(timing: Timing, lines: [Sighting], instrument: Name?, due: Int) -> Bool {
-  claim result == any one in lines {
-    any other in lines {
-      one != other
-        and one.reading?.instrument == instrument
-        and other.reading?.instrument == instrument
+fn Sightings.has_two(self, timing: Timing, source: Str, due: Int) -> Bool {
+  claim result == any one: Sighting {
+    any other: Sighting {
+      @has(one)
+        and @has(other)
+        and one != other
+        and one.source() == source
+        and other.source() == source
         and are_due(timing, one, other, due)
     }
   }
 
-  fitting = lines.filter(line => {
-    line.reading?.instrument == instrument and (line.time - due).abs() <= timing.tolerance_ms
-  })
-
-  fitting.any(line => line != fitting[0])
+  lines = @fitting(timing, source, due)
+  lines.any(line => line != lines[0])
 }
