@@ -184,3 +184,28 @@ test "readings differ just when their values do, so 0 and -0 are one" {
   expect keeper.close_shots(Clock.monotonic()).size == Int(other == 0.0)
   expect (keeper.book.find_repeat(1) is none) == (other == 0.0)
 }
+
+// This runs out of time if any step looks through all the triggers of one time for each line.
+test "a stuck clock's triggers soon spoil each other, and then slow nothing down" {
+  (shots, now) = (30_000, Clock.monotonic())
+  var book = Logbook(sample_plan())
+  if each(false, true) {
+    for number in 0..shots {
+      book.apply(:requested(Request { number, subject: "reference" }))
+    }
+  }
+
+  for _ in 0..2 {
+    var keeper = Keeper(book, now)
+    for number in 0..shots { keeper.fire(1000, number) }
+    for index in 0..shots {
+      reading = Reading { instrument: "laser", value: F64(index) + 0.5 }
+      keeper.see(Sighting { time: 1000, reading }, now)
+    }
+
+    expect keeper.close_shots(now).is_empty() and keeper.drop_unused(now + 1h).is_empty()
+    book = keeper.book
+  }
+
+  expect book.details.all(details => details.finding?.note == "another trigger is too close")
+}

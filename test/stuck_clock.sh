@@ -22,3 +22,8 @@ awk 'BEGIN { for (i = 0; i < 200000; i++) printf "0 %.6f\n", 9.5 + rand() }' \
   > lab/in/readings/laser.log
 start
 start
+
+# The clock is shared, so the sequencer's lines can all have that time too.
+awk 'BEGIN { for (i = 0; i < 200000; i++) print 0, 1000 + i }' > lab/in/sequencer.log
+start
+start
