@@ -264,5 +264,6 @@ disk faults and a second `keep` beside it. src/journal.tests damages each byte b
 last line in turn.
 test/run.sh runs the built program on 30,000 shots, and on pictures of a million pixels. It
 recounts both, and keeps the shots that had a wild reading.
-test/backlog.sh has it catch up on 30,000 at once, and then gives each a second reading. It hasn't
-met a real apparatus.
+test/backlog.sh has it catch up on 30,000 at once, and then gives each a second reading.
+test/stuck_clock.sh starts it on 200,000 readings and triggers that all have one time. It hasn't met
+a real apparatus.

@@ -1,6 +1,6 @@
 // Holds triggers, pictures and readings, which come in any order, until each shot is whole or its
 // time is up.
-import sorted { SortedMap }
+import sorted { Iter, SortedMap }
 import ./matching { Assembly, Mismatch, Part, is_on_time, overlap }
 import ./plan { Millis, Timing }
 
@@ -24,13 +24,16 @@ pub type Assembler {
   // The time and number of every trigger ever seen. Even an old one may own a picture, since the
   // lab's clock can be set back, and the logs are read again after a restart.
   triggers: SortedMap<(Int, Int), ()>,
+  // Those whose shots may have a count. Only these are ever listed, since they can't be crowded
+  // together, while a stuck clock can give any number of the others one time.
+  watched: SortedMap<(Int, Int), ()>,
   // The shots that are waiting for parts, each with its deadline.
   pub readonly open: Map<Trigger, MonotonicTime> = Map(),
   // These go by their times, since a whole request list's may be waiting after a restart. The rest
   // of the key tells lines of one time apart, of which a stuck clock can give any number.
   parts: SortedMap<PartKey, Part>,
 }
-  claim @triggers.is_valid() and @parts.is_valid()
+  claim @triggers.is_valid() and @watched.is_valid() and @parts.is_valid()
 
   // No trigger is ever forgotten.
   claim every pub method {
@@ -40,22 +43,40 @@ pub type Assembler {
   }
 
 pub fn Assembler.new(timing: Timing, instrument_count: Size) -> Assembler {
-  Assembler { timing, instrument_count, triggers: SortedMap.new(), parts: SortedMap.new() }
+  Assembler {
+    timing,
+    instrument_count,
+    triggers: SortedMap.new(),
+    watched: SortedMap.new(),
+    parts: SortedMap.new(),
+  }
 }
 
 pub fn Assembler.knows(self, trigger: Trigger) -> Bool {
   @triggers.has((trigger.time, trigger.number))
 }
 
-// Returns the other triggers that are so near that their parts could be mixed up with this one's.
-pub fn Assembler.overlapping(self, trigger: Trigger) -> List<Trigger> {
-  claim every other: Trigger {
-    result.has(other)
-      == (@knows(other) and other != trigger and overlap(@timing, trigger.time, other.time))
+pub fn Assembler.watches(self, trigger: Trigger) -> Bool {
+  @watched.has((trigger.time, trigger.number))
+}
+
+// Returns another trigger that's so near that its parts could be mixed up with this one's.
+pub fn Assembler.find_overlapping(self, trigger: Trigger) -> Trigger? {
+  claim if result is some(other) {
+    @knows(other) and other != trigger and overlap(@timing, trigger.time, other.time)
+  } else {
+    every other: Trigger {
+      not (@knows(other) and other != trigger and overlap(@timing, trigger.time, other.time))
+    }
   }
 
   length = matching.lead(@timing) + matching.tail(@timing)
-  @triggers_between(trigger.time - length, trigger.time + length).filter(other => other != trigger)
+  for entry in between(@triggers, trigger.time - length, trigger.time + length) {
+    other = Trigger { time: entry.key.0, number: entry.key.1 }
+    if other != trigger { return other }
+  }
+
+  none
 }
 
 // Notes a trigger whose parts aren't wanted, so that no other shot is given them.
@@ -67,13 +88,32 @@ pub fn Assembler.note(edit self, trigger: Trigger) {
   _ = @triggers.put((trigger.time, trigger.number), ())
 }
 
-// Notes a trigger, and begins to wait for its parts.
+// Notes a trigger whose shot may have a count.
+pub fn Assembler.watch(edit self, trigger: Trigger) {
+  claim every other: Trigger {
+    @watches(other) == (other == trigger or (old self).watches(other))
+  }
+
+  @note(trigger)
+  _ = @watched.put((trigger.time, trigger.number), ())
+}
+
+// Notes that a trigger's shot can't have a count any more.
+pub fn Assembler.unwatch(edit self, trigger: Trigger) {
+  claim every other: Trigger {
+    @watches(other) == (other != trigger and (old self).watches(other))
+  }
+
+  _ = @watched.remove((trigger.time, trigger.number))
+}
+
+// Watches a trigger, and begins to wait for its parts.
 pub fn Assembler.open_shot(edit self, trigger: Trigger, now: MonotonicTime) {
   claim every other: Trigger {
     @open.has(other) == (other == trigger or (old @open).has(other))
   }
 
-  @note(trigger)
+  @watch(trigger)
   @open[trigger] = now + @patience()
 }
 
@@ -118,7 +158,7 @@ pub fn Assembler.drop_unused(edit self, now: MonotonicTime) -> List<Part> {
   var kept = SortedMap.new<PartKey, Part>(), strays = List<Part>()
   for part in @parts.values() {
     if @is_spent(part) { continue }
-    is_stray = @owners(part).is_empty() and now >= part.arrived + @patience()
+    is_stray = not @has_owner(part) and now >= part.arrived + @patience()
     if is_stray { strays.push(part) } else { _ = kept.put(key_of(part), part) }
   }
 
@@ -131,7 +171,7 @@ pub fn Assembler.drop_unused(edit self, now: MonotonicTime) -> List<Part> {
 fn Assembler.patience(self) -> Duration { Duration.from_ms(@timing.dark_ms + @timing.wait_ms) }
 
 fn Assembler.assemble(self, trigger: Trigger) -> Outcome {
-  others = @overlapping(trigger).map(other => Int(other.time))
+  others: List<Int> = if @find_overlapping(trigger) is some(other) { [other.time] } else { [] }
   (first, last) = (trigger.time - matching.lead(@timing), trigger.time + matching.tail(@timing))
   near = @parts.iter().at_least((first, 0, 0)).less_than((last + 1, 0, 0)).map((_, part) => part)
   assembly = matching.assemble(@timing, @instrument_count, trigger.time, others, near) catch e {
@@ -141,22 +181,30 @@ fn Assembler.assemble(self, trigger: Trigger) -> Outcome {
   :whole(assembly)
 }
 
-// The triggers that this part could belong to.
-fn Assembler.owners(self, part: Part) -> List<Trigger> {
-  @triggers_between(part.time - matching.tail(@timing), part.time + matching.lead(@timing))
+// The times of the first and the last trigger that this part could belong to.
+fn Assembler.owner_times(self, part: Part) -> (Int, Int) {
+  (part.time - matching.tail(@timing), part.time + matching.lead(@timing))
+}
+
+fn Assembler.has_owner(self, part: Part) -> Bool {
+  (first, last) = @owner_times(part)
+  between(@triggers, first, last).any((_, _) => true)
 }
 
 // True for a part of a shot that's closed, or that nobody requested.
 fn Assembler.is_spent(self, part: Part) -> Bool {
-  owners = @owners(part)
-  not owners.is_empty() and not owners.any(trigger => @open.has(trigger))
+  (first, last) = @owner_times(part)
+  @has_owner(part) and not @watched_between(first, last).any(trigger => @open.has(trigger))
 }
 
-pub fn Assembler.triggers_between(self, first: Int, last: Int) -> List<Trigger> {
+pub fn Assembler.watched_between(self, first: Int, last: Int) -> List<Trigger> {
   claim every trigger: Trigger {
-    result.has(trigger) == (@knows(trigger) and first <= trigger.time <= last)
+    result.has(trigger) == (@watches(trigger) and first <= trigger.time <= last)
   }
 
-  range = @triggers.iter().at_least((first, Int.min_value())).at_most((last, Int.max_value()))
-  range.map(((time, number), _) => Trigger { time, number })
+  between(@watched, first, last).map(((time, number), _) => Trigger { time, number })
+}
+
+fn between(triggers: SortedMap<(Int, Int), ()>, first: Int, last: Int) -> Iter<(Int, Int), ()> {
+  triggers.iter().at_least((first, Int.min_value())).at_most((last, Int.max_value()))
 }

@@ -31,6 +31,9 @@ pub type Keeper { pub readonly book: Logbook, assembler: Assembler, unsaved: Lis
   claim every trigger: Trigger {
     if @assembler.open.has(trigger) { @book.has_fired(trigger) }
   }
+  claim every trigger: Trigger {
+    if @book.relies_on(trigger) { @assembler.watches(trigger) }
+  }
 
   // A line that has been dealt with stays so.
   claim every pub method { forgets_no_line(old @book, @book) }
@@ -115,12 +118,27 @@ fn assembler_for(book: Logbook, now: MonotonicTime) -> Assembler {
     if result.open.has(trigger) { book.has_fired(trigger) }
   }
 
+  claim every trigger: Trigger {
+    if book.relies_on(trigger) { result.watches(trigger) }
+  }
+
   var assembler = Assembler(book.plan.timing, book.plan.instruments.size)
   for trigger in book.unrequested { assembler.note(trigger) }
   for number, details in book.details {
+    invariant every own: Trigger {
+      assembler.knows(own)
+        == (book.unrequested.has(own) or (book.has_fired(own) and own.number < number))
+    }
+
+    invariant every own: Trigger {
+      if book.relies_on(own) and own.number < number { assembler.watches(own) }
+    }
+
     trigger = Trigger { time: details.time else continue, number }
     if book.ledger.is_fired(number) {
       assembler.open_shot(trigger, now)
+    } else if book.relies_on(trigger) {
+      assembler.watch(trigger)
     } else {
       assembler.note(trigger)
     }
@@ -157,9 +175,11 @@ fn Keeper.spoil_repeats_near(edit self, time: Millis) {
   claim has_no_new_risk(old @book, @book) and has_no_new_sound_shot(old @book, @book)
   claim forgets_no_line(old @book, @book)
 
-  near = @assembler.triggers_between(time - @book.reach_ms, time + @book.reach_ms)
+  near = @assembler.watched_between(time - @book.reach_ms, time + @book.reach_ms)
   prove every number, details in @book.details {
-    if details.time is some(own) and @book.is_near(number, time) {
+    if details.time is some(own)
+        and @book.has_disputed_count(number)
+        and @book.is_near(number, time) {
       near.has(Trigger { time: own, number })
     }
   }
@@ -352,13 +372,15 @@ fn Keeper.spoil_overlapping(edit self, trigger: Trigger) {
   claim forgets_no_line(old @book, @book)
   claim if (old @book).has_heard(trigger) { @book.has_heard(trigger) }
 
-  others = @assembler.overlapping(trigger)
-  if others.is_empty() { return }
-  crowd = others + [trigger]
+  if @assembler.find_overlapping(trigger) is none { return }
+  length = matching.lead(@book.plan.timing) + matching.tail(@book.plan.timing)
+  near = @assembler.watched_between(trigger.time - length, trigger.time + length)
+  crowd = near.filter(other => other != trigger) + [trigger]
   for at, crowded in crowd {
     invariant every done in crowd[..at] { not @book.relies_on(done) }
 
     if @book.relies_on(crowded) { @enter(:overlapped(crowded)) }
+    @assembler.unwatch(crowded)
   }
 }
 
@@ -412,6 +434,7 @@ fn Keeper.enter(edit self, entry: Entry) {
   }
 
   @book.apply(entry) catch e { panic("the keeper's own entry was refused: {e}") }
-  if entry is :fired(trigger) | :unrequested(trigger) { @assembler.note(trigger) }
+  if entry is :fired(trigger) { @assembler.watch(trigger) }
+  if entry is :unrequested(trigger) { @assembler.note(trigger) }
   @unsaved.push(entry)
 }
