@@ -1786,3 +1786,41 @@ test "keep refuses a shot whose release didn't save its timing and imaging" {
     ]
   })
 }
+
+const other_size = "its pictures aren't the first reference's size"
+
+// Every pixel has the same level, and shows 693 atoms unless the cloud is thin.
+fn write_sized_pictures(trigger: Int, width: Size, height: Size, is_thin: Bool = false) {
+  for (delay, level) in [(100, if is_thin { 110 } else { 80 }), (300, 120), (500, 40)] {
+    file = concat(["P5 {width} {height} 255\n", List.filled(width * height, u8(level))])
+    write_file("lab/in/pictures/{trigger + delay}.pgm", file)
+  }
+}
+
+fn log_sized_shot(number: Int, width: Size, height: Size, is_thin: Bool = false) {
+  trigger = 1000 + 3000 * number
+  apparatus.append("sequencer.log", "{trigger} {number}")
+  write_sized_pictures(trigger, width, height, is_thin)
+  for delay in [100, 300, 500] { apparatus.append("camera.log", "{trigger + delay}") }
+}
+
+test "a binned shot isn't averaged in" {
+  with_lab(() => {
+    write_file("lab/plan.json", small_plan.replace("800", "3000"))
+    process = start_worker()
+    for number, side in [2, 1, 2, 2, 2] {
+      log_sized_shot(number, side, side)
+      wait(1s)
+    }
+
+    expect run_command("results lab").stdout.lines()[1..] == [
+      "0,reference,1000,passed,2773,,,",
+      "1,a,4000,doubtful,,,,{other_size}",
+      "2,reference,7000,passed,2773,,,",
+      "3,a,10000,accepted,2773,2,4,",
+      "4,reference,13000,passed,2773,,,",
+    ]
+    expect process.exit_code() == 0
+    expect process.stderr() == "shot 1 (a) was doubtful: {other_size}\n"
+  })
+}
