@@ -10,6 +10,7 @@ pub type Mishap =
   | lost_file
   | damaged_file(Picture)
   | blocked_probe
+  | binned
   | extra_picture
   | lost_reading
   | bad_reading
@@ -151,6 +152,7 @@ fn take_shot(number: Int, subject: Str, mishap: Mishap, is_overlapped: Bool) -> 
     if mishap is :lost_picture(lost) and lost == index { continue }
     time = trigger + 100 + 200 * index + jitter(number)
     var file = picture_file([u16(if mishap is :blocked_probe { background } else { level }); 4])
+    if mishap is :binned { file = concat(["P5 1 1 65535\n", u16(level).be_bytes()]) }
     if mishap is :damaged_file(damaged) and damaged == index { _ = file.pop() }
     if not (mishap is :lost_file and index == 1) { write_file("lab/in/pictures/{time}.pgm", file) }
     if mishap is :extra_picture and index == 0 { append("camera.log", "{time - 1}") }

@@ -11,6 +11,7 @@ import ./plan { Instrument, Plan, Timing }
 import ./samples { plan_json, sample_entries, sample_logbook, sample_plan }
 import ./logbook
 import ./assembler
+import ./findings
 import ./setup
 
 with scenarios
@@ -162,6 +163,7 @@ table Story   | mishap: Mishap   | message: Str {
   bad_probe   | :damaged_file(1) | "was doubtful: the probe picture is damaged"
   bad_dark    | :damaged_file(2) | "was doubtful: the dark picture is damaged"
   no_light    | :blocked_probe   | "was doubtful: too many pixels are saturated, unlit or opaque"
+  binned      | :binned          | "was doubtful: its pictures aren't the first reference's size"
   extra       | :extra_picture   | "was doubtful: more than one atoms picture"
   no_reading  | :lost_reading    | "was incomplete: no field reading"
   bad_reading | :bad_reading     | "was doubtful: laser read 12, which is out of range"
@@ -1822,5 +1824,79 @@ test "a binned shot isn't averaged in" {
     ]
     expect process.exit_code() == 0
     expect process.stderr() == "shot 1 (a) was doubtful: {other_size}\n"
+  })
+}
+
+type Side = Int where 1 <= it <= 2
+
+// A shot is only whole once its reading is logged, and `turn` says when that is.
+data SizedShot { is_reference: Bool, width: Side, height: Side, is_thin: Bool, turn: u8 }
+type SizedShots = List<SizedShot> where it.size <= 8
+
+// The region gives every size the same count, so only the size can tell them apart.
+const sized_plan = """
+  \{
+    "settings": [\{"name": "a", "target": 20}],
+    "reference": \{"interval": 9, "min_atoms": 600, "max_atoms": 800},
+    "timing": \{"atoms_ms": 100, "probe_ms": 300, "dark_ms": 500, "tolerance_ms": 20, "wait_ms": 60000},
+    "imaging": \{"atoms_per_pixel": 1000, "region": \{"left": 0, "top": 0, "width": 1, "height": 1}},
+    "instruments": [\{"name": "field", "max": 99}]
+  }
+  """
+
+// An earlier release has passed shot 0, and has requested these after it.
+fn write_older_lab(subjects: [Text]) {
+  write_file("lab/plan.json", sized_plan)
+  var entries: List<logbook.Entry> = [
+    :requested(logbook.Request { number: 0, subject: "reference" }),
+    :fired(assembler.Trigger { time: 1000, number: 0 }),
+    :settled(logbook.Settlement { number: 0, finding: findings.Finding { atoms: 693 } }),
+  ]
+  for at, subject in subjects {
+    entries.push(:requested(logbook.Request { number: at + 1, subject }))
+  }
+
+  write_file("lab/out/journal.jsonl", "{json.encode(entries)}\n")
+}
+
+test "only shots of the first passed reference's size have a count after it, in whatever order" (
+  shots: SizedShots,
+  is_restarted: Bool,
+) {
+  set_time_limit(120s)
+  with_lab(() => {
+    write_older_lab(shots.map(shot => if shot.is_reference { "reference" } else { "a" }))
+    for at, shot in shots {
+      log_sized_shot(at + 1, shot.width, shot.height, shot.is_thin)
+    }
+
+    // Shots that have the same turn are counted together.
+    var process = start_worker()
+    for turn in 0..4 {
+      for at, shot in shots {
+        if shot.turn % 4 == turn {
+          apparatus.append("readings/field.log", "{4000 + 3000 * at} {at + 1}")
+        }
+      }
+
+      wait(1s)
+      if is_restarted {
+        process.signal(:kill)
+        process = start_worker()
+      }
+    }
+
+    rows = result_rows()
+    first = shots.find_where(shot => shot.is_reference and not shot.is_thin)
+    for at, shot in shots {
+      if first is some(own)
+          and own < at
+          and (shot.width, shot.height) != (shots[own].width, shots[own].height) {
+        expect rows[at + 1] is Row { status: "doubtful", atoms: none, .. }
+        expect rows[at + 1].note == other_size
+      } else {
+        expect rows[at + 1].atoms == if shot.is_thin { 134 } else { 693 }
+      }
+    }
   })
 }
