@@ -18,6 +18,7 @@ None.
 12. A shot whose pictures or light are in doubt is never kept.
 13. Once `keep` has exited 0, no crash or restart undoes it, and the shot counts once however often it's kept.
 14. A sound journal is never called lost, even after a crash or beside a running worker.
+15. No shot of another size than the first passed reference's before it counts or is kept. A shot that an earlier release judged is exempt.
 
 ## Other rules
 - The three pictures are those of absorption imaging: atoms, probe light alone, and dark. The camera doesn't say which is which. Each is known by how long after the trigger it was taken.
@@ -34,6 +35,7 @@ None.
 - A skip whose number isn't on the list is ignored for good, even when the log is read again. It's known by its number, the trigger above it and how many skips lie between. So a log that's trimmed has to keep the trigger above any skip that it keeps.
 - A shot is incomplete if a picture, its file or a reading is missing.
 - A shot is doubtful if another trigger overlaps it, two different pictures or readings fit one place, a picture is damaged or of another size or bit depth (its PGM maximum), either region doesn't fit or has no good pixel, too many pixels are bad, the probe light changed too much, or a reading is out of range.
+- The first reference to pass goes by shot number, whichever is counted first. So the size is only fixed once no earlier reference is pending, and later shots of another size then lose their counts. It stays fixed if that reference is spoiled afterwards. The size's note comes ahead of the light's, a reading's and drift.
 - The light ratio is held to `max_light_change` exactly, and not as `results` rounds it. Pictures that give no count have no ratio, and keep their own note.
 - Two triggers overlap if they're no further apart than `dark_ms` plus twice `tolerance_ms`, by the plan that's in use when the second is read. Even an accepted shot is then taken back, with any that it vouched for. Setting the lab's clock back looks the same, and so can cost sound shots.
 - A shot is counted as soon as it's whole. A trigger that overlaps it, or a second picture or reading, still spoils it, even if it had drifted or was unconfirmed. Its count, ratio and readings are then no longer shown. If both are read together, the note names the overlap. A shot that was spoiled without a count keeps its note.
@@ -50,13 +52,13 @@ None.
 - A reference shot's count doesn't stop the imaging from changing, and one that passed under the old imaging still vouches for the shots after it. Naming the whole picture as the region is a change of region.
 - Every earlier release's counts were made without `light_region` and `saturation_intensity`, so `run` refuses either while such a count is accepted or pending. No earlier release can read a journal once `run` has used either.
 - If an earlier release's journal doesn't give its `atoms_per_pixel` and `region`, its counts are taken to have those of the first `run` that adds to it, which even a finished measurement's does. That release can't read the journal afterwards.
-- A recount looks at each shot's own pictures alone. Readings aren't judged again, and a reference that's left out doesn't take its shots with it.
+- A recount looks at each shot's own pictures, and holds them to the folder's size from the reference that fixed it on. Readings aren't judged again, and a reference that's left out doesn't take its shots with it.
 - A journal is too old to say which pictures a shot had if the release that judged that shot didn't save its timing. Reading the camera's log again later doesn't change that.
 - `keep` gives way to rules 1, 3 and 7. It refuses a shot unless both its references have passed, its setting has room, and it was counted with the imaging of the latest `run`. The plan's present imaging and limits play no part.
 - `keep` doesn't wait for other shots that are pending, so a shot may be kept before its sound neighbors are accepted.
 - `keep` says that a shot's release is too old if nothing else stands in its way, or only a lack of room. It still exits 0 for such a shot if it's already accepted.
 - A kept shot is taken back like any accepted one, even for a line that was logged before `keep` and read after it. If it's only a reference that's spoiled, the shot is unconfirmed and its note is still "kept by hand".
-- No earlier release can read a journal once a shot has been kept.
+- No earlier release can read a journal once a shot has been kept or the size has been fixed.
 - A damaged last line of the journal is taken for a crash and dropped, and so is damage that runs on into the start of that line. If that line kept a shot, the shot has to be kept again. Damage anywhere else stops every command, even a changed digit or a missing line.
 - A missing journal is lost if out/ has a request list, even an empty one. An out/last_request.txt that's missing or makes no sense is passed over, and the next `run` writes it again.
 - A journal from before lines had checksums is still read. Damage to it that makes sense is only noticed once the worker has added a line, and a shot that its release accepted despite an overlap stays accepted.

@@ -60,6 +60,12 @@ If two different pictures or readings fit one place in a shot, it's doubtful and
 however late the second is read. A reference shot takes with it the shots that it vouched for. What
 fits goes by the timing and instruments that the shot was judged under, whatever the plan says now.
 
+The first reference that passes fixes the folder's picture width and height for good. A later shot
+or reference of another size is doubtful and has no count, with the note "its pictures aren't the
+first reference's size". Pictures that give no count anyway keep their own note. To change the
+camera's binning, use a new folder. In an earlier release's folder, the first reference that this
+release passes fixes the size, and the shots before it aren't checked.
+
 ## The plan
 demo/plan.json is an example.
 
@@ -146,6 +152,7 @@ with 1.
 | A reference, or a shot that hasn't been run or is pending | |
 | A shot that was spoiled in any other way, as by its pictures or its light. Its note is the reason | |
 | A shot whose references before and after haven't both passed | If the second is still to come, run the worker until it has passed |
+| A shot in an earlier release's folder, while a pending reference may yet fix the size | Run the worker until that reference is decided |
 | A shot whose setting already has its target of accepted, pending and requested shots | Raise that `target` by one in the plan. **This is common,** since the worker soon asks for a replacement, and `keep` never takes its place |
 | A shot that was counted with another `atoms_per_pixel`, `region`, `light_region` or `saturation_intensity` than the latest `run` used | If no accepted or pending shot has a count, put the old back and start the worker once |
 | A shot from a release too old to have saved its timing and imaging. One that's already kept stays kept | |
@@ -189,14 +196,15 @@ A shot is *sound* if nothing is wrong with the shot itself, whatever its referen
   reference shots before and after it both passed. Every such shot is accepted, once all the shots
   up to that second reference have come in.
 - **Which are sound.** A shot is judged sound exactly when it has a count, it has no second picture
-  or reading, and its light ratio and readings are in range. A reference's count also has to be
-  within the plan's bounds. The ratio isn't rounded for this. The worker has no other way to make a
-  shot sound.
+  or reading, its size isn't ruled out, and its light ratio and readings are in range. A reference's
+  count also has to be within the plan's bounds. The ratio isn't rounded for this. The worker has no
+  other way to make a shot sound.
 - **Which can be kept.** A setting's shot can be kept exactly when it has a count, its note blames a
   reading, both its references passed, its setting has room, its release saved its timing and
-  imaging, and that imaging is the latest run's. It's then accepted with the same count, ratio and
-  readings. The worker blames a reading exactly when one is out of range and the light is within
-  `max_light_change`, if that's given. It never keeps a shot itself.
+  imaging, that imaging is the latest run's, and its size isn't waiting to be checked. It's then
+  accepted with the same count, ratio and readings. The worker blames a reading exactly when one is
+  out of range and the light is within `max_light_change`, if that's given. It never keeps a shot
+  itself.
 - **Whose pictures.** A shot is only given pictures and readings that were taken when its own were
   due. Under one timing, two shots can only be due the same picture if their triggers overlap. Once
   the worker has read two triggers that overlap by its timing, however late, neither shot has a
@@ -208,7 +216,10 @@ A shot is *sound* if nothing is wrong with the shot itself, whatever its referen
   the shot was judged under. A line spoils no other judged shot, apart from those that a spoiled
   reference vouched for, and an exact repeat spoils none. That the worker still reads an instrument
   that has left the plan is only tested.
-- **Like pictures.** A count is only made from three pictures of the same size and bit depth.
+- **Like pictures.** A count is only made from three pictures of the same size and bit depth. Once
+  the folder's size is fixed, it never changes, and the worker leaves no later shot with a count
+  that's recorded as of another size. Fixing it spoils no other shot, apart from those that a spoiled
+  reference vouched for. That the worker fixes it as soon as it can is only tested.
 - **No needless gaps.** A shot that overlaps no other is matched if it has exactly one of each
   picture and reading. Holding those until the shot is whole, and how long it waits, are only
   tested.

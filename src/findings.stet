@@ -1,14 +1,15 @@
 // Says how a shot came out: whether it can be trusted, and for a reference shot whether it passes.
-import ./imaging { Count, Light }
+import ./imaging { Count, Light, PictureSize }
 import ./ledger { Reason, Subject }
 import ./matching { Mismatch, Slot }
 import ./plan { Finite, Instrument, Name, Plan }
 
-// `note` explains the fault to a person.
+// `note` explains the fault to a person. A count has a `size`, unless an earlier release made it.
 pub data Finding {
   fault: Reason? = none,
   note: Text = "",
   atoms: Int? = none,
+  size: PictureSize? = none,
   light: Light? = none,
   readings: Map<Text, Finite> = Map(),
 } where fault is not none or atoms is not none, "a sound shot needs a count"
@@ -30,7 +31,7 @@ pub type Measurement =
 // Judges a whole shot, which has a reading for each of the plan's instruments.
 pub fn judge(plan: Plan, subject: Subject, count: Count, values: [Finite]) -> Finding {
   require values.size == plan.instruments.size
-  claim result.atoms == count.atoms and result.light == count.light
+  claim result.atoms == count.atoms and result.size == count.size and result.light == count.light
   claim (result.fault is none) == meets_plan(plan, subject, count, values)
 
   // This comes ahead of any other fault.
@@ -42,28 +43,35 @@ pub fn judge(plan: Plan, subject: Subject, count: Count, values: [Finite]) -> Fi
   claim result.only_blames_readings()
     == (has_steady_light(plan, count) and not are_in_range(plan, values))
 
-  Count { atoms, light } = count
+  Count { atoms, size, light } = count
   var readings = Map<Text, Finite>()
   for index, instrument in plan.instruments { readings[instrument.name] = values[index] }
 
   if imaging.has_light_changed_too_much(plan.imaging, count) {
-    return Finding { fault: :doubtful, note: imaging.light_change_note, atoms, light, readings }
+    return Finding {
+      fault: :doubtful,
+      note: imaging.light_change_note,
+      atoms,
+      size,
+      light,
+      readings,
+    }
   }
 
   for index, instrument in plan.instruments {
     if is_out_of_range(instrument, values[index]) {
       note = "{instrument.name} read {values[index]}{wild_ending}"
-      return Finding { fault: :doubtful, note, atoms, light, readings }
+      return Finding { fault: :doubtful, note, atoms, size, light, readings }
     }
   }
 
   (low, high) = (plan.reference.min_atoms, plan.reference.max_atoms)
   if subject is :reference and (atoms < low or atoms > high) {
     note = "{atoms} atoms is outside {low} to {high}"
-    return Finding { fault: :drifted, note, atoms, light, readings }
+    return Finding { fault: :drifted, note, atoms, size, light, readings }
   }
 
-  Finding { atoms, light, readings }
+  Finding { atoms, size, light, readings }
 }
 
 pub spec fn meets_plan(plan: Plan, subject: Subject, count: Count, values: [Finite]) -> Bool {

@@ -1,8 +1,8 @@
 import ./plan { Imaging, Region }
-import ./samples { sample_plan }
+import ./samples { count_of, sample_plan }
 
 fn fault_of(subject: Subject, atoms: Int, laser: Finite = 10.0) -> Reason? {
-  judge(sample_plan(), subject, Count { atoms }, [laser, -1e9]).fault
+  judge(sample_plan(), subject, count_of(atoms), [laser, -1e9]).fault
 }
 
 test "a reference shot passes within its bounds, which don't apply to other shots" {
@@ -18,7 +18,7 @@ test "a reading that's out of range makes any shot doubtful" {
 }
 
 test "a finding keeps the readings by name, and says what was wrong" {
-  finding = judge(sample_plan(), :setting(0), Count { atoms: 7 }, [12.5, 3.0])
+  finding = judge(sample_plan(), :setting(0), count_of(7), [12.5, 3.0])
   expect finding.readings["laser"] == 12.5 and finding.readings["field"] == 3.0
   expect finding.note == "laser read 12.5, which is out of range"
 
@@ -32,7 +32,7 @@ fn judge_light(change: Int?, light: Light, subject: Subject, laser: Finite = 10.
   region = Region { left: 0, top: 0, width: 1, height: 1 }
   light_region = Region { ..region, left: 1 }
   plan.imaging = Imaging { ..plan.imaging, region, light_region, max_light_change: change }
-  judge(plan, subject, Count { atoms: 2750, light }, [laser, 3.0])
+  judge(plan, subject, Count { ..count_of(2750), light }, [laser, 3.0])
 }
 
 test "a light ratio that's exactly on the limit passes, and the next one doesn't" {
@@ -57,6 +57,7 @@ test "a change of light is named ahead of a reading, and the finding keeps what 
     fault: :doubtful,
     note: "the probe light changed too much",
     atoms: 2750,
+    size: PictureSize { width: 2, height: 2 },
     light,
     readings: Map.of_pairs([("laser", 12.5), ("field", 3.0)]),
   }

@@ -19,10 +19,13 @@ pub data Light { atoms: Positive, probe: Positive }
 
 pub fn Light.ratio(self) -> F64 { F64(@atoms) / F64(@probe) }
 
+pub data PictureSize { width: Size, height: Size }
+
 // `light` is the total over the light region's good pixels, if the plan has such a region.
-pub data Count { atoms: Int, light: Light? = none }
+pub data Count { atoms: Int, size: PictureSize, light: Light? = none }
 
 pub const light_change_note = "the probe light changed too much"
+pub const other_size_note = "its pictures aren't the first reference's size"
 
 // This uses whole numbers, since rounding could fail a ratio that's exactly on the limit.
 pub fn has_light_changed_too_much(imaging: Imaging, count: Count) -> Bool {
@@ -39,6 +42,10 @@ pub fn count_atoms(imaging: Imaging, atoms: Picture, probe: Picture, dark: Pictu
     every other in [probe, dark] {
       other.width == atoms.width and other.height == atoms.height and other.white == atoms.white
     }
+  }
+
+  claim if succeeds {
+    result.size.width == atoms.width and result.size.height == atoms.height
   }
 
   if not have_same_size(atoms, probe) or not have_same_size(atoms, dark) { fail Doubt.sizes_differ }
@@ -76,7 +83,7 @@ pub fn count_atoms(imaging: Imaging, atoms: Picture, probe: Picture, dark: Pictu
   }
 
   total = (density * imaging.atoms_per_pixel).round().to_int() else fail Doubt.out_of_range
-  Count { atoms: total, light }
+  Count { atoms: total, size: PictureSize { width: atoms.width, height: atoms.height }, light }
 }
 
 // Returns how many pixels were bad. However many the plan allows, a region needs a good one.

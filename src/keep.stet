@@ -46,7 +46,10 @@ pub fn run(folder: Lab, shot: ShotNumber) {
 
 // This asks more than a saved entry has to meet, so that a shot that's already kept stays so.
 fn find_refusal(book: Logbook, number: Size) -> Text? {
-  claim (result is none) == (book.may_keep(number) and book.details[number].setup is not none)
+  claim (result is none)
+    == (book.may_keep(number)
+      and book.details[number].setup is not none
+      and not awaits_size(book, number))
 
   obstacle = book.find_obstacle(number)
   if obstacle is none | some(:no_room) and book.details[number].setup is none {
@@ -54,7 +57,17 @@ fn find_refusal(book: Logbook, number: Size) -> Text? {
     return if obstacle is none { too_old } else { "{too_old}, so a higher target won't help" }
   }
 
-  explain(book, number, try obstacle)
+  if obstacle is some(found) { return explain(book, number, found) }
+  if awaits_size(book, number) {
+    return "its size is still to be checked, so run the worker first"
+  }
+
+  none
+}
+
+// True if some reference before this shot will fix the size, but it isn't yet known which.
+fn awaits_size(book: Logbook, number: Size) -> Bool {
+  book.sizing is none and any earlier in 0..number { book.can_fix_size(earlier) }
 }
 
 fn accept(edit book: Logbook, edit file: Journal, number: Size) {

@@ -2,6 +2,7 @@
 import ./assembler { Assembler, Trigger }
 import ./feeds { SequencerLine }
 import ./findings { Finding, Measurement, are_in_range, has_steady_light, meets_plan }
+import ./imaging
 import ./logbook { Details, Entry, Logbook, Repeat, Request, Settlement, Skip, is_sound }
 import ./matching { Assembly, Part, is_on_time, overlap }
 import ./plan { Millis, Plan }
@@ -16,7 +17,8 @@ pub type Keeper { pub readonly book: Logbook, assembler: Assembler, unsaved: Lis
   // Whichever of two overlapping triggers is heard first, neither shot is left with a count.
   claim every pub method { has_no_new_risk(old @book, @book) }
 
-  // Whenever two different lines for one place are read, that shot isn't left with a count.
+  // No shot is left with a count once two different lines for one place have been read, or with one
+  // of another size than the first reference's, whichever was judged first.
   claim every pub method { has_no_new_dispute(old @book, @book) }
 
   // No picture or reading is ever forgotten.
@@ -61,7 +63,8 @@ spec fn may_be_mixed_up(book: Logbook, own: Trigger, other: Trigger) -> Bool {
 
 spec fn has_no_new_dispute(before: Logbook, after: Logbook) -> Bool {
   every number in 0..after.details.size {
-    if after.has_disputed_count(number) { before.has_disputed_count(number) }
+    (if after.has_disputed_count(number) { before.has_disputed_count(number) })
+      and (if after.has_odd_size(number) { before.has_odd_size(number) })
   }
 }
 
@@ -318,7 +321,10 @@ pub fn Keeper.settle(edit self, number: Size, measurement: Measurement) {
         if details is Details { time: some(time), setup: some(own), .. }
           and @book.sightings.has_repeat(own, time) =>
             details.finding?.fault == :doubtful and details.finding?.atoms is none
+      :counted(count, _) if @book.rules_out_size(number, count.size) =>
+        details.finding?.fault == :doubtful and details.finding?.atoms is none
       :counted(count, values) => details.finding?.atoms == count.atoms
+        and details.finding?.size == count.size
         and details.finding?.light == count.light
         and is_sound(details) == meets_plan(@book.plan, subject, count, values)
         and details.finding?.only_blames_readings()
@@ -338,6 +344,8 @@ pub fn Keeper.settle(edit self, number: Size, measurement: Measurement) {
   }
 
   finding = match measurement {
+    :counted(count, _) if @book.rules_out_size(number, count.size) =>
+      findings.doubtful(imaging.other_size_note)
     :counted(count, values) =>
       findings.judge(@book.plan, @book.ledger.shots[number].subject, count, values)
     :incomplete(note) => findings.incomplete(note)
@@ -345,6 +353,33 @@ pub fn Keeper.settle(edit self, number: Size, measurement: Measurement) {
   }
 
   @enter_finding(number, finding)
+}
+
+// Fixes the pictures' size, if the first reference to pass is now known. Later shots may have been
+// counted before it was.
+pub fn Keeper.fix_size(edit self) {
+  claim @book.sizing == ((old @book.sizing) else (old @book).find_sizing())
+  claim only_spoils_odd_sizes(old @book, @book)
+
+  if @book.sizing is not none { return }
+  first = @book.find_sizing() else return
+  @enter(:sized(first))
+  for number in first.number..@book.details.size {
+    invariant every earlier in 0..number { not @book.has_odd_size(earlier) }
+    invariant @book.sizing == first and only_spoils_odd_sizes(old @book, @book)
+
+    if @book.has_odd_size(number) {
+      time = @book.details[number].time else panic("a shot with a count has a trigger")
+      @enter(:repeated(Repeat { trigger: Trigger { time, number }, note: imaging.other_size_note }))
+    }
+  }
+}
+
+spec fn only_spoils_odd_sizes(before: Logbook, after: Logbook) -> Bool {
+  after.details.size == before.details.size and every number, details in before.details {
+    identical(after.details[number], details)
+      or (details.finding?.size is some(size) and after.rules_out_size(number, size))
+  }
 }
 
 pub fn Keeper.fill_request_list(edit self) {
@@ -396,6 +431,7 @@ spec fn only_spoils_near(before: Logbook, after: Logbook, trigger: Trigger) -> B
 fn Keeper.skip_before(edit self, end: Int) {
   claim identical(@book.details, old @book.details) and @book.ledger.first_requested >= end
   claim forgets_no_line(old @book, @book) and has_no_new_risk(old @book, @book)
+  claim identical(@book.sightings, old @book.sightings) and @book.sizing == old @book.sizing
 
   for number in @book.ledger.first_requested..end { @enter(:skipped(Skip { number })) }
 }
@@ -421,6 +457,18 @@ fn Keeper.enter(edit self, entry: Entry) {
   claim every number in 0..@book.details.size {
     if @book.has_disputed_count(number) and not (old @book).has_disputed_count(number) {
       logbook.may_dispute(entry, @book, number)
+    }
+  }
+
+  // Only fixing the size or a new count can leave a count of another size.
+  claim if entry is not :sized(_) { @book.sizing == old @book.sizing }
+  claim if entry is not :sized(_) {
+    every number in 0..@book.details.size {
+      if @book.has_odd_size(number) and not (old @book).has_odd_size(number) {
+        entry is :settled(settlement)
+          and settlement.number == number
+          and settlement.finding.atoms is not none
+      }
     }
   }
 

@@ -1,8 +1,7 @@
 import ./feeds { Place, SkipLine }
-import ./imaging { Count }
 import ./plan { Finite, Millis, Name }
 import ./report { request_list }
-import ./samples { sample_logbook, sample_plan }
+import ./samples { count_of, sample_logbook, sample_plan }
 import ./sightings { Reading }
 
 fn Keeper.fire(edit self, time: Millis, number: Int) {
@@ -24,7 +23,7 @@ fn calibrated() -> Keeper {
   keeper.fire(1000, 0)
   keeper.add_parts(1000)
   expect keeper.close_shots(Clock.monotonic()) is [Job { number: 0, .. }]
-  keeper.settle(0, :counted(Count { atoms: 2750 }, [10.0, 10.0]))
+  keeper.settle(0, :counted(count_of(2750), [10.0, 10.0]))
   expect keeper.book.ledger.shots[0].stage is :passed
   keeper.fill_request_list()
   expect request_list(keeper.book) == "1 near\n2 far\n3 near\n4 reference\n"
@@ -96,7 +95,7 @@ test "a late trigger spoils a shot that it overlaps, before or after its count c
   keeper.add_parts(4000)
   expect keeper.close_shots(Clock.monotonic()) is [Job { number: 1, .. }]
 
-  measurement = Measurement.counted(Count { atoms: 2398 }, [10.0, 10.0])
+  measurement = Measurement.counted(count_of(2398), [10.0, 10.0])
   is_counted_first = each(true, false)
   distance = each(-541, -540, 0, 400, 540, 541)
   if is_counted_first { keeper.settle(1, measurement) }
@@ -120,10 +119,7 @@ test "a second picture spoils a shot that's being counted, whatever the count co
   keeper.see(Sighting { time: 4485 }, Clock.monotonic())
   keeper.settle(
     1,
-    each(
-      Measurement.counted(Count { atoms: 2398 }, [10.0, 10.0]),
-      Measurement.incomplete("no file"),
-    ),
+    each(Measurement.counted(count_of(2398), [10.0, 10.0]), Measurement.incomplete("no file")),
   )
   expect keeper.book.details[1].finding == findings.doubtful("more than one dark picture")
 }
@@ -136,9 +132,9 @@ test "a second picture takes the count of a shot that was rejected, but not anot
   }
 
   expect keeper.close_shots(Clock.monotonic()).size == 3
-  keeper.settle(1, :counted(Count { atoms: 693 }, [each(10.0, 12.0), 10.0]))
+  keeper.settle(1, :counted(count_of(693), [each(10.0, 12.0), 10.0]))
   keeper.settle(2, :incomplete("no file"))
-  keeper.settle(4, :counted(Count { atoms: 5 }, [10.0, 10.0]))
+  keeper.settle(4, :counted(count_of(5), [10.0, 10.0]))
   for time in [4101, 7101, 10_101] { keeper.see(Sighting { time }, Clock.monotonic()) }
 
   spoiled = findings.doubtful("more than one atoms picture")

@@ -5,6 +5,7 @@ import ./assembler { Trigger }
 import ./average { Average }
 import ./feeds { SkipLine }
 import ./findings { Finding }
+import ./imaging { PictureSize }
 import ./ledger {
   Ledger, Shot, Stage, Subject, has_references, has_settled_block, is_confirmed_block,
   lacks_references,
@@ -26,8 +27,9 @@ pub type Entry =
   | early_skip(SkipLine)  // its number hadn't been requested, so it's ignored for good
   | setup(Setup)          // shots are judged under this from here on
   | seen(Sighting)        // a picture or a reading has been read for the first time
-  | repeated(Repeat)      // a second picture or reading has come for a shot that had a count
+  | repeated(Repeat)      // a shot that had a count is in doubt, as for a second picture
   | kept(Keep)            // the operator has overruled this shot's readings
+  | sized(Sizing)         // this reference is the first to pass, and later shots need its size
 
 pub Entry is Json {
   tag = :member("event")
@@ -39,6 +41,7 @@ pub data Skip { number: Size }
 pub data Settlement { number: Size, finding: Finding }
 pub data Repeat { trigger: Trigger, note: Text }
 pub data Keep { number: Size }
+pub data Sizing { number: Size, size: PictureSize }
 
 // Why an entry can't follow those before it, under this plan.
 pub type Conflict =
@@ -83,6 +86,7 @@ pub type Logbook {
   // No setup so far has had a picture or a reading due further than this from its trigger.
   pub readonly reach_ms: Int = 0,
   pub readonly sightings: Sightings,
+  pub readonly sizing: Sizing? = none,
 }
   // The ledger keeps to the plan's own targets.
   claim @ledger.tallies.size == @plan.settings.size
@@ -304,6 +308,45 @@ pub fn Logbook.find_pictures(self, number: Size) -> PictureTimes? {
   @sightings.find_pictures(try details.setup?.timing, try details.time)
 }
 
+// Returns the first reference that passed with its size saved, once none before it can still pass.
+// Counts come in any order, and that mustn't decide which is first.
+pub fn Logbook.find_sizing(self) -> Sizing? {
+  claim every number in 0..@details.size {
+    (result?.number == number)
+      == (@can_fix_size(number) and every earlier in 0..number {
+        not @can_fix_size(earlier) and not @is_pending_reference(earlier)
+      })
+  }
+
+  claim if result is some(first) { @details.get(first.number)?.finding?.size == first.size }
+
+  for number, details in @details {
+    if @is_pending_reference(number) { return none }
+    if @can_fix_size(number) { return Sizing { number, size: try details.finding?.size } }
+  }
+
+  none
+}
+
+pub fn Logbook.can_fix_size(self, number: Int) -> Bool {
+  @ledger.shots.get(number)?.stage == :passed and @details[number].finding?.size is not none
+}
+
+fn Logbook.is_pending_reference(self, number: Int) -> Bool {
+  @ledger.shots.get(number) == Shot { subject: :reference, stage: :fired }
+}
+
+// True if this shot may have no count from pictures of this size.
+pub fn Logbook.rules_out_size(self, number: Int, size: PictureSize) -> Bool {
+  @sizing is some(first) and number >= first.number and size != first.size
+}
+
+// True if this shot's count is from pictures of another size than the first reference's before it.
+pub fn Logbook.has_odd_size(self, number: Int) -> Bool {
+  @details.get(number)?.finding is some(Finding { atoms: some(_), size: some(size), .. })
+    and @rules_out_size(number, size)
+}
+
 // The plan's instruments, and those that have left it but could still spoil a count.
 pub fn Logbook.instruments_to_follow(self) -> List<Name> {
   var names = Set.of(@plan.instrument_names())
@@ -371,6 +414,13 @@ pub fn Logbook.apply(edit self, entry: Entry) {
     @only_changes_setup(old self) and @setup is some(latest) and identical(latest.value, next)
   } else {
     identical(@setup, old @setup) and @reach_ms == old @reach_ms
+  }
+
+  // The size is fixed once, and for good.
+  claim if succeeds and entry is :sized(first) {
+    old @sizing is none and @sizing == first
+  } else {
+    @sizing == old @sizing
   }
 
   // Only an overlap or a repeat takes an accepted shot back.
@@ -460,6 +510,11 @@ pub fn Logbook.apply(edit self, entry: Entry) {
       @setup = Frozen.of(next)
       if @first_setup is none { @first_setup = @setup }
       @reach_ms = max(@reach_ms, matching.tail(next.timing))
+      return
+    }
+    :sized(first) => {
+      if @sizing is not none or @find_sizing() != first { fail Conflict.out_of_turn(first.number) }
+      @sizing = first
       return
     }
     :seen(sighting) => {

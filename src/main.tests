@@ -1900,3 +1900,58 @@ test "only shots of the first passed reference's size have a count after it, in 
     }
   })
 }
+
+test "the size outlasts its reference, and comes after a picture's own fault and before a reading's" {
+  with_lab(() => {
+    write_older_lab(["reference", "reference", "a", "a", "a"])
+    log_sized_shot(1, 2, 2)
+    apparatus.append("readings/field.log", "4000 1")
+    start_worker().signal(:kill)
+    apparatus.append("camera.log", "4101")
+
+    for number in 2..=4 { log_sized_shot(number, 1, 1) }
+    write_file("lab/in/pictures/10300.pgm", "P5 1 1 255\n(")
+    apparatus.append("readings/field.log", "7000 2\n10000 3\n13000 100")
+    _ = start_worker()
+    expect result_rows()[1..=4].map(row => row.note) == [
+      "more than one atoms picture",
+      other_size,
+      "too many pixels are saturated, unlit or opaque",
+      other_size,
+    ]
+  })
+}
+
+test "a recount leaves out a shot whose pictures now have another size, if it was held to one" {
+  with_lab(() => {
+    write_older_lab(["a", "reference", "a", "reference"])
+    for number in 1..=4 {
+      log_sized_shot(number, 2, 2)
+      apparatus.append("readings/field.log", "{1000 + 3000 * number} {number}")
+    }
+
+    _ = start_worker()
+    for trigger in [4000, 7000, 10_000] { write_sized_pictures(trigger, 1, 1) }
+    expect run_command("recount lab").stderr.lines()[1..]
+      == ["shot 2 (reference) is left out: {other_size}", "shot 3 (a) is left out: {other_size}"]
+  })
+}
+
+test "a shot isn't kept while it's still open which reference fixes its size" {
+  side = each(1, 2)
+  with_lab(() => {
+    write_older_lab(["reference", "reference", "a", "reference"])
+    for number in 1..=4 {
+      log_sized_shot(number, if number == 3 { side } else { 2 }, 2)
+    }
+
+    apparatus.append("readings/field.log", "7000 2\n10000 100\n13000 4")
+    start_worker().signal(:kill)
+    expect_not_kept("3", "its size is still to be checked, so run the worker first")
+
+    apparatus.append("readings/field.log", "4000 1")
+    start_worker().signal(:kill)
+    if side == 1 { return expect_not_kept("3", "it was doubtful: {other_size}") }
+    expect run_command("keep lab 3").exit_code == 0
+  })
+}

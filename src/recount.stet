@@ -9,7 +9,6 @@ import ./lab { Lab }
 import ./ledger { Subject }
 import ./logbook { Logbook }
 import ./matching { PictureTimes }
-import ./plan { Plan }
 import ./report
 
 data Candidate { number: Size, subject: Subject, pictures: PictureTimes? }
@@ -25,7 +24,7 @@ pub fn run(folder: Lab) {
 
   book = folder.read_logbook()
   candidates = find_candidates(book)
-  outcomes = cores.map(candidates, candidate => count_again(folder, book.plan, candidate.pictures))
+  outcomes = cores.map(candidates, candidate => count_again(folder, book, candidate))
 
   for at, candidate in candidates {
     if outcomes[at] is :left_out(reason) {
@@ -59,15 +58,17 @@ fn find_candidates(book: Logbook) -> List<Candidate> {
   candidates
 }
 
-fn count_again(folder: Lab, plan: Plan, pictures: PictureTimes?) -> Outcome {
-  times = pictures else return :left_out("the journal is too old to say which pictures it had")
+fn count_again(folder: Lab, book: Logbook, candidate: Candidate) -> Outcome {
+  times =
+    candidate.pictures else return :left_out("the journal is too old to say which pictures it had")
   files = estimator.read_pictures(folder, times) catch e {
     if e.reason is :missing { return :left_out(e.unquoted()) }
     fail e
   }
 
-  count = files.count_atoms(plan) catch doubt { return :left_out(doubt.message) }
-  if imaging.has_light_changed_too_much(plan.imaging, count) {
+  count = files.count_atoms(book.plan) catch doubt { return :left_out(doubt.message) }
+  if book.rules_out_size(candidate.number, count.size) { return :left_out(imaging.other_size_note) }
+  if imaging.has_light_changed_too_much(book.plan.imaging, count) {
     return :left_out(imaging.light_change_note)
   }
 

@@ -75,7 +75,8 @@ pub fn trouble(book: Logbook, entry: Entry) -> Text? {
       | :early_skip(_)
       | :setup(_)
       | :seen(_)
-      | :kept(_) => return none
+      | :kept(_)
+      | :sized(_) => return none
   }
 
   "shot {number} ({book.name_of(book.ledger.shots[number].subject)}) {outcome(book, number)}"

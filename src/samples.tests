@@ -1,7 +1,7 @@
 // What several modules' tests share.
 import ./assembler { Trigger }
-import ./findings
-import ./imaging { Count }
+import ./findings { Finding }
+import ./imaging { Count, PictureSize }
 import ./ledger { Subject }
 import ./logbook { Entry, Logbook, Request, Settlement, Skip }
 import ./plan { Name, Plan }
@@ -27,9 +27,16 @@ pub fn picture_file(pixels: [u16]) -> List<u8> {
   file
 }
 
+pub fn count_of(atoms: Int) -> Count { Count { atoms, size: PictureSize { width: 2, height: 2 } } }
+
+// This has no size, like those of the earlier releases.
 pub fn whole_shot(number: Size, subject: Name, atoms: Int, laser: F64 = 10.0) -> List<Entry> {
   kind: Subject = if subject == "reference" { :reference } else { :setting(0) }
-  finding = findings.judge(sample_plan(), kind, Count { atoms }, [laser, 0.25])
+  finding = Finding {
+    ..findings.judge(sample_plan(), kind, count_of(atoms), [laser, 0.25]),
+    size: none,
+  }
+
   [
     :requested(Request { number, subject }),
     :fired(Trigger { time: 3000 * (number + 1), number }),

@@ -92,6 +92,7 @@ fn Worker.work(
     }
 
     @log_strays(@keeper.drop_unused(began))
+    @keeper.fix_size()
     @keeper.fill_request_list()
     @save_and_publish()
     if @keeper.book.ledger.is_finished() { return }
