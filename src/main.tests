@@ -1955,3 +1955,72 @@ test "a shot isn't kept while it's still open which reference fixes its size" {
     expect run_command("keep lab 3").exit_code == 0
   })
 }
+
+const stray_note = "a stray picture is too close"
+
+test "a shot that took a picture of one whose trigger was garbled doesn't count" {
+  with_lab(() => {
+    write_file("lab/plan.json", small_plan)
+    process = start_worker()
+    apparatus.append("sequencer.log", "1000 0")
+    log_pictures(1000)
+    wait(1s)
+
+    apparatus.append("sequencer.log", "4000 1\n44#0 -1\n7000 2")
+    for (time, level) in [(4100, 80), (4300, 120)] { log_picture(time, u8(level)) }
+    for (time, level) in [(4500, 76), (4700, 120), (4900, 40)] { log_picture(time, u8(level)) }
+    log_pictures(7000)
+    wait(1s)
+
+    // The target has been reached, but the strays are still waiting for their trigger.
+    expect run_command("results lab").stdout.contains("\n1,a,4000,accepted,2398,0,2,\n")
+    expect process.exit_code() is none
+
+    wait(5s)
+    expect run_command("results lab").stdout.contains("\n1,a,4000,doubtful,,,,{stray_note}\n")
+    expect process.stderr().ends_with("shot 1 (a) was doubtful: {stray_note}\n")
+    expect read_file("lab/out/requests.txt") == "3 a\n4 reference\n"
+  })
+}
+
+// The owner's examples. An earlier release has judged all but shot 0.
+fn write_stray_lab(strays: [Int]) {
+  write_file("lab/plan.json", small_plan.replace("20}", `20, "wait_ms": 500}`))
+  write_file(
+    "lab/out/journal.jsonl",
+    """
+      [\{"event":"requested","number":0,"subject":"reference"},\{"event":"requested","number":1,"subject":"reference"},\{"event":"requested","number":2,"subject":"a"},\{"event":"requested","number":3,"subject":"reference"}]
+      [\{"event":"fired","time":1000,"number":0}]
+      [\{"event":"fired","time":4000,"number":1},\{"event":"settled","number":1,"finding":\{"atoms":693}}]
+      [\{"event":"fired","time":7000,"number":2},\{"event":"settled","number":2,"finding":\{"atoms":693}}]
+      [\{"event":"fired","time":10000,"number":3},\{"event":"settled","number":3,"finding":\{"atoms":693}}]
+
+      """,
+  )
+  write_file("lab/in/sequencer.log", "1000 0\n4000 1\n7000 2\n10000 3\n")
+  log_pictures(1000)
+  for time in strays { log_picture(time, 120) }
+}
+
+test "run only waits for a stray that's too close to a count, and an old release's is exempt" {
+  (strays, is_too_close): (List<Int>, Bool) =
+    each(([1700, 1900], true), ([1740], true), ([1741], false), ([7100, 7300, 7500, 7700], false))
+  with_lab(() => {
+    write_stray_lab(strays)
+    result = run_command("run lab")
+    expect result.exit_code == 0
+    expect result.stdout
+      == "{small_pending}\nThe latest reference, shot 3, passed.\n\n{small_finished}\n\n"
+    expect if is_too_close { result.stderr.contains(stray_note) } else { result.stderr == "" }
+    expect run_command("results lab").stdout.lines()[1..] == [
+      if is_too_close {
+        "0,reference,1000,doubtful,,,,{stray_note}"
+      } else {
+        "0,reference,1000,passed,693,,,"
+      },
+      "1,reference,4000,passed,693,,,",
+      "2,a,7000,accepted,693,1,3,",
+      "3,reference,10000,passed,693,,,",
+    ]
+  })
+}
