@@ -122,6 +122,17 @@ pub fn Apparatus.doubled_places(self, run: Run) -> List<Place> {
     .map(extra => extra.place)
 }
 
+// True if an extra picture fits none of this shot's places, but is spaced like one of a shot's own.
+pub fn Apparatus.has_close_stray(self, run: Run) -> Bool {
+  tolerance = run.rules.tolerance_ms
+  @extras.any(extra => {
+    extra.number == run.number
+      and extra.place.is_picture
+      and extra.offset_ms.abs() > tolerance
+      and (extra.offset_ms - jitter(run.number)).abs() <= 2 * tolerance
+  })
+}
+
 fn jitter(number: Int) -> Int { number % 20 }
 
 fn trigger_time(number: Int) -> Int { 1000 * (number + 1) }
@@ -177,6 +188,6 @@ pub fn Apparatus.deserving(self) -> List<Run> {
       and run.overlap != :revealed
       and before?.overlap != :revealed
       and after?.overlap != :revealed
-      and [before, run, after].all(shot => shot is some(own) and @doubled_places(own).is_empty())
+      and [before, run, after].all(shot => shot is some(own) and @doubled_places(own).is_empty() and not @has_close_stray(own))
   })
 }

@@ -935,7 +935,7 @@ type ExtraStep =
 
 type ExtraSteps = List<ExtraStep> where it.size <= 12
 
-test "a shot has a count just when no two different lines fit one place, whenever they're read" (
+test "a shot has a count just when no extra line fits a place or is too close, whenever it's read" (
   steps: ExtraSteps,
 ) {
   set_time_limit(120s)
@@ -981,14 +981,21 @@ test "a shot has a count just when no two different lines fit one place, wheneve
 }
 
 fn check_doubled_places(machine: Apparatus) {
-  rows = result_rows()
+  // A stray has to wait for its trigger first.
+  var rows = result_rows()
+  if machine.runs.any(run => machine.has_close_stray(run) and rows[run.number].atoms is not none) {
+    wait(6s)
+    rows = result_rows()
+  }
+
   for run in machine.runs {
     (row, places) = (rows[run.number], machine.doubled_places(run))
-    if places.is_empty() {
+    if places.is_empty() and not machine.has_close_stray(run) {
       expect row.atoms == run.atoms and row.field == run.number
     } else {
       expect row is Row { status: "doubtful", atoms: none, field: none, .. }
       expect places.any(place => row.note == "more than one {place.title}")
+        or (machine.has_close_stray(run) and row.note == stray_note)
     }
   }
 }
@@ -2022,5 +2029,127 @@ test "run only waits for a stray that's too close to a count, and an old release
       "2,a,7000,accepted,693,1,3,",
       "3,reference,10000,passed,693,,,",
     ]
+  })
+}
+
+table Pace | atoms_ms: Int | probe_ms: Int | dark_ms: Int | tolerance_ms: Int {
+  even     | 100           | 300           | 500          | 20
+  loose    | 100           | 300           | 500          | 60
+  uneven   | 50            | 200           | 520          | 10
+}
+
+fn Pace.delays(self) -> [Int; 3] { [@atoms_ms, @probe_ms, @dark_ms] }
+
+fn write_plan_at(pace: Pace) {
+  var plan = plan.parse(small_plan) catch e { panic("the small plan is wrong: {e}") }
+  plan.settings[0].target = 99
+  (atoms_ms, probe_ms, dark_ms) = (pace.atoms_ms, pace.probe_ms, pace.dark_ms)
+  plan.timing = Timing { atoms_ms, probe_ms, dark_ms, tolerance_ms: pace.tolerance_ms }
+  write_file("lab/plan.json", json.encode(plan))
+}
+
+// A logged trigger. A warm-up has no number.
+data Firing { time: Int, pace: Pace, number: Int?, note: Text = "" }
+
+fn is_due(pace: Pace, trigger: Int, delay: Int, picture: Int) -> Bool {
+  (picture - trigger - delay).abs() <= pace.tolerance_ms
+}
+
+fn has_place(pace: Pace, trigger: Int, picture: Int) -> Bool {
+  pace.delays().any(delay => is_due(pace, trigger, delay, picture))
+}
+
+// What the ticket's words make of a shot, given the pictures that have waited in vain.
+fn model_note(shot: Firing, firings: [Firing], pictures: [Int], strays: [Int]) -> Text {
+  pace = shot.pace
+  for at, name in ["atoms", "probe", "dark"] {
+    if pictures.count(picture => is_due(pace, shot.time, pace.delays()[at], picture)) > 1 {
+      return "more than one {name} picture"
+    }
+  }
+
+  for stray in strays {
+    if firings.any(other => has_place(pace, other.time, stray)) { continue }
+    for own in pictures.filter(picture => has_place(pace, shot.time, picture)) {
+      for (first, second) in [(0, 1), (0, 2), (1, 2)] {
+        apart = pace.delays()[second] - pace.delays()[first]
+        if ((stray - own).abs() - apart).abs() <= 2 * pace.tolerance_ms { return stray_note }
+      }
+    }
+  }
+
+  ""
+}
+
+type Jitter = Int where -10 <= it <= 10
+type Offset = Int where -1100 <= it <= 1100
+type Firer = sequencer | warm_up | unlogged
+
+// A picture's offset is from the latest trigger.
+type StrayStep =
+  | fire(Firer, gap: u8, Jitter)
+  | picture(Offset)
+  | long_pause
+  | restart(Pace, is_log_emptied: Bool)
+
+type StraySteps = List<StrayStep> where it.size <= 12
+
+test "a shot has a count just when no stray is too close, whenever it comes and whatever the plan" (
+  first: Pace,
+  steps: StraySteps,
+) {
+  set_time_limit(120s)
+  with_lab(() => {
+    write_plan_at(first)
+    var process = start_worker(), pace = first, clock = 2000
+    var firings = List<Firing>(), pictures = List<Int>(), strays = List<Int>()
+    for step in [StrayStep.fire(:sequencer, 0, 0)] + steps + [:long_pause] {
+      match step {
+        :fire(firer, gap, jitter) => {
+          clock += 621 + 2 * Int(gap)  // No two triggers overlap, at any pace.
+          shots = firings.count(firing => firing.number is not none)
+          if firer is not :unlogged {
+            number: Int? = if firer is :sequencer { shots } else { none }
+            apparatus.append("sequencer.log", "{clock} {number else -1}")
+            firings.push(Firing { time: clock, pace, number })
+          }
+
+          for at, level in [80, 120, 40] {
+            log_picture(clock + pace.delays()[at] + jitter, u8(level))
+            pictures.push_unique(clock + pace.delays()[at] + jitter)
+          }
+        }
+        :picture(offset) => {
+          apparatus.append("camera.log", "{clock + offset}")
+          pictures.push_unique(clock + offset)
+        }
+        :long_pause => {
+          wait(6s)
+          strays += pictures.filter(
+            time => not firings.any(own => has_place(own.pace, own.time, time))
+          )
+        }
+        :restart(next, is_log_emptied) => {
+          process.signal(:kill)
+          if is_log_emptied { write_file("lab/in/camera.log", "") }
+          pace = next
+          write_plan_at(pace)
+          process = start_worker()
+        }
+      }
+
+      wait(200ms)
+      rows =
+        run_command("results lab").stdout.lines().map(line => line.split(',').map(cell => "{cell}"))
+      for at in 0..firings.size {
+        number = firings[at].number else continue
+        if firings[at].note == "" {
+          firings[at].note = model_note(firings[at], firings, pictures, strays)
+        }
+
+        (atoms, note) = (rows[number + 1][4], rows[number + 1][7])
+        expect note == firings[at].note and atoms == if note == "" { "693" } else { "" }
+      }
+    }
   })
 }
