@@ -60,6 +60,13 @@ If two different pictures or readings fit one place in a shot, it's doubtful and
 however late the second is read. A reference shot takes with it the shots that it vouched for. What
 fits goes by the timing and instruments that the shot was judged under, whatever the plan says now.
 
+A picture is a *stray* if it fits no place of any logged trigger, after waiting `dark_ms` plus
+`wait_ms` for one. It may be from a shot whose line was lost, whose other pictures could fill a gap
+next door. So a counted shot or reference is doubtful if a stray and one of its pictures are as far
+apart as any two of `atoms_ms`, `probe_ms` and `dark_ms`, give or take twice `tolerance_ms`. Its note
+is "a stray picture is too close", and it's otherwise treated as for a second picture. `run` doesn't
+finish while such a picture is still waiting.
+
 The first reference that passes fixes the folder's picture width and height for good. A later shot
 or reference of another size is doubtful and has no count, with the note "its pictures aren't the
 first reference's size". Pictures that give no count anyway keep their own note. To change the
@@ -141,8 +148,8 @@ what `status` now would, and exits with 0. It does the same for a shot that's al
 changes nothing.
 
 From then on it's like any accepted shot, for `run` and `recount` too. No crash or restart undoes it,
-and nor does any command. But an overlap, a second picture or reading, or a spoiled reference still
-takes it back. No earlier release can read the journal afterwards.
+and nor does any command. But an overlap, a second picture or reading, a stray or a spoiled reference
+still takes it back. No earlier release can read the journal afterwards.
 
 When it refuses, `keep` gives the shot and the reason on standard error, changes nothing and exits
 with 1.
@@ -152,6 +159,7 @@ with 1.
 | A reference, or a shot that hasn't been run or is pending | |
 | A shot that was spoiled in any other way, as by its pictures or its light. Its note is the reason | |
 | A shot whose references before and after haven't both passed | If the second is still to come, run the worker until it has passed |
+| A shot that's too close to a picture that was still waiting for its trigger | Run the worker until that's settled |
 | A shot in an earlier release's folder, while a pending reference may yet fix the size | Run the worker until that reference is decided |
 | A shot whose setting already has its target of accepted, pending and requested shots | Raise that `target` by one in the plan. **This is common,** since the worker soon asks for a replacement, and `keep` never takes its place |
 | A shot that was counted with another `atoms_per_pixel`, `region`, `light_region` or `saturation_intensity` than the latest `run` used | If no accepted or pending shot has a count, put the old back and start the worker once |
@@ -161,6 +169,9 @@ Beside a running worker, it fails as a second `run` does. A NUMBER that isn't a 
 more, exits with 2.
 
 ## Limits, and what to do about them
+- **An unlogged trigger that leaves no stray goes unnoticed.** If its only picture to be logged fills
+  a gap in another shot, or all of them fit places of logged triggers, that shot can be accepted
+  with a wrong count. Have the sequencer log every trigger.
 - **Setting the clock back can cost accepted shots.** New triggers and pictures then fall among the
   old ones, and the shots that they touch are run again. Set the clock between measurements, or go on
   in a new folder once it has been set back.
@@ -196,15 +207,15 @@ A shot is *sound* if nothing is wrong with the shot itself, whatever its referen
   reference shots before and after it both passed. Every such shot is accepted, once all the shots
   up to that second reference have come in.
 - **Which are sound.** A shot is judged sound exactly when it has a count, it has no second picture
-  or reading, its size isn't ruled out, and its light ratio and readings are in range. A reference's
-  count also has to be within the plan's bounds. The ratio isn't rounded for this. The worker has no
-  other way to make a shot sound.
+  or reading, no known stray is too close, its size isn't ruled out, and its light ratio and
+  readings are in range. A reference's count also has to be within the plan's bounds. The ratio
+  isn't rounded for this. The worker has no other way to make a shot sound.
 - **Which can be kept.** A setting's shot can be kept exactly when it has a count, its note blames a
   reading, both its references passed, its setting has room, its release saved its timing and
-  imaging, that imaging is the latest run's, and its size isn't waiting to be checked. It's then
-  accepted with the same count, ratio and readings. The worker blames a reading exactly when one is
-  out of range and the light is within `max_light_change`, if that's given. It never keeps a shot
-  itself.
+  imaging, that imaging is the latest run's, and no check of its size or of a possible stray is
+  still open. It's then accepted with the same count, ratio and readings. The worker blames a
+  reading exactly when one is out of range and the light is within `max_light_change`, if that's
+  given. It never keeps a shot itself. Finding those open checks is only tested.
 - **Whose pictures.** A shot is only given pictures and readings that were taken when its own were
   due. Under one timing, two shots can only be due the same picture if their triggers overlap. Once
   the worker has read two triggers that overlap by its timing, however late, neither shot has a
@@ -213,9 +224,13 @@ A shot is *sound* if nothing is wrong with the shot itself, whatever its referen
   under different timings.
 - **Second pictures and readings.** Once the worker has read two different lines that fit one place
   in a shot, however late, that shot has no count. What fits goes by the timing and instruments that
-  the shot was judged under. A line spoils no other judged shot, apart from those that a spoiled
-  reference vouched for, and an exact repeat spoils none. That the worker still reads an instrument
-  that has left the plan is only tested.
+  the shot was judged under. An exact repeat spoils no shot. That the worker still reads an
+  instrument that has left the plan is only tested.
+- **Strays.** Once the worker has recorded a stray, no shot that it's too close to has a count,
+  whichever came first. A line or a stray spoils no other judged shot than these two rules say,
+  apart from those that a spoiled reference vouched for. Any two pictures from different places of
+  an unlogged trigger are close enough to give it away. Telling which pictures are strays, their
+  wait, and that `run` waits for them are only tested.
 - **Like pictures.** A count is only made from three pictures of the same size and bit depth. Once
   the folder's size is fixed, it never changes, and the worker leaves no later shot with a count
   that's recorded as of another size. Fixing it spoils no other shot, apart from those that a spoiled
@@ -253,11 +268,11 @@ These gaps apply to all of those rules:
 - **Surviving a crash is only tested,** for a kept shot too. It's also only tested that every
   decision reaches the journal, and that a refusal changes no file.
 - **An earlier release's verdicts and counts are taken on trust.** Overlaps that it missed aren't
-  covered. If it was too old to save its timing and imaging, a second picture or reading never takes
-  its shots back, even ones that were kept before. Its `atoms_per_pixel` and `region` are then
-  assumed to be those of the first `run` that saved any, so changing them before that run can mix
-  two scales. It is proved that no count corrected for light or saturation joins such a count in an
-  average.
+  covered. If it was too old to save its timing and imaging, no second line or stray takes its shots
+  back, even ones that were kept before. Its `atoms_per_pixel` and `region` are then assumed to be
+  those of the first `run` that saved any, so changing them before that run can mix two scales. It
+  is proved that no count corrected for light or saturation joins such a count in an average. No
+  earlier release saved its pictures' size, so its counts aren't held to one.
 
 ## What's checked or only tested
 Every command checks the plan's ranges, the journal's checksums, and that each entry of the journal
@@ -268,11 +283,11 @@ Reading the logs and pictures, the atom counts, the worker's loop that passes ea
 what's printed, and recovery are only tested. src/imaging.tests scales the light of generated
 pictures, and wants the same count but for rounding.
 src/main.tests runs the whole program against a model of which shots should count, with lost
-pictures, second pictures and readings, late triggers, early skips, drift, changes of plan, kills,
-power cuts and disk faults, and wants a recount to give the same averages afterwards. It also checks
-the corrected counts, recounts and `keep` against a model, and tries `keep` with kills, power cuts,
-disk faults and a second `keep` beside it. src/journal.tests damages each byte before a journal's
-last line in turn.
+and binned pictures, second pictures and readings, late triggers, early skips, drift, changes of
+plan, kills, power cuts and disk faults, and wants a recount to give the same averages afterwards.
+It also checks strays, sizes, lost journal ends, the corrected counts, recounts and `keep` against
+models, and tries `keep` with kills, power cuts, disk faults and a second `keep` beside it.
+src/journal.tests damages each byte before a journal's last line in turn.
 test/run.sh runs the built program on 30,000 shots, and on pictures of a million pixels. It
 recounts both, and keeps the shots that had a wild reading.
 test/backlog.sh has it catch up on 30,000 at once, and then gives each a second reading.

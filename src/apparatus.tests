@@ -188,6 +188,8 @@ pub fn Apparatus.deserving(self) -> List<Run> {
       and run.overlap != :revealed
       and before?.overlap != :revealed
       and after?.overlap != :revealed
-      and [before, run, after].all(shot => shot is some(own) and @doubled_places(own).is_empty() and not @has_close_stray(own))
+      and [before, run, after].all(
+        shot => shot is some(own) and @doubled_places(own).is_empty() and not @has_close_stray(own)
+      )
   })
 }

@@ -168,7 +168,7 @@ pub fn Assembler.drop_unused(edit self, now: MonotonicTime) -> List<Part> {
 
 // How long a trigger waits for its parts, and a part for its trigger. It's measured on the worker's
 // own steady clock, which is never compared with the lab's.
-fn Assembler.patience(self) -> Duration { Duration.from_ms(@timing.dark_ms + @timing.wait_ms) }
+pub fn Assembler.patience(self) -> Duration { Duration.from_ms(@timing.dark_ms + @timing.wait_ms) }
 
 fn Assembler.assemble(self, trigger: Trigger) -> Outcome {
   others: List<Int> = if @find_overlapping(trigger) is some(other) { [other.time] } else { [] }

@@ -16,6 +16,8 @@ pub data Finding {
 
 const wild_ending = ", which is out of range"
 
+pub const stray_note = "a stray picture is too close"
+
 // True if the shot has a count, and nothing was wrong but its readings. Every release has given
 // such a shot this note, and has only looked at the readings once the pictures and light passed.
 pub fn Finding.only_blames_readings(self) -> Bool {

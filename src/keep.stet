@@ -1,6 +1,7 @@
 // Overrules the wild readings that spoiled a shot. It goes by the journal alone.
 import io
 import system
+import ./findings
 import ./journal { Journal }
 import ./lab { Lab }
 import ./logbook { Keep, Logbook, Obstacle }
@@ -49,7 +50,8 @@ fn find_refusal(book: Logbook, number: Size) -> Text? {
   claim (result is none)
     == (book.may_keep(number)
       and book.details[number].setup is not none
-      and not awaits_size(book, number))
+      and not awaits_size(book, number)
+      and not awaits_stray(book, number))
 
   obstacle = book.find_obstacle(number)
   if obstacle is none | some(:no_room) and book.details[number].setup is none {
@@ -62,7 +64,19 @@ fn find_refusal(book: Logbook, number: Size) -> Text? {
     return "its size is still to be checked, so run the worker first"
   }
 
+  if awaits_stray(book, number) {
+    return "it may be that {findings.stray_note}, so run the worker first"
+  }
+
   none
+}
+
+// True if a picture that's too close to this shot was still without a trigger when the worker
+// stopped.
+fn awaits_stray(book: Logbook, number: Size) -> Bool {
+  time = book.details[number].time else return false
+  near = book.sightings.pictures_between(time - book.reach_ms, time + book.reach_ms)
+  near.any(picture => book.is_threatened_by(number, picture.time))
 }
 
 // True if some reference before this shot will fix the size, but it isn't yet known which.

@@ -3,7 +3,7 @@ import ./assembler { Assembler, Trigger }
 import ./feeds { SequencerLine }
 import ./findings { Finding, Measurement, are_in_range, has_steady_light, meets_plan }
 import ./imaging
-import ./logbook { Details, Entry, Logbook, Repeat, Request, Settlement, Skip, is_sound }
+import ./logbook { Details, Entry, Logbook, Repeat, Request, Settlement, Skip, Stray, is_sound }
 import ./matching { Assembly, Part, is_on_time, overlap }
 import ./plan { Millis, Plan }
 import ./schedule { follows_reference }
@@ -13,12 +13,20 @@ import ./sightings { Sighting }
 // A whole shot whose atoms are still to be counted.
 pub data Job { number: Size, assembly: Assembly }
 
-pub type Keeper { pub readonly book: Logbook, assembler: Assembler, unsaved: List<Entry> }
+// A picture that fitted no trigger when it was read, and is a stray if it still doesn't by then.
+data Waiting { time: Millis, deadline: MonotonicTime }
+
+pub type Keeper {
+  pub readonly book: Logbook,
+  assembler: Assembler,
+  waiting: Deque<Waiting>,  // in order of deadline
+  unsaved: List<Entry>,
+}
   // Whichever of two overlapping triggers is heard first, neither shot is left with a count.
   claim every pub method { has_no_new_risk(old @book, @book) }
 
-  // No shot is left with a count once two different lines for one place have been read, or with one
-  // of another size than the first reference's, whichever was judged first.
+  // No shot is left with a count once two different lines fit one place or a stray is too close, or
+  // with one of another size than the first reference's, whichever comes first.
   claim every pub method { has_no_new_dispute(old @book, @book) }
 
   // No picture or reading is ever forgotten.
@@ -110,7 +118,16 @@ pub fn Keeper.new(take book: Logbook, now: MonotonicTime) -> Keeper {
   }
 
   assembler = assembler_for(book, now)
-  Keeper { book, assembler, unsaved }
+
+  // These wait again, since an earlier run may have stopped first, and their log may be gone.
+  var waiting = Deque<Waiting>()
+  for Sighting { time, .. } in book.sightings.pictures_between(0, plan.latest_time) {
+    if book.awaits_trigger(time) {
+      waiting.push_back(Waiting { time, deadline: now + assembler.patience() })
+    }
+  }
+
+  Keeper { book, assembler, waiting, unsaved }
 }
 
 // Shots that an earlier run left unsettled are assembled again from the start.
@@ -159,17 +176,41 @@ pub fn Keeper.see(edit self, sighting: Sighting, now: MonotonicTime) {
 
   claim if (old @book.sightings).has(sighting) { identical(@book, old @book) }
 
-  // A shot is only spoiled if two lines fit one of its places, by the setup that it was judged
-  // under.
-  claim only_spoils_repeats(old @book, @book)
+  // A shot is only spoiled if the logs dispute it, by the setup that it was judged under.
+  claim only_spoils_by_logs(old @book, @book)
 
   if part_of(@book.plan, sighting, now) is some(part) { @assembler.add(part) }
   if @book.sightings.has(sighting) { return }
   @enter(:seen(sighting))
-  @spoil_repeats_near(sighting.time)
+  @spoil_disputed_near(sighting.time)
+  if sighting.reading is none and @book.awaits_trigger(sighting.time) {
+    @waiting.push_back(Waiting { time: sighting.time, deadline: now + @assembler.patience() })
+  }
 }
 
-fn Keeper.spoil_repeats_near(edit self, time: Millis) {
+// Records the pictures that have waited in vain, and spoils the counted shots that they're too
+// close to. Every trigger that was logged before `now` has to have been heard.
+pub fn Keeper.find_strays(edit self, now: MonotonicTime) {
+  claim only_spoils_by_logs(old @book, @book)
+
+  while @waiting.first() is some(Waiting { time, deadline }) and deadline <= now {
+    _ = @waiting.pop_front()
+    if @book.awaits_trigger(time) {
+      @enter(:stray(Stray { time }))
+      @spoil_disputed_near(time)
+    }
+  }
+}
+
+// True once every setting has its target, and no picture that's waiting could take a count away.
+pub fn Keeper.is_finished(self) -> Bool {
+  @book.ledger.is_finished() and not @waiting.any(picture => {
+    near = @assembler.watched_between(picture.time - @book.reach_ms, picture.time + @book.reach_ms)
+    near.any(trigger => @book.is_threatened_by(trigger.number, picture.time))
+  })
+}
+
+fn Keeper.spoil_disputed_near(edit self, time: Millis) {
   claim every number in 0..@book.details.size {
     if @book.is_near(number, time) { not @book.has_disputed_count(number) }
   }
@@ -193,23 +234,24 @@ fn Keeper.spoil_repeats_near(edit self, time: Millis) {
       not (@book.has_fired(done) and @book.has_disputed_count(done.number))
     }
 
-    @spoil_if_repeated(trigger)
+    @spoil_if_disputed(trigger)
   }
 }
 
-fn Keeper.spoil_if_repeated(edit self, trigger: Trigger) {
+fn Keeper.spoil_if_disputed(edit self, trigger: Trigger) {
   claim not (@book.has_fired(trigger) and @book.has_disputed_count(trigger.number))
   claim only_spoils_disputed(old @book, @book) and has_no_new_dispute(old @book, @book)
   claim has_no_new_risk(old @book, @book) and has_no_new_sound_shot(old @book, @book)
   claim forgets_no_line(old @book, @book)
 
   if not @book.relies_on(trigger) or @book.ledger.is_fired(trigger.number) { return }
-  note = @book.find_repeat(trigger.number) else return
+  note = @book.find_dispute(trigger.number) else return
   @enter(:repeated(Repeat { trigger, note }))
 }
 
 spec fn only_spoils_disputed(before: Logbook, after: Logbook) -> Bool {
   identical(after.sightings, before.sightings)
+    and identical(after.strays, before.strays)
     and after.reach_ms == before.reach_ms
     and after.details.size == before.details.size
     and every number, details in before.details {
@@ -218,11 +260,11 @@ spec fn only_spoils_disputed(before: Logbook, after: Logbook) -> Bool {
     }
 }
 
-spec fn only_spoils_repeats(before: Logbook, after: Logbook) -> Bool {
+spec fn only_spoils_by_logs(before: Logbook, after: Logbook) -> Bool {
   after.details.size == before.details.size and every number, details in before.details {
     identical(after.details[number], details)
       or (details is Details { time: some(time), setup: some(own), .. }
-        and after.sightings.has_repeat(own, time))
+        and after.is_disputed(own, time))
   }
 }
 
@@ -321,8 +363,11 @@ pub fn Keeper.settle(edit self, number: Size, measurement: Measurement) {
         if details is Details { time: some(time), setup: some(own), .. }
           and @book.sightings.has_repeat(own, time) =>
             details.finding?.fault == :doubtful and details.finding?.atoms is none
-      :counted(count, _) if @book.rules_out_size(number, count.size) =>
-        details.finding?.fault == :doubtful and details.finding?.atoms is none
+      :counted(count, _)
+        if @book.rules_out_size(number, count.size)
+          or (details is Details { time: some(time), setup: some(own), .. }
+            and @book.is_disputed(own, time)) =>
+              details.finding?.fault == :doubtful and details.finding?.atoms is none
       :counted(count, values) => details.finding?.atoms == count.atoms
         and details.finding?.size == count.size
         and details.finding?.light == count.light
@@ -346,6 +391,7 @@ pub fn Keeper.settle(edit self, number: Size, measurement: Measurement) {
   finding = match measurement {
     :counted(count, _) if @book.rules_out_size(number, count.size) =>
       findings.doubtful(imaging.other_size_note)
+    :counted(_, _) if @book.has_close_stray(number) => findings.doubtful(findings.stray_note)
     :counted(count, values) =>
       findings.judge(@book.plan, @book.ledger.shots[number].subject, count, values)
     :incomplete(note) => findings.incomplete(note)
@@ -432,6 +478,7 @@ fn Keeper.skip_before(edit self, end: Int) {
   claim identical(@book.details, old @book.details) and @book.ledger.first_requested >= end
   claim forgets_no_line(old @book, @book) and has_no_new_risk(old @book, @book)
   claim identical(@book.sightings, old @book.sightings) and @book.sizing == old @book.sizing
+  claim has_no_new_dispute(old @book, @book)
 
   for number in @book.ledger.first_requested..end { @enter(:skipped(Skip { number })) }
 }
@@ -452,7 +499,11 @@ fn Keeper.enter(edit self, entry: Entry) {
     }
   }
 
-  // Only a new line or a new count can put a count in dispute.
+  // Only a new line, a new stray or a new count can put a count in dispute.
+  claim if entry is not (:stray(_) | :fired(_) | :unrequested(_)) {
+    identical(@book.strays, old @book.strays)
+  }
+
   claim if entry is not :seen(_) { identical(@book.sightings, old @book.sightings) }
   claim every number in 0..@book.details.size {
     if @book.has_disputed_count(number) and not (old @book).has_disputed_count(number) {

@@ -11,9 +11,10 @@ import ./ledger {
   lacks_references,
 }
 import ./matching { PictureTimes }
-import ./plan { Millis, Name, Plan }
+import ./plan { Millis, Name, Plan, Timing }
 import ./setup { Scale, Setup }
 import ./sightings { Sighting, Sightings }
+import ./strays { Strays }
 
 // An entry names its setting, and says whether its shot was sound. So the plan can be reordered or
 // given new bounds without changing the past.
@@ -30,6 +31,7 @@ pub type Entry =
   | repeated(Repeat)      // a shot that had a count is in doubt, as for a second picture
   | kept(Keep)            // the operator has overruled this shot's readings
   | sized(Sizing)         // this reference is the first to pass, and later shots need its size
+  | stray(Stray)          // this picture has waited in vain for a trigger
 
 pub Entry is Json {
   tag = :member("event")
@@ -40,6 +42,7 @@ pub data Request { number: Size, subject: Name }
 pub data Skip { number: Size }
 pub data Settlement { number: Size, finding: Finding }
 pub data Repeat { trigger: Trigger, note: Text }
+pub data Stray { time: Millis }
 pub data Keep { number: Size }
 pub data Sizing { number: Size, size: PictureSize }
 
@@ -83,9 +86,10 @@ pub type Logbook {
   pub readonly setup: Frozen<Setup>? = none,  // the latest run's
   // This stands in for the setup of the shots that were judged before any was saved.
   pub readonly first_setup: Frozen<Setup>? = none,
-  // No setup so far has had a picture or a reading due further than this from its trigger.
+  // Under no setup so far can a line that's further than this from a trigger matter to its shot.
   pub readonly reach_ms: Int = 0,
   pub readonly sightings: Sightings,
+  pub readonly strays: Strays,
   pub readonly sizing: Sizing? = none,
 }
   // The ledger keeps to the plan's own targets.
@@ -119,12 +123,12 @@ pub type Logbook {
     }
   }
 
-  // No shot has a place that's out of reach.
+  // No line that could put a shot in doubt is out of reach.
   claim is_in_reach(@setup, @reach_ms)
   claim every details in @details { is_in_reach(details.setup, @reach_ms) }
 
 spec fn is_in_reach(setup: Frozen<Setup>?, reach_ms: Int) -> Bool {
-  if setup is some(own) { own.timing.dark_ms + own.timing.tolerance_ms <= reach_ms }
+  if setup is some(own) { strays.reach(own.timing) <= reach_ms }
 }
 
 spec fn are_on_scale(shots: [Shot], details: [Details], scale: Scale?) -> Bool {
@@ -219,7 +223,7 @@ pub proof fn every_sound_shot_counts(book: Logbook, before: Size, number: Size, 
 
 pub fn Logbook.new(take plan: Plan) -> Logbook {
   ledger = Ledger(plan.settings.map(setting => setting.target))
-  Logbook { plan, ledger, sightings: Sightings() }
+  Logbook { plan, ledger, sightings: Sightings(), strays: Strays() }
 }
 
 pub fn Logbook.name_of(self, subject: Subject) -> Name {
@@ -271,28 +275,71 @@ pub fn Logbook.relies_on(self, trigger: Trigger) -> Bool {
   details.time == trigger.time and (details.finding is none or details.finding?.atoms is not none)
 }
 
-// True if this shot has a count, though two different lines fit one of its places as it was judged.
+// True if this shot has a count, though the logs put it in doubt by the setup it was judged under.
 pub spec fn Logbook.has_disputed_count(self, number: Int) -> Bool {
   @details.get(number)
       is some(Details { time: some(time), finding: some(finding), setup: some(own) })
     and finding.atoms is not none
-    and @sightings.has_repeat(own, time)
+    and @is_disputed(own, time)
+}
+
+// True if two different lines fit one place of the shot with this trigger, or a stray is too close.
+pub spec fn Logbook.is_disputed(self, setup: Setup, trigger: Int) -> Bool {
+  @sightings.has_repeat(setup, trigger) or @strays.has_close(@sightings, setup.timing, trigger)
 }
 
 pub spec fn Logbook.is_near(self, number: Int, time: Int) -> Bool {
   @details.get(number)?.time is some(own) and (time - own).abs() <= @reach_ms
 }
 
-// Returns a note if two different lines fit one of a shot's places. A shot that has been judged
-// goes by the setup of that time, and is exempt if it has none.
+// A shot that has been judged goes by the setup of that time, and is exempt if it has none.
+fn Logbook.setup_for(self, number: Size) -> read Frozen<Setup>? {
+  if @details[number].finding is none { @setup } else { @details[number].setup }
+}
+
+// Returns a note if two different lines fit one of a shot's places.
 pub fn Logbook.find_repeat(self, number: Size) -> Text? {
+  (setup, time) = (try @setup_for(number), try @details[number].time)
+  findings.repeat_note(setup.instruments, try @sightings.find_repeat(setup, time))
+}
+
+pub fn Logbook.has_close_stray(self, number: Size) -> Bool {
+  (some(setup), some(time)) = (@setup_for(number), @details[number].time) else return false
+  @strays.is_any_close(@sightings, setup.timing, time)
+}
+
+// Returns a note if the logs put a shot in doubt.
+pub fn Logbook.find_dispute(self, number: Size) -> Text? {
   claim if @details[number].finding?.atoms is not none {
     (result is not none) == @has_disputed_count(number)
   }
 
-  details = @details[number]
-  setup = try (if details.finding is none { @setup } else { details.setup })
-  findings.repeat_note(setup.instruments, try @sightings.find_repeat(setup, try details.time))
+  if @find_repeat(number) is some(note) { return note }
+  if @has_close_stray(number) { findings.stray_note } else { none }
+}
+
+// True if this picture fits no place of any logged trigger, but isn't yet known as a stray.
+pub fn Logbook.awaits_trigger(self, picture: Millis) -> Bool {
+  not @strays.has(picture)
+    and not @strays.any_trigger(picture - @reach_ms, picture + @reach_ms, (time, number, first) => {
+      @timing_of(time, number, first) is some(timing) and matching.has_place(timing, time, picture)
+    })
+}
+
+// A trigger's places go by the timing that its shot is judged under, or else by the one that it was
+// read under. So a change of plan makes no strays of the pictures that came before it.
+fn Logbook.timing_of(self, time: Int, number: Int, when_read: Timing?) -> Timing? {
+  if @details.get(number)?.time == time and @setup_for(number) is some(own) { return own.timing }
+  when_read else @first_setup?.timing
+}
+
+// True if this shot has a count, and will lose it unless a trigger is logged for this picture.
+pub fn Logbook.is_threatened_by(self, number: Size, picture: Millis) -> Bool {
+  Details { time: some(time), finding: some(finding), setup: some(own) } =
+    @details[number] else return false
+  finding.atoms is not none
+    and @strays.is_close(@sightings, own.timing, time, picture)
+    and @awaits_trigger(picture)
 }
 
 // Returns the pictures that a shot's count was made from, unless the journal is too old to say.
@@ -463,7 +510,7 @@ pub fn Logbook.apply(edit self, entry: Entry) {
     identical(@sightings, old @sightings)
   }
 
-  // Only a new line or a new count can put a count in dispute.
+  // Only a new line, a new stray or a new count can put a count in dispute.
   claim every number in 0..@details.size {
     if @has_disputed_count(number) and not (old self).has_disputed_count(number) {
       may_dispute(entry, self, number)
@@ -501,15 +548,23 @@ pub fn Logbook.apply(edit self, entry: Entry) {
       @check_is_next(number)
       @ledger.fire()
       @details[number].time = time
+      @strays.add_trigger(Trigger { time, number }, @setup?.timing)
       prove follows_from(@ledger, @details)
     }
-    :unrequested(trigger) => @unrequested.push(trigger)
+    :unrequested(trigger) => {
+      @unrequested.push(trigger)
+      @strays.add_trigger(trigger, @setup?.timing)
+    }
     :early_skip(skip) => _ = @early_skips.add(skip)
     :setup(next) => {
       @check_scale(next.scale)
       @setup = Frozen.of(next)
       if @first_setup is none { @first_setup = @setup }
-      @reach_ms = max(@reach_ms, matching.tail(next.timing))
+      @reach_ms = max(@reach_ms, strays.reach(next.timing))
+      return
+    }
+    :stray(Stray { time }) => {
+      @strays.add(time)
       return
     }
     :sized(first) => {
@@ -567,7 +622,7 @@ fn Logbook.keep(edit self, number: Size) {
 
 pub spec fn may_dispute(entry: Entry, book: Logbook, number: Int) -> Bool {
   match entry {
-    :seen(sighting) => book.is_near(number, sighting.time)
+    :seen(Sighting { time, .. }) | :stray(Stray { time }) => book.is_near(number, time)
     :settled(settlement) => settlement.number == number and settlement.finding.atoms is not none
     else => false
   }

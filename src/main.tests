@@ -2153,3 +2153,46 @@ test "a shot has a count just when no stray is too close, whenever it comes and 
     }
   })
 }
+
+test "a shot isn't kept beside a picture that may be a stray, and a later stray takes it back" {
+  is_kept_first = each(false, true)
+  with_lab(() => {
+    write_wild_lab()
+    if is_kept_first { expect run_command("keep lab 2").exit_code == 0 }
+    apparatus.append("camera.log", "7700")
+    start_worker().signal(:kill)
+    if not is_kept_first {
+      expect_not_kept("2", "it may be that {stray_note}, so run the worker first")
+    }
+
+    write_file("lab/in/camera.log", "")
+    process = start_worker()
+    wait(5s)
+    process.signal(:kill)
+    expect process.stderr() == "shot 2 (a) was doubtful: {stray_note}\n"
+    expect_not_kept("2", "it was doubtful: {stray_note}")
+  })
+}
+
+test "a picture is no stray if its trigger comes while it waits, and then run finishes at once" {
+  with_lab(() => {
+    finish_small_lab()
+    log_pictures(7600)
+    process = start_worker()
+    expect process.exit_code() is none
+
+    apparatus.append("sequencer.log", "7600 -1")
+    wait(1s)
+    expect process.exit_code() == 0 and process.stderr() == ""
+  })
+}
+
+test "a change of timing makes no strays of pictures that were taken before it, but read after" {
+  with_lab(() => {
+    finish_small_lab()
+    apparatus.append("sequencer.log", "7600 -1")
+    log_pictures(7600)
+    write_file("lab/plan.json", small_plan.replace(`"atoms_ms": 100`, `"atoms_ms": 50`))
+    expect run_command("run lab") == CommandResult { stdout: "{small_finished}\n\n" }
+  })
+}

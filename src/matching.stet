@@ -36,6 +36,15 @@ pub fn lead(timing: Timing) -> Int { timing.tolerance_ms }
 // until this long after it.
 pub fn tail(timing: Timing) -> Int { timing.dark_ms + timing.tolerance_ms }
 
+// True if a picture at this time could be one of this trigger's three.
+pub fn has_place(timing: Timing, trigger: Int, picture: Int) -> Bool {
+  claim result == (chances(timing, picture, trigger) > 0)
+
+  [timing.atoms_ms, timing.probe_ms, timing.dark_ms].any(
+    delay => (picture - trigger - delay).abs() <= timing.tolerance_ms
+  )
+}
+
 pub fn assemble(
   timing: Timing,
   instrument_count: Size,
@@ -56,17 +65,17 @@ pub fn assemble(
   // Whatever is missing, no picture could have been taken for another shot,
   claim if succeeds {
     every other in other_triggers {
-      chances(timing, result.atoms, other) == 0
-        and chances(timing, result.probe, other) == 0
-        and chances(timing, result.dark, other) == 0
+      chances(timing, result.atoms.time, other) == 0
+        and chances(timing, result.probe.time, other) == 0
+        and chances(timing, result.dark.time, other) == 0
     }
   }
 
   // or as another of this shot's three.
   claim if succeeds {
-    chances(timing, result.atoms, trigger) == 1
-      and chances(timing, result.probe, trigger) == 1
-      and chances(timing, result.dark, trigger) == 1
+    chances(timing, result.atoms.time, trigger) == 1
+      and chances(timing, result.probe.time, trigger) == 1
+      and chances(timing, result.dark.time, trigger) == 1
   }
 
   // A shot is assembled just when it stands apart and has one of everything, whatever else is
@@ -124,11 +133,11 @@ spec fn has_one(timing: Timing, parts: [Part], source: Source, due: Int) -> Bool
   parts.count(part => fits(timing, part, source, due)) == 1
 }
 
-// How many of a trigger's three pictures this one could be.
-spec fn chances(timing: Timing, picture: Part, trigger: Int) -> Int {
-  Int(fits(timing, picture, :camera, trigger + timing.atoms_ms))
-    + Int(fits(timing, picture, :camera, trigger + timing.probe_ms))
-    + Int(fits(timing, picture, :camera, trigger + timing.dark_ms))
+// How many of a trigger's three pictures the one at this time could be.
+pub spec fn chances(timing: Timing, picture: Int, trigger: Int) -> Int {
+  Int((picture - trigger - timing.atoms_ms).abs() <= timing.tolerance_ms)
+    + Int((picture - trigger - timing.probe_ms).abs() <= timing.tolerance_ms)
+    + Int((picture - trigger - timing.dark_ms).abs() <= timing.tolerance_ms)
 }
 
 // Each picture was taken when this trigger's was due, and so was each reading.
@@ -146,7 +155,7 @@ pub spec fn overlap(timing: Timing, trigger: Int, other: Int) -> Bool {
 }
 
 // Only triggers that overlap can have a claim to the same picture.
-pub proof fn only_overlaps_share(timing: Timing, picture: Part, trigger: Int, other: Int) {
+pub proof fn only_overlaps_share(timing: Timing, picture: Int, trigger: Int, other: Int) {
   require chances(timing, picture, trigger) > 0, chances(timing, picture, other) > 0
   claim overlap(timing, trigger, other)
 }

@@ -10,7 +10,8 @@ pub type Positive = Int where it >= 1, "must be at least 1"
 pub type Percentage = Int where it >= 0, "must be 0 or more"
 
 // A time or a delay in milliseconds. The bound is some 30,000 years, and keeps sums in range.
-pub type Millis = Int where 0 <= it <= 1_000_000_000_000_000
+pub const latest_time = 1_000_000_000_000_000
+pub type Millis = Int where 0 <= it <= latest_time
 
 pub type Finite = F64 where it.is_finite(), "must be a finite number"
 

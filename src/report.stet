@@ -76,7 +76,8 @@ pub fn trouble(book: Logbook, entry: Entry) -> Text? {
       | :setup(_)
       | :seen(_)
       | :kept(_)
-      | :sized(_) => return none
+      | :sized(_)
+      | :stray(_) => return none
   }
 
   "shot {number} ({book.name_of(book.ledger.shots[number].subject)}) {outcome(book, number)}"

@@ -108,7 +108,7 @@ pub fn Sightings.find_pictures(self, timing: Timing, trigger: Millis) -> Picture
 fn Sightings.find_picture(self, timing: Timing, due: Int) -> Millis? {
   claim every time: Millis { (result == time) == @is_only_picture(timing, due, time) }
 
-  pictures = @fitting(timing, camera, due)
+  pictures = @pictures_between(due - timing.tolerance_ms, due + timing.tolerance_ms)
   first = try pictures.first()
   if pictures.all(line => line == first) { first.time } else { none }
 }
@@ -152,13 +152,19 @@ pub proof fn finds_own_pictures(
   }
 }
 
-fn Sightings.fitting(self, timing: Timing, source: Str, due: Int) -> List<Sighting> {
+pub fn Sightings.pictures_between(self, first: Int, last: Int) -> List<Sighting> {
   claim every line: Sighting {
-    result.has(line)
-      == (@has(line) and line.source() == source and (line.time - due).abs() <= timing.tolerance_ms)
+    result.has(line) == (@has(line) and line.reading is none and first <= line.time <= last)
   }
 
-  (first, last) = (due - timing.tolerance_ms, due + timing.tolerance_ms)
+  @between(camera, first, last)
+}
+
+fn Sightings.between(self, source: Str, first: Int, last: Int) -> List<Sighting> {
+  claim every line: Sighting {
+    result.has(line) == (@has(line) and line.source() == source and first <= line.time <= last)
+  }
+
   range = @lines.iter().at_least((source, first, 0)).less_than((source, last + 1, 0))
   prove every key: LineKey {
     if @lines.get(key) is some(line) and key.0 == source and first <= key.1 <= last {
@@ -184,6 +190,6 @@ fn Sightings.has_two(self, timing: Timing, source: Str, due: Int) -> Bool {
     }
   }
 
-  lines = @fitting(timing, source, due)
+  lines = @between(source, due - timing.tolerance_ms, due + timing.tolerance_ms)
   lines.any(line => line != lines[0])
 }

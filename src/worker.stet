@@ -92,10 +92,11 @@ fn Worker.work(
     }
 
     @log_strays(@keeper.drop_unused(began))
+    @keeper.find_strays(began)
     @keeper.fix_size()
     @keeper.fill_request_list()
     @save_and_publish()
-    if @keeper.book.ledger.is_finished() { return }
+    if @keeper.is_finished() { return }
 
     _ = tasks.limit_waits(poll_interval, () => queue.wait_for_item(estimates))
     for arrival in queue.drain(estimates) {
