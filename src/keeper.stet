@@ -194,12 +194,24 @@ pub fn Keeper.find_strays(edit self, now: MonotonicTime) {
   claim only_spoils_by_logs(old @book, @book)
 
   while @waiting.first() is some(Waiting { time, deadline }) and deadline <= now {
+    invariant only_spoils_by_logs(old @book, @book) and has_no_new_dispute(old @book, @book)
+    invariant has_no_new_risk(old @book, @book) and has_no_new_sound_shot(old @book, @book)
+    invariant forgets_no_line(old @book, @book) and identical(@book.sightings, old @book.sightings)
+
     _ = @waiting.pop_front()
-    if @book.awaits_trigger(time) {
-      @enter(:stray(Stray { time }))
-      @spoil_disputed_near(time)
-    }
+    if @book.awaits_trigger(time) { @record_stray(time) }
   }
+}
+
+fn Keeper.record_stray(edit self, time: Millis) {
+  claim @book.strays.has(time) and identical(@book.sightings, old @book.sightings)
+  claim only_spoils_by_logs(old @book, @book) and has_no_new_dispute(old @book, @book)
+  claim has_no_new_risk(old @book, @book) and has_no_new_sound_shot(old @book, @book)
+  claim forgets_no_line(old @book, @book)
+  claim @book.strays.excuses_no_shot(old @book.strays)
+
+  @enter(:stray(Stray { time }))
+  @spoil_disputed_near(time)
 }
 
 // True once every setting has its target, and no picture that's waiting could take a count away.
@@ -308,7 +320,14 @@ pub fn Keeper.hear(edit self, line: SequencerLine, now: MonotonicTime) {
       @skip_before(trigger.number)
       @enter(:fired(trigger))
       @assembler.open_shot(trigger, now)
+      prove has_no_new_dispute(old @book, @book)
+      prove has_no_new_sound_shot(old @book, @book)
+      prove forgets_no_line(old @book, @book)
       @spoil_overlapping(trigger)
+      prove has_no_new_dispute(old @book, @book)
+      prove has_no_new_risk(old @book, @book)
+      prove has_no_new_sound_shot(old @book, @book)
+      prove forgets_no_line(old @book, @book)
     }
     :fired(trigger) => {
       @enter(:unrequested(trigger))
@@ -449,7 +468,7 @@ fn Keeper.spoil_overlapping(edit self, trigger: Trigger) {
     not may_be_mixed_up(@book, trigger, other) and not may_be_mixed_up(@book, other, trigger)
   }
 
-  claim only_spoils_near(old @book, @book, trigger)
+  claim only_spoils_near(old @book, @book, trigger) and has_no_new_dispute(old @book, @book)
   claim forgets_no_line(old @book, @book)
   claim if (old @book).has_heard(trigger) { @book.has_heard(trigger) }
 
@@ -492,6 +511,10 @@ fn Keeper.enter(edit self, entry: Entry) {
   proved require entry is not (:setup(_) | :kept(_))
   claim forgets_no_line(old @book, @book)
   claim if entry is :fired(trigger) { @book.has_fired(trigger) }
+  claim if entry is :stray(new) {
+    @book.strays.has(new.time) and @book.strays.excuses_no_shot(old @book.strays)
+  }
+
   claim if entry is :early_skip(skip) { @book.early_skips.has(skip) }
   claim every number, details in old @book.details {
     if is_sound(details) and entry is not (:overlapped(_) | :repeated(_)) {
@@ -521,6 +544,10 @@ fn Keeper.enter(edit self, entry: Entry) {
           and settlement.finding.atoms is not none
       }
     }
+  }
+
+  claim if entry is not (:seen(_) | :stray(_) | :settled(_) | :sized(_)) {
+    has_no_new_dispute(old @book, @book)
   }
 
   // Only a new trigger can put a shot at risk.

@@ -510,6 +510,10 @@ pub fn Logbook.apply(edit self, entry: Entry) {
     identical(@sightings, old @sightings)
   }
 
+  claim if entry is :stray(new) {
+    @strays.has(new.time) and @strays.excuses_no_shot(old @strays)
+  }
+
   // Only a new line, a new stray or a new count can put a count in dispute.
   claim every number in 0..@details.size {
     if @has_disputed_count(number) and not (old self).has_disputed_count(number) {

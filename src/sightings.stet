@@ -172,6 +172,12 @@ fn Sightings.between(self, source: Str, first: Int, last: Int) -> List<Sighting>
     }
   }
 
+  prove every line: Sighting {
+    if @has(line) and line.source() == source and first <= line.time <= last {
+      any entry in range.entries() { entry.value == line }
+    }
+  }
+
   lines = range.map((_, line) => line)
   prove lines.size == range.entries().size
     and every at, entry in range.entries() { identical(lines[at], entry.value) }

@@ -19,7 +19,7 @@ pub fn Strays.new() -> Strays { Strays { times: SortedMap.new(), triggers: Sorte
 pub fn Strays.has(self, time: Int) -> Bool { @times.has(time) }
 
 pub fn Strays.add(edit self, time: Millis) {
-  claim @has(time)
+  claim @has(time) and @excuses_no_shot(old self)
 
   // A stray only matters to the shots near it.
   claim every sightings: Sightings {
@@ -36,15 +36,19 @@ pub fn Strays.add(edit self, time: Millis) {
   _ = @times.put(time, ())
 }
 
-pub fn Strays.add_trigger(edit self, trigger: Trigger, timing: Timing?) {
-  // A trigger can only account for pictures.
-  claim every sightings: Sightings {
-    every own: Timing {
-      every time: Millis {
-        if @has_close(sightings, own, time) { (old self).has_close(sightings, own, time) }
+pub spec fn Strays.excuses_no_shot(self, before: Strays) -> Bool {
+  every sightings: Sightings {
+    every timing: Timing {
+      every trigger: Millis {
+        if before.has_close(sightings, timing, trigger) { @has_close(sightings, timing, trigger) }
       }
     }
   }
+}
+
+pub fn Strays.add_trigger(edit self, trigger: Trigger, timing: Timing?) {
+  // A trigger can only account for pictures.
+  claim (old self).excuses_no_shot(self)
 
   _ = @triggers.put((trigger.time, trigger.number), timing)
 }
@@ -59,7 +63,7 @@ pub fn Strays.any_trigger(self, first: Int, last: Int, f: fn(Int, Int, Timing?) 
 pub fn reach(timing: Timing) -> Int { 2 * timing.dark_ms + 3 * timing.tolerance_ms }
 
 pub spec fn Strays.has_close(self, sightings: Sightings, timing: Timing, trigger: Int) -> Bool {
-  any stray: Millis {
+  any stray: Int {
     @has(stray) and @would_be_close(sightings, timing, trigger, stray)
   }
 }
@@ -100,6 +104,12 @@ pub fn Strays.is_any_close(self, sightings: Sightings, timing: Timing, trigger: 
   claim result == @has_close(sightings, timing, trigger)
 
   near = @times.iter().at_least(trigger - reach(timing)).at_most(trigger + reach(timing))
+  prove every stray: Int {
+    if @has(stray) and @would_be_close(sightings, timing, trigger, stray) {
+      any entry in near.entries() { entry.key == stray }
+    }
+  }
+
   near.any((stray, _) => @is_close(sightings, timing, trigger, stray))
 }
 
