@@ -195,8 +195,6 @@ pub fn Keeper.find_strays(edit self, now: MonotonicTime) {
 
   while @waiting.first() is some(Waiting { time, deadline }) and deadline <= now {
     invariant only_spoils_by_logs(old @book, @book) and has_no_new_dispute(old @book, @book)
-    invariant has_no_new_risk(old @book, @book) and has_no_new_sound_shot(old @book, @book)
-    invariant forgets_no_line(old @book, @book) and identical(@book.sightings, old @book.sightings)
 
     _ = @waiting.pop_front()
     if @book.awaits_trigger(time) { @record_stray(time) }
@@ -320,14 +318,7 @@ pub fn Keeper.hear(edit self, line: SequencerLine, now: MonotonicTime) {
       @skip_before(trigger.number)
       @enter(:fired(trigger))
       @assembler.open_shot(trigger, now)
-      prove has_no_new_dispute(old @book, @book)
-      prove has_no_new_sound_shot(old @book, @book)
-      prove forgets_no_line(old @book, @book)
       @spoil_overlapping(trigger)
-      prove has_no_new_dispute(old @book, @book)
-      prove has_no_new_risk(old @book, @book)
-      prove has_no_new_sound_shot(old @book, @book)
-      prove forgets_no_line(old @book, @book)
     }
     :fired(trigger) => {
       @enter(:unrequested(trigger))

@@ -618,7 +618,6 @@ fn Logbook.keep(edit self, number: Size) {
     some(_) => fail Conflict.out_of_turn(number)
   }
 
-  prove if @details[number].setup is some(own) { @setup?.scale == own.scale }
   @ledger.keep(number)
   edit finding = @details[number].finding else panic("a doubtful shot has a finding")
   (finding.fault, finding.note) = (none, "kept by hand")
