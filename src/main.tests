@@ -1624,6 +1624,16 @@ test "a crash or a failing disk leaves a shot kept or not, and never undoes a ke
   })
 }
 
+test "a keep that exited 0 lasts, though an earlier one could neither sync its line nor remove it" {
+  with_lab(() => {
+    write_wild_lab()
+    write_file("lab/out/journal.jsonl", wild_journal + `{"crc":`)
+    faults = "error(Disk.sync_yielding, 4, failed(other)), "
+      + "error(Disk.truncate_and_reopen, 1, failed(other)), late_power_loss(after_failed_sync, 1)"
+    check_all_or_nothing("keep lab 2", reads: ["results lab"], replay: faults)
+  })
+}
+
 test "two keeps at once count a shot once, and don't share the last of the room" {
   other = each(1, 2)
   with_lab(() => {
