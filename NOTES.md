@@ -1,7 +1,7 @@
 # Notes
 
 ## Open questions about the spec
-None.
+- Should every `run` begin by copying the journal, as `keep` ends? Rule 5 can fail if the disk refuses both to save a line and to remove it, and the power is cut during a later run. A copy would close that, but costs time and disk space at each start, so for now README.md tells the operator to make one after such an error.
 
 ## Rules that must always hold
 1. A shot counts only when the reference shots before and after it both pass.
@@ -61,6 +61,7 @@ None.
 - `keep` gives way to rules 1, 3 and 7. It refuses a shot unless both its references have passed, its setting has room, and it was counted with the imaging of the latest `run`. The plan's present imaging and limits play no part.
 - `keep` doesn't wait for other shots that are pending, so a shot may be kept before its sound neighbors are accepted.
 - `keep` says that a shot's release is too old if nothing else stands in its way, or only a lack of room. It still exits 0 for such a shot if it's already accepted.
+- `keep` ends by putting a copy of the journal in its place, even for a shot that was already kept. If that fails, it exits 1 though the shot may be kept.
 - A kept shot is taken back like any accepted one, even for a line that was logged before `keep` and read after it. If it's only a reference that's spoiled, the shot is unconfirmed and its note is still "kept by hand".
 - No earlier release can read a journal once a shot has been kept, the size has been fixed or a stray has been found.
 - A damaged last line of the journal is taken for a crash and dropped, and so is damage that runs on into the start of that line. If that line kept a shot, the shot has to be kept again. Damage anywhere else stops every command, even a changed digit or a missing line.

@@ -197,6 +197,9 @@ more, exits with 2.
     finished has no such file until its next `run`.
   - Only what followed the last request is lost. The next `run` works that out again from the logs,
     apart from which shots were kept. Until then, the other commands show fewer shots.
+- **After a disk error in writing the journal, copy it before the next `run`.** If the disk refused
+  both to save a line and to remove it, a later power cut can lose that line and those just after
+  it. Put the copy in the journal's place. `keep` does so itself, and needs the room for that.
 - **A link from inside in/ to another disk is denied,** and the worker stops. Keep all of in/ on one
   disk. in/ itself may be a link.
 

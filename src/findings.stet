@@ -16,6 +16,7 @@ pub data Finding {
 
 const wild_ending = ", which is out of range"
 
+pub const kept_note = "kept by hand"
 pub const stray_note = "a stray picture is too close"
 
 // True if the shot has a count, and nothing was wrong but its readings. Every release has given

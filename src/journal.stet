@@ -88,6 +88,12 @@ pub fn Journal.save(edit self, entries: [Entry]) {
   (@end, @checksum) = (@appender.size, crc.crc32c(@checksum, line))
 }
 
+// Puts a copy in the journal's place. If an earlier writer could neither sync its line nor remove
+// it, that line reads back but isn't on the disk, and no later sync saves it.
+pub fn Journal.replace_with_copy(take self, path: Path) {
+  io.save_with(path, add => @appender.file.read_with(piece => add(piece)))
+}
+
 // Applies the saved entries to a new logbook. A worker may be running meanwhile. If this fails with
 // LostEnd, the logbook has all that's left.
 pub fn read_into(path: Path, edit book: Logbook, published: Published) {

@@ -42,6 +42,11 @@ pub fn run(folder: Lab, shot: ShotNumber) {
     accept(edit book, edit file, number)
   }
 
+  // The worker can work any other line out again from the logs, but not this one.
+  if book.details[number].finding?.note == findings.kept_note {
+    file.replace_with_copy(folder.journal())
+  }
+
   io.write_stdout(report.status(book))
 }
 

@@ -620,7 +620,7 @@ fn Logbook.keep(edit self, number: Size) {
 
   @ledger.keep(number)
   edit finding = @details[number].finding else panic("a doubtful shot has a finding")
-  (finding.fault, finding.note) = (none, "kept by hand")
+  (finding.fault, finding.note) = (none, findings.kept_note)
 }
 
 pub spec fn may_dispute(entry: Entry, book: Logbook, number: Int) -> Bool {
