@@ -145,11 +145,17 @@ fn are_spaced_alike(timing: Timing, one: Int, other: Int) -> Bool {
   )
 }
 
-// If a shot took a picture of a trigger that wasn't logged, any other picture of that trigger is
-// too close to it, however late or early each one was within the tolerance.
+// If a shot took a picture of a trigger that wasn't logged, one from another place of that trigger
+// is too close to it, however late or early each was within the tolerance.
 pub proof fn gives_away_a_borrowed_picture(timing: Timing, unlogged: Int, taken: Int, other: Int) {
-  require matching.chances(timing, taken, unlogged) > 0,
-    matching.chances(timing, other, unlogged) > 0
-  claim could_be_of_one_shot(timing, taken, other)
-    or (taken - other).abs() <= 2 * timing.tolerance_ms
+  spec delays = [timing.atoms_ms, timing.probe_ms, timing.dark_ms]
+  claim every one in 0..3 {
+    every another in 0..3 {
+      if one != another
+          and (taken - unlogged - delays[one]).abs() <= timing.tolerance_ms
+          and (other - unlogged - delays[another]).abs() <= timing.tolerance_ms {
+        could_be_of_one_shot(timing, taken, other)
+      }
+    }
+  }
 }
