@@ -1,14 +1,14 @@
 # Notes
 
 ## Open questions about the spec
-- Should every `run` begin by copying the journal, as `keep` ends? Rule 5 can fail if the disk refuses both to save a line and to remove it, and the power is cut during a later run. A copy would close that, but costs time and disk space at each start, so for now README.md tells the operator to make one after such an error.
+None.
 
 ## Rules that must always hold
 1. A shot counts only when the reference shots before and after it both pass.
 2. A missing picture never causes later pictures to join the wrong shot. The owner has settled one exception: an unlogged trigger that leaves no stray goes unnoticed.
 3. For each setting, accepted, pending and requested shots never add up to more than its target.
 4. Every incomplete, skipped or doubtful shot is asked for again, until its setting has all that it needs.
-5. A crash or a restart never loses an accepted shot, counts one twice, or gives one request number two meanings.
+5. A crash or a restart never loses an accepted shot, counts one twice, or gives one request number two meanings. The owner has settled one exception: `run` doesn't copy the journal when it starts. So if the disk refused both to save a line and to remove it, and nobody then copied the journal, a later power cut can lose that line and those just after it.
 6. A line of a log that's read again, as after a restart or when the log is replaced by a copy, changes nothing.
 7. All the counts in an average were made with the same `atoms_per_pixel`, `region`, `light_region` and `saturation_intensity`. That goes for a recount's averages too.
 8. Changing the plan never changes how an earlier shot was judged. The one exception is an overlap, which goes by the timing in use when the second trigger is read.
