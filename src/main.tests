@@ -5,7 +5,8 @@ import server/scenarios {
   CommandResult, HostProcess, becomes_true, check_all_or_nothing, check_concurrent, main_host,
   read_file, remove_file, run_command, start_command, wait, write_file,
 }
-import ./apparatus { Apparatus, Extra, Mishap, Place, Rules }
+import ./end_to_end/helpers/apparatus { Apparatus, Extra, Mishap, Place, Rules }
+import ./end_to_end/helpers/fake_shot { FakeShot, Pictures, log_extra_picture, time_of }
 import ./average { Average }
 import ./plan { Instrument, Plan, Timing }
 import ./samples { plan_json, sample_entries, sample_logbook, sample_plan }
@@ -297,13 +298,7 @@ test "a shot that was given another's picture is spoiled when that one's trigger
     machine.cycle()
 
     // Shot 1 loses its dark picture, and shot 2's first is taken just when that was due.
-    apparatus.append("sequencer.log", "4000 1")
-    for name in ["laser", "field"] { apparatus.append("readings/{name}.log", "4000 10") }
-    for (time, level) in [(4100, 300), (4300, 500), (4500, 280)] {
-      write_file("lab/in/pictures/{time}.pgm", samples.picture_file([u16(level); 4]))
-      apparatus.append("camera.log", "{time}")
-    }
-
+    FakeShot(1, Pictures.of_size(2, 2), [("laser", 10.0), ("field", 10.0)]).log()
     wait(200ms)
     expect result_rows()[1].atoms is not none
     if is_restarted { process.signal(:kill) }
@@ -639,18 +634,6 @@ const small_finished = """
   Every setting has reached its target.
   """
 
-fn log_picture(time: Int, level: u8) {
-  write_file("lab/in/pictures/{time}.pgm", concat(["P5 1 1 255\n", [level]]))
-  apparatus.append("camera.log", "{time}")
-}
-
-// These show 693 atoms.
-fn log_pictures(trigger: Int) {
-  for (delay, level) in [(100, 80), (300, 120), (500, 40)] {
-    log_picture(trigger + delay, u8(level))
-  }
-}
-
 // An earlier release has judged shot 0. This one judges shot 1, at 4000, and shot 2, at 7000.
 fn finish_small_lab(plan: Str = small_plan) {
   write_file("lab/plan.json", plan)
@@ -663,8 +646,8 @@ fn finish_small_lab(plan: Str = small_plan) {
 
       """,
   )
-  write_file("lab/in/sequencer.log", "1000 0\n4000 1\n7000 2\n")
-  for trigger in [4000, 7000] { log_pictures(trigger) }
+  write_file("lab/in/sequencer.log", "1000 0\n")
+  for number in [1, 2] { FakeShot(number).log() }
   stdout = "{small_pending}\nThe latest reference, shot 0, passed.\n\n{small_finished}\n\n"
   expect run_command("run lab") == CommandResult { stdout }
 }
@@ -785,15 +768,14 @@ test "a stray frame that makes a shot whole doesn't count once the real picture 
   with_lab(() => {
     write_file("lab/plan.json", small_plan)
     process = start_worker()
-    apparatus.append("sequencer.log", "1000 0")
-    log_pictures(1000)
+    FakeShot(0).log()
     wait(1s)
-    apparatus.append("sequencer.log", "4000 1")
-    for (time, level) in [(4100, 110), (4300, 210), (4485, 100)] { log_picture(time, u8(level)) }
+    pictures = Pictures { atoms: [110], probe: [210], dark: [100] }
+    FakeShot { ..FakeShot(1, pictures), delays: [100, 300, 485] }.log()
     wait(1s)
     expect run_command("results lab").stdout.contains("\n1,a,4000,pending,2398,,,\n")
 
-    log_picture(4500, 10)
+    log_extra_picture(4500, 10)
     wait(1s)
     expect process.stderr() == "shot 1 (a) was doubtful: more than one dark picture\n"
     expect run_command("results lab").stdout
@@ -831,14 +813,14 @@ test "a second picture spoils a shot after the first has left its log, but not a
         """,
     )
     write_file("lab/in/sequencer.log", "1000 0\n4000 1\n7000 2\n10000 3\n")
-    log_pictures(1000)
+    FakeShot { time: 1000 }.log()
     stdout = "{small_pending}\nThe latest reference, shot 3, passed.\n\n{small_finished}\n\n"
     expect run_command("run lab") == CommandResult { stdout }
 
     write_file("lab/in/camera.log", "")
-    log_picture(1510, 70)
+    log_extra_picture(1510, 70)
     if each(false, true) {
-      for time in [7500, 7510] { log_picture(time, 70) }
+      for time in [7500, 7510] { log_extra_picture(time, 70) }
     }
 
     expect run_command("run lab") == CommandResult {
@@ -877,8 +859,7 @@ test "a line is one of two for its place, even if it was dropped before its trig
 test "a late overlap is reported as one, though its picture is also a second for the shot" {
   with_lab(() => {
     finish_small_lab()
-    apparatus.append("sequencer.log", "4410 -1")
-    log_pictures(4410)
+    FakeShot { time: 4410, number: -1 }.log()
     expect start_worker().stderr() == "shot 1 (a) was doubtful: another trigger is too close\n"
   })
 }
@@ -902,7 +883,7 @@ test "a repeated line spoils nothing, and nor does a picture that only fits a ne
     widened = small_plan.replace(`"tolerance_ms": 20`, `"tolerance_ms": 60`)
     write_file("lab/plan.json", widened.replace("1000", `1000, "max_bad_pixels": 1`))
     apparatus.append("camera.log", "4500")
-    log_picture(4550, 70)
+    log_extra_picture(4550, 70)
     expect run_command("run lab") == CommandResult { stdout: "{small_finished}\n\n" }
     expect run_command("results lab").stdout.lines() == [
       "shot,setting,time,status,atoms,before,after,note",
@@ -1019,20 +1000,6 @@ fn light_plan(fields: [Str]) -> Text {
     """
 }
 
-fn write_pictures(trigger: Int, atoms: [u8], probe: [u8] = "hhPd", dark: [u8] = "((((") {
-  for (delay, pixels) in [(100, atoms), (300, probe), (500, dark)] {
-    write_file("lab/in/pictures/{trigger + delay}.pgm", concat(["P5 4 1 255\n", pixels]))
-  }
-}
-
-fn log_shot(number: Int, atoms: [u8], probe: [u8] = "hhPd", dark: [u8] = "((((") {
-  trigger = 1000 + 3000 * number
-  apparatus.append("sequencer.log", "{trigger} {number}")
-  write_pictures(trigger, atoms, probe, dark)
-  for delay in [100, 300, 500] { apparatus.append("camera.log", "{trigger + delay}") }
-  apparatus.append("readings/laser.log", "{trigger} 1.5")
-}
-
 // An earlier release has judged shot 0. Shots 1 to 3 show the same cloud, in different light.
 fn write_light_lab(fields: [Str]) {
   write_file("lab/plan.json", light_plan(fields))
@@ -1046,10 +1013,11 @@ fn write_light_lab(fields: [Str]) {
       """,
   )
   apparatus.append("sequencer.log", "1000 0")
-  log_shot(1, "H8Pd")
-  log_shot(2, "P<Ux")
-  log_shot(3, "@4FU")
-  log_shot(4, "ZZQf", probe: "hhPc")
+  for at, atoms in ["H8Pd", "P<Ux", "@4FU"] {
+    FakeShot(at + 1, Pictures.of_row(atoms), [("laser", 1.5)]).log()
+  }
+
+  FakeShot(4, Pictures.of_row("ZZQf", probe: "hhPc"), [("laser", 1.5)]).log()
 }
 
 fn finish_light_lab(fields: [Str]) {
@@ -1151,7 +1119,7 @@ test "a recount uses a shot's own pictures, whatever the timing and the camera's
       .replace(`100, "probe_ms": 300, "dark_ms": 500`, `300, "probe_ms": 500, "dark_ms": 700`)
     write_file("lab/plan.json", later)
     write_file("lab/in/camera.log", each("\n", "1100\n1300\n1500\n4101\n"))
-    write_pictures(1000, "ZZPd")
+    FakeShot(0, Pictures.of_row("ZZPd")).write_files()
     before = output_files()
 
     expect run_command("recount lab") == CommandResult {
@@ -1215,10 +1183,10 @@ fn write_previous_plan(fields: [Str]) {
 test "the previous release's shots can be recounted with corrections, but not added to" {
   with_lab(() => {
     for number, atoms in ["ZZPd", "H8Pd", "HHPd", "P<Ux", "P<Vx", "@4(U", "H((d"] {
-      log_shot(number, atoms)
+      FakeShot(number, Pictures.of_row(atoms)).log()
     }
 
-    log_shot(7, "ZZQf", probe: "hhPc")
+    FakeShot(7, Pictures.of_row("ZZQf", probe: "hhPc")).log()
     main_host().edit_disk(disk => _ = disk.files.swap_remove("lab/in/pictures/7300.pgm"))
     write_file("lab/out/journal.jsonl", previous_journal)
     missing = "shot 2 (b) is left out: lab/in/pictures/7300.pgm: no such file or folder"
@@ -1291,7 +1259,7 @@ fn write_plan_correcting(corrections: Corrections) {
   write_file("lab/plan.json", plan)
 }
 
-// What the ticket's words make of an atoms picture that `log_shot` wrote: a count, and a note.
+// What the ticket's words make of an atoms picture in `Pictures.of_row`: a count, and a note.
 fn model_count(corrections: Corrections, picture: [u8]) -> (Int?, Text) {
   shadow = picture.map(level => F64(level) - 40.0)
   probe = [64.0, 64.0, 40.0, 60.0]
@@ -1371,8 +1339,7 @@ test "no average mixes corrections, and a recount beside the worker uses the pla
       }
 
       for number in start..pictures.size {
-        log_shot(number, pictures[number])
-        apparatus.append("readings/field.log", "{1000 + 3000 * number} {number}")
+        FakeShot(number, Pictures.of_row(pictures[number]), [("field", F64(number))]).log()
         wait(1s)
       }
 
@@ -1466,13 +1433,8 @@ test "a kept shot is accepted once, and is then like any other for run and recou
     ]
 
     for number, atoms in ["Hh", "8h", "<h", "Hh", "<x", ":h", "Hh", "9h", ";h", "Hh"] {
-      trigger = 1000 + 3000 * number
-      apparatus.append("sequencer.log", "{trigger} {number}")
-      apparatus.append("readings/laser.log", "{trigger} {if number is 2 | 4 { 9.5 } else { 1.5 }}")
-      for (delay, pixels) in [(100, atoms), (300, "hh"), (500, "((")] {
-        write_file("lab/in/pictures/{trigger + delay}.pgm", "P5 2 1 255\n{pixels}")
-        apparatus.append("camera.log", "{trigger + delay}")
-      }
+      laser = if number is 2 | 4 { 9.5 } else { 1.5 }
+      FakeShot(number, Pictures.of_row(atoms, probe: "hh"), [("laser", laser)]).log()
     }
 
     expect run_command("run lab") == CommandResult {
@@ -1808,27 +1770,12 @@ test "keep refuses a shot whose release didn't save its timing and imaging" {
 
 const other_size = "its pictures aren't the first reference's size"
 
-// Every pixel has the same level, and shows 693 atoms unless the cloud is thin.
-fn write_sized_pictures(trigger: Int, width: Size, height: Size, is_thin: Bool = false) {
-  for (delay, level) in [(100, if is_thin { 110 } else { 80 }), (300, 120), (500, 40)] {
-    file = concat(["P5 {width} {height} 255\n", List.filled(width * height, u8(level))])
-    write_file("lab/in/pictures/{trigger + delay}.pgm", file)
-  }
-}
-
-fn log_sized_shot(number: Int, width: Size, height: Size, is_thin: Bool = false) {
-  trigger = 1000 + 3000 * number
-  apparatus.append("sequencer.log", "{trigger} {number}")
-  write_sized_pictures(trigger, width, height, is_thin)
-  for delay in [100, 300, 500] { apparatus.append("camera.log", "{trigger + delay}") }
-}
-
 test "a binned shot isn't averaged in" {
   with_lab(() => {
     write_file("lab/plan.json", small_plan.replace("800", "3000"))
     process = start_worker()
     for number, side in [2, 1, 2, 2, 2] {
-      log_sized_shot(number, side, side)
+      FakeShot(number, Pictures.of_size(side, side)).log()
       wait(1s)
     }
 
@@ -1884,7 +1831,7 @@ test "only shots of the first passed reference's size have a count after it, in 
   with_lab(() => {
     write_older_lab(shots.map(shot => if shot.is_reference { "reference" } else { "a" }))
     for at, shot in shots {
-      log_sized_shot(at + 1, shot.width, shot.height, shot.is_thin)
+      FakeShot(at + 1, Pictures.of_size(shot.width, shot.height, shot.is_thin)).log()
     }
 
     // Shots that have the same turn are counted together.
@@ -1892,7 +1839,7 @@ test "only shots of the first passed reference's size have a count after it, in 
     for turn in 0..4 {
       for at, shot in shots {
         if shot.turn % 4 == turn {
-          apparatus.append("readings/field.log", "{4000 + 3000 * at} {at + 1}")
+          apparatus.append("readings/field.log", "{time_of(at + 1)} {at + 1}")
         }
       }
 
@@ -1921,12 +1868,11 @@ test "only shots of the first passed reference's size have a count after it, in 
 test "the size outlasts its reference, and comes after a picture's own fault and before a reading's" {
   with_lab(() => {
     write_older_lab(["reference", "reference", "a", "a", "a"])
-    log_sized_shot(1, 2, 2)
-    apparatus.append("readings/field.log", "4000 1")
+    FakeShot(1, Pictures.of_size(2, 2), [("field", 1.0)]).log()
     start_worker().signal(:kill)
     apparatus.append("camera.log", "4101")
 
-    for number in 2..=4 { log_sized_shot(number, 1, 1) }
+    for number in 2..=4 { FakeShot(number, Pictures.of_size(1, 1)).log() }
     write_file("lab/in/pictures/10300.pgm", "P5 1 1 255\n(")
     apparatus.append("readings/field.log", "7000 2\n10000 3\n13000 100")
     _ = start_worker()
@@ -1943,12 +1889,11 @@ test "a recount leaves out a shot whose pictures now have another size, if it wa
   with_lab(() => {
     write_older_lab(["a", "reference", "a", "reference"])
     for number in 1..=4 {
-      log_sized_shot(number, 2, 2)
-      apparatus.append("readings/field.log", "{1000 + 3000 * number} {number}")
+      FakeShot(number, Pictures.of_size(2, 2), [("field", F64(number))]).log()
     }
 
     _ = start_worker()
-    for trigger in [4000, 7000, 10_000] { write_sized_pictures(trigger, 1, 1) }
+    for number in 1..=3 { FakeShot(number, Pictures.of_size(1, 1)).write_files() }
     expect run_command("recount lab").stderr.lines()[1..]
       == ["shot 2 (reference) is left out: {other_size}", "shot 3 (a) is left out: {other_size}"]
   })
@@ -1959,7 +1904,7 @@ test "a shot isn't kept while it's still open which reference fixes its size" {
   with_lab(() => {
     write_older_lab(["reference", "reference", "a", "reference"])
     for number in 1..=4 {
-      log_sized_shot(number, if number == 3 { side } else { 2 }, 2)
+      FakeShot(number, Pictures.of_size(if number == 3 { side } else { 2 }, 2)).log()
     }
 
     apparatus.append("readings/field.log", "7000 2\n10000 100\n13000 4")
@@ -1979,14 +1924,13 @@ test "a shot that took a picture of one whose trigger was garbled doesn't count"
   with_lab(() => {
     write_file("lab/plan.json", small_plan)
     process = start_worker()
-    apparatus.append("sequencer.log", "1000 0")
-    log_pictures(1000)
+    FakeShot(0).log()
     wait(1s)
 
-    apparatus.append("sequencer.log", "4000 1\n44#0 -1\n7000 2")
-    for (time, level) in [(4100, 80), (4300, 120)] { log_picture(time, u8(level)) }
-    for (time, level) in [(4500, 76), (4700, 120), (4900, 40)] { log_picture(time, u8(level)) }
-    log_pictures(7000)
+    FakeShot { ..FakeShot(1), delays: [100, 300] }.log()
+    apparatus.append("sequencer.log", "44#0 -1")
+    FakeShot { time: 4400, pictures: Pictures { atoms: [76] } }.log()
+    FakeShot(2).log()
     wait(1s)
 
     // The target has been reached, but the strays are still waiting for their trigger.
@@ -2015,8 +1959,8 @@ fn write_stray_lab(strays: [Int]) {
       """,
   )
   write_file("lab/in/sequencer.log", "1000 0\n4000 1\n7000 2\n10000 3\n")
-  log_pictures(1000)
-  for time in strays { log_picture(time, 120) }
+  FakeShot { time: 1000 }.log()
+  for time in strays { log_extra_picture(time, 120) }
 }
 
 test "run only waits for a stray that's too close to a count, and an old release's is exempt" {
@@ -2118,16 +2062,19 @@ test "a shot has a count just when no stray is too close, whenever it comes and 
         :fire(firer, gap, jitter) => {
           clock += 621 + 2 * Int(gap)  // No two triggers overlap, at any pace.
           shots = firings.count(firing => firing.number is not none)
-          if firer is not :unlogged {
-            number: Int? = if firer is :sequencer { shots } else { none }
-            apparatus.append("sequencer.log", "{clock} {number else -1}")
-            firings.push(Firing { time: clock, pace, number })
+          delays = pace.delays()[..].map(delay => delay + jitter)
+          number: Int? = match firer {
+            :sequencer => shots
+            :warm_up => -1
+            :unlogged => none
           }
 
-          for at, level in [80, 120, 40] {
-            log_picture(clock + pace.delays()[at] + jitter, u8(level))
-            pictures.push_unique(clock + pace.delays()[at] + jitter)
+          FakeShot { time: clock, number, delays }.log()
+          if number is some(logged) {
+            firings.push(Firing { time: clock, pace, number: Size.of(logged) })
           }
+
+          for delay in delays { pictures.push_unique(clock + delay) }
         }
         :picture(offset) => {
           apparatus.append("camera.log", "{clock + offset}")
@@ -2187,7 +2134,7 @@ test "a shot isn't kept beside a picture that may be a stray, and a later stray 
 test "a picture is no stray if its trigger comes while it waits, and then run finishes at once" {
   with_lab(() => {
     finish_small_lab()
-    log_pictures(7600)
+    FakeShot { time: 7600 }.log()
     process = start_worker()
     expect process.exit_code() is none
 
@@ -2200,8 +2147,7 @@ test "a picture is no stray if its trigger comes while it waits, and then run fi
 test "a change of timing makes no strays of pictures that were taken before it, but read after" {
   with_lab(() => {
     finish_small_lab()
-    apparatus.append("sequencer.log", "7600 -1")
-    log_pictures(7600)
+    FakeShot { time: 7600, number: -1 }.log()
     write_file("lab/plan.json", small_plan.replace(`"atoms_ms": 100`, `"atoms_ms": 50`))
     expect run_command("run lab") == CommandResult { stdout: "{small_finished}\n\n" }
   })

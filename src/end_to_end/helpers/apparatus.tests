@@ -1,6 +1,6 @@
 // A stand-in for the lab, for the tests that run main on a simulated machine.
 import server/scenarios { main_host, read_file, wait, write_file }
-import ./samples { picture_file }
+import /src/samples { picture_file }
 
 // What may go wrong with a shot.
 pub type Mishap =
