@@ -1,8 +1,12 @@
 import ./ledger { Tally }
-import ./plan { Region }
-import ./samples { plan_json, sample_logbook, sample_plan, whole_shot }
+import ./plan { Region, Setting }
+import ./samples { sample_logbook, sample_plan, whole_shot }
 
-fn plan_with(from: Str, to: Str) -> Plan { plan.parse(plan_json.replace(from, to)) }
+fn plan_with(change: fn(edit Plan)) -> Plan {
+  var plan = sample_plan()
+  change(edit plan)
+  plan
+}
 
 test "only accepted shots go into the averages" {
   book = sample_logbook()
@@ -23,19 +27,24 @@ test "a shot that's taken back leaves its average" {
 }
 
 test "the plan may gain settings, raise targets and change bounds" {
-  added = sample_logbook(plan_with(`"settings": [`, `"settings": [{"name": "new", "target": 1}, `))
+  new = Setting { name: "new", target: 1 }
+  added = sample_logbook(plan_with((edit plan) => plan.settings.insert(0, new)))
   expect added.averages().map(average => average.mean()) == [none, 1050.0, 50.0]
 
-  raised = sample_logbook(plan_with(`"target": 3`, `"target": 9`))
+  raised = sample_logbook(plan_with((edit plan) => plan.settings[0].target = 9))
   expect raised.ledger.tallies[0].room() == 6
 
-  widened = sample_logbook(plan_with("2500", "0"))
+  widened = sample_logbook(plan_with((edit plan) => plan.reference.min_atoms = 0))
   expect widened.ledger.shots == sample_logbook().ledger.shots
 }
 
 test "the plan may not take back what has been requested" {
-  expect sample_logbook(plan_with(`"target": 3`, `"target": 2`)) fails Conflict.over_target("near")
-  expect sample_logbook(plan_with(`"far"`, `"further"`)) fails Conflict.unknown_setting("far")
+  expect sample_logbook(
+    plan_with((edit plan) => plan.settings[0].target = 2)
+  ) fails Conflict.over_target("near")
+  expect sample_logbook(
+    plan_with((edit plan) => plan.settings[1].name = "further")
+  ) fails Conflict.unknown_setting("far")
 }
 
 test "an entry that's out of turn is refused, so no shot is counted twice" {
@@ -97,7 +106,9 @@ test "a kept shot takes up room, so it needs some, and its target can't be lower
   expect logbook_of(entries).find_obstacle(1) == :no_room
 
   kept = entries + [:kept(Keep { number: 1 })]
-  expect logbook_of(kept, plan_with(`"target": 2`, `"target": 3`)).ledger.tallies[1].room() == 0
+  expect logbook_of(kept, plan_with((edit plan) => plan.settings[1].target = 3)).ledger.tallies[1]
+      .room()
+    == 0
   expect logbook_of(kept) fails Conflict.over_target("far")
 }
 

@@ -7,8 +7,9 @@ import server/scenarios {
 }
 import ./end_to_end/helpers/apparatus { Apparatus, Extra, Mishap, Place, Rules }
 import ./end_to_end/helpers/fake_shot { FakeShot, Pictures, log_extra_picture, time_of }
+import ./end_to_end/helpers/plans { change_plan, small_plan, write_plan }
 import ./average { Average }
-import ./plan { Instrument, Plan, Timing }
+import ./plan { Finite, Imaging, Instrument, Percentage, Plan, Reference, Region, Setting, Timing }
 import ./samples { plan_json, sample_entries, sample_logbook, sample_plan }
 import ./logbook
 import ./assembler
@@ -40,7 +41,7 @@ test "status and results show what the journal holds" {
 test "a plan that the journal doesn't fit is reported" {
   with_lab(() => {
     write_file("lab/out/journal.jsonl", "{json.encode(sample_entries())}\n")
-    write_file("lab/plan.json", plan_json.replace(`"target": 3`, `"target": 1`))
+    change_plan((edit plan) => plan.settings[0].target = 1)
     result = run_command("status lab")
     expect result.exit_code == 1
     expect result.stderr.contains(`line 1: "near" has had more shots requested than the plan's`)
@@ -49,7 +50,7 @@ test "a plan that the journal doesn't fit is reported" {
 
 test "a plan that's wrong or missing is reported" {
   with_lab(() => {
-    write_file("lab/plan.json", plan_json.replace("2500", "3001"))
+    write_file("lab/plan.json", plan_json.replace(`"min_atoms": 2500`, `"min_atoms": 3001`))
     wrong = run_command("status lab")
     expect wrong.exit_code == 2 and wrong.stderr.contains("min_atoms is above max_atoms")
 
@@ -267,7 +268,7 @@ test "a finished measurement goes on if a target is raised" {
     finish(start_worker(), edit machine)
     expect run_command("run lab").exit_code == 0
 
-    write_file("lab/plan.json", plan_json.replace(`"target": 2`, `"target": 3`))
+    change_plan((edit plan) => plan.settings[1].target = 3)
     process = start_worker()
     expect read_file("lab/out/requests.txt") == "8 far\n9 reference\n"
     for _ in 0..2 { machine.cycle() }
@@ -438,7 +439,7 @@ test "a finished measurement whose journal is half zeroed is reported, and not c
 
 test "an older finished folder is guarded from its next run on" {
   with_lab(() => {
-    write_file("lab/plan.json", small_plan)
+    write_plan(small_plan())
     entries = samples.whole_shot(0, "reference", 2700)
       + samples.whole_shot(1, "a", 693)
       + samples.whole_shot(2, "reference", 2700)
@@ -613,16 +614,6 @@ test "a picture that the disk won't give stops the worker, and isn't blamed on t
   })
 }
 
-// The owner's examples have pictures of one pixel, and one setting that needs one shot.
-const small_plan = """
-  \{
-    "settings": [\{"name": "a", "target": 1}],
-    "reference": \{"interval": 2, "min_atoms": 600, "max_atoms": 800},
-    "timing": \{"atoms_ms": 100, "probe_ms": 300, "dark_ms": 500, "tolerance_ms": 20},
-    "imaging": \{"atoms_per_pixel": 1000}
-  }
-  """
-
 const small_pending = """
   setting  target  accepted  pending  requested  needs  atoms  error
   a             1         0        1          0      1      -      -
@@ -635,8 +626,8 @@ const small_finished = """
   """
 
 // An earlier release has judged shot 0. This one judges shot 1, at 4000, and shot 2, at 7000.
-fn finish_small_lab(plan: Str = small_plan) {
-  write_file("lab/plan.json", plan)
+fn finish_small_lab(plan: Plan = small_plan()) {
+  write_plan(plan)
   write_file(
     "lab/out/journal.jsonl",
     """
@@ -673,14 +664,15 @@ test "a new atoms_per_pixel is refused once a shot is accepted, until the old on
     write_file("lab/out/journal.jsonl", journal + each("", `{"crc":`))
     before = output_files()
 
-    write_file("lab/plan.json", small_plan.replace("1000", "1100"))
+    change_plan((edit plan) => plan.imaging.atoms_per_pixel = 1100.0)
     refused = run_command("run lab")
     expect refused.exit_code == 1 and refused.stdout == "" and output_files() == before
     expect refused.stderr.lines() is [line] and line.contains("atoms_per_pixel")
     expect run_command("status lab") == CommandResult { stdout: "{small_finished}\n" }
     expect run_command("results lab") == results
 
-    write_file("lab/plan.json", small_plan.replace("1000", `1000, "max_bad_pixels": 1`))
+    write_plan(small_plan())
+    change_plan((edit plan) => plan.imaging.max_bad_pixels = 1)
     expect run_command("run lab").exit_code == 0
   })
 }
@@ -691,29 +683,29 @@ test "an old journal's counts have the imaging of the first run, even one with n
       + samples.whole_shot(1, "a", 693)
       + samples.whole_shot(2, "reference", 2700)
     write_file("lab/out/journal.jsonl", "{json.encode(entries)}\n")
-    write_file("lab/plan.json", small_plan)
+    write_plan(small_plan())
     expect run_command("status lab").exit_code == 0
 
-    write_file("lab/plan.json", small_plan.replace("1000", "1100"))
+    change_plan((edit plan) => plan.imaging.atoms_per_pixel = 1100.0)
     expect run_command("run lab") == CommandResult { stdout: "{small_finished}\n\n" }
-    write_file("lab/plan.json", small_plan)
+    write_plan(small_plan())
     expect run_command("run lab").exit_code == 1
   })
 }
 
 // The apparatus's pictures are two pixels square. A reference shot fails under the last of these.
-table View  | per_pixel: Int | pixels: Int | region: Str {
-  first     | 1000           | 4           | "null"
-  rescaled  | 1050           | 4           | "null"
-  all_named | 1000           | 4           | `{"left": 0, "top": 0, "width": 2, "height": 2}`
-  top       | 2100           | 2           | `{"left": 0, "top": 0, "width": 2, "height": 1}`
-  bottom    | 2100           | 2           | `{"left": 0, "top": 1, "width": 2, "height": 1}`
-  too_large | 2100           | 4           | "null"
+table View  | per_pixel: Int | pixels: Int | region: Region? {
+  first     | 1000           | 4           | none
+  rescaled  | 1050           | 4           | none
+  all_named | 1000           | 4           | Region { left: 0, top: 0, width: 2, height: 2 }
+  top       | 2100           | 2           | Region { left: 0, top: 0, width: 2, height: 1 }
+  bottom    | 2100           | 2           | Region { left: 0, top: 1, width: 2, height: 1 }
+  too_large | 2100           | 4           | none
 }
 
 fn write_plan_with(view: View, max_bad_pixels: u8) {
-  imaging = "{view.per_pixel}, \"region\": {view.region}, \"max_bad_pixels\": {max_bad_pixels}"
-  write_file("lab/plan.json", plan_json.replace("1000", imaging))
+  imaging = Imaging { atoms_per_pixel: F64(view.per_pixel), region: view.region, max_bad_pixels }
+  write_plan(Plan { ..sample_plan(), imaging })
 }
 
 type ImagingStep = sound_shots(ShotCount) | shot(Mishap) | change(View, max_bad_pixels: u8)
@@ -766,7 +758,7 @@ fn live_counts() -> List<Row> {
 
 test "a stray frame that makes a shot whole doesn't count once the real picture follows it" {
   with_lab(() => {
-    write_file("lab/plan.json", small_plan)
+    write_plan(small_plan())
     process = start_worker()
     FakeShot(0).log()
     wait(1s)
@@ -787,10 +779,10 @@ test "a stray frame that makes a shot whole doesn't count once the real picture 
 test "a second reading spoils an accepted shot, even if its instrument has left the plan" {
   with_lab(() => {
     apparatus.append("readings/laser.log", "4000 1.5\n7000 1.5")
-    with_laser = small_plan.replace(`"imaging"`, `"instruments": [{"name": "laser"}], "imaging"`)
+    with_laser = Plan { ..small_plan(), instruments: [Instrument { name: "laser" }] }
     finish_small_lab(with_laser)
 
-    write_file("lab/plan.json", each(with_laser, small_plan))
+    write_plan(each(with_laser, small_plan()))
     write_file("lab/in/readings/laser.log", each("4010 9\n", "4000 9\n", "4010 1.5\n"))
     expect start_worker().stderr() == "shot 1 (a) was doubtful: more than one laser reading\n"
     expect run_command("results lab").stdout
@@ -800,7 +792,7 @@ test "a second reading spoils an accepted shot, even if its instrument has left 
 
 test "a second picture spoils a shot after the first has left its log, but not an old release's" {
   with_lab(() => {
-    write_file("lab/plan.json", small_plan)
+    write_plan(small_plan())
     write_file(
       "lab/out/journal.jsonl",
       """
@@ -867,7 +859,7 @@ test "a late overlap is reported as one, though its picture is also a second for
 test "once dark_ms is raised, the next trigger can take back shots from before" {
   with_lab(() => {
     finish_small_lab()
-    write_file("lab/plan.json", small_plan.replace(`"dark_ms": 500`, `"dark_ms": 3000`))
+    change_plan((edit plan) => plan.timing.dark_ms = 3000)
     expect run_command("run lab") == CommandResult { stdout: "{small_finished}\n\n" }
 
     apparatus.append("sequencer.log", "10000 -1")
@@ -880,8 +872,8 @@ test "once dark_ms is raised, the next trigger can take back shots from before" 
 test "a repeated line spoils nothing, and nor does a picture that only fits a newer timing" {
   with_lab(() => {
     finish_small_lab()
-    widened = small_plan.replace(`"tolerance_ms": 20`, `"tolerance_ms": 60`)
-    write_file("lab/plan.json", widened.replace("1000", `1000, "max_bad_pixels": 1`))
+    change_plan((edit plan) => plan.timing.tolerance_ms = 60)
+    change_plan((edit plan) => plan.imaging.max_bad_pixels = 1)
     apparatus.append("camera.log", "4500")
     log_extra_picture(4550, 70)
     expect run_command("run lab") == CommandResult { stdout: "{small_finished}\n\n" }
@@ -902,9 +894,9 @@ type Instruments = both | reversed | field_only
 
 fn write_plan_for(rules: Rules) {
   var plan = sample_plan()
-  plan.timing = Timing { ..plan.timing, tolerance_ms: rules.tolerance_ms }
+  plan.timing.tolerance_ms = rules.tolerance_ms
   plan.instruments = rules.instruments.map(name => Instrument { name })
-  write_file("lab/plan.json", json.encode(plan))
+  write_plan(plan)
 }
 
 // `shots_ago` is 0 for the shot that's still to come.
@@ -981,28 +973,34 @@ fn check_doubled_places(machine: Apparatus) {
   }
 }
 
-// The owner's examples of the corrections have pictures of four pixels in a row. The first two
-// have the atoms, and the others show the light.
-const cloud = `"region": {"left": 0, "top": 0, "width": 2, "height": 1}`
-const light_region = `"light_region": {"left": 2, "top": 0, "width": 2, "height": 1}`
-const saturation = `"saturation_intensity": 80`
-const light_limit = `"max_light_change": 25`
+// These go with pictures of four pixels in a row. The first two have the atoms, and the others show
+// the light.
+const cloud = Region { left: 0, top: 0, width: 2, height: 1 }
+const beside_cloud = Region { left: 2, top: 0, width: 2, height: 1 }
 
-fn light_plan(fields: [Str]) -> Text {
-  """
-    \{
-      "settings": [\{"name": "a", "target": 3}],
-      "reference": \{"interval": 3, "min_atoms": 500, "max_atoms": 600},
-      "timing": \{"atoms_ms": 100, "probe_ms": 300, "dark_ms": 500, "tolerance_ms": 20},
-      "imaging": \{"atoms_per_pixel": 1000, {cloud}{fields.map(field => ", {field}").join("")}},
-      "instruments": [\{"name": "laser"}]
-    }
-    """
+fn light_plan(
+  light_region: Region? = none,
+  saturation_intensity: Finite? = none,
+  max_light_change: Percentage? = none,
+) -> Plan {
+  Plan {
+    ..small_plan(),
+    settings: [Setting { name: "a", target: 3 }],
+    reference: Reference { interval: 3, min_atoms: 500, max_atoms: 600 },
+    imaging: Imaging {
+      atoms_per_pixel: 1000.0,
+      region: cloud,
+      light_region,
+      saturation_intensity,
+      max_light_change,
+    },
+    instruments: [Instrument { name: "laser" }],
+  }
 }
 
 // An earlier release has judged shot 0. Shots 1 to 3 show the same cloud, in different light.
-fn write_light_lab(fields: [Str]) {
-  write_file("lab/plan.json", light_plan(fields))
+fn write_light_lab(plan: Plan) {
+  write_plan(plan)
   write_file(
     "lab/out/journal.jsonl",
     """
@@ -1020,8 +1018,8 @@ fn write_light_lab(fields: [Str]) {
   FakeShot(4, Pictures.of_row("ZZQf", probe: "hhPc"), [("laser", 1.5)]).log()
 }
 
-fn finish_light_lab(fields: [Str]) {
-  write_light_lab(fields)
+fn finish_light_lab(plan: Plan) {
+  write_light_lab(plan)
   stdout = """
     setting  target  accepted  pending  requested  needs  atoms  error
     a             3         0        3          0      3      -      -
@@ -1043,8 +1041,9 @@ fn expect_refusal(reason: Str) {
 
 test "with a light region, identical clouds get identical counts, and it's then fixed" {
   with_lab(() => {
-    finish_light_lab([light_region])
-    write_file("lab/plan.json", light_plan(each([], [light_region.replace("2,", "3,")])))
+    finish_light_lab(light_plan(light_region: beside_cloud))
+    light_region: Region? = each(none, Region { ..beside_cloud, left: 3 })
+    change_plan((edit plan) => plan.imaging.light_region = light_region)
     expect_refusal("light_region had left 2, top 0, width 2 and height 1")
   })
 }
@@ -1052,38 +1051,38 @@ test "with a light region, identical clouds get identical counts, and it's then 
 test "a saturation intensity can't be added, changed or dropped once a shot is accepted" {
   with_lab(() => {
     if each(true, false) {
-      finish_light_lab([light_region])
-      write_file("lab/plan.json", light_plan([light_region, saturation]))
+      finish_light_lab(light_plan(light_region: beside_cloud))
+      change_plan((edit plan) => plan.imaging.saturation_intensity = 80.0)
       return expect_refusal("saturation_intensity wasn't given")
     }
 
-    write_light_lab([light_region, `"saturation_intensity": 8000`])
+    write_light_lab(light_plan(light_region: beside_cloud, saturation_intensity: 8000.0))
     expect run_command("run lab").stdout.contains("2089.3")
-    write_file("lab/plan.json", light_plan(each([light_region], [light_region, saturation])))
+    change_plan((edit plan) => plan.imaging.saturation_intensity = each(none, 80.0))
     expect_refusal("saturation_intensity was 8000")
   })
 }
 
 test "an old journal's counts had no corrections, so none may be added beside them" {
   is_accepted = each(true, false)
-  (field, name) = each((light_region, "light_region"), (saturation, "saturation_intensity"))
+  (plan, name) = each(
+    (light_plan(light_region: beside_cloud), "light_region"),
+    (light_plan(saturation_intensity: 80.0), "saturation_intensity"),
+  )
   with_lab(() => {
     var entries = samples.whole_shot(0, "reference", 2700) + samples.whole_shot(1, "a", 693)
     if is_accepted { entries += samples.whole_shot(2, "reference", 2700) }
     write_file("lab/out/journal.jsonl", "{json.encode(entries)}\n")
 
-    write_file("lab/plan.json", light_plan([field]))
+    write_plan(plan)
     expect_refusal("{name} wasn't given")
   })
 }
 
 test "the results show each light ratio, and a stricter limit doesn't judge them again" {
   with_lab(() => {
-    finish_light_lab([light_region, light_limit])
-    write_file("lab/plan.json", light_plan([
-      light_region,
-      light_limit.replace("25", each("25", "0")),
-    ]))
+    finish_light_lab(light_plan(light_region: beside_cloud, max_light_change: 25))
+    change_plan((edit plan) => plan.imaging.max_light_change = each(25, 0))
     expect run_command("run lab").exit_code == 0
     expect run_command("results lab").stdout.lines() == [
       "shot,setting,time,status,atoms,before,after,note,light,reading:laser",
@@ -1098,7 +1097,7 @@ test "the results show each light ratio, and a stricter limit doesn't judge them
 
 test "a shot whose light changed too much is run again, and shows its ratio while it has a count" {
   with_lab(() => {
-    write_light_lab([light_region, light_limit.replace("25", "24")])
+    write_light_lab(light_plan(light_region: beside_cloud, max_light_change: 24))
     _ = start_worker()
     apparatus.append("camera.log", "10101")
     wait(1s)
@@ -1114,10 +1113,12 @@ test "a shot whose light changed too much is run again, and shows its ratio whil
 
 test "a recount uses a shot's own pictures, whatever the timing and the camera's log say now" {
   with_lab(() => {
-    finish_light_lab([light_region, light_limit])
-    later = light_plan([light_region, light_limit, saturation])
-      .replace(`100, "probe_ms": 300, "dark_ms": 500`, `300, "probe_ms": 500, "dark_ms": 700`)
-    write_file("lab/plan.json", later)
+    finish_light_lab(light_plan(light_region: beside_cloud, max_light_change: 25))
+    change_plan((edit plan) => {
+      plan.imaging.saturation_intensity = 80.0
+      plan.timing = Timing { ..plan.timing, atoms_ms: 300, probe_ms: 500, dark_ms: 700 }
+    })
+
     write_file("lab/in/camera.log", each("\n", "1100\n1300\n1500\n4101\n"))
     FakeShot(0, Pictures.of_row("ZZPd")).write_files()
     before = output_files()
@@ -1154,7 +1155,7 @@ test "a recount with nothing to count has every row, and makes no file" {
 
 test "a picture that the disk won't give stops a recount, and isn't blamed on the shot" {
   with_lab(() => {
-    finish_light_lab([light_region])
+    finish_light_lab(light_plan(light_region: beside_cloud))
     main_host().edit_disk(disk => _ = disk.files.swap_remove("lab/in/pictures/7300.pgm"))
     write_file("lab/in/pictures/7300.pgm/inside", "")
     result = run_command("recount lab")
@@ -1172,12 +1173,14 @@ const previous_journal = """
 
   """
 
-fn write_previous_plan(fields: [Str]) {
-  plan = light_plan([`"max_bad_pixels": 1`] + fields)
-    .replace(`"target": 3}`, `"target": 5}, {"name": "b", "target": 1}`)
-    .replace(`3, "min_atoms": 500`, `6, "min_atoms": 400`)
-    .replace(`"instruments": [{"name": "laser"}]`, `"list_size": 9`)
-  write_file("lab/plan.json", plan)
+fn plan_before_corrections() -> Plan {
+  Plan {
+    ..small_plan(),
+    settings: [Setting { name: "a", target: 5 }, Setting { name: "b", target: 1 }],
+    reference: Reference { interval: 6, min_atoms: 400, max_atoms: 600 },
+    imaging: Imaging { atoms_per_pixel: 1000.0, region: cloud, max_bad_pixels: 1 },
+    list_size: 9,
+  }
 }
 
 test "the previous release's shots can be recounted with corrections, but not added to" {
@@ -1191,7 +1194,7 @@ test "the previous release's shots can be recounted with corrections, but not ad
     write_file("lab/out/journal.jsonl", previous_journal)
     missing = "shot 2 (b) is left out: lab/in/pictures/7300.pgm: no such file or folder"
 
-    write_previous_plan([])
+    write_plan(plan_before_corrections())
     expect run_command("recount lab") == CommandResult {
       stdout: """
         setting    shots  recounted   atoms  error
@@ -1203,7 +1206,8 @@ test "the previous release's shots can be recounted with corrections, but not ad
       stderr: "{missing}\n",
     }
 
-    write_previous_plan([light_region, light_limit])
+    change_plan((edit plan) => plan.imaging.light_region = beside_cloud)
+    change_plan((edit plan) => plan.imaging.max_light_change = 25)
     expect run_command("recount lab") == CommandResult {
       stdout: """
         setting    shots  recounted   atoms  error
@@ -1222,10 +1226,12 @@ test "the previous release's shots can be recounted with corrections, but not ad
 
     expect_refusal("light_region wasn't given")
 
-    write_previous_plan([
-      `"light_region": {"left": 1, "top": 0, "width": 3, "height": 1}`,
-      light_limit,
-    ])
+    // No Plan can hold a light region that shares a pixel with the region, so this edits the text.
+    valid = read_file("lab/plan.json") else panic("it was just written")
+    write_file(
+      "lab/plan.json",
+      valid.replace(`"light_region":{"left":2`, `"light_region":{"left":1`),
+    )
     wrong = run_command("recount lab")
     expect wrong.exit_code == 2 and wrong.stdout == "" and wrong.stderr.contains("light_region")
   })
@@ -1243,20 +1249,18 @@ data Corrections {
 }
 
 fn write_plan_correcting(corrections: Corrections) {
-  var fields: List<Text> = [`"max_bad_pixels": ` + "{corrections.max_bad_pixels}"]
-  if corrections.is_saturated { fields.push(saturation) }
+  var plan = light_plan()
+  plan.settings[0].target = 99
+  plan.reference = Reference { ..plan.reference, min_atoms: -999_999, max_atoms: 999_999 }
+  plan.instruments = [Instrument { name: "field" }]
+  plan.imaging.max_bad_pixels = corrections.max_bad_pixels
+  if corrections.is_saturated { plan.imaging.saturation_intensity = 80.0 }
   if corrections.has_light_region {
-    fields.push(light_region)
-    if corrections.max_light_change is some(change) {
-      fields.push(light_limit.replace("25", "{change}"))
-    }
+    plan.imaging.light_region = beside_cloud
+    if corrections.max_light_change is some(change) { plan.imaging.max_light_change = Int(change) }
   }
 
-  plan = light_plan(fields.map(field => field[..]))
-    .replace(`"target": 3`, `"target": 99`)
-    .replace(`500, "max_atoms": 600`, `-999999, "max_atoms": 999999`)
-    .replace("laser", "field")
-  write_file("lab/plan.json", plan)
+  write_plan(plan)
 }
 
 // What the ticket's words make of an atoms picture in `Pictures.of_row`: a count, and a note.
@@ -1374,21 +1378,20 @@ const wild_journal = """
 
   """
 
-const wild_plan = """
-  \{
-    "settings": [\{"name": "a", "target": 5}],
-    "reference": \{"interval": 2, "min_atoms": 600, "max_atoms": 800},
-    "timing": \{"atoms_ms": 100, "probe_ms": 300, "dark_ms": 500, "tolerance_ms": 20},
-    "imaging": \{
-      "atoms_per_pixel": 1000,
-      "region": \{"left": 0, "top": 0, "width": 1, "height": 1},
-      "light_region": \{"left": 1, "top": 0, "width": 1, "height": 1},
-      "max_light_change": 10
+fn wild_plan() -> Plan {
+  Plan {
+    ..small_plan(),
+    settings: [Setting { name: "a", target: 5 }],
+    imaging: Imaging {
+      atoms_per_pixel: 1000.0,
+      region: Region { left: 0, top: 0, width: 1, height: 1 },
+      light_region: Region { left: 1, top: 0, width: 1, height: 1 },
+      max_light_change: 10,
     },
-    "instruments": [\{"name": "laser", "min": 1, "max": 2}],
-    "list_size": 3
+    instruments: [Instrument { name: "laser", min: 1.0, max: 2.0 }],
+    list_size: 3,
   }
-  """
+}
 
 const kept_status = """
   setting  target  accepted  pending  requested  needs   atoms  error
@@ -1399,7 +1402,7 @@ const kept_status = """
 
 // This writes nothing under in/, which `keep` doesn't need.
 fn write_wild_lab() {
-  write_file("lab/plan.json", wild_plan)
+  write_plan(wild_plan())
   write_file("lab/out/journal.jsonl", wild_journal)
   write_file("lab/out/requests.txt", "7 a\n8 a\n9 reference\n")
 }
@@ -1504,11 +1507,8 @@ test "beside a worker, keep fails as a second run does" {
 test "keep goes by what was recorded, whatever imaging and limits the plan has now" {
   with_lab(() => {
     write_wild_lab()
-    change = `"max_light_change": ` + each("0", "99")
-    write_file(
-      "lab/plan.json",
-      wild_plan.replace("1000", "1100").replace(`"max_light_change": 10`, change),
-    )
+    change_plan((edit plan) => plan.imaging.atoms_per_pixel = 1100.0)
+    change_plan((edit plan) => plan.imaging.max_light_change = each(0, 99))
     expect_not_kept("4", "it was doubtful: the probe light changed too much")
     expect run_command("keep lab 2") == CommandResult { stdout: kept_status }
   })
@@ -1549,7 +1549,7 @@ test "nor is it kept once a run has saved a setup, and its pictures" {
     for time in [6100, 6300, 6500, extra] { apparatus.append("camera.log", "{time}") }
     start_worker().signal(:kill)
 
-    write_file("lab/plan.json", plan_json.replace(`"target": 2`, `"target": 9`))
+    change_plan((edit plan) => plan.settings[1].target = 9)
     expect_not_kept("1", old_release)
   })
 }
@@ -1569,7 +1569,7 @@ test "the first release's shot stays kept if it already was" {
     expect run_command("keep lab 1") == run_command("status lab") and output_files() == before
 
     // A later change of timing can't undo that.
-    write_file("lab/plan.json", plan_json.replace(`"dark_ms": 500`, `"dark_ms": 600`))
+    change_plan((edit plan) => plan.timing.dark_ms = 600)
     expect start_worker().exit_code() is none
     expect run_command("results lab").stdout.lines()[2]
       == "1,far,6000,accepted,70,0,2,kept by hand,11,0.25"
@@ -1624,7 +1624,7 @@ test "once its replacement is requested, a shot is only kept if the target is ra
       "near has as many shots accepted, pending and requested as its target, so raise that first",
     )
 
-    write_file("lab/plan.json", plan_json.replace(`"target": 3`, `"target": 4`))
+    change_plan((edit plan) => plan.settings[0].target = 4)
     expect run_command("keep lab 1").stdout.ends_with("Every setting has reached its target.\n")
     expect run_command("run lab").exit_code == 0
   })
@@ -1632,7 +1632,7 @@ test "once its replacement is requested, a shot is only kept if the target is ra
 
 test "a shot is kept as soon as both its references have passed, though another is still pending" {
   with_lab(() => {
-    write_file("lab/plan.json", plan_json.replace(`"target": 3`, `"target": 9`))
+    change_plan((edit plan) => plan.settings[0].target = 9)
     var machine = Apparatus(), process = start_worker()
     for mishap in [Mishap.nothing, :bad_reading, :nothing, :lost_reading] { machine.cycle(mishap) }
     process.signal(:kill)
@@ -1658,7 +1658,7 @@ test "a shot isn't kept once the worker has gone on with other imaging" {
   with_lab(() => {
     write_old_wild_lab()
     start_worker().signal(:kill)
-    write_file("lab/plan.json", plan_json.replace("1000", "1100"))
+    change_plan((edit plan) => plan.imaging.atoms_per_pixel = 1100.0)
     start_worker().signal(:kill)
     expect_not_kept("1", "it was counted with other imaging: atoms_per_pixel was 1000")
   })
@@ -1700,7 +1700,7 @@ test "a shot is kept just when it would count but for its readings, and its sett
         :keep_all(raises_targets, is_power_cut) => {
           if process.exit_code() is none { process.signal(:kill) }
           for edit setting in plan.settings { setting.target += Int(raises_targets) }
-          write_file("lab/plan.json", json.encode(plan))
+          write_plan(plan)
           for number in 0..machine.runs.size { check_keep(edit machine, plan, number) }
           if is_power_cut { main_host().power_loss() }
           wait(1s)
@@ -1758,7 +1758,8 @@ const old_wild_journal = """
 
 test "keep refuses a shot whose release didn't save its timing and imaging" {
   with_lab(() => {
-    write_file("lab/plan.json", wild_plan.replace(`"target": 5`, `"target": 4`))
+    write_plan(wild_plan())
+    change_plan((edit plan) => plan.settings[0].target = 4)
     write_file("lab/out/journal.jsonl", old_wild_journal)
     expect_not_kept("1", old_release)
     expect run_command("results lab").stdout.lines()[2..4] == [
@@ -1772,7 +1773,8 @@ const other_size = "its pictures aren't the first reference's size"
 
 test "a binned shot isn't averaged in" {
   with_lab(() => {
-    write_file("lab/plan.json", small_plan.replace("800", "3000"))
+    write_plan(small_plan())
+    change_plan((edit plan) => plan.reference.max_atoms = 3000)
     process = start_worker()
     for number, side in [2, 1, 2, 2, 2] {
       FakeShot(number, Pictures.of_size(side, side)).log()
@@ -1798,19 +1800,19 @@ data SizedShot { is_reference: Bool, width: Side, height: Side, is_thin: Bool, t
 type SizedShots = List<SizedShot> where it.size <= 8
 
 // The region gives every size the same count, so only the size can tell them apart.
-const sized_plan = """
-  \{
-    "settings": [\{"name": "a", "target": 20}],
-    "reference": \{"interval": 9, "min_atoms": 600, "max_atoms": 800},
-    "timing": \{"atoms_ms": 100, "probe_ms": 300, "dark_ms": 500, "tolerance_ms": 20, "wait_ms": 60000},
-    "imaging": \{"atoms_per_pixel": 1000, "region": \{"left": 0, "top": 0, "width": 1, "height": 1}},
-    "instruments": [\{"name": "field", "max": 99}]
-  }
-  """
+fn sized_plan() -> Plan {
+  var plan = small_plan()
+  plan.settings[0].target = 20
+  plan.reference.interval = 9
+  plan.timing.wait_ms = 60_000
+  plan.imaging.region = Region { left: 0, top: 0, width: 1, height: 1 }
+  plan.instruments = [Instrument { name: "field", max: 99.0 }]
+  plan
+}
 
 // An earlier release has passed shot 0, and has requested these after it.
 fn write_older_lab(subjects: [Text]) {
-  write_file("lab/plan.json", sized_plan)
+  write_plan(sized_plan())
   var entries: List<logbook.Entry> = [
     :requested(logbook.Request { number: 0, subject: "reference" }),
     :fired(assembler.Trigger { time: 1000, number: 0 }),
@@ -1922,7 +1924,7 @@ const stray_note = "a stray picture is too close"
 
 test "a shot that took a picture of one whose trigger was garbled doesn't count" {
   with_lab(() => {
-    write_file("lab/plan.json", small_plan)
+    write_plan(small_plan())
     process = start_worker()
     FakeShot(0).log()
     wait(1s)
@@ -1946,7 +1948,8 @@ test "a shot that took a picture of one whose trigger was garbled doesn't count"
 
 // The owner's examples. An earlier release has judged all but shot 0.
 fn write_stray_lab(strays: [Int]) {
-  write_file("lab/plan.json", small_plan.replace("20}", `20, "wait_ms": 500}`))
+  write_plan(small_plan())
+  change_plan((edit plan) => plan.timing.wait_ms = 500)
   write_file(
     "lab/out/journal.jsonl",
     """
@@ -1995,11 +1998,11 @@ table Pace | atoms_ms: Int | probe_ms: Int | dark_ms: Int | tolerance_ms: Int {
 fn Pace.delays(self) -> [Int; 3] { [@atoms_ms, @probe_ms, @dark_ms] }
 
 fn write_plan_at(pace: Pace) {
-  var plan = plan.parse(small_plan) catch e { panic("the small plan is wrong: {e}") }
+  var plan = small_plan()
   plan.settings[0].target = 99
   (atoms_ms, probe_ms, dark_ms) = (pace.atoms_ms, pace.probe_ms, pace.dark_ms)
   plan.timing = Timing { atoms_ms, probe_ms, dark_ms, tolerance_ms: pace.tolerance_ms }
-  write_file("lab/plan.json", json.encode(plan))
+  write_plan(plan)
 }
 
 // A logged trigger. A warm-up has no number.
@@ -2148,7 +2151,7 @@ test "a change of timing makes no strays of pictures that were taken before it, 
   with_lab(() => {
     finish_small_lab()
     FakeShot { time: 7600, number: -1 }.log()
-    write_file("lab/plan.json", small_plan.replace(`"atoms_ms": 100`, `"atoms_ms": 50`))
+    change_plan((edit plan) => plan.timing.atoms_ms = 50)
     expect run_command("run lab") == CommandResult { stdout: "{small_finished}\n\n" }
   })
 }

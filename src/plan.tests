@@ -29,9 +29,9 @@ test "names have to be plain and distinct" {
 test "numbers have to make sense" {
   expect refusal(`"target": 2`, `"target": -1`).contains("settings[1].target")
   expect refusal(`"interval": 3`, `"interval": 0`).contains("must be at least 1")
-  expect refusal("2500", "3001").contains("min_atoms is above max_atoms")
-  expect refusal("9.5", "11").contains("min is above max")
-  expect refusal("1000", "0").contains("must be above 0")
+  expect refusal(`"min_atoms": 2500`, `"min_atoms": 3001`).contains("min_atoms is above max_atoms")
+  expect refusal(`"min": 9.5`, `"min": 11`).contains("min is above max")
+  expect refusal(`"atoms_per_pixel": 1000`, `"atoms_per_pixel": 0`).contains("must be above 0")
 }
 
 test "a misspelled field is refused" {
@@ -44,7 +44,13 @@ fn light_region(left: Int, top: Int, width: Int = 2) -> Text {
   `"light_region": ` + "\{\"left\": {left}, \"top\": {top}, \"width\": {width}, \"height\": 2}"
 }
 
-fn imaging_refusal(fields: [Str]) -> Text { refusal("1000", "1000, {fields.join(", ")}") }
+fn imaging_refusal(fields: [Str]) -> Text {
+  refusal(`"imaging": {`, `"imaging": {` + "{fields.join(", ")}, ")
+}
+
+test "a region may be given as null" {
+  expect imaging_refusal([`"region": null`]) == "it was accepted"
+}
 
 test "a light region needs a region, which it may touch but not overlap" {
   expect imaging_refusal([light_region(0, 0)]).contains("light_region needs a region")
