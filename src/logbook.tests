@@ -116,7 +116,7 @@ test "a shot is only kept on the scale that it was counted on" {
   first = Setup.of(sample_plan())
   other = Setup { ..first, scale: Scale { ..first.scale, atoms_per_pixel: 1100.0 } }
 
-  // An earlier release's count is taken to be on the first scale that's saved.
+  // A count with no setup is taken to be on the first scale that's saved.
   var book = logbook_of(each([Entry.setup(first)] + wild_block(), wild_block() + [:setup(first)]))
   expect book.find_obstacle(1) is none
   book.apply(:setup(other))
@@ -126,7 +126,7 @@ test "a shot is only kept on the scale that it was counted on" {
   expect book.apply(:setup(other)) fails Conflict.other_scale(_, _)
 }
 
-test "an earlier release's count isn't kept beside corrected ones" {
+test "a count that has no setup isn't kept beside corrected ones" {
   var setup = Setup.of(sample_plan())
   plain = setup.scale
   if each(true, false) {

@@ -1,6 +1,5 @@
 // These tests run the real main on a simulated machine.
 import csv
-import json
 import server/scenarios {
   CommandResult, HostProcess, becomes_true, check_all_or_nothing, check_concurrent, main_host,
   read_file, remove_file, run_command, start_command, wait, write_file,
@@ -8,12 +7,13 @@ import server/scenarios {
 import ./end_to_end/helpers/apparatus { Apparatus, Extra, Mishap, Place, Rules }
 import ./end_to_end/helpers/fake_shot { FakeShot, Pictures, log_extra_picture, time_of }
 import ./end_to_end/helpers/plans { change_plan, small_plan, write_plan }
+import ./end_to_end/helpers/journals {
+  read_journal, unfinished_line, write_bare_journal, write_journal, write_requests_after_reference,
+}
 import ./average { Average }
 import ./plan { Finite, Imaging, Instrument, Percentage, Plan, Reference, Region, Setting, Timing }
 import ./samples { plan_json, sample_entries, sample_logbook, sample_plan }
 import ./logbook
-import ./assembler
-import ./findings
 import ./setup
 
 with scenarios
@@ -32,7 +32,7 @@ test "status and results show what the journal holds" {
   with_lab(() => {
     expect run_command("status lab").stdout.contains("No reference shot has come in yet.")
 
-    write_file("lab/out/journal.jsonl", "{json.encode(sample_entries())}\n")
+    write_bare_journal(sample_entries())
     expect run_command("status lab") == CommandResult { stdout: report.status(sample_logbook()) }
     expect run_command("results lab") == CommandResult { stdout: report.results(sample_logbook()) }
   })
@@ -40,7 +40,7 @@ test "status and results show what the journal holds" {
 
 test "a plan that the journal doesn't fit is reported" {
   with_lab(() => {
-    write_file("lab/out/journal.jsonl", "{json.encode(sample_entries())}\n")
+    write_bare_journal(sample_entries())
     change_plan((edit plan) => plan.settings[0].target = 1)
     result = run_command("status lab")
     expect result.exit_code == 1
@@ -237,9 +237,9 @@ test "a count that's changed in the journal stops every command" {
   with_lab(() => {
     var machine = Apparatus()
     finish(start_worker(), edit machine)
-    good = read_file("lab/out/journal.jsonl") else panic("the worker wrote it")
+    good = read_journal()
     changed = good.replace(`"atoms":6438`, `"atoms":9438`)
-    write_file("lab/out/journal.jsonl", changed)
+    write_journal(changed)
 
     for command in ["run lab", "status lab", "results lab", "recount lab", "keep lab 1"] {
       result = run_command(command)
@@ -248,7 +248,7 @@ test "a count that's changed in the journal stops every command" {
         and result.stderr.contains("it's damaged")
     }
 
-    expect read_file("lab/out/journal.jsonl") == changed
+    expect read_journal() == changed
   })
 }
 
@@ -414,14 +414,14 @@ test "the worker won't go on if damage to the journal's last line has lost publi
     for _ in 0..4 { machine.cycle() }
 
     // That line has the first reference's count, and the four requests that followed.
-    good = read_file("lab/out/journal.jsonl") else panic("the worker wrote it")
+    good = read_journal()
     damaged = good.replace(`"atoms":2773`, `"atoms":2774`)
-    write_file("lab/out/journal.jsonl", damaged)
+    write_journal(damaged)
     refused = start_worker()
     expect refused.exit_code() == 1 and refused.stderr().contains("shot 4 has been requested")
-    expect read_file("lab/out/journal.jsonl") == damaged
+    expect read_journal() == damaged
 
-    write_file("lab/out/journal.jsonl", good)
+    write_journal(good)
     finish(start_worker(), edit machine)
   })
 }
@@ -430,30 +430,30 @@ test "a finished measurement whose journal is half zeroed is reported, and not c
   with_lab(() => {
     var machine = Apparatus()
     finish(start_worker(), edit machine)
-    good = read_file("lab/out/journal.jsonl") else panic("the worker wrote it")
+    good = read_journal()
     half = good.size / 2
-    write_file("lab/out/journal.jsonl", concat([good.first_bytes(half), List.filled(half, u8(0))]))
+    write_journal(concat([good.first_bytes(half), List.filled(half, u8(0))]))
     expect_lost_end()
   })
 }
 
-test "an older finished folder is guarded from its next run on" {
+test "a finished folder with no last_request.txt is guarded from its next run on" {
   with_lab(() => {
     write_plan(small_plan())
     entries = samples.whole_shot(0, "reference", 2700)
       + samples.whole_shot(1, "a", 693)
       + samples.whole_shot(2, "reference", 2700)
-    write_file("lab/out/journal.jsonl", "{json.encode(entries)}\n")
+    write_bare_journal(entries)
     write_file("lab/out/requests.txt", "")
     expect run_command("run lab") == CommandResult { stdout: "{small_finished}\n\n" }
 
-    write_file("lab/out/journal.jsonl", "{json.encode(entries[..1])}\n")
+    write_bare_journal(entries[..1])
     expect_lost_end()
     expect run_command("results lab").stdout.lines()[1..] == ["0,reference,,requested,,,,"]
   })
 }
 
-test "an older finished folder's journal is missed if it's gone, since it has a list" {
+test "a journal is missed if it's gone, though its folder only has an empty request list" {
   with_lab(() => {
     write_file("lab/out/requests.txt", "")
     expect_lost_end()
@@ -496,12 +496,12 @@ test "however the journal's end is lost, it's reported just when a request went 
     machine.cycle()
 
     requested = result_rows().size
-    good = read_file("lab/out/journal.jsonl") else panic("the worker wrote it")
+    good = read_journal()
     match loss {
       :cut(bytes) | :zeroed(bytes) => {
         lost = Int(bytes) % (good.size + 1)
         zeros = List.filled(if loss is :zeroed(_) { lost } else { 0 }, u8(0))
-        write_file("lab/out/journal.jsonl", concat([good.first_bytes(good.size - lost), zeros]))
+        write_journal(concat([good.first_bytes(good.size - lost), zeros]))
       }
       :removed => remove_file("lab/out/journal.jsonl")
     }
@@ -625,18 +625,10 @@ const small_finished = """
   Every setting has reached its target.
   """
 
-// An earlier release has judged shot 0. This one judges shot 1, at 4000, and shot 2, at 7000.
+// Shot 0 has passed in a bare journal. The worker then judges shot 1, at 4000, and shot 2, at 7000.
 fn finish_small_lab(plan: Plan = small_plan()) {
   write_plan(plan)
-  write_file(
-    "lab/out/journal.jsonl",
-    """
-      [\{"event":"requested","number":0,"subject":"reference"}]
-      [\{"event":"fired","time":1000,"number":0},\{"event":"settled","number":0,"finding":\{"atoms":693}}]
-      [\{"event":"requested","number":1,"subject":"a"},\{"event":"requested","number":2,"subject":"reference"}]
-
-      """,
-  )
+  write_requests_after_reference(["a", "reference"])
   write_file("lab/in/sequencer.log", "1000 0\n")
   for number in [1, 2] { FakeShot(number).log() }
   stdout = "{small_pending}\nThe latest reference, shot 0, passed.\n\n{small_finished}\n\n"
@@ -654,14 +646,13 @@ fn output_files() -> List<(Text, List<u8>)> {
   files.sorted()
 }
 
-test "a new atoms_per_pixel is refused once a shot is accepted, until the old one is put back" {
+test "a new atoms_per_pixel is refused once a shot is accepted, until it's put back" {
   with_lab(() => {
     finish_small_lab()
     results = run_command("results lab")
 
     // Even a line that a crash left unfinished has to stay.
-    journal = read_file("lab/out/journal.jsonl") else panic("the worker wrote it")
-    write_file("lab/out/journal.jsonl", journal + each("", `{"crc":`))
+    write_journal(read_journal() + each("", unfinished_line))
     before = output_files()
 
     change_plan((edit plan) => plan.imaging.atoms_per_pixel = 1100.0)
@@ -677,12 +668,12 @@ test "a new atoms_per_pixel is refused once a shot is accepted, until the old on
   })
 }
 
-test "an old journal's counts have the imaging of the first run, even one with nothing to do" {
+test "a bare journal's counts have the imaging of the first run, even one with nothing to do" {
   with_lab(() => {
     entries = samples.whole_shot(0, "reference", 2700)
       + samples.whole_shot(1, "a", 693)
       + samples.whole_shot(2, "reference", 2700)
-    write_file("lab/out/journal.jsonl", "{json.encode(entries)}\n")
+    write_bare_journal(entries)
     write_plan(small_plan())
     expect run_command("status lab").exit_code == 0
 
@@ -756,7 +747,7 @@ fn live_counts() -> List<Row> {
   result_rows().filter(row => row.status is "accepted" | "pending" and row.atoms is not none)
 }
 
-test "a stray frame that makes a shot whole doesn't count once the real picture follows it" {
+test "an extra frame that makes a shot whole doesn't count once the real picture follows it" {
   with_lab(() => {
     write_plan(small_plan())
     process = start_worker()
@@ -790,22 +781,9 @@ test "a second reading spoils an accepted shot, even if its instrument has left 
   })
 }
 
-test "a second picture spoils a shot after the first has left its log, but not an old release's" {
+test "a second picture spoils a shot after the first has left its log, unless it has no setup" {
   with_lab(() => {
-    write_plan(small_plan())
-    write_file(
-      "lab/out/journal.jsonl",
-      """
-        [\{"event":"requested","number":0,"subject":"reference"},\{"event":"requested","number":1,"subject":"reference"},\{"event":"requested","number":2,"subject":"a"},\{"event":"requested","number":3,"subject":"reference"}]
-        [\{"event":"fired","time":1000,"number":0}]
-        [\{"event":"fired","time":4000,"number":1},\{"event":"settled","number":1,"finding":\{"atoms":693}}]
-        [\{"event":"fired","time":7000,"number":2},\{"event":"settled","number":2,"finding":\{"atoms":693}}]
-        [\{"event":"fired","time":10000,"number":3},\{"event":"settled","number":3,"finding":\{"atoms":693}}]
-
-        """,
-    )
-    write_file("lab/in/sequencer.log", "1000 0\n4000 1\n7000 2\n10000 3\n")
-    FakeShot { time: 1000 }.log()
+    write_lab_with_shot_0_unjudged()
     stdout = "{small_pending}\nThe latest reference, shot 3, passed.\n\n{small_finished}\n\n"
     expect run_command("run lab") == CommandResult { stdout }
 
@@ -869,7 +847,7 @@ test "once dark_ms is raised, the next trigger can take back shots from before" 
   })
 }
 
-test "a repeated line spoils nothing, and nor does a picture that only fits a newer timing" {
+test "a repeated line spoils nothing, and nor does a picture that only fits a later plan's timing" {
   with_lab(() => {
     finish_small_lab()
     change_plan((edit plan) => plan.timing.tolerance_ms = 60)
@@ -998,18 +976,10 @@ fn light_plan(
   }
 }
 
-// An earlier release has judged shot 0. Shots 1 to 3 show the same cloud, in different light.
+// Shot 0 has passed in a bare journal. Shots 1 to 3 show the same cloud, in different light.
 fn write_light_lab(plan: Plan) {
   write_plan(plan)
-  write_file(
-    "lab/out/journal.jsonl",
-    """
-      [\{"event":"requested","number":0,"subject":"reference"}]
-      [\{"event":"fired","time":1000,"number":0},\{"event":"settled","number":0,"finding":\{"atoms":550}}]
-      [\{"event":"requested","number":1,"subject":"a"},\{"event":"requested","number":2,"subject":"a"},\{"event":"requested","number":3,"subject":"a"},\{"event":"requested","number":4,"subject":"reference"}]
-
-      """,
-  )
+  write_requests_after_reference(["a", "a", "a", "reference"], reference_atoms: 550)
   apparatus.append("sequencer.log", "1000 0")
   for at, atoms in ["H8Pd", "P<Ux", "@4FU"] {
     FakeShot(at + 1, Pictures.of_row(atoms), [("laser", 1.5)]).log()
@@ -1063,7 +1033,7 @@ test "a saturation intensity can't be added, changed or dropped once a shot is a
   })
 }
 
-test "an old journal's counts had no corrections, so none may be added beside them" {
+test "a bare journal's counts had no corrections, so none may be added beside them" {
   is_accepted = each(true, false)
   (plan, name) = each(
     (light_plan(light_region: beside_cloud), "light_region"),
@@ -1072,7 +1042,7 @@ test "an old journal's counts had no corrections, so none may be added beside th
   with_lab(() => {
     var entries = samples.whole_shot(0, "reference", 2700) + samples.whole_shot(1, "a", 693)
     if is_accepted { entries += samples.whole_shot(2, "reference", 2700) }
-    write_file("lab/out/journal.jsonl", "{json.encode(entries)}\n")
+    write_bare_journal(entries)
 
     write_plan(plan)
     expect_refusal("{name} wasn't given")
@@ -1163,16 +1133,6 @@ test "a picture that the disk won't give stops a recount, and isn't blamed on th
   })
 }
 
-// The release before the corrections wrote this. It saved the timing and the camera's lines.
-const previous_journal = """
-  \{"crc":"cc743095","after":"00000000","entries":[\{"event":"setup","timing":\{"atoms_ms":100,"probe_ms":300,"dark_ms":500,"tolerance_ms":20,"wait_ms":5000},"instruments":[],"scale":\{"atoms_per_pixel":1000,"region":\{"left":0,"top":0,"width":2,"height":1}}},\{"event":"requested","number":0,"subject":"reference"}]}
-  \{"crc":"f7f8ca34","after":"80b8443c","entries":[\{"event":"fired","time":1000,"number":0},\{"event":"seen","time":1100},\{"event":"seen","time":1300},\{"event":"seen","time":1500}]}
-  \{"crc":"5869268e","after":"17a90fe3","entries":[\{"event":"settled","number":0,"finding":\{"note":"","atoms":494,"readings":\{}}},\{"event":"requested","number":1,"subject":"a"},\{"event":"requested","number":2,"subject":"b"},\{"event":"requested","number":3,"subject":"a"},\{"event":"requested","number":4,"subject":"a"},\{"event":"requested","number":5,"subject":"a"},\{"event":"requested","number":6,"subject":"a"},\{"event":"requested","number":7,"subject":"reference"}]}
-  \{"crc":"e8845d18","after":"c83f223c","entries":[\{"event":"fired","time":4000,"number":1},\{"event":"fired","time":7000,"number":2},\{"event":"fired","time":10000,"number":3},\{"event":"fired","time":13000,"number":4},\{"event":"fired","time":16000,"number":5},\{"event":"fired","time":19000,"number":6},\{"event":"fired","time":22000,"number":7},\{"event":"seen","time":4100},\{"event":"seen","time":4300},\{"event":"seen","time":4500},\{"event":"seen","time":7100},\{"event":"seen","time":7300},\{"event":"seen","time":7500},\{"event":"seen","time":10100},\{"event":"seen","time":10300},\{"event":"seen","time":10500},\{"event":"seen","time":13100},\{"event":"seen","time":13300},\{"event":"seen","time":13500},\{"event":"seen","time":16100},\{"event":"seen","time":16300},\{"event":"seen","time":16500},\{"event":"seen","time":19100},\{"event":"seen","time":19300},\{"event":"seen","time":19500},\{"event":"seen","time":22100},\{"event":"seen","time":22300},\{"event":"seen","time":22500}]}
-  \{"crc":"402db39a","after":"afddf51f","entries":[\{"event":"settled","number":1,"finding":\{"note":"","atoms":2079,"readings":\{}}},\{"event":"settled","number":2,"finding":\{"note":"","atoms":1386,"readings":\{}}},\{"event":"settled","number":3,"finding":\{"note":"","atoms":1633,"readings":\{}}},\{"event":"settled","number":4,"finding":\{"note":"","atoms":1633,"readings":\{}}},\{"event":"settled","number":6,"finding":\{"note":"","atoms":693,"readings":\{}}},\{"event":"settled","number":7,"finding":\{"note":"","atoms":494,"readings":\{}}},\{"event":"settled","number":5,"finding":\{"note":"","atoms":2655,"readings":\{}}}]}
-
-  """
-
 fn plan_before_corrections() -> Plan {
   Plan {
     ..small_plan(),
@@ -1183,7 +1143,7 @@ fn plan_before_corrections() -> Plan {
   }
 }
 
-test "the previous release's shots can be recounted with corrections, but not added to" {
+test "shots from before the corrections can be recounted with them, but not added to" {
   with_lab(() => {
     for number, atoms in ["ZZPd", "H8Pd", "HHPd", "P<Ux", "P<Vx", "@4(U", "H((d"] {
       FakeShot(number, Pictures.of_row(atoms)).log()
@@ -1191,7 +1151,7 @@ test "the previous release's shots can be recounted with corrections, but not ad
 
     FakeShot(7, Pictures.of_row("ZZQf", probe: "hhPc")).log()
     main_host().edit_disk(disk => _ = disk.files.swap_remove("lab/in/pictures/7300.pgm"))
-    write_file("lab/out/journal.jsonl", previous_journal)
+    write_journal(journals.before_corrections)
     missing = "shot 2 (b) is left out: lab/in/pictures/7300.pgm: no such file or folder"
 
     write_plan(plan_before_corrections())
@@ -1263,7 +1223,7 @@ fn write_plan_correcting(corrections: Corrections) {
   write_plan(plan)
 }
 
-// What the ticket's words make of an atoms picture in `Pictures.of_row`: a count, and a note.
+// The count and the note that README.md's formula gives, for an atoms picture in `Pictures.of_row`.
 fn model_count(corrections: Corrections, picture: [u8]) -> (Int?, Text) {
   shadow = picture.map(level => F64(level) - 40.0)
   probe = [64.0, 64.0, 40.0, 60.0]
@@ -1356,28 +1316,6 @@ test "no average mixes corrections, and a recount beside the worker uses the pla
   })
 }
 
-// The owner's example of keeping a shot, as the release before `keep` left it. Shots 2 and 4 have
-// a wild reading, and shot 4's light changed too.
-const wild_journal = """
-  \{"crc":"ba3f69f3","after":"00000000","entries":[\{"event":"setup","timing":\{"atoms_ms":100,"probe_ms":300,"dark_ms":500,"tolerance_ms":20,"wait_ms":5000},"instruments":["laser"],"scale":\{"atoms_per_pixel":1000,"region":\{"left":0,"top":0,"width":1,"height":1},"light_region":\{"left":1,"top":0,"width":1,"height":1}}},\{"event":"requested","number":0,"subject":"reference"}]}
-  \{"crc":"5a68cb34","after":"e39a59b9","entries":[\{"event":"fired","time":1000,"number":0},\{"event":"seen","time":1100},\{"event":"seen","time":1300},\{"event":"seen","time":1500},\{"event":"seen","time":1000,"reading":\{"instrument":"laser","value":1.5}}]}
-  \{"crc":"4571f536","after":"99e602a6","entries":[\{"event":"settled","number":0,"finding":\{"note":"","atoms":693,"light":\{"atoms":64,"probe":64},"readings":\{"laser":1.5}}},\{"event":"requested","number":1,"subject":"a"},\{"event":"requested","number":2,"subject":"a"},\{"event":"requested","number":3,"subject":"reference"}]}
-  \{"crc":"12edc85e","after":"b51686cf","entries":[\{"event":"fired","time":4000,"number":1},\{"event":"seen","time":4100},\{"event":"seen","time":4300},\{"event":"seen","time":4500},\{"event":"seen","time":4000,"reading":\{"instrument":"laser","value":1.5}},\{"event":"requested","number":4,"subject":"a"}]}
-  \{"crc":"37825f4d","after":"7fe14783","entries":[\{"event":"settled","number":1,"finding":\{"note":"","atoms":1386,"light":\{"atoms":64,"probe":64},"readings":\{"laser":1.5}}}]}
-  \{"crc":"fe74d218","after":"bcbdebcc","entries":[\{"event":"fired","time":7000,"number":2},\{"event":"seen","time":7100},\{"event":"seen","time":7300},\{"event":"seen","time":7500},\{"event":"seen","time":7000,"reading":\{"instrument":"laser","value":9.5}},\{"event":"requested","number":5,"subject":"a"}]}
-  \{"crc":"bafacaf2","after":"5235b3cd","entries":[\{"event":"settled","number":2,"finding":\{"fault":"doubtful","note":"laser read 9.5, which is out of range","atoms":1163,"light":\{"atoms":64,"probe":64},"readings":\{"laser":9.5}}}]}
-  \{"crc":"654468e0","after":"f4502153","entries":[\{"event":"fired","time":10000,"number":3},\{"event":"seen","time":10100},\{"event":"seen","time":10300},\{"event":"seen","time":10500},\{"event":"seen","time":10000,"reading":\{"instrument":"laser","value":1.5}},\{"event":"requested","number":6,"subject":"reference"}]}
-  \{"crc":"f7b6e6d9","after":"2f757461","entries":[\{"event":"settled","number":3,"finding":\{"note":"","atoms":693,"light":\{"atoms":64,"probe":64},"readings":\{"laser":1.5}}}]}
-  \{"crc":"7f587d15","after":"31cc02c1","entries":[\{"event":"fired","time":13000,"number":4},\{"event":"seen","time":13100},\{"event":"seen","time":13300},\{"event":"seen","time":13500},\{"event":"seen","time":13000,"reading":\{"instrument":"laser","value":9.5}},\{"event":"requested","number":7,"subject":"a"}]}
-  \{"crc":"034040d3","after":"20bbda96","entries":[\{"event":"settled","number":4,"finding":\{"fault":"doubtful","note":"the probe light changed too much","atoms":1386,"light":\{"atoms":80,"probe":64},"readings":\{"laser":9.5}}}]}
-  \{"crc":"7e9a2f24","after":"76268f24","entries":[\{"event":"fired","time":16000,"number":5},\{"event":"requested","number":8,"subject":"a"}]}
-  \{"crc":"43c988fe","after":"aee80281","entries":[\{"event":"seen","time":16100},\{"event":"seen","time":16300},\{"event":"seen","time":16500},\{"event":"seen","time":16000,"reading":\{"instrument":"laser","value":1.5}}]}
-  \{"crc":"afd52906","after":"13c2d6e0","entries":[\{"event":"settled","number":5,"finding":\{"note":"","atoms":1269,"light":\{"atoms":64,"probe":64},"readings":\{"laser":1.5}}}]}
-  \{"crc":"a3fe6455","after":"4ed010b4","entries":[\{"event":"fired","time":19000,"number":6},\{"event":"seen","time":19100},\{"event":"seen","time":19300},\{"event":"seen","time":19500},\{"event":"seen","time":19000,"reading":\{"instrument":"laser","value":1.5}},\{"event":"requested","number":9,"subject":"reference"}]}
-  \{"crc":"51e5014d","after":"9910de03","entries":[\{"event":"settled","number":6,"finding":\{"note":"","atoms":693,"light":\{"atoms":64,"probe":64},"readings":\{"laser":1.5}}}]}
-
-  """
-
 fn wild_plan() -> Plan {
   Plan {
     ..small_plan(),
@@ -1403,7 +1341,7 @@ const kept_status = """
 // This writes nothing under in/, which `keep` doesn't need.
 fn write_wild_lab() {
   write_plan(wild_plan())
-  write_file("lab/out/journal.jsonl", wild_journal)
+  write_journal(journals.before_keep)
   write_file("lab/out/requests.txt", "7 a\n8 a\n9 reference\n")
 }
 
@@ -1470,7 +1408,7 @@ test "a shot that can't be kept is refused with its reason, and even an unfinish
     expect_not_kept("0", "it hasn't been run")
 
     write_wild_lab()
-    write_file("lab/out/journal.jsonl", wild_journal + each("", `{"crc":`))
+    write_journal(read_journal() + each("", unfinished_line))
     expect_not_kept("4", "it was doubtful: the probe light changed too much")
     expect_not_kept("3", "it's a reference")
     for number in ["7", "10", "9223372036854775807", "99999999999999999999"] {
@@ -1524,47 +1462,41 @@ test "keep won't go on if the journal has lost a published request" {
   })
 }
 
-// The first release has judged these. Shot 1, at 6000, has a wild reading.
-fn write_old_wild_lab(later: [logbook.Entry] = []) {
+// Shot 1, at 6000, has a wild reading, between two references that passed.
+fn write_bare_wild_journal(later: [logbook.Entry] = []) {
   entries = samples.whole_shot(0, "reference", 2700)
     + samples.whole_shot(1, "far", 70, laser: 11.0)
     + samples.whole_shot(2, "reference", 2700)
-  write_file("lab/out/journal.jsonl", "{json.encode(entries + later)}\n")
+  write_bare_journal(entries + later)
 }
 
-const old_release = "the release that judged it is too old to have saved its timing and imaging"
+const too_old = "the release that judged it is too old to have saved its timing and imaging"
 
-test "the first release's shot isn't kept, whether or not it missed an overlap" {
-  distance = each(-541, -540, 0, 540, 541)
+test "a shot that has no setup isn't kept, even once a run has saved one and read its pictures" {
+  has_run = each(false, true)
   with_lab(() => {
-    write_old_wild_lab([:unrequested(assembler.Trigger { time: 6000 + distance, number: -1 })])
-    expect_not_kept("1", old_release)
+    write_bare_wild_journal()
+    if has_run {
+      FakeShot { time: 6000 }.log()
+      start_worker().signal(:kill)
+      change_plan((edit plan) => plan.settings[1].target = 9)
+    }
+
+    expect_not_kept("1", too_old)
   })
 }
 
-test "nor is it kept once a run has saved a setup, and its pictures" {
-  extra = each(6520, 6521)
+test "nobody is told to make room for a shot that has no setup" {
   with_lab(() => {
-    write_old_wild_lab()
-    for time in [6100, 6300, 6500, extra] { apparatus.append("camera.log", "{time}") }
-    start_worker().signal(:kill)
-
-    change_plan((edit plan) => plan.settings[1].target = 9)
-    expect_not_kept("1", old_release)
-  })
-}
-
-test "nobody is told to make room for a shot whose release is too old" {
-  with_lab(() => {
-    write_old_wild_lab(samples.whole_shot(3, "far", 50) + samples.whole_shot(4, "far", 60))
-    expect_not_kept("1", "{old_release}, so a higher target won't help")
+    write_bare_wild_journal(samples.whole_shot(3, "far", 50) + samples.whole_shot(4, "far", 60))
+    expect_not_kept("1", "{too_old}, so a higher target won't help")
     expect_not_kept("2", "it's a reference")
   })
 }
 
-test "the first release's shot stays kept if it already was" {
+test "a shot that has no setup stays kept if it already was" {
   with_lab(() => {
-    write_old_wild_lab([:kept(logbook.Keep { number: 1 })])
+    write_bare_wild_journal([:kept(logbook.Keep { number: 1 })])
     before = output_files()
     expect run_command("keep lab 1") == run_command("status lab") and output_files() == before
 
@@ -1578,10 +1510,10 @@ test "the first release's shot stays kept if it already was" {
 
 test "a crash or a failing disk leaves a shot kept or not, and never undoes a keep that exited 0" {
   set_time_limit(120s)
-  unfinished = each("", `{"crc":`)
+  unfinished = each("", unfinished_line)
   with_lab(() => {
     write_wild_lab()
-    write_file("lab/out/journal.jsonl", wild_journal + unfinished)
+    write_journal(read_journal() + unfinished)
     check_all_or_nothing("keep lab 2", reads: ["results lab", "status lab"])
   })
 }
@@ -1589,7 +1521,7 @@ test "a crash or a failing disk leaves a shot kept or not, and never undoes a ke
 test "a keep that exited 0 lasts, though an earlier one could neither sync its line nor remove it" {
   with_lab(() => {
     write_wild_lab()
-    write_file("lab/out/journal.jsonl", wild_journal + `{"crc":`)
+    write_journal(read_journal() + unfinished_line)
     faults = "error(Disk.sync_yielding, 4, failed(other)), "
       + "error(Disk.truncate_and_reopen, 1, failed(other)), late_power_loss(after_failed_sync, 1)"
     check_all_or_nothing("keep lab 2", reads: ["results lab"], replay: faults)
@@ -1605,7 +1537,7 @@ test "two keeps at once count a shot once, and don't share the last of the room"
       + samples.whole_shot(2, "far", 80, laser: 11.0)
       + samples.whole_shot(3, "far", 90)
       + samples.whole_shot(4, "reference", 2700)
-    write_file("lab/out/journal.jsonl", "{json.encode(entries)}\n")
+    write_bare_journal(entries)
     check_concurrent("keep lab 1", "keep lab {other}", reads: ["results lab"], busy: [
       "another worker",
     ])
@@ -1656,7 +1588,7 @@ test "a shot is kept as soon as both its references have passed, though another 
 
 test "a shot isn't kept once the worker has gone on with other imaging" {
   with_lab(() => {
-    write_old_wild_lab()
+    write_bare_wild_journal()
     start_worker().signal(:kill)
     change_plan((edit plan) => plan.imaging.atoms_per_pixel = 1100.0)
     start_worker().signal(:kill)
@@ -1745,23 +1677,12 @@ fn check_keep(edit machine: Apparatus, plan: Plan, number: Int) {
   }
 }
 
-// The owner's example, from a release that saved neither its timing nor its imaging.
-const old_wild_journal = """
-  [\{"event":"requested","number":0,"subject":"reference"}]
-  [\{"event":"fired","time":1000,"number":0},\{"event":"settled","number":0,"finding":\{"atoms":693,"readings":\{"laser":1.5}}}]
-  [\{"event":"requested","number":1,"subject":"a"},\{"event":"requested","number":2,"subject":"a"},\{"event":"requested","number":3,"subject":"reference"}]
-  [\{"event":"fired","time":4000,"number":1},\{"event":"settled","number":1,"finding":\{"fault":"doubtful","note":"laser read 9, which is out of range","atoms":693,"readings":\{"laser":9}}}]
-  [\{"event":"fired","time":7000,"number":2},\{"event":"settled","number":2,"finding":\{"atoms":693,"readings":\{"laser":1.5}}}]
-  [\{"event":"fired","time":10000,"number":3},\{"event":"settled","number":3,"finding":\{"atoms":693,"readings":\{"laser":1.5}}}]
-
-  """
-
-test "keep refuses a shot whose release didn't save its timing and imaging" {
+test "a shot that has no setup isn't kept, and its row stays as it was" {
   with_lab(() => {
     write_plan(wild_plan())
     change_plan((edit plan) => plan.settings[0].target = 4)
-    write_file("lab/out/journal.jsonl", old_wild_journal)
-    expect_not_kept("1", old_release)
+    write_journal(journals.bare_with_wild_reading)
+    expect_not_kept("1", too_old)
     expect run_command("results lab").stdout.lines()[2..4] == [
       `1,a,4000,doubtful,693,,,"laser read 9, which is out of range",,9`,
       "2,a,7000,accepted,693,0,3,,,1.5",
@@ -1810,19 +1731,10 @@ fn sized_plan() -> Plan {
   plan
 }
 
-// An earlier release has passed shot 0, and has requested these after it.
-fn write_older_lab(subjects: [Text]) {
+// Shot 0 has passed, but fixes no size, since its journal is bare.
+fn write_sized_lab(requests: [Text]) {
   write_plan(sized_plan())
-  var entries: List<logbook.Entry> = [
-    :requested(logbook.Request { number: 0, subject: "reference" }),
-    :fired(assembler.Trigger { time: 1000, number: 0 }),
-    :settled(logbook.Settlement { number: 0, finding: findings.Finding { atoms: 693 } }),
-  ]
-  for at, subject in subjects {
-    entries.push(:requested(logbook.Request { number: at + 1, subject }))
-  }
-
-  write_file("lab/out/journal.jsonl", "{json.encode(entries)}\n")
+  write_requests_after_reference(requests)
 }
 
 test "only shots of the first passed reference's size have a count after it, in whatever order" (
@@ -1831,7 +1743,7 @@ test "only shots of the first passed reference's size have a count after it, in 
 ) {
   set_time_limit(120s)
   with_lab(() => {
-    write_older_lab(shots.map(shot => if shot.is_reference { "reference" } else { "a" }))
+    write_sized_lab(shots.map(shot => if shot.is_reference { "reference" } else { "a" }))
     for at, shot in shots {
       FakeShot(at + 1, Pictures.of_size(shot.width, shot.height, shot.is_thin)).log()
     }
@@ -1869,7 +1781,7 @@ test "only shots of the first passed reference's size have a count after it, in 
 
 test "the size outlasts its reference, and comes after a picture's own fault and before a reading's" {
   with_lab(() => {
-    write_older_lab(["reference", "reference", "a", "a", "a"])
+    write_sized_lab(["reference", "reference", "a", "a", "a"])
     FakeShot(1, Pictures.of_size(2, 2), [("field", 1.0)]).log()
     start_worker().signal(:kill)
     apparatus.append("camera.log", "4101")
@@ -1889,7 +1801,7 @@ test "the size outlasts its reference, and comes after a picture's own fault and
 
 test "a recount leaves out a shot whose pictures now have another size, if it was held to one" {
   with_lab(() => {
-    write_older_lab(["a", "reference", "a", "reference"])
+    write_sized_lab(["a", "reference", "a", "reference"])
     for number in 1..=4 {
       FakeShot(number, Pictures.of_size(2, 2), [("field", F64(number))]).log()
     }
@@ -1904,7 +1816,7 @@ test "a recount leaves out a shot whose pictures now have another size, if it wa
 test "a shot isn't kept while it's still open which reference fixes its size" {
   side = each(1, 2)
   with_lab(() => {
-    write_older_lab(["reference", "reference", "a", "reference"])
+    write_sized_lab(["reference", "reference", "a", "reference"])
     for number in 1..=4 {
       FakeShot(number, Pictures.of_size(if number == 3 { side } else { 2 }, 2)).log()
     }
@@ -1946,31 +1858,22 @@ test "a shot that took a picture of one whose trigger was garbled doesn't count"
   })
 }
 
-// The owner's examples. An earlier release has judged all but shot 0.
-fn write_stray_lab(strays: [Int]) {
+// Only shot 0 is still to be judged, and its pictures are there.
+fn write_lab_with_shot_0_unjudged() {
   write_plan(small_plan())
-  change_plan((edit plan) => plan.timing.wait_ms = 500)
-  write_file(
-    "lab/out/journal.jsonl",
-    """
-      [\{"event":"requested","number":0,"subject":"reference"},\{"event":"requested","number":1,"subject":"reference"},\{"event":"requested","number":2,"subject":"a"},\{"event":"requested","number":3,"subject":"reference"}]
-      [\{"event":"fired","time":1000,"number":0}]
-      [\{"event":"fired","time":4000,"number":1},\{"event":"settled","number":1,"finding":\{"atoms":693}}]
-      [\{"event":"fired","time":7000,"number":2},\{"event":"settled","number":2,"finding":\{"atoms":693}}]
-      [\{"event":"fired","time":10000,"number":3},\{"event":"settled","number":3,"finding":\{"atoms":693}}]
-
-      """,
-  )
+  write_journal(journals.bare_with_shot_0_unjudged)
   write_file("lab/in/sequencer.log", "1000 0\n4000 1\n7000 2\n10000 3\n")
   FakeShot { time: 1000 }.log()
-  for time in strays { log_extra_picture(time, 120) }
 }
 
-test "run only waits for a stray that's too close to a count, and an old release's is exempt" {
+test "run only waits for a stray that's too close to a count, and one with no setup is exempt" {
   (strays, is_too_close): (List<Int>, Bool) =
     each(([1700, 1900], true), ([1740], true), ([1741], false), ([7100, 7300, 7500, 7700], false))
   with_lab(() => {
-    write_stray_lab(strays)
+    write_lab_with_shot_0_unjudged()
+    change_plan((edit plan) => plan.timing.wait_ms = 500)
+    for time in strays { log_extra_picture(time, 120) }
+
     result = run_command("run lab")
     expect result.exit_code == 0
     expect result.stdout
@@ -2016,7 +1919,7 @@ fn has_place(pace: Pace, trigger: Int, picture: Int) -> Bool {
   pace.delays().any(delay => is_due(pace, trigger, delay, picture))
 }
 
-// What the ticket's words make of a shot, given the pictures that have waited in vain.
+// The note that README.md's rules give a shot, if these pictures have waited in vain.
 fn model_note(shot: Firing, firings: [Firing], pictures: [Int], strays: [Int]) -> Text {
   pace = shot.pace
   for at, name in ["atoms", "probe", "dark"] {

@@ -29,7 +29,7 @@ pub fn picture_file(pixels: [u16]) -> List<u8> {
 
 pub fn count_of(atoms: Int) -> Count { Count { atoms, size: PictureSize { width: 2, height: 2 } } }
 
-// This has no size, like those of the earlier releases.
+// Its finding has no size, as in a journal from before sizes were saved.
 pub fn whole_shot(number: Size, subject: Name, atoms: Int, laser: F64 = 10.0) -> List<Entry> {
   kind: Subject = if subject == "reference" { :reference } else { :setting(0) }
   finding = Finding {
