@@ -1,31 +1,32 @@
 // These tests run the real main on a simulated machine.
-import csv
 import server/scenarios {
-  CommandResult, HostProcess, becomes_true, check_all_or_nothing, check_concurrent, main_host,
-  read_file, remove_file, run_command, start_command, wait, write_file,
+  CommandResult, becomes_true, check_all_or_nothing, check_concurrent, main_host, read_file,
+  remove_file, run_command, wait, write_file,
 }
-import ./end_to_end/helpers/apparatus { Apparatus, Extra, Mishap, Place, Rules }
+import ./logbook
+import ./plan { Imaging, Instrument, Plan, Reference, Region, Setting, Timing }
+import ./samples { plan_json, sample_entries, sample_logbook, sample_plan }
+import ./setup
+import ./end_to_end/helpers/apparatus { Apparatus, Extra, Mishap, Place, Rules, ShotCount }
+import ./end_to_end/helpers/commands {
+  Row, check_recount_agrees, check_rules, expect_not_kept, expect_recount, expect_refusal, finish,
+  live_counts, output_files, result_rows, start_worker,
+}
 import ./end_to_end/helpers/fake_shot { FakeShot, Pictures, log_extra_picture, time_of }
-import ./end_to_end/helpers/plans { change_plan, small_plan, write_plan }
 import ./end_to_end/helpers/journals {
   read_journal, unfinished_line, write_bare_journal, write_journal, write_requests_after_reference,
 }
-import ./average { Average }
-import ./plan { Finite, Imaging, Instrument, Percentage, Plan, Reference, Region, Setting, Timing }
-import ./samples { plan_json, sample_entries, sample_logbook, sample_plan }
-import ./logbook
-import ./setup
+import ./end_to_end/helpers/labs {
+  beside_cloud, cloud, finish_light_lab, finish_small_lab, light_plan, small_finished,
+  small_pending, wild_plan, write_lab_with_shot_0_unjudged, write_light_lab, write_wild_lab,
+}
+import ./end_to_end/helpers/plans { change_plan, small_plan, write_plan }
 
 with scenarios
 
-fn with_lab(scene: fn()) {
+// Runs a scene on a simulated machine, where lab/ has nothing but the sample plan.
+pub fn with_lab(scene: fn()) {
   scenarios.run(main, autostart: false, files: [("lab/plan.json", plan_json)], scene)
-}
-
-fn start_worker() -> HostProcess {
-  process = start_command("run lab")
-  wait(1s)
-  process
 }
 
 test "status and results show what the journal holds" {
@@ -78,81 +79,6 @@ test "the worker asks for shots until every setting has its target, and then exi
       "",
     ]
   })
-}
-
-data Row { shot: Int, setting: Text, status: Text, atoms: Int?, note: Text = "", field: Int? }
-
-Row is csv.Csv { field as "reading:field" }
-
-fn result_rows() -> List<Row> {
-  result = run_command("results lab")
-  expect result.exit_code == 0 and result.stderr == ""
-  csv.decode<Row>(result.stdout, ',')
-}
-
-// Checks what has to hold at any moment, and returns the accepted shots.
-fn check_rules(machine: Apparatus, plan: Plan = sample_plan()) -> List<Row> {
-  rows = result_rows()
-  for setting in plan.settings {
-    expect rows.count(row => {
-      row.setting == setting.name and row.status is "accepted" | "pending" | "requested"
-    }) <= setting.target
-  }
-
-  // Whatever the apparatus was asked for is on record, under the same number.
-  for run in machine.runs { expect rows[run.number].setting == run.subject }
-
-  // The apparatus makes each shot's number its field reading.
-  deserving = machine.deserving().map(run => {
-    Row {
-      shot: run.number,
-      setting: run.subject,
-      status: "accepted",
-      atoms: run.atoms,
-      note: if run.mishap is :bad_reading { "kept by hand" } else { "" },
-      field: run.number,
-    }
-  })
-
-  accepted = rows.filter(row => row.status == "accepted")
-  expect accepted.all(row => deserving.has(row))
-  accepted
-}
-
-// Runs sound shots until the worker exits. Then just the right ones have to count.
-fn finish(process: HostProcess, edit machine: Apparatus) {
-  for _ in 0..40 {
-    if process.exit_code() is none { machine.cycle() }
-  }
-
-  expect process.exit_code() == 0
-  accepted = check_rules(machine)
-  expect accepted.size == machine.deserving().size
-  expect accepted.map(row => row.setting).sorted() == ["far", "far", "near", "near", "near"]
-  check_recount_agrees()
-}
-
-// The imaging and the pictures haven't changed, so a recount has to find the same counts.
-fn check_recount_agrees() {
-  counted = result_rows().filter(row => row.status is "accepted" | "passed")
-  expect_recount(["near", "far", "reference"], counted)
-}
-
-// A row with no count is one that has to be left out, for the reason in its note.
-fn expect_recount(names: [Str], rows: [Row]) {
-  var lines: List<List<Text>> = [["setting", "shots", "recounted", "atoms", "error"]]
-  for name in names {
-    own = rows.filter(row => row.setting == name)
-    var average = Average()
-    for atoms in own.filter_map(row => row.atoms) { average.add(atoms) }
-    lines.push(report.row(name, [own.size, average.count], average))
-  }
-
-  reasons = rows
-    .filter(row => row.atoms is none)
-    .map(row => "shot {row.shot} ({row.setting}) is left out: {row.note}\n")
-  expect run_command("recount lab")
-    == CommandResult { stdout: report.lay_out(lines), stderr: reasons.join("") }
 }
 
 table Story   | mishap: Mishap   | message: Str {
@@ -476,8 +402,6 @@ fn expect_lost_end() {
   expect output_files() == before
 }
 
-type ShotCount = Int where 0 <= it <= 7
-
 type Loss = cut(bytes: u16) | zeroed(bytes: u16) | removed
 
 test "however the journal's end is lost, it's reported just when a request went with it" (
@@ -614,38 +538,6 @@ test "a picture that the disk won't give stops the worker, and isn't blamed on t
   })
 }
 
-const small_pending = """
-  setting  target  accepted  pending  requested  needs  atoms  error
-  a             1         0        1          0      1      -      -
-  """
-
-const small_finished = """
-  setting  target  accepted  pending  requested  needs  atoms  error
-  a             1         1        0          0      0  693.0      -
-  Every setting has reached its target.
-  """
-
-// Shot 0 has passed in a bare journal. The worker then judges shot 1, at 4000, and shot 2, at 7000.
-fn finish_small_lab(plan: Plan = small_plan()) {
-  write_plan(plan)
-  write_requests_after_reference(["a", "reference"])
-  write_file("lab/in/sequencer.log", "1000 0\n")
-  for number in [1, 2] { FakeShot(number).log() }
-  stdout = "{small_pending}\nThe latest reference, shot 0, passed.\n\n{small_finished}\n\n"
-  expect run_command("run lab") == CommandResult { stdout }
-}
-
-fn output_files() -> List<(Text, List<u8>)> {
-  var files = List<(Text, List<u8>)>()
-  main_host().edit_disk(disk => {
-    for name, bytes in disk.files {
-      if name.starts_with("lab/out/") { files.push((name, bytes)) }
-    }
-  })
-
-  files.sorted()
-}
-
 test "a new atoms_per_pixel is refused once a shot is accepted, until it's put back" {
   with_lab(() => {
     finish_small_lab()
@@ -740,11 +632,6 @@ test "the imaging may change just when no count could be mixed with another scal
       }
     }
   })
-}
-
-// The shots whose counts are in an average, or may come to be.
-fn live_counts() -> List<Row> {
-  result_rows().filter(row => row.status is "accepted" | "pending" and row.atoms is not none)
 }
 
 test "an extra frame that makes a shot whole doesn't count once the real picture follows it" {
@@ -949,64 +836,6 @@ fn check_doubled_places(machine: Apparatus) {
         or (machine.has_close_stray(run) and row.note == stray_note)
     }
   }
-}
-
-// These go with pictures of four pixels in a row. The first two have the atoms, and the others show
-// the light.
-const cloud = Region { left: 0, top: 0, width: 2, height: 1 }
-const beside_cloud = Region { left: 2, top: 0, width: 2, height: 1 }
-
-fn light_plan(
-  light_region: Region? = none,
-  saturation_intensity: Finite? = none,
-  max_light_change: Percentage? = none,
-) -> Plan {
-  Plan {
-    ..small_plan(),
-    settings: [Setting { name: "a", target: 3 }],
-    reference: Reference { interval: 3, min_atoms: 500, max_atoms: 600 },
-    imaging: Imaging {
-      atoms_per_pixel: 1000.0,
-      region: cloud,
-      light_region,
-      saturation_intensity,
-      max_light_change,
-    },
-    instruments: [Instrument { name: "laser" }],
-  }
-}
-
-// Shot 0 has passed in a bare journal. Shots 1 to 3 show the same cloud, in different light.
-fn write_light_lab(plan: Plan) {
-  write_plan(plan)
-  write_requests_after_reference(["a", "a", "a", "reference"], reference_atoms: 550)
-  apparatus.append("sequencer.log", "1000 0")
-  for at, atoms in ["H8Pd", "P<Ux", "@4FU"] {
-    FakeShot(at + 1, Pictures.of_row(atoms), [("laser", 1.5)]).log()
-  }
-
-  FakeShot(4, Pictures.of_row("ZZQf", probe: "hhPc"), [("laser", 1.5)]).log()
-}
-
-fn finish_light_lab(plan: Plan) {
-  write_light_lab(plan)
-  stdout = """
-    setting  target  accepted  pending  requested  needs  atoms  error
-    a             3         0        3          0      3      -      -
-    The latest reference, shot 0, passed.
-
-    setting  target  accepted  pending  requested  needs   atoms  error
-    a             3         3        0          0      0  2079.0    0.0
-    Every setting has reached its target.
-    """
-  expect run_command("run lab") == CommandResult { stdout: "{stdout}\n\n" }
-}
-
-fn expect_refusal(reason: Str) {
-  before = output_files()
-  refused = run_command("run lab")
-  expect refused.exit_code == 1 and refused.stdout == "" and output_files() == before
-  expect refused.stderr.ends_with(": {reason}\n")
 }
 
 test "with a light region, identical clouds get identical counts, and it's then fixed" {
@@ -1316,41 +1145,12 @@ test "no average mixes corrections, and a recount beside the worker uses the pla
   })
 }
 
-fn wild_plan() -> Plan {
-  Plan {
-    ..small_plan(),
-    settings: [Setting { name: "a", target: 5 }],
-    imaging: Imaging {
-      atoms_per_pixel: 1000.0,
-      region: Region { left: 0, top: 0, width: 1, height: 1 },
-      light_region: Region { left: 1, top: 0, width: 1, height: 1 },
-      max_light_change: 10,
-    },
-    instruments: [Instrument { name: "laser", min: 1.0, max: 2.0 }],
-    list_size: 3,
-  }
-}
-
 const kept_status = """
   setting  target  accepted  pending  requested  needs   atoms  error
   a             5         3        0          2      2  1272.7   64.4
   The latest reference, shot 6, passed.
 
   """
-
-// This writes nothing under in/, which `keep` doesn't need.
-fn write_wild_lab() {
-  write_plan(wild_plan())
-  write_journal(journals.before_keep)
-  write_file("lab/out/requests.txt", "7 a\n8 a\n9 reference\n")
-}
-
-fn expect_not_kept(number: Str, reason: Str) {
-  before = output_files()
-  expect run_command("keep lab {number}")
-    == CommandResult { exit_code: 1, stderr: "shots: shot {number} can't be kept: {reason}\n" }
-  expect output_files() == before
-}
 
 test "a kept shot is accepted once, and is then like any other for run and recount" {
   with_lab(() => {
@@ -1856,14 +1656,6 @@ test "a shot that took a picture of one whose trigger was garbled doesn't count"
     expect process.stderr().ends_with("shot 1 (a) was doubtful: {stray_note}\n")
     expect read_file("lab/out/requests.txt") == "3 a\n4 reference\n"
   })
-}
-
-// Only shot 0 is still to be judged, and its pictures are there.
-fn write_lab_with_shot_0_unjudged() {
-  write_plan(small_plan())
-  write_journal(journals.bare_with_shot_0_unjudged)
-  write_file("lab/in/sequencer.log", "1000 0\n4000 1\n7000 2\n10000 3\n")
-  FakeShot { time: 1000 }.log()
 }
 
 test "run only waits for a stray that's too close to a count, and one with no setup is exempt" {

@@ -193,3 +193,6 @@ pub fn Apparatus.deserving(self) -> List<Run> {
       )
   })
 }
+
+// How many shots a generated step takes, or looks back.
+pub type ShotCount = Int where 0 <= it <= 7
