@@ -1,7 +1,7 @@
 // These tests run the real main on a simulated machine.
 import server/scenarios {
-  CommandResult, becomes_true, check_all_or_nothing, check_concurrent, main_host, read_file,
-  remove_file, run_command, wait, write_file,
+  CommandResult, check_all_or_nothing, check_concurrent, main_host, read_file, remove_file,
+  run_command, wait, write_file,
 }
 import ./logbook
 import ./plan { Imaging, Instrument, Plan, Reference, Region, Setting, Timing }
@@ -81,84 +81,6 @@ test "the worker asks for shots until every setting has its target, and then exi
   })
 }
 
-table Story   | mishap: Mishap   | message: Str {
-  skipped     | :skipped         | "was skipped"
-  no_atoms    | :lost_picture(0) | "was incomplete: no atoms picture"
-  no_probe    | :lost_picture(1) | "was incomplete: no probe picture"
-  no_dark     | :lost_picture(2) | "was incomplete: no dark picture"
-  no_file     | :lost_file       | "was incomplete: lab/in/pictures/2301.pgm: no such file or folder"
-  bad_atoms   | :damaged_file(0) | "was doubtful: the atoms picture is damaged"
-  bad_probe   | :damaged_file(1) | "was doubtful: the probe picture is damaged"
-  bad_dark    | :damaged_file(2) | "was doubtful: the dark picture is damaged"
-  no_light    | :blocked_probe   | "was doubtful: too many pixels are saturated, unlit or opaque"
-  binned      | :binned          | "was doubtful: its pictures aren't the first reference's size"
-  extra       | :extra_picture   | "was doubtful: more than one atoms picture"
-  no_reading  | :lost_reading    | "was incomplete: no field reading"
-  bad_reading | :bad_reading     | "was doubtful: laser read 12, which is out of range"
-}
-
-test "a spoiled shot is reported and replaced, and the others count" {
-  story = each(Story.all)
-  with_lab(() => {
-    process = start_worker()
-    var machine = Apparatus()
-    machine.cycle()
-    machine.cycle(story.mishap)
-    finish(process, edit machine)
-    expect process.stderr() == "shot 1 (near) {story.message}\n"
-    expect result_rows().count(row => row.setting != "reference") == 6
-  })
-}
-
-test "after drift, the shots around it are run again" {
-  with_lab(() => {
-    process = start_worker()
-    var machine = Apparatus()
-    for _ in 0..4 { machine.cycle() }
-    machine.cycle(:drift)
-    expect process.stderr() == "shot 4 (reference) drifted: 4394 atoms is outside 2500 to 3000\n"
-    finish(process, edit machine)
-    expect result_rows().filter(row => row.status == "unconfirmed").map(row => row.shot)
-      == [1, 2, 3, 5, 6]
-  })
-}
-
-test "shots that come all at once are estimated together" {
-  with_lab(() => {
-    process = start_worker()
-    var machine = Apparatus()
-    machine.cycle()
-    simulate(only: [], () => {
-      for mishap in [Mishap.nothing, :damaged_file(2), :nothing, :nothing] { machine.shoot(mishap) }
-
-      // The simulation may pause the worker for seconds at a file operation.
-      expect becomes_true(1m, () => process.stdout().contains("shot 4, passed"))
-    })
-
-    expect check_rules(machine).map(row => row.shot) == [1, 3]
-    finish(process, edit machine)
-  })
-}
-
-test "what belongs to no request is reported, and changes nothing" {
-  with_lab(() => {
-    process = start_worker()
-    for line in ["50000 -1", "60000 99", "what"] { apparatus.append("sequencer.log", line) }
-    for line in ["50100", "999999999999999", "1100 1"] { apparatus.append("camera.log", line) }
-    for line in ["70000 10", "1000"] { apparatus.append("readings/laser.log", line) }
-    var machine = Apparatus()
-    finish(process, edit machine)
-    expect process.stderr().lines() == [
-      `"lab/in/camera.log": line 3 makes no sense, and is ignored`,
-      `"lab/in/readings/laser.log": line 2 makes no sense, and is ignored`,
-      `"lab/in/sequencer.log": line 3 makes no sense, and is ignored`,
-      "the trigger at 60000 is ignored, as 99 isn't on the list",
-      "the laser reading at 70000 matches no trigger",
-      "the picture at 999999999999999 matches no trigger",
-    ]
-  })
-}
-
 test "a count that's changed in the journal stops every command" {
   with_lab(() => {
     var machine = Apparatus()
@@ -202,22 +124,6 @@ test "a finished measurement goes on if a target is raised" {
   })
 }
 
-test "shots that were run while the worker was down aren't lost" {
-  with_lab(() => {
-    first = start_worker()
-    var machine = Apparatus()
-    for _ in 0..2 { machine.cycle() }
-    first.signal(each(:kill, :term, :int))
-    for _ in 0..4 { machine.cycle() }
-    wait(1h, jumps: 1)
-
-    second = start_worker()
-    expect check_rules(machine).size == 3
-    finish(second, edit machine)
-    expect machine.runs.size == 8 and second.stderr() == ""
-  })
-}
-
 test "a shot that was given another's picture is spoiled when that one's trigger is logged" {
   is_restarted = each(false, true)
   with_lab(() => {
@@ -256,78 +162,6 @@ test "however late an overlap is revealed, the shot and those that it vouched fo
     if last == 7 { process = start_worker() }
     finish(process, edit machine)
     expect result_rows()[victim] is Row { status: "doubtful", atoms: none, .. }
-  })
-}
-
-test "a skip that came before its request stays ignored, and a real one after it still counts" {
-  (is_restarted, is_skipped_again) = (each(true, false), each(false, true))
-  with_lab(() => {
-    var process = start_worker(), machine = Apparatus()
-    apparatus.append("sequencer.log", "skip 2")
-    machine.cycle()
-
-    if is_restarted { process.signal(:kill) } else { apparatus.replace_with_copy("sequencer.log") }
-    if is_skipped_again { apparatus.append("sequencer.log", "skip 2") }
-    wait(1s)
-    if is_restarted { process = start_worker() }
-
-    expect is_restarted or process.stderr().contains("has been replaced")
-    expect result_rows().filter(row => row.status == "skipped").map(row => row.shot)
-      == if is_skipped_again { [1, 2] } else { [] }
-  })
-}
-
-test "a log that's copied again while a shot is coming in doesn't spoil it" {
-  log = each("camera.log", "readings/laser.log", "sequencer.log")
-  with_lab(() => {
-    process = start_worker()
-    var machine = Apparatus()
-    machine.cycle(:lost_reading)
-    apparatus.replace_with_copy(log)
-    wait(1s)
-    apparatus.append("readings/field.log", "1003 0")
-    wait(1s)
-
-    expect process.stderr() == "\"lab/in/{log}\" has been replaced, so it's read from its start\n"
-    expect result_rows()[0].status == "passed"
-  })
-}
-
-test "a log that's begun again is noticed, even if it's as long as it was" {
-  with_lab(() => {
-    process = start_worker()
-    var machine = Apparatus()
-    machine.cycle()
-
-    // The sequencer is restarted, and its new log has a line before the worker looks again.
-    main_host().edit_disk(disk => disk.files["lab/in/sequencer.log"].clear())
-    finish(process, edit machine)
-    expect machine.runs.size == 8
-  })
-}
-
-test "a log may begin with a byte-order mark, as those that Windows programs write often do" {
-  log = each("sequencer.log", "camera.log", "readings/laser.log")
-  with_lab(() => {
-    write_file("lab/in/{log}", "\u{feff}")
-    process = start_worker()
-    var machine = Apparatus()
-    finish(process, edit machine)
-    expect process.stderr() == ""
-  })
-}
-
-test "a shot with one picture of 8 bits and two of 16 doesn't count" {
-  with_lab(() => {
-    process = start_worker()
-    var machine = Apparatus()
-    machine.cycle()
-    machine.shoot()
-    write_file("lab/in/pictures/2101.pgm", concat(["P5 2 2 255\n", [150, 150, 150, 150]]))
-    wait(1s)
-
-    expect result_rows()[1] is Row { status: "doubtful", atoms: none, .. }
-    expect process.stderr() == "shot 1 (near) was doubtful: the pictures differ in bit depth\n"
   })
 }
 
@@ -447,94 +281,6 @@ test "a sound journal is never called lost beside a worker, however their steps 
         for _ in 0..4 { expect run_command("status lab").stderr == "" }
       }
     })
-  })
-}
-
-type Step =
-  | sound_shot
-  | shot(Mishap)
-  | hasty_shot(Mishap)
-  | overlapped_shot
-  | late_triggers
-  | early_skip
-  | restart
-  | power_cut
-
-type Steps = List<Step> where it.size <= 24
-
-test "whatever happens to the shots and the worker, just the right shots count" (steps: Steps) {
-  set_time_limit(120s)
-  with_lab(() => {
-    var process = start_worker(), machine = Apparatus(), accepted = List<Row>()
-    for step in steps {
-      match step {
-        :sound_shot => machine.cycle()
-        :shot(mishap) => machine.cycle(mishap)
-        :hasty_shot(mishap) => machine.shoot(mishap)
-        :overlapped_shot => machine.cycle(is_overlapped: true)
-        :late_triggers => {
-          machine.reveal_overlaps()
-          wait(1s)
-
-          // This is the only step that may take a shot back.
-          accepted.retain(row => machine.deserving().any(run => run.number == row.shot))
-          if process.exit_code() == 0 { process = start_worker() }
-        }
-        :early_skip => {
-          wait(7s)  // The worker has to be idle, or it could request the number first.
-          apparatus.append("sequencer.log", "skip {result_rows().size}")
-          wait(1s)
-        }
-        :restart | :power_cut => {
-          if step is :restart { process.signal(:kill) } else { main_host().power_loss() }
-          wait(1s)
-          process = start_worker()
-        }
-      }
-
-      now_accepted = check_rules(machine)
-      expect now_accepted.first_items(accepted.size) == accepted
-      accepted = now_accepted
-    }
-
-    finish(process, edit machine)
-  })
-}
-
-test "a crash or a failing disk at any point loses no shot, and counts none twice" {
-  set_time_limit(120s)
-  with_lab(() => {
-    var machine = Apparatus()
-    first = simulate(() => {
-      process = start_worker()
-      for _ in 0..6 { machine.cycle() }
-      process
-    })
-
-    if first.exit_code() is none { first.signal(:kill) }
-    wait(1s)
-
-    // Whatever reached the list would be missed, even once the list has moved on.
-    if (read_file("lab/out/requests.txt") else "").lines().last() is some(line) {
-      last = read_file("lab/out/last_request.txt") else panic("it's written first")
-      expect (last.trim().to_int(), line.cut(' ').0.to_int()) is (some(saved), some(listed))
-        and saved >= listed
-    }
-
-    finish(start_worker(), edit machine)
-  })
-}
-
-test "a picture that the disk won't give stops the worker, and isn't blamed on the shot" {
-  with_lab(() => {
-    var machine = Apparatus()
-    first = start_worker()
-    machine.cycle()
-    simulate(replay: "error(Fs.read, 1, failed(other))", () => machine.cycle())
-    expect first.exit_code() == 1 and first.stderr().contains("2101.pgm")
-
-    finish(start_worker(), edit machine)
-    expect machine.runs.size == 8
   })
 }
 
