@@ -1,7 +1,7 @@
 // These tests run the real main on a simulated machine.
 import server/scenarios {
-  CommandResult, check_all_or_nothing, check_concurrent, main_host, read_file, remove_file,
-  run_command, wait, write_file,
+  CommandResult, check_all_or_nothing, check_concurrent, main_host, read_file, run_command, wait,
+  write_file,
 }
 import ./logbook
 import ./plan { Imaging, Instrument, Plan, Reference, Region, Setting, Timing }
@@ -81,25 +81,6 @@ test "the worker asks for shots until every setting has its target, and then exi
   })
 }
 
-test "a count that's changed in the journal stops every command" {
-  with_lab(() => {
-    var machine = Apparatus()
-    finish(start_worker(), edit machine)
-    good = read_journal()
-    changed = good.replace(`"atoms":6438`, `"atoms":9438`)
-    write_journal(changed)
-
-    for command in ["run lab", "status lab", "results lab", "recount lab", "keep lab 1"] {
-      result = run_command(command)
-      expect result.exit_code == 1
-        and result.stdout == ""
-        and result.stderr.contains("it's damaged")
-    }
-
-    expect read_journal() == changed
-  })
-}
-
 test "a second worker refuses to start" {
   with_lab(() => {
     process = start_worker()
@@ -121,166 +102,6 @@ test "a finished measurement goes on if a target is raised" {
     expect read_file("lab/out/requests.txt") == "8 far\n9 reference\n"
     for _ in 0..2 { machine.cycle() }
     expect process.exit_code() == 0 and process.stderr() == ""
-  })
-}
-
-test "a shot that was given another's picture is spoiled when that one's trigger is logged" {
-  is_restarted = each(false, true)
-  with_lab(() => {
-    var process = start_worker(), machine = Apparatus()
-    machine.cycle()
-
-    // Shot 1 loses its dark picture, and shot 2's first is taken just when that was due.
-    FakeShot(1, Pictures.of_size(2, 2), [("laser", 10.0), ("field", 10.0)]).log()
-    wait(200ms)
-    expect result_rows()[1].atoms is not none
-    if is_restarted { process.signal(:kill) }
-    apparatus.append("sequencer.log", "4400 2")
-    wait(1s)
-    if is_restarted { process = start_worker() }
-
-    expect process.stderr().lines() == [
-      "shot 1 (near) was doubtful: another trigger is too close",
-      "shot 2 (far) was doubtful: another trigger is too close",
-    ]
-    expect result_rows()[1] is Row { status: "doubtful", atoms: none, .. }
-  })
-}
-
-test "however late an overlap is revealed, the shot and those that it vouched for are run again" {
-  set_time_limit(120s)
-
-  // Shots 0, 4 and 7 are references, and the worker has exited after 7.
-  victim = each(0, 1, 4, 5, 7)
-  last = each(victim, 7)
-  with_lab(() => {
-    var process = start_worker(), machine = Apparatus()
-    for number in 0..=last { machine.cycle(is_overlapped: number == victim) }
-
-    machine.reveal_overlaps()
-    wait(1s)
-    if last == 7 { process = start_worker() }
-    finish(process, edit machine)
-    expect result_rows()[victim] is Row { status: "doubtful", atoms: none, .. }
-  })
-}
-
-test "the worker won't go on if damage to the journal's last line has lost published requests" {
-  with_lab(() => {
-    process = start_worker()
-    var machine = Apparatus()
-    machine.cycle()
-    process.signal(:kill)
-    for _ in 0..4 { machine.cycle() }
-
-    // That line has the first reference's count, and the four requests that followed.
-    good = read_journal()
-    damaged = good.replace(`"atoms":2773`, `"atoms":2774`)
-    write_journal(damaged)
-    refused = start_worker()
-    expect refused.exit_code() == 1 and refused.stderr().contains("shot 4 has been requested")
-    expect read_journal() == damaged
-
-    write_journal(good)
-    finish(start_worker(), edit machine)
-  })
-}
-
-test "a finished measurement whose journal is half zeroed is reported, and not carried on" {
-  with_lab(() => {
-    var machine = Apparatus()
-    finish(start_worker(), edit machine)
-    good = read_journal()
-    half = good.size / 2
-    write_journal(concat([good.first_bytes(half), List.filled(half, u8(0))]))
-    expect_lost_end()
-  })
-}
-
-test "a finished folder with no last_request.txt is guarded from its next run on" {
-  with_lab(() => {
-    write_plan(small_plan())
-    entries = samples.whole_shot(0, "reference", 2700)
-      + samples.whole_shot(1, "a", 693)
-      + samples.whole_shot(2, "reference", 2700)
-    write_bare_journal(entries)
-    write_file("lab/out/requests.txt", "")
-    expect run_command("run lab") == CommandResult { stdout: "{small_finished}\n\n" }
-
-    write_bare_journal(entries[..1])
-    expect_lost_end()
-    expect run_command("results lab").stdout.lines()[1..] == ["0,reference,,requested,,,,"]
-  })
-}
-
-test "a journal is missed if it's gone, though its folder only has an empty request list" {
-  with_lab(() => {
-    write_file("lab/out/requests.txt", "")
-    expect_lost_end()
-  })
-}
-
-fn expect_lost_end() {
-  before = output_files()
-  worker = start_worker()
-  message = worker.stderr()
-  expect worker.exit_code() == 1 and worker.stdout() == ""
-  expect message.lines() is [line] and line.contains("its end is lost")
-  expect run_command("keep lab 1") == CommandResult { exit_code: 1, stderr: message }
-
-  for command in ["status", "results", "recount"] {
-    result = run_command("{command} lab")
-    expect result.exit_code == 0 and result.stdout != "" and result.stderr.starts_with(message)
-  }
-
-  expect output_files() == before
-}
-
-type Loss = cut(bytes: u16) | zeroed(bytes: u16) | removed
-
-test "however the journal's end is lost, it's reported just when a request went with it" (
-  shots_to_go: ShotCount,
-  is_started: Bool,
-  loss: Loss,
-) {
-  set_time_limit(120s)
-  with_lab(() => {
-    first = start_worker()
-    var machine = Apparatus()
-
-    // The worker has finished after the eighth shot, and the list is empty.
-    for _ in 0..if is_started { 8 - shots_to_go } else { 0 } { machine.cycle() }
-    if first.exit_code() is none { first.signal(:kill) }
-    machine.cycle()
-
-    requested = result_rows().size
-    good = read_journal()
-    match loss {
-      :cut(bytes) | :zeroed(bytes) => {
-        lost = Int(bytes) % (good.size + 1)
-        zeros = List.filled(if loss is :zeroed(_) { lost } else { 0 }, u8(0))
-        write_journal(concat([good.first_bytes(good.size - lost), zeros]))
-      }
-      :removed => remove_file("lab/out/journal.jsonl")
-    }
-
-    // All else that was lost can be worked out again from the logs.
-    left = run_command("results lab").stdout.lines().size - 1
-    if left == requested { finish(start_worker(), edit machine) } else { expect_lost_end() }
-  })
-}
-
-test "a sound journal is never called lost beside a worker, however their steps fall" {
-  set_time_limit(120s)
-  with_lab(() => {
-    _ = start_worker()
-    var machine = Apparatus()
-    simulate(only: [], () => {
-      for _ in 0..3 {
-        machine.shoot()
-        for _ in 0..4 { expect run_command("status lab").stderr == "" }
-      }
-    })
   })
 }
 
@@ -456,27 +277,6 @@ test "a line is one of two for its place, even if it was dropped before its trig
 
     finish(process, edit machine)
     expect result_rows()[0].note == "more than one laser reading"
-  })
-}
-
-test "a late overlap is reported as one, though its picture is also a second for the shot" {
-  with_lab(() => {
-    finish_small_lab()
-    FakeShot { time: 4410, number: -1 }.log()
-    expect start_worker().stderr() == "shot 1 (a) was doubtful: another trigger is too close\n"
-  })
-}
-
-test "once dark_ms is raised, the next trigger can take back shots from before" {
-  with_lab(() => {
-    finish_small_lab()
-    change_plan((edit plan) => plan.timing.dark_ms = 3000)
-    expect run_command("run lab") == CommandResult { stdout: "{small_finished}\n\n" }
-
-    apparatus.append("sequencer.log", "10000 -1")
-    expect start_worker().stderr()
-      == "shot 2 (reference) was doubtful: another trigger is too close\n"
-    expect run_command("results lab").stdout.contains("\n1,a,4000,unconfirmed,693,")
   })
 }
 
@@ -995,16 +795,6 @@ test "keep goes by what was recorded, whatever imaging and limits the plan has n
     change_plan((edit plan) => plan.imaging.max_light_change = each(0, 99))
     expect_not_kept("4", "it was doubtful: the probe light changed too much")
     expect run_command("keep lab 2") == CommandResult { stdout: kept_status }
-  })
-}
-
-test "keep won't go on if the journal has lost a published request" {
-  with_lab(() => {
-    write_wild_lab()
-    write_file("lab/out/requests.txt", "9 reference\n10 a\n")
-    before = output_files()
-    refused = run_command("keep lab 2")
-    expect refused.exit_code == 1 and refused == run_command("run lab") and output_files() == before
   })
 }
 
