@@ -7,18 +7,18 @@ import ./logbook
 import ./plan { Imaging, Instrument, Plan, Reference, Region, Setting, Timing }
 import ./samples { plan_json, sample_entries, sample_logbook, sample_plan }
 import ./setup
-import ./end_to_end/helpers/apparatus { Apparatus, Extra, Mishap, Place, Rules, ShotCount }
+import ./end_to_end/helpers/apparatus { Apparatus, Extra, Mishap, Place, ShotCount }
 import ./end_to_end/helpers/commands {
   Row, check_recount_agrees, check_rules, expect_not_kept, expect_recount, expect_refusal, finish,
   live_counts, output_files, result_rows, start_worker,
 }
-import ./end_to_end/helpers/fake_shot { FakeShot, Pictures, log_extra_picture, time_of }
+import ./end_to_end/helpers/fake_shot { FakeShot, Pictures, time_of }
 import ./end_to_end/helpers/journals {
   read_journal, unfinished_line, write_bare_journal, write_journal, write_requests_after_reference,
 }
 import ./end_to_end/helpers/labs {
-  beside_cloud, cloud, finish_light_lab, finish_small_lab, light_plan, small_finished,
-  small_pending, wild_plan, write_lab_with_shot_0_unjudged, write_light_lab, write_wild_lab,
+  beside_cloud, cloud, finish_light_lab, finish_small_lab, light_plan, small_finished, wild_plan,
+  write_light_lab, write_wild_lab,
 }
 import ./end_to_end/helpers/plans { change_plan, small_plan, write_plan }
 
@@ -199,189 +199,6 @@ test "the imaging may change just when no count could be mixed with another scal
       }
     }
   })
-}
-
-test "an extra frame that makes a shot whole doesn't count once the real picture follows it" {
-  with_lab(() => {
-    write_plan(small_plan())
-    process = start_worker()
-    FakeShot(0).log()
-    wait(1s)
-    pictures = Pictures { atoms: [110], probe: [210], dark: [100] }
-    FakeShot { ..FakeShot(1, pictures), delays: [100, 300, 485] }.log()
-    wait(1s)
-    expect run_command("results lab").stdout.contains("\n1,a,4000,pending,2398,,,\n")
-
-    log_extra_picture(4500, 10)
-    wait(1s)
-    expect process.stderr() == "shot 1 (a) was doubtful: more than one dark picture\n"
-    expect run_command("results lab").stdout
-      .contains("\n1,a,4000,doubtful,,,,more than one dark picture\n")
-    expect read_file("lab/out/requests.txt") == "2 reference\n3 a\n4 reference\n"
-  })
-}
-
-test "a second reading spoils an accepted shot, even if its instrument has left the plan" {
-  with_lab(() => {
-    apparatus.append("readings/laser.log", "4000 1.5\n7000 1.5")
-    with_laser = Plan { ..small_plan(), instruments: [Instrument { name: "laser" }] }
-    finish_small_lab(with_laser)
-
-    write_plan(each(with_laser, small_plan()))
-    write_file("lab/in/readings/laser.log", each("4010 9\n", "4000 9\n", "4010 1.5\n"))
-    expect start_worker().stderr() == "shot 1 (a) was doubtful: more than one laser reading\n"
-    expect run_command("results lab").stdout
-      .contains("\n1,a,4000,doubtful,,,,more than one laser reading")
-  })
-}
-
-test "a second picture spoils a shot after the first has left its log, unless it has no setup" {
-  with_lab(() => {
-    write_lab_with_shot_0_unjudged()
-    stdout = "{small_pending}\nThe latest reference, shot 3, passed.\n\n{small_finished}\n\n"
-    expect run_command("run lab") == CommandResult { stdout }
-
-    write_file("lab/in/camera.log", "")
-    log_extra_picture(1510, 70)
-    if each(false, true) {
-      for time in [7500, 7510] { log_extra_picture(time, 70) }
-    }
-
-    expect run_command("run lab") == CommandResult {
-      stdout: "{small_finished}\n\n",
-      stderr: "shot 0 (reference) was doubtful: more than one dark picture\n",
-    }
-
-    expect run_command("results lab").stdout.lines() == [
-      "shot,setting,time,status,atoms,before,after,note",
-      "0,reference,1000,doubtful,,,,more than one dark picture",
-      "1,reference,4000,passed,693,,,",
-      "2,a,7000,accepted,693,1,3,",
-      "3,reference,10000,passed,693,,,",
-    ]
-  })
-}
-
-test "a line is one of two for its place, even if it was dropped before its trigger came" {
-  is_restarted = each(false, true)
-  with_lab(() => {
-    var process = start_worker(), machine = Apparatus()
-    machine.log_extra(Extra { number: 0, place: :laser, offset_ms: 10 })
-    wait(7s)
-    expect process.stderr() == "the laser reading at 1010 matches no trigger\n"
-    if is_restarted {
-      process.signal(:kill)
-      write_file("lab/in/readings/laser.log", "")
-      process = start_worker()
-    }
-
-    finish(process, edit machine)
-    expect result_rows()[0].note == "more than one laser reading"
-  })
-}
-
-test "a repeated line spoils nothing, and nor does a picture that only fits a later plan's timing" {
-  with_lab(() => {
-    finish_small_lab()
-    change_plan((edit plan) => plan.timing.tolerance_ms = 60)
-    change_plan((edit plan) => plan.imaging.max_bad_pixels = 1)
-    apparatus.append("camera.log", "4500")
-    log_extra_picture(4550, 70)
-    expect run_command("run lab") == CommandResult { stdout: "{small_finished}\n\n" }
-    expect run_command("results lab").stdout.lines() == [
-      "shot,setting,time,status,atoms,before,after,note",
-      "0,reference,1000,passed,693,,,",
-      "1,a,4000,accepted,693,0,2,",
-      "2,reference,7000,passed,693,,,",
-    ]
-  })
-}
-
-// These are at the edges of the two tolerances, or at the time of a shot's own picture or reading.
-const offsets = [0, 1, 3, -3, 20, -20, 21, -21, 60, -60, 61, -61]
-type OffsetChoice = Int where 0 <= it < 12
-
-type Instruments = both | reversed | field_only
-
-fn write_plan_for(rules: Rules) {
-  var plan = sample_plan()
-  plan.timing.tolerance_ms = rules.tolerance_ms
-  plan.instruments = rules.instruments.map(name => Instrument { name })
-  write_plan(plan)
-}
-
-// `shots_ago` is 0 for the shot that's still to come.
-type ExtraStep =
-  | sound_shots(ShotCount)
-  | extra(shots_ago: ShotCount, Place, OffsetChoice)
-  | long_pause
-  | restart(is_widened: Bool, Instruments, are_logs_emptied: Bool)
-
-type ExtraSteps = List<ExtraStep> where it.size <= 12
-
-test "a shot has a count just when no extra line fits a place or is too close, whenever it's read" (
-  steps: ExtraSteps,
-) {
-  set_time_limit(120s)
-  with_lab(() => {
-    var process = start_worker(), machine = Apparatus()
-    for step in steps {
-      match step {
-        :sound_shots(count) => for _ in 0..count { machine.cycle() }
-        :extra(shots_ago, place, choice) => {
-          number = machine.runs.size - shots_ago % (machine.runs.size + 1)
-          machine.log_extra(Extra { number, place, offset_ms: offsets[choice] })
-          wait(1s)
-          if process.exit_code() == 0 { process = start_worker() }
-        }
-        :long_pause => wait(7s)  // A line that has no trigger yet is reported meanwhile.
-        :restart(is_widened, instruments, are_logs_emptied) => {
-          if process.exit_code() is none { process.signal(:kill) }
-          if are_logs_emptied {
-            write_file("lab/in/camera.log", "")
-            for name in machine.rules.instruments { write_file("lab/in/readings/{name}.log", "") }
-          }
-
-          machine.rules = Rules {
-            tolerance_ms: if is_widened { 60 } else { 20 },
-            instruments: match instruments {
-              :both => ["laser", "field"]
-              :reversed => ["field", "laser"]
-              :field_only => ["field"]
-            },
-          }
-
-          write_plan_for(machine.rules)
-          process = start_worker()
-        }
-      }
-
-      check_doubled_places(machine)
-    }
-
-    finish(process, edit machine)
-    check_doubled_places(machine)
-  })
-}
-
-fn check_doubled_places(machine: Apparatus) {
-  // A stray has to wait for its trigger first.
-  var rows = result_rows()
-  if machine.runs.any(run => machine.has_close_stray(run) and rows[run.number].atoms is not none) {
-    wait(6s)
-    rows = result_rows()
-  }
-
-  for run in machine.runs {
-    (row, places) = (rows[run.number], machine.doubled_places(run))
-    if places.is_empty() and not machine.has_close_stray(run) {
-      expect row.atoms == run.atoms and row.field == run.number
-    } else {
-      expect row is Row { status: "doubtful", atoms: none, field: none, .. }
-      expect places.any(place => row.note == "more than one {place.title}")
-        or (machine.has_close_stray(run) and row.note == stray_note)
-    }
-  }
 }
 
 test "with a light region, identical clouds get identical counts, and it's then fixed" {
@@ -1165,224 +982,5 @@ test "a shot isn't kept while it's still open which reference fixes its size" {
     start_worker().signal(:kill)
     if side == 1 { return expect_not_kept("3", "it was doubtful: {other_size}") }
     expect run_command("keep lab 3").exit_code == 0
-  })
-}
-
-const stray_note = "a stray picture is too close"
-
-test "a shot that took a picture of one whose trigger was garbled doesn't count" {
-  with_lab(() => {
-    write_plan(small_plan())
-    process = start_worker()
-    FakeShot(0).log()
-    wait(1s)
-
-    FakeShot { ..FakeShot(1), delays: [100, 300] }.log()
-    apparatus.append("sequencer.log", "44#0 -1")
-    FakeShot { time: 4400, pictures: Pictures { atoms: [76] } }.log()
-    FakeShot(2).log()
-    wait(1s)
-
-    // The target has been reached, but the strays are still waiting for their trigger.
-    expect run_command("results lab").stdout.contains("\n1,a,4000,accepted,2398,0,2,\n")
-    expect process.exit_code() is none
-
-    wait(5s)
-    expect run_command("results lab").stdout.contains("\n1,a,4000,doubtful,,,,{stray_note}\n")
-    expect process.stderr().ends_with("shot 1 (a) was doubtful: {stray_note}\n")
-    expect read_file("lab/out/requests.txt") == "3 a\n4 reference\n"
-  })
-}
-
-test "run only waits for a stray that's too close to a count, and one with no setup is exempt" {
-  (strays, is_too_close): (List<Int>, Bool) =
-    each(([1700, 1900], true), ([1740], true), ([1741], false), ([7100, 7300, 7500, 7700], false))
-  with_lab(() => {
-    write_lab_with_shot_0_unjudged()
-    change_plan((edit plan) => plan.timing.wait_ms = 500)
-    for time in strays { log_extra_picture(time, 120) }
-
-    result = run_command("run lab")
-    expect result.exit_code == 0
-    expect result.stdout
-      == "{small_pending}\nThe latest reference, shot 3, passed.\n\n{small_finished}\n\n"
-    expect if is_too_close { result.stderr.contains(stray_note) } else { result.stderr == "" }
-    expect run_command("results lab").stdout.lines()[1..] == [
-      if is_too_close {
-        "0,reference,1000,doubtful,,,,{stray_note}"
-      } else {
-        "0,reference,1000,passed,693,,,"
-      },
-      "1,reference,4000,passed,693,,,",
-      "2,a,7000,accepted,693,1,3,",
-      "3,reference,10000,passed,693,,,",
-    ]
-  })
-}
-
-table Pace | atoms_ms: Int | probe_ms: Int | dark_ms: Int | tolerance_ms: Int {
-  even     | 100           | 300           | 500          | 20
-  loose    | 100           | 300           | 500          | 60
-  uneven   | 50            | 200           | 520          | 10
-}
-
-fn Pace.delays(self) -> [Int; 3] { [@atoms_ms, @probe_ms, @dark_ms] }
-
-fn write_plan_at(pace: Pace) {
-  var plan = small_plan()
-  plan.settings[0].target = 99
-  (atoms_ms, probe_ms, dark_ms) = (pace.atoms_ms, pace.probe_ms, pace.dark_ms)
-  plan.timing = Timing { atoms_ms, probe_ms, dark_ms, tolerance_ms: pace.tolerance_ms }
-  write_plan(plan)
-}
-
-// A logged trigger. A warm-up has no number.
-data Firing { time: Int, pace: Pace, number: Int?, note: Text = "" }
-
-fn is_due(pace: Pace, trigger: Int, delay: Int, picture: Int) -> Bool {
-  (picture - trigger - delay).abs() <= pace.tolerance_ms
-}
-
-fn has_place(pace: Pace, trigger: Int, picture: Int) -> Bool {
-  pace.delays().any(delay => is_due(pace, trigger, delay, picture))
-}
-
-// The note that README.md's rules give a shot, if these pictures have waited in vain.
-fn model_note(shot: Firing, firings: [Firing], pictures: [Int], strays: [Int]) -> Text {
-  pace = shot.pace
-  for at, name in ["atoms", "probe", "dark"] {
-    if pictures.count(picture => is_due(pace, shot.time, pace.delays()[at], picture)) > 1 {
-      return "more than one {name} picture"
-    }
-  }
-
-  for stray in strays {
-    if firings.any(other => has_place(pace, other.time, stray)) { continue }
-    for own in pictures.filter(picture => has_place(pace, shot.time, picture)) {
-      for (first, second) in [(0, 1), (0, 2), (1, 2)] {
-        apart = pace.delays()[second] - pace.delays()[first]
-        if ((stray - own).abs() - apart).abs() <= 2 * pace.tolerance_ms { return stray_note }
-      }
-    }
-  }
-
-  ""
-}
-
-type Jitter = Int where -10 <= it <= 10
-type Offset = Int where -1100 <= it <= 1100
-type Firer = sequencer | warm_up | unlogged
-
-// A picture's offset is from the latest trigger.
-type StrayStep =
-  | fire(Firer, gap: u8, Jitter)
-  | picture(Offset)
-  | long_pause
-  | restart(Pace, is_log_emptied: Bool)
-
-type StraySteps = List<StrayStep> where it.size <= 12
-
-test "a shot has a count just when no stray is too close, whenever it comes and whatever the plan" (
-  first: Pace,
-  steps: StraySteps,
-) {
-  set_time_limit(120s)
-  with_lab(() => {
-    write_plan_at(first)
-    var process = start_worker(), pace = first, clock = 2000
-    var firings = List<Firing>(), pictures = List<Int>(), strays = List<Int>()
-    for step in [StrayStep.fire(:sequencer, 0, 0)] + steps + [:long_pause] {
-      match step {
-        :fire(firer, gap, jitter) => {
-          clock += 621 + 2 * Int(gap)  // No two triggers overlap, at any pace.
-          shots = firings.count(firing => firing.number is not none)
-          delays = pace.delays()[..].map(delay => delay + jitter)
-          number: Int? = match firer {
-            :sequencer => shots
-            :warm_up => -1
-            :unlogged => none
-          }
-
-          FakeShot { time: clock, number, delays }.log()
-          if number is some(logged) {
-            firings.push(Firing { time: clock, pace, number: Size.of(logged) })
-          }
-
-          for delay in delays { pictures.push_unique(clock + delay) }
-        }
-        :picture(offset) => {
-          apparatus.append("camera.log", "{clock + offset}")
-          pictures.push_unique(clock + offset)
-        }
-        :long_pause => {
-          wait(6s)
-          strays += pictures.filter(
-            time => not firings.any(own => has_place(own.pace, own.time, time))
-          )
-        }
-        :restart(next, is_log_emptied) => {
-          process.signal(:kill)
-          if is_log_emptied { write_file("lab/in/camera.log", "") }
-          pace = next
-          write_plan_at(pace)
-          process = start_worker()
-        }
-      }
-
-      wait(200ms)
-      rows =
-        run_command("results lab").stdout.lines().map(line => line.split(',').map(cell => "{cell}"))
-      for at in 0..firings.size {
-        number = firings[at].number else continue
-        if firings[at].note == "" {
-          firings[at].note = model_note(firings[at], firings, pictures, strays)
-        }
-
-        (atoms, note) = (rows[number + 1][4], rows[number + 1][7])
-        expect note == firings[at].note and atoms == if note == "" { "693" } else { "" }
-      }
-    }
-  })
-}
-
-test "a shot isn't kept beside a picture that may be a stray, and a later stray takes it back" {
-  is_kept_first = each(false, true)
-  with_lab(() => {
-    write_wild_lab()
-    if is_kept_first { expect run_command("keep lab 2").exit_code == 0 }
-    apparatus.append("camera.log", "7700")
-    start_worker().signal(:kill)
-    if not is_kept_first {
-      expect_not_kept("2", "it may be that {stray_note}, so run the worker first")
-    }
-
-    write_file("lab/in/camera.log", "")
-    process = start_worker()
-    wait(5s)
-    process.signal(:kill)
-    expect process.stderr() == "shot 2 (a) was doubtful: {stray_note}\n"
-    expect_not_kept("2", "it was doubtful: {stray_note}")
-  })
-}
-
-test "a picture is no stray if its trigger comes while it waits, and then run finishes at once" {
-  with_lab(() => {
-    finish_small_lab()
-    FakeShot { time: 7600 }.log()
-    process = start_worker()
-    expect process.exit_code() is none
-
-    apparatus.append("sequencer.log", "7600 -1")
-    wait(1s)
-    expect process.exit_code() == 0 and process.stderr() == ""
-  })
-}
-
-test "a change of timing makes no strays of pictures that were taken before it, but read after" {
-  with_lab(() => {
-    finish_small_lab()
-    FakeShot { time: 7600, number: -1 }.log()
-    change_plan((edit plan) => plan.timing.atoms_ms = 50)
-    expect run_command("run lab") == CommandResult { stdout: "{small_finished}\n\n" }
   })
 }

@@ -117,3 +117,5 @@ pub fn expect_not_kept(number: Str, reason: Str) {
     == CommandResult { exit_code: 1, stderr: "shots: shot {number} can't be kept: {reason}\n" }
   expect output_files() == before
 }
+
+pub const stray_note = "a stray picture is too close"
