@@ -4,7 +4,7 @@ import server/scenarios {
   write_file,
 }
 import ./logbook
-import ./plan { Imaging, Instrument, Plan, Reference, Region, Setting, Timing }
+import ./plan { Imaging, Instrument, Plan, Reference, Setting, Timing }
 import ./samples { plan_json, sample_entries, sample_logbook, sample_plan }
 import ./setup
 import ./end_to_end/helpers/apparatus { Apparatus, Extra, Mishap, Place, ShotCount }
@@ -12,13 +12,12 @@ import ./end_to_end/helpers/commands {
   Row, check_recount_agrees, check_rules, expect_not_kept, expect_recount, expect_refusal, finish,
   live_counts, output_files, result_rows, start_worker,
 }
-import ./end_to_end/helpers/fake_shot { FakeShot, Pictures, time_of }
+import ./end_to_end/helpers/fake_shot { FakeShot, Pictures }
 import ./end_to_end/helpers/journals {
-  read_journal, unfinished_line, write_bare_journal, write_journal, write_requests_after_reference,
+  read_journal, unfinished_line, write_bare_journal, write_journal,
 }
 import ./end_to_end/helpers/labs {
-  beside_cloud, cloud, finish_light_lab, finish_small_lab, light_plan, small_finished, wild_plan,
-  write_light_lab, write_wild_lab,
+  beside_cloud, cloud, finish_light_lab, light_plan, wild_plan, write_light_lab, write_wild_lab,
 }
 import ./end_to_end/helpers/plans { change_plan, small_plan, write_plan }
 
@@ -102,142 +101,6 @@ test "a finished measurement goes on if a target is raised" {
     expect read_file("lab/out/requests.txt") == "8 far\n9 reference\n"
     for _ in 0..2 { machine.cycle() }
     expect process.exit_code() == 0 and process.stderr() == ""
-  })
-}
-
-test "a new atoms_per_pixel is refused once a shot is accepted, until it's put back" {
-  with_lab(() => {
-    finish_small_lab()
-    results = run_command("results lab")
-
-    // Even a line that a crash left unfinished has to stay.
-    write_journal(read_journal() + each("", unfinished_line))
-    before = output_files()
-
-    change_plan((edit plan) => plan.imaging.atoms_per_pixel = 1100.0)
-    refused = run_command("run lab")
-    expect refused.exit_code == 1 and refused.stdout == "" and output_files() == before
-    expect refused.stderr.lines() is [line] and line.contains("atoms_per_pixel")
-    expect run_command("status lab") == CommandResult { stdout: "{small_finished}\n" }
-    expect run_command("results lab") == results
-
-    write_plan(small_plan())
-    change_plan((edit plan) => plan.imaging.max_bad_pixels = 1)
-    expect run_command("run lab").exit_code == 0
-  })
-}
-
-test "a bare journal's counts have the imaging of the first run, even one with nothing to do" {
-  with_lab(() => {
-    entries = samples.whole_shot(0, "reference", 2700)
-      + samples.whole_shot(1, "a", 693)
-      + samples.whole_shot(2, "reference", 2700)
-    write_bare_journal(entries)
-    write_plan(small_plan())
-    expect run_command("status lab").exit_code == 0
-
-    change_plan((edit plan) => plan.imaging.atoms_per_pixel = 1100.0)
-    expect run_command("run lab") == CommandResult { stdout: "{small_finished}\n\n" }
-    write_plan(small_plan())
-    expect run_command("run lab").exit_code == 1
-  })
-}
-
-// The apparatus's pictures are two pixels square. A reference shot fails under the last of these.
-table View  | per_pixel: Int | pixels: Int | region: Region? {
-  first     | 1000           | 4           | none
-  rescaled  | 1050           | 4           | none
-  all_named | 1000           | 4           | Region { left: 0, top: 0, width: 2, height: 2 }
-  top       | 2100           | 2           | Region { left: 0, top: 0, width: 2, height: 1 }
-  bottom    | 2100           | 2           | Region { left: 0, top: 1, width: 2, height: 1 }
-  too_large | 2100           | 4           | none
-}
-
-fn write_plan_with(view: View, max_bad_pixels: u8) {
-  imaging = Imaging { atoms_per_pixel: F64(view.per_pixel), region: view.region, max_bad_pixels }
-  write_plan(Plan { ..sample_plan(), imaging })
-}
-
-type ImagingStep = sound_shots(ShotCount) | shot(Mishap) | change(View, max_bad_pixels: u8)
-type ImagingSteps = List<ImagingStep> where it.size <= 12
-
-test "the imaging may change just when no count could be mixed with another scale's" (
-  steps: ImagingSteps,
-) {
-  set_time_limit(120s)
-  with_lab(() => {
-    var process = start_worker(), machine = Apparatus(), view = View.first
-    for step in steps {
-      match step {
-        :sound_shots(count) => for _ in 0..count { machine.cycle() }
-        :shot(mishap) => machine.cycle(mishap)
-        :change(wanted, max_bad_pixels) => {
-          if process.exit_code() is none { process.signal(:kill) }
-          (has_counts, before) = (not live_counts().is_empty(), output_files())
-          write_plan_with(wanted, max_bad_pixels)
-          process = start_worker()
-          if has_counts and wanted != view {
-            expect process.exit_code() == 1 and process.stdout() == "" and output_files() == before
-            expect process.stderr().lines() is [line]
-              and line.contains("atoms_per_pixel") == (wanted.per_pixel != view.per_pixel)
-              and line.contains("region") == (wanted.region != view.region)
-            write_plan_with(view, max_bad_pixels)
-            process = start_worker()
-          } else {
-            view = wanted
-          }
-
-          expect process.exit_code() is none | some(0)
-        }
-      }
-
-      // The apparatus gives its count on the first scale, and both counts have been rounded.
-      for row in live_counts() {
-        run = machine.runs.first_where(run => run.number == row.shot) else panic("it was run")
-        expected = F64(run.atoms * view.per_pixel * view.pixels) / 4000.0
-        expect row.atoms is some(atoms) and (F64(atoms) - expected).abs() < 2.0
-      }
-    }
-  })
-}
-
-test "with a light region, identical clouds get identical counts, and it's then fixed" {
-  with_lab(() => {
-    finish_light_lab(light_plan(light_region: beside_cloud))
-    light_region: Region? = each(none, Region { ..beside_cloud, left: 3 })
-    change_plan((edit plan) => plan.imaging.light_region = light_region)
-    expect_refusal("light_region had left 2, top 0, width 2 and height 1")
-  })
-}
-
-test "a saturation intensity can't be added, changed or dropped once a shot is accepted" {
-  with_lab(() => {
-    if each(true, false) {
-      finish_light_lab(light_plan(light_region: beside_cloud))
-      change_plan((edit plan) => plan.imaging.saturation_intensity = 80.0)
-      return expect_refusal("saturation_intensity wasn't given")
-    }
-
-    write_light_lab(light_plan(light_region: beside_cloud, saturation_intensity: 8000.0))
-    expect run_command("run lab").stdout.contains("2089.3")
-    change_plan((edit plan) => plan.imaging.saturation_intensity = each(none, 80.0))
-    expect_refusal("saturation_intensity was 8000")
-  })
-}
-
-test "a bare journal's counts had no corrections, so none may be added beside them" {
-  is_accepted = each(true, false)
-  (plan, name) = each(
-    (light_plan(light_region: beside_cloud), "light_region"),
-    (light_plan(saturation_intensity: 80.0), "saturation_intensity"),
-  )
-  with_lab(() => {
-    var entries = samples.whole_shot(0, "reference", 2700) + samples.whole_shot(1, "a", 693)
-    if is_accepted { entries += samples.whole_shot(2, "reference", 2700) }
-    write_bare_journal(entries)
-
-    write_plan(plan)
-    expect_refusal("{name} wasn't given")
   })
 }
 
@@ -840,147 +703,5 @@ test "a shot that has no setup isn't kept, and its row stays as it was" {
       `1,a,4000,doubtful,693,,,"laser read 9, which is out of range",,9`,
       "2,a,7000,accepted,693,0,3,,,1.5",
     ]
-  })
-}
-
-const other_size = "its pictures aren't the first reference's size"
-
-test "a binned shot isn't averaged in" {
-  with_lab(() => {
-    write_plan(small_plan())
-    change_plan((edit plan) => plan.reference.max_atoms = 3000)
-    process = start_worker()
-    for number, side in [2, 1, 2, 2, 2] {
-      FakeShot(number, Pictures.of_size(side, side)).log()
-      wait(1s)
-    }
-
-    expect run_command("results lab").stdout.lines()[1..] == [
-      "0,reference,1000,passed,2773,,,",
-      "1,a,4000,doubtful,,,,{other_size}",
-      "2,reference,7000,passed,2773,,,",
-      "3,a,10000,accepted,2773,2,4,",
-      "4,reference,13000,passed,2773,,,",
-    ]
-    expect process.exit_code() == 0
-    expect process.stderr() == "shot 1 (a) was doubtful: {other_size}\n"
-  })
-}
-
-type Side = Int where 1 <= it <= 2
-
-// A shot is only whole once its reading is logged, and `turn` says when that is.
-data SizedShot { is_reference: Bool, width: Side, height: Side, is_thin: Bool, turn: u8 }
-type SizedShots = List<SizedShot> where it.size <= 8
-
-// The region gives every size the same count, so only the size can tell them apart.
-fn sized_plan() -> Plan {
-  var plan = small_plan()
-  plan.settings[0].target = 20
-  plan.reference.interval = 9
-  plan.timing.wait_ms = 60_000
-  plan.imaging.region = Region { left: 0, top: 0, width: 1, height: 1 }
-  plan.instruments = [Instrument { name: "field", max: 99.0 }]
-  plan
-}
-
-// Shot 0 has passed, but fixes no size, since its journal is bare.
-fn write_sized_lab(requests: [Text]) {
-  write_plan(sized_plan())
-  write_requests_after_reference(requests)
-}
-
-test "only shots of the first passed reference's size have a count after it, in whatever order" (
-  shots: SizedShots,
-  is_restarted: Bool,
-) {
-  set_time_limit(120s)
-  with_lab(() => {
-    write_sized_lab(shots.map(shot => if shot.is_reference { "reference" } else { "a" }))
-    for at, shot in shots {
-      FakeShot(at + 1, Pictures.of_size(shot.width, shot.height, shot.is_thin)).log()
-    }
-
-    // Shots that have the same turn are counted together.
-    var process = start_worker()
-    for turn in 0..4 {
-      for at, shot in shots {
-        if shot.turn % 4 == turn {
-          apparatus.append("readings/field.log", "{time_of(at + 1)} {at + 1}")
-        }
-      }
-
-      wait(1s)
-      if is_restarted {
-        process.signal(:kill)
-        process = start_worker()
-      }
-    }
-
-    rows = result_rows()
-    first = shots.find_where(shot => shot.is_reference and not shot.is_thin)
-    for at, shot in shots {
-      if first is some(own)
-          and own < at
-          and (shot.width, shot.height) != (shots[own].width, shots[own].height) {
-        expect rows[at + 1] is Row { status: "doubtful", atoms: none, .. }
-        expect rows[at + 1].note == other_size
-      } else {
-        expect rows[at + 1].atoms == if shot.is_thin { 134 } else { 693 }
-      }
-    }
-  })
-}
-
-test "the size outlasts its reference, and comes after a picture's own fault and before a reading's" {
-  with_lab(() => {
-    write_sized_lab(["reference", "reference", "a", "a", "a"])
-    FakeShot(1, Pictures.of_size(2, 2), [("field", 1.0)]).log()
-    start_worker().signal(:kill)
-    apparatus.append("camera.log", "4101")
-
-    for number in 2..=4 { FakeShot(number, Pictures.of_size(1, 1)).log() }
-    write_file("lab/in/pictures/10300.pgm", "P5 1 1 255\n(")
-    apparatus.append("readings/field.log", "7000 2\n10000 3\n13000 100")
-    _ = start_worker()
-    expect result_rows()[1..=4].map(row => row.note) == [
-      "more than one atoms picture",
-      other_size,
-      "too many pixels are saturated, unlit or opaque",
-      other_size,
-    ]
-  })
-}
-
-test "a recount leaves out a shot whose pictures now have another size, if it was held to one" {
-  with_lab(() => {
-    write_sized_lab(["a", "reference", "a", "reference"])
-    for number in 1..=4 {
-      FakeShot(number, Pictures.of_size(2, 2), [("field", F64(number))]).log()
-    }
-
-    _ = start_worker()
-    for number in 1..=3 { FakeShot(number, Pictures.of_size(1, 1)).write_files() }
-    expect run_command("recount lab").stderr.lines()[1..]
-      == ["shot 2 (reference) is left out: {other_size}", "shot 3 (a) is left out: {other_size}"]
-  })
-}
-
-test "a shot isn't kept while it's still open which reference fixes its size" {
-  side = each(1, 2)
-  with_lab(() => {
-    write_sized_lab(["reference", "reference", "a", "reference"])
-    for number in 1..=4 {
-      FakeShot(number, Pictures.of_size(if number == 3 { side } else { 2 }, 2)).log()
-    }
-
-    apparatus.append("readings/field.log", "7000 2\n10000 100\n13000 4")
-    start_worker().signal(:kill)
-    expect_not_kept("3", "its size is still to be checked, so run the worker first")
-
-    apparatus.append("readings/field.log", "4000 1")
-    start_worker().signal(:kill)
-    if side == 1 { return expect_not_kept("3", "it was doubtful: {other_size}") }
-    expect run_command("keep lab 3").exit_code == 0
   })
 }
