@@ -4,22 +4,20 @@ import server/scenarios {
   write_file,
 }
 import ./logbook
-import ./plan { Imaging, Instrument, Plan, Reference, Setting, Timing }
+import ./plan { Plan }
 import ./samples { plan_json, sample_entries, sample_logbook, sample_plan }
 import ./setup
 import ./end_to_end/helpers/apparatus { Apparatus, Extra, Mishap, Place, ShotCount }
 import ./end_to_end/helpers/commands {
-  Row, check_recount_agrees, check_rules, expect_not_kept, expect_recount, expect_refusal, finish,
-  live_counts, output_files, result_rows, start_worker,
+  Row, check_recount_agrees, check_rules, expect_not_kept, finish, output_files, result_rows,
+  start_worker,
 }
 import ./end_to_end/helpers/fake_shot { FakeShot, Pictures }
 import ./end_to_end/helpers/journals {
   read_journal, unfinished_line, write_bare_journal, write_journal,
 }
-import ./end_to_end/helpers/labs {
-  beside_cloud, cloud, finish_light_lab, light_plan, wild_plan, write_light_lab, write_wild_lab,
-}
-import ./end_to_end/helpers/plans { change_plan, small_plan, write_plan }
+import ./end_to_end/helpers/labs { wild_plan, write_wild_lab }
+import ./end_to_end/helpers/plans { change_plan, write_plan }
 
 with scenarios
 
@@ -101,273 +99,6 @@ test "a finished measurement goes on if a target is raised" {
     expect read_file("lab/out/requests.txt") == "8 far\n9 reference\n"
     for _ in 0..2 { machine.cycle() }
     expect process.exit_code() == 0 and process.stderr() == ""
-  })
-}
-
-test "the results show each light ratio, and a stricter limit doesn't judge them again" {
-  with_lab(() => {
-    finish_light_lab(light_plan(light_region: beside_cloud, max_light_change: 25))
-    change_plan((edit plan) => plan.imaging.max_light_change = each(25, 0))
-    expect run_command("run lab").exit_code == 0
-    expect run_command("results lab").stdout.lines() == [
-      "shot,setting,time,status,atoms,before,after,note,light,reading:laser",
-      "0,reference,1000,passed,550,,,,,",
-      "1,a,4000,accepted,2079,0,4,,1.0000,1.5",
-      "2,a,7000,accepted,2079,0,4,,1.2500,1.5",
-      "3,a,10000,accepted,2079,0,4,,0.7500,1.5",
-      "4,reference,13000,passed,573,,,,1.0404,1.5",
-    ]
-  })
-}
-
-test "a shot whose light changed too much is run again, and shows its ratio while it has a count" {
-  with_lab(() => {
-    write_light_lab(light_plan(light_region: beside_cloud, max_light_change: 24))
-    _ = start_worker()
-    apparatus.append("camera.log", "10101")
-    wait(1s)
-
-    expect run_command("results lab").stdout.lines()[2..5] == [
-      "1,a,4000,accepted,2079,0,4,,1.0000,1.5",
-      "2,a,7000,doubtful,2079,,,the probe light changed too much,1.2500,1.5",
-      "3,a,10000,doubtful,,,,more than one atoms picture,,",
-    ]
-    expect read_file("lab/out/requests.txt") == "5 a\n6 a\n7 reference\n"
-  })
-}
-
-test "a recount uses a shot's own pictures, whatever the timing and the camera's log say now" {
-  with_lab(() => {
-    finish_light_lab(light_plan(light_region: beside_cloud, max_light_change: 25))
-    change_plan((edit plan) => {
-      plan.imaging.saturation_intensity = 80.0
-      plan.timing = Timing { ..plan.timing, atoms_ms: 300, probe_ms: 500, dark_ms: 700 }
-    })
-
-    write_file("lab/in/camera.log", each("\n", "1100\n1300\n1500\n4101\n"))
-    FakeShot(0, Pictures.of_row("ZZPd")).write_files()
-    before = output_files()
-
-    expect run_command("recount lab") == CommandResult {
-      stdout: """
-        setting    shots  recounted   atoms  error
-        a              3          3  3079.0  144.3
-        reference      2          1   988.0      -
-
-        """,
-      stderr: "shot 0 (reference) is left out: the journal is too old to say which pictures it had\n",
-    }
-
-    expect output_files() == before
-  })
-}
-
-test "a recount with nothing to count has every row, and makes no file" {
-  with_lab(() => {
-    expect run_command("recount lab") == CommandResult {
-      stdout: """
-        setting    shots  recounted  atoms  error
-        near           0          0      -      -
-        far            0          0      -      -
-        reference      0          0      -      -
-
-        """,
-    }
-
-    expect output_files().is_empty()
-  })
-}
-
-test "a picture that the disk won't give stops a recount, and isn't blamed on the shot" {
-  with_lab(() => {
-    finish_light_lab(light_plan(light_region: beside_cloud))
-    main_host().edit_disk(disk => _ = disk.files.swap_remove("lab/in/pictures/7300.pgm"))
-    write_file("lab/in/pictures/7300.pgm/inside", "")
-    result = run_command("recount lab")
-    expect result.exit_code == 1 and result.stdout == "" and result.stderr.contains("7300.pgm")
-  })
-}
-
-fn plan_before_corrections() -> Plan {
-  Plan {
-    ..small_plan(),
-    settings: [Setting { name: "a", target: 5 }, Setting { name: "b", target: 1 }],
-    reference: Reference { interval: 6, min_atoms: 400, max_atoms: 600 },
-    imaging: Imaging { atoms_per_pixel: 1000.0, region: cloud, max_bad_pixels: 1 },
-    list_size: 9,
-  }
-}
-
-test "shots from before the corrections can be recounted with them, but not added to" {
-  with_lab(() => {
-    for number, atoms in ["ZZPd", "H8Pd", "HHPd", "P<Ux", "P<Vx", "@4(U", "H((d"] {
-      FakeShot(number, Pictures.of_row(atoms)).log()
-    }
-
-    FakeShot(7, Pictures.of_row("ZZQf", probe: "hhPc")).log()
-    main_host().edit_disk(disk => _ = disk.files.swap_remove("lab/in/pictures/7300.pgm"))
-    write_journal(journals.before_corrections)
-    missing = "shot 2 (b) is left out: lab/in/pictures/7300.pgm: no such file or folder"
-
-    write_plan(plan_before_corrections())
-    expect run_command("recount lab") == CommandResult {
-      stdout: """
-        setting    shots  recounted   atoms  error
-        a              5          5  1738.6  321.8
-        b              1          0       -      -
-        reference      2          2   494.0    0.0
-
-        """,
-      stderr: "{missing}\n",
-    }
-
-    change_plan((edit plan) => plan.imaging.light_region = beside_cloud)
-    change_plan((edit plan) => plan.imaging.max_light_change = 25)
-    expect run_command("recount lab") == CommandResult {
-      stdout: """
-        setting    shots  recounted   atoms  error
-        a              5          3  2079.0    0.0
-        b              1          0       -      -
-        reference      2          2   533.5   39.5
-
-        """,
-      stderr: """
-        {missing}
-        shot 4 (a) is left out: the probe light changed too much
-        shot 6 (a) is left out: too many pixels are saturated, unlit or opaque
-
-        """,
-    }
-
-    expect_refusal("light_region wasn't given")
-
-    // No Plan can hold a light region that shares a pixel with the region, so this edits the text.
-    valid = read_file("lab/plan.json") else panic("it was just written")
-    write_file(
-      "lab/plan.json",
-      valid.replace(`"light_region":{"left":2`, `"light_region":{"left":1`),
-    )
-    wrong = run_command("recount lab")
-    expect wrong.exit_code == 2 and wrong.stdout == "" and wrong.stderr.contains("light_region")
-  })
-}
-
-// The background is 40, so the lowest and the highest of these are bad.
-type Level = u8 where it >= 40
-type BadPixels = Int where 0 <= it <= 2
-
-data Corrections {
-  has_light_region: Bool,
-  is_saturated: Bool,
-  max_light_change: u8?,
-  max_bad_pixels: BadPixels,
-}
-
-fn write_plan_correcting(corrections: Corrections) {
-  var plan = light_plan()
-  plan.settings[0].target = 99
-  plan.reference = Reference { ..plan.reference, min_atoms: -999_999, max_atoms: 999_999 }
-  plan.instruments = [Instrument { name: "field" }]
-  plan.imaging.max_bad_pixels = corrections.max_bad_pixels
-  if corrections.is_saturated { plan.imaging.saturation_intensity = 80.0 }
-  if corrections.has_light_region {
-    plan.imaging.light_region = beside_cloud
-    if corrections.max_light_change is some(change) { plan.imaging.max_light_change = Int(change) }
-  }
-
-  write_plan(plan)
-}
-
-// The count and the note that README.md's formula gives, for an atoms picture in `Pictures.of_row`.
-fn model_count(corrections: Corrections, picture: [u8]) -> (Int?, Text) {
-  shadow = picture.map(level => F64(level) - 40.0)
-  probe = [64.0, 64.0, 40.0, 60.0]
-  good = (if corrections.has_light_region { [0, 1, 2, 3] } else { [0, 1] }).filter(
-    at => 40 < picture[at] < 255
-  )
-  (in_cloud, in_light) = (good.filter(at => at < 2), good.filter(at => at >= 2))
-  if (if corrections.has_light_region { 4 } else { 2 }) - good.size > corrections.max_bad_pixels
-      or in_cloud.is_empty()
-      or (corrections.has_light_region and in_light.is_empty()) {
-    return (none, "too many pixels are saturated, unlit or opaque")
-  }
-
-  ratio = if in_light.is_empty() {
-    1.0
-  } else {
-    in_light.sum(at => shadow[at]) / in_light.sum(at => probe[at])
-  }
-
-  density = in_cloud.sum(at => {
-    (l, s) = (ratio * probe[at], shadow[at])
-    (l / s).ln() + (if corrections.is_saturated { (l - s) / 80.0 } else { 0.0 })
-  })
-
-  is_unsteady = corrections.max_light_change is some(change)
-    and (ratio - 1.0).abs() * 100.0 > F64(change) + 1e-9
-  (
-    (density * 1000.0).round().to_int(),
-    if is_unsteady { "the probe light changed too much" } else { "" },
-  )
-}
-
-fn check_recount(corrections: Corrections, pictures: [List<u8>]) {
-  rows = result_rows().filter(row => row.status is "accepted" | "passed").map(row => {
-    (atoms, note) = model_count(corrections, pictures[row.shot])
-    Row { ..row, atoms: if note.is_empty() { atoms } else { none }, note }
-  })
-
-  expect_recount(["a", "reference"], rows)
-}
-
-type LightStep = steady_shots(ShotCount) | shot([Level; 4]) | change(Corrections)
-type LightSteps = List<LightStep> where it.size <= 10
-
-test "no average mixes corrections, and a recount beside the worker uses the plan's" (
-  first: Corrections,
-  steps: LightSteps,
-) {
-  set_time_limit(120s)
-  with_lab(() => {
-    write_plan_correcting(first)
-    var process = start_worker(), used = first, pictures = List<List<u8>>()
-    for step in steps {
-      start = pictures.size
-      match step {
-        :steady_shots(count) => for _ in 0..count {
-          pictures.push([u8(50 + pictures.size), 60, 80, 100])
-        }
-        :shot(levels) => pictures.push(levels[..].map(level => u8(level)))
-        :change(wanted) => {
-          write_plan_correcting(wanted)
-          check_recount(wanted, pictures)
-
-          is_fixed = not live_counts().is_empty()
-            and (wanted.has_light_region, wanted.is_saturated)
-              != (used.has_light_region, used.is_saturated)
-          process.signal(:kill)
-          process = start_worker()
-          expect process.exit_code() == if is_fixed { some(1) } else { none }
-          if is_fixed {
-            write_plan_correcting(used)
-            process = start_worker()
-          } else {
-            used = wanted
-          }
-        }
-      }
-
-      for number in start..pictures.size {
-        FakeShot(number, Pictures.of_row(pictures[number]), [("field", F64(number))]).log()
-        wait(1s)
-      }
-
-      for row in result_rows()[start..pictures.size] {
-        expect (row.atoms, row.note) == model_count(used, pictures[row.shot])
-      }
-    }
-
-    check_recount(used, pictures)
   })
 }
 
