@@ -10,11 +10,11 @@ import /src/setup
 import ./helpers/apparatus { Apparatus, Extra, Mishap, Place, ShotCount }
 import ./helpers/commands {
   Row, check_recount_agrees, check_rules, expect_not_kept, finish, output_files, result_rows,
-  start_worker,
+  start_worker, stray_note,
 }
 import ./helpers/fake_shot { FakeShot, Pictures }
 import ./helpers/journals { read_journal, unfinished_line, write_bare_journal, write_journal }
-import ./helpers/labs { wild_plan, write_wild_lab }
+import ./helpers/labs { wild_plan, write_lab_with_waiting_picture, write_wild_lab }
 import ./helpers/plans { change_plan, write_plan }
 
 with scenarios
@@ -131,6 +131,29 @@ test "once its replacement is requested, a shot is only kept if the target is ra
     change_plan((edit plan) => plan.settings[0].target = 4)
     expect run_command("keep lab 1").stdout.ends_with("Every setting has reached its target.\n")
     expect run_command("run lab").exit_code == 0
+  })
+}
+
+test "a lack of room is named ahead of a picture that may be a stray, which only stops its own shot" {
+  with_lab(() => {
+    write_lab_with_waiting_picture()
+    for number in ["1", "2"] {
+      expect_not_kept(
+        number,
+        "a has as many shots accepted, pending and requested as its target, so raise that first",
+      )
+    }
+
+    change_plan((edit plan) => plan.settings[0].target = 5)
+    expect_not_kept("2", "it may be that {stray_note}, so run the worker first")
+    expect run_command("keep lab 1") == CommandResult {
+      stdout: """
+        setting  target  accepted  pending  requested  needs  atoms  error
+        a             5         1        0          3      4  916.0      -
+        The latest reference, shot 3, passed.
+
+        """,
+    }
   })
 }
 

@@ -1,8 +1,10 @@
 // The instruments' logs may have odd lines, and may be copied or begun again.
-import server/scenarios { main_host, wait, write_file }
+import server/scenarios { main_host, run_command, wait, write_file }
 import /src/main { with_lab }
 import ./helpers/apparatus { Apparatus }
 import ./helpers/commands { finish, result_rows, start_worker }
+import ./helpers/fake_shot { FakeShot }
+import ./helpers/plans { small_plan, write_plan }
 
 with scenarios
 
@@ -22,6 +24,51 @@ test "what belongs to no request is reported, and changes nothing" {
       "the laser reading at 70000 matches no trigger",
       "the picture at 999999999999999 matches no trigger",
     ]
+  })
+}
+
+test "lines that match no trigger are reported by time, and those of one time in the plan's order" {
+  with_lab(() => {
+    for log in ["readings/field.log", "readings/laser.log"] {
+      apparatus.append(log, "70000 10\n60000 10")
+    }
+
+    apparatus.append("camera.log", "70000")
+    process = start_worker()
+    wait(6s)
+    expect process.stderr().lines() == [
+      "the laser reading at 60000 matches no trigger",
+      "the field reading at 60000 matches no trigger",
+      "the picture at 70000 matches no trigger",
+      "the laser reading at 70000 matches no trigger",
+      "the field reading at 70000 matches no trigger",
+    ]
+  })
+}
+
+test "after a restart, a shot is only given a picture whose line is read again, and in time" {
+  (pause, is_in_time) = each((4s, true), (7s, false))
+  with_lab(() => {
+    write_plan(small_plan())
+    FakeShot { time: 1000 }.log()
+    start_worker().signal(:kill)
+
+    // A line's 5.5 s begin when this run reads it, whatever the journal has.
+    write_file("lab/in/camera.log", "")
+    process = start_worker()
+    wait(3s)
+    FakeShot { time: 1000 }.log()
+    wait(pause)
+    apparatus.append("sequencer.log", "1000 0")
+    wait(6s)
+    expect run_command("results lab").stdout.lines()[1]
+      == if is_in_time {
+        "0,reference,1000,passed,693,,,"
+      } else {
+        "0,reference,1000,incomplete,,,,no atoms picture"
+      }
+
+    expect process.stderr().count("matches no trigger") == if is_in_time { 0 } else { 3 }
   })
 }
 

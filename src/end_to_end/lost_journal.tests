@@ -5,7 +5,7 @@ import /src/samples
 import ./helpers/apparatus { Apparatus, ShotCount }
 import ./helpers/commands { finish, output_files, result_rows, start_worker }
 import ./helpers/journals { read_journal, write_bare_journal, write_journal }
-import ./helpers/labs { small_finished, write_wild_lab }
+import ./helpers/labs { small_finished, write_lab_with_waiting_picture, write_wild_lab }
 import ./helpers/plans { small_plan, write_plan }
 
 with scenarios
@@ -26,6 +26,15 @@ test "a count that's changed in the journal stops every command" {
     }
 
     expect read_journal() == changed
+  })
+}
+
+test "a doubtful shot's count is guarded by the checksums too" {
+  with_lab(() => {
+    write_lab_with_waiting_picture()
+    write_journal(read_journal().replace(`"atoms":916`, `"atoms":917`))
+    result = run_command("status lab")
+    expect result.exit_code == 1 and result.stdout == "" and result.stderr.contains("it's damaged")
   })
 }
 
@@ -107,6 +116,11 @@ test "a journal is missed if it's gone, though its folder only has an empty requ
   with_lab(() => {
     write_file("lab/out/requests.txt", "")
     expect_lost_end()
+    expect run_command("status lab").stdout.lines()[1..] == [
+      "near          3         0        0          0      3      -      -",
+      "far           2         0        0          0      2      -      -",
+      "No reference shot has come in yet.",
+    ]
   })
 }
 

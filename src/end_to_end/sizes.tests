@@ -3,14 +3,12 @@ import server/scenarios { run_command, wait, write_file }
 import /src/main { with_lab }
 import /src/plan { Instrument, Plan, Region }
 import ./helpers/apparatus
-import ./helpers/commands { Row, expect_not_kept, result_rows, start_worker }
+import ./helpers/commands { Row, expect_not_kept, other_size, result_rows, start_worker }
 import ./helpers/fake_shot { FakeShot, Pictures, time_of }
 import ./helpers/journals { write_requests_after_reference }
 import ./helpers/plans { change_plan, small_plan, write_plan }
 
 with scenarios
-
-const other_size = "its pictures aren't the first reference's size"
 
 // The region gives every size the same count, so only the size can tell them apart.
 fn sized_plan() -> Plan {

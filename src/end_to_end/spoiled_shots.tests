@@ -1,8 +1,13 @@
 // A shot that goes wrong is reported and run again, and the others count.
-import server/scenarios { becomes_true, wait, write_file }
+import server/scenarios { CommandResult, becomes_true, run_command, wait, write_file }
+import /src/logbook { Entry, Request }
 import /src/main { with_lab }
+import /src/plan { Instrument, Region }
 import ./helpers/apparatus { Apparatus, Mishap }
-import ./helpers/commands { Row, check_rules, finish, result_rows, start_worker }
+import ./helpers/commands { Row, check_rules, finish, other_size, result_rows, start_worker }
+import ./helpers/fake_shot { FakeShot, Pictures }
+import ./helpers/journals { write_bare_journal }
+import ./helpers/plans { small_plan, write_plan }
 
 with scenarios
 
@@ -59,6 +64,69 @@ test "after drift, the shots around it are run again" {
     finish(process, edit machine)
     expect result_rows().filter(row => row.status == "unconfirmed").map(row => row.shot)
       == [1, 2, 3, 5, 6]
+  })
+}
+
+test "each way for a reference to fail has its own row, and none holds up the shots after it" {
+  with_lab(() => {
+    var plan = small_plan()
+    plan.timing.wait_ms = 2000
+    plan.imaging.region = Region { left: 0, top: 0, width: 1, height: 1 }
+    plan.instruments = [Instrument { name: "laser", min: 1.0, max: 2.0 }]
+    write_plan(plan)
+    write_bare_journal(List.filled_by(10, number => {
+      Entry.requested(Request { number, subject: if number == 8 { "a" } else { "reference" } })
+    }))
+
+    laser: List<(Text, F64)> = [("laser", 1.5)]
+    FakeShot { ..FakeShot(0, readings: laser), delays: [100, 500] }.log()
+    FakeShot(1, readings: laser).log()
+    apparatus.append("sequencer.log", "4540 -1")
+    FakeShot(2, Pictures { atoms: [110] }, laser).log()
+    apparatus.append("sequencer.log", "skip 3")
+    FakeShot(4, readings: laser + [("laser", 1.6)]).log()
+    FakeShot(5, readings: laser).log()
+    FakeShot(6, Pictures.of_size(2, 1), laser).log()
+    FakeShot(7, readings: laser).log()
+    FakeShot(8, Pictures { atoms: [72] }, laser).log()
+    FakeShot(9, Pictures { atoms: [81] }, laser).log()
+
+    run = run_command("run lab")
+    expect run.exit_code == 0 and run.stderr.contains(other_size)
+    expect run.stdout.lines() == [
+      "setting  target  accepted  pending  requested  needs  atoms  error",
+      "a             1         0        1          0      1      -      -",
+      "The latest reference, shot 4, was doubtful: more than one laser reading.",
+      "",
+      "setting  target  accepted  pending  requested  needs  atoms  error",
+      "a             1         1        0          0      0  916.0      -",
+      "Every setting has reached its target.",
+      "",
+    ]
+    expect run_command("results lab").stdout.lines() == [
+      "shot,setting,time,status,atoms,before,after,note,reading:laser",
+      "0,reference,1000,incomplete,,,,no probe picture,",
+      "1,reference,4000,doubtful,,,,another trigger is too close,",
+      "2,reference,7000,drifted,134,,,134 atoms is outside 600 to 800,1.5",
+      "3,reference,,skipped,,,,,",
+      "4,reference,13000,doubtful,,,,more than one laser reading,",
+      "5,reference,16000,passed,693,,,,1.5",
+      "6,reference,19000,doubtful,,,,{other_size},",
+      "7,reference,22000,passed,693,,,,1.5",
+      "8,a,25000,accepted,916,7,9,,1.5",
+      "9,reference,28000,passed,668,,,,1.5",
+    ]
+
+    FakeShot(8, Pictures.of_size(2, 1)).write_files()
+    expect run_command("recount lab") == CommandResult {
+      stdout: """
+        setting    shots  recounted  atoms  error
+        a              1          0      -      -
+        reference      3          3  684.7    8.3
+
+        """,
+      stderr: "shot 8 (a) is left out: {other_size}\n",
+    }
   })
 }
 

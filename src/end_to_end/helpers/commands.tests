@@ -119,3 +119,4 @@ pub fn expect_not_kept(number: Str, reason: Str) {
 }
 
 pub const stray_note = "a stray picture is too close"
+pub const other_size = "its pictures aren't the first reference's size"

@@ -25,6 +25,9 @@ pub const before_corrections: [u8] = embed "../journals/before_corrections.jsonl
 // shot 4's light changed too.
 pub const before_keep: [u8] = embed "../journals/before_keep.jsonl"
 
+// Shots 1 and 2 have a wild reading. A picture that's too close to shot 2 has no trigger yet.
+pub const with_waiting_picture: [u8] = embed "../journals/with_waiting_picture.jsonl"
+
 // What a crash may leave at a journal's end.
 pub const unfinished_line = `{"crc":`
 

@@ -108,3 +108,16 @@ pub fn write_wild_lab() {
   write_journal(journals.before_keep)
   write_file("lab/out/requests.txt", "7 a\n8 a\n9 reference\n")
 }
+
+// Its setting has no room left.
+pub fn write_lab_with_waiting_picture() {
+  write_plan(Plan {
+    ..small_plan(),
+    settings: [Setting { name: "a", target: 3 }],
+    instruments: [Instrument { name: "laser", min: 1.0, max: 2.0 }],
+  })
+
+  write_journal(journals.with_waiting_picture)
+  write_file("lab/out/last_request.txt", "7\n")
+  write_file("lab/out/requests.txt", "4 a\n5 reference\n6 a\n7 a\n")
+}
