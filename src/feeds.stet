@@ -2,7 +2,7 @@
 import io
 import streams
 import system
-import ./assembler { Trigger }
+import ./triggers { Trigger }
 import ./plan { Finite, Millis }
 
 // Lines hold times, so this much of a log is enough to tell it from another.

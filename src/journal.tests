@@ -1,6 +1,6 @@
 import clock { FakeRandom }
 import system { Disks, FakeDisk, FakeLog }
-import ./plan { Finite, Millis }
+import ./plan { Finite, Millis, latest_time }
 import ./samples { sample_entries, sample_logbook, sample_plan }
 import ./sightings { Reading, Sighting }
 
@@ -25,7 +25,8 @@ test "what's saved is read back" {
   for batch in sample_entries().chunks(5) { add(batch) }
   expect read_back().ledger.shots == sample_logbook().ledger.shots
   expect read_back().details == sample_logbook().details
-  expect read_back().unrequested == sample_logbook().unrequested
+  expect read_back().triggers.list_between(0, latest_time)
+    == sample_logbook().triggers.list_between(0, latest_time)
 }
 
 // If it weren't, its line would be taken for a second reading after a restart.

@@ -1,5 +1,5 @@
 // Turns what the apparatus reports into the logbook's entries. It uses no files and no clock.
-import ./assembler { Assembler, Trigger }
+import ./assembler { Assembler }
 import ./feeds { SequencerLine }
 import ./findings { Finding, Measurement, are_in_range, has_steady_light, meets_plan }
 import ./imaging
@@ -9,6 +9,7 @@ import ./plan { Millis, Plan }
 import ./schedule { follows_reference }
 import ./setup { Setup }
 import ./sightings { Sighting }
+import ./triggers { Trigger, TriggerMap }
 
 // A whole shot whose atoms are still to be counted.
 pub data Job { number: Size, assembly: Assembly }
@@ -19,6 +20,9 @@ data Waiting { time: Millis, deadline: MonotonicTime }
 pub type Keeper {
   pub readonly book: Logbook,
   assembler: Assembler,
+  // The triggers whose shots may have a count. Unlike the others, they can't be crowded together,
+  // so it's cheap to list those near a time.
+  watched: TriggerMap<()>,
   waiting: Deque<Waiting>,  // in order of deadline
   unsaved: List<Entry>,
 }
@@ -37,12 +41,11 @@ pub type Keeper {
 
   // The assembler agrees with the logbook.
   claim @assembler.timing == @book.plan.timing
-  claim every trigger: Trigger { @book.has_heard(trigger) == @assembler.knows(trigger) }
   claim every trigger: Trigger {
     if @assembler.open.has(trigger) { @book.has_fired(trigger) }
   }
   claim every trigger: Trigger {
-    if @book.relies_on(trigger) { @assembler.watches(trigger) }
+    if @book.relies_on(trigger) { @watched.has(trigger) }
   }
 
   // A line that has been dealt with stays so.
@@ -64,7 +67,7 @@ spec fn has_no_new_risk(before: Logbook, after: Logbook) -> Bool {
 
 spec fn may_be_mixed_up(book: Logbook, own: Trigger, other: Trigger) -> Bool {
   book.relies_on(own)
-    and book.has_heard(other)
+    and book.triggers.has(other)
     and other != own
     and overlap(book.plan.timing, own.time, other.time)
 }
@@ -79,7 +82,7 @@ spec fn has_no_new_dispute(before: Logbook, after: Logbook) -> Bool {
 // This depends on the logbook alone, so a restart doesn't change it.
 spec fn is_dealt_with(book: Logbook, line: SequencerLine) -> Bool {
   match line {
-    :fired(trigger) => book.has_heard(trigger)
+    :fired(trigger) => book.triggers.has(trigger)
     :skipped(skip) => skip.number < book.ledger.first_requested or book.early_skips.has(skip)
   }
 }
@@ -127,44 +130,42 @@ pub fn Keeper.new(take book: Logbook, now: MonotonicTime) -> Keeper {
     }
   }
 
-  Keeper { book, assembler, waiting, unsaved }
+  watched = watched_triggers(book)
+  Keeper { book, assembler, watched, waiting, unsaved }
 }
 
 // Shots that an earlier run left unsettled are assembled again from the start.
 fn assembler_for(book: Logbook, now: MonotonicTime) -> Assembler {
   claim result.timing == book.plan.timing
-  claim every trigger: Trigger { book.has_heard(trigger) == result.knows(trigger) }
   claim every trigger: Trigger {
     if result.open.has(trigger) { book.has_fired(trigger) }
   }
 
-  claim every trigger: Trigger {
-    if book.relies_on(trigger) { result.watches(trigger) }
-  }
-
   var assembler = Assembler(book.plan.timing, book.plan.instruments.size)
-  for trigger in book.unrequested { assembler.note(trigger) }
   for number, details in book.details {
-    invariant every own: Trigger {
-      assembler.knows(own)
-        == (book.unrequested.has(own) or (book.has_fired(own) and own.number < number))
-    }
-
-    invariant every own: Trigger {
-      if book.relies_on(own) and own.number < number { assembler.watches(own) }
-    }
-
     trigger = Trigger { time: details.time else continue, number }
-    if book.ledger.is_fired(number) {
-      assembler.open_shot(trigger, now)
-    } else if book.relies_on(trigger) {
-      assembler.watch(trigger)
-    } else {
-      assembler.note(trigger)
-    }
+    if book.ledger.is_fired(number) { assembler.open_shot(trigger, now) }
   }
 
   assembler
+}
+
+fn watched_triggers(book: Logbook) -> TriggerMap<()> {
+  claim every trigger: Trigger {
+    if book.relies_on(trigger) { result.has(trigger) }
+  }
+
+  var watched = TriggerMap.new<()>()
+  for number, details in book.details {
+    invariant every own: Trigger {
+      if book.relies_on(own) and own.number < number { watched.has(own) }
+    }
+
+    trigger = Trigger { time: details.time else continue, number }
+    if book.relies_on(trigger) { watched.put(trigger, ()) }
+  }
+
+  watched
 }
 
 // Takes in a picture or a reading. If it's the second for a shot that has a count, that shot is
@@ -179,7 +180,7 @@ pub fn Keeper.see(edit self, sighting: Sighting, now: MonotonicTime) {
   // A shot is only spoiled if the logs dispute it, by the setup that it was judged under.
   claim only_spoils_by_logs(old @book, @book)
 
-  if part_of(@book.plan, sighting, now) is some(part) { @assembler.add(part) }
+  if part_of(@book.plan, sighting, now) is some(part) { @assembler.add(@book.triggers, part) }
   if @book.sightings.has(sighting) { return }
   @enter(:seen(sighting))
   @spoil_disputed_near(sighting.time)
@@ -206,7 +207,7 @@ fn Keeper.record_stray(edit self, time: Millis) {
   claim only_spoils_by_logs(old @book, @book) and has_no_new_dispute(old @book, @book)
   claim has_no_new_risk(old @book, @book) and has_no_new_sound_shot(old @book, @book)
   claim forgets_no_line(old @book, @book)
-  claim @book.strays.excuses_no_shot(old @book.strays)
+  claim @book.strays.has_all(old @book.strays)
 
   @enter(:stray(Stray { time }))
   @spoil_disputed_near(time)
@@ -215,7 +216,7 @@ fn Keeper.record_stray(edit self, time: Millis) {
 // True once every setting has its target, and no picture that's waiting could take a count away.
 pub fn Keeper.is_finished(self) -> Bool {
   @book.ledger.is_finished() and not @waiting.any(picture => {
-    near = @assembler.watched_between(picture.time - @book.reach_ms, picture.time + @book.reach_ms)
+    near = @watched.list_between(picture.time - @book.reach_ms, picture.time + @book.reach_ms)
     near.any(trigger => @book.is_threatened_by(trigger.number, picture.time))
   })
 }
@@ -229,7 +230,7 @@ fn Keeper.spoil_disputed_near(edit self, time: Millis) {
   claim has_no_new_risk(old @book, @book) and has_no_new_sound_shot(old @book, @book)
   claim forgets_no_line(old @book, @book)
 
-  near = @assembler.watched_between(time - @book.reach_ms, time + @book.reach_ms)
+  near = @watched.list_between(time - @book.reach_ms, time + @book.reach_ms)
   prove every number, details in @book.details {
     if details.time is some(own)
         and @book.has_disputed_count(number)
@@ -313,7 +314,7 @@ pub fn Keeper.hear(edit self, line: SequencerLine, now: MonotonicTime) {
       if skip.number < @book.ledger.first_requested or @book.early_skips.has(skip) => {}
     :skipped(skip) if @book.ledger.is_on_list(skip.number) => @skip_before(skip.number + 1)
     :skipped(skip) => @enter(:early_skip(skip))
-    :fired(trigger) if @assembler.knows(trigger) => {}
+    :fired(trigger) if @book.triggers.has(trigger) => {}
     :fired(trigger) if @book.ledger.is_on_list(trigger.number) => {
       @skip_before(trigger.number)
       @enter(:fired(trigger))
@@ -336,7 +337,7 @@ pub fn Keeper.close_shots(edit self, now: MonotonicTime) -> List<Job> {
   claim every job in result { has_own_parts(@book, job) }
 
   var jobs = List<Job>()
-  for closed in @assembler.close_shots(now) {
+  for closed in @assembler.close_shots(@book.triggers, now) {
     invariant every at, details in old @book.details { @book.details[at].time == details.time }
     invariant has_no_new_risk(old @book, @book) and has_no_new_sound_shot(old @book, @book)
 
@@ -358,7 +359,7 @@ spec fn has_own_parts(book: Logbook, job: Job) -> Bool {
 
 // Returns the parts that have waited in vain for a trigger.
 pub fn Keeper.drop_unused(edit self, now: MonotonicTime) -> List<Part> {
-  @assembler.drop_unused(now)
+  @assembler.drop_unused(@book.triggers, now)
 }
 
 // Judges what a job's shot showed.
@@ -461,17 +462,17 @@ fn Keeper.spoil_overlapping(edit self, trigger: Trigger) {
 
   claim only_spoils_near(old @book, @book, trigger) and has_no_new_dispute(old @book, @book)
   claim forgets_no_line(old @book, @book)
-  claim if (old @book).has_heard(trigger) { @book.has_heard(trigger) }
+  claim if (old @book).triggers.has(trigger) { @book.triggers.has(trigger) }
 
-  if @assembler.find_overlapping(trigger) is none { return }
+  if @book.triggers.find_overlapping(@book.plan.timing, trigger) is none { return }
   length = matching.lead(@book.plan.timing) + matching.tail(@book.plan.timing)
-  near = @assembler.watched_between(trigger.time - length, trigger.time + length)
+  near = @watched.list_between(trigger.time - length, trigger.time + length)
   crowd = near.filter(other => other != trigger) + [trigger]
   for at, crowded in crowd {
     invariant every done in crowd[..at] { not @book.relies_on(done) }
 
     if @book.relies_on(crowded) { @enter(:overlapped(crowded)) }
-    @assembler.unwatch(crowded)
+    @watched.remove(crowded)
   }
 }
 
@@ -503,7 +504,7 @@ fn Keeper.enter(edit self, entry: Entry) {
   claim forgets_no_line(old @book, @book)
   claim if entry is :fired(trigger) { @book.has_fired(trigger) }
   claim if entry is :stray(new) {
-    @book.strays.has(new.time) and @book.strays.excuses_no_shot(old @book.strays)
+    @book.strays.has(new.time) and @book.strays.has_all(old @book.strays)
   }
 
   claim if entry is :early_skip(skip) { @book.early_skips.has(skip) }
@@ -551,7 +552,6 @@ fn Keeper.enter(edit self, entry: Entry) {
   }
 
   @book.apply(entry) catch e { panic("the keeper's own entry was refused: {e}") }
-  if entry is :fired(trigger) { @assembler.watch(trigger) }
-  if entry is :unrequested(trigger) { @assembler.note(trigger) }
+  if entry is :fired(trigger) { @watched.put(trigger, ()) }
   @unsaved.push(entry)
 }

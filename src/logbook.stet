@@ -1,7 +1,6 @@
 // All that's known about a measurement. It changes only by entries, so applying the same entries
 // again rebuilds it.
 import json { Json }
-import ./assembler { Trigger }
 import ./average { Average }
 import ./feeds { SkipLine }
 import ./findings { Finding }
@@ -15,6 +14,7 @@ import ./plan { Millis, Name, Plan, Timing }
 import ./setup { Scale, Setup }
 import ./sightings { Sighting, Sightings }
 import ./strays { Strays }
+import ./triggers { Trigger, TriggerMap, Triggers }
 
 // An entry names its setting, and says whether its shot was sound. So the plan can be reordered or
 // given new bounds without changing the past.
@@ -81,7 +81,7 @@ pub type Logbook {
   pub readonly plan: Plan,
   pub readonly ledger: Ledger,
   pub readonly details: List<Details> = [],  // one for each of the ledger's shots
-  pub readonly unrequested: List<Trigger> = [],
+  pub readonly triggers: Triggers,
   pub readonly early_skips: Set<SkipLine> = Set(),
   pub readonly setup: Frozen<Setup>? = none,  // the latest run's
   // This stands in for the setup of the shots that were judged before any was saved.
@@ -98,6 +98,11 @@ pub type Logbook {
 
   // Where each shot stands follows from what was found.
   claim follows_from(@ledger, @details)
+
+  // Every shot's trigger is among the logged ones.
+  claim every trigger: Trigger {
+    if @details.get(trigger.number)?.time == trigger.time { @triggers.has(trigger) }
+  }
 
   // No block that could be decided is left waiting.
   claim not has_settled_block(@ledger.shots, @ledger.first_undecided)
@@ -223,7 +228,7 @@ pub proof fn every_sound_shot_counts(book: Logbook, before: Size, number: Size, 
 
 pub fn Logbook.new(take plan: Plan) -> Logbook {
   ledger = Ledger(plan.settings.map(setting => setting.target))
-  Logbook { plan, ledger, sightings: Sightings(), strays: Strays() }
+  Logbook { plan, ledger, triggers: TriggerMap.new(), sightings: Sightings(), strays: Strays() }
 }
 
 pub fn Logbook.name_of(self, subject: Subject) -> Name {
@@ -250,10 +255,6 @@ pub fn Logbook.averages(self) -> List<Average> {
 
 pub spec fn Logbook.has_fired(self, trigger: Trigger) -> Bool {
   0 <= trigger.number < @details.size and @details[trigger.number].time == trigger.time
-}
-
-pub spec fn Logbook.has_heard(self, trigger: Trigger) -> Bool {
-  @has_fired(trigger) or @unrequested.has(trigger)
 }
 
 pub spec fn Logbook.only_changes_setup(self, before: Logbook) -> Bool {
@@ -285,7 +286,8 @@ pub spec fn Logbook.has_disputed_count(self, number: Int) -> Bool {
 
 // True if two different lines fit one place of the shot with this trigger, or a stray is too close.
 pub spec fn Logbook.is_disputed(self, setup: Setup, trigger: Int) -> Bool {
-  @sightings.has_repeat(setup, trigger) or @strays.has_close(@sightings, setup.timing, trigger)
+  @sightings.has_repeat(setup, trigger)
+    or @strays.has_close(@sightings, @triggers, setup.timing, trigger)
 }
 
 pub spec fn Logbook.is_near(self, number: Int, time: Int) -> Bool {
@@ -305,7 +307,7 @@ pub fn Logbook.find_repeat(self, number: Size) -> Text? {
 
 pub fn Logbook.has_close_stray(self, number: Size) -> Bool {
   (some(setup), some(time)) = (@setup_for(number), @details[number].time) else return false
-  @strays.is_any_close(@sightings, setup.timing, time)
+  @strays.is_any_close(@sightings, @triggers, setup.timing, time)
 }
 
 // Returns a note if the logs put a shot in doubt.
@@ -320,15 +322,19 @@ pub fn Logbook.find_dispute(self, number: Size) -> Text? {
 
 // True if this picture fits no place of any logged trigger, but isn't yet known as a stray.
 pub fn Logbook.awaits_trigger(self, picture: Millis) -> Bool {
-  not @strays.has(picture)
-    and not @strays.any_trigger(picture - @reach_ms, picture + @reach_ms, (time, number, first) => {
-      @timing_of(time, number, first) is some(timing) and matching.has_place(timing, time, picture)
-    })
+  if @strays.has(picture) { return false }
+  owner = @triggers.find_between(picture - @reach_ms, picture + @reach_ms, (trigger, when_read) => {
+    @timing_of(trigger, when_read) is some(timing)
+      and matching.has_place(timing, trigger.time, picture)
+  })
+
+  owner is none
 }
 
 // A trigger's places go by the timing that its shot is judged under, or else by the one that it was
 // read under. So a change of plan makes no strays of the pictures that came before it.
-fn Logbook.timing_of(self, time: Int, number: Int, when_read: Timing?) -> Timing? {
+fn Logbook.timing_of(self, trigger: Trigger, when_read: Timing?) -> Timing? {
+  Trigger { time, number } = trigger
   if @details.get(number)?.time == time and @setup_for(number) is some(own) { return own.timing }
   when_read else @first_setup?.timing
 }
@@ -338,7 +344,7 @@ pub fn Logbook.is_threatened_by(self, number: Size, picture: Millis) -> Bool {
   Details { time: some(time), finding: some(finding), setup: some(own) } =
     @details[number] else return false
   finding.atoms is not none
-    and @strays.is_close(@sightings, own.timing, time, picture)
+    and strays.is_close(@sightings, @triggers, own.timing, time, picture)
     and @awaits_trigger(picture)
 }
 
@@ -496,8 +502,8 @@ pub fn Logbook.apply(edit self, entry: Entry) {
 
   claim if succeeds {
     every trigger: Trigger {
-      @has_heard(trigger)
-        == ((old self).has_heard(trigger)
+      @triggers.has(trigger)
+        == ((old @triggers).has(trigger)
           or (entry is :fired(new) | :unrequested(new) and new == trigger))
     }
   }
@@ -510,9 +516,7 @@ pub fn Logbook.apply(edit self, entry: Entry) {
     identical(@sightings, old @sightings)
   }
 
-  claim if entry is :stray(new) {
-    @strays.has(new.time) and @strays.excuses_no_shot(old @strays)
-  }
+  claim if entry is :stray(new) { @strays.has(new.time) and @strays.has_all(old @strays) }
 
   // Only a new line, a new stray or a new count can put a count in dispute.
   claim every number in 0..@details.size {
@@ -552,13 +556,10 @@ pub fn Logbook.apply(edit self, entry: Entry) {
       @check_is_next(number)
       @ledger.fire()
       @details[number].time = time
-      @strays.add_trigger(Trigger { time, number }, @setup?.timing)
+      @triggers.put(Trigger { time, number }, @setup?.timing)
       prove follows_from(@ledger, @details)
     }
-    :unrequested(trigger) => {
-      @unrequested.push(trigger)
-      @strays.add_trigger(trigger, @setup?.timing)
-    }
+    :unrequested(trigger) => @triggers.put(trigger, @setup?.timing)
     :early_skip(skip) => _ = @early_skips.add(skip)
     :setup(next) => {
       @check_scale(next.scale)

@@ -1,5 +1,5 @@
 // What several modules' tests share.
-import ./assembler { Trigger }
+import ./triggers { Trigger }
 import ./findings { Finding }
 import ./imaging { Count, PictureSize }
 import ./ledger { Subject }

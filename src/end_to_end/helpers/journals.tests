@@ -6,7 +6,7 @@
 // The files in ../journals show what has to go on opening, so never edit them.
 import json
 import server/scenarios { read_file, write_file }
-import /src/assembler { Trigger }
+import /src/triggers { Trigger }
 import /src/findings { Finding }
 import /src/logbook { Entry, Request, Settlement }
 
