@@ -1,36 +1,35 @@
 // Holds pictures and readings, which come in any order, until each shot is whole or its time is up.
-import sorted { SortedMap }
-import ./matching { Assembly, Mismatch, Part, is_on_time }
-import ./plan { Timing }
+import ./matching { Assembly, Mismatch, is_on_time }
+import ./plan { Millis, Name, Timing }
+import ./sightings { Sighting, Sightings, camera }
 import ./triggers { Trigger, Triggers }
 
 pub data Closed { number: Int, outcome: Outcome }
 pub type Outcome = whole(Assembly) | spoiled(Mismatch)
 
-// A part's time, source and value.
-type PartKey = (Int, Int, u64)
+// A line that's waiting for a trigger. `is_held` is false if it only waits to be called a stray.
+pub data Wait { line: Sighting, deadline: MonotonicTime, is_held: Bool }
 
-fn key_of(part: Part) -> PartKey {
-  source = if part.source is :instrument(index) { index + 1 } else { 0 }
-  (part.time, source, matching.value_key(part.value))
-}
+// A line is unmatched if no logged shot was under way at its time. `pictures` has every picture
+// whose wait has ended, since one that falls between a shot's places isn't unmatched, but is a
+// stray.
+pub data EndedWaits { unmatched: List<Sighting> = [], pictures: List<Millis> = [] }
 
 pub type Assembler {
   pub readonly timing: Timing,
-  instrument_count: Size,
-  // The shots that are waiting for parts, each with its deadline.
+  pub readonly instruments: List<Name>,
+  // The shots that are waiting for lines, each with its deadline.
   pub readonly open: Map<Trigger, MonotonicTime> = Map(),
-  // These go by their times, since a whole request list's may be waiting after a restart. The rest
-  // of the key tells lines of one time apart, of which a stuck clock can give any number.
-  parts: SortedMap<PartKey, Part>,
-}
-  claim @parts.is_valid()
-
-pub fn Assembler.new(timing: Timing, instrument_count: Size) -> Assembler {
-  Assembler { timing, instrument_count, parts: SortedMap.new() }
+  // The lines that this run has read, and may yet give to a shot.
+  held: Sightings,
+  pub readonly waits: Deque<Wait>,  // in order of deadline
 }
 
-// Begins to wait for a trigger's parts.
+pub fn Assembler.new(timing: Timing, take instruments: List<Name>) -> Assembler {
+  Assembler { timing, instruments, held: Sightings(), waits: Deque() }
+}
+
+// Begins to wait for a trigger's lines.
 pub fn Assembler.open_shot(edit self, trigger: Trigger, now: MonotonicTime) {
   claim every other: Trigger {
     @open.has(other) == (other == trigger or (old @open).has(other))
@@ -39,9 +38,27 @@ pub fn Assembler.open_shot(edit self, trigger: Trigger, now: MonotonicTime) {
   @open[trigger] = now + @patience()
 }
 
-// It's harmless to add a part again, as happens when its log is replaced by a copy.
-pub fn Assembler.add(edit self, triggers: Triggers, part: Part) {
-  if not @is_spent(triggers, part) { _ = @parts.get_or_insert(key_of(part), part) }
+// Holds a line that a shot may need, and lets it wait if it has no trigger or may be a stray. It's
+// harmless to add a line again, as happens when its log is replaced by a copy.
+pub fn Assembler.add(
+  edit self,
+  triggers: Triggers,
+  line: Sighting,
+  now: MonotonicTime,
+  may_be_stray: Bool = false,
+) {
+  if line.reading is some(reading) and not @instruments.has(reading.instrument) { return }
+  owner = triggers.find_owner(@timing, line.time)
+  is_held = not is_spent(owner, @open) and not @held.has(line)
+  if is_held { @held.add(line) }
+  if may_be_stray or (is_held and owner is none) {
+    @waits.push_back(Wait { line, deadline: now + @patience(), is_held })
+  }
+}
+
+// Lets a picture that an earlier run read wait again. No shot is given it unless it's read again.
+pub fn Assembler.resume_wait(edit self, take picture: Sighting, now: MonotonicTime) {
+  @waits.push_back(Wait { line: picture, deadline: now + @patience(), is_held: false })
 }
 
 // Closes the shots that are whole or can't be. Everything that was reported before `now` has to
@@ -56,7 +73,7 @@ pub fn Assembler.close_shots(edit self, triggers: Triggers, now: MonotonicTime) 
       any trigger: Trigger {
         (old @open).has(trigger)
           and trigger.number == ended.number
-          and is_on_time(@timing, assembly, trigger.time)
+          and is_on_time(@timing, @instruments, assembly, trigger.time)
       }
     }
   }
@@ -75,49 +92,56 @@ pub fn Assembler.close_shots(edit self, triggers: Triggers, now: MonotonicTime) 
   closed
 }
 
-// Drops the parts that no shot can use any more, and returns those that matched no trigger at all.
-pub fn Assembler.drop_unused(edit self, triggers: Triggers, now: MonotonicTime) -> List<Part> {
-  var kept = SortedMap.new<PartKey, Part>(), strays = List<Part>()
-  for part in @parts.values() {
-    if @is_spent(triggers, part) { continue }
-    is_stray = triggers.find_owner(@timing, part.time) is none and now >= part.arrived + @patience()
-    if is_stray { strays.push(part) } else { _ = kept.put(key_of(part), part) }
+// Ends the waits whose time is up, and drops the lines that no shot can use any more.
+pub fn Assembler.end_waits(edit self, triggers: Triggers, now: MonotonicTime) -> EndedWaits {
+  var ended = EndedWaits {}
+  while @waits.first() is some(first) and first.deadline <= now {
+    Wait { line, is_held, .. } = @waits.pop_front() else panic("it has a first")
+    if line.reading is none { ended.pictures.push(line.time) }
+    if is_held and triggers.find_owner(@timing, line.time) is none {
+      @held.remove(line)
+      ended.unmatched.push(line)
+    }
   }
 
-  @parts = kept
-  strays
+  @held.retain(line => not is_spent(triggers.find_owner(@timing, line.time), @open))
+
+  // Of the lines of one time, the picture comes first, and then the readings in the plan's order.
+  ended.unmatched.sort_by(
+    line => (line.time, @instruments.find_where(name => name == line.source()) else -1)
+  )
+  ended
 }
 
-// How long a trigger waits for its parts, and a part for its trigger. It's measured on the worker's
+// How long a trigger waits for its lines, and a line for its trigger. It's measured on the worker's
 // own steady clock, which is never compared with the lab's.
 pub fn Assembler.patience(self) -> Duration { Duration.from_ms(@timing.dark_ms + @timing.wait_ms) }
 
 fn Assembler.assemble(self, triggers: Triggers, trigger: Trigger) -> Outcome {
-  others: List<Int> = if triggers.find_overlapping(@timing, trigger) is some(other) {
-    [other.time]
-  } else {
-    []
-  }
-
-  (first, last) = (trigger.time - matching.lead(@timing), trigger.time + matching.tail(@timing))
-
-  // A stuck clock can crowd any number of shots around the same parts, and none of them needs
+  // A stuck clock can crowd any number of shots around the same lines, and none of them needs
   // those.
-  near: List<Part> = if others.is_empty() {
-    @parts.iter().at_least((first, 0, 0)).less_than((last + 1, 0, 0)).map((_, part) => part)
-  } else {
-    []
+  (others, lines): (List<Int>, List<Sighting>) = match triggers.find_overlapping(@timing, trigger) {
+    some(other) => ([other.time], [])
+    none => ([], @lines_near(trigger.time))
   }
 
-  assembly = matching.assemble(@timing, @instrument_count, trigger.time, others, near) catch e {
+  assembly = matching.assemble(@timing, @instruments, trigger.time, others, lines) catch e {
     return :spoiled(e)
   }
 
   :whole(assembly)
 }
 
-// True for a part of a shot that's closed, or that nobody requested. One owner is enough to go by,
-// since two would overlap, and then neither shot needs its parts.
-fn Assembler.is_spent(self, triggers: Triggers, part: Part) -> Bool {
-  triggers.find_owner(@timing, part.time) is some(owner) and not @open.has(owner)
+fn Assembler.lines_near(self, trigger: Millis) -> List<Sighting> {
+  (first, last) = (trigger - matching.lead(@timing), trigger + matching.tail(@timing))
+  var lines = @held.between(camera, first, last)
+  for name in @instruments { lines.append(@held.between(name, first, last)) }
+
+  lines
+}
+
+// True for a line of a shot that's closed, or that nobody requested. One owner is enough to go by,
+// since two would overlap, and then neither shot needs its lines.
+fn is_spent(owner: Trigger?, open: Map<Trigger, MonotonicTime>) -> Bool {
+  owner is some(trigger) and not open.has(trigger)
 }

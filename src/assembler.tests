@@ -1,6 +1,5 @@
 import random
-import ./matching { Source }
-import ./plan { Finite, Millis }
+import ./sightings { Reading }
 import ./triggers { TriggerMap }
 
 // A shot is given up 5.5 s after its trigger is seen.
@@ -9,8 +8,8 @@ const timing = Timing { atoms_ms: 100, probe_ms: 300, dark_ms: 500, tolerance_ms
 // An assembler, and the triggers that the logbook would have.
 data Bench { assembler: Assembler, triggers: Triggers }
 
-fn Bench.new(instrument_count: Size = 0) -> Bench {
-  Bench { assembler: Assembler(timing, instrument_count), triggers: TriggerMap.new() }
+fn Bench.new(take instruments: List<Name> = []) -> Bench {
+  Bench { assembler: Assembler(timing, instruments), triggers: TriggerMap.new() }
 }
 
 fn Bench.note(edit self, trigger: Trigger) { @triggers.put(trigger, timing) }
@@ -20,18 +19,23 @@ fn Bench.open_shot(edit self, trigger: Trigger, now: MonotonicTime) {
   @assembler.open_shot(trigger, now)
 }
 
-fn Bench.add(edit self, part: Part) { @assembler.add(@triggers, part) }
+fn Bench.add(edit self, line: Sighting, now: MonotonicTime) { @assembler.add(@triggers, line, now) }
 
 fn Bench.add_pictures(edit self, times: [Millis], arrived: MonotonicTime) {
-  for time in times { @add(Part { source: :camera, time, arrived }) }
+  for time in times { @add(Sighting { time }, arrived) }
 }
 
 fn Bench.close_shots(edit self, now: MonotonicTime) -> List<Closed> {
   @assembler.close_shots(@triggers, now)
 }
 
-fn Bench.drop_unused(edit self, now: MonotonicTime) -> List<Part> {
-  @assembler.drop_unused(@triggers, now)
+// Returns the lines that match no trigger.
+fn Bench.end_waits(edit self, now: MonotonicTime) -> List<Sighting> {
+  @assembler.end_waits(@triggers, now).unmatched
+}
+
+fn Bench.holds_no_picture(self) -> Bool {
+  @assembler.held.pictures_between(0, plan.latest_time).is_empty()
 }
 
 test "a shot closes as soon as it's whole, even if its trigger came last" {
@@ -39,11 +43,11 @@ test "a shot closes as soon as it's whole, even if its trigger came last" {
   start = Clock.monotonic()
   bench.add_pictures([1100, 1300, 1500], start)
   expect bench.close_shots(start + 5s).is_empty()
-  expect bench.drop_unused(start + 5s).is_empty()
+  expect bench.end_waits(start + 5s).is_empty()
 
   bench.open_shot(Trigger { time: 1000, number: 7 }, start + 5s)
   expect bench.close_shots(start + 5s) is [Closed { number: 7, outcome: :whole(_) }]
-  expect bench.drop_unused(start + 5s).is_empty() and bench.assembler.parts.is_empty()
+  expect bench.end_waits(start + 5s).is_empty() and bench.holds_no_picture()
 }
 
 test "a shot waits for a missing picture until its time is up, and holds up no other" {
@@ -57,16 +61,16 @@ test "a shot waits for a missing picture until its time is up, and holds up no o
     is [Closed { number: 0, outcome: :spoiled(:missing(:picture(:probe))) }]
 
   bench.add_pictures([1300], start + 6s)
-  expect bench.drop_unused(start + 1h).is_empty() and bench.assembler.parts.is_empty()
+  expect bench.end_waits(start + 1h).is_empty() and bench.holds_no_picture()
 }
 
-test "an open shot keeps its parts, however long ago they came" {
-  var bench = Bench(1)
+test "an open shot keeps its lines, however long ago they came" {
+  var bench = Bench(["laser"])
   start = Clock.monotonic()
-  bench.add(Part { source: :instrument(0), time: 980, arrived: start })
+  bench.add(Sighting { time: 980, reading: Reading { instrument: "laser", value: 10.0 } }, start)
   bench.add_pictures([1520], start)
   bench.open_shot(Trigger { time: 1000, number: 0 }, start + 5s)
-  expect bench.drop_unused(start + 9s).is_empty()
+  expect bench.end_waits(start + 9s).is_empty()
 
   bench.add_pictures([1100, 1300], start + 9s)
   expect bench.close_shots(start + 9s) is [Closed { outcome: :whole(_), .. }]
@@ -78,7 +82,7 @@ test "a picture that no trigger explains is reported, and one far in the future 
   bench.add_pictures([1_000_000_000_000_000, 1100, 1300, 1500], start)
   bench.open_shot(Trigger { time: 1000, number: 0 }, start)
   expect bench.close_shots(start) is [Closed { outcome: :whole(_), .. }]
-  expect bench.drop_unused(start + 5500ms).map(part => part.time) == [1_000_000_000_000_000]
+  expect bench.end_waits(start + 5500ms).map(line => line.time) == [1_000_000_000_000_000]
 }
 
 test "a trigger that nobody requested can crowd a shot" {
@@ -118,7 +122,7 @@ test "whatever is lost, and in whatever order the rest comes, a shot gets only i
     }
 
     closed += bench.close_shots(now)
-    expect bench.drop_unused(now).is_empty()
+    expect bench.end_waits(now).is_empty()
   }
 
   closed += bench.close_shots(now + 1m)
@@ -132,27 +136,27 @@ test "whatever is lost, and in whatever order the rest comes, a shot gets only i
 }
 
 // A line of a log, about a shot whose trigger is at 1000.
-table Line    | source: Source | time: Millis | value: Finite? {
-  atoms       | :camera        | 1100         | none
-  other_atoms | :camera        | 1101         | none
-  probe       | :camera        | 1300         | none
-  dark        | :camera        | 1500         | none
-  laser       | :instrument(0) | 1000         | 10.0
-  laser_value | :instrument(0) | 1000         | 11.0
-  laser_time  | :instrument(0) | 1001         | 10.0
-  field       | :instrument(1) | 1000         | 10.0
+table Line    | time: Millis | reading: Reading? {
+  atoms       | 1100         | none
+  other_atoms | 1101         | none
+  probe       | 1300         | none
+  dark        | 1500         | none
+  laser       | 1000         | Reading { instrument: "laser", value: 10.0 }
+  laser_value | 1000         | Reading { instrument: "laser", value: 11.0 }
+  laser_time  | 1001         | Reading { instrument: "laser", value: 10.0 }
+  field       | 1000         | Reading { instrument: "field", value: 10.0 }
 }
 
 test "a shot depends on which lines there are, and not on how often each is read" (
   extra: List<Line>,
 ) {
-  var bench = Bench(2)
+  var bench = Bench(["laser", "field"])
   start = Clock.monotonic()
   bench.open_shot(Trigger { time: 1000, number: 0 }, start)
   whole: List<Line> = [:atoms, :probe, :dark, :laser, :field]
   for index, line in extra + whole {
     arrived = start + 1ms * index
-    bench.add(Part { source: line.source, time: line.time, value: line.value, arrived })
+    bench.add(Sighting { time: line.time, reading: line.reading }, arrived)
   }
 
   [closed] = bench.close_shots(start + 1h) else panic("the shot's time is up")
@@ -166,7 +170,7 @@ test "a shot depends on which lines there are, and not on how often each is read
 // Each shot is closed already, or has no trigger yet, or is open with some of its pictures.
 type Waiting = closed | untriggered | lacking | whole
 
-// This runs out of time if any step looks through all the shots or all the parts for each one.
+// This runs out of time if any step looks through all the shots or all the lines for each one.
 test "a long backlog of shots at different stages is soon worked off" {
   kinds = each([Waiting.closed, :whole], [Waiting.untriggered, :lacking], [Waiting.lacking, :whole])
   (shots, start) = (60_000, Clock.monotonic())
@@ -186,7 +190,7 @@ test "a long backlog of shots at different stages is soon worked off" {
   }
 
   expect bench.close_shots(start).size == shots / 2 * Int(kinds.has(:whole))
-  expect bench.drop_unused(start).is_empty()
+  expect bench.end_waits(start).is_empty()
   expect bench.close_shots(start + 1h).size == shots / 2 * Int(kinds.has(:lacking))
-  expect bench.drop_unused(start + 1h).size == 3 * shots / 2 * Int(kinds.has(:untriggered))
+  expect bench.end_waits(start + 1h).size == 3 * shots / 2 * Int(kinds.has(:untriggered))
 }

@@ -38,6 +38,7 @@ pub fn Files.count_atoms(self, plan: Plan) -> Count {
 
 fn examine(plan: Plan, job: Job, files: Files) -> Measurement {
   count = files.count_atoms(plan) catch doubt { return :doubtful(doubt.message) }
-  values = job.assembly.readings.map(part => part.value else panic("a reading has a value"))
+  values =
+    job.assembly.readings.map(line => line.reading?.value else panic("a reading has a value"))
   :counted(count, values)
 }

@@ -2,7 +2,7 @@
 import ./imaging { Count, Light, PictureSize }
 import ./ledger { Reason, Subject }
 import ./matching { Mismatch, Slot }
-import ./plan { Finite, Instrument, Name, Plan }
+import ./plan { Finite, Instrument, Plan }
 
 // `note` explains the fault to a person. A count has a `size`, unless an earlier release made it.
 pub data Finding {
@@ -103,26 +103,24 @@ fn is_out_of_range(instrument: Instrument, value: F64) -> Bool {
   (instrument.min is some(low) and value < low) or (instrument.max is some(high) and value > high)
 }
 
-pub fn of_mismatch(plan: Plan, mismatch: Mismatch) -> Finding {
+pub fn of_mismatch(mismatch: Mismatch) -> Finding {
   claim result.fault is not none and result.atoms is none
 
   match mismatch {
     :crowded => doubtful("another trigger is too close")
-    :missing(slot) => incomplete("no {describe(plan.instrument_names(), slot)}")
-    :repeated(slot) => doubtful(repeat_note(plan.instrument_names(), slot))
+    :missing(slot) => incomplete("no {describe(slot)}")
+    :repeated(slot) => doubtful(repeat_note(slot))
   }
 }
 
-pub fn repeat_note(instruments: [Name], slot: Slot) -> Text {
-  "more than one {describe(instruments, slot)}"
-}
+pub fn repeat_note(slot: Slot) -> Text { "more than one {describe(slot)}" }
 
 pub fn doubtful(note: Str) -> Finding { Finding { fault: :doubtful, note } }
 pub fn incomplete(note: Str) -> Finding { Finding { fault: :incomplete, note } }
 
-fn describe(instruments: [Name], slot: Slot) -> Text {
+fn describe(slot: Slot) -> Text {
   match slot {
     :picture(exposure) => "{exposure.name} picture"
-    :reading(index) => "{instruments[index]} reading"
+    :reading(instrument) => "{instrument} reading"
   }
 }

@@ -22,9 +22,8 @@ test "a finding keeps the readings by name, and says what was wrong" {
   expect finding.readings["laser"] == 12.5 and finding.readings["field"] == 3.0
   expect finding.note == "laser read 12.5, which is out of range"
 
-  expect of_mismatch(sample_plan(), :missing(:reading(1))) == incomplete("no field reading")
-  expect of_mismatch(sample_plan(), :repeated(:picture(:dark)))
-    == doubtful("more than one dark picture")
+  expect of_mismatch(:missing(:reading("field"))) == incomplete("no field reading")
+  expect of_mismatch(:repeated(:picture(:dark))) == doubtful("more than one dark picture")
 }
 
 fn judge_light(change: Int?, light: Light, subject: Subject, laser: Finite = 10.0) -> Finding {

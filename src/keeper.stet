@@ -4,7 +4,7 @@ import ./feeds { SequencerLine }
 import ./findings { Finding, Measurement, are_in_range, has_steady_light, meets_plan }
 import ./imaging
 import ./logbook { Details, Entry, Logbook, Repeat, Request, Settlement, Skip, Stray, is_sound }
-import ./matching { Assembly, Part, is_on_time, overlap }
+import ./matching { Assembly, is_on_time, overlap }
 import ./plan { Millis, Plan }
 import ./schedule { follows_reference }
 import ./setup { Setup }
@@ -14,16 +14,12 @@ import ./triggers { Trigger, TriggerMap }
 // A whole shot whose atoms are still to be counted.
 pub data Job { number: Size, assembly: Assembly }
 
-// A picture that fitted no trigger when it was read, and is a stray if it still doesn't by then.
-data Waiting { time: Millis, deadline: MonotonicTime }
-
 pub type Keeper {
   pub readonly book: Logbook,
   assembler: Assembler,
   // The triggers whose shots may have a count. Unlike the others, they can't be crowded together,
   // so it's cheap to list those near a time.
   watched: TriggerMap<()>,
-  waiting: Deque<Waiting>,  // in order of deadline
   unsaved: List<Entry>,
 }
   // Whichever of two overlapping triggers is heard first, neither shot is left with a count.
@@ -41,6 +37,7 @@ pub type Keeper {
 
   // The assembler agrees with the logbook.
   claim @assembler.timing == @book.plan.timing
+  claim @assembler.instruments == @book.plan.instrument_names()
   claim every trigger: Trigger {
     if @assembler.open.has(trigger) { @book.has_fired(trigger) }
   }
@@ -120,31 +117,26 @@ pub fn Keeper.new(take book: Logbook, now: MonotonicTime) -> Keeper {
     unsaved.push(:setup(setup))
   }
 
-  assembler = assembler_for(book, now)
-
-  // These wait again, since an earlier run may have stopped first, and their log may be gone.
-  var waiting = Deque<Waiting>()
-  for Sighting { time, .. } in book.sightings.pictures_between(0, plan.latest_time) {
-    if book.awaits_trigger(time) {
-      waiting.push_back(Waiting { time, deadline: now + assembler.patience() })
-    }
-  }
-
-  watched = watched_triggers(book)
-  Keeper { book, assembler, watched, waiting, unsaved }
+  (assembler, watched) = (assembler_for(book, now), watched_triggers(book))
+  Keeper { book, assembler, watched, unsaved }
 }
 
 // Shots that an earlier run left unsettled are assembled again from the start.
 fn assembler_for(book: Logbook, now: MonotonicTime) -> Assembler {
-  claim result.timing == book.plan.timing
+  claim result.timing == book.plan.timing and result.instruments == book.plan.instrument_names()
   claim every trigger: Trigger {
     if result.open.has(trigger) { book.has_fired(trigger) }
   }
 
-  var assembler = Assembler(book.plan.timing, book.plan.instruments.size)
+  var assembler = Assembler(book.plan.timing, book.plan.instrument_names())
   for number, details in book.details {
     trigger = Trigger { time: details.time else continue, number }
     if book.ledger.is_fired(number) { assembler.open_shot(trigger, now) }
+  }
+
+  // The earlier run may have stopped before a picture's wait ended, and its log may be gone by now.
+  for picture in book.sightings.pictures_between(0, plan.latest_time) {
+    if book.awaits_trigger(picture.time) { assembler.resume_wait(picture, now) }
   }
 
   assembler
@@ -180,26 +172,29 @@ pub fn Keeper.see(edit self, sighting: Sighting, now: MonotonicTime) {
   // A shot is only spoiled if the logs dispute it, by the setup that it was judged under.
   claim only_spoils_by_logs(old @book, @book)
 
-  if part_of(@book.plan, sighting, now) is some(part) { @assembler.add(@book.triggers, part) }
-  if @book.sightings.has(sighting) { return }
-  @enter(:seen(sighting))
-  @spoil_disputed_near(sighting.time)
-  if sighting.reading is none and @book.awaits_trigger(sighting.time) {
-    @waiting.push_back(Waiting { time: sighting.time, deadline: now + @assembler.patience() })
+  is_new = not @book.sightings.has(sighting)
+  may_be_stray = is_new and sighting.reading is none and @book.awaits_trigger(sighting.time)
+  @assembler.add(@book.triggers, sighting, now, may_be_stray)
+  if is_new {
+    @enter(:seen(sighting))
+    @spoil_disputed_near(sighting.time)
   }
 }
 
-// Records the pictures that have waited in vain, and spoils the counted shots that they're too
-// close to. Every trigger that was logged before `now` has to have been heard.
-pub fn Keeper.find_strays(edit self, now: MonotonicTime) {
+// Records the strays among the pictures that have waited long enough, and spoils the counted shots
+// that they're too close to. Returns the lines that match no trigger. Every trigger that was logged
+// before `now` has to have been heard.
+pub fn Keeper.end_waits(edit self, now: MonotonicTime) -> List<Sighting> {
   claim only_spoils_by_logs(old @book, @book)
 
-  while @waiting.first() is some(Waiting { time, deadline }) and deadline <= now {
+  ended = @assembler.end_waits(@book.triggers, now)
+  for time in ended.pictures {
     invariant only_spoils_by_logs(old @book, @book) and has_no_new_dispute(old @book, @book)
 
-    _ = @waiting.pop_front()
     if @book.awaits_trigger(time) { @record_stray(time) }
   }
+
+  ended.unmatched
 }
 
 fn Keeper.record_stray(edit self, time: Millis) {
@@ -215,10 +210,15 @@ fn Keeper.record_stray(edit self, time: Millis) {
 
 // True once every setting has its target, and no picture that's waiting could take a count away.
 pub fn Keeper.is_finished(self) -> Bool {
-  @book.ledger.is_finished() and not @waiting.any(picture => {
-    near = @watched.list_between(picture.time - @book.reach_ms, picture.time + @book.reach_ms)
-    near.any(trigger => @book.is_threatened_by(trigger.number, picture.time))
-  })
+  @book.ledger.is_finished()
+    and not @assembler.waits.any(
+      wait => wait.line.reading is none and @threatens_count(wait.line.time)
+    )
+}
+
+fn Keeper.threatens_count(self, picture: Millis) -> Bool {
+  near = @watched.list_between(picture - @book.reach_ms, picture + @book.reach_ms)
+  near.any(trigger => @book.is_threatened_by(trigger.number, picture))
 }
 
 fn Keeper.spoil_disputed_near(edit self, time: Millis) {
@@ -279,14 +279,6 @@ spec fn only_spoils_by_logs(before: Logbook, after: Logbook) -> Bool {
   }
 }
 
-// Returns none for an instrument that has left the plan.
-fn part_of(plan: Plan, sighting: Sighting, arrived: MonotonicTime) -> Part? {
-  time = sighting.time
-  reading = sighting.reading else return Part { source: :camera, time, arrived }
-  index = try plan.instruments.find_where(instrument => instrument.name == reading.instrument)
-  Part { source: :instrument(index), time, value: reading.value, arrived }
-}
-
 // It's harmless to hear a line again, as happens to every line after a restart. For that, a line
 // that answers no request is saved too, or it could be taken to answer one that was made since.
 pub fn Keeper.hear(edit self, line: SequencerLine, now: MonotonicTime) {
@@ -334,7 +326,7 @@ spec fn is_overlapped(book: Logbook, number: Int, trigger: Trigger) -> Bool {
 
 // Settles the shots that can't be made whole, and returns those that now are.
 pub fn Keeper.close_shots(edit self, now: MonotonicTime) -> List<Job> {
-  claim every job in result { has_own_parts(@book, job) }
+  claim every job in result { has_own_lines(@book, job) }
 
   var jobs = List<Job>()
   for closed in @assembler.close_shots(@book.triggers, now) {
@@ -344,7 +336,7 @@ pub fn Keeper.close_shots(edit self, now: MonotonicTime) -> List<Job> {
     number = closed.number
     match closed.outcome {
       :whole(assembly) => jobs.push(Job { number, assembly })
-      :spoiled(mismatch) => @enter_finding(number, findings.of_mismatch(@book.plan, mismatch))
+      :spoiled(mismatch) => @enter_finding(number, findings.of_mismatch(mismatch))
     }
   }
 
@@ -352,14 +344,14 @@ pub fn Keeper.close_shots(edit self, now: MonotonicTime) -> List<Job> {
 }
 
 // The job's pictures and readings were due for its own shot's trigger.
-spec fn has_own_parts(book: Logbook, job: Job) -> Bool {
+spec fn has_own_lines(book: Logbook, job: Job) -> Bool {
   book.details.get(job.number)?.time is some(time)
-    and is_on_time(book.plan.timing, job.assembly, time)
-}
-
-// Returns the parts that have waited in vain for a trigger.
-pub fn Keeper.drop_unused(edit self, now: MonotonicTime) -> List<Part> {
-  @assembler.drop_unused(@book.triggers, now)
+    and is_on_time(
+      book.plan.timing,
+      book.plan.instruments.map(each => each.name),
+      job.assembly,
+      time,
+    )
 }
 
 // Judges what a job's shot showed.

@@ -8,7 +8,7 @@ fn Keeper.fire(edit self, time: Millis, number: Int) {
   @hear(:fired(Trigger { time, number }), Clock.monotonic())
 }
 
-fn Keeper.add_parts(edit self, trigger: Millis) {
+fn Keeper.add_lines(edit self, trigger: Millis) {
   now = Clock.monotonic()
   for delay in [100, 300, 500] { @see(Sighting { time: trigger + delay }, now) }
   for instrument in @book.plan.instrument_names() {
@@ -21,7 +21,7 @@ fn calibrated() -> Keeper {
   var keeper = Keeper(Logbook(sample_plan()), Clock.monotonic())
   keeper.fill_request_list()
   keeper.fire(1000, 0)
-  keeper.add_parts(1000)
+  keeper.add_lines(1000)
   expect keeper.close_shots(Clock.monotonic()) is [Job { number: 0, .. }]
   keeper.settle(0, :counted(count_of(2750), [10.0, 10.0]))
   expect keeper.book.ledger.shots[0].stage is :passed
@@ -56,14 +56,14 @@ test "a shot that isn't on the list counts for nothing, even a second run of one
   expect keeper.take_unsaved() == if number >= 5 { [:early_skip(skip)] } else { [] }
 
   keeper.fire(4000, number)
-  keeper.add_parts(4000)
+  keeper.add_lines(4000)
   expect keeper.close_shots(Clock.monotonic() + 1h).is_empty()
   [first, :seen(_), :seen(_), :seen(_), :seen(_), :seen(_)] =
     keeper.take_unsaved() else panic("just the trigger and its five lines are saved")
   expect first == :unrequested(Trigger { time: 4000, number })
 }
 
-test "a shot whose parts never come is incomplete" {
+test "a shot whose lines never come is incomplete" {
   var keeper = calibrated()
   keeper.fire(4000, 1)
   expect keeper.close_shots(Clock.monotonic() + 1h).is_empty()
@@ -84,15 +84,15 @@ test "after a restart, an old line can't answer a request that was made later" {
 
 test "after a restart, only the unsettled shots are assembled again" {
   var keeper = Keeper(sample_logbook(), Clock.monotonic())
-  for trigger in [3000, 30_000, 33_000, 36_000] { keeper.add_parts(trigger) }
+  for trigger in [3000, 30_000, 33_000, 36_000] { keeper.add_lines(trigger) }
   expect keeper.close_shots(Clock.monotonic()).map(job => job.number) == [11]
-  expect keeper.drop_unused(Clock.monotonic() + 1h).is_empty()
+  expect keeper.end_waits(Clock.monotonic() + 1h).is_empty()
 }
 
 test "a late trigger spoils a shot that it overlaps, before or after its count comes in" {
   var keeper = calibrated()
   keeper.fire(4000, 1)
-  keeper.add_parts(4000)
+  keeper.add_lines(4000)
   expect keeper.close_shots(Clock.monotonic()) is [Job { number: 1, .. }]
 
   measurement = Measurement.counted(count_of(2398), [10.0, 10.0])
@@ -113,7 +113,7 @@ test "a late trigger spoils a shot that it overlaps, before or after its count c
 test "a second picture spoils a shot that's being counted, whatever the count comes to" {
   var keeper = calibrated()
   keeper.fire(4000, 1)
-  keeper.add_parts(4000)
+  keeper.add_lines(4000)
   expect keeper.close_shots(Clock.monotonic()) is [Job { number: 1, .. }]
 
   keeper.see(Sighting { time: 4485 }, Clock.monotonic())
@@ -128,7 +128,7 @@ test "a second picture takes the count of a shot that was rejected, but not anot
   var keeper = calibrated()
   for (time, number) in [(4000, 1), (7000, 2), (10_000, 4)] {
     keeper.fire(time, number)
-    keeper.add_parts(time)
+    keeper.add_lines(time)
   }
 
   expect keeper.close_shots(Clock.monotonic()).size == 3
@@ -156,11 +156,11 @@ test "a stuck clock's lines are soon taken in and read again, wherever it stuck"
     }
 
     _ = keeper.close_shots(now)
-    _ = keeper.drop_unused(now)
+    _ = keeper.end_waits(now)
   }
 
   expect keeper.take_unsaved().count(entry => entry is :seen(_)) == lines
-  expect keeper.drop_unused(now + 1h).size == lines * Int(time == 0 and instrument == "laser")
+  expect keeper.end_waits(now + 1h).size == lines * Int(time == 0 and instrument == "laser")
   expect (keeper.book.details[0].finding?.atoms is none) == (time == 1000 and instrument == "laser")
 }
 
@@ -199,7 +199,7 @@ test "a stuck clock's triggers soon spoil each other, and then slow nothing down
       keeper.see(Sighting { time: 1000, reading }, now)
     }
 
-    expect keeper.close_shots(now).is_empty() and keeper.drop_unused(now + 1h).is_empty()
+    expect keeper.close_shots(now).is_empty() and keeper.end_waits(now + 1h).is_empty()
     book = keeper.book
   }
 

@@ -88,6 +88,7 @@ pub type Logbook {
   pub readonly first_setup: Frozen<Setup>? = none,
   // Under no setup so far can a line that's further than this from a trigger matter to its shot.
   pub readonly reach_ms: Int = 0,
+  // A second line for a place may come at any time, and by then the first may have left its log.
   pub readonly sightings: Sightings,
   pub readonly strays: Strays,
   pub readonly sizing: Sizing? = none,
@@ -302,7 +303,7 @@ fn Logbook.setup_for(self, number: Size) -> read Frozen<Setup>? {
 // Returns a note if two different lines fit one of a shot's places.
 pub fn Logbook.find_repeat(self, number: Size) -> Text? {
   (setup, time) = (try @setup_for(number), try @details[number].time)
-  findings.repeat_note(setup.instruments, try @sightings.find_repeat(setup, time))
+  findings.repeat_note(try @sightings.find_repeat(setup, time))
 }
 
 pub fn Logbook.has_close_stray(self, number: Size) -> Bool {
@@ -597,7 +598,7 @@ pub fn Logbook.apply(edit self, entry: Entry) {
       @details[number].finding = if entry is :repeated(repeat) {
         findings.doubtful(repeat.note)
       } else {
-        findings.of_mismatch(@plan, :crowded)
+        findings.of_mismatch(:crowded)
       }
 
       prove follows_from(@ledger, @details)

@@ -1,27 +1,17 @@
 // Finds the pictures and readings that belong to a shot. Only their times decide that, and never
 // the order that they came in, so one that's lost leaves a gap and shifts nothing.
-import ./plan { Finite, Millis, Timing }
-
-// An instrument is known by its place in the plan.
-pub type Source = camera | instrument(Size)
-
-// A picture or a reading. A picture has no value, and its time names its file.
-pub data Part { source: Source, time: Millis, value: Finite? = none, arrived: MonotonicTime }
-
-// Lets values be looked up in a sorted map, which can't have a float for a key.
-pub fn value_key(value: Finite?) -> u64 {
-  if value is some(number) and number != 0.0 { number.bits() } else { 0 }
-}
+import ./plan { Millis, Name, Timing }
+import ./sightings { Sighting, camera }
 
 pub type Exposure = atoms | probe | dark
-pub type Slot = picture(Exposure) | reading(instrument: Size)
+pub type Slot = picture(Exposure) | reading(instrument: Name)
 
 pub type Mismatch =
   | crowded  // another trigger is so near that the two shots could be mixed up
   | missing(Slot)
   | repeated(Slot)
 
-pub data Assembly { atoms: Part, probe: Part, dark: Part, readings: List<Part> }
+pub data Assembly { atoms: Sighting, probe: Sighting, dark: Sighting, readings: List<Sighting> }
 
 // These name the files of a shot's pictures.
 pub data PictureTimes { atoms: Millis, probe: Millis, dark: Millis }
@@ -30,7 +20,7 @@ pub fn Assembly.picture_times(self) -> PictureTimes {
   PictureTimes { atoms: @atoms.time, probe: @probe.time, dark: @dark.time }
 }
 
-// A shot's parts are due from this long before its trigger,
+// A shot's lines are due from this long before its trigger,
 pub fn lead(timing: Timing) -> Int { timing.tolerance_ms }
 
 // until this long after it.
@@ -47,20 +37,18 @@ pub fn has_place(timing: Timing, trigger: Int, picture: Int) -> Bool {
 
 pub fn assemble(
   timing: Timing,
-  instrument_count: Size,
+  instruments: [Name],
   trigger: Millis,
   other_triggers: [Int],
-  parts: [Part],
+  lines: [Sighting],
 ) -> Assembly {
   claim if succeeds {
     every chosen in [result.atoms, result.probe, result.dark] {
-      any part in parts { identical(part, chosen) }
+      any line in lines { identical(line, chosen) }
     }
   }
 
-  claim if succeeds {
-    is_on_time(timing, result, trigger) and result.readings.size == instrument_count
-  }
+  claim if succeeds { is_on_time(timing, instruments, result, trigger) }
 
   // Whatever is missing, no picture could have been taken for another shot,
   claim if succeeds {
@@ -84,38 +72,36 @@ pub fn assemble(
     == ((every other in other_triggers {
       (other - trigger).abs() > timing.dark_ms + 2 * timing.tolerance_ms
     })
-      and has_one(timing, parts, :camera, trigger + timing.atoms_ms)
-      and has_one(timing, parts, :camera, trigger + timing.probe_ms)
-      and has_one(timing, parts, :camera, trigger + timing.dark_ms)
-      and every index in 0..instrument_count {
-        has_one(timing, parts, :instrument(index), trigger)
-      })
+      and has_one(timing, lines, camera, trigger + timing.atoms_ms)
+      and has_one(timing, lines, camera, trigger + timing.probe_ms)
+      and has_one(timing, lines, camera, trigger + timing.dark_ms)
+      and every name in instruments { has_one(timing, lines, name, trigger) })
 
   length = lead(timing) + tail(timing)
   if other_triggers.any(other => trigger - length <= other <= trigger + length) {
     fail Mismatch.crowded
   }
 
-  atoms = find(timing, parts, :picture(:atoms), trigger + timing.atoms_ms)
-  probe = find(timing, parts, :picture(:probe), trigger + timing.probe_ms)
-  dark = find(timing, parts, :picture(:dark), trigger + timing.dark_ms)
-  var readings = List<Part>()
-  for index in 0..instrument_count { readings.push(find(timing, parts, :reading(index), trigger)) }
+  atoms = find(timing, lines, :picture(:atoms), trigger + timing.atoms_ms)
+  probe = find(timing, lines, :picture(:probe), trigger + timing.probe_ms)
+  dark = find(timing, lines, :picture(:dark), trigger + timing.dark_ms)
+  var readings = List<Sighting>()
+  for name in instruments { readings.push(find(timing, lines, :reading(name), trigger)) }
 
   Assembly { atoms, probe, dark, readings }
 }
 
-fn Slot.source(self) -> Source {
-  if self is :reading(index) { :instrument(index) } else { :camera }
+fn Slot.source(self) -> Str {
+  if self is :reading(instrument) { instrument } else { camera }
 }
 
-fn find(timing: Timing, parts: [Part], slot: Slot, due: Int) -> Part {
-  claim succeeds == has_one(timing, parts, slot.source(), due)
+fn find(timing: Timing, lines: [Sighting], slot: Slot, due: Int) -> Sighting {
+  claim succeeds == has_one(timing, lines, slot.source(), due)
   claim if succeeds { fits(timing, result, slot.source(), due) }
 
   source = slot.source()
-  candidates = parts.filter(part => {
-    part.source == source and due - timing.tolerance_ms <= part.time <= due + timing.tolerance_ms
+  candidates = lines.filter(line => {
+    line.source() == source and due - timing.tolerance_ms <= line.time <= due + timing.tolerance_ms
   })
 
   match candidates {
@@ -125,12 +111,12 @@ fn find(timing: Timing, parts: [Part], slot: Slot, due: Int) -> Part {
   }
 }
 
-spec fn fits(timing: Timing, part: Part, source: Source, due: Int) -> Bool {
-  part.source == source and (part.time - due).abs() <= timing.tolerance_ms
+spec fn fits(timing: Timing, line: Sighting, source: Str, due: Int) -> Bool {
+  line.source() == source and (line.time - due).abs() <= timing.tolerance_ms
 }
 
-spec fn has_one(timing: Timing, parts: [Part], source: Source, due: Int) -> Bool {
-  parts.count(part => fits(timing, part, source, due)) == 1
+spec fn has_one(timing: Timing, lines: [Sighting], source: Str, due: Int) -> Bool {
+  lines.count(line => fits(timing, line, source, due)) == 1
 }
 
 // How many of a trigger's three pictures the one at this time could be.
@@ -141,12 +127,18 @@ pub spec fn chances(timing: Timing, picture: Int, trigger: Int) -> Int {
 }
 
 // Each picture was taken when this trigger's was due, and so was each reading.
-pub spec fn is_on_time(timing: Timing, assembly: Assembly, trigger: Int) -> Bool {
-  fits(timing, assembly.atoms, :camera, trigger + timing.atoms_ms)
-    and fits(timing, assembly.probe, :camera, trigger + timing.probe_ms)
-    and fits(timing, assembly.dark, :camera, trigger + timing.dark_ms)
+pub spec fn is_on_time(
+  timing: Timing,
+  instruments: [Name],
+  assembly: Assembly,
+  trigger: Int,
+) -> Bool {
+  fits(timing, assembly.atoms, camera, trigger + timing.atoms_ms)
+    and fits(timing, assembly.probe, camera, trigger + timing.probe_ms)
+    and fits(timing, assembly.dark, camera, trigger + timing.dark_ms)
+    and assembly.readings.size == instruments.size
     and every index, reading in assembly.readings {
-      fits(timing, reading, :instrument(index), trigger)
+      fits(timing, reading, instruments[index], trigger)
     }
 }
 

@@ -1,13 +1,16 @@
+import ./sightings { Reading }
+
 const timing = Timing { atoms_ms: 100, probe_ms: 300, dark_ms: 500, tolerance_ms: 20 }
 
-fn parts_at(source: Source, times: [Millis]) -> List<Part> {
-  arrived = Clock.monotonic()
-  times.map(time => Part { source, time, arrived })
+fn pictures_at(times: [Millis]) -> List<Sighting> { times.map(time => Sighting { time }) }
+
+fn readings_at(instrument: Name, times: [Millis]) -> List<Sighting> {
+  times.map(time => Sighting { time, reading: Reading { instrument, value: 1.0 } })
 }
 
 // Returns the times of the pictures that join the shot.
 fn pictures_for(trigger: Millis, times: [Millis], other_triggers: [Int] = []) -> List<Int> {
-  shot = assemble(timing, 0, trigger, other_triggers, parts_at(:camera, times))
+  shot = assemble(timing, [], trigger, other_triggers, pictures_at(times))
   [shot.atoms.time, shot.probe.time, shot.dark.time]
 }
 
@@ -35,10 +38,12 @@ test "a gap isn't filled from a shot that began too soon" {
 }
 
 test "each instrument gives its own reading" {
-  pictures = parts_at(:camera, [1100, 1300, 1500])
-  first = parts_at(:instrument(0), [2000, 1010, 1100])
-  second = parts_at(:instrument(1), [990])
-  shot = assemble(timing, 2, 1000, [], second + first + pictures)
+  pictures = pictures_at([1100, 1300, 1500])
+  first = readings_at("laser", [2000, 1010, 1100])
+  second = readings_at("field", [990])
+  shot = assemble(timing, ["laser", "field"], 1000, [], second + first + pictures)
   expect shot.readings.map(reading => reading.time) == [1010, 990]
-  expect assemble(timing, 2, 1000, [], first + pictures) fails :missing(:reading(1))
+  expect assemble(timing, ["laser", "field"], 1000, [], first + pictures) fails :missing(
+    :reading("field")
+  )
 }

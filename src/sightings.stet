@@ -1,11 +1,11 @@
-// Every picture and reading that has been read from the logs. The journal keeps them, since a
-// second one for the same place may come at any time, and by then the first may have left its log.
+// Pictures and readings as the logs give them, and the searches among them.
 import sorted { SortedMap }
 import ./matching { Assembly, PictureTimes, Slot, is_on_time }
 import ./plan { Finite, Millis, Name, Timing }
 import ./setup { Setup }
 
-// A line of the camera's log, or with a reading, of an instrument's.
+// A line of the camera's log, or with a reading, of an instrument's. A picture's time names its
+// file.
 pub data Sighting { time: Millis, reading: Reading? = none }
 
 // This names its instrument, which may since have moved in the plan, or left it.
@@ -15,14 +15,19 @@ pub data Reading { instrument: Name, value: Finite }
 // with this key they slow down no search for another line, or for another place.
 type LineKey = (Text, Int, u64)
 
-// No instrument has this name.
-const camera = ""
+// The source of a picture. No instrument has this name.
+pub const camera = ""
 
-fn Sighting.source(self) -> Str {
+pub fn Sighting.source(self) -> Str {
   if @reading is some(own) { own.instrument } else { camera }
 }
 
-fn Sighting.key(self) -> LineKey { (@source(), @time, matching.value_key(@reading?.value)) }
+fn Sighting.key(self) -> LineKey { (@source(), @time, value_key(@reading?.value)) }
+
+// Lets values be looked up in a sorted map, which can't have a float for a key.
+fn value_key(value: Finite?) -> u64 {
+  if value is some(number) and number != 0.0 { number.bits() } else { 0 }
+}
 
 pub type Sightings { lines: SortedMap<LineKey, Sighting> }
   claim @lines.is_valid()
@@ -49,6 +54,12 @@ pub fn Sightings.add(edit self, take sighting: Sighting) {
   }
 
   _ = @lines.put(sighting.key(), sighting)
+}
+
+pub fn Sightings.remove(edit self, sighting: Sighting) { _ = @lines.remove(sighting.key()) }
+
+pub fn Sightings.retain(edit self, is_wanted: fn(Sighting) -> Bool) {
+  @lines.retain((_, line) => is_wanted(line))
 }
 
 // True if two different lines fit one place of the shot with this trigger.
@@ -85,8 +96,8 @@ pub fn Sightings.find_repeat(self, setup: Setup, trigger: Millis) -> Slot? {
   if @has_two(timing, camera, trigger + timing.atoms_ms) { return :picture(:atoms) }
   if @has_two(timing, camera, trigger + timing.probe_ms) { return :picture(:probe) }
   if @has_two(timing, camera, trigger + timing.dark_ms) { return :picture(:dark) }
-  for index, name in setup.instruments {
-    if @has_two(timing, name, trigger) { return :reading(index) }
+  for name in setup.instruments {
+    if @has_two(timing, name, trigger) { return :reading(name) }
   }
 
   none
@@ -140,7 +151,7 @@ pub proof fn finds_own_pictures(
   trigger: Millis,
   assembly: Assembly,
 ) {
-  require is_on_time(setup.timing, assembly, trigger)
+  require is_on_time(setup.timing, setup.instruments, assembly, trigger)
   require every picture in [assembly.atoms, assembly.probe, assembly.dark] {
     sightings.has(Sighting { time: picture.time })
   }
@@ -160,7 +171,7 @@ pub fn Sightings.pictures_between(self, first: Int, last: Int) -> List<Sighting>
   @between(camera, first, last)
 }
 
-fn Sightings.between(self, source: Str, first: Int, last: Int) -> List<Sighting> {
+pub fn Sightings.between(self, source: Str, first: Int, last: Int) -> List<Sighting> {
   claim every line: Sighting {
     result.has(line) == (@has(line) and line.source() == source and first <= line.time <= last)
   }

@@ -12,7 +12,6 @@ import ./journal { Journal }
 import ./keeper { Job, Keeper }
 import ./lab { Lab }
 import ./logbook { Entry, Logbook }
-import ./matching { Part }
 import ./plan { Name, Plan }
 import ./report
 import ./sightings { Reading, Sighting }
@@ -91,8 +90,7 @@ fn Worker.work(
       if not queue.put(jobs, job) { fail NoAnswer {} }
     }
 
-    @log_strays(@keeper.drop_unused(began))
-    @keeper.find_strays(began)
+    for line in @keeper.end_waits(began) { log_unmatched(line) }
     @keeper.fix_size()
     @keeper.fill_request_list()
     @save_and_publish()
@@ -167,14 +165,10 @@ fn Worker.save_and_publish(edit self) {
 }
 
 // Many of these mean that an instrument's clock is wrong.
-fn Worker.log_strays(self, strays: [Part]) {
-  for stray in strays {
-    match stray.source {
-      :camera => Log.line("the picture at {stray.time} matches no trigger")
-      :instrument(index) => {
-        name = @keeper.book.plan.instruments[index].name
-        Log.line("the {system.unquoted_line(name)} reading at {stray.time} matches no trigger")
-      }
-    }
+fn log_unmatched(line: Sighting) {
+  match line.reading {
+    none => Log.line("the picture at {line.time} matches no trigger")
+    some(Reading { instrument, .. }) =>
+      Log.line("the {system.unquoted_line(instrument)} reading at {line.time} matches no trigger")
   }
 }
