@@ -2,8 +2,8 @@
 import io
 import streams
 import system
-import ./triggers { Trigger }
 import ./plan { Finite, Millis }
+import ./triggers { Trigger }
 
 // Lines hold times, so this much of a log is enough to tell it from another.
 const remembered_bytes = 256

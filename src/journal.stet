@@ -6,7 +6,8 @@ import io
 import json
 import streams
 import system
-import ./logbook { Entry, Logbook }
+import ./entries { Entry }
+import ./logbook { Logbook }
 import ./setup { Setup }
 
 pub data BadJournal { path: Text, line_number: Int, reason: LogLine }

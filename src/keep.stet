@@ -1,10 +1,11 @@
 // Overrules the wild readings that spoiled a shot. It goes by the journal alone.
 import io
 import system
+import ./entries { Keep }
 import ./findings
 import ./journal { Journal }
 import ./lab { Lab }
-import ./logbook { Keep, Logbook, Obstacle }
+import ./logbook { Logbook, Obstacle }
 import ./report
 
 // It's held as text, since a number that's too large for an Int is still one that hasn't been run.

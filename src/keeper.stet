@@ -1,9 +1,10 @@
 // Turns what the apparatus reports into the logbook's entries. It uses no files and no clock.
 import ./assembler { Assembler }
+import ./entries { Entry, Request, Settlement, Skip, Stray, Withdrawal }
 import ./feeds { SequencerLine }
 import ./findings { Finding, Measurement, are_in_range, has_steady_light, meets_plan }
 import ./imaging
-import ./logbook { Details, Entry, Logbook, Repeat, Request, Settlement, Skip, Stray, is_sound }
+import ./logbook { Details, Logbook, is_sound }
 import ./matching { Assembly, is_on_time, overlap }
 import ./plan { Millis, Plan }
 import ./schedule { follows_reference }
@@ -257,7 +258,7 @@ fn Keeper.spoil_if_disputed(edit self, trigger: Trigger) {
 
   if not @book.relies_on(trigger) or @book.ledger.is_fired(trigger.number) { return }
   note = @book.find_dispute(trigger.number) else return
-  @enter(:repeated(Repeat { trigger, note }))
+  @enter(:withdrawn(Withdrawal { trigger, note }))
 }
 
 spec fn only_spoils_disputed(before: Logbook, after: Logbook) -> Bool {
@@ -419,7 +420,10 @@ pub fn Keeper.fix_size(edit self) {
 
     if @book.has_odd_size(number) {
       time = @book.details[number].time else panic("a shot with a count has a trigger")
-      @enter(:repeated(Repeat { trigger: Trigger { time, number }, note: imaging.other_size_note }))
+      @enter(:withdrawn(Withdrawal {
+        trigger: Trigger { time, number },
+        note: imaging.other_size_note,
+      }))
     }
   }
 }
@@ -501,7 +505,7 @@ fn Keeper.enter(edit self, entry: Entry) {
 
   claim if entry is :early_skip(skip) { @book.early_skips.has(skip) }
   claim every number, details in old @book.details {
-    if is_sound(details) and entry is not (:overlapped(_) | :repeated(_)) {
+    if is_sound(details) and entry is not (:overlapped(_) | :withdrawn(_)) {
       number < @book.details.size and identical(@book.details[number], details)
     }
   }

@@ -1,7 +1,7 @@
 // All that's known about a measurement. It changes only by entries, so applying the same entries
 // again rebuilds it.
-import json { Json }
 import ./average { Average }
+import ./entries { Entry, Keep, Request, Settlement, Sizing, Skip, Stray, Withdrawal }
 import ./feeds { SkipLine }
 import ./findings { Finding }
 import ./imaging { PictureSize }
@@ -15,36 +15,6 @@ import ./setup { Scale, Setup }
 import ./sightings { Sighting, Sightings }
 import ./strays { Strays }
 import ./triggers { Trigger, TriggerMap, Triggers }
-
-// An entry names its setting, and says whether its shot was sound. So the plan can be reordered or
-// given new bounds without changing the past.
-pub type Entry =
-  | requested(Request)
-  | skipped(Skip)
-  | fired(Trigger)
-  | unrequested(Trigger)
-  | settled(Settlement)
-  | overlapped(Trigger)   // another trigger is too close to this shot's
-  | early_skip(SkipLine)  // its number hadn't been requested, so it's ignored for good
-  | setup(Setup)          // shots are judged under this from here on
-  | seen(Sighting)        // a picture or a reading has been read for the first time
-  | repeated(Repeat)      // a shot that had a count is in doubt, as for a second picture
-  | kept(Keep)            // the operator has overruled this shot's readings
-  | sized(Sizing)         // this reference is the first to pass, and later shots need its size
-  | stray(Stray)          // this picture has waited in vain for a trigger
-
-pub Entry is Json {
-  tag = :member("event")
-  is_saved = true
-}
-
-pub data Request { number: Size, subject: Name }
-pub data Skip { number: Size }
-pub data Settlement { number: Size, finding: Finding }
-pub data Repeat { trigger: Trigger, note: Text }
-pub data Stray { time: Millis }
-pub data Keep { number: Size }
-pub data Sizing { number: Size, size: PictureSize }
 
 // Why an entry can't follow those before it, under this plan.
 pub type Conflict =
@@ -477,8 +447,8 @@ pub fn Logbook.apply(edit self, entry: Entry) {
     @sizing == old @sizing
   }
 
-  // Only an overlap or a repeat takes an accepted shot back.
-  claim if entry is not (:overlapped(_) | :repeated(_)) {
+  // Only an overlap or a withdrawal takes an accepted shot back.
+  claim if entry is not (:overlapped(_) | :withdrawn(_)) {
     every number, shot in old @ledger.shots {
       if shot.stage is :accepted(_, _) { @ledger.shots.get(number) == shot }
     }
@@ -589,14 +559,14 @@ pub fn Logbook.apply(edit self, entry: Entry) {
       @details[number].setup = @setup
     }
     :kept(Keep { number }) => return @keep(number)
-    :overlapped(trigger) | :repeated(Repeat { trigger, .. }) => {
+    :overlapped(trigger) | :withdrawn(Withdrawal { trigger, .. }) => {
       if not @relies_on(trigger) { fail Conflict.out_of_turn(trigger.number) }
       number = Size(trigger.number)
 
       // The count is dropped too, since it may have come from the wrong pictures.
       @ledger.withdraw(number)
-      @details[number].finding = if entry is :repeated(repeat) {
-        findings.doubtful(repeat.note)
+      @details[number].finding = if entry is :withdrawn(withdrawal) {
+        findings.doubtful(withdrawal.note)
       } else {
         findings.of_mismatch(:crowded)
       }
@@ -645,7 +615,7 @@ spec fn records(
       before.time is none and after.time == trigger.time and after.finding is none
     :settled(settlement) if settlement.number == number => before.finding is none
       and identical(after, Details { ..before, finding: settlement.finding, setup })
-    :overlapped(trigger) | :repeated(Repeat { trigger, .. }) if trigger.number == number =>
+    :overlapped(trigger) | :withdrawn(Withdrawal { trigger, .. }) if trigger.number == number =>
       after.time == before.time
         and after.finding is some(Finding { fault: some(_), atoms: none, .. })
     :kept(keep) if keep.number == number => before.finding is some(found)

@@ -55,7 +55,10 @@ test "an entry that's out of turn is refused, so no shot is counted twice" {
     Entry.fired(Trigger { time: 0, number: each(-1, 11, 13) }),
     Entry.settled(Settlement { number: each(1, 10, 12, 13), finding: Finding { atoms: 1 } }),
     Entry.overlapped(Trigger { time: 6000, number: each(-1, 2, 9, 12, 13) }),
-    Entry.repeated(Repeat { trigger: Trigger { time: 6000, number: each(-1, 2, 13) }, note: "" }),
+    Entry.withdrawn(Withdrawal {
+      trigger: Trigger { time: 6000, number: each(-1, 2, 13) },
+      note: "",
+    }),
     Entry.kept(Keep { number: each(0..14) }),
   )
   expect book.apply(entry) fails Conflict.out_of_turn(_)

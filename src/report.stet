@@ -2,8 +2,9 @@
 import csv
 import unicode
 import ./average { Average }
+import ./entries { Entry, Withdrawal }
 import ./ledger { Stage }
-import ./logbook { Entry, Logbook, Repeat }
+import ./logbook { Logbook }
 import ./plan { Name }
 
 // A line for each request, with its number and its setting.
@@ -63,7 +64,7 @@ fn state_of_apparatus(book: Logbook) -> Text {
 pub fn trouble(book: Logbook, entry: Entry) -> Text? {
   number = match entry {
     :skipped(skip) => skip.number
-    :overlapped(trigger) | :repeated(Repeat { trigger, .. }) => Size(trigger.number)
+    :overlapped(trigger) | :withdrawn(Withdrawal { trigger, .. }) => Size(trigger.number)
     :settled(settlement) if settlement.finding.fault is not none => settlement.number
     :unrequested(trigger) if trigger.number >= 0 => {
       return "the trigger at {trigger.time} is ignored, as {trigger.number} isn't on the list"

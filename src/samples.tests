@@ -1,10 +1,11 @@
 // What several modules' tests share.
-import ./triggers { Trigger }
+import ./entries { Entry, Request, Settlement, Skip }
 import ./findings { Finding }
 import ./imaging { Count, PictureSize }
 import ./ledger { Subject }
-import ./logbook { Entry, Logbook, Request, Settlement, Skip }
+import ./logbook { Logbook }
 import ./plan { Name, Plan }
+import ./triggers { Trigger }
 
 pub const plan_json = """
   \{

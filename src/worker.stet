@@ -5,13 +5,14 @@ import io
 import queue { Queue }
 import system
 import tasks
+import ./entries { Entry }
 import ./estimator
 import ./feeds { Feed, SequencerFeed }
 import ./findings { Measurement }
 import ./journal { Journal }
 import ./keeper { Job, Keeper }
 import ./lab { Lab }
-import ./logbook { Entry, Logbook }
+import ./logbook { Logbook }
 import ./plan { Name, Plan }
 import ./report
 import ./sightings { Reading, Sighting }

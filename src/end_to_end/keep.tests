@@ -2,7 +2,7 @@
 import server/scenarios {
   CommandResult, check_all_or_nothing, check_concurrent, main_host, run_command, wait,
 }
-import /src/logbook
+import /src/entries { Entry, Keep }
 import /src/main { with_lab }
 import /src/plan { Plan }
 import /src/samples { sample_plan }
@@ -194,7 +194,7 @@ test "beside a worker, keep fails as a second run does" {
 test "two keeps at once count a shot once, and don't share the last of the room" {
   other = each(1, 2)
   with_lab(() => {
-    entries = [logbook.Entry.setup(setup.Setup.of(sample_plan()))]
+    entries = [Entry.setup(setup.Setup.of(sample_plan()))]
       + samples.whole_shot(0, "reference", 2700)
       + samples.whole_shot(1, "far", 70, laser: 11.0)
       + samples.whole_shot(2, "far", 80, laser: 11.0)
@@ -228,7 +228,7 @@ test "a keep that exited 0 lasts, though an earlier one could neither sync its l
 }
 
 // Shot 1, at 6000, has a wild reading, between two references that passed.
-fn write_bare_wild_journal(later: [logbook.Entry] = []) {
+fn write_bare_wild_journal(later: [Entry] = []) {
   entries = samples.whole_shot(0, "reference", 2700)
     + samples.whole_shot(1, "far", 70, laser: 11.0)
     + samples.whole_shot(2, "reference", 2700)
@@ -274,7 +274,7 @@ test "nobody is told to make room for a shot that has no setup" {
 
 test "a shot that has no setup stays kept if it already was" {
   with_lab(() => {
-    write_bare_wild_journal([:kept(logbook.Keep { number: 1 })])
+    write_bare_wild_journal([:kept(Keep { number: 1 })])
     before = output_files()
     expect run_command("keep lab 1") == run_command("status lab") and output_files() == before
 

@@ -1,6 +1,6 @@
 // A shot that goes wrong is reported and run again, and the others count.
 import server/scenarios { CommandResult, becomes_true, run_command, wait, write_file }
-import /src/logbook { Entry, Request }
+import /src/entries { Entry, Request }
 import /src/main { with_lab }
 import /src/plan { Instrument, Region }
 import ./helpers/apparatus { Apparatus, Mishap }

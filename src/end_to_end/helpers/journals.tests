@@ -6,9 +6,9 @@
 // The files in ../journals show what has to go on opening, so never edit them.
 import json
 import server/scenarios { read_file, write_file }
-import /src/triggers { Trigger }
+import /src/entries { Entry, Request, Settlement }
 import /src/findings { Finding }
-import /src/logbook { Entry, Request, Settlement }
+import /src/triggers { Trigger }
 
 // Shots 1 to 3 are a reference, a shot of a and a reference, and all were sound. Shot 0, a
 // reference at 1000, has been fired but not judged.
