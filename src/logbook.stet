@@ -5,9 +5,9 @@ import ./entries { Entry, Keep, Request, Settlement, Sizing, Skip, Stray, Withdr
 import ./feeds { SkipLine }
 import ./findings { Finding }
 import ./imaging { PictureSize }
+import ./keeping { may_keep }
 import ./ledger {
-  Ledger, Shot, Stage, Subject, has_references, has_settled_block, is_confirmed_block,
-  lacks_references,
+  Ledger, Shot, Stage, Subject, has_settled_block, is_confirmed_block, lacks_references,
 }
 import ./matching { PictureTimes }
 import ./plan { Millis, Name, Plan, Timing }
@@ -34,15 +34,6 @@ pub Conflict is Shown {
     }
   }
 }
-
-// Why a shot can't be kept.
-pub type Obstacle =
-  | not_run
-  | reference
-  | other_outcome  // it isn't doubtful, or not only for its readings
-  | no_references
-  | old_scale(own: Scale, latest: Scale)
-  | no_room
 
 // `setup` is what the shot was judged under. The earlier releases didn't save that.
 pub data Details { time: Millis? = none, finding: Finding? = none, setup: Frozen<Setup>? = none }
@@ -115,7 +106,7 @@ spec fn are_on_scale(shots: [Shot], details: [Details], scale: Scale?) -> Bool {
   }
 }
 
-spec fn has_corrections(scale: Scale) -> Bool {
+pub spec fn has_corrections(scale: Scale) -> Bool {
   scale.light_region is not none or scale.saturation_intensity is not none
 }
 
@@ -396,41 +387,6 @@ pub fn Logbook.check_scale(self, wanted: Scale) {
   }
 }
 
-pub spec fn Logbook.may_keep(self, number: Int) -> Bool {
-  @ledger.shots.get(number) is some(Shot { subject: :setting(index), .. })
-    and @details[number].finding is some(found)
-    and found.only_blames_readings()
-    and has_references(@ledger.shots, number)
-    and @ledger.tallies[index].room() > 0
-    and match (@details[number].setup, @setup) {
-      (_, none) => true
-      (some(own), some(latest)) => own.scale == latest.scale
-      (none, some(latest)) => not has_corrections(latest.scale)
-        and @first_setup?.scale.atoms_per_pixel == latest.scale.atoms_per_pixel
-        and @first_setup?.scale.region == latest.scale.region
-    }
-}
-
-// Returns none if this shot may be kept. A lack of room comes last, since that can be mended.
-pub fn Logbook.find_obstacle(self, number: Size) -> Obstacle? {
-  claim (result is none) == @may_keep(number)
-
-  if number >= @ledger.first_requested { return :not_run }
-  (subject, details) = (@ledger.shots[number].subject, @details[number])
-  if subject is :reference { return :reference }
-  if @ledger.shots[number].stage == :rejected(:unconfirmed) { return :no_references }
-  if details.finding?.only_blames_readings() != true { return :other_outcome }
-  if @ledger.find_references(number) is none { return :no_references }
-
-  // The imaging may have changed since, as a doubtful shot's count doesn't stop that.
-  scale = details.setup?.scale else @first_setup?.scale.without_corrections()
-  if scale is some(own) and @setup is some(latest) and own != latest.scale {
-    return :old_scale(own, latest.scale)
-  }
-
-  if @ledger.has_room_for(subject) { none } else { :no_room }
-}
-
 pub fn Logbook.apply(edit self, entry: Entry) {
   claim if fails { identical(self, old self) }
   claim identical(@plan, old @plan)
@@ -455,7 +411,7 @@ pub fn Logbook.apply(edit self, entry: Entry) {
   }
 
   claim if entry is :kept(Keep { number }) {
-    succeeds == (old self).may_keep(number)
+    succeeds == may_keep(old self, number)
       and if succeeds { @ledger.shots.get(number)?.stage is some(:accepted(_, _)) }
   }
 
@@ -581,10 +537,10 @@ pub fn Logbook.apply(edit self, entry: Entry) {
 }
 
 fn Logbook.keep(edit self, number: Size) {
-  claim succeeds == (old self).may_keep(number)
+  claim succeeds == may_keep(old self, number)
   claim if succeeds { @ledger.shots.get(number)?.stage is some(:accepted(_, _)) }
 
-  match @find_obstacle(number) {
+  match keeping.find_obstacle_to_entry(self, number) {
     none => {}
     some(:no_room) => fail Conflict.over_target(@name_of(@ledger.shots[number].subject))
     some(_) => fail Conflict.out_of_turn(number)

@@ -1,12 +1,6 @@
 import ./ledger { Tally }
-import ./plan { Region, Setting }
-import ./samples { sample_logbook, sample_plan, whole_shot }
-
-fn plan_with(change: fn(edit Plan)) -> Plan {
-  var plan = sample_plan()
-  change(edit plan)
-  plan
-}
+import ./plan { Setting }
+import ./samples { plan_with, sample_logbook }
 
 test "only accepted shots go into the averages" {
   book = sample_logbook()
@@ -63,81 +57,4 @@ test "an entry that's out of turn is refused, so no shot is counted twice" {
   )
   expect book.apply(entry) fails Conflict.out_of_turn(_)
   expect book.ledger.shots == sample_logbook().ledger.shots
-}
-
-fn Logbook.apply_all(edit self, entries: [Entry]) {
-  for entry in entries { @apply(entry) }
-}
-
-// Shot 1 has a wild reading, between two references that pass.
-fn wild_block() -> List<Entry> {
-  whole_shot(0, "reference", 2700)
-    + whole_shot(1, "far", 70, laser: 11.0)
-    + whole_shot(2, "reference", 2700)
-}
-
-fn logbook_of(entries: [Entry], take plan: Plan = sample_plan()) -> Logbook {
-  var book = Logbook(plan)
-  book.apply_all(entries)
-  book
-}
-
-test "a kept shot joins its average once, and leaves it if it's taken back" {
-  var book = logbook_of(wild_block())
-  book.apply(:kept(Keep { number: 1 }))
-  expect book.apply(:kept(Keep { number: 1 })) fails Conflict.out_of_turn(1)
-  expect book.ledger.shots[1].stage == :accepted(0, 2)
-  expect book.averages()[1].count == 1 and book.averages()[1].mean() == 70.0
-
-  number = each(0, 1, 2)
-  book.apply(:overlapped(Trigger { time: 3000 * (number + 1), number }))
-  expect book.averages()[1].count == 0
-  expect book.find_obstacle(1) == if number == 1 { :other_outcome } else { :no_references }
-}
-
-test "each shot that can't be kept has its reason" {
-  book = sample_logbook()
-  expect book.find_obstacle(each(12, 13)) == :not_run
-  expect book.find_obstacle(each(0, 6, 11)) == :reference
-  expect book.find_obstacle(each(1, 9, 10)) == :other_outcome
-  expect book.find_obstacle(each(5, 8)) == :no_references
-}
-
-test "a kept shot takes up room, so it needs some, and its target can't be lowered again" {
-  entries =
-    wild_block() + whole_shot(3, "far", 50) + [:requested(Request { number: 4, subject: "far" })]
-  expect logbook_of(entries).find_obstacle(1) == :no_room
-
-  kept = entries + [:kept(Keep { number: 1 })]
-  expect logbook_of(kept, plan_with((edit plan) => plan.settings[1].target = 3)).ledger.tallies[1]
-      .room()
-    == 0
-  expect logbook_of(kept) fails Conflict.over_target("far")
-}
-
-test "a shot is only kept on the scale that it was counted on" {
-  first = Setup.of(sample_plan())
-  other = Setup { ..first, scale: Scale { ..first.scale, atoms_per_pixel: 1100.0 } }
-
-  // A count with no setup is taken to be on the first scale that's saved.
-  var book = logbook_of(each([Entry.setup(first)] + wild_block(), wild_block() + [:setup(first)]))
-  expect book.find_obstacle(1) is none
-  book.apply(:setup(other))
-  expect book.find_obstacle(1) == :old_scale(first.scale, other.scale)
-
-  book.apply_all([:setup(first), :kept(Keep { number: 1 })])
-  expect book.apply(:setup(other)) fails Conflict.other_scale(_, _)
-}
-
-test "a count that has no setup isn't kept beside corrected ones" {
-  var setup = Setup.of(sample_plan())
-  plain = setup.scale
-  if each(true, false) {
-    setup.scale.saturation_intensity = 80.0
-  } else {
-    setup.scale.light_region = Region { left: 0, top: 0, width: 1, height: 1 }
-  }
-
-  expect logbook_of(wild_block() + [:setup(setup)]).find_obstacle(1)
-    == :old_scale(plain, setup.scale)
 }

@@ -21,6 +21,12 @@ pub fn sample_plan() -> Plan {
   plan.parse(plan_json) catch e { panic("the sample plan is wrong: {e}") }
 }
 
+pub fn plan_with(change: fn(edit Plan)) -> Plan {
+  var plan = sample_plan()
+  change(edit plan)
+  plan
+}
+
 // Returns a 16-bit PGM file that's two pixels wide.
 pub fn picture_file(pixels: [u16]) -> List<u8> {
   var file = copy "P5 2 {pixels.size / 2} 65535\n".bytes
