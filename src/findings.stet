@@ -1,7 +1,8 @@
 // Says how a shot came out: whether it can be trusted, and for a reference shot whether it passes.
 import ./imaging { Count, Light, PictureSize }
 import ./ledger { Reason, Subject }
-import ./matching { Mismatch, Slot }
+import ./matching { Mismatch }
+import ./notes
 import ./plan { Finite, Instrument, Plan }
 
 // `note` explains the fault to a person. A count has a `size`, unless an earlier release made it.
@@ -14,15 +15,10 @@ pub data Finding {
   readings: Map<Text, Finite> = Map(),
 } where fault is not none or atoms is not none, "a sound shot needs a count"
 
-const wild_ending = ", which is out of range"
-
-pub const kept_note = "kept by hand"
-pub const stray_note = "a stray picture is too close"
-
-// True if the shot has a count, and nothing was wrong but its readings. Every release has given
-// such a shot this note, and has only looked at the readings once the pictures and light passed.
+// True if the shot has a count, and nothing was wrong but its readings. They're only looked at once
+// the pictures and light have passed. This is the one decision that goes by a note's words.
 pub fn Finding.only_blames_readings(self) -> Bool {
-  @fault == :doubtful and @atoms is not none and @note.ends_with(wild_ending)
+  @fault == :doubtful and @atoms is not none and notes.is_wild_reading(@note)
 }
 
 // What a shot's pictures and readings showed, before it's judged.
@@ -51,26 +47,19 @@ pub fn judge(plan: Plan, subject: Subject, count: Count, values: [Finite]) -> Fi
   for index, instrument in plan.instruments { readings[instrument.name] = values[index] }
 
   if imaging.has_light_changed_too_much(plan.imaging, count) {
-    return Finding {
-      fault: :doubtful,
-      note: imaging.light_change_note,
-      atoms,
-      size,
-      light,
-      readings,
-    }
+    return Finding { fault: :doubtful, note: notes.light_change, atoms, size, light, readings }
   }
 
   for index, instrument in plan.instruments {
     if is_out_of_range(instrument, values[index]) {
-      note = "{instrument.name} read {values[index]}{wild_ending}"
+      note = notes.wild_reading(instrument.name, values[index])
       return Finding { fault: :doubtful, note, atoms, size, light, readings }
     }
   }
 
   (low, high) = (plan.reference.min_atoms, plan.reference.max_atoms)
   if subject is :reference and (atoms < low or atoms > high) {
-    note = "{atoms} atoms is outside {low} to {high}"
+    note = notes.drift(atoms, low, high)
     return Finding { fault: :drifted, note, atoms, size, light, readings }
   }
 
@@ -107,20 +96,11 @@ pub fn of_mismatch(mismatch: Mismatch) -> Finding {
   claim result.fault is not none and result.atoms is none
 
   match mismatch {
-    :crowded => doubtful("another trigger is too close")
-    :missing(slot) => incomplete("no {describe(slot)}")
-    :repeated(slot) => doubtful(repeat_note(slot))
+    :crowded => doubtful(notes.overlap)
+    :missing(slot) => incomplete(notes.missing(slot))
+    :repeated(slot) => doubtful(notes.repeated(slot))
   }
 }
-
-pub fn repeat_note(slot: Slot) -> Text { "more than one {describe(slot)}" }
 
 pub fn doubtful(note: Str) -> Finding { Finding { fault: :doubtful, note } }
 pub fn incomplete(note: Str) -> Finding { Finding { fault: :incomplete, note } }
-
-fn describe(slot: Slot) -> Text {
-  match slot {
-    :picture(exposure) => "{exposure.name} picture"
-    :reading(instrument) => "{instrument} reading"
-  }
-}

@@ -24,9 +24,6 @@ pub data PictureSize { width: Size, height: Size }
 // `light` is the total over the light region's good pixels, if the plan has such a region.
 pub data Count { atoms: Int, size: PictureSize, light: Light? = none }
 
-pub const light_change_note = "the probe light changed too much"
-pub const other_size_note = "its pictures aren't the first reference's size"
-
 // This uses whole numbers, since rounding could fail a ratio that's exactly on the limit.
 pub fn has_light_changed_too_much(imaging: Imaging, count: Count) -> Bool {
   (some(light), some(percent)) = (count.light, imaging.max_light_change) else return false

@@ -7,6 +7,7 @@ import ./journal { Journal }
 import ./keeping { Obstacle, find_obstacle }
 import ./lab { Lab }
 import ./logbook { Logbook }
+import ./notes
 import ./report
 
 // It's held as text, since a number that's too large for an Int is still one that hasn't been run.
@@ -48,9 +49,7 @@ pub fn run(folder: Lab, shot: ShotNumber) {
   }
 
   // The worker can work any other line out again from the logs, but not this one.
-  if book.details[number].finding?.note == findings.kept_note {
-    file.replace_with_copy(folder.journal())
-  }
+  if book.details[number].is_kept { file.replace_with_copy(folder.journal()) }
 
   io.write_stdout(report.status(book))
 }
@@ -81,6 +80,6 @@ fn explain(book: Logbook, number: Size, obstacle: Obstacle) -> Text {
       "{name} has as many shots accepted, pending and requested as its target, so raise that first"
     }
     :size_unchecked => "its size is still to be checked, so run the worker first"
-    :possible_stray => "it may be that {findings.stray_note}, so run the worker first"
+    :possible_stray => "it may be that {notes.stray}, so run the worker first"
   }
 }

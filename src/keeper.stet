@@ -3,9 +3,9 @@ import ./assembler { Assembler }
 import ./entries { Entry, Request, Settlement, Skip, Stray, Withdrawal }
 import ./feeds { SequencerLine }
 import ./findings { Finding, Measurement, are_in_range, has_steady_light, meets_plan }
-import ./imaging
 import ./logbook { Details, Logbook, is_sound }
 import ./matching { Assembly, is_on_time, overlap }
+import ./notes
 import ./plan { Millis, Plan }
 import ./schedule { follows_reference }
 import ./setup { Setup }
@@ -394,8 +394,8 @@ pub fn Keeper.settle(edit self, number: Size, measurement: Measurement) {
 
   finding = match measurement {
     :counted(count, _) if @book.rules_out_size(number, count.size) =>
-      findings.doubtful(imaging.other_size_note)
-    :counted(_, _) if @book.has_close_stray(number) => findings.doubtful(findings.stray_note)
+      findings.doubtful(notes.other_size)
+    :counted(_, _) if @book.has_close_stray(number) => findings.doubtful(notes.stray)
     :counted(count, values) =>
       findings.judge(@book.plan, @book.ledger.shots[number].subject, count, values)
     :incomplete(note) => findings.incomplete(note)
@@ -420,10 +420,7 @@ pub fn Keeper.fix_size(edit self) {
 
     if @book.has_odd_size(number) {
       time = @book.details[number].time else panic("a shot with a count has a trigger")
-      @enter(:withdrawn(Withdrawal {
-        trigger: Trigger { time, number },
-        note: imaging.other_size_note,
-      }))
+      @enter(:withdrawn(Withdrawal { trigger: Trigger { time, number }, note: notes.other_size }))
     }
   }
 }

@@ -10,6 +10,7 @@ import ./ledger {
   Ledger, Shot, Stage, Subject, has_settled_block, is_confirmed_block, lacks_references,
 }
 import ./matching { PictureTimes }
+import ./notes
 import ./plan { Millis, Name, Plan, Timing }
 import ./setup { Scale, Setup }
 import ./sightings { Sighting, Sightings }
@@ -35,8 +36,14 @@ pub Conflict is Shown {
   }
 }
 
-// `setup` is what the shot was judged under. The earlier releases didn't save that.
-pub data Details { time: Millis? = none, finding: Finding? = none, setup: Frozen<Setup>? = none }
+// `setup` is what the shot was judged under, unless it's from a release that didn't save that.
+// `is_kept` is true once the operator has overruled its readings, even if it's later taken back.
+pub data Details {
+  time: Millis? = none,
+  finding: Finding? = none,
+  setup: Frozen<Setup>? = none,
+  is_kept: Bool = false,
+}
 
 pub type Logbook {
   pub readonly plan: Plan,
@@ -241,7 +248,7 @@ pub fn Logbook.relies_on(self, trigger: Trigger) -> Bool {
 // True if this shot has a count, though the logs put it in doubt by the setup it was judged under.
 pub spec fn Logbook.has_disputed_count(self, number: Int) -> Bool {
   @details.get(number)
-      is some(Details { time: some(time), finding: some(finding), setup: some(own) })
+      is some(Details { time: some(time), finding: some(finding), setup: some(own), .. })
     and finding.atoms is not none
     and @is_disputed(own, time)
 }
@@ -264,7 +271,7 @@ fn Logbook.setup_for(self, number: Size) -> read Frozen<Setup>? {
 // Returns a note if two different lines fit one of a shot's places.
 pub fn Logbook.find_repeat(self, number: Size) -> Text? {
   (setup, time) = (try @setup_for(number), try @details[number].time)
-  findings.repeat_note(try @sightings.find_repeat(setup, time))
+  notes.repeated(try @sightings.find_repeat(setup, time))
 }
 
 pub fn Logbook.has_close_stray(self, number: Size) -> Bool {
@@ -279,7 +286,7 @@ pub fn Logbook.find_dispute(self, number: Size) -> Text? {
   }
 
   if @find_repeat(number) is some(note) { return note }
-  if @has_close_stray(number) { findings.stray_note } else { none }
+  if @has_close_stray(number) { notes.stray } else { none }
 }
 
 // True if this picture fits no place of any logged trigger, but isn't yet known as a stray.
@@ -303,7 +310,7 @@ fn Logbook.timing_of(self, trigger: Trigger, when_read: Timing?) -> Timing? {
 
 // True if this shot has a count, and will lose it unless a trigger is logged for this picture.
 pub fn Logbook.is_threatened_by(self, number: Size, picture: Millis) -> Bool {
-  Details { time: some(time), finding: some(finding), setup: some(own) } =
+  Details { time: some(time), finding: some(finding), setup: some(own), .. } =
     @details[number] else return false
   finding.atoms is not none
     and strays.is_close(@sightings, @triggers, own.timing, time, picture)
@@ -548,7 +555,8 @@ fn Logbook.keep(edit self, number: Size) {
 
   @ledger.keep(number)
   edit finding = @details[number].finding else panic("a doubtful shot has a finding")
-  (finding.fault, finding.note) = (none, findings.kept_note)
+  (finding.fault, finding.note) = (none, notes.kept)
+  @details[number].is_kept = true
 }
 
 pub spec fn may_dispute(entry: Entry, book: Logbook, number: Int) -> Bool {
@@ -579,6 +587,7 @@ spec fn records(
       and identical(after, Details {
         ..before,
         finding: Finding { ..found, fault: none, note: "kept by hand" },
+        is_kept: true,
       })
     else => identical(after, before)
   }

@@ -9,6 +9,7 @@ import ./lab { Lab }
 import ./ledger { Subject }
 import ./logbook { Logbook }
 import ./matching { PictureTimes }
+import ./notes
 import ./report
 
 data Candidate { number: Size, subject: Subject, pictures: PictureTimes? }
@@ -67,9 +68,9 @@ fn count_again(folder: Lab, book: Logbook, candidate: Candidate) -> Outcome {
   }
 
   count = files.count_atoms(book.plan) catch doubt { return :left_out(doubt.message) }
-  if book.rules_out_size(candidate.number, count.size) { return :left_out(imaging.other_size_note) }
+  if book.rules_out_size(candidate.number, count.size) { return :left_out(notes.other_size) }
   if imaging.has_light_changed_too_much(book.plan.imaging, count) {
-    return :left_out(imaging.light_change_note)
+    return :left_out(notes.light_change)
   }
 
   :counted(count.atoms)
