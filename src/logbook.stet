@@ -1,5 +1,7 @@
 // All that's known about a measurement. It changes only by entries, so applying the same entries
 // again rebuilds it.
+part logbook/disputes, logbook/scales, logbook/sizes
+
 import ./average { Average }
 import ./entries { Entry, Keep, Request, Settlement, Sizing, Skip, Stray, Withdrawal }
 import ./feeds { SkipLine }
@@ -100,22 +102,6 @@ pub type Logbook {
   // No line that could put a shot in doubt is out of reach.
   claim is_in_reach(@setup, @reach_ms)
   claim every details in @details { is_in_reach(details.setup, @reach_ms) }
-
-spec fn is_in_reach(setup: Frozen<Setup>?, reach_ms: Int) -> Bool {
-  if setup is some(own) { strays.reach(own.timing) <= reach_ms }
-}
-
-spec fn are_on_scale(shots: [Shot], details: [Details], scale: Scale?) -> Bool {
-  every number, shot in shots {
-    if shot.stage is :held | :accepted(_, _) and details.get(number)?.setup is some(own) {
-      scale == own.scale
-    }
-  }
-}
-
-pub spec fn has_corrections(scale: Scale) -> Bool {
-  scale.light_region is not none or scale.saturation_intensity is not none
-}
 
 // Only looks at the shots before `end`.
 spec fn are_averages_of(averages: [Average], shots: [Shot], details: [Details], end: Int) -> Bool {
@@ -245,78 +231,6 @@ pub fn Logbook.relies_on(self, trigger: Trigger) -> Bool {
   details.time == trigger.time and (details.finding is none or details.finding?.atoms is not none)
 }
 
-// True if this shot has a count, though the logs put it in doubt by the setup it was judged under.
-pub spec fn Logbook.has_disputed_count(self, number: Int) -> Bool {
-  @details.get(number)
-      is some(Details { time: some(time), finding: some(finding), setup: some(own), .. })
-    and finding.atoms is not none
-    and @is_disputed(own, time)
-}
-
-// True if two different lines fit one place of the shot with this trigger, or a stray is too close.
-pub spec fn Logbook.is_disputed(self, setup: Setup, trigger: Int) -> Bool {
-  @sightings.has_repeat(setup, trigger)
-    or @strays.has_close(@sightings, @triggers, setup.timing, trigger)
-}
-
-pub spec fn Logbook.is_near(self, number: Int, time: Int) -> Bool {
-  @details.get(number)?.time is some(own) and (time - own).abs() <= @reach_ms
-}
-
-// A shot that has been judged goes by the setup of that time, and is exempt if it has none.
-fn Logbook.setup_for(self, number: Size) -> read Frozen<Setup>? {
-  if @details[number].finding is none { @setup } else { @details[number].setup }
-}
-
-// Returns a note if two different lines fit one of a shot's places.
-pub fn Logbook.find_repeat(self, number: Size) -> Text? {
-  (setup, time) = (try @setup_for(number), try @details[number].time)
-  notes.repeated(try @sightings.find_repeat(setup, time))
-}
-
-pub fn Logbook.has_close_stray(self, number: Size) -> Bool {
-  (some(setup), some(time)) = (@setup_for(number), @details[number].time) else return false
-  @strays.is_any_close(@sightings, @triggers, setup.timing, time)
-}
-
-// Returns a note if the logs put a shot in doubt.
-pub fn Logbook.find_dispute(self, number: Size) -> Text? {
-  claim if @details[number].finding?.atoms is not none {
-    (result is not none) == @has_disputed_count(number)
-  }
-
-  if @find_repeat(number) is some(note) { return note }
-  if @has_close_stray(number) { notes.stray } else { none }
-}
-
-// True if this picture fits no place of any logged trigger, but isn't yet known as a stray.
-pub fn Logbook.awaits_trigger(self, picture: Millis) -> Bool {
-  if @strays.has(picture) { return false }
-  owner = @triggers.find_between(picture - @reach_ms, picture + @reach_ms, (trigger, when_read) => {
-    @timing_of(trigger, when_read) is some(timing)
-      and matching.has_place(timing, trigger.time, picture)
-  })
-
-  owner is none
-}
-
-// A trigger's places go by the timing that its shot is judged under, or else by the one that it was
-// read under. So a change of plan makes no strays of the pictures that came before it.
-fn Logbook.timing_of(self, trigger: Trigger, when_read: Timing?) -> Timing? {
-  Trigger { time, number } = trigger
-  if @details.get(number)?.time == time and @setup_for(number) is some(own) { return own.timing }
-  when_read else @first_setup?.timing
-}
-
-// True if this shot has a count, and will lose it unless a trigger is logged for this picture.
-pub fn Logbook.is_threatened_by(self, number: Size, picture: Millis) -> Bool {
-  Details { time: some(time), finding: some(finding), setup: some(own), .. } =
-    @details[number] else return false
-  finding.atoms is not none
-    and strays.is_close(@sightings, @triggers, own.timing, time, picture)
-    and @awaits_trigger(picture)
-}
-
 // Returns the pictures that a shot's count was made from, unless the journal is too old to say.
 // They needn't be saved with the count, since a shot only keeps one while no other picture fits.
 pub fn Logbook.find_pictures(self, number: Size) -> PictureTimes? {
@@ -328,70 +242,6 @@ pub fn Logbook.find_pictures(self, number: Size) -> PictureTimes? {
 
   details = @details[number]
   @sightings.find_pictures(try details.setup?.timing, try details.time)
-}
-
-// Returns the first reference that passed with its size saved, once none before it can still pass.
-// Counts come in any order, and that mustn't decide which is first.
-pub fn Logbook.find_sizing(self) -> Sizing? {
-  claim every number in 0..@details.size {
-    (result?.number == number)
-      == (@can_fix_size(number) and every earlier in 0..number {
-        not @can_fix_size(earlier) and not @is_pending_reference(earlier)
-      })
-  }
-
-  claim if result is some(first) { @details.get(first.number)?.finding?.size == first.size }
-
-  for number, details in @details {
-    if @is_pending_reference(number) { return none }
-    if @can_fix_size(number) { return Sizing { number, size: try details.finding?.size } }
-  }
-
-  none
-}
-
-pub fn Logbook.can_fix_size(self, number: Int) -> Bool {
-  @ledger.shots.get(number)?.stage == :passed and @details[number].finding?.size is not none
-}
-
-fn Logbook.is_pending_reference(self, number: Int) -> Bool {
-  @ledger.shots.get(number) == Shot { subject: :reference, stage: :fired }
-}
-
-// True if this shot may have no count from pictures of this size.
-pub fn Logbook.rules_out_size(self, number: Int, size: PictureSize) -> Bool {
-  @sizing is some(first) and number >= first.number and size != first.size
-}
-
-// True if this shot's count is from pictures of another size than the first reference's before it.
-pub fn Logbook.has_odd_size(self, number: Int) -> Bool {
-  @details.get(number)?.finding is some(Finding { atoms: some(_), size: some(size), .. })
-    and @rules_out_size(number, size)
-}
-
-// The plan's instruments, and those that have left it but could still spoil a count.
-pub fn Logbook.instruments_to_follow(self) -> List<Name> {
-  var names = Set.of(@plan.instrument_names())
-  for details in @details {
-    if details.finding?.atoms is not none and details.setup is some(own) {
-      names.extend(own.instruments)
-    }
-  }
-
-  names.keys()
-}
-
-// Counts from before any setup was saved had no corrections. Otherwise, they're taken to be on the
-// scale of the first setup.
-pub fn Logbook.check_scale(self, wanted: Scale) {
-  claim fails
-    == ((if @setup is some(latest) { latest.scale != wanted } else { has_corrections(wanted) })
-      and any shot in @ledger.shots { shot.stage is :held | :accepted(_, _) })
-
-  used = @setup?.scale else wanted.without_corrections()
-  if used != wanted and @ledger.shots.any(shot => shot.stage is :held | :accepted(_, _)) {
-    fail Conflict.other_scale(used, wanted)
-  }
 }
 
 pub fn Logbook.apply(edit self, entry: Entry) {
