@@ -513,11 +513,7 @@ fn Keeper.enter(edit self, entry: Entry) {
   }
 
   claim if entry is not :seen(_) { identical(@book.sightings, old @book.sightings) }
-  claim every number in 0..@book.details.size {
-    if @book.has_disputed_count(number) and not (old @book).has_disputed_count(number) {
-      logbook.may_dispute(entry, @book, number)
-    }
-  }
+  claim logbook.limits_disputes(entry, old @book, @book)
 
   // Only fixing the size or a new count can leave a count of another size.
   claim if entry is not :sized(_) { @book.sizing == old @book.sizing }

@@ -1,6 +1,6 @@
 // All that's known about a measurement. It changes only by entries, so applying the same entries
 // again rebuilds it.
-part logbook/disputes, logbook/scales, logbook/sizes
+part logbook/apply, logbook/changes, logbook/disputes, logbook/scales, logbook/sizes
 
 import ./average { Average }
 import ./entries { Entry, Keep, Request, Settlement, Sizing, Skip, Stray, Withdrawal }
@@ -18,25 +18,6 @@ import ./setup { Scale, Setup }
 import ./sightings { Sighting, Sightings }
 import ./strays { Strays }
 import ./triggers { Trigger, TriggerMap, Triggers }
-
-// Why an entry can't follow those before it, under this plan.
-pub type Conflict =
-  | unknown_setting(Text)
-  | over_target(Text)
-  | out_of_turn(Int)
-  | other_scale(used: Scale, wanted: Scale)
-
-pub Conflict is Shown {
-  fn text(self) -> LogLine {
-    match self {
-      :unknown_setting(name) => "{name} has been requested, but isn't in the plan"
-      :over_target(name) => "{name} has had more shots requested than the plan's target"
-      :out_of_turn(number) => "the entry for shot {number} is out of turn"
-      :other_scale(used, wanted) =>
-        "the imaging can't change, as shots have been counted with it: {used.differences(wanted)}"
-    }
-  }
-}
 
 // `setup` is what the shot was judged under, unless it's from a release that didn't save that.
 // `is_kept` is true once the operator has overruled its readings, even if it's later taken back.
@@ -212,15 +193,6 @@ pub spec fn Logbook.has_fired(self, trigger: Trigger) -> Bool {
   0 <= trigger.number < @details.size and @details[trigger.number].time == trigger.time
 }
 
-pub spec fn Logbook.only_changes_setup(self, before: Logbook) -> Bool {
-  identical(self, Logbook {
-    ..before,
-    setup: @setup,
-    first_setup: @first_setup,
-    reach_ms: @reach_ms,
-  })
-}
-
 // True if this is the trigger of a shot that has a count, or may yet get one.
 pub fn Logbook.relies_on(self, trigger: Trigger) -> Bool {
   claim if @has_fired(trigger) and @ledger.shots[trigger.number].stage is not :rejected(_) {
@@ -242,214 +214,4 @@ pub fn Logbook.find_pictures(self, number: Size) -> PictureTimes? {
 
   details = @details[number]
   @sightings.find_pictures(try details.setup?.timing, try details.time)
-}
-
-pub fn Logbook.apply(edit self, entry: Entry) {
-  claim if fails { identical(self, old self) }
-  claim identical(@plan, old @plan)
-  claim if succeeds and entry is :setup(next) {
-    @only_changes_setup(old self) and @setup is some(latest) and identical(latest.value, next)
-  } else {
-    identical(@setup, old @setup) and @reach_ms == old @reach_ms
-  }
-
-  // The size is fixed once, and for good.
-  claim if succeeds and entry is :sized(first) {
-    old @sizing is none and @sizing == first
-  } else {
-    @sizing == old @sizing
-  }
-
-  // Only an overlap or a withdrawal takes an accepted shot back.
-  claim if entry is not (:overlapped(_) | :withdrawn(_)) {
-    every number, shot in old @ledger.shots {
-      if shot.stage is :accepted(_, _) { @ledger.shots.get(number) == shot }
-    }
-  }
-
-  claim if entry is :kept(Keep { number }) {
-    succeeds == may_keep(old self, number)
-      and if succeeds { @ledger.shots.get(number)?.stage is some(:accepted(_, _)) }
-  }
-
-  // A request's number never comes to mean another setting.
-  claim @ledger.shots.size >= old @ledger.shots.size
-  claim every number, shot in old @ledger.shots { @ledger.shots[number].subject == shot.subject }
-  claim if succeeds and entry is :requested(request) {
-    request.number == old @ledger.shots.size
-      and @ledger.shots.get(request.number) is some(shot)
-      and match shot.subject {
-        :reference => request.subject == plan.reference_name
-        :setting(index) => @plan.settings.get(index)?.name == request.subject
-      }
-  }
-
-  claim if succeeds {
-    every trigger: Trigger {
-      @triggers.has(trigger)
-        == ((old @triggers).has(trigger)
-          or (entry is :fired(new) | :unrequested(new) and new == trigger))
-    }
-  }
-
-  claim if entry is :seen(new) {
-    every line: Sighting {
-      @sightings.has(line) == (line == new or (old @sightings).has(line))
-    }
-  } else {
-    identical(@sightings, old @sightings)
-  }
-
-  claim if entry is :stray(new) { @strays.has(new.time) and @strays.has_all(old @strays) }
-
-  // Only a new line, a new stray or a new count can put a count in dispute.
-  claim every number in 0..@details.size {
-    if @has_disputed_count(number) and not (old self).has_disputed_count(number) {
-      may_dispute(entry, self, number)
-    }
-  }
-
-  claim @ledger.first_requested >= old @ledger.first_requested
-  claim if succeeds and entry is :skipped(skip) { @ledger.first_requested == skip.number + 1 }
-  claim every skip: SkipLine {
-    @early_skips.has(skip)
-      == ((old @early_skips).has(skip) or (entry is :early_skip(new) and new == skip))
-  }
-
-  // An entry is recorded for the shot that it names, and for no other.
-  claim if succeeds {
-    @details.size == old @details.size + Int(entry is :requested(_))
-      and every number, details in @details {
-        records(entry, number, (old @details).get(number) else Details {}, details, @setup)
-      }
-  }
-
-  match entry {
-    :requested(Request { number, subject: name }) => {
-      if number != @ledger.shots.size { fail Conflict.out_of_turn(number) }
-      subject = @subject_named(name) else fail Conflict.unknown_setting(name)
-      if not @ledger.has_room_for(subject) { fail Conflict.over_target(name) }
-      @ledger.request(subject)
-      @details.push(Details {})
-    }
-    :skipped(Skip { number }) => {
-      @check_is_next(number)
-      @ledger.skip()
-    }
-    :fired(Trigger { time, number }) => {
-      @check_is_next(number)
-      @ledger.fire()
-      @details[number].time = time
-      @triggers.put(Trigger { time, number }, @setup?.timing)
-      prove follows_from(@ledger, @details)
-    }
-    :unrequested(trigger) => @triggers.put(trigger, @setup?.timing)
-    :early_skip(skip) => _ = @early_skips.add(skip)
-    :setup(next) => {
-      @check_scale(next.scale)
-      @setup = Frozen.of(next)
-      if @first_setup is none { @first_setup = @setup }
-      @reach_ms = max(@reach_ms, strays.reach(next.timing))
-      return
-    }
-    :stray(Stray { time }) => {
-      @strays.add(time)
-      return
-    }
-    :sized(first) => {
-      if @sizing is not none or @find_sizing() != first { fail Conflict.out_of_turn(first.number) }
-      @sizing = first
-      return
-    }
-    :seen(sighting) => {
-      @sightings.add(sighting)
-      return
-    }
-    :settled(Settlement { number, finding }) => {
-      if not @ledger.is_fired(number) { fail Conflict.out_of_turn(number) }
-      @ledger.settle(number, finding.fault)
-      @details[number].finding = finding
-      @details[number].setup = @setup
-    }
-    :kept(Keep { number }) => return @keep(number)
-    :overlapped(trigger) | :withdrawn(Withdrawal { trigger, .. }) => {
-      if not @relies_on(trigger) { fail Conflict.out_of_turn(trigger.number) }
-      number = Size(trigger.number)
-
-      // The count is dropped too, since it may have come from the wrong pictures.
-      @ledger.withdraw(number)
-      @details[number].finding = if entry is :withdrawn(withdrawal) {
-        findings.doubtful(withdrawal.note)
-      } else {
-        findings.of_mismatch(:crowded)
-      }
-
-      prove follows_from(@ledger, @details)
-    }
-  }
-
-  while @ledger.decide_block() {
-    invariant are_on_scale(@ledger.shots, @details, @setup?.scale)
-  }
-}
-
-fn Logbook.keep(edit self, number: Size) {
-  claim succeeds == may_keep(old self, number)
-  claim if succeeds { @ledger.shots.get(number)?.stage is some(:accepted(_, _)) }
-
-  match keeping.find_obstacle_to_entry(self, number) {
-    none => {}
-    some(:no_room) => fail Conflict.over_target(@name_of(@ledger.shots[number].subject))
-    some(_) => fail Conflict.out_of_turn(number)
-  }
-
-  @ledger.keep(number)
-  edit finding = @details[number].finding else panic("a doubtful shot has a finding")
-  (finding.fault, finding.note) = (none, notes.kept)
-  @details[number].is_kept = true
-}
-
-pub spec fn may_dispute(entry: Entry, book: Logbook, number: Int) -> Bool {
-  match entry {
-    :seen(Sighting { time, .. }) | :stray(Stray { time }) => book.is_near(number, time)
-    :settled(settlement) => settlement.number == number and settlement.finding.atoms is not none
-    else => false
-  }
-}
-
-spec fn records(
-  entry: Entry,
-  number: Int,
-  before: Details,
-  after: Details,
-  setup: Frozen<Setup>?,
-) -> Bool {
-  match entry {
-    :fired(trigger) if trigger.number == number =>
-      before.time is none and after.time == trigger.time and after.finding is none
-    :settled(settlement) if settlement.number == number => before.finding is none
-      and identical(after, Details { ..before, finding: settlement.finding, setup })
-    :overlapped(trigger) | :withdrawn(Withdrawal { trigger, .. }) if trigger.number == number =>
-      after.time == before.time
-        and after.finding is some(Finding { fault: some(_), atoms: none, .. })
-    :kept(keep) if keep.number == number => before.finding is some(found)
-      and found.only_blames_readings()
-      and identical(after, Details {
-        ..before,
-        finding: Finding { ..found, fault: none, note: "kept by hand" },
-        is_kept: true,
-      })
-    else => identical(after, before)
-  }
-}
-
-fn Logbook.subject_named(self, name: Str) -> Subject? {
-  if name == plan.reference_name { return :reference }
-  :setting(try @plan.settings.find_where(setting => setting.name == name))
-}
-
-fn Logbook.check_is_next(self, number: Int) {
-  if number != @ledger.first_requested or not @ledger.is_on_list(number) {
-    fail Conflict.out_of_turn(number)
-  }
 }
