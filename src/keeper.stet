@@ -23,20 +23,10 @@ pub type Keeper {
   watched: TriggerMap<()>,
   unsaved: List<Entry>,
 }
-  // Whichever of two overlapping triggers is heard first, neither shot is left with a count.
-  claim every pub method { has_no_new_risk(old @book, @book) }
-
-  // No shot is left with a count once two different lines fit one place or a stray is too close, or
-  // with one of another size than the first reference's, whichever comes first.
-  claim every pub method { has_no_new_dispute(old @book, @book) }
-
-  // No picture or reading is ever forgotten.
-  claim every pub method except [see] { identical(@book.sightings, old @book.sightings) }
-
   // Shots are recorded as judged under the plan that's in use.
   claim @book.setup is some(latest) and latest.value.is_of(@book.plan)
 
-  // The assembler agrees with the logbook.
+  // The assembler and the watched triggers agree with the logbook.
   claim @assembler.timing == @book.plan.timing
   claim @assembler.instruments == @book.plan.instrument_names()
   claim every trigger: Trigger {
@@ -46,11 +36,28 @@ pub type Keeper {
     if @book.relies_on(trigger) { @watched.has(trigger) }
   }
 
-  // A line that has been dealt with stays so.
-  claim every pub method { forgets_no_line(old @book, @book) }
+  // The rules below hold across each method. `enter` and `enter_finding` make a single entry, so
+  // they may break one until their caller has spoiled the shots in question.
+
+  // Whichever of two overlapping triggers is heard first, neither shot is left with a count.
+  claim every method except [enter] { has_no_new_risk(old @book, @book) }
+
+  // No shot is left with a count once two different lines fit one place or a stray is too close,
+  claim every method except [enter, enter_finding] { has_no_new_dispute(old @book, @book) }
+
+  // or with one of another size than the first reference's, whichever comes first.
+  claim every method except [enter, enter_finding] { has_no_new_odd_size(old @book, @book) }
 
   // Being judged is the only way for a shot to become sound.
-  claim every pub method except [settle] { has_no_new_sound_shot(old @book, @book) }
+  claim every method except [settle, enter, enter_finding] {
+    has_no_new_sound_shot(old @book, @book)
+  }
+
+  // No picture or reading is ever forgotten.
+  claim every method except [see, enter] { identical(@book.sightings, old @book.sightings) }
+
+  // A line that has been dealt with stays so.
+  claim every method { forgets_no_line(old @book, @book) }
 
   // No setting is requested more than the plan's interval after a reference shot.
   claim every pub method { keeps_interval(@book, old @book.ledger.shots.size) }
@@ -72,8 +79,13 @@ spec fn may_be_mixed_up(book: Logbook, own: Trigger, other: Trigger) -> Bool {
 
 spec fn has_no_new_dispute(before: Logbook, after: Logbook) -> Bool {
   every number in 0..after.details.size {
-    (if after.has_disputed_count(number) { before.has_disputed_count(number) })
-      and (if after.has_odd_size(number) { before.has_odd_size(number) })
+    if after.has_disputed_count(number) { before.has_disputed_count(number) }
+  }
+}
+
+spec fn has_no_new_odd_size(before: Logbook, after: Logbook) -> Bool {
+  every number in 0..after.details.size {
+    if after.has_odd_size(number) { before.has_odd_size(number) }
   }
 }
 
@@ -199,11 +211,8 @@ pub fn Keeper.end_waits(edit self, now: MonotonicTime) -> List<Sighting> {
 }
 
 fn Keeper.record_stray(edit self, time: Millis) {
-  claim @book.strays.has(time) and identical(@book.sightings, old @book.sightings)
-  claim only_spoils_by_logs(old @book, @book) and has_no_new_dispute(old @book, @book)
-  claim has_no_new_risk(old @book, @book) and has_no_new_sound_shot(old @book, @book)
-  claim forgets_no_line(old @book, @book)
-  claim @book.strays.has_all(old @book.strays)
+  claim @book.strays.has(time) and @book.strays.has_all(old @book.strays)
+  claim only_spoils_by_logs(old @book, @book)
 
   @enter(:stray(Stray { time }))
   @spoil_disputed_near(time)
@@ -227,9 +236,7 @@ fn Keeper.spoil_disputed_near(edit self, time: Millis) {
     if @book.is_near(number, time) { not @book.has_disputed_count(number) }
   }
 
-  claim only_spoils_disputed(old @book, @book) and has_no_new_dispute(old @book, @book)
-  claim has_no_new_risk(old @book, @book) and has_no_new_sound_shot(old @book, @book)
-  claim forgets_no_line(old @book, @book)
+  claim only_spoils_disputed(old @book, @book)
 
   near = @watched.list_between(time - @book.reach_ms, time + @book.reach_ms)
   prove every number, details in @book.details {
@@ -252,9 +259,7 @@ fn Keeper.spoil_disputed_near(edit self, time: Millis) {
 
 fn Keeper.spoil_if_disputed(edit self, trigger: Trigger) {
   claim not (@book.has_fired(trigger) and @book.has_disputed_count(trigger.number))
-  claim only_spoils_disputed(old @book, @book) and has_no_new_dispute(old @book, @book)
-  claim has_no_new_risk(old @book, @book) and has_no_new_sound_shot(old @book, @book)
-  claim forgets_no_line(old @book, @book)
+  claim only_spoils_disputed(old @book, @book)
 
   if not @book.relies_on(trigger) or @book.ledger.is_fired(trigger.number) { return }
   note = @book.find_dispute(trigger.number) else return
@@ -448,13 +453,11 @@ pub fn Keeper.take_unsaved(edit self) -> List<Entry> { replace(edit @unsaved, []
 // A trigger may be logged after its pictures, and by then one of them may have filled a gap in a
 // shot that it overlaps. So that shot is spoiled however far it has got, even if it's accepted.
 fn Keeper.spoil_overlapping(edit self, trigger: Trigger) {
-  claim has_no_new_risk(old @book, @book) and has_no_new_sound_shot(old @book, @book)
   claim every other: Trigger {
     not may_be_mixed_up(@book, trigger, other) and not may_be_mixed_up(@book, other, trigger)
   }
 
-  claim only_spoils_near(old @book, @book, trigger) and has_no_new_dispute(old @book, @book)
-  claim forgets_no_line(old @book, @book)
+  claim only_spoils_near(old @book, @book, trigger)
   claim if (old @book).triggers.has(trigger) { @book.triggers.has(trigger) }
 
   if @book.triggers.find_overlapping(@book.plan.timing, trigger) is none { return }
@@ -480,9 +483,7 @@ spec fn only_spoils_near(before: Logbook, after: Logbook, trigger: Trigger) -> B
 // The list is run in order, so a report of one request means that those before it were passed over.
 fn Keeper.skip_before(edit self, end: Int) {
   claim identical(@book.details, old @book.details) and @book.ledger.first_requested >= end
-  claim forgets_no_line(old @book, @book) and has_no_new_risk(old @book, @book)
-  claim identical(@book.sightings, old @book.sightings) and @book.sizing == old @book.sizing
-  claim has_no_new_dispute(old @book, @book)
+  claim @book.sizing == old @book.sizing
 
   for number in @book.ledger.first_requested..end { @enter(:skipped(Skip { number })) }
 }
@@ -494,7 +495,6 @@ fn Keeper.enter_finding(edit self, number: Size, finding: Finding) {
 
 fn Keeper.enter(edit self, entry: Entry) {
   proved require entry is not (:setup(_) | :kept(_))
-  claim forgets_no_line(old @book, @book)
   claim if entry is :fired(trigger) { @book.has_fired(trigger) }
   claim if entry is :stray(new) {
     @book.strays.has(new.time) and @book.strays.has_all(old @book.strays)
@@ -507,7 +507,6 @@ fn Keeper.enter(edit self, entry: Entry) {
     }
   }
 
-  // Only a new line, a new stray or a new count can put a count in dispute.
   claim if entry is not (:stray(_) | :fired(_) | :unrequested(_)) {
     identical(@book.strays, old @book.strays)
   }
@@ -528,7 +527,7 @@ fn Keeper.enter(edit self, entry: Entry) {
   }
 
   claim if entry is not (:seen(_) | :stray(_) | :settled(_) | :sized(_)) {
-    has_no_new_dispute(old @book, @book)
+    has_no_new_dispute(old @book, @book) and has_no_new_odd_size(old @book, @book)
   }
 
   // Only a new trigger can put a shot at risk.
