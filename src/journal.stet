@@ -1,6 +1,9 @@
-// The logbook's entries on disk, which are the worker's only saved state. Each line is a JSON
-// object with the entries that were saved together. A line is synced before the next is begun, so a
-// crash can only damage the last one, and nothing has been done on the strength of that.
+// The logbook's entries on disk. A measurement is rebuilt from these alone, and the other files in
+// out/ are only read to notice a loss (lost_end.stet).
+//
+// Each line is a JSON object with the entries that were saved together. A line is synced before the
+// next is begun, so a crash can only damage the last one, and nothing has been done on the strength
+// of that.
 import crc
 import io
 import json
@@ -8,26 +11,13 @@ import streams
 import system
 import ./entries { Entry }
 import ./logbook { Logbook }
+import ./lost_end { RequestFiles, has_every_request }
 import ./setup { Setup }
 
 pub data BadJournal { path: Text, line_number: Int, reason: LogLine }
 
 pub BadJournal is Shown {
   fn text(self) -> LogLine { "{@path}: line {@line_number}: {@reason}" }
-}
-
-// What the files beside the journal say of it. They're written after it, so if they're read before
-// it, neither a crash nor a running worker can put them ahead of it.
-pub data Published { is_begun: Bool = false, last_request: Int? = none }
-
-// `number` is a request that the journal lacks, if one is known.
-pub data LostEnd { path: Text, number: Int? }
-
-pub LostEnd is Shown {
-  fn text(self) -> LogLine {
-    number = @number else return "{@path}: its end is lost, along with all the rest of it"
-    "{@path}: its end is lost or damaged, since shot {number} has been requested but isn't in it"
-  }
 }
 
 pub data InUse { path: Text }
@@ -41,27 +31,27 @@ pub type Journal { appender: io.Appender, checksum: u32, end: Size }
 
 // Locks the journal for a worker. If it can't be carried on under the logbook's plan, it's left
 // just as it was.
-pub fn Journal.open(path: Path, edit book: Logbook, published: Published) -> Journal {
-  var journal = Journal.lock(path, edit book, published)
+pub fn Journal.open(path: Path, edit book: Logbook, requests: RequestFiles) -> Journal {
+  var journal = Journal.lock(path, edit book, requests)
   book.check_scale(Setup.of(book.plan).scale)
   journal.drop_unfinished_line()
   journal
 }
 
 // Applies the saved entries to a new logbook, and holds the journal without changing it.
-pub fn Journal.lock(path: Path, edit book: Logbook, published: Published) -> Journal {
-  claim if succeeds { has_every_request(book, published) }
+pub fn Journal.lock(path: Path, edit book: Logbook, requests: RequestFiles) -> Journal {
+  claim if succeeds { has_every_request(book, requests) }
   claim if succeeds { io.Appender.sync returned _ }
   claim io.Appender.add never called and io.Appender.cut_to never called
 
-  // Opening it would create it.
-  _ = exists(path, published)
+  // Opening it would create it, which is only right in a new folder.
+  if not io.exists(path) { requests.check_folder_is_new(path) }
   var appender = io.open_appender(path, wait: 0s) catch io.Error { reason: :busy, .. } {
     fail InUse { path: path.display() }
   }
 
   (end, checksum) = replay(appender.file, edit book)
-  check_requests(path, book, published)
+  requests.check_none_is_lost(path, book)
 
   // The last run may have been killed between a write and its sync.
   appender.sync()
@@ -97,31 +87,16 @@ pub fn Journal.replace_with_copy(take self, path: Path) {
 
 // Applies the saved entries to a new logbook. A worker may be running meanwhile. If this fails with
 // LostEnd, the logbook has all that's left.
-pub fn read_into(path: Path, edit book: Logbook, published: Published) {
-  claim if succeeds { has_every_request(book, published) }
+pub fn read_into(path: Path, edit book: Logbook, requests: RequestFiles) {
+  claim if succeeds { has_every_request(book, requests) }
 
-  if exists(path, published) { _ = replay(io.open(path), edit book) }
-  check_requests(path, book, published)
-}
-
-// Returns false if there has never been a journal, and fails if it's gone.
-pub fn exists(path: Path, published: Published) -> Bool {
-  if io.exists(path) { return true }
-  if published.is_begun {
-    fail LostEnd { path: path.display(), number: published.last_request }
+  if io.exists(path) {
+    _ = replay(io.open(path), edit book)
+  } else {
+    requests.check_folder_is_new(path)
   }
 
-  false
-}
-
-fn check_requests(path: Path, book: Logbook, published: Published) {
-  if published.last_request is some(number) and number >= book.ledger.shots.size {
-    fail LostEnd { path: path.display(), number }
-  }
-}
-
-spec fn has_every_request(book: Logbook, published: Published) -> Bool {
-  if published.last_request is some(last) { last < book.ledger.shots.size }
+  requests.check_none_is_lost(path, book)
 }
 
 // Returns where the last good line ends, and the checksum of the file up to there.
@@ -132,7 +107,8 @@ fn replay(file: io.File, edit book: Logbook) -> (Size, u32) {
     line_number = lines.number
     line = lines.line_with_ending()
 
-    // The first release wrote bare arrays. The first sealed line vouches for those before it.
+    // Lines from before checksums are bare arrays. The first sealed line vouches for those before
+    // it.
     is_sealed = is_sealed or not line.starts_with("[")
     entries = (if is_sealed { unseal(checksum, line) } else { decode_bare(line) }) catch flaw {
       if flaw is :damaged and not is_joined(line) and not lines.next(() => reader.next()) { break }

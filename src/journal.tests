@@ -10,13 +10,13 @@ with Fs, Disk, Disks, FileInfo, FileControl = FakeDisk.new(),
 
 fn add(entries: [Entry]) {
   var book = Logbook(sample_plan())
-  var journal = Journal.open("journal", edit book, Published {})
+  var journal = Journal.open("journal", edit book, RequestFiles {})
   journal.save(entries)
 }
 
 fn read_back() -> Logbook {
   var book = Logbook(sample_plan())
-  read_into("journal", edit book, Published {})
+  read_into("journal", edit book, RequestFiles {})
   book
 }
 
@@ -119,7 +119,7 @@ test "a line that's there twice is reported" {
 
 test "only one writer has the journal, and readers don't wait for it" {
   var book = Logbook(sample_plan())
-  var journal = Journal.open("journal", edit book, Published {})
+  var journal = Journal.open("journal", edit book, RequestFiles {})
   journal.save(sample_entries())
   expect add([]) fails InUse { .. }
   expect read_back().ledger.shots.size == 13

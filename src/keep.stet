@@ -33,11 +33,15 @@ pub fn run(folder: Lab, shot: ShotNumber) {
   }
 
   var book = Logbook(folder.read_plan())
-  published = folder.read_published()
+  requests = folder.read_request_files()
 
   // Taking the journal would create it.
-  if not journal.exists(folder.journal(), published) { fail Refusal { shot, reason: not_run } }
-  var file = Journal.lock(folder.journal(), edit book, published)
+  if not io.exists(folder.journal()) {
+    requests.check_folder_is_new(folder.journal())
+    fail Refusal { shot, reason: not_run }
+  }
+
+  var file = Journal.lock(folder.journal(), edit book, requests)
 
   number = parse(shot) else fail Refusal { shot, reason: not_run }
   if book.ledger.shots.get(number)?.stage is not some(:accepted(_, _)) {

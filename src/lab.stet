@@ -1,8 +1,9 @@
 // The folder that the worker shares with the apparatus. The operator writes the plan, the apparatus
 // writes in/, and the worker writes out/.
 import io
-import ./journal { LostEnd, Published }
+import ./journal
 import ./logbook { Logbook }
+import ./lost_end { LostEnd, RequestFiles }
 import ./plan { Millis, Name, Plan }
 
 pub type Lab { top: Path }
@@ -31,10 +32,10 @@ pub fn Lab.read_plan(self) -> Plan {
   plan.parse(source) catch e { fail BadPlan { path: path.display(), reason: "{e}" } }
 }
 
-// The list is read too, since earlier releases wrote nothing else.
-pub fn Lab.read_published(self) -> Published {
+// The list is read too, since a folder from an earlier release may have no last_request.txt.
+pub fn Lab.read_request_files(self) -> RequestFiles {
   files = [read_numbers(@request_list()), read_numbers(@last_request())].filter_map(found => found)
-  Published { is_begun: not files.is_empty(), last_request: files.flatten().max() }
+  RequestFiles { either_exists: not files.is_empty(), highest_number: files.flatten().max() }
 }
 
 // Returns the number that each line begins with, or none if the file is missing.
@@ -46,7 +47,7 @@ fn read_numbers(path: Path) -> List<Int>? {
 // If the journal's end is lost, this says so and returns what's left.
 pub fn Lab.read_logbook(self) -> Logbook {
   var book = Logbook(@read_plan())
-  journal.read_into(@journal(), edit book, @read_published()) catch LostEnd(loss) {
+  journal.read_into(@journal(), edit book, @read_request_files()) catch LostEnd(loss) {
     Log.line("shots: {loss}")
   }
 

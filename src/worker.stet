@@ -64,7 +64,7 @@ fn estimate(folder: Lab, plan: Plan, job: Job) -> Estimate? {
 
 fn Worker.start(folder: Lab, take book: Logbook) -> Worker {
   io.make_folders(folder.output_folder())
-  journal = Journal.open(folder.journal(), edit book, folder.read_published())
+  journal = Journal.open(folder.journal(), edit book, folder.read_request_files())
   instruments =
     Map.of(book.instruments_to_follow(), name => (name, Feed(folder.readings_log(name))))
   Worker {
