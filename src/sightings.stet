@@ -11,9 +11,9 @@ pub data Sighting { time: Millis, reading: Reading? = none }
 // This names its instrument, which may since have moved in the plan, or left it.
 pub data Reading { instrument: Name, value: Finite }
 
-// A line's instrument, time and value. A stuck clock can give any number of lines one time, and
-// with this key they slow down no search for another line, or for another place.
-type LineKey = (Text, Int, u64)
+// A line's time and value. A stuck clock can give any number of lines one time, and with this key
+// they slow down no search for another line.
+type LineKey = (Int, u64)
 
 // The source of a picture. No instrument has this name.
 pub const camera = ""
@@ -22,22 +22,26 @@ pub fn Sighting.source(self) -> Str {
   if @reading is some(own) { own.instrument } else { camera }
 }
 
-fn Sighting.key(self) -> LineKey { (@source(), @time, value_key(@reading?.value)) }
+fn Sighting.key(self) -> LineKey { (@time, value_key(@reading?.value)) }
 
 // Lets values be looked up in a sorted map, which can't have a float for a key.
 fn value_key(value: Finite?) -> u64 {
   if value is some(number) and number != 0.0 { number.bits() } else { 0 }
 }
 
-pub type Sightings { lines: SortedMap<LineKey, Sighting> }
-  claim @lines.is_valid()
-  claim every key: LineKey {
-    if @lines.get(key) is some(line) { line.key() == key }
+// Each source has its own map, so that a search compares no names.
+pub type Sightings { by_source: Map<Text, SortedMap<LineKey, Sighting>> }
+  claim every source, lines in @by_source {
+    lines.is_valid() and every key: LineKey {
+      if lines.get(key) is some(line) { line.source() == source and line.key() == key }
+    }
   }
 
-pub fn Sightings.new() -> Sightings { Sightings { lines: SortedMap.new() } }
+pub fn Sightings.new() -> Sightings { Sightings { by_source: Map() } }
 
-pub fn Sightings.has(self, sighting: Sighting) -> Bool { @lines.has(sighting.key()) }
+pub fn Sightings.has(self, sighting: Sighting) -> Bool {
+  @by_source.get(sighting.source()) is some(lines) and lines.has(sighting.key())
+}
 
 pub fn Sightings.add(edit self, take sighting: Sighting) {
   claim every other: Sighting {
@@ -53,13 +57,16 @@ pub fn Sightings.add(edit self, take sighting: Sighting) {
     }
   }
 
-  _ = @lines.put(sighting.key(), sighting)
+  edit lines = @by_source.get_or_insert_by(sighting.source(), () => SortedMap.new())
+  _ = lines.put(sighting.key(), sighting)
 }
 
-pub fn Sightings.remove(edit self, sighting: Sighting) { _ = @lines.remove(sighting.key()) }
+pub fn Sightings.remove(edit self, sighting: Sighting) {
+  if edit @by_source.get(sighting.source()) is some(lines) { _ = lines.remove(sighting.key()) }
+}
 
 pub fn Sightings.retain(edit self, is_wanted: fn(Sighting) -> Bool) {
-  @lines.retain((_, line) => is_wanted(line))
+  for _, edit lines in @by_source { lines.retain((_, line) => is_wanted(line)) }
 }
 
 // True if two different lines fit one place of the shot with this trigger.
@@ -176,9 +183,10 @@ pub fn Sightings.between(self, source: Str, first: Int, last: Int) -> List<Sight
     result.has(line) == (@has(line) and line.source() == source and first <= line.time <= last)
   }
 
-  range = @lines.iter().at_least((source, first, 0)).less_than((source, last + 1, 0))
+  all = @by_source.get(source) else return []
+  range = all.iter().at_least((first, 0)).less_than((last + 1, 0))
   prove every key: LineKey {
-    if @lines.get(key) is some(line) and key.0 == source and first <= key.1 <= last {
+    if all.get(key) is some(line) and first <= key.0 <= last {
       any entry in range.entries() { entry.key == key and identical(entry.value, line) }
     }
   }
