@@ -6,7 +6,7 @@ import ./findings { Finding, Measurement, are_in_range, has_steady_light, meets_
 import ./logbook { Details, Logbook, is_sound }
 import ./matching { Assembly, is_on_time, overlap }
 import ./notes
-import ./plan { Millis, Plan }
+import ./plan { Millis, Name }
 import ./schedule { follows_reference }
 import ./setup { Setup }
 import ./sightings { Sighting }
@@ -269,6 +269,7 @@ fn Keeper.spoil_if_disputed(edit self, trigger: Trigger) {
 spec fn only_spoils_disputed(before: Logbook, after: Logbook) -> Bool {
   identical(after.sightings, before.sightings)
     and identical(after.strays, before.strays)
+    and identical(after.triggers, before.triggers)
     and after.reach_ms == before.reach_ms
     and after.details.size == before.details.size
     and every number, details in before.details {
@@ -332,14 +333,20 @@ spec fn is_overlapped(book: Logbook, number: Int, trigger: Trigger) -> Bool {
 
 // Settles the shots that can't be made whole, and returns those that now are.
 pub fn Keeper.close_shots(edit self, now: MonotonicTime) -> List<Job> {
-  claim every job in result { has_own_lines(@book, job) }
+  claim every job in result { has_own_lines(@book, @assembler.instruments, job) }
 
   var jobs = List<Job>()
   for closed in @assembler.close_shots(@book.triggers, now) {
+    invariant every job in jobs { has_own_lines(@book, @assembler.instruments, job) }
     invariant every at, details in old @book.details { @book.details[at].time == details.time }
     invariant has_no_new_risk(old @book, @book) and has_no_new_sound_shot(old @book, @book)
 
     number = closed.number
+    prove if closed.outcome is :whole(assembly) {
+      @book.details.get(number)?.time is some(time)
+        and is_on_time(@book.plan.timing, @assembler.instruments, assembly, time)
+    }
+
     match closed.outcome {
       :whole(assembly) => jobs.push(Job { number, assembly })
       :spoiled(mismatch) => @enter_finding(number, findings.of_mismatch(mismatch))
@@ -350,14 +357,9 @@ pub fn Keeper.close_shots(edit self, now: MonotonicTime) -> List<Job> {
 }
 
 // The job's pictures and readings were due for its own shot's trigger.
-spec fn has_own_lines(book: Logbook, job: Job) -> Bool {
+spec fn has_own_lines(book: Logbook, instruments: [Name], job: Job) -> Bool {
   book.details.get(job.number)?.time is some(time)
-    and is_on_time(
-      book.plan.timing,
-      book.plan.instruments.map(each => each.name),
-      job.assembly,
-      time,
-    )
+    and is_on_time(book.plan.timing, instruments, job.assembly, time)
 }
 
 // Judges what a job's shot showed.
@@ -460,11 +462,20 @@ fn Keeper.spoil_overlapping(edit self, trigger: Trigger) {
   claim only_spoils_near(old @book, @book, trigger)
   claim if (old @book).triggers.has(trigger) { @book.triggers.has(trigger) }
 
+  prove every other: Trigger {
+    if @book.relies_on(other) { @book.triggers.has(other) and @watched.has(other) }
+  }
+
   if @book.triggers.find_overlapping(@book.plan.timing, trigger) is none { return }
   length = matching.lead(@book.plan.timing) + matching.tail(@book.plan.timing)
   near = @watched.list_between(trigger.time - length, trigger.time + length)
   crowd = near.filter(other => other != trigger) + [trigger]
+  prove every other: Trigger {
+    if may_be_mixed_up(@book, other, trigger) { crowd.has(other) }
+  }
+
   for at, crowded in crowd {
+    invariant has_no_new_risk(old @book, @book)
     invariant every done in crowd[..at] { not @book.relies_on(done) }
 
     if @book.relies_on(crowded) { @enter(:overlapped(crowded)) }
@@ -507,8 +518,9 @@ fn Keeper.enter(edit self, entry: Entry) {
     }
   }
 
-  claim if entry is not (:stray(_) | :fired(_) | :unrequested(_)) {
-    identical(@book.strays, old @book.strays)
+  claim if entry is not :stray(_) { identical(@book.strays, old @book.strays) }
+  claim if entry is not (:fired(_) | :unrequested(_)) {
+    identical(@book.triggers, old @book.triggers)
   }
 
   claim if entry is not :seen(_) { identical(@book.sightings, old @book.sightings) }

@@ -42,7 +42,7 @@ pub fn TriggerMap.list_between<V>(self, first: Int, last: Int) -> List<Trigger> 
 }
 
 // Returns the earliest trigger from `first` to `last` that `is_wanted` is true of.
-pub fn TriggerMap.find_between<V>(
+pub inline fn TriggerMap.find_between<V>(
   self,
   first: Int,
   last: Int,
@@ -50,6 +50,7 @@ pub fn TriggerMap.find_between<V>(
 ) -> Trigger? {
   for entry in @between(first, last) {
     trigger = Trigger { time: entry.key.0, number: entry.key.1 }
+    prove @has(trigger)
     if is_wanted(trigger, entry.value) { return trigger }
   }
 

@@ -79,6 +79,7 @@ fn Logbook.settle(edit self, number: Size, finding: Finding) {
   @ledger.settle(number, finding.fault)
   @details[number].finding = finding
   @details[number].setup = @setup
+  prove follows_from(@ledger, @details)
   decide_blocks(edit @ledger)
 }
 
@@ -88,6 +89,7 @@ fn Logbook.withdraw(edit self, trigger: Trigger, note: Str) {
   number = Size(trigger.number)
   @ledger.withdraw(number)
   @details[number].finding = findings.doubtful(note)
+  prove follows_from(@ledger, @details)
   decide_blocks(edit @ledger)
 }
 
