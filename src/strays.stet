@@ -4,7 +4,7 @@ import sorted { SortedMap }
 import ./matching { has_place }
 import ./plan { Millis, Timing }
 import ./sightings { Sighting, Sightings }
-import ./triggers { Triggers }
+import ./triggers { Trigger, Triggers }
 
 // The times of the pictures that have waited for a trigger in vain.
 pub type Strays { times: SortedMap<Int, ()> }
@@ -121,6 +121,23 @@ pub proof fn is_only_close_within_reach(
 ) {
   require would_be_close(sightings, triggers, timing, trigger, stray)
   claim (stray - trigger).abs() <= reach(timing)
+}
+
+// A trigger can only account for pictures, so logging one brings no stray close.
+pub proof fn triggers_only_excuse(
+  sightings: Sightings,
+  fewer: Triggers,
+  more: Triggers,
+  timing: Timing,
+  trigger: Millis,
+  stray: Int,
+) {
+  require every logged: Trigger {
+    if fewer.has(logged) { more.has(logged) }
+  }
+
+  require would_be_close(sightings, more, timing, trigger, stray)
+  claim would_be_close(sightings, fewer, timing, trigger, stray)
 }
 
 // If a shot took a picture of a trigger that wasn't logged, one from another place of that trigger
