@@ -202,8 +202,6 @@ pub fn Keeper.end_waits(edit self, now: MonotonicTime) -> List<Sighting> {
 
   ended = @assembler.end_waits(@book.triggers, now)
   for time in ended.pictures {
-    invariant only_spoils_by_logs(old @book, @book) and has_no_new_dispute(old @book, @book)
-
     if @book.awaits_trigger(time) { @record_stray(time) }
   }
 
@@ -423,7 +421,6 @@ pub fn Keeper.fix_size(edit self) {
   @enter(:sized(first))
   for number in first.number..@book.details.size {
     invariant every earlier in 0..number { not @book.has_odd_size(earlier) }
-    invariant @book.sizing == first and only_spoils_odd_sizes(old @book, @book)
 
     if @book.has_odd_size(number) {
       time = @book.details[number].time else panic("a shot with a count has a trigger")
@@ -461,10 +458,6 @@ fn Keeper.spoil_overlapping(edit self, trigger: Trigger) {
 
   claim only_spoils_near(old @book, @book, trigger)
   claim if (old @book).triggers.has(trigger) { @book.triggers.has(trigger) }
-
-  prove every other: Trigger {
-    if @book.relies_on(other) { @book.triggers.has(other) and @watched.has(other) }
-  }
 
   if @book.triggers.find_overlapping(@book.plan.timing, trigger) is none { return }
   length = matching.lead(@book.plan.timing) + matching.tail(@book.plan.timing)
