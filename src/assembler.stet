@@ -10,9 +10,8 @@ pub type Outcome = whole(Assembly) | spoiled(Mismatch)
 // A line that's waiting for a trigger. `is_held` is false if it only waits to be called a stray.
 pub data Wait { line: Sighting, deadline: MonotonicTime, is_held: Bool }
 
-// A line is unmatched if no logged shot was under way at its time. `pictures` has every picture
-// whose wait has ended, since one that falls between a shot's places isn't unmatched, but is a
-// stray.
+// A line is unmatched if no logged shot was under way at its time. `pictures` has all those whose
+// wait has ended, since one between a shot's places is a stray, though it isn't unmatched.
 pub data EndedWaits { unmatched: List<Sighting> = [], pictures: List<Millis> = [] }
 
 pub type Assembler {
@@ -115,11 +114,10 @@ pub fn Assembler.end_waits(edit self, triggers: Triggers, now: MonotonicTime) ->
 
 // How long a trigger waits for its lines, and a line for its trigger. It's measured on the worker's
 // own steady clock, which is never compared with the lab's.
-pub fn Assembler.patience(self) -> Duration { Duration.from_ms(@timing.dark_ms + @timing.wait_ms) }
+fn Assembler.patience(self) -> Duration { Duration.from_ms(@timing.dark_ms + @timing.wait_ms) }
 
 fn Assembler.assemble(self, triggers: Triggers, trigger: Trigger) -> Outcome {
-  // A stuck clock can crowd any number of shots around the same lines, and none of them needs
-  // those.
+  // A stuck clock can crowd any number of shots around the same lines, and none needs those.
   (others, lines): (List<Int>, List<Sighting>) = match triggers.find_overlapping(@timing, trigger) {
     some(other) => ([other.time], [])
     none => ([], @lines_near(trigger.time))

@@ -1,8 +1,8 @@
-// Overrules the wild readings that spoiled a shot. It goes by the journal alone.
+// Overrules the wild readings that spoiled a shot. It goes by the journal alone, and by the rules
+// in keeping.stet.
 import io
 import system
 import ./entries { Keep }
-import ./findings
 import ./journal { Journal }
 import ./keeping { Obstacle, find_obstacle }
 import ./lab { Lab }
