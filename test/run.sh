@@ -67,7 +67,8 @@ new_lab ''
 start_apparatus --pause 0.05
 for seconds in 0.3 0.7 0.5; do
   code=0
-  timeout -s KILL $seconds "$PROGRAM" run lab > out 2> err || code=$?
+  # Without --foreground, timeout kills itself too, and returns while the worker still has its lock.
+  timeout --foreground -s KILL $seconds "$PROGRAM" run lab > out 2> err || code=$?
   [ $code = 137 ] || { cat err; exit 1; }
 done
 finish_and_check
